@@ -1,0 +1,76 @@
+// What the instruments said, put in order of time.
+import ./units { Angle, Bearing, Speed, Time }
+
+pub type Engine = unknown | off | on
+
+// The wind here is the apparent wind, which is what's felt aboard.
+pub data Reading {
+  time: Time,
+  boat_speed: Speed,
+  wind_speed: Speed,
+  wind_angle: Angle,
+  heading: Bearing,
+  engine: Engine,
+}
+
+// No second appears twice, so a day that's pasted twice counts once.
+pub type Track { pub readonly readings: List<Reading> }
+  claim every later in 0..@readings.size {
+    every earlier in 0..later { @readings[earlier].time < @readings[later].time }
+  }
+
+// What to believe of two reports from the same second.
+table believed(first: Engine, second: Engine) -> Engine {
+  :on      | _        => :on
+  _        | :on      => :on
+  :unknown | :unknown => :unknown
+  _        | _        => :off
+}
+
+spec fn stands_for(kept: Reading, given: Reading) -> Bool {
+  kept.time == given.time and (given.engine != :on or kept.engine == :on)
+}
+
+// Of the readings in one second, the first is used, with what any of them knew about the engine.
+pub fn Track.new(logged: [Reading]) -> Track {
+  claim every given in logged {
+    any kept in result.readings { stands_for(kept, given) }
+  }
+
+  in_order = logged.sorted_by(it => it.time)
+  var readings = List<Reading>()
+  for done, reading in in_order {
+    invariant if done == 0 {
+      readings.is_empty()
+    } else {
+      readings.size > 0 and readings[readings.size - 1].time == in_order[done - 1].time
+    }
+
+    invariant every later in 0..readings.size {
+      every earlier in 0..later { readings[earlier].time < readings[later].time }
+    }
+
+    invariant every i in 0..done {
+      any kept in readings { stands_for(kept, in_order[i]) }
+    }
+
+    last = readings.size - 1
+    if last >= 0 and readings[last].time == reading.time {
+      readings[last].engine = believed(readings[last].engine, reading.engine)
+    } else {
+      readings.push(reading)
+    }
+  }
+
+  Track { readings }
+}
+
+// For a log whose navigator vouches that the engine was off wherever the log doesn't say.
+pub fn assume_engine_off(readings: [Reading]) -> List<Reading> {
+  claim result.size == readings.size
+  claim every i, reading in readings {
+    result[i].time == reading.time and (result[i].engine == :on) == (reading.engine == :on)
+  }
+
+  readings.map(reading => Reading { ..reading, engine: believed(reading.engine, :off) })
+}

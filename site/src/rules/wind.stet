@@ -1,0 +1,85 @@
+// Corrects the sensors, and takes the boat's own motion out of the wind that's felt aboard.
+import ./track { Engine, Reading, Track }
+import ./units { Angle, Bearing, Speed, Time, angle_of, bearing_of }
+
+pub type VaneOffset = Int where -300 <= it <= 300
+pub type Percent = Int where -30 <= it <= 30
+
+// Each is what to add to a sensor's reading. The vane's is in tenths of a degree, to starboard.
+pub data Calibration { vane: VaneOffset = 0, wind_percent: Percent = 0, boat_percent: Percent = 0 }
+
+pub table Tack | label: Str {
+  port         | "Port"
+  starboard    | "Starboard"
+}
+
+// A corrected reading, with its true wind.
+pub data Sample {
+  time: Time,
+  engine: Engine,
+  heading: Bearing,
+  boat_speed: Speed,
+  apparent_speed: Speed,
+  apparent_angle: Angle,
+  true_speed: Speed,
+  true_angle: Angle,
+}
+
+// A boat is on port tack when the wind comes over its left side.
+pub fn Sample.tack(self) -> Tack {
+  if @true_angle < 0 { :port } else { :starboard }
+}
+
+// The compass direction that the true wind blows from.
+pub fn Sample.wind_direction(self) -> Bearing { bearing_of(i32(@heading + @true_angle)) }
+
+pub type Passage { pub readonly samples: List<Sample> }
+  claim every later in 0..@samples.size {
+    every earlier in 0..later { @samples[earlier].time < @samples[later].time }
+  }
+
+pub fn Passage.new(track: Track, calibration: Calibration) -> Passage {
+  // No calibration adds or drops a reading, or hides the engine or a turn.
+  claim result.samples.size == track.readings.size
+  claim every i, sample in result.samples {
+    reading = track.readings[i]
+    sample.time == reading.time
+      and sample.engine == reading.engine
+      and sample.heading == reading.heading
+  }
+
+  Passage { samples: track.readings.map(reading => sample_of(reading, calibration)) }
+}
+
+fn sample_of(reading: Reading, calibration: Calibration) -> Sample {
+  boat_speed = scaled(reading.boat_speed, calibration.boat_percent)
+  apparent_speed = scaled(reading.wind_speed, calibration.wind_percent)
+  apparent_angle = angle_of(i32(reading.wind_angle + calibration.vane))
+  (true_speed, true_angle) = true_wind(apparent_speed, apparent_angle, boat_speed)
+  Sample {
+    time: reading.time,
+    engine: reading.engine,
+    heading: reading.heading,
+    boat_speed,
+    apparent_speed,
+    apparent_angle,
+    true_speed,
+    true_angle,
+  }
+}
+
+fn scaled(speed: Speed, percent: Percent) -> Speed {
+  nearest_speed(F64(speed * (100 + percent)) / 100.0)
+}
+
+fn nearest_speed(hundredths: F64) -> Speed { hundredths.round().to_int_clamped(0, 100_000) }
+
+// Moving ahead makes a headwind as strong as the boat's speed. What's left without it is true wind.
+fn true_wind(speed: Speed, angle: Angle, boat_speed: Speed) -> (Speed, Angle) {
+  radians = (F64(angle) / 10.0).to_radians()
+  from_ahead = F64(speed) * radians.cos() - F64(boat_speed)
+  from_starboard = F64(speed) * radians.sin()
+  tenths = (from_starboard.atan2(from_ahead).to_degrees() * 10.0).round()
+  strength = (from_ahead * from_ahead + from_starboard * from_starboard).sqrt()
+  (nearest_speed(strength), angle_of(i32(tenths.to_int_clamped(-1800, 1800))))
+}
