@@ -1,0 +1,173 @@
+// Decides which readings show the boat sailing steadily, and why each of the others doesn't.
+import ./grid { Grid }
+import ./units { Time, degree, knot, turn_between }
+import ./wind { Passage, Sample }
+
+// A reading is judged by what happens from `settle_seconds` before it until this long after it, so
+// the run-up to a turn goes with the turn.
+pub const lead_seconds = 15
+
+// A whole tack could hide in a longer silence.
+pub const longest_silence = 15
+
+// Any slower, and the boat is moored or drifting.
+pub const least_boat_speed = knot / 2
+
+// The ranges are narrow enough that no setting lets the engine or a maneuver through.
+pub type SettleSeconds = Int where 15 <= it <= 180
+pub type TurnDegrees = Int where 5 <= it <= 30
+pub type Swing = Int where 1 <= it <= 1000
+
+// A swing is the highest value less the lowest, within `lead_seconds` either side of a reading.
+pub data Limits {
+  settle_seconds: SettleSeconds = 45,
+  turn_degrees: TurnDegrees = 18,
+  wind_swing: Swing = 300,
+  speed_swing: Swing = 80,
+  angle_swing: Swing = 200,
+}
+
+// A stretch of time, with both of its ends.
+pub data Spell { from: Time, to: Time }
+
+pub fn Spell.has(self, time: Time) -> Bool { @from <= time <= @to }
+
+// When a reading has several faults, it gets the first of them in this order.
+pub table Verdict | label: Str {
+  kept            | "Kept"
+  engine          | "Under engine"
+  engine_unknown  | "Engine unknown"
+  struck          | "Struck out"
+  stopped         | "Stopped"
+  maneuver        | "Maneuver"
+  gap             | "Near a gap"
+  unsteady        | "Unsteady"
+  off_table       | "Off the table"
+}
+
+pub data Judged { sample: Sample, verdict: Verdict }
+
+spec fn is_around(sample: Sample, other: Sample, limits: Limits) -> Bool {
+  sample.time - limits.settle_seconds <= other.time <= sample.time + lead_seconds
+}
+
+// The engine is known to be off, and the boat holds its tack and its course, all around a sample.
+pub spec fn is_clear(samples: [Sample], sample: Sample, limits: Limits) -> Bool {
+  every other in samples {
+    if is_around(sample, other, limits) {
+      other.engine == :off
+        and (other.true_angle < 0) == (sample.true_angle < 0)
+        and turn_between(other.heading, sample.heading) <= limits.turn_degrees * degree
+    }
+  }
+}
+
+// The log has a reading shortly before this one and another shortly after, so a turn would show.
+pub spec fn is_witnessed(samples: [Sample], at: Int) -> Bool {
+  0 < at < samples.size - 1
+    and samples[at].time - samples[at - 1].time <= longest_silence
+    and samples[at + 1].time - samples[at].time <= longest_silence
+}
+
+pub fn sift(passage: Passage, limits: Limits, struck: [Spell], grid: Grid) -> List<Judged> {
+  claim result.size == passage.samples.size
+  claim every at, judged in result { judged.sample == passage.samples[at] }
+  claim every at, judged in result {
+    if judged.verdict == :kept { may_keep(passage, at, limits, struck, grid) }
+  }
+
+  var all = List<Judged>()
+  for at, sample in passage.samples {
+    all.push(Judged { sample, verdict: judge(passage, at, limits, struck, grid) })
+  }
+
+  all
+}
+
+pub spec fn may_keep(
+  passage: Passage,
+  at: Size,
+  limits: Limits,
+  struck: [Spell],
+  grid: Grid,
+) -> Bool {
+  is_witnessed(passage.samples, at)
+    and is_clear(passage.samples, passage.samples[at], limits)
+    and not struck.any(spell => spell.has(passage.samples[at].time))
+    and grid.place_of(passage.samples[at]) is not none
+}
+
+fn judge(passage: Passage, at: Size, limits: Limits, struck: [Spell], grid: Grid) -> Verdict {
+  require at < passage.samples.size
+  claim if result == :kept { may_keep(passage, at, limits, struck, grid) }
+
+  sample = passage.samples[at]
+  (from, to) = window(passage, at, limits.settle_seconds)
+  around = passage.samples[from..to]
+  if around.any(other => other.engine == :on) { return :engine }
+  if around.any(other => other.engine == :unknown) { return :engine_unknown }
+  if struck.any(spell => spell.has(sample.time)) { return :struck }
+  if sample.boat_speed < least_boat_speed { return :stopped }
+  if around.any(other => has_turned(sample, other, limits)) { return :maneuver }
+  if has_gap(passage.samples, from, to) { return :gap }
+  (near_from, near_to) = window(passage, at, lead_seconds)
+  if not is_steady(passage.samples[near_from..near_to], limits) { return :unsteady }
+  if grid.place_of(sample) is none { return :off_table }
+  :kept
+}
+
+// The range of samples from `seconds` before the one at `at` until `lead_seconds` after it.
+fn window(passage: Passage, at: Size, seconds: SettleSeconds) -> (Size, Size) {
+  require at < passage.samples.size
+  claim result.0 <= at < result.1 <= passage.samples.size
+  claim every i, other in passage.samples {
+    (result.0 <= i < result.1)
+      == (-seconds <= other.time - passage.samples[at].time <= lead_seconds)
+  }
+
+  samples = passage.samples
+  now = samples[at].time
+  var from = at, to = at + 1
+  while from > 0 and samples[from - 1].time >= now - seconds { from -= 1 }
+  while to < samples.size and samples[to].time <= now + lead_seconds { to += 1 }
+  (from, to)
+}
+
+// A gybe from a dead run hardly changes the heading, so a change of tack counts by itself.
+fn has_turned(sample: Sample, other: Sample, limits: Limits) -> Bool {
+  other.tack() != sample.tack()
+    or turn_between(other.heading, sample.heading) > limits.turn_degrees * degree
+}
+
+// Whether the log starts, ends or falls silent in a range of samples, or at either edge of it.
+fn has_gap(samples: [Sample], from: Size, to: Size) -> Bool {
+  require from < to <= samples.size
+  claim if not result {
+    every at in from..to { is_witnessed(samples, at) }
+  }
+
+  if from == 0 or to == samples.size { return true }
+  for at in from..=to {
+    if samples[at].time - samples[at - 1].time > longest_silence { return true }
+  }
+
+  false
+}
+
+fn is_steady(samples: [Sample], limits: Limits) -> Bool {
+  swing(samples, it => it.true_speed) <= limits.wind_swing
+    and swing(samples, it => it.boat_speed) <= limits.speed_swing
+    and swing(samples, it => it.true_angle) <= limits.angle_swing
+}
+
+fn swing(samples: [Sample], value_of: fn(Sample) -> Int) -> Int {
+  var lowest = value_of(samples.first() else return 0)
+  var highest = lowest
+  for sample in samples {
+    value = value_of(sample)
+    lowest = min(lowest, value)
+    highest = max(highest, value)
+  }
+
+  highest - lowest
+}

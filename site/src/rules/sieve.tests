@@ -1,0 +1,131 @@
+import ./grid { Axis, usual_angles, usual_winds }
+import ./track { Reading, Track }
+import ./wind { Calibration }
+
+fn usual_grid() -> Grid {
+  Grid {
+    winds: Axis.of(usual_winds) else panic("these make an axis"),
+    angles: Axis.of(usual_angles) else panic("these make an axis"),
+  }
+}
+
+// Five minutes of beam reach in 8 knots, with one reading a second.
+fn reach() -> List<Reading> {
+  List.filled_by(300, second => Reading {
+    time: second,
+    boat_speed: 600,
+    wind_speed: 1000,
+    wind_angle: 531,
+    heading: 3590,
+    engine: :off,
+  })
+}
+
+// The first and last second that got a verdict, and how many did.
+fn extent(readings: [Reading], verdict: Verdict, struck: List<Spell> = []) -> (Int, Int, Int)? {
+  judged = sift(Passage(Track(readings), Calibration {}), Limits {}, struck, usual_grid())
+  found = judged.filter(it => it.verdict == verdict)
+  ((try found.first()).sample.time, (try found.last()).sample.time, found.size)
+}
+
+test "steady sailing is kept, apart from the ends of the log" {
+  expect extent(reach(), :kept) == (46, 283, 238)
+  expect extent([], :kept) is none
+}
+
+test "one second of engine spoils the 15 seconds before it and the 45 after" {
+  var readings = reach()
+  readings[100].engine = :on
+  expect extent(readings, :engine) == (85, 145, 61)
+  readings[100].engine = :unknown
+  expect extent(readings, :engine_unknown) == (85, 145, 61)
+}
+
+test "a turn is a maneuver, but a wobble across north isn't" {
+  var readings = reach()
+  for second in 150..300 { readings[second].heading = 170 }
+  expect extent(readings, :maneuver) is none
+  for second in 150..300 { readings[second].heading = 171 }
+  expect extent(readings, :maneuver) == (135, 194, 60)
+}
+
+test "a gybe is a maneuver, even if the heading stays the same" {
+  var readings = reach()
+  for edit reading in readings {
+    reading.wind_angle = if reading.time < 150 { 1780 } else { -1780 }
+  }
+
+  expect extent(readings, :maneuver) == (135, 194, 60)
+}
+
+test "a gust or a surge is unsteady" {
+  var gusty = reach(), surging = reach()
+  gusty[100].wind_speed = 1400
+  surging[200].boat_speed = 681
+  expect extent(gusty, :unsteady) == (85, 115, 31)
+  expect extent(surging, :unsteady) == (185, 215, 31)
+}
+
+test "a log that's too sparse to show a tack gives nothing" {
+  expect extent(reach().filter(it => it.time % 16 == 0), :kept) is none
+  expect extent(reach().filter(it => it.time % 15 == 0), :kept) == (60, 255, 14)
+}
+
+test "a spell can be struck out, and a moored boat or a gale is left out" {
+  expect extent(reach(), :struck, struck: [Spell { from: 70, to: 79 }]) == (70, 79, 10)
+  expect extent(reach().map(it => Reading { ..it, boat_speed: 49 }), :stopped) == (0, 299, 300)
+  expect extent(reach().map(it => Reading { ..it, wind_speed: 4000 }), :off_table) == (46, 283, 238)
+}
+
+// The model looks at the whole log for each reading, and so needs no windows.
+fn is_kept_by_model(samples: [Sample], sample: Sample, limits: Limits) -> Bool {
+  (start, end) = (sample.time - limits.settle_seconds, sample.time + 15)
+  around = samples.filter(it => start <= it.time <= end)
+  near = samples.filter(it => (it.time - sample.time).abs() <= 15)
+  sample.boat_speed >= 50
+    and samples.any(it => it.time < start)
+    and samples.any(it => it.time > end)
+    and around.all(a => samples.any(b => 0 < a.time - b.time <= 15))
+    and around.all(a => samples.any(b => 0 < b.time - a.time <= 15))
+    and around.all(it => it.engine == :off and (it.true_angle < 0) == (sample.true_angle < 0))
+    and around.all(it => {
+      clockwise = (it.heading - sample.heading + 3600) % 3600
+      clockwise <= limits.turn_degrees * 10 or clockwise >= 3600 - limits.turn_degrees * 10
+    })
+    and near.all(a => near.all(b => {
+      a.true_speed - b.true_speed <= limits.wind_swing
+        and a.boat_speed - b.boat_speed <= limits.speed_swing
+        and a.true_angle - b.true_angle <= limits.angle_swing
+    }))
+    and 500 <= sample.true_speed < 2200
+    and 375 <= sample.true_angle.abs() < 1725
+}
+
+type Event = hold | motor | tack | turn(i8) | gust(i8) | surge(i8) | shift(i8) | silence(u8)
+type Events = List<Event> where it.size <= 8
+
+test "the sieve keeps just what a plain model keeps" (events: Events, limits: Limits) {
+  var readings = List<Reading>(), now = Reading { ..reach()[0], boat_speed: 1100, wind_speed: 1600 }
+  for event in [Event.hold] + events {
+    now.engine = if event == :motor { :on } else { :off }
+    match event {
+      :hold | :motor => {}
+      :tack => now.wind_angle = -now.wind_angle
+      :turn(by) => now.heading = (now.heading + 3 * Int(by)).floor_mod(3600)
+      :gust(by) => now.wind_speed += Int(by)
+      :surge(by) => now.boat_speed += Int(by)
+      :shift(by) => now.wind_angle += Int(by)
+      :silence(seconds) => now.time += Int(seconds) / 8
+    }
+
+    for _ in 0..16 {
+      now.time += 5
+      readings.push(now)
+    }
+  }
+
+  passage = Passage(Track(readings), Calibration {})
+  for judged in sift(passage, limits, [], usual_grid()) {
+    expect (judged.verdict == :kept) == is_kept_by_model(passage.samples, judged.sample, limits)
+  }
+}
