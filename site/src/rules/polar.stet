@@ -1,0 +1,162 @@
+// Turns each cell's readings into a target, or falls back on the old polar.
+import ./bins { Bins }
+import ./grid { Grid, Mark, Place }
+import ./percentile { Percentile, is_percentile, percentile }
+import ./units { Speed }
+import ./wind { Sample, Tack }
+
+pub type LeastReadings = Int where 1 <= it <= 100_000, "Give a number from 1 to 100,000."
+
+pub data Method { percentile: Percentile = 75, least_readings: LeastReadings = 60 }
+
+pub data OldTarget { wind: Mark, angle: Mark, speed: Speed }
+
+// A speed can't be had without its mark, so nothing can show an old target as a new one by
+// accident.
+pub type Target = measured(Int) | old(Int) | blank
+
+pub fn Target.speed(self) -> Int? {
+  match self {
+    :measured(speed) | :old(speed) => speed
+    :blank => none
+  }
+}
+
+// What some readings say. There's no speed if they're too few.
+pub data Finding { count: Size, speed: Int? }
+
+pub data Cell {
+  place: Place,
+  wind: Mark,
+  angle: Mark,
+  count: Size,
+  target: Target,
+  old_speed: Int?,
+  port: Finding,
+  starboard: Finding,
+}
+
+pub fn Cell.on(self, tack: Tack) -> Finding {
+  if tack == :port { @port } else { @starboard }
+}
+
+// How much faster starboard is than port, if each has enough readings of its own.
+pub fn Cell.starboard_lead(self) -> Int? { (try @starboard.speed) - (try @port.speed) }
+
+// How much faster a measured target is than the old one.
+pub fn Cell.gain(self) -> Int? {
+  :measured(speed) = @target else return none
+  speed - (try @old_speed)
+}
+
+pub fn speeds_of(samples: [Sample]) -> List<Int> { samples.map(it => Int(it.boat_speed)) }
+
+spec fn is_found_in(finding: Finding, samples: [Sample], method: Method) -> Bool {
+  finding.count == samples.size
+    and (finding.speed is none) == (samples.size < method.least_readings)
+    and if finding.speed is some(speed) {
+      is_percentile(speed, samples.map(it => Int(it.boat_speed)), method.percentile)
+    }
+}
+
+fn finding_in(samples: [Sample], method: Method) -> Finding {
+  claim is_found_in(result, samples, method)
+
+  if samples.size < method.least_readings { return Finding { count: samples.size, speed: none } }
+  Finding { count: samples.size, speed: percentile(speeds_of(samples), method.percentile) }
+}
+
+// The old polar isn't interpolated. It has to give this very wind and angle.
+fn old_speed_at(old_polar: [OldTarget], wind: Mark, angle: Mark) -> Int? {
+  claim (result is none) == every it in old_polar { it.wind != wind or it.angle != angle }
+  claim if result is some(speed) {
+    any it in old_polar { it.wind == wind and it.angle == angle and it.speed == speed }
+  }
+
+  for known in old_polar {
+    if known.wind == wind and known.angle == angle { return known.speed }
+  }
+
+  none
+}
+
+// What the brief asks of a cell, given the readings that fall in it.
+pub spec fn is_faithful(
+  cell: Cell,
+  samples: [Sample],
+  old_polar: [OldTarget],
+  method: Method,
+) -> Bool {
+  cell.count == samples.size
+    and cell.port.count + cell.starboard.count == cell.count
+    and is_found_in(cell.port, samples.filter(it => it.true_angle < 0), method)
+    and is_found_in(cell.starboard, samples.filter(it => it.true_angle >= 0), method)
+    and match cell.target {
+      :measured(speed) => samples.size >= method.least_readings
+        and is_percentile(speed, samples.map(it => Int(it.boat_speed)), method.percentile)
+      :old(speed) => samples.size < method.least_readings and any it in old_polar {
+        it.wind == cell.wind and it.angle == cell.angle and it.speed == speed
+      }
+      :blank => samples.size < method.least_readings
+        and every it in old_polar { it.wind != cell.wind or it.angle != cell.angle }
+    }
+}
+
+fn cell_at(place: Place, bins: Bins, grid: Grid, old_polar: [OldTarget], method: Method) -> Cell {
+  require place.row < grid.angles.marks.size and place.column < grid.winds.marks.size
+  claim result.place == place
+  claim result.wind == grid.winds.marks[place.column]
+    and result.angle == grid.angles.marks[place.row]
+  claim is_faithful(result, bins.at(place), old_polar, method)
+
+  (wind, angle) = (grid.winds.marks[place.column], grid.angles.marks[place.row])
+  samples = bins.at(place)
+  old_speed = old_speed_at(old_polar, wind, angle)
+  target: Target = match (finding_in(samples, method).speed, old_speed) {
+    (some(speed), _) => :measured(speed)
+    (none, some(speed)) => :old(speed)
+    (none, none) => :blank
+  }
+
+  Cell {
+    place,
+    wind,
+    angle,
+    count: samples.size,
+    target,
+    old_speed,
+    port: finding_in(samples.filter(it => it.true_angle < 0), method),
+    starboard: finding_in(samples.filter(it => it.true_angle >= 0), method),
+  }
+}
+
+// There's a row for each angle, with a cell for each wind speed.
+pub data Polar { rows: List<List<Cell>> }
+
+pub fn Polar.new(bins: Bins, grid: Grid, old_polar: [OldTarget], method: Method) -> Polar {
+  claim result.rows.size == grid.angles.marks.size
+  claim every row, cells in result.rows {
+    cells.size == grid.winds.marks.size and every column, cell in cells {
+      cell.place == Place { row, column }
+        and cell.wind == grid.winds.marks[column]
+        and cell.angle == grid.angles.marks[row]
+        and is_faithful(cell, bins.at(cell.place), old_polar, method)
+    }
+  }
+
+  var rows = List<List<Cell>>()
+  for row in 0..grid.angles.marks.size {
+    var cells = List<Cell>()
+    for column in 0..grid.winds.marks.size {
+      cells.push(cell_at(Place { row, column }, bins, grid, old_polar, method))
+    }
+
+    rows.push(cells)
+  }
+
+  Polar { rows }
+}
+
+pub fn Polar.cells(self) -> List<Cell> { @rows.flat_map(cells => cells) }
+
+pub fn Polar.column(self, column: Size) -> List<Cell> { @rows.map(cells => cells[column]) }

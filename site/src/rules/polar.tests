@@ -1,0 +1,59 @@
+import ./grid { Axis }
+import ./sieve { Judged, Verdict }
+import ./units { Angle }
+
+fn judged(
+  true_speed: Speed,
+  true_angle: Angle,
+  boat_speed: Speed,
+  verdict: Verdict = :kept,
+) -> Judged {
+  sample = Sample {
+    time: 0,
+    engine: :off,
+    heading: 0,
+    boat_speed,
+    apparent_speed: 0,
+    apparent_angle: 0,
+    true_speed,
+    true_angle,
+  }
+
+  Judged { sample, verdict }
+}
+
+fn small_polar(method: Method) -> Polar {
+  grid = Grid {
+    winds: Axis.of([800, 1200]) else panic("two marks make an axis"),
+    angles: Axis.of([450, 900]) else panic("two marks make an axis"),
+  }
+
+  all = [
+    judged(790, 440, 500),
+    judged(810, 460, 540),
+    judged(999, -674, 480),
+    judged(800, -450, 520),
+    judged(800, 450, 990, verdict: :engine),
+    judged(1000, 675, 800),
+  ]
+  old_polar = [
+    OldTarget { wind: 800, angle: 450, speed: 510 },
+    OldTarget { wind: 1200, angle: 900, speed: 770 },
+    OldTarget { wind: 1200, angle: 460, speed: 640 },
+  ]
+  Polar(Bins(all, grid), grid, old_polar, method)
+}
+
+test "a cell is measured, keeps its old target or stays blank" {
+  cells = small_polar(Method { percentile: 75, least_readings: 2 }).cells()
+  expect cells.map(it => it.count) == [4, 0, 0, 1]
+  expect cells.map(it => it.target) == [Target.measured(520), :blank, :blank, :old(770)]
+  expect cells.map(it => it.gain()) == [some(10), none, none, none]
+}
+
+test "each tack needs enough readings of its own to be compared" {
+  cell = small_polar(Method { percentile: 75, least_readings: 2 }).rows[0][0]
+  expect (cell.port.speed, cell.starboard.speed, cell.starboard_lead()) == (520, 540, 20)
+  stricter = small_polar(Method { percentile: 75, least_readings: 4 }).rows[0][0]
+  expect stricter.target == :measured(520) and stricter.starboard_lead() is none
+}
