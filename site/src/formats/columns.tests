@@ -1,0 +1,74 @@
+import ./log { Problem }
+
+fn read(text: Str) -> Log { read_columns(text, guess_layout(column_names(text))) }
+
+const usual = Reading {
+  time: 1_781_258_400,
+  boat_speed: 650,
+  wind_speed: 1800,
+  wind_angle: -280,
+  heading: 2150,
+  engine: :off,
+}
+
+test "the same reading is found in each logger's dialect" {
+  dialects: List<Text> = [
+    "time,bsp,aws,awa,hdg,rpm\n2026-06-12T10:00:00Z,6.5,18,-28,215,0\n",
+    "!Boat,Utc,BSP,AWA,AWS,COG,HDG,Eng1 RPM\r\n0,46185.416667,6.5,332,18,199,215,0\r\n",
+    "# Friday\nDate;Time;STW [kn];AWS (m/s);AWA;Heading;Engine\n2026-06-12;10:00:00;6,5;9,26;-28;215;off",
+    "\"timestamp\"\tboat_speed_kmh\taws_kts\tawa_deg\thdt\tmotor\n1781258400\t12.04\t18\t-28\t215\tno",
+  ]
+  for text in dialects {
+    expect read(text).readings == [usual] and read(text).skipped == 0
+  }
+}
+
+test "speed over the ground and true wind aren't mistaken for what's needed" {
+  layout = guess_layout(["time", "sog", "tws", "twa", "hdg", "engine hours"])
+  expect layout.missing() == [Field.boat_speed, :wind_speed, :wind_angle]
+  expect not layout.columns.has(:engine)
+}
+
+test "a bad line is skipped and named, and costs no other" {
+  log = read("""
+    time,bsp,aws,awa,hdg
+    1781258400,6.5,655.35,-28,215
+    1781258401,"6.5,18,-28,215
+
+    1781258402,6.5,18,-28
+    1781258403,6.5,18,-28,215
+    """)
+  expect log.readings == [Reading { ..usual, time: 1_781_258_403, engine: :unknown }]
+  expect log.first_problems == [
+    Problem { line: 2, reason: "Apparent wind speed can't be “655.35”" },
+    Problem { line: 3, reason: "Time is missing" },
+    Problem { line: 5, reason: "Heading is missing" },
+  ]
+}
+
+test "the engine is heard even on a line that has nothing else" {
+  log = read("""
+    time,bsp,aws,awa,hdg,rpm
+    1781258400,6.5,18,-28,215,
+    1781258401,,,,,1800
+    1781258402,6.5,18,-28,215,
+    1781258403,6.5,18,-28,215,
+    """)
+  expect log.readings.map(it => it.engine.name) == ["on", "on", "unknown"]
+}
+
+test "a second day may have its columns in another order" {
+  log = read("""
+    time,bsp,aws,awa,hdg,rpm
+    1781258400,6.5,18,-28,215,0
+    time,rpm,aws,bsp,awa,hdg
+    1781258400,0,18,6.5,-28,215
+    time,bsp,aws,awa,hdg,rpm
+    1781258400,6.5,18,-28,215,0
+    """)
+  expect log.readings == [usual, usual, usual] and log.skipped == 0
+}
+
+test "no text makes the reader panic" (text: Text, layout: Layout) {
+  expect read_columns(text, layout).first_problems.size <= 5
+}
