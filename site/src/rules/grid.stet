@@ -79,6 +79,13 @@ pub const usual_winds: List<Mark> = [6, 8, 10, 12, 14, 16, 20].map(it => it * kn
 pub const usual_angles: List<Mark> =
   [40, 45, 52, 60, 75, 90, 110, 120, 135, 150, 165].map(it => it * degree)
 
+pub fn Grid.usual() -> Grid {
+  Grid {
+    winds: Axis.of(usual_winds) else panic("the usual winds make an axis"),
+    angles: Axis.of(usual_angles) else panic("the usual angles make an axis"),
+  }
+}
+
 // Both tacks share a row.
 pub fn Grid.place_of(self, sample: Sample) -> Place? {
   claim every row in 0..@angles.marks.size {

@@ -19,8 +19,16 @@ pub proof fn no_cell_has_motoring_or_a_maneuver(
   spec counted = Bins(sift(passage, limits, struck, grid), grid).at(place)
   claim every sample in counted {
     every reading in track.readings {
-      if (reading.time - sample.time).abs() <= 15 {
-        reading.engine == :off and turn_between(reading.heading, sample.heading) <= 30 * degree
+      if (reading.time - sample.time).abs() <= 15 { reading.engine == :off }
+    }
+  }
+
+  claim every sample in counted {
+    every a in passage.samples {
+      every b in passage.samples {
+        if sample.time - 15 <= a.time <= b.time <= sample.time + 15 {
+          turn_between(a.heading, b.heading) <= 30 * degree
+        }
       }
     }
   }

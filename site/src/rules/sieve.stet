@@ -1,6 +1,6 @@
 // Decides which readings show the boat sailing steadily, and why each of the others doesn't.
 import ./grid { Grid }
-import ./units { Time, degree, knot, turn_between }
+import ./units { Time, degree, knot, signed_turn, turn_between }
 import ./wind { Passage, Sample }
 
 // A reading is judged by what happens from `settle_seconds` before it until this long after it, so
@@ -21,7 +21,7 @@ pub type Swing = Int where 1 <= it <= 1000
 // A swing is the highest value less the lowest, within `lead_seconds` either side of a reading.
 pub data Limits {
   settle_seconds: SettleSeconds = 45,
-  turn_degrees: TurnDegrees = 18,
+  turn_degrees: TurnDegrees = 20,
   wind_swing: Swing = 300,
   speed_swing: Swing = 80,
   angle_swing: Swing = 200,
@@ -57,7 +57,11 @@ pub spec fn is_clear(samples: [Sample], sample: Sample, limits: Limits) -> Bool 
     if is_around(sample, other, limits) {
       other.engine == :off
         and (other.true_angle < 0) == (sample.true_angle < 0)
-        and turn_between(other.heading, sample.heading) <= limits.turn_degrees * degree
+        and every third in samples {
+          if is_around(sample, third, limits) {
+            turn_between(other.heading, third.heading) <= limits.turn_degrees * degree
+          }
+        }
     }
   }
 }
@@ -108,7 +112,7 @@ fn judge(passage: Passage, at: Size, limits: Limits, struck: [Spell], grid: Grid
   if around.any(other => other.engine == :unknown) { return :engine_unknown }
   if struck.any(spell => spell.has(sample.time)) { return :struck }
   if sample.boat_speed < least_boat_speed { return :stopped }
-  if around.any(other => has_turned(sample, other, limits)) { return :maneuver }
+  if has_turned(around, sample, limits) { return :maneuver }
   if has_gap(passage.samples, from, to) { return :gap }
   (near_from, near_to) = window(passage, at, lead_seconds)
   if not is_steady(passage.samples[near_from..near_to], limits) { return :unsteady }
@@ -133,10 +137,24 @@ fn window(passage: Passage, at: Size, seconds: SettleSeconds) -> (Size, Size) {
   (from, to)
 }
 
+// The whole sweep of the heading is measured, since the middle of a turn is close to both its ends.
 // A gybe from a dead run hardly changes the heading, so a change of tack counts by itself.
-fn has_turned(sample: Sample, other: Sample, limits: Limits) -> Bool {
-  other.tack() != sample.tack()
-    or turn_between(other.heading, sample.heading) > limits.turn_degrees * degree
+fn has_turned(around: [Sample], sample: Sample, limits: Limits) -> Bool {
+  claim if not result {
+    every other in around { other.tack() == sample.tack() }
+  }
+
+  claim if not result {
+    every a in around {
+      every b in around {
+        turn_between(a.heading, b.heading) <= limits.turn_degrees * degree
+      }
+    }
+  }
+
+  around.any(other => other.tack() != sample.tack())
+    or swing(around, other => signed_turn(sample.heading, other.heading))
+      > limits.turn_degrees * degree
 }
 
 // Whether the log starts, ends or falls silent in a range of samples, or at either edge of it.
@@ -161,9 +179,15 @@ fn is_steady(samples: [Sample], limits: Limits) -> Bool {
 }
 
 fn swing(samples: [Sample], value_of: fn(Sample) -> Int) -> Int {
+  claim every a in samples {
+    every b in samples { value_of(a) - value_of(b) <= result }
+  }
+
   var lowest = value_of(samples.first() else return 0)
   var highest = lowest
-  for sample in samples {
+  for done, sample in samples {
+    invariant every i in 0..done { lowest <= value_of(samples[i]) <= highest }
+
     value = value_of(sample)
     lowest = min(lowest, value)
     highest = max(highest, value)

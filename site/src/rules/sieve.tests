@@ -1,13 +1,5 @@
-import ./grid { Axis, usual_angles, usual_winds }
 import ./track { Reading, Track }
 import ./wind { Calibration }
-
-fn usual_grid() -> Grid {
-  Grid {
-    winds: Axis.of(usual_winds) else panic("these make an axis"),
-    angles: Axis.of(usual_angles) else panic("these make an axis"),
-  }
-}
 
 // Five minutes of beam reach in 8 knots, with one reading a second.
 fn reach() -> List<Reading> {
@@ -23,7 +15,7 @@ fn reach() -> List<Reading> {
 
 // The first and last second that got a verdict, and how many did.
 fn extent(readings: [Reading], verdict: Verdict, struck: List<Spell> = []) -> (Int, Int, Int)? {
-  judged = sift(Passage(Track(readings), Calibration {}), Limits {}, struck, usual_grid())
+  judged = sift(Passage(Track(readings), Calibration {}), Limits {}, struck, Grid.usual())
   found = judged.filter(it => it.verdict == verdict)
   ((try found.first()).sample.time, (try found.last()).sample.time, found.size)
 }
@@ -43,10 +35,17 @@ test "one second of engine spoils the 15 seconds before it and the 45 after" {
 
 test "a turn is a maneuver, but a wobble across north isn't" {
   var readings = reach()
-  for second in 150..300 { readings[second].heading = 170 }
+  for second in 150..300 { readings[second].heading = 190 }
   expect extent(readings, :maneuver) is none
-  for second in 150..300 { readings[second].heading = 171 }
+  for second in 150..300 { readings[second].heading = 191 }
   expect extent(readings, :maneuver) == (135, 194, 60)
+}
+
+test "the middle of a turn is a maneuver, though it's within the limit of both ends" {
+  var readings = reach()
+  readings[150].heading = 150
+  for second in 151..300 { readings[second].heading = 310 }
+  expect extent(readings, :maneuver) == (136, 194, 59)
 }
 
 test "a gybe is a maneuver, even if the heading stays the same" {
@@ -88,10 +87,10 @@ fn is_kept_by_model(samples: [Sample], sample: Sample, limits: Limits) -> Bool {
     and around.all(a => samples.any(b => 0 < a.time - b.time <= 15))
     and around.all(a => samples.any(b => 0 < b.time - a.time <= 15))
     and around.all(it => it.engine == :off and (it.true_angle < 0) == (sample.true_angle < 0))
-    and around.all(it => {
-      clockwise = (it.heading - sample.heading + 3600) % 3600
+    and around.all(a => around.all(b => {
+      clockwise = (a.heading - b.heading + 3600) % 3600
       clockwise <= limits.turn_degrees * 10 or clockwise >= 3600 - limits.turn_degrees * 10
-    })
+    }))
     and near.all(a => near.all(b => {
       a.true_speed - b.true_speed <= limits.wind_swing
         and a.boat_speed - b.boat_speed <= limits.speed_swing
@@ -125,7 +124,7 @@ test "the sieve keeps just what a plain model keeps" (events: Events, limits: Li
   }
 
   passage = Passage(Track(readings), Calibration {})
-  for judged in sift(passage, limits, [], usual_grid()) {
+  for judged in sift(passage, limits, [], Grid.usual()) {
     expect (judged.verdict == :kept) == is_kept_by_model(passage.samples, judged.sample, limits)
   }
 }

@@ -33,6 +33,14 @@ pub fn turn_between(from: Bearing, to: Bearing) -> Int {
   min(apart, 3600 - apart)
 }
 
+// The same, but negative for a turn to port.
+pub fn signed_turn(from: Bearing, to: Bearing) -> Angle {
+  claim result.abs() == turn_between(from, to)
+
+  turn = to - from
+  if turn > 1800 { turn - 3600 } else if turn <= -1800 { turn + 3600 } else { turn }
+}
+
 test angle_of {
   0     => 0
   1800  => 1800
