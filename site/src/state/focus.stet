@@ -1,0 +1,13 @@
+// What the navigator is looking at.
+import ./pipeline
+import ../rules/grid { Place }
+import ../rules/polar { Cell }
+
+var chosen_place: Place? = none
+
+// Until she picks a cell, or if hers has left the table, it's the one with the most readings.
+pub live cell: Cell = pipeline.cells.first_where(it => some(it.place) == @chosen_place)
+  else pipeline.cells.max_by(it => it.count)
+  else panic("a table has at least four cells")
+
+pub fn choose_cell(place: Place) { @chosen_place = place }

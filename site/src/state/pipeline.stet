@@ -1,0 +1,31 @@
+// Joins the stages together. Each is worked out again only when what it reads has changed.
+import ./workspace
+import ../rules/bins { Bins }
+import ../rules/grid { Axis, Grid }
+import ../rules/polar { Polar }
+import ../rules/sieve { sift }
+import ../rules/track { Track }
+import ../rules/wind { Passage }
+
+pub live calibration = workspace.settings.calibration
+pub live limits = workspace.settings.limits
+pub live struck = workspace.settings.struck
+pub live method = workspace.settings.method
+pub live old_polar = workspace.settings.old_polar
+live winds = workspace.settings.winds
+live angles = workspace.settings.angles
+
+pub live grid = Grid {
+  winds: Axis.of(@winds) else Grid.usual().winds,
+  angles: Axis.of(@angles) else Grid.usual().angles,
+}
+
+pub live track = Track(workspace.readings)
+pub live passage = Passage(@track, @calibration)
+pub live judged = sift(@passage, @limits, @struck, @grid)
+pub live bins = Bins(@judged, @grid)
+pub live polar = Polar(@bins, @grid, @old_polar, @method)
+
+pub live cells = @polar.cells()
+pub live kept_count = @judged.count(it => it.verdict == :kept)
+pub live measured_count = @cells.count(cell => cell.target is :measured(_))

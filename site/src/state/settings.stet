@@ -1,0 +1,15 @@
+// Everything that the navigator can adjust.
+import ../rules/grid { Mark, usual_angles, usual_winds }
+import ../rules/polar { Method, OldTarget }
+import ../rules/sieve { Limits, Spell }
+import ../rules/wind { Calibration }
+
+pub data Settings {
+  calibration: Calibration = Calibration {},
+  limits: Limits = Limits {},
+  struck: List<Spell> = [],
+  winds: List<Mark> = usual_winds,
+  angles: List<Mark> = usual_angles,
+  method: Method = Method {},
+  old_polar: List<OldTarget> = [],
+}

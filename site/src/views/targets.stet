@@ -1,0 +1,69 @@
+// The stage that shows the table of targets.
+import ./controls { MethodControls }
+import ./matrix { Matrix, name_of }
+import ../rules/polar { Cell }
+import ../show
+import ../state/focus
+import ../state/pipeline
+
+pub view TargetsStage() {
+  <div class="toolbar"><MethodControls/></div>
+  <div class="beside">
+    <section class="panel">
+      <header><h2>"Target boat speed"</h2><p>"In knots, by true wind angle and speed"</p></header>
+      <Matrix label="Targets">
+        view content(cell) { <TargetCell cell={cell}/> }
+      </Matrix>
+      <Legend/>
+    </section>
+  </div>
+}
+
+fn description(cell: Cell) -> Text {
+  match cell.target {
+    :measured(speed) => "{show.knots(speed)} kn from {show.readings(cell.count)}"
+    :old(speed) => "old target of {show.knots(speed)} kn, too few readings"
+    :blank => "blank, too few readings"
+  }
+}
+
+// The tint deepens with each tenfold gain in evidence.
+fn tint_percent(cell: Cell) -> Int {
+  (4.0 + 15.0 * (F64(cell.count) / F64(pipeline.method.least_readings)).log10()).to_int_clamped(
+    4,
+    34,
+  )
+}
+
+view TargetCell(cell: Cell) {
+  <button
+    class="plain cell"
+    class.measured={cell.target is :measured(_)}
+    class.old={cell.target is :old(_)}
+    class.blank={cell.target is :blank}
+    style.--tint="{tint_percent(cell)}%"
+    aria-label="{name_of(cell)}: {description(cell)}"
+    aria-pressed={focus.cell.place == cell.place}
+    on.click={focus.choose_cell(cell.place)}
+  >
+    match cell.target {
+      :measured(speed) => <b>{show.knots(speed)}</b> <small>{cell.count.with_commas()}</small>
+      :old(speed) => <b>{show.knots(speed)}</b> <small>"old"</small>
+      :blank => <b>"–"</b> <small>"blank"</small>
+    }
+  </button>
+}
+
+view Legend() {
+  live old_count = pipeline.cells.count(cell => cell.target is :old(_))
+  live blank_count = pipeline.cells.count(cell => cell.target is :blank)
+
+  <ul class="legend cell-legend">
+    <li>
+      <i class="swatch measured"></i>
+      "{pipeline.measured_count} measured, over their count of readings"
+    </li>
+    <li><i class="swatch old"></i>"{@old_count} kept from the old polar"</li>
+    <li><i class="swatch blank"></i>"{@blank_count} blank"</li>
+  </ul>
+}
