@@ -99,6 +99,57 @@ main { padding: 18px var(--page-edge) 48px; }
 .swatch.old { border: 1px solid var(--old); }
 .swatch.blank { border: 1px dashed var(--input); }
 
+/* The polar diagrams */
+
+svg text { fill: var(--muted-foreground); font-size: 12px; text-anchor: middle; }
+.rose { display: block; width: 100%; max-height: 560px; }
+.rose path { fill: none; stroke-linecap: round; stroke-linejoin: round; }
+.rings :is(path, line) { stroke: color-mix(in srgb, var(--foreground) 14%, transparent); }
+.rings .ring-label { text-anchor: end; }
+.wind-arrow path { stroke: var(--muted-foreground); stroke-width: 1.5; }
+.wind-arrow .hull { fill: var(--foreground); stroke: none; }
+
+.curve, .cloud, .wind-picker button {
+  --color: light-dark(oklch(0.55 0.14 var(--hue)), oklch(0.78 0.12 var(--hue)));
+}
+
+.cloud { stroke: var(--color); stroke-width: 2.4; opacity: 0.3; }
+.old-curve { stroke: var(--old); stroke-width: 1.5; stroke-dasharray: 1 4; }
+.curve { stroke: var(--color); stroke-width: 1.3; opacity: 0.55; }
+.curve.chosen { stroke-width: 2.6; opacity: 1; }
+.curve .dashed { stroke-dasharray: 4 5; }
+.curve circle { r: 2px; fill: var(--color); stroke: transparent; stroke-width: 9; cursor: pointer; }
+.curve.chosen circle { r: 4px; stroke: var(--card); stroke-width: 1.5; }
+.curve circle.old { fill: var(--card); stroke: var(--old); stroke-width: 1.5; }
+.curve circle.current { r: 6px; stroke: var(--foreground); stroke-width: 2; }
+
+.wind-picker { display: flex; flex-wrap: wrap; gap: 4px; }
+
+.wind-picker button {
+  flex: 1;
+  width: auto;
+  padding: 5px 6px;
+  border-radius: 6px;
+  color: var(--color);
+  font-weight: 600;
+  text-align: center;
+  white-space: nowrap;
+  cursor: pointer;
+}
+
+.wind-picker button:hover { background: var(--secondary); }
+.wind-picker button[aria-pressed="true"] { background: var(--color); color: var(--card); }
+.rose-frame { display: grid; grid-template-columns: minmax(0, 1fr) auto; gap: 8px; }
+.rose-frame aside { display: flex; flex-direction: column; justify-content: space-between; }
+.rose-frame .legend { flex-direction: column; }
+.best { display: block; margin: 8px 0 0; }
+.best dt, .best small { display: block; font-size: 0.8rem; color: var(--muted-foreground); }
+.best dd { margin: 0 0 14px; }
+.best b { font-size: 1.35rem; }
+.key { width: 18px; border-top: 2.5px solid var(--color, var(--primary)); }
+.key.old { border-top: 2px dotted var(--old); }
+.key.reading { border-top: 3px dotted var(--primary); opacity: 0.5; }
+
 @media (width < 900px) {
   .beside { grid-template-columns: minmax(0, 1fr); }
   .panel { padding: 14px 12px; }

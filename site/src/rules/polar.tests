@@ -1,6 +1,7 @@
 import ./grid { Axis }
 import ./sieve { Judged, Verdict }
 import ./units { Angle }
+import ./vmg { best_of }
 
 fn judged(
   true_speed: Speed,
@@ -56,4 +57,11 @@ test "each tack needs enough readings of its own to be compared" {
   expect (cell.port.speed, cell.starboard.speed, cell.starboard_lead()) == (520, 540, 20)
   stricter = small_polar(Method { percentile: 75, least_readings: 4 }).rows[0][0]
   expect stricter.target == :measured(520) and stricter.starboard_lead() is none
+}
+
+test "the best angle is among the measured cells, and makes good its cosine" {
+  cells = small_polar(Method { percentile: 75, least_readings: 2 }).column(0)
+  expect best_of(cells, :upwind).map(it => (it.cell.angle, it.made_good)) == some((450, 368))
+  expect best_of(cells, :downwind) is none
+  expect best_of([Cell { ..cells[0], target: :old(600) }], :upwind) is none
 }

@@ -10,4 +10,8 @@ pub live cell: Cell = pipeline.cells.first_where(it => some(it.place) == @chosen
   else pipeline.cells.max_by(it => it.count)
   else panic("a table has at least four cells")
 
+pub live column = pipeline.polar.column(@cell.place.column)
+
 pub fn choose_cell(place: Place) { @chosen_place = place }
+
+pub fn choose_column(column: Size) { @chosen_place = Place { row: @cell.place.row, column } }

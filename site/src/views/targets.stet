@@ -1,7 +1,9 @@
 // The stage that shows the table of targets.
 import ./controls { MethodControls }
 import ./matrix { Matrix, name_of }
+import ../charts/polar_chart { PolarChart, WindPicker }
 import ../rules/polar { Cell }
+import ../rules/vmg { Course, best_of }
 import ../show
 import ../state/focus
 import ../state/pipeline
@@ -15,6 +17,10 @@ pub view TargetsStage() {
         view content(cell) { <TargetCell cell={cell}/> }
       </Matrix>
       <Legend/>
+    </section>
+    <section class="panel">
+      <WindPicker/>
+      <div class="rose-frame"><PolarChart/><Aside/></div>
     </section>
   </div>
 }
@@ -66,4 +72,24 @@ view Legend() {
     <li><i class="swatch old"></i>"{@old_count} kept from the old polar"</li>
     <li><i class="swatch blank"></i>"{@blank_count} blank"</li>
   </ul>
+}
+
+view Aside() {
+  <aside>
+    <dl class="best">
+      for course in Course.all {
+        best = best_of(focus.column, course) else continue
+        <dt>{course.label}</dt>
+        <dd>
+          <b>"{show.angle_mark(best.cell.angle)}°"</b>
+          <small>"{show.knots(best.made_good)} kn made good"</small>
+        </dd>
+      }
+    </dl>
+    <ul class="legend">
+      <li><i class="key target"></i>"Target"</li>
+      <li><i class="key reading"></i>"Reading"</li>
+      if not pipeline.old_polar.is_empty() { <li><i class="key old"></i>"Old polar"</li> }
+    </ul>
+  </aside>
 }

@@ -1,0 +1,21 @@
+// Velocity made good is the part of a boat's speed that's straight toward the wind or away from it.
+import ./polar { Cell }
+
+pub table Course | label: Str      | toward_wind: F64 {
+  upwind         | "Best upwind"   | 1.0
+  downwind       | "Best downwind" | -1.0
+}
+
+pub data Best { cell: Cell, made_good: Int }
+
+// Only measured cells compete, since an old target says nothing of these readings.
+pub fn best_of(cells: [Cell], course: Course) -> Best? {
+  candidates = cells.filter_map(cell => {
+    :measured(speed) = cell.target else return none
+    share = course.toward_wind * (F64(cell.angle) / 10.0).to_radians().cos()
+    made_good = (F64(speed) * share).round().to_int_clamped(0, 100_000)
+    if made_good > 0 { Best { cell, made_good } } else { none }
+  })
+
+  candidates.max_by(it => it.made_good)
+}
