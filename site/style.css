@@ -28,7 +28,50 @@ main { padding: 18px var(--page-edge) 48px; }
 .title { display: flex; flex-wrap: wrap; align-items: center; gap: 4px 12px; padding-bottom: 14px; }
 .title > svg { width: 26px; height: 26px; color: #7fd0e8; }
 .title h1 { margin: 0; font-size: 1.4rem; font-weight: 600; letter-spacing: 0; }
-.title p { margin: 0; color: #9db6c5; }
+.title p { flex: 1 1 16rem; margin: 0; color: #a9c0ce; }
+.title button { border-color: #4a6678; background: none; color: inherit; }
+.title button.own { border-color: transparent; background: #ffd166; color: var(--navy); font-weight: 600; }
+
+.stages { display: flex; gap: 0; overflow-x: auto; border: 0; box-shadow: none; }
+
+.stages [role="tab"] {
+  position: relative;
+  display: grid;
+  flex: 1 0 auto;
+  justify-content: start;
+  justify-items: start;
+  gap: 0;
+  height: auto;
+  margin: 0;
+  padding: 9px 26px 10px 16px;
+  border: 0;
+  border-radius: 10px 10px 0 0;
+  box-shadow: none;
+  color: #eef5f8;
+  outline-offset: -3px;
+}
+
+.stages [role="tab"]::before { content: none; }
+
+/* A chevron leads from each stage to the next. */
+.stages [role="tab"]::after {
+  content: "";
+  position: absolute;
+  inset: calc(50% - 4px) 12px auto auto;
+  width: 8px;
+  height: 8px;
+  border: solid #5f7d90;
+  border-width: 1.5px 1.5px 0 0;
+  border-radius: 0;
+  background: none;
+  rotate: 45deg;
+}
+
+.stages [role="tab"]:last-child::after { content: none; }
+.stages [role="tab"]:hover { background: #ffffff14; }
+.stages [role="tab"][aria-selected="true"] { background: var(--paper); color: var(--foreground); }
+.stages b { font-weight: 650; }
+.stages small { color: inherit; font-weight: 400; opacity: 0.75; }
 
 .panel {
   display: flex;
@@ -47,6 +90,8 @@ main { padding: 18px var(--page-edge) 48px; }
 .panel > header p { color: var(--muted-foreground); }
 
 .beside { display: grid; grid-template-columns: minmax(0, 3fr) minmax(0, 2fr); gap: 16px; }
+.halves { display: grid; grid-template-columns: repeat(2, minmax(0, 1fr)); align-items: start; gap: 16px; }
+.note { font-size: 0.87rem; color: var(--muted-foreground); }
 .toolbar { display: flex; flex-wrap: wrap; align-items: start; gap: 12px 32px; margin-bottom: 16px; }
 .toolbar .dial { flex: 0 1 32rem; }
 
@@ -68,6 +113,22 @@ main { padding: 18px var(--page-edge) 48px; }
 
 .legend li { display: flex; align-items: center; gap: 6px; margin: 0; }
 .swatch { flex: none; width: 13px; height: 13px; border-radius: 3px; background: var(--color); }
+
+/* The logs */
+
+.paste { height: 9.5rem; field-sizing: fixed; font: 0.85rem/1.5 ui-monospace, monospace; }
+.panel.dropping { outline: 2px dashed var(--ring); }
+.logs { margin: 0; padding: 0; list-style: none; }
+.logs > li { display: grid; gap: 8px; margin: 0; padding: 12px 0; border-top: 1px solid var(--border); }
+.logs header { display: flex; justify-content: space-between; gap: 12px; }
+.logs h3 { margin: 0; font-size: 1rem; overflow-wrap: anywhere; }
+.logs header p { color: var(--muted-foreground); }
+.logs details { margin: 0; padding: 0; border: 0; }
+.logs summary { padding: 2px 0; font-size: 0.9rem; }
+.problems summary { color: var(--warning); }
+.question { display: grid; gap: 6px; padding: 10px 12px; border-radius: 8px; background: var(--muted); }
+.question.open { background: var(--warning-soft); }
+.mapping { display: grid; grid-template-columns: repeat(auto-fill, minmax(10rem, 1fr)); gap: 10px; margin-top: 8px; }
 
 /* The polar tables */
 
@@ -151,6 +212,6 @@ svg text { fill: var(--muted-foreground); font-size: 12px; text-anchor: middle; 
 .key.reading { border-top: 3px dotted var(--primary); opacity: 0.5; }
 
 @media (width < 900px) {
-  .beside { grid-template-columns: minmax(0, 1fr); }
+  .beside, .halves { grid-template-columns: minmax(0, 1fr); }
   .panel { padding: 14px 12px; }
 }

@@ -1,4 +1,13 @@
 import icons { Icon }
+import widgets/dialog
+import widgets/tabs
+import widgets/toasts
+import ./show
+import ./state/focus { Stage }
+import ./state/logbook
+import ./state/pipeline
+import ./state/workspace
+import ./views/log { LogStage }
 import ./views/targets { TargetsStage }
 
 view Page() {
@@ -6,8 +15,63 @@ view Page() {
     <div class="title">
       <Icon name={icons.sailboat}/>
       <h1>"Sailing Log to Targets"</h1>
-      <p>"From days of noisy instruments to a polar that you can check"</p>
+      <Source/>
     </div>
+    <tabs.Tabs
+      id="stages"
+      class="stages"
+      aria-label="Stages"
+      items={Stage.all}
+      selected={focus.stage}
+      on.select={focus.go_to(value)}
+    >
+      view label(stage) { <b>{stage.title}</b> <small>{outcome(stage)}</small> }
+    </tabs.Tabs>
   </header>
-  <main><TargetsStage/></main>
+  <main>
+    <tabs.Panel id="stages"><CurrentStage/></tabs.Panel>
+  </main>
+  <toasts.ToastList/>
+  <dialog.ConfirmDialog/>
+}
+
+// What a stage has made of the log so far.
+fn outcome(stage: Stage) -> Text {
+  match stage {
+    :log => show.readings(pipeline.track.readings.size)
+    :targets => "{pipeline.measured_count} of {pipeline.cells.size} measured"
+  }
+}
+
+view Source() {
+  if workspace.is_sample {
+    <p>"This is a sample: three simulated days of racing a 38-footer."</p>
+    <button class="own" on.click={focus.switch_to_own_log()}>"Use my own log"</button>
+  } else {
+    <p>"From days of noisy instruments to a polar that you can check."</p>
+    <button on.click={focus.switch_to_sample()}>"See the sample"</button>
+  }
+}
+
+view CurrentStage() {
+  if focus.stage != :log and pipeline.track.readings.is_empty() {
+    <NoReadings/>
+    return
+  }
+
+  match focus.stage {
+    :log => <LogStage/>
+    :targets => <TargetsStage/>
+  }
+}
+
+view NoReadings() {
+  <div class="panel empty">
+    if logbook.is_loading {
+      <p role="status">"Reading your logs…"</p>
+    } else {
+      <p>"There are no readings to work with yet."</p>
+      <button class="primary" on.click={focus.go_to(:log)}>"Add a log"</button>
+    }
+  </div>
 }

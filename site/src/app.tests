@@ -1,4 +1,5 @@
-import test_tabs { css, open_tab }
+import test_tabs { css, open_tab, wait }
+import ./fixtures { go_to, header, leg, open_with, paste_log, set_least_readings, short_race }
 
 with test_tabs
 
@@ -18,4 +19,101 @@ test "the diagram follows the wind that's picked, and has a point for each targe
     == some("Polar diagram of the targets, with 16 knots picked out")
   expect tab.count(css(".curve circle")) == tab.count(css(".cell.measured, .cell.old"))
   expect tab.count(css(".curve circle.old")) == tab.count(css(".cell.old"))
+}
+
+test "a pasted log replaces the sample, along with its old polar" {
+  tab = open_with(short_race())
+  expect tab.texts(css(".cell.measured b")) == ["6.40", "5.00"]
+  expect tab.is_visible("90° in 8 kn: 6.40 kn from 95 readings")
+  expect tab.is_visible("150° in 8 kn: 5.00 kn from 47 readings")
+  expect tab.count(css(".cell.old")) == 0 and tab.count(css(".cell.blank")) == 75
+  tab.click("See the sample")
+  expect tab.value("Fewest readings") == "120" and tab.count(css(".cell.old")) > 0
+}
+
+// Of the 95 readings on a beam reach, 48 are at 5.8, 20 at 6.0 and 27 at 6.4.
+test "the percentile and the fewest readings decide each target" {
+  tab = open_with(short_race())
+  for (percentile, target) in [("50", "5.80"), ("51", "6.00"), ("71", "6.00"), ("72", "6.40")] {
+    tab.type("Percentile", percentile)
+    expect tab.texts(css(".cell.measured b"))[0] == target
+  }
+
+  set_least_readings(tab, 47)
+  expect tab.count(css(".cell.measured")) == 2
+  set_least_readings(tab, 48)
+  expect tab.is_visible("150° in 8 kn: blank, too few readings")
+  set_least_readings(tab, 0)
+  expect tab.count(css(".cell.measured")) == 1
+}
+
+test "a day that's pasted twice counts once" {
+  tab = open_with(short_race())
+  paste_log(tab, short_race())
+  expect tab.texts(css(".logs h3")) == ["Paste 1", "Paste 2"]
+  expect tab.is_visible("Each second counts once, which leaves out 240 readings.")
+  go_to(tab, "Targets")
+  expect tab.is_visible("90° in 8 kn: 6.40 kn from 95 readings")
+}
+
+test "a log that says nothing of the engine counts only once it's vouched for" {
+  tab = open_with(header + leg(0, 60, 8.0, 90.0, 6.0, rpm: ""))
+  expect tab.count(css(".cell.measured")) == 0
+  go_to(tab, "Log")
+  tab.click("The engine was off wherever Paste 1 doesn't say")
+  go_to(tab, "Targets")
+  expect tab.is_visible("90° in 8 kn: 6.00 kn from 46 readings")
+}
+
+test "columns with strange names can be chosen, and bad lines are listed" {
+  tab = open_tab("/")
+  paste_log(tab, short_race().replace("bsp", "paddle") + "garbage\n")
+  expect tab.is_visible("Choose a column for: boat speed.") and tab.is_visible("No readings")
+  tab.type("Boat speed", "paddle")
+  expect tab.is_visible("240 readings, 12 Jun 10:00 to 10:19")
+  tab.click("1 line couldn't be read")
+  expect tab.texts(css(".problems li")) == ["Line 242: Time can't be “garbage”"]
+}
+
+test "text that isn't a log is refused, and stays in the field" {
+  tab = open_tab("/")
+  paste_log(tab, "Dear diary, it was windy.")
+  expect tab.has_text(css(".toast"), "isn't a log") and tab.is_visible("The sample's logs")
+  expect tab.value("Instrument readings") == "Dear diary, it was windy."
+}
+
+test "a long paste and dropped files go straight in" {
+  tab = open_tab("/")
+  go_to(tab, "Log")
+  tab.paste("Instrument readings", header + leg(0, 2000, 8.0, 90.0, 6.0))
+  tab.add_file("a.csv", "text/csv", "\u{feff}{short_race()}".bytes)
+  tab.add_file("b.csv", "text/csv", short_race().replace("\n", "\r").bytes)
+  tab.drop_files(css(".drop-zone"), ["a.csv", "b.csv"])
+  wait(1s)
+  expect tab.value("Instrument readings") == ""
+  expect tab.texts(css(".logs header p")).map(it => it.cut(' ').0) == ["2,000", "240", "240"]
+}
+
+test "logs and settings outlast a reload, and a removal reaches another tab" {
+  tab = open_with(short_race())
+  tab.reload()
+  other = open_tab("/")
+  wait(1s)
+  expect tab.is_visible("90° in 8 kn: 6.40 kn from 95 readings")
+  expect other.is_visible("90° in 8 kn: 6.40 kn from 95 readings")
+  go_to(tab, "Log")
+  tab.click("Remove Paste 1")
+  tab.click("Cancel")
+  tab.click("Remove Paste 1")
+  tab.click("Remove")
+  wait(1s)
+  expect other.is_visible("There are no readings to work with yet.")
+}
+
+test "a log still works when the browser can't save it" {
+  tab = open_tab("/")
+  tab.set_storage_full(true)
+  paste_log(tab, short_race())
+  expect tab.has_text(css(".toast"), "couldn't save Paste 1")
+  expect tab.is_visible("240 readings, 12 Jun 10:00 to 10:19")
 }

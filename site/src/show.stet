@@ -66,6 +66,11 @@ pub fn clock(at: Time) -> Text {
 
 pub fn instant(at: Time) -> Text { "{day(at)} {clock(at)}:{(at % 60).zero_pad(2)}" }
 
+pub fn span(from: Time, to: Time) -> Text {
+  end = if from / 86_400 == to / 86_400 { clock(to) } else { "{day(to)} {clock(to)}" }
+  "{day(from)} {clock(from)} to {end}"
+}
+
 pub fn timestamp(at: Time) -> Text {
   "{time.date(moment(at))}T{clock(at)}:{(at % 60).zero_pad(2)}Z"
 }

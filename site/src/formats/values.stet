@@ -9,6 +9,11 @@ pub table Unit       | label: Str | in_knots: F64 {
   kilometers_an_hour | "km/h"     | 1000.0 / 1852.0
 }
 
+// Drops a byte-order mark, and ends every line in the same way.
+pub fn tidy(text: Str) -> Text {
+  (text.strip_prefix("\u{feff}") else text).replace("\r\n", "\n").replace("\r", "\n")
+}
+
 // The decimal mark may be a comma.
 pub fn read_number(text: Str) -> F64? {
   number = try if text.has(',') {

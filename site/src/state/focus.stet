@@ -1,7 +1,15 @@
 // What the navigator is looking at.
 import ./pipeline
+import ./workspace
 import ../rules/grid { Place }
 import ../rules/polar { Cell }
+
+pub table Stage | title: Str {
+  log           | "Log"
+  targets       | "Targets"
+}
+
+pub var stage = Stage.targets
 
 var chosen_place: Place? = none
 
@@ -15,3 +23,12 @@ pub live column = pipeline.polar.column(@cell.place.column)
 pub fn choose_cell(place: Place) { @chosen_place = place }
 
 pub fn choose_column(column: Size) { @chosen_place = Place { row: @cell.place.row, column } }
+
+pub fn go_to(stage: Stage) { @stage = stage }
+
+pub fn switch_to_own_log() {
+  workspace.show_sample(false)
+  @stage = :log
+}
+
+pub fn switch_to_sample() { workspace.show_sample(true) }

@@ -1,4 +1,5 @@
 // Everything that the navigator can adjust.
+import json { Json }
 import ../rules/grid { Mark, usual_angles, usual_winds }
 import ../rules/polar { Method, OldTarget }
 import ../rules/sieve { Limits, Spell }
@@ -13,3 +14,5 @@ pub data Settings {
   method: Method = Method {},
   old_polar: List<OldTarget> = [],
 }
+
+pub Settings is Json

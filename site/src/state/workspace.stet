@@ -1,10 +1,25 @@
-// The readings and the settings that the pipeline starts from.
+// The readings and the settings that the pipeline starts from. The sample has settings of its own,
+// so that its calibration and its old polar can never end up in a real boat's table.
+import storage
+import ./logbook
 import ./settings { Settings }
 import ../sample/boat { designer_polar }
 import ../sample/regatta { Day, simulate_day }
 
-pub var settings = Settings { old_polar: designer_polar() }
+live saved = storage.slot("settings", Settings {})
 
-pub live readings = Day.all.flat_map(day => simulate_day(day).map(it => it.reading))
+var sample_settings = Settings { old_polar: designer_polar() }
 
-pub fn adjust(change: pure fn(edit Settings)) { change(edit @settings) }
+pub var is_sample = logbook.entries.is_empty() and @saved.found is none
+
+pub live settings = if @is_sample { @sample_settings } else { @saved.value }
+
+pub live sample_days = Day.all.map(day => simulate_day(day).map(it => it.reading))
+
+pub live readings = if @is_sample { @sample_days.flat_map(day => day) } else { logbook.readings }
+
+pub fn show_sample(is_shown: Bool) { @is_sample = is_shown }
+
+pub fn adjust(change: pure fn(edit Settings)) {
+  if @is_sample { change(edit @sample_settings) } else { @saved.change(change) }
+}

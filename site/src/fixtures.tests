@@ -1,0 +1,56 @@
+// Logs that are simple enough to work out by hand, and the steps that page tests share.
+import test_tabs { BrowserTab, css, open_tab, wait }
+
+pub const header = "time,bsp,aws,awa,hdg,rpm\n"
+
+// 2026-06-12 at 10:00.
+pub const ten_o_clock = 1_781_258_400
+
+// A row every 5 seconds, of what the instruments would show in a steady northerly.
+pub fn leg(from: Int, rows: Int, wind: F64, angle: F64, speed: F64, rpm: Str = "0") -> Text {
+  ahead = wind * angle.to_radians().cos() + speed
+  abeam = wind * angle.to_radians().sin()
+  felt = "{ahead.hypot(abeam).to_fixed(2)},{abeam.atan2(ahead).to_degrees().to_fixed(1)}"
+  heading = (360.0 - angle).floor_mod(360.0)
+  List
+    .filled_by(rows, i => "{ten_o_clock + from + 5 * i},{speed},{felt},{heading},{rpm}\n")
+    .join("")
+}
+
+// Twenty minutes in 8 knots. Each leg loses its first 45 seconds and its last 15, which is 12 of
+// its 60 readings, and the log's two ends lose one more each.
+//   10:00  beam reach on starboard, at 6.0 and then 6.4 knots  47 kept: 20 slow and 27 fast
+//   10:05  beam reach on port, at 5.8                          48 kept
+//   10:10  the same under engine, at 7.5                       none kept
+//   10:15  150° on starboard, at 5.0                           47 kept
+pub fn short_race() -> Text {
+  header
+    + leg(0, 30, 8.0, 90.0, 6.0)
+    + leg(150, 30, 8.0, 90.0, 6.4)
+    + leg(300, 60, 8.0, -90.0, 5.8)
+    + leg(600, 60, 8.0, -90.0, 7.5, rpm: "1800")
+    + leg(900, 60, 8.0, 150.0, 5.0)
+}
+
+pub fn go_to(tab: BrowserTab, stage: Str) { tab.click(css(".stages b", text: stage)) }
+
+pub fn paste_log(tab: BrowserTab, text: Str) {
+  go_to(tab, "Log")
+  tab.paste("Instrument readings", text)
+  tab.click("Add these readings")
+  wait(1s)
+}
+
+pub fn set_least_readings(tab: BrowserTab, count: Int) {
+  tab.type("Fewest readings", "{count}")
+  tab.press("enter")
+}
+
+// Opens the page at the targets for a log, with 40 readings enough for a cell.
+pub fn open_with(text: Str) -> BrowserTab {
+  tab = open_tab("/")
+  paste_log(tab, text)
+  go_to(tab, "Targets")
+  set_least_readings(tab, 40)
+  tab
+}

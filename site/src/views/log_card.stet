@@ -1,0 +1,149 @@
+// One log in the list, with whatever the navigator has to settle about it.
+import icons { Icon }
+import widgets/dialog
+import ../formats/columns { Field, Layout }
+import ../formats/log { Log }
+import ../formats/values { Unit }
+import ../rules/track { Reading }
+import ../sample/regatta { Day }
+import ../show
+import ../state/logbook { Entry }
+import ../state/workspace
+
+fn summary(readings: [Reading]) -> Text {
+  first = readings.min_by(it => it.time) else return "No readings"
+  last = readings.max_by(it => it.time) else first
+  "{show.readings(readings.size)}, {show.span(first.time, last.time)}"
+}
+
+pub view SampleCard(day: Day) {
+  <li>
+    <header>
+      <div><h3>{day.title}</h3><p>{summary(workspace.sample_days[Int(day)])}</p></div>
+    </header>
+  </li>
+}
+
+pub view LogCard(entry: Entry) {
+  fn remove() {
+    id = entry.id
+    if await dialog.confirm("Remove {entry.name}?", accept: "Remove", is_destructive: true) {
+      logbook.remove(id)
+    }
+  }
+
+  found = logbook.contents.get(entry.id)
+
+  <li>
+    <header>
+      <div>
+        <h3>{entry.name}</h3>
+        <p>
+          if found is some(contents) {
+            {summary(contents.log.readings)}
+          } else if logbook.lost.has(entry.id) {
+            "This browser no longer has it. Remove it, and add it again."
+          } else {
+            "Reading…"
+          }
+        </p>
+      </div>
+      <button class="ghost icon" aria-label="Remove {entry.name}" on.click={await remove()}>
+        <Icon name={icons.trash_2}/>
+      </button>
+    </header>
+    if found is some(contents) {
+      <EngineQuestion entry={entry} log={contents.log}/>
+      if entry.layout.missing().is_empty() { <Problems log={contents.log}/> }
+      <Columns entry={entry} names={contents.names}/>
+    }
+  </li>
+}
+
+view EngineQuestion(entry: Entry, log: Log) {
+  live unknown = log.readings.count(it => it.engine == :unknown)
+
+  if @unknown > 0 {
+    <div class="question" class.open={not entry.is_engine_off}>
+      <p>
+        "The engine isn't logged for {show.readings(@unknown)}. "
+        if entry.is_engine_off {
+          "Strike out any motoring under Discard."
+        } else {
+          "None of those count unless you vouch for them."
+        }
+      </p>
+      <label>
+        <input
+          type="checkbox"
+          checked={entry.is_engine_off}
+          on.change={logbook.revise(entry.id, it => it.is_engine_off = checked)}
+        />
+        "The engine was off wherever {entry.name} doesn't say"
+      </label>
+    </div>
+  }
+}
+
+view Problems(log: Log) {
+  if log.skipped > 0 {
+    <details class="problems">
+      <summary>"{log.skipped.with_noun("line", "lines")} couldn't be read"</summary>
+      <ul>
+        for problem in log.first_problems key problem.line {
+          <li>"Line {problem.line}: {problem.reason}"</li>
+        }
+      </ul>
+    </details>
+  }
+}
+
+view Columns(entry: Entry, names: [Text]) {
+  var starts_open = not entry.layout.missing().is_empty()
+
+  fn change(change_layout: pure fn(edit Layout)) {
+    logbook.revise(entry.id, it => change_layout(edit it.layout))
+  }
+
+  missing = entry.layout.missing().map(it => it.label.lower_ascii())
+
+  if not missing.is_empty() {
+    <p class="question open">"Choose a column for: {missing.join(", ")}."</p>
+  }
+  <details open={@starts_open}>
+    <summary>"Columns and units"</summary>
+    <div class="mapping">
+      for field in Field.all {
+        <label>
+          {field.label}
+          <select
+            value={entry.layout.columns.get(field)}
+            on.change={change(it => it.choose(field, value))}
+          >
+            <option value="">"None"</option>
+            for column, name in names key column { <option value={column}>{name}</option> }
+          </select>
+        </label>
+      }
+      <UnitChoice
+        label="Boat speed is in"
+        unit={entry.layout.boat_unit}
+        on.choose={change(it => it.boat_unit = value)}
+      />
+      <UnitChoice
+        label="Wind speed is in"
+        unit={entry.layout.wind_unit}
+        on.choose={change(it => it.wind_unit = value)}
+      />
+    </div>
+  </details>
+}
+
+view UnitChoice(label: Str, unit: Unit, on.choose: Unit) {
+  <label>
+    {label}
+    <select value={unit} on.change={on.choose(value)}>
+      for choice in Unit.all { <option value={choice.name}>{choice.label}</option> }
+    </select>
+  </label>
+}
