@@ -16,7 +16,7 @@
     transparent 2px 7px
   );
   --gutter: clamp(12px, 2.2vw, 28px);
-  --page-edge: max(var(--gutter), (100% - 1320px) / 2);
+  --page-edge: max(var(--gutter), (100% - 1440px) / 2);
 }
 
 html, body { background: var(--paper); font-variant-numeric: tabular-nums; }
@@ -92,8 +92,11 @@ main { padding: 18px var(--page-edge) 48px; }
 .beside { display: grid; grid-template-columns: minmax(0, 3fr) minmax(0, 2fr); gap: 16px; }
 .halves { display: grid; grid-template-columns: repeat(2, minmax(0, 1fr)); align-items: start; gap: 16px; }
 .note { font-size: 0.87rem; color: var(--muted-foreground); }
-.toolbar { display: flex; flex-wrap: wrap; align-items: start; gap: 12px 32px; margin-bottom: 16px; }
-.toolbar .dial { flex: 0 1 32rem; }
+.thirds { display: grid; grid-template-columns: minmax(0, 15fr) minmax(0, 9fr) minmax(0, 11fr); gap: 16px; }
+.spells { grid-column: 1 / -1; }
+.method { display: grid; grid-template-columns: minmax(0, 1fr) 7.5rem; align-items: start; gap: 24px; }
+.port { color: var(--port); }
+.starboard { color: var(--starboard); }
 
 .dial { gap: 2px; }
 .dial > span { display: flex; justify-content: space-between; gap: 8px; }
@@ -200,18 +203,41 @@ svg text { fill: var(--muted-foreground); font-size: 12px; text-anchor: middle; 
 
 .wind-picker button:hover { background: var(--secondary); }
 .wind-picker button[aria-pressed="true"] { background: var(--color); color: var(--card); }
-.rose-frame { display: grid; grid-template-columns: minmax(0, 1fr) auto; gap: 8px; }
-.rose-frame aside { display: flex; flex-direction: column; justify-content: space-between; }
-.rose-frame .legend { flex-direction: column; }
-.best { display: block; margin: 8px 0 0; }
-.best dt, .best small { display: block; font-size: 0.8rem; color: var(--muted-foreground); }
-.best dd { margin: 0 0 14px; }
-.best b { font-size: 1.35rem; }
+.rose-frame { display: grid; flex: 1; align-content: space-between; gap: 6px; }
+.best { display: grid; grid-auto-flow: column; grid-template: auto auto / 1fr 1fr; gap: 0 12px; margin: 10px 0 0; }
+.best dt, .best small { font-size: 0.8rem; font-weight: 400; color: var(--muted-foreground); }
+.best dd { display: flex; flex-wrap: wrap; align-items: baseline; gap: 0 6px; margin: 0; }
+.best b { font-size: 1.2rem; }
 .key { width: 18px; border-top: 2.5px solid var(--color, var(--primary)); }
 .key.old { border-top: 2px dotted var(--old); }
 .key.reading { border-top: 3px dotted var(--primary); opacity: 0.5; }
 
+/* The evidence */
+
+.headline { display: flex; align-items: center; gap: 12px; }
+.headline b { font-size: 2.2rem; font-weight: 650; line-height: 1.1; }
+.explanation { min-height: 3em; color: var(--muted-foreground); }
+.facts { display: grid; grid-template-columns: auto auto; gap: 0; margin: 0; }
+.facts > * { margin: 0; padding: 8px 0; border-top: 1px solid var(--border); font-size: 0.93rem; }
+.facts dt { font-weight: 400; }
+.facts dt:not([class]) { color: var(--muted-foreground); }
+.facts dd { padding-left: 8px; font-weight: 550; text-align: end; }
+
+.butterfly { display: block; width: 100%; max-height: 380px; }
+.butterfly text { font-size: 13px; }
+.bars rect { fill: currentColor; opacity: 0.75; }
+.bars text { fill: currentColor; text-anchor: start; }
+.axis { stroke: var(--input); }
+.marker path { stroke: currentColor; stroke-width: 2; }
+.marker text { fill: currentColor; font-weight: 600; }
+.marker.old { color: var(--old); stroke-dasharray: 2 3; }
+
+@media (900px <= width < 1240px) {
+  .thirds { grid-template-columns: minmax(0, 3fr) minmax(0, 2fr); }
+  .thirds > :nth-child(3) { grid-column: 1 / -1; }
+}
+
 @media (width < 900px) {
-  .beside, .halves { grid-template-columns: minmax(0, 1fr); }
+  .beside, .halves, .thirds { grid-template-columns: minmax(0, 1fr); }
   .panel { padding: 14px 12px; }
 }

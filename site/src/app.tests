@@ -117,3 +117,42 @@ test "a log still works when the browser can't save it" {
   expect tab.has_text(css(".toast"), "couldn't save Paste 1")
   expect tab.is_visible("240 readings, 12 Jun 10:00 to 10:19")
 }
+
+test "a cell shows the readings behind it" {
+  tab = open_with(short_race())
+  expect tab.texts(css(".explanation")) == ["The 75th percentile of 95 readings, from 2 spells."]
+  expect tab.texts(css(".facts dd")) == [
+    "5.80 kn from 48",
+    "6.40 kn from 47",
+    "5.80, 5.80, 6.40",
+    "8.00 kn at 90.0°",
+  ]
+
+  // At 6.4 knots the log rounds the wind to 10.24 knots at 51.3°, which gives 7.99.
+  expect tab.texts(css(".spells td")) == [
+    "12 Jun 10:00 to 10:04", "Starboard", "47", "7.99 kn", "90.0°", "6.40 kn",
+    "12 Jun 10:05 to 10:09", "Port", "48", "8.00 kn", "90.0°", "5.80 kn",
+  ]
+
+  // The tallest bar is 58 high, for port's 48 readings. Starboard's are for 20 and 27.
+  expect tab.attribute(css(".bars.port rect"), "height") == some("58")
+  expect tab.attribute(css(".bars.starboard rect:first-of-type"), "height") == some("24.2")
+  expect tab.attribute(css(".bars.starboard rect:last-of-type"), "height") == some("32.6")
+  expect tab.texts(css(".best b, .best small")) == ["150°", "4.33 kn made good"]
+
+  tab.click("40° in 6 kn: blank, too few readings")
+  expect tab.is_visible(
+    "It has 0 readings, and needs 40. There's no old target, so it stays blank."
+  )
+  expect tab.is_visible("No kept reading falls in this cell.")
+}
+
+// The outer ring is 7 knots and 280 units out, so a knot is 40 units.
+test "the diagram puts a target at its angle and speed" {
+  tab = open_with(short_race())
+  expect tab.attribute(css("circle.current"), "cx") == some("256")
+  expect tab.attribute(css("circle.current"), "cy") == some("0")
+  expect tab.attribute(css(".curve circle:not(.current)"), "cx") == some("100")
+  expect tab.attribute(css(".curve circle:not(.current)"), "cy") == some("173.2")
+  expect tab.attribute(css(".chosen .dashed"), "d") == some("")
+}

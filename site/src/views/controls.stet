@@ -40,24 +40,25 @@ pub view MethodControls() {
     workspace.adjust(it => it.method.least_readings = count)
   }
 
-  <Dial
-    label="Percentile"
-    shown={show.ordinal(pipeline.method.percentile)}
-    amount={pipeline.method.percentile}
-    least={50}
-    most={99}
-    on.set={set_percentile(value)}
-  >
-    "Near 50 is an ordinary day, which suits routing. Near 95 is a speed to chase."
-  </Dial>
-  <label>
-    "Fewest readings"
-    <input
-      inputmode="numeric"
-      aria-label="Fewest readings"
-      value={pipeline.method.least_readings}
-      on.change={set_least_readings(value)}
-    />
-    <small>"A cell with fewer isn't measured."</small>
-  </label>
+  <div class="method">
+    <Dial
+      label="Percentile"
+      shown={show.ordinal(pipeline.method.percentile)}
+      amount={pipeline.method.percentile}
+      least={50}
+      most={99}
+      on.set={set_percentile(value)}
+    >
+      "50 is an ordinary day, and 95 a speed to chase."
+    </Dial>
+    <label>
+      "Fewest readings"
+      <input
+        inputmode="numeric"
+        aria-label="Fewest readings"
+        value={pipeline.method.least_readings}
+        on.change={set_least_readings(value)}
+      />
+    </label>
+  </div>
 }

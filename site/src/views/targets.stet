@@ -1,5 +1,6 @@
 // The stage that shows the table of targets.
 import ./controls { MethodControls }
+import ./evidence { Evidence, Spells }
 import ./matrix { Matrix, name_of }
 import ../charts/polar_chart { PolarChart, WindPicker }
 import ../rules/polar { Cell }
@@ -9,19 +10,21 @@ import ../state/focus
 import ../state/pipeline
 
 pub view TargetsStage() {
-  <div class="toolbar"><MethodControls/></div>
-  <div class="beside">
+  <div class="thirds">
     <section class="panel">
       <header><h2>"Target boat speed"</h2><p>"In knots, by true wind angle and speed"</p></header>
+      <MethodControls/>
       <Matrix label="Targets">
         view content(cell) { <TargetCell cell={cell}/> }
       </Matrix>
       <Legend/>
     </section>
+    <Evidence/>
     <section class="panel">
       <WindPicker/>
       <div class="rose-frame"><PolarChart/><Aside/></div>
     </section>
+    <Spells/>
   </div>
 }
 
@@ -76,6 +79,11 @@ view Legend() {
 
 view Aside() {
   <aside>
+    <ul class="legend">
+      <li><i class="key target"></i>"Target"</li>
+      <li><i class="key reading"></i>"Reading"</li>
+      if not pipeline.old_polar.is_empty() { <li><i class="key old"></i>"Old polar"</li> }
+    </ul>
     <dl class="best">
       for course in Course.all {
         best = best_of(focus.column, course) else continue
@@ -86,10 +94,5 @@ view Aside() {
         </dd>
       }
     </dl>
-    <ul class="legend">
-      <li><i class="key target"></i>"Target"</li>
-      <li><i class="key reading"></i>"Reading"</li>
-      if not pipeline.old_polar.is_empty() { <li><i class="key old"></i>"Old polar"</li> }
-    </ul>
   </aside>
 }

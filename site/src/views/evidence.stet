@@ -1,0 +1,133 @@
+// The evidence behind the chosen cell.
+import fields
+import extra/data_table
+import ./matrix { name_of }
+import ../charts/butterfly { Butterfly, Marker }
+import ../rules/evidence { Run, runs_in, summarize }
+import ../rules/polar { Cell, Finding, speeds_of }
+import ../rules/wind { Sample, Tack }
+import ../show
+import ../state/focus
+import ../state/pipeline
+
+live samples: List<Sample> = pipeline.bins.at(focus.cell.place)
+live runs = runs_in(@samples)
+
+fn explanation(cell: Cell) -> Text {
+  shortfall =
+    "It has {show.readings(cell.count)}, and needs {pipeline.method.least_readings.with_commas()}"
+  match cell.target {
+    :measured(_) => "The {show.ordinal(pipeline.method.percentile)} percentile of {show.readings(cell.count)}, from {@runs.size.with_noun("spell", "spells")}."
+    :old(_) => "{shortfall}, so it keeps the old target."
+    :blank => "{shortfall}. There's no old target, so it stays blank."
+  }
+}
+
+fn markers(cell: Cell) -> List<Marker> {
+  var found = List<Marker>()
+  if cell.target is :measured(speed) {
+    found.push(Marker { kind: :target, label: "Target", value: speed })
+  }
+
+  if cell.old_speed is some(speed) {
+    found.push(Marker { kind: :old, label: "Old", value: speed })
+  }
+
+  found
+}
+
+fn describe(finding: Finding) -> Text {
+  speed = finding.speed else return "Too few ({finding.count.with_commas()})"
+  "{show.knots(speed)} kn from {finding.count.with_commas()}"
+}
+
+pub view Evidence() {
+  live summary = summarize(@samples)
+
+  cell = focus.cell
+
+  <section class="panel evidence" aria-label="Evidence">
+    <header><h2>{name_of(cell)}</h2></header>
+    <p class="headline">
+      match cell.target {
+        :measured(speed) => <b>"{show.knots(speed)} kn"</b> <span class="badge primary">
+          "Measured"
+        </span>
+        :old(speed) => <b>"{show.knots(speed)} kn"</b> <span class="badge warning">
+          "Old target"
+        </span>
+        :blank => <b>"No target"</b> <span class="badge">"Blank"</span>
+      }
+    </p>
+    <p class="explanation">{explanation(cell)}</p>
+    found = @summary else return
+    <Butterfly
+      label="Boat speeds in this cell, on each tack"
+      port={speeds_of(@samples.filter(it => it.tack() == :port))}
+      starboard={speeds_of(@samples.filter(it => it.tack() == :starboard))}
+      markers={markers(cell)}
+    >
+      view tick(speed) { {show.knots(speed)} }
+    </Butterfly>
+    <dl class="facts">
+      for tack in Tack.all {
+        <dt class={tack.name}>{tack.label}</dt> <dd>{describe(cell.on(tack))}</dd>
+      }
+      if cell.gain() is some(gain) {
+        <dt>"Against the old polar"</dt> <dd>"{show.signed_knots(gain)} kn"</dd>
+      }
+      <dt>"Slowest, median, fastest"</dt>
+      <dd>
+        "{show.knots(found.slowest)}, {show.knots(found.median)}, {show.knots(found.fastest)}"
+      </dd>
+      <dt>"Mean true wind"</dt>
+      <dd>"{show.knots(found.wind)} kn at {show.degrees(found.angle)}"</dd>
+    </dl>
+  </section>
+}
+
+data RunRow { from: Int, to: Int, tack: Tack, count: Int, wind: Int, angle: Int, median: Int }
+RunRow is fields.Fields
+
+fn row_of(run: Run) -> RunRow {
+  found = run.summary
+  RunRow {
+    from: found.spell.from,
+    to: found.spell.to,
+    tack: run.tack,
+    count: found.count,
+    wind: found.wind,
+    angle: found.angle,
+    median: found.median,
+  }
+}
+
+pub view Spells() {
+  live columns = [
+    data_table.column("from", "When"),
+    data_table.column("tack", "Tack"),
+    data_table.column("count", "Readings"),
+    data_table.column("wind", "Mean wind"),
+    data_table.column("angle", "Mean angle"),
+    data_table.column("median", "Median speed"),
+  ]
+  live table =
+    data_table.table(@runs.map(row_of), row => "{row.from}", @columns, default_sort: "from")
+
+  <section class="panel spells">
+    <header><h2>"The spells behind {name_of(focus.cell)}"</h2></header>
+    <data_table.Table table={@table} label="Spells" empty="No kept reading falls in this cell.">
+      view cell(row, field) {
+        match field {
+          "from" => "{show.span(row.from, row.to)}"
+          "tack" => <span class={row.tack.name}>{row.tack.label}</span>
+          "count" => "{row.count.with_commas()}"
+          "wind" => "{show.knots(row.wind)} kn"
+          "angle" => "{show.degrees(row.angle)}"
+          else => "{show.knots(row.median)} kn"
+        }
+      }
+    </data_table.Table>
+    if @table.page_count > 1 { <data_table.Footer table={@table}/> }
+  </section>
+}
