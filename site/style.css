@@ -93,6 +93,7 @@ main { padding: 18px var(--page-edge) 48px; }
 .halves { display: grid; grid-template-columns: repeat(2, minmax(0, 1fr)); align-items: start; gap: 16px; }
 .note { font-size: 0.87rem; color: var(--muted-foreground); }
 .thirds { display: grid; grid-template-columns: minmax(0, 15fr) minmax(0, 9fr) minmax(0, 11fr); gap: 16px; }
+.with-controls { display: grid; grid-template-columns: 20rem minmax(0, 1fr); align-items: start; gap: 16px; }
 .spells { grid-column: 1 / -1; }
 .method { display: grid; grid-template-columns: minmax(0, 1fr) 7.5rem; align-items: start; gap: 24px; }
 .port { color: var(--port); }
@@ -131,6 +132,7 @@ main { padding: 18px var(--page-edge) 48px; }
 .problems summary { color: var(--warning); }
 .question { display: grid; gap: 6px; padding: 10px 12px; border-radius: 8px; background: var(--muted); }
 .question.open { background: var(--warning-soft); }
+.advice { display: flex; flex-wrap: wrap; align-items: center; justify-content: space-between; min-height: 3.5rem; }
 .mapping { display: grid; grid-template-columns: repeat(auto-fill, minmax(10rem, 1fr)); gap: 10px; margin-top: 8px; }
 
 /* The polar tables */
@@ -238,6 +240,6 @@ svg text { fill: var(--muted-foreground); font-size: 12px; text-anchor: middle; 
 }
 
 @media (width < 900px) {
-  .beside, .halves, .thirds { grid-template-columns: minmax(0, 1fr); }
+  .beside, .halves, .thirds, .with-controls { grid-template-columns: minmax(0, 1fr); }
   .panel { padding: 14px 12px; }
 }

@@ -7,6 +7,7 @@ import ./state/focus { Stage }
 import ./state/logbook
 import ./state/pipeline
 import ./state/workspace
+import ./views/calibrate { CalibrateStage }
 import ./views/log { LogStage }
 import ./views/targets { TargetsStage }
 
@@ -39,6 +40,8 @@ view Page() {
 fn outcome(stage: Stage) -> Text {
   match stage {
     :log => show.readings(pipeline.track.readings.size)
+    :calibrate if pipeline.better_vane is not none => "Check the vane"
+    :calibrate => "Vane {show.signed_degrees(pipeline.calibration.vane)}"
     :targets => "{pipeline.measured_count} of {pipeline.cells.size} measured"
   }
 }
@@ -61,6 +64,7 @@ view CurrentStage() {
 
   match focus.stage {
     :log => <LogStage/>
+    :calibrate => <CalibrateStage/>
     :targets => <TargetsStage/>
   }
 }

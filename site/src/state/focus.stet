@@ -6,6 +6,7 @@ import ../rules/polar { Cell }
 
 pub table Stage | title: Str {
   log           | "Log"
+  calibrate     | "Calibrate"
   targets       | "Targets"
 }
 

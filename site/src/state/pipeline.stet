@@ -5,6 +5,7 @@ import ../rules/grid { Axis, Grid }
 import ../rules/polar { Polar }
 import ../rules/sieve { sift }
 import ../rules/track { Track }
+import ../rules/vane { CloseHauled }
 import ../rules/wind { Passage }
 
 pub live calibration = workspace.settings.calibration
@@ -29,3 +30,11 @@ pub live polar = Polar(@bins, @grid, @old_polar, @method)
 pub live cells = @polar.cells()
 pub live kept_count = @judged.count(it => it.verdict == :kept)
 pub live measured_count = @cells.count(cell => cell.target is :measured(_))
+
+pub live close_hauled = CloseHauled(@judged)
+
+// An offset to suggest for the vane. A change of under half a degree isn't worth making.
+pub live better_vane = match @close_hauled.even_offset(@calibration) {
+  some(offset) if (offset - @calibration.vane).abs() >= 5 => some(offset)
+  else => none
+}
