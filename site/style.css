@@ -234,6 +234,39 @@ svg text { fill: var(--muted-foreground); font-size: 12px; text-anchor: middle; 
 .marker text { fill: currentColor; font-weight: 600; }
 .marker.old { color: var(--old); stroke-dasharray: 2 3; }
 
+/* The timeline and the wind triangle */
+
+.boat_speed, .wind_direction, .true_angle { color: light-dark(#33495a, #c2d2de); }
+.apparent_speed { color: light-dark(#b4591a, #f2a066); }
+.true_speed { color: light-dark(#0f78a0, #62c4e8); }
+
+.navigation { display: flex; flex-wrap: wrap; align-items: center; gap: 2px; }
+.navigation p { display: flex; flex: 1 1 16rem; flex-wrap: wrap; align-items: baseline; gap: 0 12px; }
+.timeline, .times { margin-left: 3.4rem; }
+.timeline { position: relative; display: grid; gap: 8px; cursor: crosshair; touch-action: pan-y; user-select: none; }
+.timeline svg { display: block; width: 100%; }
+.lane { position: relative; margin: 0; }
+.lane figcaption { margin: 0 0 2px; color: inherit; font-size: 0.85rem; font-weight: 600; }
+.lane svg { height: 112px; border-radius: 4px; background: var(--muted); }
+.lane small { position: absolute; right: calc(100% + 6px); color: var(--muted-foreground); white-space: nowrap; }
+.lane .highest { bottom: 96px; }
+.lane .lowest { bottom: 0; }
+.trace, .gaps { fill: none; stroke: currentColor; stroke-linejoin: round; vector-effect: non-scaling-stroke; }
+.trace { stroke-width: 1.2; }
+.gaps { stroke: var(--input); stroke-dasharray: 3 3; }
+.shade { fill: var(--foreground); opacity: 0.1; }
+.cursor, .brush { position: absolute; inset-block: 0; pointer-events: none; }
+.cursor { border-left: 1.5px solid var(--foreground); }
+.brush { background: color-mix(in srgb, var(--ring) 25%, transparent); }
+.times { display: flex; justify-content: space-between; margin-top: -6px; }
+.times, .scrubbers { font-size: 0.8rem; color: var(--muted-foreground); }
+.scrubbers { display: grid; grid-template-columns: 3.4rem minmax(0, 1fr); align-items: center; }
+.scrubbers > input { width: 100%; max-width: none; }
+
+.triangle { width: 100%; max-height: 280px; fill: none; stroke-width: 2.5; stroke-linecap: round; }
+.triangle path { stroke: currentColor; }
+.triangle .hull { fill: var(--accent); stroke: var(--input); stroke-width: 1; }
+
 @media (900px <= width < 1240px) {
   .thirds { grid-template-columns: minmax(0, 3fr) minmax(0, 2fr); }
   .thirds > :nth-child(3) { grid-column: 1 / -1; }
@@ -242,4 +275,5 @@ svg text { fill: var(--muted-foreground); font-size: 12px; text-anchor: middle; 
 @media (width < 900px) {
   .beside, .halves, .thirds, .with-controls { grid-template-columns: minmax(0, 1fr); }
   .panel { padding: 14px 12px; }
+  .times > :nth-child(even) { display: none; }
 }

@@ -10,6 +10,7 @@ import ./state/workspace
 import ./views/calibrate { CalibrateStage }
 import ./views/log { LogStage }
 import ./views/targets { TargetsStage }
+import ./views/true_wind { TrueWindStage }
 
 view Page() {
   <header class="masthead">
@@ -42,6 +43,10 @@ fn outcome(stage: Stage) -> Text {
     :log => show.readings(pipeline.track.readings.size)
     :calibrate if pipeline.better_vane is not none => "Check the vane"
     :calibrate => "Vane {show.signed_degrees(pipeline.calibration.vane)}"
+    :true_wind => match pipeline.median_wind {
+      some(speed) => "Median {show.knots(speed)} kn"
+      none => "None yet"
+    }
     :targets => "{pipeline.measured_count} of {pipeline.cells.size} measured"
   }
 }
@@ -65,6 +70,7 @@ view CurrentStage() {
   match focus.stage {
     :log => <LogStage/>
     :calibrate => <CalibrateStage/>
+    :true_wind => <TrueWindStage/>
     :targets => <TargetsStage/>
   }
 }

@@ -183,3 +183,39 @@ test "correcting both speeds by a quarter moves a target to the next wind" {
   go_to(tab, "Targets")
   expect tab.is_visible("90° in 10 kn: 8.00 kn from 95 readings")
 }
+
+test "a reading's true wind is shown beside what was felt aboard" {
+  tab = open_with(short_race())
+  go_to(tab, "True wind")
+  tab.type("Reading", "10")
+  expect tab.is_visible("12 Jun 10:00:50") and tab.is_visible("Median 8.00 kn")
+  expect tab.texts(css(".facts dd"))
+    == ["10.00 kn, 53.1° starboard", "6.00 kn", "8.00 kn, 90.0° starboard", "0.0°"]
+}
+
+test "the timeline zooms and pans, and starts over when the logs change" {
+  tab = open_with(short_race())
+  go_to(tab, "True wind")
+  tab.type("Reading", "0")
+  tab.click("Zoom in")
+  expect tab.texts(css(".navigation b")) == ["12 Jun 10:00 to 10:06"]
+  tab.click("Later")
+  expect tab.texts(css(".navigation b")) == ["12 Jun 10:03 to 10:09"]
+  paste_log(tab, header + leg(86_400, 1, 8.0, 90.0, 6.0))
+  go_to(tab, "True wind")
+  expect tab.texts(css(".navigation b")) == ["12 Jun 10:00 to 13 Jun 10:00"]
+}
+
+test "dragging backward across the timeline zooms in, and a click doesn't" {
+  tab = open_with(short_race())
+  go_to(tab, "True wind")
+  timeline = css(".timeline")
+  width = tab.bounding_box(timeline).width
+  tab.click(timeline)
+  expect tab.is_disabled("Show all")
+  tab.point_at(timeline, width * 0.74, 40.0)
+  tab.pointer_down()
+  tab.point_at(timeline, width * 0.51, 40.0)
+  tab.pointer_up()
+  expect tab.texts(css(".navigation b")) == ["12 Jun 10:10 to 10:14"]
+}

@@ -12,6 +12,10 @@ pub fn degrees(angle: Int) -> Text { "{(F64(angle) / 10.0).to_fixed(1)}°" }
 
 pub fn signed_degrees(angle: Int) -> Text { "{sign(angle)}{degrees(angle.abs())}" }
 
+pub fn off_the_bow(angle: Int) -> Text {
+  "{degrees(angle.abs())} {if angle < 0 { "port" } else { "starboard" }}"
+}
+
 pub fn sign(number: Int) -> Str {
   if number < 0 { "−" } else if number > 0 { "+" } else { "" }
 }

@@ -7,6 +7,7 @@ import ../rules/polar { Cell }
 pub table Stage | title: Str {
   log           | "Log"
   calibrate     | "Calibrate"
+  true_wind     | "True wind"
   targets       | "Targets"
 }
 

@@ -2,6 +2,7 @@
 import ./workspace
 import ../rules/bins { Bins }
 import ../rules/grid { Axis, Grid }
+import ../rules/percentile { percentile }
 import ../rules/polar { Polar }
 import ../rules/sieve { sift }
 import ../rules/track { Track }
@@ -31,6 +32,7 @@ pub live cells = @polar.cells()
 pub live kept_count = @judged.count(it => it.verdict == :kept)
 pub live measured_count = @cells.count(cell => cell.target is :measured(_))
 
+pub live median_wind = percentile(@passage.samples.map(it => Int(it.true_speed)), 50)
 pub live close_hauled = CloseHauled(@judged)
 
 // An offset to suggest for the vane. A change of under half a degree isn't worth making.
