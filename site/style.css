@@ -74,6 +74,7 @@ main { padding: 18px var(--page-edge) 48px; }
 .stages small { color: inherit; font-weight: 400; opacity: 0.75; }
 
 .panel {
+  --background: var(--card);
   display: flex;
   flex-direction: column;
   gap: 12px;
@@ -266,6 +267,29 @@ svg text { fill: var(--muted-foreground); font-size: 12px; text-anchor: middle; 
 .triangle { width: 100%; max-height: 280px; fill: none; stroke-width: 2.5; stroke-linecap: round; }
 .triangle path { stroke: currentColor; }
 .triangle .hull { fill: var(--accent); stroke: var(--input); stroke-width: 1; }
+
+/* What was discarded */
+
+.verdict-kept { --color: #36a8cf; }
+.verdict-engine { --color: light-dark(#3d4852, #aab6c0); }
+.verdict-engine_unknown { --color: #a9825a; }
+.verdict-struck { --color: #d6456f; }
+.verdict-stopped { --color: light-dark(#aeb7bf, #56626c); }
+.verdict-maneuver { --color: #f2a93b; }
+.verdict-gap { --color: #7b9a4b; }
+.verdict-unsteady { --color: #9667d9; }
+.verdict-off_table { --color: light-dark(#e6d3ae, #7a6c4f); }
+
+.bands { height: 40px; border-radius: 4px; shape-rendering: crispEdges; }
+.bands path { fill: var(--color); }
+.readout { display: flex; flex-wrap: wrap; gap: 2px 20px; padding: 8px 12px; border-radius: 8px; background: var(--muted); }
+.readout b { display: flex; align-items: center; gap: 6px; min-width: 8.5rem; }
+.tally, .struck { display: grid; margin: 0; padding: 0; list-style: none; }
+.tally { grid-template-columns: repeat(auto-fill, minmax(17rem, 1fr)); gap: 12px; }
+.tally li { display: grid; margin: 0; padding-left: 10px; border-left: 6px solid var(--color); }
+.tally small { color: var(--muted-foreground); }
+.struck:empty { display: none; }
+.struck li { display: flex; align-items: center; justify-content: space-between; gap: 8px; }
 
 @media (900px <= width < 1240px) {
   .thirds { grid-template-columns: minmax(0, 3fr) minmax(0, 2fr); }

@@ -8,6 +8,7 @@ import ./state/logbook
 import ./state/pipeline
 import ./state/workspace
 import ./views/calibrate { CalibrateStage }
+import ./views/discard { DiscardStage }
 import ./views/log { LogStage }
 import ./views/targets { TargetsStage }
 import ./views/true_wind { TrueWindStage }
@@ -47,6 +48,7 @@ fn outcome(stage: Stage) -> Text {
       some(speed) => "Median {show.knots(speed)} kn"
       none => "None yet"
     }
+    :discard => "{show.share(pipeline.kept_count, pipeline.judged.size)} kept"
     :targets => "{pipeline.measured_count} of {pipeline.cells.size} measured"
   }
 }
@@ -71,6 +73,7 @@ view CurrentStage() {
     :log => <LogStage/>
     :calibrate => <CalibrateStage/>
     :true_wind => <TrueWindStage/>
+    :discard => <DiscardStage/>
     :targets => <TargetsStage/>
   }
 }

@@ -8,6 +8,7 @@ pub table Stage | title: Str {
   log           | "Log"
   calibrate     | "Calibrate"
   true_wind     | "True wind"
+  discard       | "Discard"
   targets       | "Targets"
 }
 

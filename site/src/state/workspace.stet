@@ -3,6 +3,7 @@
 import storage
 import ./logbook
 import ./settings { Settings }
+import ../rules/sieve { Spell }
 import ../sample/boat { designer_polar }
 import ../sample/regatta { Day, simulate_day }
 
@@ -23,3 +24,9 @@ pub fn show_sample(is_shown: Bool) { @is_sample = is_shown }
 pub fn adjust(change: pure fn(edit Settings)) {
   if @is_sample { change(edit @sample_settings) } else { @saved.change(change) }
 }
+
+pub fn strike(spell: Spell) {
+  adjust(it => if not it.struck.has(spell) { it.struck.push(spell) })
+}
+
+pub fn restore(spell: Spell) { adjust(it => it.struck.retain(other => other != spell)) }

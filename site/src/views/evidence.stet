@@ -5,10 +5,12 @@ import ./matrix { name_of }
 import ../charts/butterfly { Butterfly, Marker }
 import ../rules/evidence { Run, runs_in, summarize }
 import ../rules/polar { Cell, Finding, speeds_of }
+import ../rules/sieve { Spell }
 import ../rules/wind { Sample, Tack }
 import ../show
 import ../state/focus
 import ../state/pipeline
+import ../state/stretch
 
 live samples: List<Sample> = pipeline.bins.at(focus.cell.place)
 live runs = runs_in(@samples)
@@ -86,14 +88,14 @@ pub view Evidence() {
   </section>
 }
 
-data RunRow { from: Int, to: Int, tack: Tack, count: Int, wind: Int, angle: Int, median: Int }
+data RunRow { when: Text, spell: Spell, tack: Tack, count: Int, wind: Int, angle: Int, median: Int }
 RunRow is fields.Fields
 
 fn row_of(run: Run) -> RunRow {
   found = run.summary
   RunRow {
-    from: found.spell.from,
-    to: found.spell.to,
+    when: show.timestamp(found.spell.from),
+    spell: found.spell,
     tack: run.tack,
     count: found.count,
     wind: found.wind,
@@ -102,24 +104,32 @@ fn row_of(run: Run) -> RunRow {
   }
 }
 
+fn look_at(spell: Spell) {
+  stretch.show_spell(spell)
+  focus.go_to(:discard)
+}
+
 pub view Spells() {
   live columns = [
-    data_table.column("from", "When"),
+    data_table.column("when", "When"),
     data_table.column("tack", "Tack"),
     data_table.column("count", "Readings"),
     data_table.column("wind", "Mean wind"),
     data_table.column("angle", "Mean angle"),
     data_table.column("median", "Median speed"),
   ]
-  live table =
-    data_table.table(@runs.map(row_of), row => "{row.from}", @columns, default_sort: "from")
+  live table = data_table.table(@runs.map(row_of), row => row.when, @columns, default_sort: "when")
 
   <section class="panel spells">
-    <header><h2>"The spells behind {name_of(focus.cell)}"</h2></header>
+    <header>
+      <h2>"The spells behind {name_of(focus.cell)}"</h2><p>"Open one to see it in the log"</p>
+    </header>
     <data_table.Table table={@table} label="Spells" empty="No kept reading falls in this cell.">
       view cell(row, field) {
         match field {
-          "from" => "{show.span(row.from, row.to)}"
+          "when" => <button class="link" on.click={look_at(row.spell)}>
+            {show.span(row.spell.from, row.spell.to)}
+          </button>
           "tack" => <span class={row.tack.name}>{row.tack.label}</span>
           "count" => "{row.count.with_commas()}"
           "wind" => "{show.knots(row.wind)} kn"

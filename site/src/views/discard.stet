@@ -1,0 +1,160 @@
+// The stage that shows which readings were left out, and why.
+import icons { Icon }
+import ./controls { Dial }
+import ../charts/timeline { Timeline }
+import ../rules/sieve { Judged, Limits, Spell, Verdict }
+import ../show
+import ../state/pipeline
+import ../state/stretch
+import ../state/workspace
+
+table reason(verdict: Verdict) -> Str {
+  :kept           => "Steady sailing"
+  :engine         => "It was running, or was about to, or just had"
+  :engine_unknown => "The log doesn't say. Vouch for it under Log"
+  :struck         => "You left these out"
+  :stopped        => "Under half a knot"
+  :maneuver       => "A tack, a gybe or a turn, and the recovery"
+  :gap            => "A turn could hide in 15 silent seconds"
+  :unsteady       => "The wind, the angle or the speed swung"
+  :off_table      => "No row or column is near enough"
+}
+
+fn limit(change: pure fn(edit Limits)) { workspace.adjust(it => change(edit it.limits)) }
+
+pub view DiscardStage() {
+  <div class="with-controls">
+    <div class="stack">
+      <LimitControls/>
+      <StruckSpells/>
+    </div>
+    <div class="stack">
+      <section class="panel">
+        <Timeline quantities={[:boat_speed, :true_angle, :true_speed]} shows_verdicts={true}/>
+        if stretch.shown.get(stretch.cursor) is some(judged) { <Readout judged={judged}/> }
+      </section>
+      <Tally/>
+    </div>
+  </div>
+}
+
+view LimitControls() {
+  now = pipeline.limits
+
+  <section class="panel">
+    <header><h2>"What to discard"</h2></header>
+    <Dial
+      label="Widest turn"
+      shown="{now.turn_degrees}°"
+      amount={now.turn_degrees}
+      least={5}
+      most={30}
+      on.set={limit(it => it.turn_degrees = value)}
+    >
+      "Any wider is a maneuver, as is every tack or gybe."
+    </Dial>
+    <Dial
+      label="Time to settle"
+      shown="{now.settle_seconds} s"
+      amount={now.settle_seconds}
+      least={15}
+      most={180}
+      step={5}
+      on.set={limit(it => it.settle_seconds = value)}
+    >
+      "After a maneuver or the engine. The 15 seconds before always go too."
+    </Dial>
+    <Dial
+      label="Swing in wind speed"
+      shown="{show.knots(now.wind_swing)} kn"
+      amount={now.wind_swing}
+      least={50}
+      most={1000}
+      step={25}
+      on.set={limit(it => it.wind_swing = value)}
+    />
+    <Dial
+      label="Swing in wind angle"
+      shown={show.degrees(now.angle_swing)}
+      amount={now.angle_swing}
+      least={50}
+      most={600}
+      step={10}
+      on.set={limit(it => it.angle_swing = value)}
+    />
+    <Dial
+      label="Swing in boat speed"
+      shown="{show.knots(now.speed_swing)} kn"
+      amount={now.speed_swing}
+      least={10}
+      most={400}
+      step={5}
+      on.set={limit(it => it.speed_swing = value)}
+    >
+      "A swing is from lowest to highest, in the half minute around a reading."
+    </Dial>
+    <button disabled={now == Limits {}} on.click={workspace.adjust(it => it.limits = Limits {})}>
+      "Use the usual limits"
+    </button>
+  </section>
+}
+
+fn strike_shown() {
+  from = stretch.shown.first() else return
+  to = stretch.shown.last() else return
+  workspace.strike(Spell { from: from.sample.time, to: to.sample.time })
+}
+
+view StruckSpells() {
+  <section class="panel" tabindex="-1">
+    <header><h2>"Strike out by hand"</h2></header>
+    <p class="note">
+      "Zoom in on a tow, a torn sail or motoring that wasn't logged, and strike it out."
+    </p>
+    <button disabled={stretch.is_whole} on.click={strike_shown()}>
+      <Icon name={icons.scissors}/>"Strike out the stretch shown"
+    </button>
+    <ul class="struck">
+      for i, spell in pipeline.struck key i {
+        when = show.span(spell.from, spell.to)
+        <li>
+          <button class="link" on.click={stretch.show_spell(spell)}>{when}</button>
+          <button class="small" aria-label="Restore {when}" on.click={workspace.restore(spell)}>
+            "Restore"
+          </button>
+        </li>
+      }
+    </ul>
+  </section>
+}
+
+view Readout(judged: Judged) {
+  sample = judged.sample
+
+  <p class="readout">
+    <b><i class="swatch verdict-{judged.verdict.name}"></i>{judged.verdict.label}</b>
+    <span>{show.instant(sample.time)}</span>
+    <span>"{show.knots(sample.boat_speed)} kn of boat speed"</span>
+    <span>"{show.knots(sample.true_speed)} kn of wind, {show.off_the_bow(sample.true_angle)}"</span>
+  </p>
+}
+
+view Tally() {
+  live counts = Verdict.all.map(verdict => pipeline.judged.count(it => it.verdict == verdict))
+
+  <section class="panel">
+    <header><h2>"What became of all {show.readings(pipeline.judged.size)}"</h2></header>
+    <ul class="tally">
+      for verdict in Verdict.all {
+        count = @counts[Int(verdict)]
+        if count == 0 and verdict != :kept { continue }
+        <li class="verdict-{verdict.name}">
+          <b>
+            "{verdict.label}: {count.with_commas()} ({show.share(count, pipeline.judged.size)})"
+          </b>
+          <small>{reason(verdict)}</small>
+        </li>
+      }
+    </ul>
+  </section>
+}
