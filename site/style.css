@@ -215,6 +215,25 @@ svg text { fill: var(--muted-foreground); font-size: 12px; text-anchor: middle; 
 .key.old { border-top: 2px dotted var(--old); }
 .key.reading { border-top: 3px dotted var(--primary); opacity: 0.5; }
 
+/* The tacks */
+
+.stretched { align-items: stretch; }
+.cell.lead b { font-size: 0.92rem; white-space: nowrap; }
+.cell.lead small { white-space: nowrap; }
+.cell.lead.port { color: var(--port); background: color-mix(in srgb, var(--port) var(--tint), transparent); }
+.cell.lead.starboard { color: var(--starboard); background: color-mix(in srgb, var(--starboard) var(--tint), transparent); }
+.cell.lead:is(.port, .starboard) b { color: color-mix(in srgb, currentColor 70%, var(--foreground)); }
+.leads { display: grid; grid-template-columns: repeat(auto-fit, minmax(9rem, 1fr)); gap: 12px; margin: 0; }
+.leads dt { font-weight: 400; color: var(--muted-foreground); }
+.leads dd { margin: 0; }
+.leads dd:not(.note) { font-size: 1.15rem; font-weight: 650; }
+.side text { fill: currentColor; font-size: 17px; font-weight: 600; }
+.side :is(.own, .mirrored, .cloud) { stroke: currentColor; }
+.side .own { stroke-width: 2.6; }
+.side .mirrored { stroke-width: 1.5; stroke-dasharray: 4 4; }
+.side circle { fill: currentColor; stroke: var(--card); stroke-width: 1.5; }
+.side circle.current { r: 6px; stroke: var(--foreground); stroke-width: 2; }
+
 /* The evidence */
 
 .headline { display: flex; align-items: center; gap: 12px; }

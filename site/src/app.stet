@@ -2,6 +2,7 @@ import icons { Icon }
 import widgets/dialog
 import widgets/tabs
 import widgets/toasts
+import ./rules/comparison { compare }
 import ./show
 import ./state/focus { Stage }
 import ./state/logbook
@@ -10,6 +11,7 @@ import ./state/workspace
 import ./views/calibrate { CalibrateStage }
 import ./views/discard { DiscardStage }
 import ./views/log { LogStage }
+import ./views/tacks { TacksStage, leader }
 import ./views/targets { TargetsStage }
 import ./views/true_wind { TrueWindStage }
 
@@ -50,6 +52,7 @@ fn outcome(stage: Stage) -> Text {
     }
     :discard => "{show.share(pipeline.kept_count, pipeline.judged.size)} kept"
     :targets => "{pipeline.measured_count} of {pipeline.cells.size} measured"
+    :tacks => compare(pipeline.cells).map(it => leader(it.lead)) else "Too few to compare"
   }
 }
 
@@ -75,6 +78,7 @@ view CurrentStage() {
     :true_wind => <TrueWindStage/>
     :discard => <DiscardStage/>
     :targets => <TargetsStage/>
+    :tacks => <TacksStage/>
   }
 }
 

@@ -10,6 +10,7 @@ pub table Stage | title: Str {
   true_wind     | "True wind"
   discard       | "Discard"
   targets       | "Targets"
+  tacks         | "Tacks"
 }
 
 pub var stage = Stage.targets
