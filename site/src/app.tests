@@ -1,4 +1,4 @@
-import test_tabs { css, open_tab, wait }
+import test_tabs { BrowserTab, css, open_tab, wait }
 import ./fixtures {
   go_to, header, leg, open_with, paste_log, set_least_readings, short_race, ten_o_clock,
 }
@@ -277,4 +277,46 @@ test "once its vane is straight, the sample shows its slow port tack upwind" {
   tab.type("Wind vane", "-30")
   go_to(tab, "Tacks")
   expect tab.texts(css(".leads dd"))[0].starts_with("Starboard +")
+}
+
+fn use_old_polar(tab: BrowserTab, text: Str) {
+  tab.click("Old polar…")
+  tab.paste("Old targets", text)
+  tab.click("Use this polar")
+}
+
+test "thin cells keep an old polar's targets, and a measured one doesn't" {
+  tab = open_with(short_race())
+  use_old_polar(tab, "TWA;8;12\n90;6.9;8.3\n150;5.1;\n")
+  set_least_readings(tab, 48)
+  expect tab.texts(css(".cell > *")) == ["6.40", "95", "8.30", "old", "5.10", "old", "–", "blank"]
+  expect tab.texts(css(".cell-legend li"))
+    == ["1 measured, with their readings", "2 old", "1 blank"]
+  expect tab.is_visible("−0.50 kn")
+  tab.click("150° in 8 kn: old target of 5.10 kn, too few readings")
+  expect tab.is_visible("It has 47 readings, and needs 48, so it keeps the old target.")
+  tab.click("Old polar…")
+  tab.click("Use none")
+  expect tab.count(css(".cell.blank")) == 3
+}
+
+test "an old polar with a mistake changes nothing" {
+  tab = open_with(short_race())
+  use_old_polar(tab, "TWA;8;12\n90;6.9;fast")
+  expect tab.is_visible("Line 2: “fast” isn't a boat speed.")
+  tab.click("Cancel")
+  expect tab.count(css(".cell.blank")) == 75
+}
+
+test "the rows and columns can be changed, but not to nonsense" {
+  tab = open_with(short_race())
+  tab.click("Rows and columns…")
+  tab.type("True wind angles", "90, 190")
+  expect tab.is_disabled("Apply")
+  tab.type("True wind angles", "100, 60")
+  tab.type("True wind speeds", "7.5 12")
+  tab.click("Apply")
+  expect tab.is_visible("100° in 7.5 kn: 6.40 kn from 95 readings") and tab.count(css(".cell")) == 4
+  go_to(tab, "Discard")
+  expect tab.is_visible("Off the table: 47 (20%)")
 }

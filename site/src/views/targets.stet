@@ -2,6 +2,7 @@
 import ./controls { MethodControls }
 import ./evidence { Evidence, Spells }
 import ./matrix { Matrix, name_of }
+import ./table_setup { SetupButtons }
 import ../charts/polar_chart { PolarChart, WindPicker }
 import ../rules/polar { Cell }
 import ../rules/vmg { Course, best_of }
@@ -18,6 +19,7 @@ pub view TargetsStage() {
         view content(cell) { <TargetCell cell={cell}/> }
       </Matrix>
       <Legend/>
+      <SetupButtons/>
     </section>
     <Evidence/>
     <section class="panel">
@@ -70,9 +72,9 @@ view Legend() {
   <ul class="legend cell-legend">
     <li>
       <i class="swatch measured"></i>
-      "{pipeline.measured_count} measured, over their count of readings"
+      "{pipeline.measured_count} measured, with their readings"
     </li>
-    <li><i class="swatch old"></i>"{@old_count} kept from the old polar"</li>
+    <li><i class="swatch old"></i>"{@old_count} old"</li>
     <li><i class="swatch blank"></i>"{@blank_count} blank"</li>
   </ul>
 }

@@ -1,0 +1,125 @@
+// Reads an old polar, in either of the layouts that routing programs use.
+import ./values { read_number, read_speed, tidy }
+import ../rules/grid { Axis, Grid, Mark }
+import ../rules/polar { OldTarget }
+
+pub data Unreadable { reason: Text }
+
+data Line { number: Int, cells: List<Text> }
+
+fn cells_of(line: Str) -> List<Text> {
+  separator = ["\t", ";", ","].first_where(it => line.contains(it))
+    else return line.words().list().map(it => copy it)
+  line.split_text(separator).list().map(it => it.trim())
+}
+
+fn lines_of(text: Str) -> List<Line> {
+  var found = List<Line>()
+  for index, line in tidy(text).lines() {
+    if line.is_blank() or line.trim().starts_with("!") or line.trim().starts_with("#") { continue }
+    var cells = cells_of(line)
+    while cells.size > 1 and cells[cells.size - 1].is_empty() { _ = cells.pop() }
+    found.push(Line { number: index + 1, cells })
+  }
+
+  found
+}
+
+fn Line.complaint(self, cell: Str, wanted: Str) -> Unreadable {
+  Unreadable { reason: "Line {@number}: “{cell.first_bytes(30)}” isn't {wanted}." }
+}
+
+pub fn read_angle_mark(text: Str) -> Mark? {
+  Mark.of(try ((try read_number(text)) * 10.0).round().to_int(0, 1800))
+}
+
+fn Line.wind(self, cell: Str) -> Mark {
+  read_speed(cell) else fail @complaint(cell, "a wind speed")
+}
+
+fn Line.angle(self, cell: Str) -> Mark {
+  read_angle_mark(cell) else fail @complaint(cell, "an angle from 0 to 180")
+}
+
+// Polars use both an empty cell and a zero for a target that isn't known.
+fn Line.target(self, wind: Mark, angle: Mark, cell: Str) -> OldTarget? {
+  if cell.is_empty() { return none }
+  speed = read_speed(cell) else fail @complaint(cell, "a boat speed")
+  if speed == 0 { none } else { OldTarget { wind, angle, speed } }
+}
+
+// Some grids have a zero in their corner. A row of pairs for no wind at all doesn't rise as they
+// do.
+fn Line.is_rising(self) -> Bool {
+  numbers = @cells[1..].filter_map(it => read_number(it))
+  for at in 1..numbers.size {
+    if numbers[at] <= numbers[at - 1] { return false }
+  }
+
+  true
+}
+
+// Wind speeds go across the top, and each row starts with its angle.
+fn read_grid(header: Line, rows: [Line]) -> List<OldTarget> {
+  winds = header.cells[1..].map(cell => header.wind(cell))
+  var targets = List<OldTarget>()
+  for row in rows {
+    if row.cells.size > header.cells.size {
+      fail Unreadable { reason: "Line {row.number} has more speeds than the top row has winds." }
+    }
+
+    angle = row.angle(row.cells[0])
+    for column, cell in row.cells[1..] {
+      if row.target(winds[column], angle, cell) is some(target) { targets.push(target) }
+    }
+  }
+
+  targets
+}
+
+// Each row has a wind speed, and then pairs of an angle and a boat speed.
+fn read_pairs(rows: [Line]) -> List<OldTarget> {
+  var targets = List<OldTarget>()
+  for row in rows {
+    wind = row.wind(row.cells[0])
+    var last_angle = -1
+    for at in 1..row.cells.size by 2 {
+      angle = row.angle(row.cells[at])
+
+      // This is what stops a grid that has lost its corner from being read as pairs.
+      if angle <= last_angle or at + 1 == row.cells.size {
+        fail Unreadable {
+          reason: "Line {row.number} isn't a wind speed and then rising angles, each with a speed. If this is a grid, put TWA in its top left corner.",
+        }
+      }
+
+      last_angle = angle
+      if row.target(wind, angle, row.cells[at + 1]) is some(target) { targets.push(target) }
+    }
+  }
+
+  targets
+}
+
+pub fn read_polar(text: Str) -> List<OldTarget> {
+  lines = lines_of(text)
+  first = lines.first() else fail Unreadable { reason: "There's nothing to read." }
+  targets = match (read_number(first.cells[0]), read_number(first.cells.get(1) else "")) {
+    (some(corner), some(_)) if corner == 0.0 and first.is_rising() => read_grid(first, lines[1..])
+    (some(_), _) => read_pairs(lines)
+    (none, some(_)) => read_grid(first, lines[1..])
+    (none, none) => read_pairs(lines[1..])
+  }
+
+  if targets.is_empty() { fail Unreadable { reason: "No target speeds were found." } }
+  targets
+}
+
+// A polar's own rows and columns. An angle that fewer than half of its winds have, such as one
+// wind's best upwind angle, doesn't get a row.
+pub fn grid_of(targets: [OldTarget]) -> Grid? {
+  winds = try Axis.of(targets.map(it => it.wind))
+  common =
+    targets.filter(target => 2 * targets.count(it => it.angle == target.angle) >= winds.marks.size)
+  Grid { winds, angles: try Axis.of(common.map(it => it.angle)) }
+}
