@@ -95,6 +95,8 @@ main { padding: 18px var(--page-edge) 48px; }
 .note { font-size: 0.87rem; color: var(--muted-foreground); }
 .thirds { display: grid; grid-template-columns: minmax(0, 15fr) minmax(0, 9fr) minmax(0, 11fr); gap: 16px; }
 .with-controls { display: grid; grid-template-columns: 20rem minmax(0, 1fr); align-items: start; gap: 16px; }
+.offers { display: grid; grid-template-columns: repeat(auto-fit, minmax(17rem, 1fr)); gap: 16px; }
+.offers button { align-self: start; margin-top: auto; }
 .spells { grid-column: 1 / -1; }
 .method { display: grid; grid-template-columns: minmax(0, 1fr) 7.5rem; align-items: start; gap: 24px; }
 .port { color: var(--port); }

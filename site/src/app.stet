@@ -10,6 +10,7 @@ import ./state/pipeline
 import ./state/workspace
 import ./views/calibrate { CalibrateStage }
 import ./views/discard { DiscardStage }
+import ./views/export { ExportStage }
 import ./views/log { LogStage }
 import ./views/tacks { TacksStage, leader }
 import ./views/targets { TargetsStage }
@@ -53,6 +54,7 @@ fn outcome(stage: Stage) -> Text {
     :discard => "{show.share(pipeline.kept_count, pipeline.judged.size)} kept"
     :targets => "{pipeline.measured_count} of {pipeline.cells.size} measured"
     :tacks => compare(pipeline.cells).map(it => leader(it.lead)) else "Too few to compare"
+    :export => "With the evidence"
   }
 }
 
@@ -79,6 +81,7 @@ view CurrentStage() {
     :discard => <DiscardStage/>
     :targets => <TargetsStage/>
     :tacks => <TacksStage/>
+    :export => <ExportStage/>
   }
 }
 

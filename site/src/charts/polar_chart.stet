@@ -88,6 +88,7 @@ view Curve(column: Size) {
         cx={point.x}
         cy={point.y}
         r="4"
+        role="presentation"
         on.click={focus.choose_cell(cell.place)}
       />
     }

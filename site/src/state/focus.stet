@@ -11,6 +11,7 @@ pub table Stage | title: Str {
   discard       | "Discard"
   targets       | "Targets"
   tacks         | "Tacks"
+  export        | "Export"
 }
 
 pub var stage = Stage.targets

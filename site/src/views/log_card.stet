@@ -32,14 +32,12 @@ pub view LogCard(entry: Entry) {
     }
   }
 
-  found = logbook.contents.get(entry.id)
-
   <li>
     <header>
       <div>
         <h3>{entry.name}</h3>
         <p>
-          if found is some(contents) {
+          if logbook.contents.get(entry.id) is some(contents) {
             {summary(contents.log.readings)}
           } else if logbook.lost.has(entry.id) {
             "This browser no longer has it. Remove it, and add it again."
@@ -52,7 +50,7 @@ pub view LogCard(entry: Entry) {
         <Icon name={icons.trash_2}/>
       </button>
     </header>
-    if found is some(contents) {
+    if logbook.contents.get(entry.id) is some(contents) {
       <EngineQuestion entry={entry} log={contents.log}/>
       if entry.layout.missing().is_empty() { <Problems log={contents.log}/> }
       <Columns entry={entry} names={contents.names}/>

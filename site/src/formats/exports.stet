@@ -1,0 +1,145 @@
+// The files that leave the page. Each one that has targets says which are old and which are blank.
+import csv
+import fields
+import ../rules/bins { Bins }
+import ../rules/evidence { runs_in, summarize }
+import ../rules/grid { Grid }
+import ../rules/polar { Cell, Method, Polar, Target }
+import ../rules/sieve { Judged, Limits }
+import ../rules/wind { Calibration }
+import ../show
+
+pub type Knots = Decimal(2)
+pub type Degrees = Decimal(1)
+pub type Source = measured | old | blank
+
+// A cell with its evidence. The fields' names are the file's columns.
+pub data CellRecord {
+  wind_kn: Knots,
+  angle_deg: Degrees,
+  target_kn: Knots?,
+  source: Source,
+  readings: Int,
+  spells: Int,
+  port_readings: Int,
+  port_kn: Knots?,
+  starboard_readings: Int,
+  starboard_kn: Knots?,
+  slowest_kn: Knots?,
+  median_kn: Knots?,
+  fastest_kn: Knots?,
+  mean_wind_kn: Knots?,
+  mean_angle_deg: Degrees?,
+  first_reading: Text?,
+  last_reading: Text?,
+  old_target_kn: Knots?,
+  percentile: Int,
+  fewest_readings: Int,
+}
+
+pub CellRecord is csv.Csv
+pub CellRecord is fields.Fields
+
+table source_of(target: Target) -> Source {
+  :measured(_) => :measured
+  :old(_)      => :old
+  :blank       => :blank
+}
+
+fn knots(speed: Int?) -> Knots? { Knots.units(try speed) }
+
+pub fn record_of(cell: Cell, bins: Bins, method: Method) -> CellRecord {
+  claim match cell.target {
+    :measured(speed) => result.source == :measured and result.target_kn?.units == some(speed)
+    :old(speed) => result.source == :old and result.target_kn?.units == some(speed)
+    :blank => result.source == :blank and result.target_kn is none
+  }
+
+  samples = bins.at(cell.place)
+  summary = summarize(samples)
+  CellRecord {
+    wind_kn: Knots.units(cell.wind),
+    angle_deg: Degrees.units(cell.angle),
+    target_kn: knots(cell.target.speed()),
+    source: source_of(cell.target),
+    readings: cell.count,
+    spells: runs_in(samples).size,
+    port_readings: cell.port.count,
+    port_kn: knots(cell.port.speed),
+    starboard_readings: cell.starboard.count,
+    starboard_kn: knots(cell.starboard.speed),
+    slowest_kn: knots(summary?.slowest),
+    median_kn: knots(summary?.median),
+    fastest_kn: knots(summary?.fastest),
+    mean_wind_kn: knots(summary?.wind),
+    mean_angle_deg: summary.map(it => Degrees.units(it.angle)),
+    first_reading: summary.map(it => show.timestamp(it.spell.from)),
+    last_reading: summary.map(it => show.timestamp(it.spell.to)),
+    old_target_kn: knots(cell.old_speed),
+    percentile: method.percentile,
+    fewest_readings: method.least_readings,
+  }
+}
+
+pub fn evidence_file(records: [CellRecord]) -> Text {
+  var out = csv.Writer.for_people(',')
+  out.write_header<CellRecord>()
+  for record in records {
+    out.write_record(record) catch e { panic("a cell can be written: {e}") }
+  }
+
+  out.take_text()
+}
+
+// Comments for the top of a polar, so that it can be made again.
+pub fn recipe(method: Method, calibration: Calibration, limits: Limits) -> Text {
+  """
+    ! The {show.ordinal(method.percentile)} percentile of boat speed, where a cell has {method.least_readings} readings or more
+    ! Corrections: vane {show.angle_mark(calibration.vane)} deg, wind speed {calibration.wind_percent}%, boat speed {calibration.boat_percent}%
+    ! Maneuvers: turns over {limits.turn_degrees} deg, with {limits.settle_seconds} s to settle
+    ! Swings: wind {show.knots(limits.wind_swing)} kn and {show.angle_mark(limits.angle_swing)} deg, boat {show.knots(limits.speed_swing)} kn
+
+    """
+}
+
+// A row for each wind speed, of angles and boat speeds. Unlike a grid, this layout has comments to
+// carry the marks, and can leave out a blank where a grid would need a zero.
+pub fn router_file(polar: Polar, grid: Grid) -> Text {
+  var out = ""
+  for column, wind in grid.winds.marks {
+    cells = polar.column(column)
+    for source in [Source.old, :blank] {
+      angles =
+        cells.filter(it => source_of(it.target) == source).map(it => show.angle_mark(it.angle))
+      if not angles.is_empty() {
+        out.add(
+          "! {show.wind_mark(wind)} kn, too few readings, {source.name} at {angles.join(" ")}\n"
+        )
+      }
+    }
+
+    pairs =
+      cells.filter_map(it => "{show.angle_mark(it.angle)}\t{show.knots(try it.target.speed())}")
+    if not pairs.is_empty() { out.add("{show.wind_mark(wind)}\t{pairs.join("\t")}\n") }
+  }
+
+  out
+}
+
+// Every reading after its corrections, with its verdict, and its cell if it was kept.
+pub fn readings_file(all: [Judged], grid: Grid) -> Text {
+  var out = "time,verdict,cell_wind_kn,cell_angle_deg,tack,boat_kn,true_wind_kn,true_angle_deg\r\n"
+  for judged in all {
+    sample = judged.sample
+    cell = match grid.place_of(sample) {
+      some(place) if judged.verdict == :kept => "{show.wind_mark(grid.winds.marks[place.column])},{show.angle_mark(grid.angles.marks[place.row])}"
+      else => ","
+    }
+
+    out.add("{show.timestamp(sample.time)},{judged.verdict.name},{cell},{sample.tack().name},")
+    out.add("{show.knots(sample.boat_speed)},{show.knots(sample.true_speed)},")
+    out.add("{show.angle_mark(sample.true_angle.abs())}\r\n")
+  }
+
+  out
+}
