@@ -368,3 +368,20 @@ test "the exported readings name a cell only for those that were kept" {
   expect lines[81] == "2026-06-12T10:06:40Z,kept,8,90,port,5.80,8.00,90"
   expect lines[141].starts_with("2026-06-12T10:11:40Z,engine,,,port,7.50,")
 }
+
+test "raw NMEA makes targets too" {
+  seconds = List.filled_by(200, i => {
+    """
+      $GPZDA,10{(i / 60).zero_pad(2)}{(i % 60).zero_pad(2)},12,06,2026,,
+      $IIVHW,,T,,M,6.00,N,,K
+      $IIMWV,306.9,R,10.0,N,A
+      $IIHDG,90.0,,,,
+      $ERRPM,E,1,0,,A
+      """
+  })
+
+  tab = open_with(seconds.join("\n"))
+  expect tab.is_visible("90° in 8 kn: 6.00 kn from 137 readings")
+  go_to(tab, "Log")
+  expect tab.texts(css(".logs li")) == ["Paste 1 199 readings, 12 Jun 10:00 to 10:03"]
+}

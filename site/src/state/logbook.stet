@@ -6,6 +6,7 @@ import storage
 import widgets/toasts
 import ../formats/columns { Layout, column_names, guess_layout, read_columns }
 import ../formats/log { Log }
+import ../formats/nmea { is_nmea, read_nmea }
 import ../rules/track { Reading, assume_engine_off }
 
 pub data Entry { key id: Text, name: Text, layout: Layout, is_engine_off: Bool = false }
@@ -13,8 +14,16 @@ pub data Entry { key id: Text, name: Text, layout: Layout, is_engine_off: Bool =
 data Shelf { entries: List<Entry> = [] }
 Shelf is Json
 
-// `layout` is the one that the log was read with.
-pub data Contents { layout: Layout, names: List<Text>, log: Log }
+// `layout` is the one that the log was read with. NMEA has no names for columns.
+pub data Contents { layout: Layout, names: List<Text>?, log: Log }
+
+fn Contents.new(text: Str, layout: Layout) -> Contents {
+  if is_nmea(text) {
+    return Contents { layout, names: none, log: read_nmea(text) }
+  }
+
+  Contents { layout, names: column_names(text), log: read_columns(text, layout) }
+}
 
 live shelf = storage.slot("logs", Shelf {})
 
@@ -44,11 +53,7 @@ task read_logs {
     if @contents.get(entry.id)?.layout == some(entry.layout) { continue }
     if not @texts.has(entry.id) { await fetch_text(entry.id) }
     text = @texts.get(entry.id) else continue
-    @contents[entry.id] = Contents {
-      layout: entry.layout,
-      names: column_names(text),
-      log: read_columns(text, entry.layout),
-    }
+    @contents[entry.id] = Contents(text, entry.layout)
   }
 }
 
@@ -62,7 +67,7 @@ fn fetch_text(id: Str) {
 }
 
 // Whether some text is worth adding, though its columns may still have to be chosen.
-pub fn looks_like_a_log(text: Str) -> Bool { column_names(text).size >= 5 }
+pub fn looks_like_a_log(text: Str) -> Bool { is_nmea(text) or column_names(text).size >= 5 }
 
 // The file is stored before it's listed, so that another tab never looks for it too soon.
 pub action add(name: Text, text: Text) {

@@ -34,7 +34,7 @@ fn add_log(name: Str, given: Str) -> Bool {
   text = tidy(given)
   if not logbook.looks_like_a_log(text) {
     toasts.show(
-      "{name} isn't a log. Its first row has to name at least five columns.",
+      "{name} isn't a log. It needs NMEA sentences, or a first row that names five columns or more.",
       kind: :error,
     )
     return false
@@ -95,7 +95,8 @@ view Intake() {
     </div>
     <p class="note">
       "Give a row of names, and then a row at least every 15 seconds with the date and time, speed "
-      "through the water, apparent wind speed and angle, heading and engine. Nothing leaves this browser."
+      "through the water, apparent wind speed and angle, heading and engine. Raw NMEA 0183 works "
+      "too. Nothing leaves this browser."
     </p>
   </uploads.DropZone>
 }

@@ -52,8 +52,10 @@ pub view LogCard(entry: Entry) {
     </header>
     if logbook.contents.get(entry.id) is some(contents) {
       <EngineQuestion entry={entry} log={contents.log}/>
-      if entry.layout.missing().is_empty() { <Problems log={contents.log}/> }
-      <Columns entry={entry} names={contents.names}/>
+      if contents.names is none or entry.layout.missing().is_empty() {
+        <Problems log={contents.log}/>
+      }
+      if contents.names is some(names) { <Columns entry={entry} names={names}/> }
     }
   </li>
 }

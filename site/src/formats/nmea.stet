@@ -1,0 +1,155 @@
+// Reads NMEA 0183, in which each instrument speaks in its own time. A reading is put together from
+// their latest words whenever the GPS gives a new second.
+import ./log { Log }
+import ./values { Unit, read_angle, read_bearing, read_engine, read_speed, read_time }
+import ../rules/track { Engine, Reading }
+import ../rules/units { Angle, Bearing, Speed, Time }
+
+// A value that's older than this is only used if it came since the previous time.
+const freshest_seconds = 5
+
+// `at` is the latest time that the GPS had given when the value came.
+data Heard<T> { value: T, at: Time? }
+
+type Listener {
+  log: Log = Log(),
+  clock: Time? = none,
+  boat_speed: Heard<Speed>? = none,
+  wind: Heard<(Speed, Angle)>? = none,
+  heading: Heard<Bearing>? = none,
+  engine: Heard<Engine>? = none,
+  heading_kind: Text? = none,
+}
+
+// A logger may put a time of its own before the dollar sign.
+fn sentence_in(line: Str) -> Str? {
+  sentence = (try line.cut('$').1).trim()
+  if sentence.size > 6 and sentence[5] == ',' { sentence } else { none }
+}
+
+pub fn is_nmea(text: Str) -> Bool {
+  text.first_bytes(4000).lines().count(line => sentence_in(line) is not none) >= 2
+}
+
+// The fields of a sentence, or none if it has a checksum that doesn't match.
+fn fields_of(sentence: Str) -> List<Str>? {
+  (body, checksum) = sentence.cut('*')
+  if checksum is some(written) {
+    var sum = u8(0)
+    for byte in body.bytes { sum ^= byte }
+    if written.first_bytes(2).parse_digits(16) != some(Int(sum)) { return none }
+  }
+
+  body.split(',').list()
+}
+
+// `clock` is like 103059.50.
+fn time_of(year: Str, month: Str, day: Str, clock: Str) -> Time? {
+  (hour, minute, second) = (try clock.slice(0, 2), try clock.slice(2, 4), try clock.slice(4, 6))
+  read_time("{year}-{month}-{day}T{hour}:{minute}:{second}Z")
+}
+
+fn time_in(kind: Str, fields: [Str]) -> Time? {
+  match (kind, fields) {
+    ("ZDA", [_, clock, day, month, year, ..]) => time_of(year, month, day, clock)
+    ("RMC", [_, clock, "A", _, _, _, _, _, _, date, ..]) =>
+      time_of("20{try date.slice(4, 6)}", try date.slice(2, 4), try date.slice(0, 2), clock)
+    else => none
+  }
+}
+
+table unit_named(letter: Str) -> Unit? {
+  "N"  => :knots
+  "M"  => :meters_a_second
+  "K"  => :kilometers_an_hour
+  else => none
+}
+
+fn wind_in(kind: Str, fields: [Str]) -> (Speed, Angle)? {
+  match (kind, fields) {
+    ("MWV", [_, angle, "R", speed, unit, "A", ..]) =>
+      (try read_speed(speed, unit: try unit_named(unit)), try read_angle(angle))
+    ("VWR", [_, angle, "R", speed, ..]) => (try read_speed(speed), try read_angle(angle))
+    ("VWR", [_, angle, "L", speed, ..]) => (try read_speed(speed), try read_angle("-{angle}"))
+    else => none
+  }
+}
+
+fn Listener.hear(edit self, line: Int, fields: [Str]) {
+  kind = fields[0].slice(2, 5) else return
+  if time_in(kind, fields) is some(now) { @tick(line, now) }
+  if wind_in(kind, fields) is some(value) { @wind = Heard { value, at: @clock } }
+  match (kind, fields) {
+    ("VHW", [_, _, _, _, _, speed, ..]) => @boat_speed = Heard {
+      value: read_speed(speed) else return,
+      at: @clock,
+    }
+    ("HDG" | "HDM" | "HDT", [_, heading, ..]) =>
+      @hear_heading(kind, read_bearing(heading) else return)
+    ("RPM", [_, _, _, revs, ..]) => @hear_engine(read_engine(revs))
+    else => {}
+  }
+}
+
+// True and magnetic headings differ, so mixing them would look like turning.
+fn Listener.hear_heading(edit self, kind: Str, value: Bearing) {
+  if @heading_kind is none { @heading_kind = kind }
+  if @heading_kind == some(kind) { @heading = Heard { value, at: @clock } }
+}
+
+fn Listener.hear_engine(edit self, value: Engine) {
+  if value == :on { @log.hear_engine() }
+  @engine = Heard { value, at: @clock }
+}
+
+fn fresh<T: Copy + Owned>(heard: Heard<T>?, previous: Time, now: Time) -> T? {
+  found = try heard
+  at = try found.at
+  if at == previous or 0 <= now - at <= freshest_seconds { found.value } else { none }
+}
+
+type Silent { instrument: Text }
+
+fn Listener.reading_at(self, previous: Time, now: Time) -> Reading {
+  (wind_speed, wind_angle) = fresh(@wind, previous, now)
+    else fail Silent { instrument: "apparent wind (MWV or VWR)" }
+  Reading {
+    time: now,
+    boat_speed: fresh(@boat_speed, previous, now)
+      else fail Silent { instrument: "boat speed (VHW)" },
+    wind_speed,
+    wind_angle,
+    heading: fresh(@heading, previous, now)
+      else fail Silent { instrument: "heading (HDG, HDM or HDT)" },
+    engine: fresh(@engine, previous, now) else :unknown,
+  }
+}
+
+fn Listener.tick(edit self, line: Int, now: Time) {
+  previous = replace(edit @clock, now) else return
+  if previous == now { return }
+  reading = @reading_at(previous, now) catch e {
+    @log.skip(line, "There's no recent {e.instrument}")
+    return
+  }
+
+  @log.add(reading)
+}
+
+pub fn read_nmea(text: Str) -> Log {
+  var listener = Listener {}, line_number = 0
+  for line in text.split('\n') {
+    line_number += 1
+    if fields_of(sentence_in(line) else continue) is some(fields) {
+      listener.hear(line_number, fields)
+    } else {
+      listener.log.skip(line_number, "Its checksum is wrong")
+    }
+  }
+
+  if listener.clock is none {
+    listener.log.skip(line_number, "The log never gives the time (RMC or ZDA)")
+  }
+
+  listener.log
+}

@@ -1,0 +1,52 @@
+import ./log { Problem }
+
+const instruments = "$IIVHW,,T,,M,6.50,N,,K\n$IIMWV,332.0,R,18.0,N,A\n$IIHDG,215.0,,,,\n"
+
+fn tick(second: Int) -> Text { "$GPZDA,1000{second.zero_pad(2)}.00,12,06,2026,,\n" }
+
+test "sentences are put together into a reading at each new second" {
+  log = read_nmea("""
+    $GPRMC,095959,A,5045.0,N,00118.0,W,6.9,210.0,120626,,
+    10:00:00.1 $IIVHW,,T,,M,6.50,N,,K
+    $IIMWV,332.0,R,9.26,M,A
+    $IIMWV,315.0,T,13.0,N,A
+    $HCHDM,215.0,M
+    $HCHDT,212.0,T
+    $ERRPM,E,1,0,,A
+    $GPRMC,100000,A,5045.0,N,00118.0,W,6.9,210.0,120626,,
+    $GPZDA,100000.00,12,06,2026,,
+    $IIVWR,30.0,L,17.0,N,,,,
+    $GPZDA,100001.00,12,06,2026,,
+    """)
+  first = Reading {
+    time: 1_781_258_400,
+    boat_speed: 650,
+    wind_speed: 1800,
+    wind_angle: -280,
+    heading: 2150,
+    engine: :off,
+  }
+
+  expect log.readings
+    == [first, Reading { ..first, time: first.time + 1, wind_speed: 1700, wind_angle: -300 }]
+  expect log.skipped == 0
+}
+
+test "an instrument that falls silent isn't believed for long" {
+  log = read_nmea(tick(0) + instruments + tick(1) + tick(5) + tick(6))
+  expect log.readings.map(it => (it.time % 60, it.engine)) == [(1, Engine.unknown), (5, :unknown)]
+  expect log.first_problems
+    == [Problem { line: 7, reason: "There's no recent apparent wind (MWV or VWR)" }]
+}
+
+test "one of two engines is enough" {
+  log = read_nmea(tick(0) + instruments + "$ERRPM,E,1,1800,,A\n$ERRPM,E,2,0,,A\n" + tick(1))
+  expect log.readings.map(it => it.engine) == [Engine.on]
+}
+
+test "checksums are checked" {
+  expect fields_of("GPHDT,274.07,T*03") == some(["GPHDT", "274.07", "T"])
+  expect fields_of("GPHDT,274.08,T*03") is none
+}
+
+expect is_nmea(instruments) and not is_nmea("time,bsp,aws,awa,hdg\n1781258400,6.5,18,-28,215")
