@@ -385,3 +385,17 @@ test "raw NMEA makes targets too" {
   go_to(tab, "Log")
   expect tab.texts(css(".logs li")) == ["Paste 1 199 readings, 12 Jun 10:00 to 10:03"]
 }
+
+test "with a long log, a slider waits for a pause, and its change outlasts its stage" {
+  set_time_limit(120s)
+  tab = open_tab("/")
+  go_to(tab, "Log")
+  tab.paste("Instrument readings", header + leg(0, 50_001, 8.0, 90.0, 6.0))
+  wait(1s)
+  go_to(tab, "Calibrate")
+  tab.type("Wind vane", "10")
+  expect tab.is_visible("+1.0°") and tab.is_visible("Vane 0.0°")
+  go_to(tab, "Log")
+  wait(1s)
+  expect tab.is_visible("Vane +1.0°")
+}

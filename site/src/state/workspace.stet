@@ -1,6 +1,7 @@
 // The readings and the settings that the pipeline starts from. The sample has settings of its own,
 // so that its calibration and its old polar can never end up in a real boat's table.
 import storage
+import ./knob { Knob }
 import ./logbook
 import ./settings { Settings }
 import ../rules/sieve { Spell }
@@ -24,6 +25,8 @@ pub fn show_sample(is_shown: Bool) { @is_sample = is_shown }
 pub fn adjust(change: pure fn(edit Settings)) {
   if @is_sample { change(edit @sample_settings) } else { @saved.change(change) }
 }
+
+pub fn turn(knob: Knob, amount: Int) { adjust(it => knob.set(edit it, amount)) }
 
 pub fn strike(spell: Spell) {
   adjust(it => if not it.struck.has(spell) { it.struck.push(spell) })

@@ -1,61 +1,20 @@
 // The stage that corrects the sensors.
 import ./controls { Dial }
 import ../charts/butterfly { Butterfly, Marker }
-import ../rules/wind { Calibration, Percent, VaneOffset }
+import ../rules/wind { Calibration }
 import ../show
 import ../state/pipeline
 import ../state/workspace
 
-fn set_vane(offset: VaneOffset) { workspace.adjust(it => it.calibration.vane = offset) }
-
-fn set_wind(percent: Percent) {
-  workspace.adjust(it => it.calibration.wind_percent = percent)
-}
-
-fn set_boat(percent: Percent) {
-  workspace.adjust(it => it.calibration.boat_percent = percent)
-}
-
-fn signed_percent(percent: Int) -> Text { "{show.sign(percent)}{percent.abs()}%" }
-
 pub view CalibrateStage() {
-  now = pipeline.calibration
-
   <div class="with-controls">
     <section class="panel">
       <header><h2>"Correct the sensors"</h2></header>
-      <Dial
-        label="Wind vane"
-        shown={show.signed_degrees(now.vane)}
-        amount={now.vane}
-        least={-300}
-        most={300}
-        on.set={set_vane(value)}
-      >
-        "Added to every apparent wind angle. Plus turns it to starboard."
-      </Dial>
-      <Dial
-        label="Wind speed"
-        shown={signed_percent(now.wind_percent)}
-        amount={now.wind_percent}
-        least={-30}
-        most={30}
-        on.set={set_wind(value)}
-      >
-        "For cups that are worn, or that sit in the sails' upwash."
-      </Dial>
-      <Dial
-        label="Boat speed"
-        shown={signed_percent(now.boat_percent)}
-        amount={now.boat_percent}
-        least={-30}
-        most={30}
-        on.set={set_boat(value)}
-      >
-        "Check the paddlewheel against GPS in slack water."
-      </Dial>
+      <Dial knob={:vane}>"Added to every apparent wind angle. Plus turns it to starboard."</Dial>
+      <Dial knob={:wind_percent}>"For cups that are worn, or that sit in the sails' upwash."</Dial>
+      <Dial knob={:boat_percent}>"Check the paddlewheel against GPS in slack water."</Dial>
       <button
-        disabled={now == Calibration {}}
+        disabled={pipeline.calibration == Calibration {}}
         on.click={workspace.adjust(it => it.calibration = Calibration {})}
       >
         "Clear the corrections"
@@ -103,7 +62,7 @@ view Advice(port: Int, starboard: Int) {
       if pipeline.better_vane is none { ", so there's nothing to suggest." } else { "." }
     </p>
     if pipeline.better_vane is some(offset) {
-      <button class="primary" on.click={set_vane(offset)}>
+      <button class="primary" on.click={workspace.turn(:vane, offset)}>
         "Set the vane to {show.signed_degrees(offset)}"
       </button>
     }

@@ -1,61 +1,53 @@
-import ../show
+// The controls that several stages share.
+import ../rules/polar { LeastReadings }
+import ../state/knob { Knob }
 import ../state/pipeline
 import ../state/workspace
-import ../rules/percentile { Percentile }
-import ../rules/polar { LeastReadings }
+
+// With more readings than this, the pipeline can't keep up with a slider that's being dragged.
+const most_readings_at_once = 50_000
 
 // A labeled slider that shows its value in words. `children` is its hint.
-pub view Dial(
-  label: Str,
-  shown: Str,
-  amount: Int,
-  least: Int,
-  most: Int,
-  on.set: Int,
-  children: view(),
-  step: Int = 1,
-) {
+pub view Dial(knob: Knob, children: view()) {
+  var pending: Int? = none
+  live amount = @pending else knob.get(workspace.settings)
+
+  action turn_to(wanted: Int) {
+    restart if running
+
+    @pending = wanted
+    if pipeline.track.readings.size > most_readings_at_once { await sleep(250ms) }
+    workspace.turn(knob, wanted)
+    @pending = none
+  }
+
   <label class="dial">
-    <span>{label} <b>{shown}</b></span>
+    <span>{knob.label} <b>{knob.describe(@amount)}</b></span>
     <input
       type="range"
-      aria-label={label}
-      aria-valuetext={shown}
-      min={least}
-      max={most}
-      step={step}
-      value={amount}
-      on.input={on.set(value.clamp(least, most))}
+      aria-label={knob.label}
+      aria-valuetext={knob.describe(@amount)}
+      min={knob.least}
+      max={knob.most}
+      step={knob.step}
+      value={@amount}
+      on.input={turn_to(value)}
     />
     <small>children()</small>
   </label>
 }
 
+fn set_least_readings(count: LeastReadings) {
+  workspace.adjust(it => it.method.least_readings = count)
+}
+
 pub view MethodControls() {
-  fn set_percentile(percentile: Percentile) {
-    workspace.adjust(it => it.method.percentile = percentile)
-  }
-
-  fn set_least_readings(count: LeastReadings) {
-    workspace.adjust(it => it.method.least_readings = count)
-  }
-
   <div class="method">
-    <Dial
-      label="Percentile"
-      shown={show.ordinal(pipeline.method.percentile)}
-      amount={pipeline.method.percentile}
-      least={50}
-      most={99}
-      on.set={set_percentile(value)}
-    >
-      "50 is an ordinary day, and 95 a speed to chase."
-    </Dial>
+    <Dial knob={:percentile}>"50 is an ordinary day, and 95 a speed to chase."</Dial>
     <label>
       "Fewest readings"
       <input
         inputmode="numeric"
-        aria-label="Fewest readings"
         value={pipeline.method.least_readings}
         on.change={set_least_readings(value)}
       />

@@ -20,8 +20,6 @@ table reason(verdict: Verdict) -> Str {
   :off_table      => "No row or column is near enough"
 }
 
-fn limit(change: pure fn(edit Limits)) { workspace.adjust(it => change(edit it.limits)) }
-
 pub view DiscardStage() {
   <div class="with-controls">
     <div class="stack">
@@ -39,61 +37,21 @@ pub view DiscardStage() {
 }
 
 view LimitControls() {
-  now = pipeline.limits
-
   <section class="panel">
     <header><h2>"What to discard"</h2></header>
-    <Dial
-      label="Widest turn"
-      shown="{now.turn_degrees}°"
-      amount={now.turn_degrees}
-      least={5}
-      most={30}
-      on.set={limit(it => it.turn_degrees = value)}
-    >
-      "Any wider is a maneuver, as is every tack or gybe."
-    </Dial>
-    <Dial
-      label="Time to settle"
-      shown="{now.settle_seconds} s"
-      amount={now.settle_seconds}
-      least={15}
-      most={180}
-      step={5}
-      on.set={limit(it => it.settle_seconds = value)}
-    >
+    <Dial knob={:turn}>"Any wider is a maneuver, as is every tack or gybe."</Dial>
+    <Dial knob={:settle}>
       "After a maneuver or the engine. The 15 seconds before always go too."
     </Dial>
-    <Dial
-      label="Swing in wind speed"
-      shown="{show.knots(now.wind_swing)} kn"
-      amount={now.wind_swing}
-      least={50}
-      most={1000}
-      step={25}
-      on.set={limit(it => it.wind_swing = value)}
-    />
-    <Dial
-      label="Swing in wind angle"
-      shown={show.degrees(now.angle_swing)}
-      amount={now.angle_swing}
-      least={50}
-      most={600}
-      step={10}
-      on.set={limit(it => it.angle_swing = value)}
-    />
-    <Dial
-      label="Swing in boat speed"
-      shown="{show.knots(now.speed_swing)} kn"
-      amount={now.speed_swing}
-      least={10}
-      most={400}
-      step={5}
-      on.set={limit(it => it.speed_swing = value)}
-    >
+    <Dial knob={:wind_swing}/>
+    <Dial knob={:angle_swing}/>
+    <Dial knob={:speed_swing}>
       "A swing is from lowest to highest, in the half minute around a reading."
     </Dial>
-    <button disabled={now == Limits {}} on.click={workspace.adjust(it => it.limits = Limits {})}>
+    <button
+      disabled={pipeline.limits == Limits {}}
+      on.click={workspace.adjust(it => it.limits = Limits {})}
+    >
       "Use the usual limits"
     </button>
   </section>
