@@ -136,6 +136,8 @@ main { padding: 18px var(--page-edge) 48px; }
 .question { display: grid; gap: 6px; padding: 10px 12px; border-radius: 8px; background: var(--muted); }
 .question.open { background: var(--warning-soft); }
 .advice { display: flex; flex-wrap: wrap; align-items: center; justify-content: space-between; min-height: 3.5rem; }
+.holdup { gap: 8px; margin-bottom: 16px; }
+.holdup p { margin: 0; }
 .mapping { display: grid; grid-template-columns: repeat(auto-fill, minmax(10rem, 1fr)); gap: 10px; margin-top: 8px; }
 
 /* The polar tables */
@@ -306,7 +308,7 @@ svg text { fill: var(--muted-foreground); font-size: 12px; text-anchor: middle; 
 .readout { display: flex; flex-wrap: wrap; gap: 2px 20px; padding: 8px 12px; border-radius: 8px; background: var(--muted); }
 .readout b { display: flex; align-items: center; gap: 6px; min-width: 8.5rem; }
 .tally, .struck { display: grid; margin: 0; padding: 0; list-style: none; }
-.tally { grid-template-columns: repeat(auto-fill, minmax(17rem, 1fr)); gap: 12px; }
+.tally { grid-template-columns: repeat(auto-fill, minmax(14.5rem, 1fr)); gap: 10px; }
 .tally li { display: grid; margin: 0; padding-left: 10px; border-left: 6px solid var(--color); }
 .tally small { color: var(--muted-foreground); }
 .struck:empty { display: none; }

@@ -62,7 +62,8 @@ test "a day that's pasted twice counts once" {
 test "a log that says nothing of the engine counts only once it's vouched for" {
   tab = open_with(header + leg(0, 60, 8.0, 90.0, 6.0, rpm: ""))
   expect tab.count(css(".cell.measured")) == 0
-  go_to(tab, "Log")
+  expect tab.is_visible("The engine's state isn't known around 60 readings, so they don't count.")
+  tab.click("Say whether it was off")
   tab.click("The engine was off wherever Paste 1 doesn't say")
   go_to(tab, "Targets")
   expect tab.is_visible("90° in 8 kn: 6.00 kn from 46 readings")
@@ -398,4 +399,30 @@ test "with a long log, a slider waits for a pause, and its change outlasts its s
   go_to(tab, "Log")
   wait(1s)
   expect tab.is_visible("Vane +1.0°")
+}
+
+test "a log that's all motoring says why its table is empty, and every stage still draws" {
+  tab = open_with(header + leg(0, 60, 8.0, 90.0, 6.0, rpm: "1800"))
+  expect tab.is_visible("No reading was kept. The commonest reason is “Under engine”.")
+  for stage in Stage.all {
+    go_to(tab, stage.title)
+    expect tab.count(css("main h2")) > 0
+  }
+}
+
+test "with no logs, every stage leads back to the log" {
+  tab = open_tab("/")
+  tab.click("Use my own log")
+  for stage in Stage.all.filter(it => it != :log) {
+    go_to(tab, stage.title)
+    tab.click("Add a log")
+    expect tab.is_visible("There are none yet. Add as many days as you like, in any order.")
+  }
+}
+
+test "no run of clicks makes the page panic" {
+  set_time_limit(120s)
+  tab = open_with(short_race())
+  tab.run_random_steps(150)
+  expect tab.is_visible("Sailing Log to Targets")
 }

@@ -4,7 +4,7 @@ import ../rules/bins { Bins }
 import ../rules/grid { Axis, Grid }
 import ../rules/percentile { percentile }
 import ../rules/polar { Polar }
-import ../rules/sieve { sift }
+import ../rules/sieve { Verdict, sift }
 import ../rules/track { Track }
 import ../rules/vane { CloseHauled }
 import ../rules/wind { Passage }
@@ -29,7 +29,8 @@ pub live bins = Bins(@judged, @grid)
 pub live polar = Polar(@bins, @grid, @old_polar, @method)
 
 pub live cells = @polar.cells()
-pub live kept_count = @judged.count(it => it.verdict == :kept)
+live verdict_counts = Verdict.all.map(verdict => @judged.count(it => it.verdict == verdict))
+pub live kept_count = count_of(:kept)
 pub live measured_count = @cells.count(cell => cell.target is :measured(_))
 
 pub live median_wind = percentile(@passage.samples.map(it => Int(it.true_speed)), 50)
@@ -40,3 +41,5 @@ pub live better_vane = match @close_hauled.even_offset(@calibration) {
   some(offset) if (offset - @calibration.vane).abs() >= 5 => some(offset)
   else => none
 }
+
+pub fn count_of(verdict: Verdict) -> Int { @verdict_counts[Int(verdict)] }

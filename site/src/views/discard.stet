@@ -10,13 +10,13 @@ import ../state/workspace
 
 table reason(verdict: Verdict) -> Str {
   :kept           => "Steady sailing"
-  :engine         => "It was running, or was about to, or just had"
+  :engine         => "Running, or just before or after"
   :engine_unknown => "The log doesn't say. Vouch for it under Log"
   :struck         => "You left these out"
   :stopped        => "Under half a knot"
-  :maneuver       => "A tack, a gybe or a turn, and the recovery"
-  :gap            => "A turn could hide in 15 silent seconds"
-  :unsteady       => "The wind, the angle or the speed swung"
+  :maneuver       => "A tack, gybe or turn, and its recovery"
+  :gap            => "The log is silent for over 15 seconds"
+  :unsteady       => "The wind or the speed swung"
   :off_table      => "No row or column is near enough"
 }
 
@@ -27,11 +27,11 @@ pub view DiscardStage() {
       <StruckSpells/>
     </div>
     <div class="stack">
+      <Tally/>
       <section class="panel">
         <Timeline quantities={[:boat_speed, :true_angle, :true_speed]} shows_verdicts={true}/>
         if stretch.shown.get(stretch.cursor) is some(judged) { <Readout judged={judged}/> }
       </section>
-      <Tally/>
     </div>
   </div>
 }
@@ -98,13 +98,11 @@ view Readout(judged: Judged) {
 }
 
 view Tally() {
-  live counts = Verdict.all.map(verdict => pipeline.judged.count(it => it.verdict == verdict))
-
   <section class="panel">
     <header><h2>"What became of all {show.readings(pipeline.judged.size)}"</h2></header>
     <ul class="tally">
       for verdict in Verdict.all {
-        count = @counts[Int(verdict)]
+        count = pipeline.count_of(verdict)
         if count == 0 and verdict != :kept { continue }
         <li class="verdict-{verdict.name}">
           <b>

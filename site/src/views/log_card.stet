@@ -40,7 +40,7 @@ pub view LogCard(entry: Entry) {
           if logbook.contents.get(entry.id) is some(contents) {
             {summary(contents.log.readings)}
           } else if logbook.lost.has(entry.id) {
-            "This browser no longer has it. Remove it, and add it again."
+            "This browser can't find it. Reload the page, or remove it and add it again."
           } else {
             "Reading…"
           }

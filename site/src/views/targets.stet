@@ -5,12 +5,14 @@ import ./matrix { Matrix, name_of }
 import ./table_setup { SetupButtons }
 import ../charts/polar_chart { PolarChart, WindPicker }
 import ../rules/polar { Cell }
+import ../rules/sieve { Verdict }
 import ../rules/vmg { Course, best_of }
 import ../show
 import ../state/focus
 import ../state/pipeline
 
 pub view TargetsStage() {
+  <Holdup/>
   <div class="thirds">
     <section class="panel">
       <header><h2>"Target boat speed"</h2><p>"In knots, by true wind angle and speed"</p></header>
@@ -28,6 +30,24 @@ pub view TargetsStage() {
     </section>
     <Spells/>
   </div>
+}
+
+// Explains a table that's thinner than the navigator would expect.
+view Holdup() {
+  unknown = pipeline.count_of(:engine_unknown)
+
+  if unknown > 0 {
+    <div class="question open advice holdup">
+      <p>"The engine's state isn't known around {show.readings(unknown)}, so they don't count."</p>
+      <button on.click={focus.go_to(:log)}>"Say whether it was off"</button>
+    </div>
+  } else if pipeline.kept_count == 0 {
+    commonest = Verdict.all.max_by(it => pipeline.count_of(it)) else return
+    <div class="question open advice holdup">
+      <p>"No reading was kept. The commonest reason is “{commonest.label}”."</p>
+      <button on.click={focus.go_to(:discard)}>"See why"</button>
+    </div>
+  }
 }
 
 fn description(cell: Cell) -> Text {
