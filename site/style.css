@@ -37,7 +37,8 @@ main { padding: 18px var(--page-edge) 48px; }
 .stages [role="tab"] {
   position: relative;
   display: grid;
-  flex: 1 0 auto;
+  flex: 1 1 0;
+  min-width: max-content;
   justify-content: start;
   justify-items: start;
   gap: 0;
@@ -90,7 +91,6 @@ main { padding: 18px var(--page-edge) 48px; }
 .panel p { margin: 0; }
 .panel > header p { color: var(--muted-foreground); }
 
-.beside { display: grid; grid-template-columns: minmax(0, 3fr) minmax(0, 2fr); gap: 16px; }
 .halves { display: grid; grid-template-columns: repeat(2, minmax(0, 1fr)); align-items: start; gap: 16px; }
 .note { font-size: 0.87rem; color: var(--muted-foreground); }
 .thirds { display: grid; grid-template-columns: minmax(0, 15fr) minmax(0, 9fr) minmax(0, 11fr); gap: 16px; }
@@ -105,6 +105,7 @@ main { padding: 18px var(--page-edge) 48px; }
 .dial { gap: 2px; }
 .dial > span { display: flex; justify-content: space-between; gap: 8px; }
 .dial b { color: var(--primary-text); white-space: nowrap; }
+.dial small:empty { display: none; }
 .dial input { width: 100%; max-width: none; }
 
 .legend {
@@ -145,7 +146,6 @@ main { padding: 18px var(--page-edge) 48px; }
 .matrix :is(td, th) { height: auto; padding: 1.5px; border: 0; text-align: center; }
 .matrix th { padding-block: 4px; }
 .matrix td:first-child { width: 3.4rem; font-weight: 600; color: var(--muted-foreground); }
-.matrix tr { --row-background: var(--card); }
 
 .cell {
   display: grid;
@@ -247,7 +247,7 @@ svg text { fill: var(--muted-foreground); font-size: 12px; text-anchor: middle; 
 .facts > * { margin: 0; padding: 8px 0; border-top: 1px solid var(--border); font-size: 0.93rem; }
 .facts dt { font-weight: 400; }
 .facts dt:not([class]) { color: var(--muted-foreground); }
-.facts dd { padding-left: 8px; font-weight: 550; text-align: end; }
+.facts dd { padding-left: 8px; white-space: nowrap; font-weight: 550; text-align: end; }
 
 .butterfly { display: block; width: 100%; max-height: 380px; }
 .butterfly text { font-size: 13px; }
@@ -256,6 +256,12 @@ svg text { fill: var(--muted-foreground); font-size: 12px; text-anchor: middle; 
 .axis { stroke: var(--input); }
 .marker path { stroke: currentColor; stroke-width: 2; }
 .marker text { fill: currentColor; font-weight: 600; }
+@media (width >= 900px) {
+  .vane .butterfly { max-height: 460px; }
+  .vane .butterfly text { font-size: 7px; }
+  .vane :is(.marker path, .axis) { stroke-width: 0.8; }
+}
+
 .marker.old { color: var(--old); stroke-dasharray: 2 3; }
 
 /* The timeline and the wind triangle */
@@ -271,9 +277,9 @@ svg text { fill: var(--muted-foreground); font-size: 12px; text-anchor: middle; 
 .timeline svg { display: block; width: 100%; }
 .lane { position: relative; margin: 0; }
 .lane figcaption { margin: 0 0 2px; color: inherit; font-size: 0.85rem; font-weight: 600; }
-.lane svg { height: 112px; border-radius: 4px; background: var(--muted); }
+.lane svg { height: 100px; border-radius: 4px; background: var(--muted); }
 .lane small { position: absolute; right: calc(100% + 6px); color: var(--muted-foreground); white-space: nowrap; }
-.lane .highest { bottom: 96px; }
+.lane .highest { bottom: 84px; }
 .lane .lowest { bottom: 0; }
 .trace, .gaps { fill: none; stroke: currentColor; stroke-linejoin: round; vector-effect: non-scaling-stroke; }
 .trace { stroke-width: 1.2; }
@@ -320,7 +326,7 @@ svg text { fill: var(--muted-foreground); font-size: 12px; text-anchor: middle; 
 }
 
 @media (width < 900px) {
-  .beside, .halves, .thirds, .with-controls { grid-template-columns: minmax(0, 1fr); }
+  .halves, .thirds, .with-controls { grid-template-columns: minmax(0, 1fr); }
   .panel { padding: 14px 12px; }
   .times > :nth-child(even) { display: none; }
 }

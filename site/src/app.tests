@@ -31,7 +31,7 @@ test "a pasted log replaces the sample, along with its old polar" {
   expect tab.is_visible("150° in 8 kn: 5.00 kn from 47 readings")
   expect tab.count(css(".cell.old")) == 0 and tab.count(css(".cell.blank")) == 75
   tab.click("See the sample")
-  expect tab.value("Fewest readings") == "120" and tab.count(css(".cell.old")) > 0
+  expect tab.value("Fewest readings") == "60" and tab.count(css(".cell.old")) > 0
 }
 
 // Of the 95 readings on a beam reach, 48 are at 5.8, 20 at 6.0 and 27 at 6.4.

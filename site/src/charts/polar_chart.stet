@@ -1,15 +1,24 @@
 // Draws the targets as a polar diagram.
 import ./rose { Scale }
+import ../rules/percentile { percentile }
 import ../rules/polar { Cell }
 import ../rules/wind { Sample }
 import ../show
 import ../state/focus
 import ../state/pipeline
 
-// Every wind speed shares one scale, so that the curves stay put as the choice changes.
-pub live scale = Scale.fitting(pipeline.cells.flat_map(cell => {
+live cell_speeds = pipeline.cells.flat_map(cell => {
   [cell.target.speed(), cell.old_speed, cell.port.speed, cell.starboard.speed].filter_map(it => it)
-}))
+})
+
+// This leaves room for the readings even when they're too few to make any target.
+live brisk_speed = percentile(
+  pipeline.judged.filter(it => it.verdict == :kept).map(it => Int(it.sample.boat_speed)),
+  95,
+)
+
+// Every wind speed shares one scale, so that the curves stay put as the choice changes.
+pub live scale = Scale.fitting(@cell_speeds + [@brisk_speed else 0])
 
 // The readings that were kept in the chosen wind.
 pub live chosen_samples: List<Sample> = focus.column.flat_map(cell => pipeline.bins.at(cell.place))

@@ -7,7 +7,7 @@ import ./wind { Sample, Tack }
 
 pub type LeastReadings = Int where 1 <= it <= 100_000, "Give a number from 1 to 100,000."
 
-pub data Method { percentile: Percentile = 75, least_readings: LeastReadings = 120 }
+pub data Method { percentile: Percentile = 75, least_readings: LeastReadings = 60 }
 
 pub data OldTarget { wind: Mark, angle: Mark, speed: Speed }
 

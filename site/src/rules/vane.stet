@@ -7,37 +7,41 @@ import ./wind { Calibration, Tack, VaneOffset }
 const least_readings_a_tack = 100
 const widest_close_hauled = 40 * degree
 
-// The apparent wind angles, without their signs, of steady sailing upwind on each tack.
-pub data CloseHauled { port: List<Int>, starboard: List<Int> }
+// The apparent wind angles of steady sailing. They reach past close-hauled, which a new offset
+// moves.
+pub data CloseHauled { angles: List<Int> }
 
 pub fn CloseHauled.new(all: [Judged]) -> CloseHauled {
-  var found = CloseHauled { port: [], starboard: [] }
-  for judged in all {
-    angle = judged.sample.apparent_angle
-    if judged.verdict is :kept | :off_table and angle.abs() <= widest_close_hauled {
-      if angle < 0 { found.port.push(-angle) } else { found.starboard.push(angle) }
-    }
-  }
-
-  found
+  steady = all.filter(it => it.verdict is :kept | :off_table)
+  angles = steady.map(it => Int(it.sample.apparent_angle))
+  CloseHauled { angles: angles.filter(it => it.abs() <= 2 * widest_close_hauled) }
 }
 
-pub fn CloseHauled.on(self, tack: Tack) -> [Int] {
-  if tack == :port { @port } else { @starboard }
+// One tack's angles without their signs, as they'd be if `shift` were added to the vane.
+pub fn CloseHauled.on(self, tack: Tack, shift: Int = 0) -> List<Int> {
+  side = if tack == :port { -1 } else { 1 }
+  @angles.map(it => side * (it + shift)).filter(it => 0 < it <= widest_close_hauled)
 }
 
-pub fn CloseHauled.median(self, tack: Tack) -> Int? {
-  if @on(tack).size < least_readings_a_tack { none } else { percentile(@on(tack), 50) }
+pub fn CloseHauled.median(self, tack: Tack, shift: Int = 0) -> Int? {
+  angles = @on(tack, shift: shift)
+  if angles.size < least_readings_a_tack { none } else { percentile(angles, 50) }
 }
 
 // The offset that would even out the tacks, given the calibration that the angles were found with.
+// Each guess changes which readings count as close-hauled, so it's refined a few times.
 pub fn CloseHauled.even_offset(self, calibration: Calibration) -> VaneOffset? {
-  VaneOffset.of(calibration.vane + ((try @median(:port)) - (try @median(:starboard))) / 2)
+  var shift = 0
+  for _ in 0..4 {
+    shift += ((try @median(:port, shift: shift)) - (try @median(:starboard, shift: shift))) / 2
+  }
+
+  VaneOffset.of(calibration.vane + shift)
 }
 
 test "half the difference between the tacks is added to the offset" {
-  angles = CloseHauled { port: List.filled(100, 240), starboard: List.filled(100, 300) }
-  expect angles.even_offset(Calibration {}) == -30
-  expect angles.even_offset(Calibration { vane: 10 }) == -20
-  expect CloseHauled { ..angles, port: List.filled(99, 240) }.even_offset(Calibration {}) is none
+  found = CloseHauled { angles: List.filled(100, -240) + List.filled(100, 300) }
+  expect found.even_offset(Calibration {}) == -30
+  expect found.even_offset(Calibration { vane: 10 }) == -20
+  expect CloseHauled { angles: found.angles[1..] }.even_offset(Calibration {}) is none
 }

@@ -12,7 +12,7 @@ pub const vane_error = 3.0
 pub table Day | title: Str             | start: Time   | morning_wind: F64 | evening_wind: F64 {
   friday      | "Friday, light air"    | 1_781_254_800 | 5.5               | 10.5
   saturday    | "Saturday, sea breeze" | 1_781_341_200 | 9.5               | 15.0
-  sunday      | "Sunday, fresh"        | 1_781_427_600 | 13.5              | 20.0
+  sunday      | "Sunday, fresh"        | 1_781_427_600 | 13.5              | 17.5
 }
 
 pub type Doing = moored | motoring | turning | sailing
@@ -27,6 +27,7 @@ type Simulation {
   gust: F64 = 0.0,
   shift: F64 = 0.0,
   trim: F64 = 0.0,
+  wander: F64 = 0.0,
   wind_angle: F64 = 20.0,
   boat_speed: F64 = 0.0,
   instants: List<Instant> = [],
@@ -61,10 +62,12 @@ fn Simulation.sail_a_leg(edit self, wind_angle: F64) {
 
 // Steers to a true wind angle, and stays there. A small change of course isn't a maneuver.
 fn Simulation.hold(edit self, doing: Doing, wind_angle: F64, minutes: Int = 1) {
-  is_maneuver = within_half_turn(wind_angle - @wind_angle).abs() > 35.0
+  var is_turning = within_half_turn(wind_angle + @wander - @wind_angle).abs() > 35.0
   for _ in 0..minutes * 60 / step_seconds {
-    to_go = within_half_turn(wind_angle - @wind_angle)
-    is_turning = is_maneuver and to_go.abs() > 5.0
+    // The helm wanders more off the wind than on it.
+    @wander += -0.02 * @wander + min(wind_angle.abs() / 110.0, 0.9) * @rng.normal()
+    to_go = within_half_turn(wind_angle + @wander - @wind_angle)
+    is_turning = is_turning and to_go.abs() > 5.0
     @wind_angle =
       within_half_turn(@wind_angle + (0.6 * to_go).clamp(-12.0, 12.0) + 0.9 * @rng.normal())
     @advance(if doing == :sailing and is_turning { :turning } else { doing })

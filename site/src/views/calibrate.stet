@@ -27,7 +27,7 @@ pub view CalibrateStage() {
 view VaneCheck() {
   angles = pipeline.close_hauled
 
-  <section class="panel">
+  <section class="panel vane">
     <header>
       <h2>"Is the vane straight?"</h2>
       <p>"Apparent wind angle while sailing steadily upwind"</p>
@@ -36,8 +36,8 @@ view VaneCheck() {
       <Advice port={port} starboard={starboard}/>
       <Butterfly
         label="Close-hauled wind angles on each tack"
-        port={angles.port}
-        starboard={angles.starboard}
+        port={angles.on(:port)}
+        starboard={angles.on(:starboard)}
         markers={[
           Marker { kind: :port, label: show.degrees(port), value: port },
           Marker { kind: :starboard, label: show.degrees(starboard), value: starboard },

@@ -19,7 +19,7 @@ pub view TacksStage() {
   <div class="halves stretched">
     <section class="panel">
       <header>
-        <h2>"Which tack is faster?"</h2><p>"In knots, over each tack's own target"</p>
+        <h2>"Which tack is faster?"</h2><p>"The lead in knots, above each tack's own target"</p>
       </header>
       <MethodControls/>
       <Matrix label="Tacks compared">

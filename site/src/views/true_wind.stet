@@ -32,7 +32,7 @@ view Sum(sample: Sample) {
   <dl class="facts">
     <dt class="apparent_speed">"Felt aboard"</dt>
     <dd>"{show.knots(sample.apparent_speed)} kn, {show.off_the_bow(sample.apparent_angle)}"</dd>
-    <dt class="boat_speed">"Boat's headwind"</dt>
+    <dt class="boat_speed">"Headwind"</dt>
     <dd>"{show.knots(sample.boat_speed)} kn"</dd>
     <dt class="true_speed">"True wind"</dt>
     <dd>"{show.knots(sample.true_speed)} kn, {show.off_the_bow(sample.true_angle)}"</dd>
