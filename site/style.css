@@ -29,8 +29,8 @@ main { padding: 18px var(--page-edge) 48px; }
 .title > svg { width: 26px; height: 26px; color: #7fd0e8; }
 .title h1 { margin: 0; font-size: 1.4rem; font-weight: 600; letter-spacing: 0; }
 .title p { flex: 1 1 16rem; margin: 0; color: #a9c0ce; }
-.title button { border-color: #4a6678; background: none; color: inherit; }
-.title button.own { border-color: transparent; background: #ffd166; color: var(--navy); font-weight: 600; }
+.title button { background: #ffffff1c; color: inherit; }
+.title button.own { background: #ffd166; color: var(--navy); font-weight: 600; }
 
 .stages { display: flex; gap: 0; overflow-x: auto; border: 0; box-shadow: none; }
 
@@ -75,7 +75,6 @@ main { padding: 18px var(--page-edge) 48px; }
 .stages small { color: inherit; font-weight: 400; opacity: 0.75; }
 
 .panel {
-  --background: var(--card);
   display: flex;
   flex-direction: column;
   gap: 12px;
@@ -89,6 +88,8 @@ main { padding: 18px var(--page-edge) 48px; }
 .panel > header { display: flex; flex-wrap: wrap; align-items: baseline; gap: 2px 12px; }
 .panel h2 { margin: 0; font: 600 1.25rem var(--font-heading); letter-spacing: 0; }
 .panel p { margin: 0; }
+.panel tr { --row-background: var(--card); }
+.panel thead th { background: var(--card); }
 .panel > header p { color: var(--muted-foreground); }
 
 .halves { display: grid; grid-template-columns: repeat(2, minmax(0, 1fr)); align-items: start; gap: 16px; }
@@ -215,9 +216,9 @@ svg text { fill: var(--muted-foreground); font-size: 12px; text-anchor: middle; 
 .best dt, .best small { font-size: 0.8rem; font-weight: 400; color: var(--muted-foreground); }
 .best dd { display: flex; flex-wrap: wrap; align-items: baseline; gap: 0 6px; margin: 0; }
 .best b { font-size: 1.2rem; }
-.key { width: 18px; border-top: 2.5px solid var(--color, var(--primary)); }
+.key { width: 18px; border-top: 2.5px solid var(--muted-foreground); }
 .key.old { border-top: 2px dotted var(--old); }
-.key.reading { border-top: 3px dotted var(--primary); opacity: 0.5; }
+.key.reading { border-top: 3px dotted var(--muted-foreground); opacity: 0.5; }
 
 /* The tacks */
 
@@ -253,6 +254,12 @@ svg text { fill: var(--muted-foreground); font-size: 12px; text-anchor: middle; 
 .butterfly text { font-size: 13px; }
 .bars rect { fill: currentColor; opacity: 0.75; }
 .bars text { fill: currentColor; text-anchor: start; }
+.spread { width: 100%; max-height: 220px; }
+.spread rect { fill: var(--muted); }
+.spread text { font-size: 13px; }
+.spread .start { text-anchor: start; }
+.spread .end { text-anchor: end; }
+.dots { stroke: currentColor; stroke-width: 3; stroke-linecap: round; opacity: 0.55; }
 .axis { stroke: var(--input); }
 .marker path { stroke: currentColor; stroke-width: 2; }
 .marker text { fill: currentColor; font-weight: 600; }
@@ -314,7 +321,7 @@ svg text { fill: var(--muted-foreground); font-size: 12px; text-anchor: middle; 
 .readout { display: flex; flex-wrap: wrap; gap: 2px 20px; padding: 8px 12px; border-radius: 8px; background: var(--muted); }
 .readout b { display: flex; align-items: center; gap: 6px; min-width: 8.5rem; }
 .tally, .struck { display: grid; margin: 0; padding: 0; list-style: none; }
-.tally { grid-template-columns: repeat(auto-fill, minmax(14.5rem, 1fr)); gap: 10px; }
+.tally { grid-template-columns: repeat(auto-fill, minmax(13.5rem, 1fr)); gap: 10px; }
 .tally li { display: grid; margin: 0; padding-left: 10px; border-left: 6px solid var(--color); }
 .tally small { color: var(--muted-foreground); }
 .struck:empty { display: none; }
@@ -329,4 +336,23 @@ svg text { fill: var(--muted-foreground); font-size: 12px; text-anchor: middle; 
   .halves, .thirds, .with-controls { grid-template-columns: minmax(0, 1fr); }
   .panel { padding: 14px 12px; }
   .times > :nth-child(even) { display: none; }
+}
+
+@media (width < 980px) {
+  .stages { display: grid; grid-template-columns: repeat(4, 1fr); gap: 2px; padding-bottom: 8px; }
+  .stages [role="tab"] { min-width: 0; padding: 6px 8px; border-radius: 8px; white-space: normal; text-align: start; }
+  .stages [role="tab"]::after { content: none; }
+}
+
+@media (width < 520px) {
+  .title p { flex-basis: 10rem; font-size: 0.85rem; }
+  .title h1 { flex-basis: calc(100% - 40px); }
+  .stages small { display: none; }
+  .cell { min-width: 0; padding-inline: 1px; }
+  .cell b { font-size: 0.85rem; }
+  .cell.lead { padding-inline: 5px; }
+  .stretched .rose text { font-size: 19px; }
+  .matrix :is(td, th) { padding-inline: 1px; font-size: 0.75rem; }
+  .matrix td:first-child { width: auto; }
+  .wind-picker button { padding-inline: 2px; font-size: 0.85rem; }
 }

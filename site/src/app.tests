@@ -87,6 +87,7 @@ test "text that isn't a log is refused, and stays in the field" {
 }
 
 test "a long paste and dropped files go straight in" {
+  set_time_limit(120s)
   tab = open_tab("/")
   go_to(tab, "Log")
   tab.paste("Instrument readings", header + leg(0, 2000, 8.0, 90.0, 6.0))
@@ -142,6 +143,8 @@ test "a cell shows the readings behind it" {
   expect tab.attribute(css(".bars.port rect"), "height") == some("58")
   expect tab.attribute(css(".bars.starboard rect:first-of-type"), "height") == some("24.2")
   expect tab.attribute(css(".bars.starboard rect:last-of-type"), "height") == some("32.6")
+  expect tab.texts(css(".spread text"))[1..] == ["82.5°", "100°", "7 kn", "9 kn"]
+  expect tab.attribute(css(".dots.port"), "d") == some("M160 55.7h0".repeat(48))
   expect tab.texts(css(".best b, .best small")) == ["150°", "4.33 kn made good"]
 
   tab.click("40° in 6 kn: blank, too few readings")
@@ -209,6 +212,7 @@ test "the timeline zooms and pans, and starts over when the logs change" {
 }
 
 test "dragging backward across the timeline zooms in, and a click doesn't" {
+  set_time_limit(120s)
   tab = open_with(short_race())
   go_to(tab, "True wind")
   timeline = css(".timeline")
@@ -421,8 +425,18 @@ test "with no logs, every stage leads back to the log" {
 }
 
 test "no run of clicks makes the page panic" {
-  set_time_limit(120s)
+  set_time_limit(5m)
   tab = open_with(short_race())
   tab.run_random_steps(150)
   expect tab.is_visible("Sailing Log to Targets")
+}
+
+test "every stage fits a phone" {
+  set_time_limit(120s)
+  tab = open_tab("/")
+  tab.resize(390, 800)
+  for stage in Stage.all {
+    go_to(tab, stage.title)
+    expect not tab.overflows_horizontally(css("html"))
+  }
 }

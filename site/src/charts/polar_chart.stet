@@ -75,7 +75,10 @@ pub view PolarChart() {
       d={@scale.cloud(@chosen_samples)}
     />
     <path class="old-curve" d={@scale.curve(focus.column, it => it.old_speed, (_, _) => true)}/>
-    for column in 0..pipeline.grid.winds.marks.size { <Curve column={column}/> }
+    for column in 0..pipeline.grid.winds.marks.size {
+      if column != focus.cell.place.column { <Curve column={column}/> }
+    }
+    <Curve column={focus.cell.place.column}/>
   </svg>
 }
 

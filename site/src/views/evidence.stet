@@ -3,6 +3,7 @@ import fields
 import extra/data_table
 import ./matrix { name_of }
 import ../charts/butterfly { Butterfly, Marker }
+import ../charts/spread { Spread }
 import ../rules/evidence { Run, runs_in, summarize }
 import ../rules/polar { Cell, Finding, speeds_of }
 import ../rules/sieve { Spell }
@@ -85,6 +86,7 @@ pub view Evidence() {
       <dt>"Mean true wind"</dt>
       <dd>"{show.knots(found.wind)} kn at {show.degrees(found.angle)}"</dd>
     </dl>
+    <Spread cell={cell} samples={@samples}/>
   </section>
 }
 
@@ -124,7 +126,12 @@ pub view Spells() {
     <header>
       <h2>"The spells behind {name_of(focus.cell)}"</h2><p>"Open one to see it in the log"</p>
     </header>
-    <data_table.Table table={@table} label="Spells" empty="No kept reading falls in this cell.">
+    <data_table.Table
+      table={@table}
+      label="Spells"
+      cards={false}
+      empty="No kept reading falls in this cell."
+    >
       view cell(row, field) {
         match field {
           "when" => <button class="link" on.click={look_at(row.spell)}>
