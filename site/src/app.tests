@@ -76,7 +76,8 @@ test "columns with strange names can be chosen, and bad lines are listed" {
   tab.type("Boat speed", "paddle")
   expect tab.is_visible("240 readings, 12 Jun 10:00 to 10:19")
   tab.click("1 line couldn't be read")
-  expect tab.texts(css(".problems li")) == ["Line 242: Time can't be “garbage”"]
+  expect tab.texts(css(".problems li"))
+    == ["Line 242: Time can't be “garbage”. Write it like 2026-06-12 10:00:00"]
 }
 
 test "text that isn't a log is refused, and stays in the field" {

@@ -5,6 +5,8 @@ import ./log { Log }
 import ./values { Unit, read_angle, read_bearing, read_engine, read_speed, read_time }
 import ../rules/track { Reading }
 
+const names_that_make_a_header = 3
+
 // `aliases` has the names that loggers give each column, with the likeliest first.
 pub table Field | label: Str               | is_needed: Bool | aliases: Str {
   time          | "Time"                   | true            | "utc timestamp datetime isodatetimeutc utctime timeutc time"
@@ -69,14 +71,14 @@ fn bare_name(name: Str) -> Text {
   bare
 }
 
-fn unit_in(name: Str) -> Unit {
+fn unit_in(name: Str) -> Unit? {
   lower = name.lower_ascii()
   if lower.contains("km") { return :kilometers_an_hour }
   if lower.contains("m/s") or lower.ends_with("mps") or lower.ends_with("ms") {
     return :meters_a_second
   }
 
-  :knots
+  if lower.contains("kn") or lower.contains("kt") { :knots } else { none }
 }
 
 fn guess_column(field: Field, bare_names: [Text]) -> Size? {
@@ -87,12 +89,13 @@ fn guess_column(field: Field, bare_names: [Text]) -> Size? {
   if field == :engine { bare_names.find_where(name => name.contains("rpm")) } else { none }
 }
 
-pub fn guess_layout(names: [Text]) -> Layout {
+// The units of `earlier` stand wherever a name doesn't give one.
+pub fn guess_layout(names: [Text], earlier: Layout = Layout {}) -> Layout {
   bare_names = names.map(name => bare_name(name))
   var layout = Layout {}
   for field in Field.all { layout.choose(field, guess_column(field, bare_names)) }
-  if layout.columns.get(:wind_speed) is some(column) { layout.wind_unit = unit_in(names[column]) }
-  if layout.columns.get(:boat_speed) is some(column) { layout.boat_unit = unit_in(names[column]) }
+  layout.wind_unit = unit_in(layout.cell(names, :wind_speed)) else earlier.wind_unit
+  layout.boat_unit = unit_in(layout.cell(names, :boat_speed)) else earlier.boat_unit
   layout
 }
 
@@ -121,7 +124,8 @@ fn Layout.reading_in(self, cells: [Text]) -> Reading {
 
 fn complaint(field: Field, cell: Str) -> Text {
   if cell.is_blank() { return "{field.label} is missing" }
-  "{field.label} can't be “{cell.trim().first_bytes(30)}”"
+  hint = if field == :time { ". Write it like 2026-06-12 10:00:00" } else { "" }
+  "{field.label} can't be “{cell.trim().first_bytes(30)}”{hint}"
 }
 
 // Several days may be pasted one after another, each under its own header. If that has other names,
@@ -140,8 +144,8 @@ pub fn read_columns(text: Str, chosen: Layout) -> Log {
 
     cells = cells_of(line, separator)
     reading = layout.reading_in(cells) catch e {
-      if e.field == :time and guess_layout(cells).missing().is_empty() {
-        layout = guess_layout(cells)
+      if e.field == :time and guess_layout(cells).columns.size >= names_that_make_a_header {
+        layout = guess_layout(cells, earlier: chosen)
         continue
       }
 

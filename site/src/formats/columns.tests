@@ -72,3 +72,17 @@ test "a second day may have its columns in another order" {
 test "no text makes the reader panic" (text: Text, layout: Layout) {
   expect read_columns(text, layout).first_problems.size <= 5
 }
+
+test "a second header that's only half understood stops the reading, and keeps the chosen units" {
+  text = """
+    time,bsp,aws,awa,hdg,rpm
+    time,rpm,paddle,aws,awa,hdg
+    1781258400,0,6.5,18,28,215
+    time,bsp,awa,aws,hdg,rpm
+    1781258400,6.5,-28,9.26,215,0
+    """
+  chosen = Layout { ..guess_layout(column_names(text)), wind_unit: :meters_a_second }
+  log = read_columns(text, chosen)
+  expect log.first_problems == [Problem { line: 3, reason: "Boat speed is missing" }]
+  expect log.readings == [usual]
+}
