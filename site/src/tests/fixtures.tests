@@ -54,3 +54,9 @@ pub fn open_with(text: Str) -> BrowserTab {
   set_least_readings(tab, 40)
   tab
 }
+
+pub fn use_old_polar(tab: BrowserTab, text: Str) {
+  tab.click("Old polar…")
+  tab.paste("Old targets", text)
+  tab.click("Use this polar")
+}

@@ -1,0 +1,52 @@
+import test_tabs { wait }
+import ./fixtures { go_to, open_with, set_least_readings, short_race, use_old_polar }
+import ../formats/polar_file { read_polar }
+
+with test_tabs
+
+// Downloads a file from a table that has one measured cell, two old ones and a blank.
+fn download(button: Str) -> List<Text> {
+  tab = open_with(short_race())
+  use_old_polar(tab, "TWA;8;12\n90;6.9;8.3\n150;5.1;\n")
+  set_least_readings(tab, 48)
+  go_to(tab, "Export")
+  tab.click(button)
+  wait(1s)
+  tab.downloads()[0].text().lines().map(it => copy it)
+}
+
+test "the exported table has each cell's mark and evidence" {
+  lines = download("Download the table")
+  expect lines[0].contains(
+    "wind_kn,angle_deg,target_kn,source,readings,spells,port_readings,port_kn,"
+  )
+  expect lines[1..] == [
+    "8.00,90.0,6.40,measured,95,2,48,5.80,47,,5.80,5.80,6.40,8.00,90.0,2026-06-12T10:00:50Z,2026-06-12T10:09:40Z,6.90,75,48",
+    "12.00,90.0,8.30,old,0,0,0,,0,,,,,,,,,8.30,75,48",
+    "8.00,150.0,5.10,old,47,1,0,,47,,5.00,5.00,5.00,8.00,150.0,2026-06-12T10:15:45Z,2026-06-12T10:19:35Z,5.10,75,48",
+    "12.00,150.0,,blank,0,0,0,,0,,,,,,,,,,75,48",
+  ]
+}
+
+test "the polar for routing marks its old and blank cells, and can be read back" {
+  lines = download("Download the polar")
+  expect lines == [
+    "! The 75th percentile of boat speed, where a cell has 48 readings or more",
+    "! Corrections: vane 0 deg, wind speed 0%, boat speed 0%",
+    "! Maneuvers: turns over 20 deg, with 45 s to settle",
+    "! Swings: wind 3.00 kn and 20 deg, boat 0.80 kn",
+    "! 8 kn, too few readings, old at 150",
+    "8\t90\t6.40\t150\t5.10",
+    "! 12 kn, too few readings, old at 90",
+    "! 12 kn, too few readings, blank at 150",
+    "12\t90\t8.30",
+  ]
+  expect read_polar(lines.join("\n")).map(it => it.speed) == [640, 510, 830]
+}
+
+test "the exported readings name a cell only for those that were kept" {
+  lines = download("Download the readings")
+  expect lines.size == 241 and lines.count(it => it.contains(",kept,8,90,")) == 95
+  expect lines[81] == "2026-06-12T10:06:40Z,kept,8,90,port,5.80,8.00,90"
+  expect lines[141].starts_with("2026-06-12T10:11:40Z,engine,,,port,7.50,")
+}

@@ -1,0 +1,105 @@
+import test_tabs { css, open_tab, wait }
+import ./fixtures { go_to, header, leg, open_with, paste_log, short_race }
+
+with test_tabs
+
+test "a pasted log replaces the sample, along with its old polar" {
+  tab = open_with(short_race())
+  expect tab.texts(css(".cell.measured b")) == ["6.40", "5.00"]
+  expect tab.is_visible("90° in 8 kn: 6.40 kn from 95 readings")
+  expect tab.is_visible("150° in 8 kn: 5.00 kn from 47 readings")
+  expect tab.count(css(".cell.old")) == 0 and tab.count(css(".cell.blank")) == 75
+  tab.click("See the sample")
+  expect tab.value("Fewest readings") == "60" and tab.count(css(".cell.old")) > 0
+}
+
+test "a day that's pasted twice counts once" {
+  tab = open_with(short_race())
+  paste_log(tab, short_race())
+  expect tab.texts(css(".logs h3")) == ["Paste 1", "Paste 2"]
+  expect tab.is_visible("Each second counts once, which leaves out 240 readings.")
+  go_to(tab, "Targets")
+  expect tab.is_visible("90° in 8 kn: 6.40 kn from 95 readings")
+}
+
+test "a log that says nothing of the engine counts only once it's vouched for" {
+  tab = open_with(header + leg(0, 60, 8.0, 90.0, 6.0, rpm: ""))
+  expect tab.count(css(".cell.measured")) == 0
+  expect tab.is_visible("The engine's state isn't known around 60 readings, so they don't count.")
+  tab.click("Say whether it was off")
+  tab.click("The engine was off wherever Paste 1 doesn't say")
+  go_to(tab, "Targets")
+  expect tab.is_visible("90° in 8 kn: 6.00 kn from 46 readings")
+}
+
+test "columns with strange names can be chosen, and bad lines are listed" {
+  tab = open_tab("/")
+  paste_log(tab, short_race().replace("bsp", "paddle") + "garbage\n")
+  expect tab.is_visible("Choose a column for: boat speed.") and tab.is_visible("No readings")
+  tab.type("Boat speed", "paddle")
+  expect tab.is_visible("240 readings, 12 Jun 10:00 to 10:19")
+  tab.click("1 line couldn't be read")
+  expect tab.texts(css(".problems li"))
+    == ["Line 242: Time can't be “garbage”. Write it like 2026-06-12 10:00:00"]
+}
+
+test "text that isn't a log is refused, and stays in the field" {
+  tab = open_tab("/")
+  paste_log(tab, "Dear diary, it was windy.")
+  expect tab.has_text(css(".toast"), "isn't a log") and tab.is_visible("The sample's logs")
+  expect tab.value("Instrument readings") == "Dear diary, it was windy."
+}
+
+test "a long paste and dropped files go straight in" {
+  set_time_limit(120s)
+  tab = open_tab("/")
+  go_to(tab, "Log")
+  tab.paste("Instrument readings", header + leg(0, 2000, 8.0, 90.0, 6.0))
+  tab.add_file("a.csv", "text/csv", "\u{feff}{short_race()}".bytes)
+  tab.add_file("b.csv", "text/csv", short_race().replace("\n", "\r").bytes)
+  tab.drop_files(css(".drop-zone"), ["a.csv", "b.csv"])
+  wait(1s)
+  expect tab.value("Instrument readings") == ""
+  expect tab.texts(css(".logs header p")).map(it => it.cut(' ').0) == ["2,000", "240", "240"]
+}
+
+test "logs and settings outlast a reload, and a removal reaches another tab" {
+  tab = open_with(short_race())
+  tab.reload()
+  other = open_tab("/")
+  wait(1s)
+  expect tab.is_visible("90° in 8 kn: 6.40 kn from 95 readings")
+  expect other.is_visible("90° in 8 kn: 6.40 kn from 95 readings")
+  go_to(tab, "Log")
+  tab.click("Remove Paste 1")
+  tab.click("Cancel")
+  tab.click("Remove Paste 1")
+  tab.click("Remove")
+  wait(1s)
+  expect other.is_visible("There are no readings to work with yet.")
+}
+
+test "a log still works when the browser can't save it" {
+  tab = open_tab("/")
+  tab.set_storage_full(true)
+  paste_log(tab, short_race())
+  expect tab.has_text(css(".toast"), "couldn't save Paste 1")
+  expect tab.is_visible("240 readings, 12 Jun 10:00 to 10:19")
+}
+
+test "raw NMEA makes targets too" {
+  seconds = List.filled_by(200, i => {
+    """
+      $GPZDA,10{(i / 60).zero_pad(2)}{(i % 60).zero_pad(2)},12,06,2026,,
+      $IIVHW,,T,,M,6.00,N,,K
+      $IIMWV,306.9,R,10.0,N,A
+      $IIHDG,90.0,,,,
+      $ERRPM,E,1,0,,A
+      """
+  })
+
+  tab = open_with(seconds.join("\n"))
+  expect tab.is_visible("90° in 8 kn: 6.00 kn from 137 readings")
+  go_to(tab, "Log")
+  expect tab.texts(css(".logs li")) == ["Paste 1 199 readings, 12 Jun 10:00 to 10:03"]
+}
