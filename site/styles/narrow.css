@@ -20,6 +20,7 @@
 @media (width < 520px) {
   .title p { flex-basis: 10rem; font-size: 0.85rem; }
   .title h1 { flex-basis: calc(100% - 40px); }
+  .navigation p { flex-basis: 100%; }
   .stages small { display: none; }
   .cell { min-width: 0; padding-inline: 1px; }
   .cell b { font-size: 0.85rem; }

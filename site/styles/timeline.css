@@ -7,7 +7,7 @@
 .navigation { display: flex; flex-wrap: wrap; align-items: center; gap: 2px; }
 .navigation p { display: flex; flex: 1 1 16rem; flex-wrap: wrap; align-items: baseline; gap: 0 12px; }
 .timeline, .times { margin-left: 3.4rem; }
-.timeline { position: relative; display: grid; gap: 8px; cursor: crosshair; touch-action: pan-y; user-select: none; }
+.timeline { position: relative; display: grid; gap: 8px; cursor: crosshair; touch-action: pan-y; user-select: none; outline: none; }
 .timeline svg { display: block; width: 100%; }
 .lane { position: relative; margin: 0; }
 .lane figcaption { margin: 0 0 2px; color: inherit; font-size: 0.85rem; font-weight: 600; }

@@ -38,6 +38,8 @@ pub view Timeline(quantities: [Quantity], shows_verdicts: Bool) {
   <Navigation/>
   <div
     class="timeline"
+    tabindex="-1"
+    on.keydown.escape={@drag = none}
     on.pointerdown={
       if event.button == 0 { @drag = Drag { from: share_of(event), to: share_of(event) } }
       follow(event)

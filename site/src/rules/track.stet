@@ -31,10 +31,18 @@ spec fn stands_for(kept: Reading, given: Reading) -> Bool {
   kept.time == given.time and (given.engine != :on or kept.engine == :on)
 }
 
+spec fn vouches_for(given: Reading, kept: Reading) -> Bool {
+  kept.time == given.time and kept.engine == given.engine
+}
+
 // Of the readings in one second, the first is used, with what any of them knew about the engine.
 pub fn Track.new(logged: [Reading]) -> Track {
   claim every given in logged {
     any kept in result.readings { stands_for(kept, given) }
+  }
+
+  claim every kept in result.readings {
+    any given in logged { vouches_for(given, kept) }
   }
 
   in_order = logged.sorted_by(it => it.time)
@@ -52,6 +60,10 @@ pub fn Track.new(logged: [Reading]) -> Track {
 
     invariant every i in 0..done {
       any kept in readings { stands_for(kept, in_order[i]) }
+    }
+
+    invariant every kept in readings {
+      any i in 0..done { vouches_for(in_order[i], kept) }
     }
 
     last = readings.size - 1

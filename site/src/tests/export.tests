@@ -1,4 +1,4 @@
-import test_tabs { wait }
+import test_tabs { css, open_tab, wait }
 import ./fixtures { go_to, open_with, set_least_readings, short_race, use_old_polar }
 import ../formats/polar_file { read_polar }
 
@@ -49,4 +49,21 @@ test "the exported readings name a cell only for those that were kept" {
   expect lines.size == 241 and lines.count(it => it.contains(",kept,8,90,")) == 95
   expect lines[81] == "2026-06-12T10:06:40Z,kept,8,90,port,5.80,8.00,90"
   expect lines[141].starts_with("2026-06-12T10:11:40Z,engine,,,port,7.50,")
+}
+
+test "the preview lists the cells by wind and then by angle" {
+  tab = open_with(short_race())
+  use_old_polar(tab, "TWA;8;12\n90;6.9;8.3\n150;5.1;\n")
+  go_to(tab, "Export")
+  expect tab.texts(css("tbody .badge")) == ["Measured", "Measured", "Old", "Blank"]
+  expect tab.texts(css("tbody td"))[..12].join(" ")
+    == "8 kn 90° 6.40 Measured 95 2 5.80 6.40 5.80 5.80 6.40 6.90"
+}
+
+test "the sample's files say that they're a sample" {
+  tab = open_tab("/")
+  go_to(tab, "Export")
+  tab.click("Download the polar")
+  wait(1s)
+  expect tab.downloads().map(it => it.name) == ["sample-polar.txt"]
 }

@@ -60,3 +60,10 @@ pub fn use_old_polar(tab: BrowserTab, text: Str) {
   tab.paste("Old targets", text)
   tab.click("Use this polar")
 }
+
+// Where a path of straight lines starts and ends, or nothing if it's empty.
+pub fn ends_of(tab: BrowserTab, selector: Str) -> Text {
+  path = tab.attribute(css(selector), "d") else panic("a path has a d")
+  points = (path.strip_prefix("M") else return "").split('L').list()
+  "{points[0]} to {points[points.size - 1]}"
+}

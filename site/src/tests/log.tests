@@ -103,3 +103,25 @@ test "raw NMEA makes targets too" {
   go_to(tab, "Log")
   expect tab.texts(css(".logs li")) == ["Paste 1 199 readings, 12 Jun 10:00 to 10:03"]
 }
+
+test "two tabs that add logs at the same time both end up with both" {
+  (first, second) = (open_tab("/"), open_tab("/"))
+  for (tab, from) in [(first, 0), (second, 3600)] {
+    go_to(tab, "Log")
+    tab.paste("Instrument readings", header + leg(from, 60, 8.0, 90.0, 6.0))
+  }
+
+  first.click("Add these readings")
+  second.click("Add these readings")
+  wait(1s)
+  expect first.is_visible("120 readings") and second.is_visible("120 readings")
+}
+
+test "a log whose file has gone says so" {
+  tab = open_tab("/")
+  tab.store(:local, "logs", `{"entries":[{"id":"gone","name":"Monday","layout":{}}]}`)
+  tab.reload()
+  wait(1s)
+  tab.click("Add a log")
+  expect tab.has_text(css(".logs"), "This browser can't find it.")
+}

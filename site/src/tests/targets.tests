@@ -1,5 +1,5 @@
-import test_tabs { css, open_tab }
-import ./fixtures { go_to, open_with, set_least_readings, short_race, use_old_polar }
+import test_tabs { css, open_tab, wait }
+import ./fixtures { ends_of, go_to, open_with, set_least_readings, short_race, use_old_polar }
 
 with test_tabs
 
@@ -103,4 +103,38 @@ test "the rows and columns can be changed, but not to nonsense" {
   expect tab.is_visible("100° in 7.5 kn: 6.40 kn from 95 readings") and tab.count(css(".cell")) == 4
   go_to(tab, "Discard")
   expect tab.is_visible("Off the table: 47 (20%)")
+}
+
+// The outer ring is 10 knots, so a knot is 28 units. At 150°, x is half the distance.
+test "a curve is solid between measured cells, dashed to an old one, and the old polar has its own" {
+  tab = open_with(short_race())
+  use_old_polar(tab, "TWA;8;12\n90;7;10\n150;6;\n")
+  expect ends_of(tab, ".chosen .solid") == "179.2 0 to 70 121.2"
+  expect ends_of(tab, ".old-curve") == "196 0 to 84 145.5"
+  expect ends_of(tab, ".chosen .dashed") == ""
+  set_least_readings(tab, 48)
+  expect ends_of(tab, ".chosen .dashed") == "179.2 0 to 84 145.5"
+  expect ends_of(tab, ".chosen .solid") == ""
+
+  // The histogram runs from 5.75 to 7.10 knots, across 360 units.
+  expect tab.attribute(css(".marker.target path"), "d") == some("M173.3 18V150")
+  expect tab.attribute(css(".marker.old path"), "d") == some("M333.3 26V158")
+}
+
+test "the cloud has a dot for each kept reading in the chosen wind" {
+  tab = open_with(short_race())
+  dots = tab.attribute(css(".cloud"), "d") else ""
+  expect dots.bytes.count(it => it == 'M') == 142 and dots.ends_with("M100 173.2h0")
+  tab.click("10 kn")
+  expect tab.attribute(css(".cloud"), "d") == some("")
+}
+
+test "an old polar can be opened from a file" {
+  tab = open_with(short_race())
+  tab.click("Old polar…")
+  tab.add_file("boat.pol", "text/plain", "TWA\\TWS\t8\t12\n90\t7\t10\n150\t6\t8\n".bytes)
+  tab.type(css("dialog input[type=file]"), "boat.pol")
+  wait(1s)
+  tab.click("Use this polar")
+  expect tab.texts(css(".cell.old b")) == ["10.00", "8.00"]
 }

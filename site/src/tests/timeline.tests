@@ -1,5 +1,5 @@
 import test_tabs { css }
-import ./fixtures { go_to, header, leg, open_with, paste_log, short_race }
+import ./fixtures { ends_of, go_to, header, leg, open_with, paste_log, short_race }
 
 with test_tabs
 
@@ -77,4 +77,29 @@ test "a cell's spell opens in the log" {
   tab.click("12 Jun 10:05 to 10:09")
   expect tab.texts(css(".readout > *"))
     == ["Kept", "12 Jun 10:07:45", "5.80 kn of boat speed", "8.00 kn of wind, 90.0° port"]
+}
+
+// Each of the 240 readings is 4.17 units wide.
+test "the timeline draws each quantity in its own lane, under the verdicts" {
+  tab = open_with(short_race())
+  go_to(tab, "Discard")
+  expect tab.texts(css(".lane.boat_speed small")) == ["8 kn", "5 kn"]
+  expect ends_of(tab, ".lane.boat_speed .trace") == "2.09 66.7 to 997.92 100"
+  expect tab.texts(css(".lane.true_speed small")) == ["9 kn", "7 kn"]
+  expect tab.texts(css(".times span"))[2] == "12 Jun 10:09"
+  engine = tab.attribute(css(".bands .verdict-engine"), "d") else ""
+  expect engine.starts_with("M487.5 0") and engine.contains("H787.5V100H783.33z")
+}
+
+test "Escape calls off a drag" {
+  set_time_limit(120s)
+  tab = open_with(short_race())
+  go_to(tab, "Discard")
+  tab.point_at(css(".timeline"), 50.0, 40.0)
+  tab.pointer_down()
+  tab.point_at(css(".timeline"), 200.0, 40.0)
+  expect tab.count(css(".brush")) == 1
+  tab.press("escape")
+  tab.pointer_up()
+  expect tab.is_disabled("Show all") and tab.count(css(".brush")) == 0
 }
