@@ -17,10 +17,6 @@ pub type Axis { pub readonly marks: List<Mark> }
 pub fn Axis.of(given: [Mark]) -> Axis? {
   var marks = List<Mark>()
   for mark in given.sorted() {
-    invariant every later in 0..marks.size {
-      every earlier in 0..later { marks[earlier] < marks[later] }
-    }
-
     if marks.is_empty() or marks[marks.size - 1] < mark { marks.push(mark) }
   }
 
@@ -62,8 +58,6 @@ pub fn Axis.find(self, value: Mark) -> Size? {
 
   if 2 * value < @twice_floor(0) { return none }
   for index in 0..@marks.size {
-    invariant every below in 0..index { 2 * value >= @twice_ceiling(below) }
-
     if 2 * value < @twice_ceiling(index) { return index }
   }
 

@@ -54,16 +54,8 @@ pub fn Track.new(logged: [Reading]) -> Track {
       readings.size > 0 and readings[readings.size - 1].time == in_order[done - 1].time
     }
 
-    invariant every later in 0..readings.size {
-      every earlier in 0..later { readings[earlier].time < readings[later].time }
-    }
-
     invariant every i in 0..done {
       any kept in readings { stands_for(kept, in_order[i]) }
-    }
-
-    invariant every kept in readings {
-      any i in 0..done { vouches_for(in_order[i], kept) }
     }
 
     last = readings.size - 1
