@@ -12,6 +12,10 @@ test "a twisted vane is noticed, and one press evens out the tacks" {
   expect tab.is_visible("Check the vane")
   go_to(tab, "Calibrate")
   expect tab.is_visible("The median is 24.0° on port and 32.0° on starboard.")
+
+  // The histogram runs from 23.5° to 33°, across 360 units.
+  expect tab.attribute(css(".bars.port rect"), "x") == some("18.9")
+  expect tab.attribute(css(".bars.starboard rect"), "x") == some("322.1")
   tab.click("Set the vane to −4.0°")
   expect tab.texts(css(".marker text")) == ["28.0°", "28.0°"] and tab.is_visible("Vane −4.0°")
   tab.click("Clear the corrections")

@@ -125,3 +125,14 @@ test "a log whose file has gone says so" {
   tab.click("Add a log")
   expect tab.has_text(css(".logs"), "This browser can't find it.")
 }
+
+// 5 m/s is 9.72 knots, and 11.112 km/h is 6.
+test "each speed's unit can be chosen" {
+  tab = open_tab("/")
+  paste_log(tab, header + "2026-06-12 10:00:00,11.112,5,0,0,0")
+  tab.click("Columns and units")
+  tab.type("Wind speed is in", "m/s")
+  tab.type("Boat speed is in", "km/h")
+  go_to(tab, "True wind")
+  expect tab.texts(css(".facts dd"))[..2] == ["9.72 kn, 0.0° starboard", "6.00 kn"]
+}

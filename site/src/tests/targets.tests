@@ -1,5 +1,7 @@
 import test_tabs { css, open_tab, wait }
-import ./fixtures { ends_of, go_to, open_with, set_least_readings, short_race, use_old_polar }
+import ./fixtures {
+  ends_of, go_to, header, leg, open_with, set_least_readings, short_race, use_old_polar,
+}
 
 with test_tabs
 
@@ -137,4 +139,11 @@ test "an old polar can be opened from a file" {
   wait(1s)
   tab.click("Use this polar")
   expect tab.texts(css(".cell.old b")) == ["10.00", "8.00"]
+}
+
+test "a break on one tack starts a new spell, and the best angle makes the most good" {
+  morning = leg(0, 60, 8.0, 150.0, 5.0) + leg(300, 60, 8.0, 135.0, 6.5)
+  tab = open_with(header + morning + leg(3600, 60, 8.0, 150.0, 5.0))
+  expect tab.count(css(".spells tbody tr")) == 2
+  expect tab.texts(css(".best b, .best small")) == ["135°", "4.60 kn made good"]
 }

@@ -6,6 +6,7 @@ with test_tabs
 test "a reading's true wind is shown beside what was felt aboard" {
   tab = open_with(short_race())
   go_to(tab, "True wind")
+  expect tab.texts(css(".lane.apparent_speed small")) == ["11 kn", "4 kn"]
   tab.type("Reading", "10")
   expect tab.is_visible("12 Jun 10:00:50") and tab.is_visible("Median 8.00 kn")
   expect tab.texts(css(".facts dd"))
@@ -20,6 +21,9 @@ test "the timeline zooms and pans, and starts over when the logs change" {
   expect tab.texts(css(".navigation b")) == ["12 Jun 10:00 to 10:06"]
   tab.click("Later")
   expect tab.texts(css(".navigation b")) == ["12 Jun 10:03 to 10:09"]
+  tab.click("Zoom out")
+  expect tab.is_disabled("Show all")
+  tab.click("Zoom in")
   paste_log(tab, header + leg(86_400, 1, 8.0, 90.0, 6.0))
   go_to(tab, "True wind")
   expect tab.texts(css(".navigation b")) == ["12 Jun 10:00 to 13 Jun 10:00"]
@@ -102,4 +106,17 @@ test "Escape calls off a drag" {
   tab.press("escape")
   tab.pointer_up()
   expect tab.is_disabled("Show all") and tab.count(css(".brush")) == 0
+}
+
+test "the limits on the wind and on turning each catch their own kind of change" {
+  gust = leg(0, 60, 8.0, 90.0, 6.0) + leg(300, 60, 10.0, 90.0, 6.0)
+  tab = open_with(header + gust + leg(600, 60, 10.0, 102.0, 6.0))
+  go_to(tab, "Discard")
+  expect tab.texts(css(".tally b")) == ["Kept: 166 (92%)", "Near a gap: 14 (8%)"]
+  tab.type("Swing in wind speed", "150")
+  expect tab.is_visible("Unsteady: 6 (3%)")
+  tab.type("Swing in wind angle", "100")
+  expect tab.is_visible("Unsteady: 12 (7%)")
+  tab.type("Widest turn", "10")
+  expect tab.is_visible("Maneuver: 12 (7%)") and tab.is_visible("Unsteady: 6 (3%)")
 }
