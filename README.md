@@ -51,7 +51,7 @@ The rest is only tested:
 - Reading logs and old polars, the corrections, the trigonometry of true wind (and so which tack a reading is on), and the suggested offset.
 - The page itself: how it joins the stages, what it shows, draws and saves, and the text of its files. Page tests compare those with short logs that were worked out by hand.
 
-It hasn't been tried on a real boat's log, in a routing program, or in any browser but Chromium. With 260,000 readings, which is three whole days at one a second, it took about 2 seconds to load them and 0.6 to follow a change of calibration, and the page doesn't respond meanwhile.
+It hasn't been tried on a real boat's log, in a routing program, or in any browser but Chromium. With 260,000 readings, which is three whole days at one a second, it took about 3 seconds to load them and 0.7 to follow a change of calibration, and the page doesn't respond meanwhile.
 
 ## The code
 
