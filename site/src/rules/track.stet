@@ -35,6 +35,18 @@ spec fn vouches_for(given: Reading, kept: Reading) -> Bool {
   kept.time == given.time and kept.engine == given.engine
 }
 
+// The same time, boat speed, wind and heading, whatever each says of the engine.
+pub spec fn measures_the_same(a: Reading, b: Reading) -> Bool {
+  a == Reading { ..b, engine: a.engine }
+}
+
+// A reading's speeds, wind angle and heading are those of the first that was logged in its second.
+pub spec fn is_first_logged(kept: Reading, logged: [Reading]) -> Bool {
+  any at, given in logged {
+    measures_the_same(kept, given) and every earlier in 0..at { logged[earlier].time != kept.time }
+  }
+}
+
 // Of the readings in one second, the first is used, with what any of them knew about the engine.
 pub fn Track.new(logged: [Reading]) -> Track {
   claim every given in logged {
@@ -44,6 +56,8 @@ pub fn Track.new(logged: [Reading]) -> Track {
   claim every kept in result.readings {
     any given in logged { vouches_for(given, kept) }
   }
+
+  claim every kept in result.readings { is_first_logged(kept, logged) }
 
   in_order = logged.sorted_by(it => it.time)
   var readings = List<Reading>()
@@ -73,7 +87,8 @@ pub fn Track.new(logged: [Reading]) -> Track {
 pub fn assume_engine_off(readings: [Reading]) -> List<Reading> {
   claim result.size == readings.size
   claim every i, reading in readings {
-    result[i].time == reading.time and (result[i].engine == :on) == (reading.engine == :on)
+    measures_the_same(result[i], reading)
+      and result[i].engine == if reading.engine == :on { :on } else { :off }
   }
 
   readings.map(reading => Reading { ..reading, engine: believed(reading.engine, :off) })
