@@ -38,14 +38,28 @@ pub type Passage { pub readonly samples: List<Sample> }
     every earlier in 0..later { @samples[earlier].time < @samples[later].time }
   }
 
+// A speed with a percentage added, to the nearest hundredth of a knot that a Speed can hold.
+spec fn is_scaled(corrected: Speed, logged: Speed, percent: Percent) -> Bool {
+  (100 * corrected - min(logged * (100 + percent), 100 * 100_000)).abs() <= 50
+}
+
+// Each sensor gets its own correction and no other, and true wind comes from the corrected values.
+pub spec fn is_corrected(sample: Sample, reading: Reading, calibration: Calibration) -> Bool {
+  sample.time == reading.time
+    and sample.heading == reading.heading
+    and is_scaled(sample.boat_speed, reading.boat_speed, calibration.boat_percent)
+    and is_scaled(sample.apparent_speed, reading.wind_speed, calibration.wind_percent)
+    and (sample.apparent_angle - reading.wind_angle - calibration.vane) % 3600 == 0
+    and (sample.true_speed, sample.true_angle)
+      == true_wind(sample.apparent_speed, sample.apparent_angle, sample.boat_speed)
+}
+
 pub fn Passage.new(track: Track, calibration: Calibration) -> Passage {
   // No calibration adds or drops a reading, or hides the engine or a turn.
   claim result.samples.size == track.readings.size
   claim every i, sample in result.samples {
     reading = track.readings[i]
-    sample.time == reading.time
-      and sample.engine == reading.engine
-      and sample.heading == reading.heading
+    sample.engine == reading.engine and is_corrected(sample, reading, calibration)
   }
 
   Passage { samples: track.readings.map(reading => sample_of(reading, calibration)) }
@@ -69,7 +83,7 @@ fn sample_of(reading: Reading, calibration: Calibration) -> Sample {
 }
 
 fn scaled(speed: Speed, percent: Percent) -> Speed {
-  nearest_speed(F64(speed * (100 + percent)) / 100.0)
+  min((speed * (100 + percent) + 50) / 100, 100_000)
 }
 
 fn nearest_speed(hundredths: F64) -> Speed { hundredths.round().to_int_clamped(0, 100_000) }

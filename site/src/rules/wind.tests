@@ -27,6 +27,26 @@ test "true wind is further aft, on the same side, and obeys the law of cosines" 
   expect true_wind(speed, -angle, boat) == (true_speed, -true_angle)
 }
 
+// No proof looks inside `true_wind`, so this goes the other way, from every angle on both tacks.
+test "true wind and the boat's motion add up to the wind that was felt" {
+  for speed in [0, 30, 600, 1800, 10_000] {
+    for boat in [0, 50, 600, 2500] {
+      for angle in -1799..=1800 {
+        (true_speed, true_angle) = true_wind(speed, angle, boat)
+        (felt, found) = ((F64(angle) / 10.0).to_radians(), (F64(true_angle) / 10.0).to_radians())
+        ahead = F64(true_speed) * found.cos() + F64(boat) - F64(speed) * felt.cos()
+        abeam = F64(true_speed) * found.sin() - F64(speed) * felt.sin()
+
+        // Rounding moves the speed by up to half a unit, and the angle by up to 0.05°.
+        expect ahead.hypot(abeam) <= 0.501 + F64(true_speed + 1) * (0.05).to_radians()
+
+        // A wind that rounds to dead astern has no side, and counts as starboard.
+        if speed > 0 and true_angle != 1800 { expect (true_angle < 0) == (angle < 0) }
+      }
+    }
+  }
+}
+
 test "the sensors are corrected before true wind is worked out" {
   reading = Reading {
     time: 7,
