@@ -4,6 +4,7 @@ import json { Json }
 import ./log { Log }
 import ./values { Unit, read_angle, read_bearing, read_engine, read_speed, read_time }
 import ../rules/track { Reading }
+import ../rules/units { Time }
 
 const names_that_make_a_header = 3
 
@@ -106,12 +107,14 @@ fn Layout.cell(self, cells: [Text], field: Field) -> Str {
   if column < cells.size { cells[column] } else { "" }
 }
 
-fn Layout.reading_in(self, cells: [Text]) -> Reading {
+fn Layout.time_in(self, cells: [Text]) -> Time? {
   clock = @cell(cells, :time)
+  read_time(clock) else read_time("{@cell(cells, :date).trim()} {clock.trim()}")
+}
+
+fn Layout.reading_in(self, cells: [Text]) -> Reading {
   Reading {
-    time: read_time(clock)
-      else read_time("{@cell(cells, :date).trim()} {clock.trim()}")
-      else fail Unreadable { field: :time },
+    time: @time_in(cells) else fail Unreadable { field: :time },
     boat_speed: read_speed(@cell(cells, :boat_speed), unit: @boat_unit)
       else fail Unreadable { field: :boat_speed },
     wind_speed: read_speed(@cell(cells, :wind_speed), unit: @wind_unit)
@@ -149,7 +152,7 @@ pub fn read_columns(text: Str, chosen: Layout) -> Log {
         continue
       }
 
-      if read_engine(layout.cell(cells, :engine)) == :on { log.hear_engine() }
+      if read_engine(layout.cell(cells, :engine)) == :on { log.hear_engine(layout.time_in(cells)) }
       log.skip(line_number, complaint(e.field, layout.cell(cells, e.field)))
       continue
     }

@@ -98,7 +98,7 @@ fn Listener.hear_heading(edit self, kind: Str, value: Bearing) {
 }
 
 fn Listener.hear_engine(edit self, value: Engine) {
-  if value == :on { @log.hear_engine() }
+  if value == :on { @log.hear_engine(@clock) }
   @engine = Heard { value, at: @clock }
 }
 

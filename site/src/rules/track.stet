@@ -83,6 +83,37 @@ pub fn Track.new(logged: [Reading]) -> Track {
   Track { readings }
 }
 
+// No time to settle is longer, so a report of the engine says nothing of a reading further away.
+const engine_reach = 180
+
+// Whatever looks from a reading as far as `time` finds the engine on along the way.
+pub spec fn Track.shows_engine_at(self, time: Time) -> Bool {
+  every reading in @readings {
+    if (reading.time - time).abs() <= engine_reach {
+      any other in @readings {
+        other.engine == :on and min(reading.time, time) <= other.time <= max(reading.time, time)
+      }
+    }
+  }
+}
+
+// A report that came without a reading counts against the reading in its second, or else against
+// the nearest on each side.
+pub fn Track.hear_engine(edit self, time: Time) {
+  claim @shows_engine_at(time)
+  claim @readings.size == old @readings.size
+  claim every i, before in old @readings {
+    @readings[i] == before or @readings[i] == Reading { ..before, engine: :on }
+  }
+
+  last = @readings.partition_point(it => it.time <= time) - 1
+  next = @readings.partition_point(it => it.time < time)
+  if last >= 0 and time - @readings[last].time <= engine_reach { @readings[last].engine = :on }
+  if next < @readings.size and @readings[next].time - time <= engine_reach {
+    @readings[next].engine = :on
+  }
+}
+
 // For a log whose navigator vouches that the engine was off wherever the log doesn't say.
 pub fn assume_engine_off(readings: [Reading]) -> List<Reading> {
   claim result.size == readings.size

@@ -7,7 +7,7 @@ import widgets/toasts
 import ../formats/columns { Layout, column_names, guess_layout, read_columns }
 import ../formats/log { Log }
 import ../formats/nmea { is_nmea, read_nmea }
-import ../rules/track { Reading, assume_engine_off }
+import ../rules/sources { Source }
 
 pub data Entry { key id: Text, name: Text, layout: Layout, is_engine_off: Bool = false }
 
@@ -37,10 +37,8 @@ pub live entries = @shelf.value.entries
 
 pub live is_loading = @entries.any(entry => not @contents.has(entry.id) and not @lost.has(entry.id))
 
-pub live readings: List<Reading> = @entries.flat_map(entry => {
-  found = @contents.get(entry.id) else return []
-  if entry.is_engine_off { assume_engine_off(found.log.readings) } else { found.log.readings }
-})
+pub live sources: List<Source> =
+  @entries.filter_map(entry => (try @contents.get(entry.id)).log.source(entry.is_engine_off))
 
 fn file_key(id: Str) -> Text { "log-{id}" }
 

@@ -5,7 +5,7 @@ import ../rules/grid { Axis, Grid }
 import ../rules/percentile { percentile }
 import ../rules/polar { Polar }
 import ../rules/sieve { Verdict, sift }
-import ../rules/track { Track }
+import ../rules/sources { merge }
 import ../rules/vane { CloseHauled }
 import ../rules/wind { Passage }
 
@@ -22,7 +22,7 @@ pub live grid = Grid {
   angles: Axis.of(@angles) else Grid.usual().angles,
 }
 
-pub live track = Track(workspace.readings)
+pub live track = merge(workspace.sources)
 pub live passage = Passage(@track, @calibration)
 pub live judged = sift(@passage, @limits, @struck, @grid)
 pub live bins = Bins(@judged, @grid)

@@ -5,6 +5,7 @@ import ./knob { Knob }
 import ./logbook
 import ./settings { Settings }
 import ../rules/sieve { Spell }
+import ../rules/sources { Source }
 import ../sample/boat { designer_polar }
 import ../sample/regatta { Day, simulate_day }
 
@@ -18,7 +19,11 @@ pub live settings = if @is_sample { @sample_settings } else { @saved.value }
 
 pub live sample_days = Day.all.map(day => simulate_day(day).map(it => it.reading))
 
-pub live readings = if @is_sample { @sample_days.flat_map(day => day) } else { logbook.readings }
+pub live sources = if @is_sample {
+  @sample_days.map(readings => Source { readings })
+} else {
+  logbook.sources
+}
 
 pub fn show_sample(is_shown: Bool) { @is_sample = is_shown }
 

@@ -1,5 +1,5 @@
 import test_tabs { css, open_tab, wait }
-import ./fixtures { go_to, header, leg, open_with, paste_log, short_race }
+import ./fixtures { go_to, header, leg, open_with, paste_log, short_race, ten_o_clock }
 
 with test_tabs
 
@@ -30,6 +30,15 @@ test "a log that says nothing of the engine counts only once it's vouched for" {
   tab.click("The engine was off wherever Paste 1 doesn't say")
   go_to(tab, "Targets")
   expect tab.is_visible("90° in 8 kn: 6.00 kn from 46 readings")
+}
+
+// Of the 46 readings that would be kept, the engine takes 3 before its own and 9 after.
+test "vouching doesn't hide an engine that another log reports without any readings" {
+  tab = open_with(header + leg(0, 60, 8.0, 90.0, 6.0, rpm: ""))
+  paste_log(tab, "{header}{ten_o_clock + 150},,,,,1800\n")
+  tab.click("The engine was off wherever Paste 1 doesn't say")
+  go_to(tab, "Discard")
+  expect tab.texts(css(".tally b"))[..2] == ["Kept: 33 (55%)", "Under engine: 13 (22%)"]
 }
 
 test "columns with strange names can be chosen, and bad lines are listed" {

@@ -102,7 +102,7 @@ view Intake() {
 }
 
 view Shelf() {
-  live repeats = workspace.readings.size - pipeline.track.readings.size
+  live repeats = workspace.sources.sum(it => it.readings.size) - pipeline.track.readings.size
 
   <section class="panel" tabindex="-1">
     <header>

@@ -1,0 +1,65 @@
+// Merges the logs, with all that any of them says about the engine.
+import ./track { Reading, Track, assume_engine_off, is_first_logged, measures_the_same }
+import ./units { Time }
+
+// `motoring` has the times at which a log reports the engine on a line that gives no reading.
+pub data Source { readings: List<Reading>, motoring: List<Time> = [], is_vouched: Bool = false }
+
+// A log says that the engine was off in this second, or doesn't say and is vouched for.
+pub spec fn is_cleared(sources: [Source], time: Time) -> Bool {
+  any source in sources {
+    any given in source.readings {
+      given.time == time
+        and (given.engine == :off or (given.engine == :unknown and source.is_vouched))
+    }
+  }
+}
+
+pub spec fn logged_in(sources: [Source]) -> [Reading] {
+  sources.flat_map(source => source.readings)
+}
+
+fn believed_in(sources: [Source]) -> List<Reading> {
+  claim result.size == logged_in(sources).size
+  claim every i, given in logged_in(sources) {
+    measures_the_same(result[i], given) and (result[i].engine == :on) == (given.engine == :on)
+  }
+
+  claim every reading in result {
+    if reading.engine == :off { is_cleared(sources, reading.time) }
+  }
+
+  sources.flat_map(source => {
+    if source.is_vouched { assume_engine_off(source.readings) } else { source.readings }
+  })
+}
+
+pub fn merge(sources: [Source]) -> Track {
+  claim every given in logged_in(sources) {
+    any kept in result.readings {
+      kept.time == given.time and (given.engine != :on or kept.engine == :on)
+    }
+  }
+
+  claim every source in sources {
+    every time in source.motoring { result.shows_engine_at(time) }
+  }
+
+  claim every kept in result.readings { is_first_logged(kept, logged_in(sources)) }
+  claim every kept in result.readings {
+    if kept.engine == :off { is_cleared(sources, kept.time) }
+  }
+
+  var track = Track(believed_in(sources))
+  spec merged = track.readings
+  for time in sources.flat_map(source => source.motoring) {
+    invariant track.readings.size == merged.size
+    invariant every i, before in merged {
+      track.readings[i] == before or track.readings[i] == Reading { ..before, engine: :on }
+    }
+
+    track.hear_engine(time)
+  }
+
+  track
+}
