@@ -3,7 +3,7 @@ import csv
 import json { Json }
 import ./log { Log }
 import ./values { Unit, read_angle, read_bearing, read_engine, read_speed, read_time }
-import ../rules/track { Reading }
+import ../rules/track { Engine, Reading, either_engine }
 import ../rules/units { Time }
 
 const names_that_make_a_header = 3
@@ -17,6 +17,7 @@ pub table Field | label: Str               | is_needed: Bool | aliases: Str {
   wind_angle    | "Apparent wind angle"    | true            | "awa apparentwindangle windangleapparent"
   heading       | "Heading"                | true            | "hdg heading hdt hdm headingtrue headingmagnetic cog"
   engine        | "Engine"                 | false           | "rpm enginerpm engine engineon motor revs"
+  second_engine | "Second engine"          | false           | ""
 }
 
 // Which column has each field.
@@ -82,12 +83,37 @@ fn unit_in(name: Str) -> Unit? {
   if lower.contains("kn") or lower.contains("kt") { :knots } else { none }
 }
 
-fn guess_column(field: Field, bare_names: [Text]) -> Size? {
-  for alias in field.aliases.words() {
-    if bare_names.find_where(name => name == alias) is some(column) { return column }
+// The columns that may be about an engine, with the likeliest first.
+fn engine_columns(bare_names: [Text]) -> List<Size> {
+  var columns = columns_named(:engine, bare_names)
+  for column, name in bare_names {
+    if name.contains("rpm") and not columns.has(column) { columns.push(column) }
   }
 
-  if field == :engine { bare_names.find_where(name => name.contains("rpm")) } else { none }
+  columns
+}
+
+fn columns_named(field: Field, bare_names: [Text]) -> List<Size> {
+  var columns = List<Size>()
+  for alias in field.aliases.words() {
+    for column, name in bare_names {
+      if name == alias { columns.push(column) }
+    }
+  }
+
+  columns
+}
+
+// Only revolutions are guessed to be a second engine's. Beside them, "Engine" may be just its make.
+fn guess_column(field: Field, bare_names: [Text]) -> Size? {
+  match field {
+    :engine => engine_columns(bare_names).first()
+    :second_engine => {
+      first = try engine_columns(bare_names).first()
+      engine_columns(bare_names).first_where(it => it != first and bare_names[it].contains("rpm"))
+    }
+    else => columns_named(field, bare_names).first()
+  }
 }
 
 // The units of `earlier` stand wherever a name doesn't give one.
@@ -112,6 +138,25 @@ fn Layout.time_in(self, cells: [Text]) -> Time? {
   read_time(clock) else read_time("{@cell(cells, :date).trim()} {clock.trim()}")
 }
 
+// What the cell in each engine's column says.
+spec fn Layout.engine_reports(self, cells: [Text]) -> [Engine] {
+  [Field.engine, :second_engine]
+    .filter(it => @columns.has(it))
+    .map(it => read_engine(@cell(cells, it)))
+}
+
+// One engine that's running is enough, and it's only off if every engine says so.
+fn Layout.engine_in(self, cells: [Text]) -> Engine {
+  spec reports = @engine_reports(cells)
+  claim (result == :on) == reports.has(:on)
+  claim (result == :off) == (reports.size > 0 and reports.all(it => it == :off))
+
+  first = read_engine(@cell(cells, :engine))
+  if not @columns.has(:second_engine) { return first }
+  second = read_engine(@cell(cells, :second_engine))
+  if @columns.has(:engine) { either_engine(first, second) } else { second }
+}
+
 fn Layout.reading_in(self, cells: [Text]) -> Reading {
   Reading {
     time: @time_in(cells) else fail Unreadable { field: :time },
@@ -121,7 +166,7 @@ fn Layout.reading_in(self, cells: [Text]) -> Reading {
       else fail Unreadable { field: :wind_speed },
     wind_angle: read_angle(@cell(cells, :wind_angle)) else fail Unreadable { field: :wind_angle },
     heading: read_bearing(@cell(cells, :heading)) else fail Unreadable { field: :heading },
-    engine: read_engine(@cell(cells, :engine)),
+    engine: @engine_in(cells),
   }
 }
 
@@ -152,7 +197,7 @@ pub fn read_columns(text: Str, chosen: Layout) -> Log {
         continue
       }
 
-      if read_engine(layout.cell(cells, :engine)) == :on { log.hear_engine(layout.time_in(cells)) }
+      if layout.engine_in(cells) == :on { log.hear_engine(layout.time_in(cells)) }
       log.skip(line_number, complaint(e.field, layout.cell(cells, e.field)))
       continue
     }

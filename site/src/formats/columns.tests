@@ -57,6 +57,31 @@ test "the engine is heard even on a line that has nothing else" {
   expect log.readings.map(it => it.engine.name) == ["on", "on", "unknown"]
 }
 
+test "either of two engines counts, and both have to be off" {
+  log = read("""
+    time,bsp,aws,awa,hdg,Port RPM,Stbd RPM
+    1781258400,6.5,18,-28,215,0,0
+    1781258401,6.5,18,-28,215,0,1800
+    1781258402,6.5,18,-28,215,1800,0
+    1781258403,6.5,18,-28,215,0,
+    """)
+  expect log.readings.map(it => it.engine.name) == ["off", "on", "on", "unknown"]
+}
+
+fn engines_guessed(header: Str) -> (Size?, Size?) {
+  layout = guess_layout(column_names(header))
+  (layout.columns.get(:engine), layout.columns.get(:second_engine))
+}
+
+test engines_guessed {
+  "time,rpm"                => (1, none)
+  "time,rpm,rpm"            => (1, 2)
+  "Eng2 RPM,time,rpm"       => (2, 0)
+  "engine,time,rpm"         => (2, none)
+  "Shaft RPM,time,motor"    => (2, 0)
+  "time,engine hours,speed" => (none, none)
+}
+
 test "a second day may have its columns in another order" {
   log = read("""
     time,bsp,aws,awa,hdg,rpm

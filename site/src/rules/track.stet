@@ -27,6 +27,14 @@ table believed(first: Engine, second: Engine) -> Engine {
   _        | _        => :off
 }
 
+// What to believe of a boat with two engines. One that's off says nothing of the other.
+pub table either_engine(first: Engine, second: Engine) -> Engine {
+  :on  | _    => :on
+  _    | :on  => :on
+  :off | :off => :off
+  _    | _    => :unknown
+}
+
 spec fn stands_for(kept: Reading, given: Reading) -> Bool {
   kept.time == given.time and (given.engine != :on or kept.engine == :on)
 }

@@ -41,6 +41,16 @@ test "vouching doesn't hide an engine that another log reports without any readi
   expect tab.texts(css(".tally b"))[..2] == ["Kept: 33 (55%)", "Under engine: 13 (22%)"]
 }
 
+test "a second engine's column is found, and can be set aside" {
+  tab = open_with("time,bsp,aws,awa,hdg,rpm,Gen RPM\n" + leg(0, 60, 8.0, 90.0, 6.0, rpm: "0,3000"))
+  expect tab.is_visible("No reading was kept. The commonest reason is “Under engine”.")
+  go_to(tab, "Log")
+  tab.click("Columns and units")
+  tab.type("Second engine", "None")
+  go_to(tab, "Targets")
+  expect tab.is_visible("90° in 8 kn: 6.00 kn from 46 readings")
+}
+
 test "columns with strange names can be chosen, and bad lines are listed" {
   tab = open_tab("/")
   paste_log(tab, short_race().replace("bsp", "paddle") + "garbage\n")
