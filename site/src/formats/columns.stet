@@ -116,14 +116,46 @@ fn guess_column(field: Field, bare_names: [Text]) -> Size? {
   }
 }
 
-// The units of `earlier` stand wherever a name doesn't give one.
-pub fn guess_layout(names: [Text], earlier: Layout = Layout {}) -> Layout {
+pub fn guess_layout(names: [Text]) -> Layout {
   bare_names = names.map(name => bare_name(name))
   var layout = Layout {}
   for field in Field.all { layout.choose(field, guess_column(field, bare_names)) }
-  layout.wind_unit = unit_in(layout.cell(names, :wind_speed)) else earlier.wind_unit
-  layout.boat_unit = unit_in(layout.cell(names, :boat_speed)) else earlier.boat_unit
+  layout.take_units_from(names)
   layout
+}
+
+fn Layout.take_units_from(edit self, names: [Text]) {
+  @wind_unit = unit_in(@cell(names, :wind_speed)) else @wind_unit
+  @boat_unit = unit_in(@cell(names, :boat_speed)) else @boat_unit
+}
+
+// The names of the columns that the navigator chose in place of the guesses.
+fn Layout.chosen_by_hand(self, names: [Text]) -> Map<Field, Text> {
+  guessed = guess_layout(names)
+  var chosen = Map<Field, Text>()
+  for field, column in @columns {
+    name = @cell(names, field)
+    if guessed.columns.get(field) != some(column) and not name.is_empty() { chosen[field] = name }
+  }
+
+  chosen
+}
+
+// The layout for a later day's header, or none if these cells don't look like one. A column that
+// was chosen by hand is found again by its name, and the chosen units stand unless a name has one.
+fn Layout.carried_to(self, cells: [Text], by_hand: Map<Field, Text>) -> Layout? {
+  var later = Layout { ..self, columns: guess_layout(cells).columns }
+  for field, name in by_hand {
+    if cells.find_where(it => it.trim().equals_no_case_ascii(name)) is some(column) {
+      later.choose(field, column)
+    }
+  }
+
+  // A row of units under the names may well say "rpm" twice.
+  known = later.columns.count((field, _) => field != :second_engine)
+  if known < names_that_make_a_header { return none }
+  later.take_units_from(cells)
+  later
 }
 
 type Unreadable { field: Field }
@@ -180,6 +212,7 @@ fn complaint(field: Field, cell: Str) -> Text {
 // the columns are found afresh.
 pub fn read_columns(text: Str, chosen: Layout) -> Log {
   first_header = header_line(text)
+  by_hand = chosen.chosen_by_hand(column_names(text))
   separator = csv.guess_separator(first_header)
   var log = Log(), layout = chosen, line_number = 0
   for line in text.split('\n') {
@@ -192,8 +225,8 @@ pub fn read_columns(text: Str, chosen: Layout) -> Log {
 
     cells = cells_of(line, separator)
     reading = layout.reading_in(cells) catch e {
-      if e.field == :time and guess_layout(cells).columns.size >= names_that_make_a_header {
-        layout = guess_layout(cells, earlier: chosen)
+      if e.field == :time and chosen.carried_to(cells, by_hand) is some(later) {
+        layout = later
         continue
       }
 

@@ -111,3 +111,38 @@ test "a second header that's only half understood stops the reading, and keeps t
   expect log.first_problems == [Problem { line: 3, reason: "Boat speed is missing" }]
   expect log.readings == [usual]
 }
+
+test "an engine column that was chosen by hand is found again under a second header" {
+  text = """
+    time,bsp,aws,awa,hdg,Diesel
+    1781258400,6.5,18,-28,215,0
+    time, diesel,bsp,aws,awa,hdg
+    1781258400,1800,6.5,18,-28,215
+    """
+  var chosen = guess_layout(column_names(text))
+  chosen.choose(:engine, 5)
+  expect read_columns(text, chosen).readings == [usual, Reading { ..usual, engine: :on }]
+}
+
+test "a second header is known by the names that were chosen, though none can be guessed" {
+  text = """
+    zeit,fahrt,wind,winkel,kurs,diesel
+    zeit,diesel,fahrt,wind,winkel,kurs
+    1781258400,0,6.5,18,-28,215
+    """
+  var chosen = Layout {}
+  for column, field in [Field.time, :boat_speed, :wind_speed, :wind_angle, :heading, :engine] {
+    chosen.choose(field, column)
+  }
+
+  expect read_columns(text, chosen).readings == [usual]
+}
+
+test "a row of units isn't taken for a second header" {
+  log = read("""
+    time,bsp,aws,awa,hdg,Port RPM,Stbd RPM
+    UTC,kn,kn,deg,deg,rpm,rpm
+    1781258400,6.5,18,-28,215,0,0
+    """)
+  expect log.readings.size == 1 and log.skipped == 1
+}
