@@ -208,35 +208,75 @@ fn complaint(field: Field, cell: Str) -> Text {
   "{field.label} can't be “{cell.trim().first_bytes(30)}”{hint}"
 }
 
+// A log that's partly read. `layout` is the one for the day that it has got to.
+type Sheet {
+  first_header: Text,
+  separator: csv.Separator,
+  chosen: Layout,
+  by_hand: Map<Field, Text>,
+  layout: Layout,
+  log: Log = Log(),
+}
+
+// A line that isn't a comment or a header, since it has a time, and that says the engine was on.
+spec fn Sheet.motoring_in(self, line: Str) -> Time? {
+  if is_comment(line) or line.trim() == @first_header { return none }
+  cells = cells_of(line, @separator)
+  if @layout.engine_in(cells) == :on { @layout.time_in(cells) } else { none }
+}
+
+// A reading has its own line's time, and the engine is as that line says, or else on.
+spec fn Sheet.bears_out(self, line: Str, reading: Reading) -> Bool {
+  cells = cells_of(line, @separator)
+  @layout.time_in(cells) == some(reading.time)
+    and (reading.engine == :on or reading.engine == @layout.engine_in(cells))
+}
+
+fn Sheet.read_line(edit self, line_number: Int, line: Str) {
+  claim @log.follows(old @log)
+  claim if (old self).motoring_in(line) is some(time) { @log.reports_engine_at(time) }
+  claim every added in (old @log.readings.size)..@log.readings.size {
+    (old self).bears_out(line, @log.readings[added])
+  }
+
+  if is_comment(line) { return }
+  if line.trim() == @first_header {
+    @layout = @chosen
+    return
+  }
+
+  cells = cells_of(line, @separator)
+  reading = @layout.reading_in(cells) catch e {
+    if e.field == :time and @chosen.carried_to(cells, @by_hand) is some(later) {
+      @layout = later
+      return
+    }
+
+    if @layout.engine_in(cells) == :on { @log.hear_engine(@layout.time_in(cells)) }
+    @log.skip(line_number, complaint(e.field, @layout.cell(cells, e.field)))
+    return
+  }
+
+  @log.add(reading)
+}
+
 // Several days may be pasted one after another, each under its own header. If that has other names,
 // the columns are found afresh.
 pub fn read_columns(text: Str, chosen: Layout) -> Log {
-  first_header = header_line(text)
-  by_hand = chosen.chosen_by_hand(column_names(text))
-  separator = csv.guess_separator(first_header)
-  var log = Log(), layout = chosen, line_number = 0
-  for line in text.split('\n') {
-    line_number += 1
-    if is_comment(line) { continue }
-    if line.trim() == first_header.trim() {
-      layout = chosen
-      continue
-    }
-
-    cells = cells_of(line, separator)
-    reading = layout.reading_in(cells) catch e {
-      if e.field == :time and chosen.carried_to(cells, by_hand) is some(later) {
-        layout = later
-        continue
-      }
-
-      if layout.engine_in(cells) == :on { log.hear_engine(layout.time_in(cells)) }
-      log.skip(line_number, complaint(e.field, layout.cell(cells, e.field)))
-      continue
-    }
-
-    log.add(reading)
+  header = header_line(text)
+  var sheet = Sheet {
+    first_header: header.trim(),
+    separator: csv.guess_separator(header),
+    chosen,
+    by_hand: chosen.chosen_by_hand(column_names(text)),
+    layout: chosen,
   }
 
-  log
+  var line_number = 0
+  for line in text.split('\n') {
+    line_number += 1
+    sheet.read_line(line_number, line)
+  }
+
+  sheet.log
 }

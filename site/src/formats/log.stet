@@ -12,29 +12,61 @@ pub type Log {
   pub readonly motoring: List<Time> = [],
   pub readonly skipped: Int = 0,
   pub readonly first_problems: List<Problem> = [],
-  has_heard_engine: Bool = false,
+  pub readonly has_heard_engine: Bool = false,
 }
 
 pub fn Log.new() -> Log { Log {} }
 
 pub fn Log.source(self, is_vouched: Bool) -> Source {
+  claim result.readings == @readings and result.motoring == @motoring
+  claim result.is_vouched == is_vouched
+
   Source { readings: @readings, motoring: @motoring, is_vouched }
+}
+
+// The log has the engine on in this second, with or without a reading.
+pub spec fn Log.reports_engine_at(self, time: Time) -> Bool {
+  @motoring.has(time) or any reading in @readings { reading.time == time and reading.engine == :on }
+}
+
+// A reading is just as it was given, or else it has been put under engine.
+pub spec fn is_no_cleaner(reading: Reading, given: Reading) -> Bool {
+  reading == given or reading == Reading { ..given, engine: :on }
+}
+
+// Reading on never takes back a reading or a report of the engine.
+pub spec fn Log.follows(self, before: Log) -> Bool {
+  before.readings.size <= @readings.size
+    and every i, given in before.readings { is_no_cleaner(@readings[i], given) }
+    and every time in before.motoring { @motoring.has(time) }
 }
 
 // The engine may be reported on a line that gives no reading. It then counts against the next one,
 // and against the last. Its time is kept too, since another log may have the readings for it.
 pub fn Log.hear_engine(edit self, time: Time?) {
+  claim @follows(old self) and @readings.size == old @readings.size
+  claim if time is some(known) { @reports_engine_at(known) }
+  claim @has_heard_engine and if @readings.last() is some(last) { last.engine == :on }
+
   if time is some(known) { @motoring.push(known) }
   @has_heard_engine = true
   if not @readings.is_empty() { @readings[@readings.size - 1].engine = :on }
 }
 
 pub fn Log.add(edit self, reading: Reading) {
+  claim @motoring == old @motoring
+  claim @readings
+    == old @readings
+      + [if old @has_heard_engine { Reading { ..reading, engine: :on } } else { reading }]
+
   @readings.push(if @has_heard_engine { Reading { ..reading, engine: :on } } else { reading })
   @has_heard_engine = false
 }
 
 pub fn Log.skip(edit self, line: Int, reason: Str) {
+  claim @readings == old @readings and @motoring == old @motoring
+  claim @has_heard_engine == old @has_heard_engine
+
   @skipped += 1
   if @first_problems.size < most_problems_listed { @first_problems.push(Problem { line, reason }) }
 }

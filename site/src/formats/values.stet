@@ -42,6 +42,15 @@ fn read_tenths(text: Str, least: i16) -> i32? {
 
 // Anything that isn't plainly off or plainly missing counts as on.
 pub fn read_engine(text: Str) -> Engine {
+  spec word = text.trim().lower_ascii()
+  claim (result == :off) == match read_number(text) {
+    some(revs) => revs == 0.0
+    none => word is "off" | "no" | "false" | "stopped"
+  }
+
+  claim (result == :unknown)
+    == (read_number(text) is none and word is "" | "-" | "--" | "na" | "n/a" | "nan" | "null")
+
   if read_number(text) is some(revs) {
     return if revs == 0.0 { :off } else { :on }
   }
