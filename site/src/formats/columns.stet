@@ -39,11 +39,17 @@ pub fn Layout.choose(edit self, field: Field, column: Size?) {
 
 fn is_comment(line: Str) -> Bool { line.is_blank() or line.starts_with("#") }
 
-// Each line is split by itself, so that one stray quote can't swallow the rest of a day.
-fn cells_of(line: Str, separator: csv.Separator) -> List<Text> {
+// Each line is split by itself, so that one stray quote can't swallow the rest of a day. It's none
+// if the line has such a quote.
+fn cells_of(line: Str, separator: csv.Separator) -> List<Text>? {
   var reader = csv.reader(line.strip_suffix("\r") else line, separator)
-  has_row = reader.next() catch _ { false }
-  if has_row { reader.row } else { [] }
+  has_row = reader.next() catch _ { return none }
+  if has_row { reader.row } else { none }
+}
+
+// This is too rough for a reading, but a stray quote mustn't hide the engine.
+fn rough_cells_of(line: Str, separator: csv.Separator) -> List<Text> {
+  line.replace("\"", "").split(separator).list().map(it => copy it)
 }
 
 fn header_line(text: Str) -> Str {
@@ -56,7 +62,7 @@ fn header_line(text: Str) -> Str {
 
 pub fn column_names(text: Str) -> List<Text> {
   header = header_line(text)
-  cells_of(header, csv.guess_separator(header)).map(name => name.trim())
+  (cells_of(header, csv.guess_separator(header)) else []).map(name => name.trim())
 }
 
 // "AWS (m/s)" and "aws_kn" both become "aws".
@@ -221,13 +227,13 @@ type Sheet {
 // A line that isn't a comment or a header, since it has a time, and that says the engine was on.
 spec fn Sheet.motoring_in(self, line: Str) -> Time? {
   if is_comment(line) or line.trim() == @first_header { return none }
-  cells = cells_of(line, @separator)
+  cells = cells_of(line, @separator) else rough_cells_of(line, @separator)
   if @layout.engine_in(cells) == :on { @layout.time_in(cells) } else { none }
 }
 
 // A reading has its own line's time, and the engine is as that line says, or else on.
 spec fn Sheet.bears_out(self, line: Str, reading: Reading) -> Bool {
-  cells = cells_of(line, @separator)
+  cells = cells_of(line, @separator) else return false
   @layout.time_in(cells) == some(reading.time)
     and (reading.engine == :on or reading.engine == @layout.engine_in(cells))
 }
@@ -245,19 +251,27 @@ fn Sheet.read_line(edit self, line_number: Int, line: Str) {
     return
   }
 
-  cells = cells_of(line, @separator)
+  cells = cells_of(line, @separator) else {
+    @skip(line_number, rough_cells_of(line, @separator), "It has a stray quote")
+    return
+  }
+
   reading = @layout.reading_in(cells) catch e {
     if e.field == :time and @chosen.carried_to(cells, @by_hand) is some(later) {
       @layout = later
       return
     }
 
-    if @layout.engine_in(cells) == :on { @log.hear_engine(@layout.time_in(cells)) }
-    @log.skip(line_number, complaint(e.field, @layout.cell(cells, e.field)))
+    @skip(line_number, cells, complaint(e.field, @layout.cell(cells, e.field)))
     return
   }
 
   @log.add(reading)
+}
+
+fn Sheet.skip(edit self, line_number: Int, cells: [Text], reason: Str) {
+  if @layout.engine_in(cells) == :on { @log.hear_engine(@layout.time_in(cells)) }
+  @log.skip(line_number, reason)
 }
 
 // Several days may be pasted one after another, each under its own header. If that has other names,

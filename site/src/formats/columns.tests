@@ -41,7 +41,7 @@ test "a bad line is skipped and named, and costs no other" {
   expect log.readings == [Reading { ..usual, time: 1_781_258_403, engine: :unknown }]
   expect log.first_problems == [
     Problem { line: 2, reason: "Apparent wind speed can't be “655.35”" },
-    Problem { line: 3, reason: "Time is missing" },
+    Problem { line: 3, reason: "It has a stray quote" },
     Problem { line: 5, reason: "Heading is missing" },
   ]
 }
@@ -145,4 +145,103 @@ test "a row of units isn't taken for a second header" {
     1781258400,6.5,18,-28,215,0,0
     """)
   expect log.readings.size == 1 and log.skipped == 1
+}
+
+test "a stray quote doesn't hide the engine" {
+  log = read("""
+    time,bsp,aws,awa,hdg,rpm
+    1781258400,6.5,18,-28,215,0
+    1781258401,"6.5,18,-28,215,1800
+    """)
+  expect log.readings.map(it => it.engine.name) == ["on"] and log.motoring == [1_781_258_401]
+}
+
+table Word  | text: Str | means: Engine {
+  zero      | "0"       | :off
+  zeros     | " 0.00"   | :off
+  off       | "Off"     | :off
+  not_true  | "FALSE"   | :off
+  blank     | ""        | :unknown
+  missing   | "N/A"     | :unknown
+  revs      | "1800"    | :on
+  barely    | "0.4"     | :on
+  astern    | "-900"    | :on
+  running   | "on"      | :on
+  gibberish | "0ff?"    | :on
+}
+
+table Dialect | separator: Str | ending: Str {
+  commas      | ","            | "\n"
+  semicolons  | ";"            | "\r\n"
+  tabs        | "\t"           | "\n"
+}
+
+type Flaw = whole | no_wind | failed_paddle | no_time | stray_quote
+
+// A row with a `new_order` starts another day, whose columns are moved round by that many places.
+data Row { port: Word, starboard: Word, flaw: Flaw, new_order: u8? }
+
+fn line_of(cells: [Text], order: Int, dialect: Dialect) -> Text {
+  (cells[order % 7..] + cells[..order % 7]).join(dialect.separator) + dialect.ending
+}
+
+fn text_of(rows: [Row], dialect: Dialect) -> Text {
+  names: List<Text> = ["time", "bsp", "aws", "awa", "hdg", "Port RPM", "Stbd RPM"]
+  var order = 0, text = line_of(names, 0, dialect)
+  for at, row in rows {
+    if row.new_order is some(given) {
+      order = Int(given)
+      text.add(line_of(names, order, dialect))
+    }
+
+    var cells: List<Text> = [
+      "{usual.time + at}",
+      "6.5",
+      "18",
+      "-28",
+      "215",
+      row.port.text,
+      row.starboard.text,
+    ]
+    match row.flaw {
+      :whole => {}
+      :no_wind => cells[2] = ""
+      :failed_paddle => cells[1] = "655.35"
+      :no_time => cells[0] = "?"
+      :stray_quote => cells[1] = "\"6.5"
+    }
+
+    text.add(line_of(cells, order, dialect))
+  }
+
+  text
+}
+
+fn Row.says_on(self) -> Bool { @port.means == :on or @starboard.means == :on }
+
+// A whole row answers for the engine in the flawed rows on either side of it too.
+fn engine_by_model(rows: [Row], at: Size) -> Engine {
+  from = rows[..at].find_last_where(it => it.flaw == :whole).map(it => it + 1) else 0
+  to = rows[at + 1..].find_where(it => it.flaw == :whole).map(it => at + 1 + it) else rows.size
+  if rows[from..to].any(it => it.says_on()) { return :on }
+  if rows[at].port.means == :off and rows[at].starboard.means == :off { :off } else { :unknown }
+}
+
+test "the engine is read as a plain model reads it, whatever is wrong with a row" (
+  rows: List<Row>,
+  dialect: Dialect,
+) {
+  var readings = List<Reading>(), motoring = List<Time>()
+  for at, row in rows {
+    if row.flaw == :whole {
+      readings.push(Reading { ..usual, time: usual.time + at, engine: engine_by_model(rows, at) })
+    } else if row.flaw != :no_time and row.says_on() {
+      motoring.push(usual.time + at)
+    }
+  }
+
+  log = read(text_of(rows, dialect))
+  expect log.readings == readings
+  expect log.motoring == motoring
+  expect log.skipped == rows.size - readings.size
 }
