@@ -2,7 +2,7 @@
 // their latest words whenever the GPS gives a new second.
 import ./log { Log }
 import ./values { Unit, read_angle, read_bearing, read_engine, read_speed, read_time }
-import ../rules/track { Engine, Reading }
+import ../rules/track { Engine, Reading, either_engine }
 import ../rules/units { Angle, Bearing, Speed, Time }
 
 // A value that's older than this is only used if it came since the previous time.
@@ -17,7 +17,7 @@ type Listener {
   boat_speed: Heard<Speed>? = none,
   wind: Heard<(Speed, Angle)>? = none,
   heading: Heard<Bearing>? = none,
-  engine: Heard<Engine>? = none,
+  engines: Map<Text, Heard<Engine>> = Map(),
   heading_kind: Text? = none,
 }
 
@@ -75,10 +75,27 @@ fn wind_in(kind: Str, fields: [Str]) -> (Speed, Angle)? {
   }
 }
 
+// Which engine or shaft a sentence is about, and its state. V marks a value as invalid, and an
+// invalid zero doesn't show that the engine is off.
+fn engine_in(fields: [Str]) -> (Text, Engine)? {
+  [address, source, number, revs, ..] = fields else return none
+  if address.slice(2, 5) != some("RPM") { return none }
+  state = read_engine(revs)
+  ("{source}{number}", if state == :off and fields.get(5) == some("V") { :unknown } else { state })
+}
+
+// A running engine is believed even if its checksum is wrong, or it's run on to another sentence.
+fn says_engine_on(line: Str) -> Bool {
+  line.contains("RPM") and line.split('$').list().any(sentence => {
+    engine_in(sentence.cut('*').0.trim().split(',').list()) is some((_, :on))
+  })
+}
+
 fn Listener.hear(edit self, line: Int, fields: [Str]) {
   kind = fields[0].slice(2, 5) else return
   if time_in(kind, fields) is some(now) { @tick(line, now) }
   if wind_in(kind, fields) is some(value) { @wind = Heard { value, at: @clock } }
+  if engine_in(fields) is some((name, value)) { @engines[name] = Heard { value, at: @clock } }
   match (kind, fields) {
     ("VHW", [_, _, _, _, _, speed, ..]) => @boat_speed = Heard {
       value: read_speed(speed) else return,
@@ -86,7 +103,6 @@ fn Listener.hear(edit self, line: Int, fields: [Str]) {
     }
     ("HDG" | "HDM" | "HDT", [_, heading, ..]) =>
       @hear_heading(kind, read_bearing(heading) else return)
-    ("RPM", [_, _, _, revs, ..]) => @hear_engine(read_engine(revs))
     else => {}
   }
 }
@@ -97,15 +113,26 @@ fn Listener.hear_heading(edit self, kind: Str, value: Bearing) {
   if @heading_kind == some(kind) { @heading = Heard { value, at: @clock } }
 }
 
-fn Listener.hear_engine(edit self, value: Engine) {
-  if value == :on { @log.hear_engine(@clock) }
-  @engine = Heard { value, at: @clock }
-}
-
 fn fresh<T: Copy + Owned>(heard: Heard<T>?, previous: Time, now: Time) -> T? {
   found = try heard
   at = try found.at
   if at == previous or 0 <= now - at <= freshest_seconds { found.value } else { none }
+}
+
+// It's only off if every engine that has ever spoken has said so lately.
+fn Listener.engine_at(self, previous: Time, now: Time) -> Engine {
+  claim (result == :on)
+    == any _, heard in @engines { fresh(heard, previous, now) == some(Engine.on) }
+  claim (result == :off)
+    == (@engines.size > 0
+      and every _, heard in @engines { fresh(heard, previous, now) == some(Engine.off) })
+
+  var state = if @engines.size == 0 { Engine.unknown } else { :off }
+  for _, heard in @engines {
+    state = either_engine(state, fresh(heard, previous, now) else :unknown)
+  }
+
+  state
 }
 
 type Silent { instrument: Text }
@@ -121,7 +148,7 @@ fn Listener.reading_at(self, previous: Time, now: Time) -> Reading {
     wind_angle,
     heading: fresh(@heading, previous, now)
       else fail Silent { instrument: "heading (HDG, HDM or HDT)" },
-    engine: fresh(@engine, previous, now) else :unknown,
+    engine: @engine_at(previous, now),
   }
 }
 
@@ -136,15 +163,35 @@ fn Listener.tick(edit self, line: Int, now: Time) {
   @log.add(reading)
 }
 
+fn Listener.read_line(edit self, line_number: Int, line: Str) {
+  claim @log.follows(old @log)
+  claim if says_engine_on(line) {
+    @log.has_heard_engine and if @clock is some(now) { @log.reports_engine_at(now) }
+  }
+
+  // A new reading has the GPS's time, and the engine is as it was last heard, or else on.
+  claim every added in (old @log.readings.size)..@log.readings.size {
+    reading = @log.readings[added]
+    @clock == some(reading.time)
+      and old @clock is some(previous)
+      and (reading.engine == :on or reading.engine == (old self).engine_at(previous, reading.time))
+  }
+
+  if sentence_in(line) is some(sentence) {
+    match fields_of(sentence) {
+      some(fields) => @hear(line_number, fields)
+      none => @log.skip(line_number, "Its checksum is wrong")
+    }
+  }
+
+  if says_engine_on(line) { @log.hear_engine(@clock) }
+}
+
 pub fn read_nmea(text: Str) -> Log {
   var listener = Listener {}, line_number = 0
   for line in text.split('\n') {
     line_number += 1
-    if fields_of(sentence_in(line) else continue) is some(fields) {
-      listener.hear(line_number, fields)
-    } else {
-      listener.log.skip(line_number, "Its checksum is wrong")
-    }
+    listener.read_line(line_number, line)
   }
 
   if listener.clock is none {

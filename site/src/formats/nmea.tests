@@ -44,6 +44,29 @@ test "one of two engines is enough" {
   expect log.readings.map(it => it.engine) == [Engine.on]
 }
 
+// The engine in the only reading, which comes after these lines.
+fn engine_after(lines: Str) -> Engine {
+  read_nmea("{tick(0)}{instruments}{lines}\n{tick(1)}").readings[0].engine
+}
+
+test engine_after {
+  "$ERRPM,E,1,0,,A"                        => :off
+  "$ERRPM,E,1,0"                           => :off
+  "$ERRPM,E,1,0,,V"                        => :unknown
+  "$ERRPM,E,1,0,,A*00"                     => :unknown
+  "$ERRPM,E,1,,,A\n$ERRPM,E,2,0,,A"        => :unknown
+  "$ERRPM,E,1,1800,,V"                     => :on
+  "$ERRPM,S,1,-300,,A"                     => :on
+  "$ERRPM,E,1,0,,A\n$ERRPM,E,1,1800,,A*00" => :on
+  "$ERRPM,E,1,0,,A\n$GPHDT,274.07,T*03$ERRPM,E,1,1800,,A" => :on
+}
+
+test "an engine that's off doesn't speak for one that was running and fell silent" {
+  seconds = List.filled_by(7, second => "{instruments}$ERRPM,E,2,0,,A\n{tick(second + 1)}")
+  log = read_nmea(tick(0) + "$ERRPM,E,1,1800,,A\n" + seconds.join(""))
+  expect log.readings.map(it => it.engine.name).join(" ") == "on on on on on unknown unknown"
+}
+
 test "checksums are checked" {
   expect fields_of("GPHDT,274.07,T*03") == some(["GPHDT", "274.07", "T"])
   expect fields_of("GPHDT,274.08,T*03") is none
