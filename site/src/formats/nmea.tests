@@ -73,3 +73,68 @@ test "checksums are checked" {
 }
 
 expect is_nmea(instruments) and not is_nmea("time,bsp,aws,awa,hdg\n1781258400,6.5,18,-28,215")
+
+// What one engine sends in a second. `means` is none if that leaves its last word standing.
+table Report      | tail: Str?   | means: Engine? | is_running: Bool {
+  silent          | none         | none           | false
+  stopped         | "0.0,,A"     | :off           | false
+  running         | "1800,,A"    | :on            | true
+  invalid         | "0,,V"       | :unknown       | false
+  blank           | ",,A"        | :unknown       | false
+  garbled_stopped | "0,,A*ZZ"    | none           | false
+  garbled_running | "1800,,A*ZZ" | none           | true
+}
+
+data Second { engines: [Report; 2], has_instruments: Bool }
+type Seconds = List<Second> where it.size < 60
+
+fn text_of(seconds: [Second]) -> Text {
+  var text = tick(0)
+  for at, second in seconds {
+    if second.has_instruments { text.add(instruments) }
+    for number, report in second.engines {
+      if report.tail is some(tail) { text.add("$ERRPM,E,{number},{tail}\r\n") }
+    }
+
+    text.add(tick(at + 1))
+  }
+
+  text
+}
+
+fn Second.has_running_engine(self) -> Bool { @engines.any(it => it.is_running) }
+
+// The last word of each engine that has spoken. One that's over 5 seconds old is unknown.
+fn last_words(seconds: [Second]) -> List<Engine> {
+  [0, 1].filter_map(number => {
+    at = try seconds.find_last_where(it => it.engines[number].means is not none)
+    if seconds.size - at <= 5 { seconds[at].engines[number].means } else { Engine.unknown }
+  })
+}
+
+test "the engine is heard as a plain model hears it" (seconds: Seconds) {
+  start = 1_781_258_400
+  ticks = List
+    .filled_by(seconds.size, at => at + 1)
+    .filter(now => seconds[max(now - 5, 0)..now].any(it => it.has_instruments))
+  log = read_nmea(text_of(seconds))
+  expect log.readings.map(it => it.time - start) == ticks
+  for at, second in seconds {
+    expect log.motoring.has(start + at) == second.has_running_engine()
+  }
+
+  // A reading answers for the engine from the reading before it until the one after.
+  for at, now in ticks {
+    around = seconds[(ticks.get(at - 1) else 0)..(ticks.get(at + 1) else seconds.size)]
+    words = last_words(seconds[..now])
+    expected: Engine = if around.any(it => it.has_running_engine()) or words.has(:on) {
+      :on
+    } else if words.is_empty() or words.has(:unknown) {
+      :unknown
+    } else {
+      :off
+    }
+
+    expect log.readings[at].engine == expected
+  }
+}

@@ -106,21 +106,40 @@ test "a log still works when the browser can't save it" {
   expect tab.is_visible("240 readings, 12 Jun 10:00 to 10:19")
 }
 
-test "raw NMEA makes targets too" {
+// A beam reach of 200 seconds. The engine runs for one of them, if that's given.
+fn nmea_reach(motoring_at: Int? = none) -> Text {
   seconds = List.filled_by(200, i => {
     """
       $GPZDA,10{(i / 60).zero_pad(2)}{(i % 60).zero_pad(2)},12,06,2026,,
       $IIVHW,,T,,M,6.00,N,,K
       $IIMWV,306.9,R,10.0,N,A
       $IIHDG,90.0,,,,
-      $ERRPM,E,1,0,,A
+      $ERRPM,E,1,{if motoring_at == some(i) { 1800 } else { 0 }},,A
       """
   })
 
-  tab = open_with(seconds.join("\n"))
+  seconds.join("\n")
+}
+
+test "raw NMEA makes targets too" {
+  tab = open_with(nmea_reach())
   expect tab.is_visible("90° in 8 kn: 6.00 kn from 137 readings")
   go_to(tab, "Log")
   expect tab.texts(css(".logs li")) == ["Paste 1 199 readings, 12 Jun 10:00 to 10:03"]
+}
+
+// The report comes between two readings, and takes those, the 15 before and the 45 after.
+test "one sentence that says the engine ran keeps a minute of NMEA out of the table" {
+  tab = open_with(nmea_reach(motoring_at: 100))
+  expect tab.is_visible("90° in 8 kn: 6.00 kn from 75 readings")
+}
+
+test "two problems on one line are both listed" {
+  tab = open_tab("/")
+  paste_log(tab, "$IIHDG,90.0,,,,\n$IIHDG,91.0,,,,*00")
+  tab.click("2 lines couldn't be read")
+  expect tab.texts(css(".problems li"))
+    == ["Line 2: Its checksum is wrong", "Line 2: The log never gives the time (RMC or ZDA)"]
 }
 
 test "two tabs that add logs at the same time both end up with both" {

@@ -90,7 +90,7 @@ view Problems(log: Log) {
     <details class="problems">
       <summary>"{log.skipped.with_noun("line", "lines")} couldn't be read"</summary>
       <ul>
-        for problem in log.first_problems key problem.line {
+        for at, problem in log.first_problems key at {
           <li>"Line {problem.line}: {problem.reason}"</li>
         }
       </ul>
