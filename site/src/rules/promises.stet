@@ -2,9 +2,10 @@
 import ./bins { Bins }
 import ./grid { Grid, Place }
 import ./sieve { Limits, Spell, sift }
-import ./track { Track }
+import ./sources { Source, is_cleared, logged_in, merge }
+import ./track { Track, is_first_logged }
 import ./units { degree, turn_between }
-import ./wind { Calibration, Passage }
+import ./wind { Calibration, Passage, is_corrected }
 
 // The numbers here are written out, so that loosening a limit in the sieve breaks this proof.
 pub proof fn no_cell_has_motoring_or_a_maneuver(
@@ -41,6 +42,86 @@ pub proof fn no_cell_has_motoring_or_a_maneuver(
 
   claim every sample in counted {
     every spell in struck { sample.time < spell.from or spell.to < sample.time }
+  }
+}
+
+// This starts from the logs as they were read, so it covers vouching and merging too.
+pub proof fn no_cell_has_motoring_that_any_log_reports(
+  sources: [Source],
+  calibration: Calibration,
+  limits: Limits,
+  struck: [Spell],
+  grid: Grid,
+  place: Place,
+) {
+  spec track = merge(sources)
+  spec counted = Bins(sift(Passage(track, calibration), limits, struck, grid), grid).at(place)
+  claim every sample in counted {
+    every given in logged_in(sources) {
+      if -limits.settle_seconds <= given.time - sample.time <= 15 {
+        given.engine != :on and is_cleared(sources, given.time)
+      }
+    }
+  }
+
+  claim every sample in counted {
+    every source in sources {
+      every time in source.motoring { not (-limits.settle_seconds <= time - sample.time <= 15) }
+    }
+  }
+
+  // Such a report has marked a reading that lies between it and the sample.
+  prove every sample in counted {
+    any reading in track.readings { reading.time == sample.time }
+  }
+
+  prove every sample in counted {
+    every reading in track.readings {
+      if -limits.settle_seconds <= reading.time - sample.time <= 15 { reading.engine == :off }
+    }
+  }
+}
+
+// A cell's speeds and winds are those that were logged, with the navigator's corrections.
+pub proof fn each_counted_reading_was_logged(
+  sources: [Source],
+  calibration: Calibration,
+  limits: Limits,
+  struck: [Spell],
+  grid: Grid,
+  place: Place,
+) {
+  spec track = merge(sources)
+  spec counted = Bins(sift(Passage(track, calibration), limits, struck, grid), grid).at(place)
+  claim every sample in counted {
+    any reading in track.readings {
+      is_first_logged(reading, logged_in(sources)) and is_corrected(sample, reading, calibration)
+    }
+  }
+}
+
+// The headings here are the logs' own. Of several in one second, only the first is looked at.
+pub proof fn no_cell_has_a_turn_that_was_logged(
+  sources: [Source],
+  calibration: Calibration,
+  limits: Limits,
+  struck: [Spell],
+  grid: Grid,
+  place: Place,
+) {
+  spec passage = Passage(merge(sources), calibration)
+  spec counted = Bins(sift(passage, limits, struck, grid), grid).at(place)
+  spec logged = logged_in(sources)
+  claim every sample in counted {
+    every a in logged {
+      every b in logged {
+        if sample.time - limits.settle_seconds <= a.time <= b.time <= sample.time + 15
+            and is_first_logged(a, logged)
+            and is_first_logged(b, logged) {
+          turn_between(a.heading, b.heading) <= limits.turn_degrees * degree
+        }
+      }
+    }
   }
 }
 
