@@ -3,8 +3,8 @@ import csv
 import fields
 import ../rules/bins { Bins }
 import ../rules/evidence { runs_in, summarize }
-import ../rules/grid { Grid }
-import ../rules/polar { Cell, Method, Polar, Target }
+import ../rules/grid { Grid, Mark, Place }
+import ../rules/polar { Cell, Method, OldTarget, Polar, Target }
 import ../rules/sieve { Judged, Limits }
 import ../rules/wind { Calibration }
 import ../show
@@ -102,25 +102,89 @@ pub fn recipe(method: Method, calibration: Calibration, limits: Limits) -> Text 
     """
 }
 
+// What the polar for routing says of one wind: its angles and speeds, and which angles are marked.
+data WindRow { wind: Mark, pairs: List<(Mark, Int)>, old: List<Mark>, blank: List<Mark> }
+
+// The row has each cell's speed and mark, and no others.
+spec fn WindRow.lists(self, cells: [Cell]) -> Bool {
+  every angle: Mark {
+    @old.has(angle) == any cell in cells { cell.angle == angle and cell.target is :old(_) }
+      and @blank.has(angle) == any cell in cells { cell.angle == angle and cell.target is :blank }
+      and every speed: Int {
+        @pairs.has((angle, speed))
+          == any cell in cells { cell.angle == angle and cell.target.speed() == some(speed) }
+      }
+  }
+}
+
+fn WindRow.new(wind: Mark, cells: [Cell]) -> WindRow {
+  claim result.wind == wind and result.lists(cells)
+
+  WindRow {
+    wind,
+    pairs: cells.filter_map(it => (it.angle, try it.target.speed())),
+    old: cells.filter(it => it.target is :old(_)).map(it => it.angle),
+    blank: cells.filter(it => it.target is :blank).map(it => it.angle),
+  }
+}
+
+fn wind_rows(polar: Polar, grid: Grid) -> List<WindRow> {
+  claim result.size == grid.winds.marks.size
+  claim every column, row in result {
+    row.wind == grid.winds.marks[column] and row.lists(polar.cells_in_column(column))
+  }
+
+  var rows = List<WindRow>()
+  for column, wind in grid.winds.marks { rows.push(WindRow(wind, polar.column(column))) }
+  rows
+}
+
+// A cell is marked just when its readings are too few, and a router gets the table's own speed.
+pub proof fn the_polar_for_routing_marks_each_thin_cell(
+  bins: Bins,
+  grid: Grid,
+  old_polar: [OldTarget],
+  method: Method,
+  place: Place,
+) {
+  require place.row < grid.angles.marks.size, place.column < grid.winds.marks.size
+
+  spec polar = Polar(bins, grid, old_polar, method)
+  spec target = polar.rows[place.row][place.column].target
+  spec angle = grid.angles.marks[place.row]
+  claim if wind_rows(polar, grid) returns rows {
+    written = rows[place.column]
+    written.wind == grid.winds.marks[place.column]
+      and written.old.has(angle) == (target is :old(_))
+      and written.blank.has(angle) == (target is :blank)
+      and (written.old.has(angle) or written.blank.has(angle))
+        == (bins.at(place).size < method.least_readings)
+      and every speed: Int {
+        written.pairs.has((angle, speed)) == (target.speed() == some(speed))
+      }
+  }
+}
+
+fn mark_line(wind: Mark, source: Source, angles: [Mark]) -> Text {
+  if angles.is_empty() { return "" }
+  listed = angles.map(it => show.angle_mark(it)).join(" ")
+  "! {show.wind_mark(wind)} kn, too few readings, {source.name} at {listed}\n"
+}
+
+fn WindRow.speed_line(self) -> Text {
+  if @pairs.is_empty() { return "" }
+  listed = @pairs.map(((angle, speed)) => "{show.angle_mark(angle)}\t{show.knots(speed)}")
+  "{show.wind_mark(@wind)}\t{listed.join("\t")}\n"
+}
+
 // A row for each wind speed, of angles and boat speeds. Unlike a grid, this layout has comments to
 // carry the marks, and can leave out a blank where a grid would need a zero.
 pub fn router_file(polar: Polar, grid: Grid) -> Text {
   var out = ""
-  for column, wind in grid.winds.marks {
-    cells = polar.column(column)
-    for source in [Source.old, :blank] {
-      angles =
-        cells.filter(it => source_of(it.target) == source).map(it => show.angle_mark(it.angle))
-      if not angles.is_empty() {
-        out.add(
-          "! {show.wind_mark(wind)} kn, too few readings, {source.name} at {angles.join(" ")}\n"
-        )
-      }
-    }
-
-    pairs =
-      cells.filter_map(it => "{show.angle_mark(it.angle)}\t{show.knots(try it.target.speed())}")
-    if not pairs.is_empty() { out.add("{show.wind_mark(wind)}\t{pairs.join("\t")}\n") }
+  for row in wind_rows(polar, grid) {
+    out.add(mark_line(row.wind, :old, row.old))
+    out.add(mark_line(row.wind, :blank, row.blank))
+    out.add(row.speed_line())
   }
 
   out

@@ -159,4 +159,12 @@ pub fn Polar.new(bins: Bins, grid: Grid, old_polar: [OldTarget], method: Method)
 
 pub fn Polar.cells(self) -> List<Cell> { @rows.flat_map(cells => cells) }
 
-pub fn Polar.column(self, column: Size) -> List<Cell> { @rows.map(cells => cells[column]) }
+pub spec fn Polar.cells_in_column(self, column: Size) -> [Cell] {
+  @rows.filter_map(cells => cells.get(column))
+}
+
+pub fn Polar.column(self, column: Size) -> List<Cell> {
+  claim result == @cells_in_column(column)
+
+  @rows.map(cells => cells[column])
+}

@@ -1,0 +1,127 @@
+// Each file is read back here by a reader of its own, and compared with a table that's worked out
+// from the readings alone.
+import ../rules/grid { Axis }
+import ../rules/sieve { Verdict }
+import ../rules/wind { Sample }
+
+type Pick = Int where 0 <= it < 4
+type Few = Int where 1 <= it <= 4
+type Pace = Int where 50 <= it <= 10_000
+
+// There are only four winds and four angles, so that cells fill up. Some have decimals, and 12 is
+// both a wind and an angle.
+const winds: List<Mark> = [605, 750, 1200, 2000]
+const angles: List<Mark> = [120, 425, 900, 1750]
+
+// A reading that's a little off the middle of its cell. It's kept unless it has a fault.
+data Shot { row: Pick, column: Pick, is_port: Bool, speed: Pace, fault: Verdict? }
+data Known { row: Pick, column: Pick, speed: Pace }
+data Case { shots: List<Shot>, known: List<Known>, least_readings: Few }
+
+fn grid() -> Grid {
+  Grid {
+    winds: Axis.of(winds) else panic("four winds make an axis"),
+    angles: Axis.of(angles) else panic("four angles make an axis"),
+  }
+}
+
+fn Shot.verdict(self) -> Verdict { @fault else :kept }
+
+fn Case.judged(self) -> List<Judged> {
+  List.filled_by(@shots.size, at => {
+    shot = @shots[at]
+    sample = Sample {
+      time: at,
+      engine: :off,
+      heading: 0,
+      boat_speed: shot.speed,
+      apparent_speed: 0,
+      apparent_angle: 0,
+      true_speed: winds[shot.column] - 7,
+      true_angle: (angles[shot.row] + 13) * if shot.is_port { -1 } else { 1 },
+    }
+
+    Judged { sample, verdict: shot.verdict() }
+  })
+}
+
+fn Case.method(self) -> Method { Method { percentile: 50, least_readings: @least_readings } }
+
+fn Case.polar(self) -> Polar {
+  old_polar =
+    @known.map(it => OldTarget { wind: winds[it.column], angle: angles[it.row], speed: it.speed })
+  Polar(Bins(@judged(), grid()), grid(), old_polar, @method())
+}
+
+fn Case.kept_in(self, row: Int, column: Int) -> List<Shot> {
+  @shots.filter(it => it.verdict() == :kept and it.row == row and it.column == column)
+}
+
+// A cell's mark and its speed.
+fn Case.expected(self, row: Int, column: Int) -> (Text, Int?) {
+  speeds = @kept_in(row, column).map(it => Int(it.speed)).sorted()
+  if speeds.size >= @least_readings { return ("measured", speeds[(speeds.size - 1) / 2]) }
+  match @known.first_where(it => it.row == row and it.column == column) {
+    some(known) => ("old", Int(known.speed))
+    none => ("blank", none)
+  }
+}
+
+fn hundredths(text: Str) -> Int { (Knots.read(text) else panic("{text} is a speed")).units }
+
+fn tenths(text: Str) -> Int { (Degrees.read(text) else panic("{text} is an angle")).units }
+
+fn expect_router_file(case: Case) {
+  var marks = List<(Int, Int, Text)>(), speeds = List<(Int, Int, Int)>()
+  file = router_file(case.polar(), grid())
+  for line in file.lines() {
+    words = line.words().list()
+    if words is ["!", wind, "kn,", "too", "few", "readings,", mark, "at", _, ..] {
+      for angle in words[8..] { marks.push((hundredths(wind), tenths(angle), mark)) }
+    } else {
+      expect words.size >= 3 and words.size % 2 == 1
+      for pair in words[1..].chunks(2) {
+        speeds.push((hundredths(words[0]), tenths(pair[0]), hundredths(pair[1])))
+      }
+    }
+  }
+
+  var expected_marks = List<(Int, Int, Text)>(), expected_speeds = List<(Int, Int, Int)>()
+  for column, wind in winds {
+    for row, angle in angles {
+      (mark, target) = case.expected(row, column)
+      if mark != "measured" { expected_marks.push((wind, angle, mark)) }
+      if target is some(speed) { expected_speeds.push((wind, angle, speed)) }
+    }
+  }
+
+  expect marks.sorted() == expected_marks
+  expect speeds == expected_speeds
+}
+
+test "the polar for routing has each cell's speed and mark, and no others" (case: Case) {
+  expect_router_file(case)
+}
+
+test "the polar for routing can be all blank, all old or all measured" {
+  known = List.filled_by(16, i => Known { row: i / 4, column: i % 4, speed: 500 + i })
+  shots = known.map(it => Shot {
+    row: it.row,
+    column: it.column,
+    is_port: false,
+    speed: it.speed + 100,
+    fault: none,
+  })
+
+  expect_router_file(Case { shots: [], known: [], least_readings: 1 })
+  expect_router_file(Case { shots, known, least_readings: 2 })
+  expect_router_file(Case { shots, known, least_readings: 1 })
+}
+
+test "every heading and speed is written exactly" {
+  for value in 0..=10_000 {
+    expect hundredths(show.wind_mark(value)) == value and hundredths(show.knots(value)) == value
+  }
+
+  for value in 0..=1800 { expect tenths(show.angle_mark(value)) == value }
+}
