@@ -55,6 +55,12 @@ pub fn record_of(cell: Cell, bins: Bins, method: Method) -> CellRecord {
     :blank => result.source == :blank and result.target_kn is none
   }
 
+  claim result.wind_kn.units == cell.wind and result.angle_deg.units == cell.angle
+  claim result.readings == cell.count
+  claim result.port_readings == cell.port.count and result.port_kn?.units == cell.port.speed
+  claim result.starboard_readings == cell.starboard.count
+    and result.starboard_kn?.units == cell.starboard.speed
+
   samples = bins.at(cell.place)
   summary = summarize(samples)
   CellRecord {
@@ -190,14 +196,39 @@ pub fn router_file(polar: Polar, grid: Grid) -> Text {
   out
 }
 
+// The wind and the angle that head a reading's cell, if it was kept.
+fn cell_named(judged: Judged, grid: Grid) -> (Mark, Mark)? {
+  claim if judged.verdict != :kept { result is none }
+  claim if result is some((wind, angle)) {
+    grid.winds.marks.has(wind) and grid.angles.marks.has(angle)
+  }
+
+  if judged.verdict != :kept { return none }
+  place = try grid.place_of(judged.sample)
+  (grid.winds.marks[place.column], grid.angles.marks[place.row])
+}
+
+// The readings that name a cell are the very ones that the table counted in it.
+pub proof fn the_file_of_readings_names_the_cells_that_counted_them(
+  all: [Judged],
+  grid: Grid,
+  place: Place,
+) {
+  require place.row < grid.angles.marks.size, place.column < grid.winds.marks.size
+
+  spec headings = (grid.winds.marks[place.column], grid.angles.marks[place.row])
+  claim all.filter(it => cell_named(it, grid) == some(headings)).map(it => it.sample)
+    == Bins(all, grid).at(place)
+}
+
 // Every reading after its corrections, with its verdict, and its cell if it was kept.
 pub fn readings_file(all: [Judged], grid: Grid) -> Text {
   var out = "time,verdict,cell_wind_kn,cell_angle_deg,tack,boat_kn,true_wind_kn,true_angle_deg\r\n"
   for judged in all {
     sample = judged.sample
-    cell = match grid.place_of(sample) {
-      some(place) if judged.verdict == :kept => "{show.wind_mark(grid.winds.marks[place.column])},{show.angle_mark(grid.angles.marks[place.row])}"
-      else => ","
+    cell = match cell_named(judged, grid) {
+      some((wind, angle)) => "{show.wind_mark(wind)},{show.angle_mark(angle)}"
+      none => ","
     }
 
     out.add("{show.timestamp(sample.time)},{judged.verdict.name},{cell},{sample.tack().name},")

@@ -1,5 +1,6 @@
 // Each file is read back here by a reader of its own, and compared with a table that's worked out
 // from the readings alone.
+import ./values { read_time }
 import ../rules/grid { Axis }
 import ../rules/sieve { Verdict }
 import ../rules/wind { Sample }
@@ -116,6 +117,45 @@ test "the polar for routing can be all blank, all old or all measured" {
   expect_router_file(Case { shots: [], known: [], least_readings: 1 })
   expect_router_file(Case { shots, known, least_readings: 2 })
   expect_router_file(Case { shots, known, least_readings: 1 })
+}
+
+test "the file of readings names each kept reading's cell, and none for the rest" (case: Case) {
+  var reader = csv.named_reader(readings_file(case.judged(), grid()), ',')
+  for at, shot in case.shots {
+    expect reader.next()
+    [time, verdict, wind, angle, tack, boat, true_wind, true_angle] =
+      reader.row else panic("a reading has eight cells")
+    expect read_time(time) == some(at) and verdict == shot.verdict().name
+    if shot.verdict() == :kept {
+      expect (hundredths(wind), tenths(angle)) == (winds[shot.column], angles[shot.row])
+    } else {
+      expect wind == "" and angle == ""
+    }
+
+    expect tack == if shot.is_port { "port" } else { "starboard" }
+    expect (hundredths(boat), hundredths(true_wind), tenths(true_angle))
+      == (shot.speed, winds[shot.column] - 7, angles[shot.row] + 13)
+  }
+
+  expect not reader.next()
+  expect reader.names.join(" ")
+    == "time verdict cell_wind_kn cell_angle_deg tack boat_kn true_wind_kn true_angle_deg"
+}
+
+test "the exported table has each cell once, with its speed, mark and readings" (case: Case) {
+  bins = Bins(case.judged(), grid())
+  file = evidence_file(case.polar().cells().map(cell => record_of(cell, bins, case.method())))
+  records = csv.decode<CellRecord>(file, ',')
+  expect records.size == 16
+  for at, record in records {
+    (row, column) = (at / 4, at % 4)
+    kept = case.kept_in(row, column)
+    speeds = kept.map(it => Int(it.speed))
+    expect (record.wind_kn.units, record.angle_deg.units) == (winds[column], angles[row])
+    expect (record.source.name, record.target_kn?.units) == case.expected(row, column)
+    expect (record.readings, record.port_readings) == (kept.size, kept.count(it => it.is_port))
+    expect (record.slowest_kn?.units, record.fastest_kn?.units) == (speeds.min(), speeds.max())
+  }
 }
 
 test "every heading and speed is written exactly" {

@@ -1,5 +1,7 @@
+import csv
 import test_tabs { css, open_tab, wait }
 import ./fixtures { go_to, open_with, set_least_readings, short_race, use_old_polar }
+import ../formats/exports { CellRecord, Knots, Source }
 import ../formats/polar_file { read_polar }
 
 with test_tabs
@@ -49,6 +51,52 @@ test "the exported readings name a cell only for those that were kept" {
   expect lines.size == 241 and lines.count(it => it.contains(",kept,8,90,")) == 95
   expect lines[81] == "2026-06-12T10:06:40Z,kept,8,90,port,5.80,8.00,90"
   expect lines[141].starts_with("2026-06-12T10:11:40Z,engine,,,port,7.50,")
+}
+
+// The page has to hand all three writers the same readings, grid and settings.
+test "the sample's three files agree with each other, cell by cell" {
+  set_time_limit(120s)
+  tab = open_tab("/")
+  go_to(tab, "Export")
+  for file in ["table", "polar", "readings"] {
+    tab.click("Download the {file}")
+    wait(1s)
+  }
+
+  [table, polar, readings] =
+    tab.downloads().map(it => it.text()) else panic("there are three files")
+  var speeds_in = Map<Text, List<Text>>()
+  for line in readings.lines()[1..] {
+    cells = line.split(',').list()
+    expect (cells[1] == "kept") == (cells[2] != "")
+    if cells[1] == "kept" {
+      speeds_in.get_or_insert("{cells[2]} {cells[3]}", []).push(cells[5])
+    }
+  }
+
+  records = csv.decode<CellRecord>(table, ',')
+  targets = read_polar(polar)
+  for record in records {
+    (wind, angle) = (record.wind_kn.units / 100, record.angle_deg.units / 10)
+    speeds = (speeds_in.get("{wind} {angle}") else []).filter_map(it => Knots.read(it)).sorted()
+    expect record.readings == speeds.size
+    expect (record.source == :measured) == (speeds.size >= 60)
+    if speeds.size >= 60 {
+      expect record.target_kn == some(speeds[(3 * speeds.size + 3) / 4 - 1])
+    }
+
+    routed = targets.first_where(it => it.wind == 100 * wind and it.angle == 10 * angle)
+    expect routed.map(it => Int(it.speed)) == record.target_kn?.units
+    marks = polar.lines().filter_map(line => {
+      (mark, listed) = (try line.strip_prefix("! {wind} kn, too few readings, ")).cut_text(" at ")
+      if (try listed).words().list().has("{angle}") { mark } else { none }
+    })
+
+    expect marks.join(" ") == if speeds.size >= 60 { "" } else { record.source.name }
+  }
+
+  expect records.sum(it => it.readings) == speeds_in.values().sum(it => it.size)
+  expect Source.all.all(source => records.any(it => it.source == source))
 }
 
 test "the preview lists the cells by wind and then by angle" {
