@@ -1,7 +1,7 @@
 // The brief's rules, stated of the whole pipeline and proved for every log and every setting.
 import ./bins { Bins }
 import ./grid { Grid, Place }
-import ./sieve { Limits, Spell, sift }
+import ./sieve { Limits, Spell, is_clear, sift }
 import ./sources { Source, is_cleared, logged_in, merge }
 import ./track { Track, is_first_logged }
 import ./units { degree, turn_between }
@@ -43,6 +43,8 @@ pub proof fn no_cell_has_motoring_or_a_maneuver(
   claim every sample in counted {
     every spell in struck { sample.time < spell.from or spell.to < sample.time }
   }
+
+  prove every sample in counted { is_clear(passage.samples, sample, limits) }
 }
 
 // This starts from the logs as they were read, so it covers vouching and merging too.
@@ -120,6 +122,16 @@ pub proof fn no_cell_has_a_turn_that_was_logged(
             and is_first_logged(b, logged) {
           turn_between(a.heading, b.heading) <= limits.turn_degrees * degree
         }
+      }
+    }
+  }
+
+  // The first reading of each second has a sample with its heading, which the sieve has judged.
+  prove every sample in counted { is_clear(passage.samples, sample, limits) }
+  prove every given in logged {
+    if is_first_logged(given, logged) {
+      any sample in passage.samples {
+        sample.time == given.time and sample.heading == given.heading
       }
     }
   }

@@ -73,11 +73,37 @@ pub spec fn is_witnessed(samples: [Sample], at: Int) -> Bool {
     and samples[at + 1].time - samples[at].time <= longest_silence
 }
 
+// All around a sample, the log neither starts, ends nor falls silent.
+spec fn is_unbroken(samples: [Sample], sample: Sample, limits: Limits) -> Bool {
+  every at, other in samples {
+    if is_around(sample, other, limits) { is_witnessed(samples, at) }
+  }
+}
+
+spec fn are_alike(a: Sample, b: Sample, limits: Limits) -> Bool {
+  a.true_speed - b.true_speed <= limits.wind_swing
+    and a.boat_speed - b.boat_speed <= limits.speed_swing
+    and a.true_angle - b.true_angle <= limits.angle_swing
+}
+
+// The boat is under way, and neither its speed nor the wind swings too far near a sample.
+spec fn is_sailing_steadily(samples: [Sample], sample: Sample, limits: Limits) -> Bool {
+  sample.boat_speed >= 50 and every a in samples {
+    every b in samples {
+      if (a.time - sample.time).abs() <= 15 and (b.time - sample.time).abs() <= 15 {
+        are_alike(a, b, limits)
+      }
+    }
+  }
+}
+
 pub fn sift(passage: Passage, limits: Limits, struck: [Spell], grid: Grid) -> List<Judged> {
   claim result.size == passage.samples.size
   claim every at, judged in result { judged.sample == passage.samples[at] }
+
+  // This goes both ways, so a sieve that threw everything away wouldn't pass.
   claim every at, judged in result {
-    if judged.verdict == :kept { may_keep(passage, at, limits, struck, grid) }
+    (judged.verdict == :kept) == is_good(passage, at, limits, struck, grid)
   }
 
   var all = List<Judged>()
@@ -88,22 +114,23 @@ pub fn sift(passage: Passage, limits: Limits, struck: [Spell], grid: Grid) -> Li
   all
 }
 
-pub spec fn may_keep(
+pub spec fn is_good(
   passage: Passage,
   at: Size,
   limits: Limits,
   struck: [Spell],
   grid: Grid,
 ) -> Bool {
-  is_witnessed(passage.samples, at)
+  is_unbroken(passage.samples, passage.samples[at], limits)
     and is_clear(passage.samples, passage.samples[at], limits)
+    and is_sailing_steadily(passage.samples, passage.samples[at], limits)
     and not struck.any(spell => spell.has(passage.samples[at].time))
     and grid.place_of(passage.samples[at]) is not none
 }
 
 fn judge(passage: Passage, at: Size, limits: Limits, struck: [Spell], grid: Grid) -> Verdict {
   require at < passage.samples.size
-  claim if result == :kept { may_keep(passage, at, limits, struck, grid) }
+  claim (result == :kept) == is_good(passage, at, limits, struck, grid)
 
   sample = passage.samples[at]
   (from, to) = window(passage, at, limits.settle_seconds)
@@ -140,15 +167,10 @@ fn window(passage: Passage, at: Size, seconds: SettleSeconds) -> (Size, Size) {
 // The whole sweep of the heading is measured, since the middle of a turn is close to both its ends.
 // A gybe from a dead run hardly changes the heading, so a change of tack counts by itself.
 fn has_turned(around: [Sample], sample: Sample, limits: Limits) -> Bool {
-  claim if not result {
-    every other in around { other.tack() == sample.tack() }
-  }
-
-  claim if not result {
-    every a in around {
-      every b in around {
-        turn_between(a.heading, b.heading) <= limits.turn_degrees * degree
-      }
+  proved require around.has(sample)
+  claim result == not every a in around {
+    a.tack() == sample.tack() and every b in around {
+      turn_between(a.heading, b.heading) <= limits.turn_degrees * degree
     }
   }
 
@@ -160,9 +182,7 @@ fn has_turned(around: [Sample], sample: Sample, limits: Limits) -> Bool {
 // Whether the log starts, ends or falls silent in a range of samples, or at either edge of it.
 fn has_gap(samples: [Sample], from: Size, to: Size) -> Bool {
   require from < to <= samples.size
-  claim if not result {
-    every at in from..to { is_witnessed(samples, at) }
-  }
+  claim result == not every at in from..to { is_witnessed(samples, at) }
 
   if from == 0 or to == samples.size { return true }
   for at in from..=to {
@@ -173,6 +193,10 @@ fn has_gap(samples: [Sample], from: Size, to: Size) -> Bool {
 }
 
 fn is_steady(samples: [Sample], limits: Limits) -> Bool {
+  claim result == every a in samples {
+    every b in samples { are_alike(a, b, limits) }
+  }
+
   swing(samples, it => it.true_speed) <= limits.wind_swing
     and swing(samples, it => it.boat_speed) <= limits.speed_swing
     and swing(samples, it => it.true_angle) <= limits.angle_swing
@@ -183,10 +207,20 @@ fn swing(samples: [Sample], value_of: fn(Sample) -> Int) -> Int {
     every b in samples { value_of(a) - value_of(b) <= result }
   }
 
+  claim if samples.is_empty() {
+    result == 0
+  } else {
+    any a in samples {
+      any b in samples { value_of(a) - value_of(b) == result }
+    }
+  }
+
   var lowest = value_of(samples.first() else return 0)
   var highest = lowest
   for done, sample in samples {
     invariant every i in 0..done { lowest <= value_of(samples[i]) <= highest }
+    invariant samples.any(it => value_of(it) == lowest)
+      and samples.any(it => value_of(it) == highest)
 
     value = value_of(sample)
     lowest = min(lowest, value)
