@@ -32,6 +32,14 @@ test "a log that says nothing of the engine counts only once it's vouched for" {
   expect tab.is_visible("90° in 8 kn: 6.00 kn from 46 readings")
 }
 
+test "vouching for one log leaves another's readings out" {
+  tab = open_with(header + leg(0, 60, 8.0, 90.0, 6.0, rpm: ""))
+  paste_log(tab, header + leg(3600, 50, 8.0, 90.0, 7.5, rpm: ""))
+  tab.click("The engine was off wherever Paste 1 doesn't say")
+  go_to(tab, "Targets")
+  expect tab.is_visible("90° in 8 kn: 6.00 kn from 46 readings")
+}
+
 // Of the 46 readings that would be kept, the engine takes 3 before its own and 9 after.
 test "vouching doesn't hide an engine that another log reports without any readings" {
   tab = open_with(header + leg(0, 60, 8.0, 90.0, 6.0, rpm: ""))
