@@ -30,6 +30,10 @@ It opens on a simulated regatta, whose wind vane is twisted on purpose. Press **
 Where the brief was silent, these were decided:
 
 - A log that doesn't record the engine gives nothing until you vouch that it was off. The page then has only your word, so strike out any motoring. Anything in an engine column that isn't plainly off or missing counts as on.
+- A report that the engine was on counts against the readings of every log, even if its own line gives no reading, or has a stray quote or a wrong checksum. If its time can't be read, it counts only against the readings next to it in its own log.
+- One running engine is enough, and the engine is only off if all of them say so. A CSV log can have two engine columns. The second is guessed from "RPM" in its name, so set it to None if it's a generator's. In NMEA only RPM sentences are read. There, an engine that has been silent for over 5 seconds is unknown, and so is a zero that's marked invalid.
+- Of several readings in one second, the first is used, with the logs in the order that they were added.
+- A later header in the same log has its columns found afresh, and one that you chose by hand is found by its name. A line counts as a header if three of its names are known, so add a day whose names are all new as a log of its own.
 - A target is always a speed that the boat sailed, from both tacks together. Nothing is smoothed or adjusted to the middle of a cell, so the evidence shows where in the cell its readings lie.
 - An old target is kept only for its exact wind and angle, so the table takes on the old polar's rows and columns. An angle that fewer than half of its winds have gets no row.
 - A time with no zone is taken as UTC. A date has to have its year first, unless it's a Unix time or a spreadsheet's day number.
@@ -38,18 +42,42 @@ Where the brief was silent, these were decided:
 
 ## What's proved, and what's only tested
 
-These are proved for all readings and settings, in site/src/rules. promises.stet states the first two of the pipeline as a whole.
+These are proved for all logs and settings. site/src/rules/promises.stet states the ones that span several stages.
 
-- No cell has a reading that's within 15 seconds of the engine being on or unknown, of a change of tack or of a turn of over 30°, or one that you struck out. The same holds for the time to settle and the widest turn that you chose. A kept reading has a neighbor within 15 seconds on each side.
+**Reading the engine from a log's text**
+
+- A value counts as off just when it's the number zero, "off", "no", "false" or "stopped". It's unknown just when it's empty or one of six ways of saying that it's missing, and anything else is on.
+- Reading a CSV row that has a time and a running engine always records that, whatever else is wrong with the row. A row's reading is only clear of the engine if each of its engine columns says off.
+- Reading an NMEA line that's found to have a running engine always records that, at the GPS's latest time if there is one. A reading is only clear of the engine if the last word of every engine was off, and recent.
+- In both, no later line takes back a report of the engine.
+
+These proofs are about one line at a time. The loop over the lines, splitting a line into cells or sentences, reading its numbers and time, finding the engine's columns, recognizing an RPM sentence and deciding what's recent are only tested. Each reader is compared with a plain model, on generated logs with two engines and damaged lines. That's also what shows that good lines give readings.
+
+**From the readings to the table**
+
+- A reading's window runs from the time to settle before it until 15 seconds after it. No cell has a reading whose window has a report, from any log, that the engine was on. For each second that has a reading in that window, some log says that the engine was off, or doesn't say and is vouched for.
+- No cell has a reading that you struck out, or one whose window has a change of tack, a silence of over 15 seconds, or two headings that are further apart than the widest turn. The headings are those that were logged first in each second.
+- Merging logs leaves one reading for each second that was logged, with the boat speed, wind and heading of the first. Vouching changes nothing but an unknown engine. That merging doesn't put other readings under engine is only tested.
+- Calibration keeps a reading's time, engine and heading. It scales each speed by its own percentage, to the nearest hundredth of a knot, adds the offset to the wind angle, and works out true wind from those three. The trigonometry of true wind, and so which tack a reading is on, is only tested.
+- The sieve keeps a reading just when it's clear of all that, the boat makes half a knot, the swings are within your limits and it's on the table. Which reason a discarded reading is given is only tested.
 - Each kept reading is in one cell and no other, that cell's wind and angle are the nearest, and the cells' counts add up to the number kept.
-- A cell is measured just when it has enough readings, and its target is then their percentile, as is each tack's. Otherwise it has the old polar's speed for that wind and angle and is marked old, or there's none and it's blank. The row that's made for the exported table has the same speed and mark.
-- Merging logs leaves one reading for each second that was logged, and never loses a report that the engine was on.
+- A cell is measured just when it has enough readings, and its target is then their percentile, as is each tack's. Otherwise it has the old polar's speed for that wind and angle and is marked old, or there's none and it's blank.
 
-The rest is only tested:
+**What goes into the files**
 
-- That good readings are kept, and that unsteady ones aren't. The sieve is compared with a plain model, and the pipeline with a simulated boat whose real speeds are known.
-- Reading logs and old polars, the corrections, the trigonometry of true wind (and so which tack a reading is on), and the suggested offset.
-- The page itself: how it joins the stages, what it shows, draws and saves, and the text of its files. Page tests compare those with short logs that were worked out by hand.
+- A row of the exported table has its cell's wind, angle, speed, mark and counts, and each tack's speed.
+- The polar for routing marks a cell just when it has too few readings, as old or blank to match the table, and lists the table's own speed for it or none.
+- In the file of readings, those that name a cell are the very ones that it counted, and a discarded reading names none.
+
+These proofs stop at the values. Writing them as text is only tested: generated files are read back and compared with a table that's worked out separately, and the sample's three downloads are compared with each other.
+
+**Also only tested**
+
+- Reading the other instruments and old polars, making the table's rows and columns, the suggested offset, the comparison of the tacks and the rest of a cell's evidence.
+- That the limits tell sailing from maneuvers. The pipeline is tried on a simulated boat whose real speeds are known.
+- The page itself: how it joins the stages, which logs it treats as vouched for, and what it shows, draws and saves. Page tests compare those with short logs that were worked out by hand.
+
+No rule relies on a check at run time. It isn't proved that the code never panics, and the proofs are about the calls that return.
 
 It hasn't been tried on a real boat's log, in a routing program, or in any browser but Chromium. With 260,000 readings, which is three whole days at one a second, it took about 3 seconds to load them and 0.7 to follow a change of calibration, and the page doesn't respond meanwhile.
 
