@@ -77,7 +77,7 @@ These proofs stop at the values. Writing them as text is only tested: generated 
 - That the limits tell sailing from maneuvers. The pipeline is tried on a simulated boat whose real speeds are known.
 - The page itself: how it joins the stages, which logs it treats as vouched for, and what it shows, draws and saves. Page tests compare those with short logs that were worked out by hand.
 
-No rule relies on a check at run time. It isn't proved that the code never panics, and the proofs are about the calls that return.
+The proofs take each setting to be in its range, which is checked at run time when saved settings are read back. It isn't proved that the code never panics, and the proofs are about the calls that return.
 
 It hasn't been tried on a real boat's log, in a routing program, or in any browser but Chromium. With 260,000 readings, which is three whole days at one a second, it took about 3 seconds to load them and 0.7 to follow a change of calibration, and the page doesn't respond meanwhile.
 
