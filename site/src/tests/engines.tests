@@ -1,0 +1,63 @@
+// Logs that have several columns about engines.
+import test_tabs { BrowserTab, css, open_tab, wait }
+import ./fixtures { go_to, leg, open_with }
+
+with test_tabs
+
+// Five minutes on a beam reach. If the engines are off, 46 of its 60 readings are kept.
+fn day(engine_names: Str, engine_cells: Str, from: Int = 0) -> Text {
+  "time,bsp,aws,awa,hdg,{engine_names}\n" + leg(from, 60, 8.0, 90.0, 6.0, rpm: engine_cells)
+}
+
+fn kept(tab: BrowserTab) -> Text {
+  go_to(tab, "Discard")
+  tab.texts(css(".tally b"))[0]
+}
+
+fn open_columns(tab: BrowserTab) {
+  go_to(tab, "Log")
+  tab.click("Columns and units")
+}
+
+test "motoring is found in whichever engine column reports it" {
+  (names, cells) = each(
+    ("Gen RPM,Port RPM,Stbd RPM", "0,0,1800"),
+    ("Shaft RPM,Engine", "0,on"),
+    ("Engine (RPM),Stbd engine (RPM)", "0,1800"),
+  )
+  expect kept(open_with(day(names, cells))) == "Kept: 0 (0%)"
+}
+
+test "choosing one engine by hand doesn't hide another under a later header" {
+  tab = open_with(
+    day("Gen RPM,Port RPM,Stbd RPM", "0,0,0")
+      + day("Port RPM,Stbd RPM,Gen RPM", "1800,0,0", from: 3600)
+  )
+  open_columns(tab)
+  tab.type("Engine", "Stbd RPM")
+  expect kept(tab) == "Kept: 46 (38%)"
+}
+
+test "a generator that's set aside stays so under a later header" {
+  tab = open_with(day("RPM,Gen RPM", "0,3000") + day("RPM,Gen RPM,Depth", "0,3000,5", from: 3600))
+  open_columns(tab)
+  tab.type("Second engine", "None")
+  expect kept(tab) == "Kept: 92 (77%)"
+}
+
+test "a log that an earlier release saved keeps its choices, and has its other engines heard" {
+  (cells, expected) =
+    each(("0,0,0", "Kept: 46 (77%)"), ("1,0,0", "Kept: 0 (0%)"), ("0,0,1800", "Kept: 0 (0%)"))
+  columns =
+    `[["time",0],["boat_speed",1],["wind_speed",2],["wind_angle",3],["heading",4],["engine",5]]`
+  tab = open_tab("/")
+  tab.store_file("log-a", day("Diesel,Port RPM,Stbd RPM", cells).bytes)
+  tab.store(
+    :local,
+    "logs",
+    `{"entries":[{"id":"a","name":"Monday","layout":{"columns":` + columns + "}}]}",
+  )
+  tab.reload()
+  wait(1s)
+  expect kept(tab) == expected
+}
