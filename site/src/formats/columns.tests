@@ -245,3 +245,52 @@ test "the engine is read as a plain model reads it, whatever is wrong with a row
   expect log.motoring == motoring
   expect log.skipped == rows.size - readings.size
 }
+
+// `is_engine` is what a navigator would expect to be guessed from the name.
+table Extra | title: Str         | is_engine: Bool {
+  rpm       | "RPM"              | true
+  generator | "Gen RPM"          | true
+  shaft     | "shaft_rpm"        | true
+  tacho     | "Tacho (rpm)"      | true
+  revs      | "Stbd revs"        | true
+  engine    | "Engine"           | true
+  second    | "Engine 2"         | true
+  port      | "Port motor"       | true
+  status    | "Eng2 running"     | true
+  diesel    | "Diesel"           | false
+  hours     | "Engine hours"     | false
+  heat      | "Port engine temp" | false
+  depth     | "Depth"            | false
+}
+
+// `is_overruled` means that the navigator says the opposite of the guess.
+data ExtraColumn { extra: Extra, is_overruled: Bool, first_day: Word, second_day: Word, rank: u8 }
+
+fn ExtraColumn.counts(self) -> Bool { @extra.is_engine != @is_overruled }
+
+fn day_with(columns: [ExtraColumn], word_in: fn(ExtraColumn) -> Word) -> Text {
+  names = columns.map(it => ",{it.extra.title}").join("")
+  cells = columns.map(it => ",{word_in(it).text}").join("")
+  "time,bsp,aws,awa,hdg{names}\n{usual.time},6.5,18,-28,215{cells}\n"
+}
+
+fn engine_of_all(words: [Word]) -> Engine {
+  if words.any(it => it.means == :on) { return :on }
+  if not words.is_empty() and words.all(it => it.means == :off) { :off } else { :unknown }
+}
+
+test "every engine's column is heard on every day, and no other" (drawn: List<ExtraColumn>) {
+  columns = Extra.all.filter_map(extra => drawn.first_where(it => it.extra == extra))
+  text = day_with(columns, it => it.first_day)
+    + day_with(columns.sorted_by(it => it.rank), it => it.second_day)
+  var chosen = guess_layout(column_names(text))
+  if columns.any(it => it.is_overruled) {
+    engines = List.filled_by(columns.size, at => at).filter(at => columns[at].counts())
+    chosen.choose(:engine, engines.get(0).map(at => at + 5))
+    chosen.choose(:second_engine, engines.get(1).map(at => at + 5))
+  }
+
+  heard = columns.filter(it => it.counts())
+  expect read_columns(text, chosen).readings.map(it => it.engine)
+    == [engine_of_all(heard.map(it => it.first_day)), engine_of_all(heard.map(it => it.second_day))]
+}
