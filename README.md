@@ -31,9 +31,9 @@ Where the brief was silent, these were decided:
 
 - A log that doesn't record the engine gives nothing until you vouch that it was off. The page then has only your word, so strike out any motoring. Anything in an engine column that isn't plainly off or missing counts as on.
 - A report that the engine was on counts against the readings of every log, even if its own line gives no reading, or has a stray quote or a wrong checksum. If its time can't be read, it counts only against the readings next to it in its own log.
-- One running engine is enough, and the engine is only off if all of them say so. A CSV log can have two engine columns. The second is guessed from "RPM" in its name, so set it to None if it's a generator's. In NMEA only RPM sentences are read. There, an engine that has been silent for over 5 seconds is unknown, and so is a zero that's marked invalid.
+- One running engine is enough, and the engine is only off if all of them say so. In a CSV log, every column that has RPM or revs in its name is heard, and so is one like "Engine" or "Port motor". Under **Columns and units**, add any other, and take out a generator's. In NMEA only RPM sentences are read. There, an engine that has been silent for over 5 seconds is unknown, and so is a zero that's marked invalid.
 - Of several readings in one second, the first is used, with the logs in the order that they were added.
-- A later header in the same log has its columns found afresh, and one that you chose by hand is found by its name. A line counts as a header if three of its names are known, so add a day whose names are all new as a log of its own.
+- A later header in the same log has its columns found afresh, and one that you chose or took out by hand is found by its name. A line counts as a header if three of its names are known, so add a day whose names are all new as a log of its own.
 - A target is always a speed that the boat sailed, from both tacks together. Nothing is smoothed or adjusted to the middle of a cell, so the evidence shows where in the cell its readings lie.
 - An old target is kept only for its exact wind and angle, so the table takes on the old polar's rows and columns. An angle that fewer than half of its winds have gets no row.
 - A time with no zone is taken as UTC. A date has to have its year first, unless it's a Unix time or a spreadsheet's day number.
@@ -85,4 +85,4 @@ It hasn't been tried on a real boat's log, in a routing program, or in any brows
 
 In site/src, rules/ is the pipeline, formats/ reads and writes files, and sample/ is the simulated regatta. None of those has any state. state/ joins the stages, views/ and charts/ draw them, and tests/ has the page tests for each stage.
 
-It uses Stet's look, data_table, tabs, dialog, toasts, range_slider, uploads and icons. Three parts were left. extra/zoomable magnifies a picture, where the timeline has to be drawn again from the readings at each zoom. data_table's grid is for editing cells, and a target that could be typed over would have no evidence. uploads' queue is for sending to a server, so only its drop zone and button are used.
+It uses Stet's look, data_table, tabs, dialog, toasts, combobox, range_slider, uploads and icons. Three parts were left. extra/zoomable magnifies a picture, where the timeline has to be drawn again from the readings at each zoom. data_table's grid is for editing cells, and a target that could be typed over would have no evidence. uploads' queue is for sending to a server, so only its drop zone and button are used.

@@ -16,3 +16,4 @@
 .holdup { gap: 8px; margin-bottom: 16px; }
 .holdup p { margin: 0; }
 .mapping { display: grid; grid-template-columns: repeat(auto-fill, minmax(10rem, 1fr)); gap: 10px; margin-top: 8px; }
+.engines { display: grid; gap: 4px; margin-top: 10px; }

@@ -2,6 +2,7 @@
 import csv
 import json { Json }
 import ./log { Log }
+import ./names { bare_name, names_an_engine, unit_in }
 import ./values { Unit, read_angle, read_bearing, read_engine, read_speed, read_time }
 import ../rules/track { Engine, Reading, either_engine }
 import ../rules/units { Time }
@@ -16,18 +17,42 @@ pub table Field | label: Str               | is_needed: Bool | aliases: Str {
   wind_speed    | "Apparent wind speed"    | true            | "aws apparentwindspeed windspeedapparent"
   wind_angle    | "Apparent wind angle"    | true            | "awa apparentwindangle windangleapparent"
   heading       | "Heading"                | true            | "hdg heading hdt hdm headingtrue headingmagnetic cog"
-  engine        | "Engine"                 | false           | "rpm enginerpm engine engineon motor revs"
-  second_engine | "Second engine"          | false           | ""
 }
 
-// Which column has each field.
+// Which column has each field. A boat may have any number of engines, so every column that's named
+// like one is heard. `is_engine` has the columns of which the navigator has said otherwise.
 pub data Layout {
   columns: Map<Field, Size> = Map(),
+  is_engine: Map<Size, Bool> = Map(),
   wind_unit: Unit = :knots,
   boat_unit: Unit = :knots,
 }
 
-pub Layout is Json
+pub Layout is Json {
+  version = 2
+  fn upgrade(take old: LayoutV1) -> Layout {
+    var layout = Layout { wind_unit: old.wind_unit, boat_unit: old.boat_unit }
+    for field, column in old.columns {
+      match Field.from_name(field.name) {
+        some(same) => layout.columns[same] = column
+        none => layout.is_engine[column] = true
+      }
+    }
+
+    layout
+  }
+}
+
+// Earlier releases saved this, which has a field for each of two engines.
+data LayoutV1 {
+  columns: Map<FieldV1, Size> = Map(),
+  wind_unit: Unit = :knots,
+  boat_unit: Unit = :knots,
+}
+
+pub LayoutV1 is Json
+
+type FieldV1 = time | date | boat_speed | wind_speed | wind_angle | heading | engine | second_engine
 
 pub fn Layout.missing(self) -> List<Field> {
   Field.all.filter(field => field.is_needed and not @columns.has(field))
@@ -35,6 +60,26 @@ pub fn Layout.missing(self) -> List<Field> {
 
 pub fn Layout.choose(edit self, field: Field, column: Size?) {
   if column is some(chosen) { @columns[field] = chosen } else { _ = @columns.swap_remove(field) }
+}
+
+pub fn Layout.engines_among(self, names: [Text]) -> List<Size> {
+  claim every column, name in names {
+    result.has(column) == (@is_engine.get(column) else names_an_engine(name))
+  }
+
+  var engines = List<Size>()
+  for column, name in names {
+    if @is_engine.get(column) else names_an_engine(name) { engines.push(column) }
+  }
+
+  engines
+}
+
+pub fn Layout.choose_engines(edit self, names: [Text], engines: [Size]) {
+  @is_engine = Map()
+  for column, name in names {
+    if engines.has(column) != names_an_engine(name) { @is_engine[column] = engines.has(column) }
+  }
 }
 
 fn is_comment(line: Str) -> Bool { line.is_blank() or line.starts_with("#") }
@@ -65,61 +110,12 @@ pub fn column_names(text: Str) -> List<Text> {
   (cells_of(header, csv.guess_separator(header)) else []).map(name => name.trim())
 }
 
-// "AWS (m/s)" and "aws_kn" both become "aws".
-fn bare_name(name: Str) -> Text {
-  var bare = ""
-  for byte in name.lower_ascii().cut('(').0.cut('[').0.bytes {
-    if byte is 'a'..='z' | '0'..='9' { bare.push(byte) }
-  }
-
-  for unit in "knots kts kt kn kmh mps ms deg".words() {
-    if bare.strip_suffix(unit) is some(rest) { return rest }
-  }
-
-  bare
-}
-
-fn unit_in(name: Str) -> Unit? {
-  lower = name.lower_ascii()
-  if lower.contains("km") { return :kilometers_an_hour }
-  if lower.contains("m/s") or lower.ends_with("mps") or lower.ends_with("ms") {
-    return :meters_a_second
-  }
-
-  if lower.contains("kn") or lower.contains("kt") { :knots } else { none }
-}
-
-// The columns that may be about an engine, with the likeliest first.
-fn engine_columns(bare_names: [Text]) -> List<Size> {
-  var columns = columns_named(:engine, bare_names)
-  for column, name in bare_names {
-    if name.contains("rpm") and not columns.has(column) { columns.push(column) }
-  }
-
-  columns
-}
-
-fn columns_named(field: Field, bare_names: [Text]) -> List<Size> {
-  var columns = List<Size>()
-  for alias in field.aliases.words() {
-    for column, name in bare_names {
-      if name == alias { columns.push(column) }
-    }
-  }
-
-  columns
-}
-
-// Only revolutions are guessed to be a second engine's. Beside them, "Engine" may be just its make.
 fn guess_column(field: Field, bare_names: [Text]) -> Size? {
-  match field {
-    :engine => engine_columns(bare_names).first()
-    :second_engine => {
-      first = try engine_columns(bare_names).first()
-      engine_columns(bare_names).first_where(it => it != first and bare_names[it].contains("rpm"))
-    }
-    else => columns_named(field, bare_names).first()
+  for alias in field.aliases.words() {
+    if bare_names.find_where(it => it == alias) is some(column) { return column }
   }
+
+  none
 }
 
 pub fn guess_layout(names: [Text]) -> Layout {
@@ -135,40 +131,55 @@ fn Layout.take_units_from(edit self, names: [Text]) {
   @boat_unit = unit_in(@cell(names, :boat_speed)) else @boat_unit
 }
 
-// The names of the columns that the navigator chose in place of the guesses.
-fn Layout.chosen_by_hand(self, names: [Text]) -> Map<Field, Text> {
-  guessed = guess_layout(names)
-  var chosen = Map<Field, Text>()
-  for field, column in @columns {
-    name = @cell(names, field)
-    if guessed.columns.get(field) != some(column) and not name.is_empty() { chosen[field] = name }
-  }
+// How to read the rows under one header.
+type Day { names: List<Text>, layout: Layout, engines: List<Size> }
 
-  chosen
+fn Day.new(names: [Text], layout: Layout) -> Day {
+  Day { names, layout, engines: layout.engines_among(names) }
 }
 
-// The layout for a later day's header, or none if these cells don't look like one. A column that
-// was chosen by hand is found again by its name, and the chosen units stand unless a name has one.
-fn Layout.carried_to(self, cells: [Text], by_hand: Map<Field, Text>) -> Layout? {
-  var later = Layout { ..self, columns: guess_layout(cells).columns }
-  for field, name in by_hand {
-    if cells.find_where(it => it.trim().equals_no_case_ascii(name)) is some(column) {
-      later.choose(field, column)
+// The first day's choices under a later header. A column that was chosen or set aside by hand is
+// found again by its name, and the chosen units stand unless a name has one.
+fn Day.carried_to(self, names: [Text]) -> Day {
+  guessed = guess_layout(@names)
+  var later = Layout { ..@layout, columns: guess_layout(names).columns, is_engine: Map() }
+  for field, column in @layout.columns {
+    if guessed.columns.get(field) != some(column)
+        and names.find_where(it => @is_named(column, it)) is some(found) {
+      later.choose(field, found)
     }
   }
 
-  // A row of units under the names may well say "rpm" twice.
-  known = later.columns.count((field, _) => field != :second_engine)
-  if known < names_that_make_a_header { return none }
-  later.take_units_from(cells)
-  later
+  // Of two columns with one name, only one may have been set aside, and then both are heard.
+  for column, name in names {
+    if @engines.any(it => @is_named(it, name)) {
+      later.is_engine[column] = true
+    } else if @layout.is_engine.any((it, _) => @is_named(it, name)) {
+      later.is_engine[column] = false
+    }
+  }
+
+  later.take_units_from(names)
+  Day(names, later)
+}
+
+fn Day.is_named(self, column: Size, name: Str) -> Bool {
+  not name.is_empty() and cell_in(@names, column).equals_no_case_ascii(name)
+}
+
+// The engines count as one name, since a row of units may well say "rpm" twice.
+fn Day.has_known_names(self) -> Bool {
+  @layout.columns.size + min(@engines.size, 1) >= names_that_make_a_header
 }
 
 type Unreadable { field: Field }
 
-fn Layout.cell(self, cells: [Text], field: Field) -> Str {
-  column = @columns.get(field) else return ""
+fn cell_in(cells: [Text], column: Size) -> Str {
   if column < cells.size { cells[column] } else { "" }
+}
+
+fn Layout.cell(self, cells: [Text], field: Field) -> Str {
+  cell_in(cells, @columns.get(field) else return "")
 }
 
 fn Layout.time_in(self, cells: [Text]) -> Time? {
@@ -176,34 +187,31 @@ fn Layout.time_in(self, cells: [Text]) -> Time? {
   read_time(clock) else read_time("{@cell(cells, :date).trim()} {clock.trim()}")
 }
 
-// What the cell in each engine's column says.
-spec fn Layout.engine_reports(self, cells: [Text]) -> [Engine] {
-  [Field.engine, :second_engine]
-    .filter(it => @columns.has(it))
-    .map(it => read_engine(@cell(cells, it)))
-}
-
 // One engine that's running is enough, and it's only off if every engine says so.
-fn Layout.engine_in(self, cells: [Text]) -> Engine {
-  spec reports = @engine_reports(cells)
-  claim (result == :on) == reports.has(:on)
-  claim (result == :off) == (reports.size > 0 and reports.all(it => it == :off))
+fn Day.engine_in(self, cells: [Text]) -> Engine {
+  claim (result == :on) == any column in @engines { read_engine(cell_in(cells, column)) == :on }
+  claim (result == :off)
+    == (@engines.size > 0
+      and every column in @engines { read_engine(cell_in(cells, column)) == :off })
 
-  first = read_engine(@cell(cells, :engine))
-  if not @columns.has(:second_engine) { return first }
-  second = read_engine(@cell(cells, :second_engine))
-  if @columns.has(:engine) { either_engine(first, second) } else { second }
+  var state = if @engines.is_empty() { Engine.unknown } else { :off }
+  for column in @engines {
+    state = either_engine(state, read_engine(cell_in(cells, column)))
+  }
+
+  state
 }
 
-fn Layout.reading_in(self, cells: [Text]) -> Reading {
+fn Day.reading_in(self, cells: [Text]) -> Reading {
   Reading {
-    time: @time_in(cells) else fail Unreadable { field: :time },
-    boat_speed: read_speed(@cell(cells, :boat_speed), unit: @boat_unit)
+    time: @layout.time_in(cells) else fail Unreadable { field: :time },
+    boat_speed: read_speed(@layout.cell(cells, :boat_speed), unit: @layout.boat_unit)
       else fail Unreadable { field: :boat_speed },
-    wind_speed: read_speed(@cell(cells, :wind_speed), unit: @wind_unit)
+    wind_speed: read_speed(@layout.cell(cells, :wind_speed), unit: @layout.wind_unit)
       else fail Unreadable { field: :wind_speed },
-    wind_angle: read_angle(@cell(cells, :wind_angle)) else fail Unreadable { field: :wind_angle },
-    heading: read_bearing(@cell(cells, :heading)) else fail Unreadable { field: :heading },
+    wind_angle: read_angle(@layout.cell(cells, :wind_angle))
+      else fail Unreadable { field: :wind_angle },
+    heading: read_bearing(@layout.cell(cells, :heading)) else fail Unreadable { field: :heading },
     engine: @engine_in(cells),
   }
 }
@@ -214,13 +222,12 @@ fn complaint(field: Field, cell: Str) -> Text {
   "{field.label} can't be “{cell.trim().first_bytes(30)}”{hint}"
 }
 
-// A log that's partly read. `layout` is the one for the day that it has got to.
+// A log that's partly read. `day` is the one that it has got to.
 type Sheet {
   first_header: Text,
   separator: csv.Separator,
-  chosen: Layout,
-  by_hand: Map<Field, Text>,
-  layout: Layout,
+  first_day: Day,
+  day: Day,
   log: Log = Log(),
 }
 
@@ -228,14 +235,14 @@ type Sheet {
 spec fn Sheet.motoring_in(self, line: Str) -> Time? {
   if is_comment(line) or line.trim() == @first_header { return none }
   cells = cells_of(line, @separator) else rough_cells_of(line, @separator)
-  if @layout.engine_in(cells) == :on { @layout.time_in(cells) } else { none }
+  if @day.engine_in(cells) == :on { @day.layout.time_in(cells) } else { none }
 }
 
 // A reading has its own line's time, and the engine is as that line says, or else on.
 spec fn Sheet.bears_out(self, line: Str, reading: Reading) -> Bool {
   cells = cells_of(line, @separator) else return false
-  @layout.time_in(cells) == some(reading.time)
-    and (reading.engine == :on or reading.engine == @layout.engine_in(cells))
+  @day.layout.time_in(cells) == some(reading.time)
+    and (reading.engine == :on or reading.engine == @day.engine_in(cells))
 }
 
 fn Sheet.read_line(edit self, line_number: Int, line: Str) {
@@ -247,7 +254,7 @@ fn Sheet.read_line(edit self, line_number: Int, line: Str) {
 
   if is_comment(line) { return }
   if line.trim() == @first_header {
-    @layout = @chosen
+    @day = @first_day
     return
   }
 
@@ -256,13 +263,16 @@ fn Sheet.read_line(edit self, line_number: Int, line: Str) {
     return
   }
 
-  reading = @layout.reading_in(cells) catch e {
-    if e.field == :time and @chosen.carried_to(cells, @by_hand) is some(later) {
-      @layout = later
-      return
+  reading = @day.reading_in(cells) catch e {
+    if e.field == :time {
+      later = @first_day.carried_to(cells.map(it => it.trim()))
+      if later.has_known_names() {
+        @day = later
+        return
+      }
     }
 
-    @skip(line_number, cells, complaint(e.field, @layout.cell(cells, e.field)))
+    @skip(line_number, cells, complaint(e.field, @day.layout.cell(cells, e.field)))
     return
   }
 
@@ -270,7 +280,7 @@ fn Sheet.read_line(edit self, line_number: Int, line: Str) {
 }
 
 fn Sheet.skip(edit self, line_number: Int, cells: [Text], reason: Str) {
-  if @layout.engine_in(cells) == :on { @log.hear_engine(@layout.time_in(cells)) }
+  if @day.engine_in(cells) == :on { @log.hear_engine(@day.layout.time_in(cells)) }
   @log.skip(line_number, reason)
 }
 
@@ -278,12 +288,12 @@ fn Sheet.skip(edit self, line_number: Int, cells: [Text], reason: Str) {
 // the columns are found afresh.
 pub fn read_columns(text: Str, chosen: Layout) -> Log {
   header = header_line(text)
+  first_day = Day(column_names(text), chosen)
   var sheet = Sheet {
     first_header: header.trim(),
     separator: csv.guess_separator(header),
-    chosen,
-    by_hand: chosen.chosen_by_hand(column_names(text)),
-    layout: chosen,
+    first_day,
+    day: first_day,
   }
 
   var line_number = 0

@@ -24,9 +24,10 @@ test "the same reading is found in each logger's dialect" {
 }
 
 test "speed over the ground and true wind aren't mistaken for what's needed" {
-  layout = guess_layout(["time", "sog", "tws", "twa", "hdg", "engine hours"])
+  names: List<Text> = ["time", "sog", "tws", "twa", "hdg", "engine hours"]
+  layout = guess_layout(names)
   expect layout.missing() == [Field.boat_speed, :wind_speed, :wind_angle]
-  expect not layout.columns.has(:engine)
+  expect layout.engines_among(names).is_empty()
 }
 
 test "a bad line is skipped and named, and costs no other" {
@@ -68,18 +69,18 @@ test "either of two engines counts, and both have to be off" {
   expect log.readings.map(it => it.engine.name) == ["off", "on", "on", "unknown"]
 }
 
-fn engines_guessed(header: Str) -> (Size?, Size?) {
-  layout = guess_layout(column_names(header))
-  (layout.columns.get(:engine), layout.columns.get(:second_engine))
+fn engines_guessed(header: Str) -> List<Size> {
+  names = column_names(header)
+  guess_layout(names).engines_among(names)
 }
 
 test engines_guessed {
-  "time,rpm"                => (1, none)
-  "time,rpm,rpm"            => (1, 2)
-  "Eng2 RPM,time,rpm"       => (2, 0)
-  "engine,time,rpm"         => (2, none)
-  "Shaft RPM,time,motor"    => (2, 0)
-  "time,engine hours,speed" => (none, none)
+  "time,rpm"                => [1]
+  "time,rpm,rpm"            => [1, 2]
+  "Eng2 RPM,time,rpm"       => [0, 2]
+  "engine,time,rpm"         => [0, 2]
+  "Shaft RPM,time,motor"    => [0, 2]
+  "time,engine hours,speed" => []
 }
 
 test "a second day may have its columns in another order" {
@@ -120,7 +121,7 @@ test "an engine column that was chosen by hand is found again under a second hea
     1781258400,1800,6.5,18,-28,215
     """
   var chosen = guess_layout(column_names(text))
-  chosen.choose(:engine, 5)
+  chosen.choose_engines(column_names(text), [5])
   expect read_columns(text, chosen).readings == [usual, Reading { ..usual, engine: :on }]
 }
 
@@ -131,10 +132,11 @@ test "a second header is known by the names that were chosen, though none can be
     1781258400,0,6.5,18,-28,215
     """
   var chosen = Layout {}
-  for column, field in [Field.time, :boat_speed, :wind_speed, :wind_angle, :heading, :engine] {
+  for column, field in [Field.time, :boat_speed, :wind_speed, :wind_angle, :heading] {
     chosen.choose(field, column)
   }
 
+  chosen.choose_engines(column_names(text), [5])
   expect read_columns(text, chosen).readings == [usual]
 }
 
@@ -286,8 +288,7 @@ test "every engine's column is heard on every day, and no other" (drawn: List<Ex
   var chosen = guess_layout(column_names(text))
   if columns.any(it => it.is_overruled) {
     engines = List.filled_by(columns.size, at => at).filter(at => columns[at].counts())
-    chosen.choose(:engine, engines.get(0).map(at => at + 5))
-    chosen.choose(:second_engine, engines.get(1).map(at => at + 5))
+    chosen.choose_engines(column_names(text), engines.map(at => at + 5))
   }
 
   heard = columns.filter(it => it.counts())

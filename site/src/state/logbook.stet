@@ -12,7 +12,7 @@ import ../rules/sources { Source }
 pub data Entry { key id: Text, name: Text, layout: Layout, is_engine_off: Bool = false }
 
 data Shelf { entries: List<Entry> = [] }
-Shelf is Json
+Shelf is Json { is_saved = true }
 
 // `layout` is the one that the log was read with. NMEA has no names for columns.
 pub data Contents { layout: Layout, names: List<Text>?, log: Log }

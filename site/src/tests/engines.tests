@@ -28,21 +28,32 @@ test "motoring is found in whichever engine column reports it" {
   expect kept(open_with(day(names, cells))) == "Kept: 0 (0%)"
 }
 
-test "choosing one engine by hand doesn't hide another under a later header" {
+test "choosing the engines by hand doesn't hide another under a later header" {
   tab = open_with(
     day("Gen RPM,Port RPM,Stbd RPM", "0,0,0")
       + day("Port RPM,Stbd RPM,Gen RPM", "1800,0,0", from: 3600)
   )
   open_columns(tab)
-  tab.type("Engine", "Stbd RPM")
+  tab.click("Remove: Gen RPM")
   expect kept(tab) == "Kept: 46 (38%)"
 }
 
 test "a generator that's set aside stays so under a later header" {
   tab = open_with(day("RPM,Gen RPM", "0,3000") + day("RPM,Gen RPM,Depth", "0,3000,5", from: 3600))
   open_columns(tab)
-  tab.type("Second engine", "None")
+  tab.click("Remove: Gen RPM")
   expect kept(tab) == "Kept: 92 (77%)"
+}
+
+test "a column with any name can be added to the engines, and stays after a reload" {
+  tab = open_with(day("RPM,Diesel", "0,1800"))
+  expect kept(tab) == "Kept: 46 (77%)"
+  open_columns(tab)
+  tab.type("Engines", "die")
+  tab.click(css("[role=option]", text: "Diesel"))
+  tab.reload()
+  wait(1s)
+  expect kept(tab) == "Kept: 0 (0%)"
 }
 
 test "a log that an earlier release saved keeps its choices, and has its other engines heard" {

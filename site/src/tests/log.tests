@@ -54,7 +54,7 @@ test "a second engine's column is found, and can be set aside" {
   expect tab.is_visible("No reading was kept. The commonest reason is “Under engine”.")
   go_to(tab, "Log")
   tab.click("Columns and units")
-  tab.type("Second engine", "None")
+  tab.click("Remove: Gen RPM")
   go_to(tab, "Targets")
   expect tab.is_visible("90° in 8 kn: 6.00 kn from 46 readings")
 }

@@ -1,5 +1,6 @@
 // One log in the list, with whatever the navigator has to settle about it.
 import icons { Icon }
+import widgets/combobox
 import widgets/dialog
 import ../formats/columns { Field, Layout }
 import ../formats/log { Log }
@@ -136,7 +137,32 @@ view Columns(entry: Entry, names: [Text]) {
         on.choose={change(it => it.wind_unit = value)}
       />
     </div>
+    <EngineChoice
+      names={names}
+      engines={entry.layout.engines_among(names)}
+      on.choose={change(it => it.choose_engines(names, value))}
+    />
   </details>
+}
+
+view EngineChoice(names: [Text], engines: [Size], on.choose: List<Size>) {
+  var search = ""
+  live options =
+    List.filled_by(names.size, it => combobox.Option { value: "{it}", label: names[it] })
+
+  <div class="engines">
+    <span>"Engines"</span>
+    <combobox.MultiSelect
+      aria-label="Engines"
+      chosen={engines.map(column => @options[column])}
+      options={@options.filter(it => it.label.lower_ascii().contains(@search.lower_ascii()))}
+      on.search={@search = value}
+      on.change={on.choose(
+        value.map(it => Size.of(it.value.to_int() else -1) else panic("an option is a column"))
+      )}
+    />
+    <small class="note">"Any one of these that's running counts, so take a generator's out."</small>
+  </div>
 }
 
 view UnitChoice(label: Str, unit: Unit, on.choose: Unit) {
