@@ -295,3 +295,38 @@ test "every engine's column is heard on every day, and no other" (drawn: List<Ex
   expect read_columns(text, chosen).readings.map(it => it.engine)
     == [engine_of_all(heard.map(it => it.first_day)), engine_of_all(heard.map(it => it.second_day))]
 }
+
+// Where the first day has its engine, the second has its heel.
+test "motoring isn't read by the columns of an earlier day" {
+  header = each(
+    "Zeit,Fahrt,Wind,Winkel,Kurs,Lage,Diesel",
+    "# time,bsp,aws,awa,hdg,heel,rpm",
+    "\"time,bsp,aws,awa,hdg,heel,rpm",
+  )
+  log = read("""
+    time,bsp,aws,awa,hdg,rpm,heel
+    1781258400,6.5,18,-28,215,0,20
+    {header}
+    1781344800,6.5,18,-28,215,0,1800
+    1781344801,6.5,18,-28,215,0,1800
+    """)
+  expect log.readings.all(it => it.time == usual.time or it.engine == :on)
+}
+
+test "a comma in a note doesn't move another value into the engine's column" {
+  log = read("""
+    time,bsp,aws,awa,hdg,note,heel,rpm
+    1781258400,6.5,18,-28,215,no wind, motoring,0,1800
+    """)
+  expect log.readings.is_empty() and log.skipped == 1
+}
+
+test "a second day may have another separator" {
+  log = read("""
+    time,bsp,aws,awa,hdg,rpm
+    1781258400,6.5,18,-28,215,0
+    time;bsp;aws;awa;hdg;rpm
+    1781258400;6,5;18;-28;215;0
+    """)
+  expect log.readings == [usual, usual]
+}
