@@ -330,3 +330,45 @@ test "a second day may have another separator" {
     """)
   expect log.readings == [usual, usual]
 }
+
+type Heading = plain | commented | misquoted | foreign
+
+// What may come among a day's rows. Only `spilled` is a row, with a separator in its note.
+type Entry = sound | spilled | remark | comment | dropout
+
+data LaterDay { heading: Heading, dialect: Dialect, order: u8, entries: List<Entry> }
+
+fn LaterDay.line(self, cells: Str) -> Text {
+  line_of(cells.split('|').list().map(it => copy it), Int(@order), @dialect)
+}
+
+fn LaterDay.text(self) -> Text {
+  names = @line("time|note|bsp|aws|awa|hdg|rpm")
+  header = match @heading {
+    :plain => names
+    :commented => "# {names}"
+    :misquoted => "\"{names}"
+    :foreign => @line("Zeit|Notiz|Fahrt|Wind|Winkel|Kurs|Diesel")
+  }
+
+  header
+    + @entries
+      .map(entry => match entry {
+        :sound => @line("{usual.time}|J1|6.5|18|-28|215|0")
+        :spilled => @line("{usual.time}|J{@dialect.separator}2|6.5|18|-28|215|0")
+        :remark => "Reefed, and changed to the J2\n"
+        :comment => "# Recalibrated: bsp, aws, awa, hdg, and the rest\n"
+        :dropout => @line("N/A|N/A|N/A|N/A|N/A|N/A|N/A")
+      })
+      .join("")
+}
+
+// A wrong column would give another value, since no two of a row's are alike.
+test "a row is read by its own header, or else counted as unread" (days: List<LaterDay>) {
+  log = read("time,note,bsp,aws,awa,hdg,rpm\n" + days.map(it => it.text()).join(""))
+  readable =
+    days.filter(it => it.heading != :foreign).sum(day => day.entries.count(it => it == :sound))
+  expect log.readings.all(it => it == Reading { ..usual, engine: it.engine })
+  expect log.readings.size == readable
+  expect log.skipped == days.sum(day => day.entries.count(it => it != :comment)) - readable
+}
