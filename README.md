@@ -33,7 +33,8 @@ Where the brief was silent, these were decided:
 - A report that the engine was on counts against the readings of every log, even if its own line gives no reading, or has a stray quote or a wrong checksum. If its time can't be read, it counts only against the readings next to it in its own log.
 - One running engine is enough, and the engine is only off if all of them say so. In a CSV log, every column that has RPM or revs in its name is heard, and so is one like "Engine" or "Port motor". Under **Columns and units**, add any other, and take out a generator's. In NMEA only RPM sentences are read. There, an engine that has been silent for over 5 seconds is unknown, and so is a zero that's marked invalid.
 - Of several readings in one second, the first is used, with the logs in the order that they were added.
-- A later header in the same log has its columns found afresh, and one that you chose or took out by hand is found by its name. A line counts as a header if three of its names are known, so add a day whose names are all new as a log of its own.
+- A later header in the same log has its columns found afresh, and one that you chose or took out by hand is found by its name. A line with no time is a header if three of its names are known, or if it has five names and no number. If a needed column can't be found in it, its rows are listed as unread, so add that day as a log of its own. A line that begins with `#` is only a header if it also names the time.
+- A row with more values than its header has names gives no reading, since its values may have moved.
 - A target is always a speed that the boat sailed, from both tacks together. Nothing is smoothed or adjusted to the middle of a cell, so the evidence shows where in the cell its readings lie.
 - An old target is kept only for its exact wind and angle, so the table takes on the old polar's rows and columns. An angle that fewer than half of its winds have gets no row.
 - A time with no zone is taken as UTC. A date has to have its year first, unless it's a Unix time or a spreadsheet's day number.

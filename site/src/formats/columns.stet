@@ -2,12 +2,15 @@
 import csv
 import json { Json }
 import ./log { Log }
-import ./names { bare_name, names_an_engine, unit_in }
-import ./values { Unit, read_angle, read_bearing, read_engine, read_speed, read_time }
+import ./names { bare_name, count_names, is_row_of_units, names_an_engine, unit_in }
+import ./values { Unit, read_angle, read_bearing, read_engine, read_number, read_speed, read_time }
 import ../rules/track { Engine, Reading, either_engine }
 import ../rules/units { Time }
 
-const names_that_make_a_header = 3
+// A later line with no time is a header if it has this many names that are known, or this many of
+// any kind and no number.
+const known_names_in_a_header = 3
+pub const names_in_a_header = 5
 
 // `aliases` has the names that loggers give each column, with the likeliest first.
 pub table Field | label: Str               | is_needed: Bool | aliases: Str {
@@ -132,15 +135,15 @@ fn Layout.take_units_from(edit self, names: [Text]) {
 }
 
 // How to read the rows under one header.
-type Day { names: List<Text>, layout: Layout, engines: List<Size> }
+type Day { names: List<Text>, separator: csv.Separator, layout: Layout, engines: List<Size> }
 
-fn Day.new(names: [Text], layout: Layout) -> Day {
-  Day { names, layout, engines: layout.engines_among(names) }
+fn Day.new(names: [Text], separator: csv.Separator, layout: Layout) -> Day {
+  Day { names, separator, layout, engines: layout.engines_among(names) }
 }
 
 // The first day's choices under a later header. A column that was chosen or set aside by hand is
 // found again by its name, and the chosen units stand unless a name has one.
-fn Day.carried_to(self, names: [Text]) -> Day {
+fn Day.carried_to(self, names: [Text], separator: csv.Separator) -> Day {
   guessed = guess_layout(@names)
   var later = Layout { ..@layout, columns: guess_layout(names).columns, is_engine: Map() }
   for field, column in @layout.columns {
@@ -160,17 +163,29 @@ fn Day.carried_to(self, names: [Text]) -> Day {
   }
 
   later.take_units_from(names)
-  Day(names, later)
+  Day(names, separator, later)
 }
 
 fn Day.is_named(self, column: Size, name: Str) -> Bool {
   not name.is_empty() and cell_in(@names, column).equals_no_case_ascii(name)
 }
 
-// The engines count as one name, since a row of units may well say "rpm" twice.
-fn Day.has_known_names(self) -> Bool {
-  @layout.columns.size + min(@engines.size, 1) >= names_that_make_a_header
+// The day that a line begins, if it's a header.
+fn Day.next_at(self, line: Str) -> Day? {
+  has_stray_quote = cells_of(line, csv.guess_separator(line)) is none
+  header = if has_stray_quote { line.replace("\"", "") } else { copy line }
+  separator = csv.guess_separator(header)
+  names: List<Text> = (try cells_of(header, separator)).map(it => it.trim())
+  count = count_names(names)
+  if count < known_names_in_a_header or is_row_of_units(names) { return none }
+  later = @carried_to(names, separator)
+  is_known = later.layout.columns.size + min(later.engines.size, 1) >= known_names_in_a_header
+  is_all_names = count >= names_in_a_header and names.all(it => read_number(it) is none)
+  if is_known or is_all_names { later } else { none }
 }
+
+// Some loggers end every line with a separator.
+fn width_of(cells: [Text]) -> Int { (cells.find_last_where(it => not it.is_blank()) else -1) + 1 }
 
 type Unreadable { field: Field }
 
@@ -216,31 +231,30 @@ fn Day.reading_in(self, cells: [Text]) -> Reading {
   }
 }
 
-fn complaint(field: Field, cell: Str) -> Text {
+fn Day.complaint(self, field: Field, cells: [Text]) -> Text {
+  if not @layout.columns.has(field) {
+    return "The header above it has no known name for {field.label.lower_ascii()}. Add that day as a log of its own"
+  }
+
+  cell = @layout.cell(cells, field)
   if cell.is_blank() { return "{field.label} is missing" }
   hint = if field == :time { ". Write it like 2026-06-12 10:00:00" } else { "" }
   "{field.label} can't be “{cell.trim().first_bytes(30)}”{hint}"
 }
 
 // A log that's partly read. `day` is the one that it has got to.
-type Sheet {
-  first_header: Text,
-  separator: csv.Separator,
-  first_day: Day,
-  day: Day,
-  log: Log = Log(),
-}
+type Sheet { first_header: Text, first_day: Day, day: Day, log: Log = Log() }
 
 // A line that isn't a comment or a header, since it has a time, and that says the engine was on.
 spec fn Sheet.motoring_in(self, line: Str) -> Time? {
   if is_comment(line) or line.trim() == @first_header { return none }
-  cells = cells_of(line, @separator) else rough_cells_of(line, @separator)
+  cells = cells_of(line, @day.separator) else rough_cells_of(line, @day.separator)
   if @day.engine_in(cells) == :on { @day.layout.time_in(cells) } else { none }
 }
 
 // A reading has its own line's time, and the engine is as that line says, or else on.
 spec fn Sheet.bears_out(self, line: Str, reading: Reading) -> Bool {
-  cells = cells_of(line, @separator) else return false
+  cells = cells_of(line, @day.separator) else return false
   @day.layout.time_in(cells) == some(reading.time)
     and (reading.engine == :on or reading.engine == @day.engine_in(cells))
 }
@@ -252,35 +266,45 @@ fn Sheet.read_line(edit self, line_number: Int, line: Str) {
     (old self).bears_out(line, @log.readings[added])
   }
 
-  if is_comment(line) { return }
+  if is_comment(line) {
+    // A header that's written as a comment names the time, which a remark seldom does.
+    later = @first_day.next_at(line.strip_prefix("#") else return) else return
+    if later.layout.columns.has(:time) { @day = later }
+    return
+  }
+
   if line.trim() == @first_header {
     @day = @first_day
     return
   }
 
-  cells = cells_of(line, @separator) else {
-    @skip(line_number, rough_cells_of(line, @separator), "It has a stray quote")
+  cells = cells_of(line, @day.separator) else {
+    @pass_over(line_number, line, rough_cells_of(line, @day.separator), "It has a stray quote")
+    return
+  }
+
+  if width_of(cells) > width_of(@day.names) {
+    @pass_over(line_number, line, cells, "It has more values than its header has names")
     return
   }
 
   reading = @day.reading_in(cells) catch e {
-    if e.field == :time {
-      later = @first_day.carried_to(cells.map(it => it.trim()))
-      if later.has_known_names() {
-        @day = later
-        return
-      }
-    }
-
-    @skip(line_number, cells, complaint(e.field, @day.layout.cell(cells, e.field)))
+    @pass_over(line_number, line, cells, @day.complaint(e.field, cells))
     return
   }
 
   @log.add(reading)
 }
 
-fn Sheet.skip(edit self, line_number: Int, cells: [Text], reason: Str) {
-  if @day.engine_in(cells) == :on { @log.hear_engine(@day.layout.time_in(cells)) }
+// A line that gives no reading may be the next day's header, or may still report the engine.
+fn Sheet.pass_over(edit self, line_number: Int, line: Str, cells: [Text], reason: Str) {
+  time = @day.layout.time_in(cells)
+  if time is none and @first_day.next_at(line) is some(later) {
+    @day = later
+    return
+  }
+
+  if @day.engine_in(cells) == :on { @log.hear_engine(time) }
   @log.skip(line_number, reason)
 }
 
@@ -288,14 +312,8 @@ fn Sheet.skip(edit self, line_number: Int, cells: [Text], reason: Str) {
 // the columns are found afresh.
 pub fn read_columns(text: Str, chosen: Layout) -> Log {
   header = header_line(text)
-  first_day = Day(column_names(text), chosen)
-  var sheet = Sheet {
-    first_header: header.trim(),
-    separator: csv.guess_separator(header),
-    first_day,
-    day: first_day,
-  }
-
+  first_day = Day(column_names(text), csv.guess_separator(header), chosen)
+  var sheet = Sheet { first_header: header.trim(), first_day, day: first_day }
   var line_number = 0
   for line in text.split('\n') {
     line_number += 1

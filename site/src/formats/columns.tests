@@ -109,7 +109,12 @@ test "a second header that's only half understood stops the reading, and keeps t
     """
   chosen = Layout { ..guess_layout(column_names(text)), wind_unit: :meters_a_second }
   log = read_columns(text, chosen)
-  expect log.first_problems == [Problem { line: 3, reason: "Boat speed is missing" }]
+  expect log.first_problems == [
+    Problem {
+      line: 3,
+      reason: "The header above it has no known name for boat speed. Add that day as a log of its own",
+    },
+  ]
   expect log.readings == [usual]
 }
 
@@ -141,9 +146,10 @@ test "a second header is known by the names that were chosen, though none can be
 }
 
 test "a row of units isn't taken for a second header" {
+  units = each("UTC,kn,kn,deg,deg,rpm,rpm", "hh:mm:ss,[Kts],knots,°,°M,1/min,revs")
   log = read("""
     time,bsp,aws,awa,hdg,Port RPM,Stbd RPM
-    UTC,kn,kn,deg,deg,rpm,rpm
+    {units}
     1781258400,6.5,18,-28,215,0,0
     """)
   expect log.readings.size == 1 and log.skipped == 1
@@ -319,6 +325,10 @@ test "a comma in a note doesn't move another value into the engine's column" {
     1781258400,6.5,18,-28,215,no wind, motoring,0,1800
     """)
   expect log.readings.is_empty() and log.skipped == 1
+}
+
+test "a separator at the end of a row isn't another value" {
+  expect read("time,bsp,aws,awa,hdg,rpm\n1781258400,6.5,18,-28,215,0,\n").readings == [usual]
 }
 
 test "a second day may have another separator" {

@@ -49,6 +49,19 @@ pub fn names_an_engine(name: Str) -> Bool {
   bare_name(name) is "engine" | "engineon" | "motor" or rest.join(" ") is "engine" | "eng" | "motor"
 }
 
+// How many different cells could be names. A number or a date couldn't.
+pub fn count_names(cells: [Text]) -> Size {
+  Set.of(cells.filter(it => not it.is_empty() and it[0] is not ('0'..='9' | '-' | '+' | '.'))).size
+}
+
+fn is_a_unit(cell: Str) -> Bool {
+  cell.contains("°") or words_in(cell).join("")
+    is "kn" | "kt" | "kts" | "knot" | "knots" | "ms" | "mps" | "kmh" | "kph" | "mph" | "deg" | "degt" | "degm" | "degree" | "degrees" | "rad" | "radians"
+}
+
+// Such a row has the units of two speeds and two angles, though one of them may be strange.
+pub fn is_row_of_units(cells: [Text]) -> Bool { cells.count(it => is_a_unit(it)) >= 3 }
+
 test names_an_engine {
   "rpm"               => true
   "Eng1 RPM"          => true

@@ -4,7 +4,7 @@ import json { Json }
 import page
 import storage
 import widgets/toasts
-import ../formats/columns { Layout, column_names, guess_layout, read_columns }
+import ../formats/columns { Layout, column_names, guess_layout, names_in_a_header, read_columns }
 import ../formats/log { Log }
 import ../formats/nmea { is_nmea, read_nmea }
 import ../rules/sources { Source }
@@ -65,7 +65,7 @@ fn fetch_text(id: Str) {
 }
 
 // Whether some text is worth adding, though its columns may still have to be chosen.
-pub fn looks_like_a_log(text: Str) -> Bool { is_nmea(text) or column_names(text).size >= 5 }
+pub fn looks_like_a_log(text: Str) -> Bool { is_nmea(text) or column_names(text).size >= names_in_a_header }
 
 // The file is stored before it's listed, so that another tab never looks for it too soon.
 pub action add(name: Text, text: Text) {
