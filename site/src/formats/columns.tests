@@ -382,3 +382,14 @@ test "a row is read by its own header, or else counted as unread" (days: List<La
   expect log.readings.size == readable
   expect log.skipped == days.sum(day => day.entries.count(it => it != :comment)) - readable
 }
+
+// 18 knots is 33.34 km/h, 20.71 mph and 9.26 m/s.
+test "a unit that the log states is used" {
+  text = each(
+    "time,bsp,AWS (kph),awa,hdg,rpm\n1781258400,6.5,33.34,-28,215,0",
+    "time,bsp,AWS (mph),awa,hdg,rpm\n1781258400,6.5,20.71,-28,215,0",
+    "time,bsp,aws,awa,hdg,rpm\nUTC,kn,m/s,deg,deg,rpm\n1781258400,6.5,9.26,-28,215,0",
+    "time,bsp,aws,awa,hdg (rad),rpm\n1781258400,6.5,18,-28,3.7525,0",
+  )
+  expect read(text).readings == [usual]
+}

@@ -182,3 +182,11 @@ test "each speed's unit can be chosen" {
   go_to(tab, "True wind")
   expect tab.texts(css(".facts dd"))[..2] == ["9.72 kn, 0.0° starboard", "6.00 kn"]
 }
+
+test "a column that's chosen by hand brings its unit" {
+  tab = open_tab("/")
+  paste_log(tab, "time,bsp,Masthead (m/s),awa,hdg,rpm\n2026-06-12 10:00:00,6,5,0,0,0")
+  tab.type("Apparent wind speed", "Masthead (m/s)")
+  go_to(tab, "True wind")
+  expect tab.texts(css(".facts dd"))[..2] == ["9.72 kn, 0.0° starboard", "6.00 kn"]
+}
