@@ -393,3 +393,53 @@ test "a unit that the log states is used" {
   )
   expect read(text).readings == [usual]
 }
+
+// `per_knot` is how many of the unit make a knot.
+table SpeedIn | sign: Str | per_knot: F64 {
+  unstated    | ""        | 1.0
+  kn          | "kn"      | 1.0
+  knots       | "Knots"   | 1.0
+  meters      | "m/s"     | 0.514444
+  mps         | "mps"     | 0.514444
+  kilometers  | "km/h"    | 1.852
+  kph         | "KPH"     | 1.852
+  miles       | "mph"     | 1.150779
+}
+
+table AngleIn | sign: Str | per_degree: F64 {
+  degrees     | "deg"     | 1.0
+  ring        | "°"       | 1.0
+  radians     | "rad"     | 0.01745329
+}
+
+type Stated = in_brackets | as_a_suffix | in_a_row_below
+
+data DayInUnits { boat: SpeedIn, wind: SpeedIn, vane: AngleIn, compass: AngleIn, stated: Stated }
+
+// A speed with no unit of its own is in the first day's.
+fn SpeedIn.under(self, first: SpeedIn) -> SpeedIn {
+  if self == :unstated { first } else { self }
+}
+
+fn DayInUnits.text(self, first: DayInUnits) -> Text {
+  columns: List<(Text, Text)> = [
+    ("bsp", @boat.sign),
+    ("aws", @wind.sign),
+    ("awa", @vane.sign),
+    ("hdg", @compass.sign),
+  ]
+  header = match @stated {
+    :in_brackets => "time,{columns.map(it => "{it.0} ({it.1})").join(",")},rpm"
+    :as_a_suffix => "time,{columns.map(it => "{it.0}_{it.1}").join(",")},rpm"
+    :in_a_row_below =>
+      "time,bsp,aws,awa,hdg,rpm,heel\nUTC,{columns.map(it => it.1).join(",")},rpm,deg"
+  }
+
+  speeds = "{6.5 * @boat.under(first.boat).per_knot},{18.0 * @wind.under(first.wind).per_knot}"
+  "{header}\n{usual.time},{speeds},{-28.0 * @vane.per_degree},{215.0 * @compass.per_degree},0\n"
+}
+
+test "each day's values are read in the units that it states" (days: List<DayInUnits>) {
+  log = read(days.map(it => it.text(days[0])).join(""))
+  expect log.readings == days.map(_ => usual) and log.skipped == 0
+}
