@@ -2,7 +2,9 @@
 import csv
 import json { Json }
 import ./log { Log }
-import ./names { bare_name, count_names, is_row_of_units, names_an_engine, unit_in }
+import ./names {
+  bare_name, count_names, is_in_radians, is_row_of_units, names_an_engine, unit_in, with_units,
+}
 import ./values { Unit, read_angle, read_bearing, read_engine, read_number, read_speed, read_time }
 import ../rules/track { Engine, Reading, either_engine }
 import ../rules/units { Time }
@@ -65,6 +67,14 @@ pub fn Layout.choose(edit self, field: Field, column: Size?) {
   if column is some(chosen) { @columns[field] = chosen } else { _ = @columns.swap_remove(field) }
 }
 
+// A speed's column brings its unit with it, if its name has one.
+pub fn Layout.choose_among(edit self, names: [Text], field: Field, column: Size?) {
+  @choose(field, column)
+  unit = unit_in(@cell(names, field)) else return
+  if field == :wind_speed { @wind_unit = unit }
+  if field == :boat_speed { @boat_unit = unit }
+}
+
 pub fn Layout.engines_among(self, names: [Text]) -> List<Size> {
   claim every column, name in names {
     result.has(column) == (@is_engine.get(column) else names_an_engine(name))
@@ -100,18 +110,29 @@ fn rough_cells_of(line: Str, separator: csv.Separator) -> List<Text> {
   line.replace("\"", "").split(separator).list().map(it => copy it)
 }
 
-fn header_line(text: Str) -> Str {
+data Header { names: List<Text>, separator: csv.Separator }
+
+// If the line below has the columns' units, they become part of the names.
+fn Header.new(line: Str, below: Str) -> Header {
+  has_stray_quote = cells_of(line, csv.guess_separator(line)) is none
+  mended = if has_stray_quote { line.replace("\"", "") } else { copy line }
+  separator = csv.guess_separator(mended)
+  names: List<Text> = (cells_of(mended, separator) else []).map(it => it.trim())
+  units = cells_of(below, separator) else []
+  Header { names: if is_row_of_units(units) { with_units(names, units) } else { names }, separator }
+}
+
+fn first_header(text: Str) -> Header {
+  var found: Str? = none
   for line in text.split('\n') {
-    if not is_comment(line) { return line }
+    if found is some(names) { return Header(names, line) }
+    if not is_comment(line) { found = line }
   }
 
-  ""
+  Header(found else "", "")
 }
 
-pub fn column_names(text: Str) -> List<Text> {
-  header = header_line(text)
-  (cells_of(header, csv.guess_separator(header)) else []).map(name => name.trim())
-}
+pub fn column_names(text: Str) -> List<Text> { first_header(text).names }
 
 fn guess_column(field: Field, bare_names: [Text]) -> Size? {
   for alias in field.aliases.words() {
@@ -124,33 +145,52 @@ fn guess_column(field: Field, bare_names: [Text]) -> Size? {
 pub fn guess_layout(names: [Text]) -> Layout {
   bare_names = names.map(name => bare_name(name))
   var layout = Layout {}
-  for field in Field.all { layout.choose(field, guess_column(field, bare_names)) }
-  layout.take_units_from(names)
+  for field in Field.all {
+    layout.choose_among(names, field, guess_column(field, bare_names))
+  }
+
   layout
 }
 
-fn Layout.take_units_from(edit self, names: [Text]) {
-  @wind_unit = unit_in(@cell(names, :wind_speed)) else @wind_unit
-  @boat_unit = unit_in(@cell(names, :boat_speed)) else @boat_unit
+// How to read the rows under one header.
+type Day {
+  names: List<Text>,
+  separator: csv.Separator,
+  layout: Layout,
+  engines: List<Size>,
+  is_wind_in_radians: Bool,
+  is_heading_in_radians: Bool,
 }
 
-// How to read the rows under one header.
-type Day { names: List<Text>, separator: csv.Separator, layout: Layout, engines: List<Size> }
-
-fn Day.new(names: [Text], separator: csv.Separator, layout: Layout) -> Day {
-  Day { names, separator, layout, engines: layout.engines_among(names) }
+fn Day.new(header: Header, layout: Layout) -> Day {
+  Day {
+    names: header.names,
+    separator: header.separator,
+    layout,
+    engines: layout.engines_among(header.names),
+    is_wind_in_radians: is_in_radians(layout.cell(header.names, :wind_angle)),
+    is_heading_in_radians: is_in_radians(layout.cell(header.names, :heading)),
+  }
 }
 
 // The first day's choices under a later header. A column that was chosen or set aside by hand is
 // found again by its name, and the chosen units stand unless a name has one.
-fn Day.carried_to(self, names: [Text], separator: csv.Separator) -> Day {
-  guessed = guess_layout(@names)
-  var later = Layout { ..@layout, columns: guess_layout(names).columns, is_engine: Map() }
-  for field, column in @layout.columns {
-    if guessed.columns.get(field) != some(column)
-        and names.find_where(it => @is_named(column, it)) is some(found) {
-      later.choose(field, found)
+fn Day.carried_to(self, header: Header) -> Day {
+  names = header.names
+  (guessed_before, guessed) = (guess_layout(@names), guess_layout(names))
+  var later = Layout { ..@layout, columns: Map(), is_engine: Map() }
+  for field in Field.all {
+    by_hand = match @layout.columns.get(field) {
+      some(column) if guessed_before.columns.get(field) != some(column) =>
+        names.find_where(it => @is_named(column, it))
+      else => none
     }
+
+    later.choose_among(
+      names,
+      field,
+      if by_hand is none { guessed.columns.get(field) } else { by_hand },
+    )
   }
 
   // Of two columns with one name, only one may have been set aside, and then both are heard.
@@ -162,8 +202,7 @@ fn Day.carried_to(self, names: [Text], separator: csv.Separator) -> Day {
     }
   }
 
-  later.take_units_from(names)
-  Day(names, separator, later)
+  Day(header, later)
 }
 
 fn Day.is_named(self, column: Size, name: Str) -> Bool {
@@ -171,14 +210,13 @@ fn Day.is_named(self, column: Size, name: Str) -> Bool {
 }
 
 // The day that a line begins, if it's a header.
-fn Day.next_at(self, line: Str) -> Day? {
-  has_stray_quote = cells_of(line, csv.guess_separator(line)) is none
-  header = if has_stray_quote { line.replace("\"", "") } else { copy line }
-  separator = csv.guess_separator(header)
-  names: List<Text> = (try cells_of(header, separator)).map(it => it.trim())
+fn Day.next_at(self, line: Str, below: Str) -> Day? {
+  header = Header(line, below)
+  names = header.names
+  if names == @names and header.separator == @separator { return self }
   count = count_names(names)
   if count < known_names_in_a_header or is_row_of_units(names) { return none }
-  later = @carried_to(names, separator)
+  later = @carried_to(header)
   is_known = later.layout.columns.size + min(later.engines.size, 1) >= known_names_in_a_header
   is_all_names = count >= names_in_a_header and names.all(it => read_number(it) is none)
   if is_known or is_all_names { later } else { none }
@@ -224,9 +262,10 @@ fn Day.reading_in(self, cells: [Text]) -> Reading {
       else fail Unreadable { field: :boat_speed },
     wind_speed: read_speed(@layout.cell(cells, :wind_speed), unit: @layout.wind_unit)
       else fail Unreadable { field: :wind_speed },
-    wind_angle: read_angle(@layout.cell(cells, :wind_angle))
+    wind_angle: read_angle(@layout.cell(cells, :wind_angle), is_in_radians: @is_wind_in_radians)
       else fail Unreadable { field: :wind_angle },
-    heading: read_bearing(@layout.cell(cells, :heading)) else fail Unreadable { field: :heading },
+    heading: read_bearing(@layout.cell(cells, :heading), is_in_radians: @is_heading_in_radians)
+      else fail Unreadable { field: :heading },
     engine: @engine_in(cells),
   }
 }
@@ -243,11 +282,11 @@ fn Day.complaint(self, field: Field, cells: [Text]) -> Text {
 }
 
 // A log that's partly read. `day` is the one that it has got to.
-type Sheet { first_header: Text, first_day: Day, day: Day, log: Log = Log() }
+type Sheet { first_day: Day, day: Day, log: Log = Log() }
 
 // A line that isn't a comment or a header, since it has a time, and that says the engine was on.
 spec fn Sheet.motoring_in(self, line: Str) -> Time? {
-  if is_comment(line) or line.trim() == @first_header { return none }
+  if is_comment(line) { return none }
   cells = cells_of(line, @day.separator) else rough_cells_of(line, @day.separator)
   if @day.engine_in(cells) == :on { @day.layout.time_in(cells) } else { none }
 }
@@ -259,7 +298,7 @@ spec fn Sheet.bears_out(self, line: Str, reading: Reading) -> Bool {
     and (reading.engine == :on or reading.engine == @day.engine_in(cells))
 }
 
-fn Sheet.read_line(edit self, line_number: Int, line: Str) {
+fn Sheet.read_line(edit self, line_number: Int, line: Str, below: Str) {
   claim @log.follows(old @log)
   claim if (old self).motoring_in(line) is some(time) { @log.reports_engine_at(time) }
   claim every added in (old @log.readings.size)..@log.readings.size {
@@ -268,38 +307,41 @@ fn Sheet.read_line(edit self, line_number: Int, line: Str) {
 
   if is_comment(line) {
     // A header that's written as a comment names the time, which a remark seldom does.
-    later = @first_day.next_at(line.strip_prefix("#") else return) else return
+    later = @first_day.next_at(line.strip_prefix("#") else return, below) else return
     if later.layout.columns.has(:time) { @day = later }
     return
   }
 
-  if line.trim() == @first_header {
-    @day = @first_day
-    return
-  }
-
   cells = cells_of(line, @day.separator) else {
-    @pass_over(line_number, line, rough_cells_of(line, @day.separator), "It has a stray quote")
+    @pass_over(
+      line_number,
+      line,
+      below,
+      rough_cells_of(line, @day.separator),
+      "It has a stray quote",
+    )
     return
   }
 
   if width_of(cells) > width_of(@day.names) {
-    @pass_over(line_number, line, cells, "It has more values than its header has names")
+    @pass_over(line_number, line, below, cells, "It has more values than its header has names")
     return
   }
 
   reading = @day.reading_in(cells) catch e {
-    @pass_over(line_number, line, cells, @day.complaint(e.field, cells))
+    @pass_over(line_number, line, below, cells, @day.complaint(e.field, cells))
     return
   }
 
   @log.add(reading)
 }
 
-// A line that gives no reading may be the next day's header, or may still report the engine.
-fn Sheet.pass_over(edit self, line_number: Int, line: Str, cells: [Text], reason: Str) {
+// A line that gives no reading may be the next day's header or its units, or may still report the
+// engine.
+fn Sheet.pass_over(edit self, line_number: Int, line: Str, below: Str, cells: [Text], reason: Str) {
   time = @day.layout.time_in(cells)
-  if time is none and @first_day.next_at(line) is some(later) {
+  if time is none and is_row_of_units(cells) { return }
+  if time is none and @first_day.next_at(line, below) is some(later) {
     @day = later
     return
   }
@@ -311,14 +353,9 @@ fn Sheet.pass_over(edit self, line_number: Int, line: Str, cells: [Text], reason
 // Several days may be pasted one after another, each under its own header. If that has other names,
 // the columns are found afresh.
 pub fn read_columns(text: Str, chosen: Layout) -> Log {
-  header = header_line(text)
-  first_day = Day(column_names(text), csv.guess_separator(header), chosen)
-  var sheet = Sheet { first_header: header.trim(), first_day, day: first_day }
-  var line_number = 0
-  for line in text.split('\n') {
-    line_number += 1
-    sheet.read_line(line_number, line)
-  }
-
+  first_day = Day(first_header(text), chosen)
+  var sheet = Sheet { first_day, day: first_day }
+  lines = text.split('\n').list()
+  for at, line in lines { sheet.read_line(at + 1, line, lines.get(at + 1) else "") }
   sheet.log
 }

@@ -152,7 +152,7 @@ test "a row of units isn't taken for a second header" {
     {units}
     1781258400,6.5,18,-28,215,0,0
     """)
-  expect log.readings.size == 1 and log.skipped == 1
+  expect log.readings == [usual] and log.skipped == 0
 }
 
 test "a stray quote doesn't hide the engine" {

@@ -5,6 +5,10 @@ import ./values { Unit }
 const engine_qualifiers =
   "port stbd starboard left right main aux wing p s on off run running state status is"
 
+// The letters of each unit that a speed or an angle may be in. "°M" is "degm".
+const unit_signs =
+  "kn kt kts knot knots ms mps kmh kph mph deg degt degm degree degrees rad radians"
+
 // "AWS (m/s)" and "aws_kn" both become "aws".
 pub fn bare_name(name: Str) -> Text {
   var bare = ""
@@ -12,7 +16,7 @@ pub fn bare_name(name: Str) -> Text {
     if byte is 'a'..='z' | '0'..='9' { bare.push(byte) }
   }
 
-  for unit in "knots kts kt kn kmh mps ms deg".words() {
+  for unit in "knots kts kt kn kmh kph mph mps ms deg rad".words() {
     if bare.strip_suffix(unit) is some(rest) { return rest }
   }
 
@@ -21,12 +25,20 @@ pub fn bare_name(name: Str) -> Text {
 
 pub fn unit_in(name: Str) -> Unit? {
   lower = name.lower_ascii()
-  if lower.contains("km") { return :kilometers_an_hour }
-  if lower.contains("m/s") or lower.ends_with("mps") or lower.ends_with("ms") {
+  if lower.contains("mph") { return :miles_an_hour }
+  if lower.contains("km") or lower.contains("kph") { return :kilometers_an_hour }
+  if lower.contains("m/s")
+      or lower.contains("mps")
+      or lower.ends_with("ms")
+      or words_in(name).has("ms") {
     return :meters_a_second
   }
 
   if lower.contains("kn") or lower.contains("kt") { :knots } else { none }
+}
+
+pub fn is_in_radians(name: Str) -> Bool {
+  words_in(name).any(it => it is "rad" | "radian" | "radians")
 }
 
 // "PortEngine_2" becomes "port" and "engine".
@@ -55,12 +67,25 @@ pub fn count_names(cells: [Text]) -> Size {
 }
 
 fn is_a_unit(cell: Str) -> Bool {
-  cell.contains("°") or words_in(cell).join("")
-    is "kn" | "kt" | "kts" | "knot" | "knots" | "ms" | "mps" | "kmh" | "kph" | "mph" | "deg" | "degt" | "degm" | "degree" | "degrees" | "rad" | "radians"
+  letters = words_in(cell.replace("°", "deg")).join("")
+  unit_signs.words().list().has(letters)
 }
 
 // Such a row has the units of two speeds and two angles, though one of them may be strange.
 pub fn is_row_of_units(cells: [Text]) -> Bool { cells.count(it => is_a_unit(it)) >= 3 }
+
+// Only the units that matter are added, so an engine's name is the same with or without them.
+pub fn with_units(names: [Text], units: [Text]) -> List<Text> {
+  List.filled_by(names.size, column => match units.get(column) {
+    some(unit) if unit_in(unit) is not none or is_in_radians(unit) =>
+      "{names[column]} ({unit.trim()})"
+    else => names[column]
+  })
+}
+
+expect is_row_of_units(["UTC", "m/s", "°", "[°T]"])
+expect not is_row_of_units(["time", "AWA (°)", "TWA (°)", "HDG (°)", "BSP (kn)"])
+expect is_in_radians("awa_rad") and not is_in_radians("Kurs (Grad)")
 
 test names_an_engine {
   "rpm"               => true

@@ -7,6 +7,7 @@ pub table Unit       | label: Str | in_knots: F64 {
   knots              | "knots"    | 1.0
   meters_a_second    | "m/s"      | 3600.0 / 1852.0
   kilometers_an_hour | "km/h"     | 1000.0 / 1852.0
+  miles_an_hour      | "mph"      | 1609.344 / 1852.0
 }
 
 // Drops a byte-order mark, and ends every line in the same way.
@@ -31,12 +32,18 @@ pub fn read_speed(text: Str, unit: Unit = :knots) -> Speed? {
 }
 
 // Some loggers go from -180 to 180, and others from 0 to 360.
-pub fn read_angle(text: Str) -> Angle? { angle_of(try read_tenths(text, -1800)) }
+pub fn read_angle(text: Str, is_in_radians: Bool = false) -> Angle? {
+  angle_of(try read_tenths(text, -1800, is_in_radians))
+}
 
-pub fn read_bearing(text: Str) -> Bearing? { bearing_of(try read_tenths(text, 0)) }
+pub fn read_bearing(text: Str, is_in_radians: Bool = false) -> Bearing? {
+  bearing_of(try read_tenths(text, 0, is_in_radians))
+}
 
-fn read_tenths(text: Str, least: i16) -> i32? {
-  tenths = try ((try read_number(text)) * 10.0).round().to_int()
+fn read_tenths(text: Str, least: i16, is_in_radians: Bool) -> i32? {
+  number = try read_number(text)
+  degrees = if is_in_radians { number.to_degrees() } else { number }
+  tenths = try (degrees * 10.0).round().to_int()
   if least <= tenths <= 3600 { i32(tenths) } else { none }
 }
 

@@ -119,7 +119,7 @@ view Columns(entry: Entry, names: [Text]) {
           {field.label}
           <select
             value={entry.layout.columns.get(field)}
-            on.change={change(it => it.choose(field, value))}
+            on.change={change(it => it.choose_among(names, field, value))}
           >
             <option value="">"None"</option>
             for column, name in names key column { <option value={column}>{name}</option> }
