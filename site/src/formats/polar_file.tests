@@ -35,3 +35,12 @@ test "an angle that few winds have gets no row" {
   grid = grid_of(read_polar("6 44 4.5 60 5.5 90 5.8\n8 42 5.5 60 6.4 90 6.9\n10 60 7 90 7.7"))
   expect grid.map(it => (it.winds.marks, it.angles.marks)) == some(([600, 800, 1000], [600, 900]))
 }
+
+test "a blank among spaces doesn't move a target to a lighter wind" {
+  text = """
+    TWA   6     8     10
+    40          5.7   6.4
+    90    5.8   6.9   7.7
+    """
+  expect read_polar(text) fails Unreadable { .. }
+}
