@@ -44,3 +44,48 @@ test "a blank among spaces doesn't move a target to a lighter wind" {
     """
   expect read_polar(text) fails Unreadable { .. }
 }
+
+table Separator | text: Str {
+  spaces        | "   "
+  tab           | "\t"
+  comma         | ","
+  semicolon     | ";"
+}
+
+type Slot = filled | zero | empty
+type Rows = List<[Slot; 3]> where it.size <= 18
+
+test "a grid's targets are read in their own cells, or the grid is refused" (
+  rows: Rows,
+  separator: Separator,
+) {
+  var text = ["TWA", "6", "8", "10"].join(separator.text), targets = List<OldTarget>()
+  for row, slots in rows {
+    text.add("\n{10 * (row + 1)}")
+    for column, slot in slots {
+      speed = 1 + 3 * row + column
+      text.add(separator.text)
+      match slot {
+        :filled => {
+          text.add("{speed}")
+          targets.push(OldTarget {
+            wind: 600 + 200 * column,
+            angle: 100 * (row + 1),
+            speed: 100 * speed,
+          })
+        }
+        :zero => text.add("0")
+        :empty => {}
+      }
+    }
+  }
+
+  // Among spaces, nothing shows which of a row's cells is the empty one.
+  is_unclear =
+    separator == :spaces and rows.any(it => it.has(:empty) and it.any(slot => slot != :empty))
+  if is_unclear or targets.is_empty() {
+    expect read_polar(text) fails Unreadable { .. }
+  } else {
+    expect read_polar(text) == targets
+  }
+}
