@@ -5,11 +5,13 @@ import ../rules/polar { OldTarget }
 
 pub data Unreadable { reason: Text }
 
-data Line { number: Int, cells: List<Text> }
+// An empty cell leaves no trace in a line that `is_spaced`.
+data Line { number: Int, cells: List<Text>, is_spaced: Bool }
+
+fn separator_in(line: Str) -> Str? { ["\t", ";", ","].first_where(it => line.contains(it)) }
 
 fn cells_of(line: Str) -> List<Text> {
-  separator = ["\t", ";", ","].first_where(it => line.contains(it))
-    else return line.words().list().map(it => copy it)
+  separator = separator_in(line) else return line.words().list().map(it => copy it)
   line.split_text(separator).list().map(it => it.trim())
 }
 
@@ -19,7 +21,7 @@ fn lines_of(text: Str) -> List<Line> {
     if line.is_blank() or line.trim().starts_with("!") or line.trim().starts_with("#") { continue }
     var cells = cells_of(line)
     while cells.size > 1 and cells[cells.size - 1].is_empty() { _ = cells.pop() }
-    found.push(Line { number: index + 1, cells })
+    found.push(Line { number: index + 1, cells, is_spaced: separator_in(line) is none })
   }
 
   found
@@ -66,6 +68,12 @@ fn read_grid(header: Line, rows: [Line]) -> List<OldTarget> {
   for row in rows {
     if row.cells.size > header.cells.size {
       fail Unreadable { reason: "Line {row.number} has more speeds than the top row has winds." }
+    }
+
+    if row.is_spaced and 1 < row.cells.size < header.cells.size {
+      fail Unreadable {
+        reason: "Line {row.number} has fewer speeds than the top row has winds. Write 0 where there's no target.",
+      }
     }
 
     angle = row.angle(row.cells[0])
