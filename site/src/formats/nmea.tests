@@ -138,3 +138,29 @@ test "the engine is heard as a plain model hears it" (seconds: Seconds) {
     expect log.readings[at].engine == expected
   }
 }
+
+// Ten seconds of a day, with a heading sentence of the given kind.
+fn ten_seconds(day: Int, heading_kind: Str) -> Text {
+  List
+    .filled_by(
+      10,
+      second => tick(second).replace(",12,", ",{day},") + instruments.replace("HDG", heading_kind),
+    )
+    .join("")
+}
+
+test "a second day's compass may send another kind of heading" {
+  log = read_nmea(ten_seconds(12, "HDG") + ten_seconds(13, "HDT"))
+  expect log.readings.size == 19 and log.skipped == 0
+}
+
+const ais = "!AIVDM,1,1,,A,13aEOK?P00PD2wVMdLDRhgvL289?,0*26\n"
+
+test "a log may begin with other ships' positions" {
+  expect is_nmea(ais.repeat(100) + ten_seconds(12, "HDG"))
+}
+
+test "rows of CSV after the sentences aren't dropped in silence" {
+  log = read_nmea(ten_seconds(12, "HDG") + "time,bsp,aws,awa,hdg,rpm\n1781258400,6,18,28,215,1800")
+  expect log.skipped == 2
+}
