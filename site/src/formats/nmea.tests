@@ -164,3 +164,27 @@ test "rows of CSV after the sentences aren't dropped in silence" {
   log = read_nmea(ten_seconds(12, "HDG") + "time,bsp,aws,awa,hdg,rpm\n1781258400,6,18,28,215,1800")
   expect log.skipped == 2
 }
+
+type Compass = hdg | hdm | hdt
+
+// Before each day's sentences come some lines that are no loss, and some that can't be read.
+data Outing { compass: Compass, ships: u8, comments: u8, rows_of_csv: Bool }
+type Outings = List<Outing> where 1 <= it.size <= 18
+
+test "a day is read as it would be alone, whatever comes before it" (outings: Outings) {
+  var text = "", alone = List<Reading>()
+  for at, outing in outings {
+    day = ten_seconds(10 + at, outing.compass.name.upper_ascii())
+    text.add("# Recorded by the logger at the chart table\n\n".repeat(Int(outing.comments)))
+    text.add(ais.repeat(Int(outing.ships)))
+    if outing.rows_of_csv { text.add("1781258400,6,18,28,215,0\n") }
+    text.add(day)
+    alone.extend(read_nmea(day).readings)
+  }
+
+  // A day's first second has nothing of its own to make a reading from.
+  log = read_nmea(text)
+  expect is_nmea(text)
+  expect log.readings.filter(it => it.time % 60 > 0) == alone and alone.size == 9 * outings.size
+  expect log.skipped == outings.count(it => it.rows_of_csv)
+}
