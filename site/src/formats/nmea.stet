@@ -2,11 +2,14 @@
 // their latest words whenever the GPS gives a new second.
 import ./log { Log }
 import ./values { Unit, read_angle, read_bearing, read_engine, read_speed, read_time }
+import ../rules/sieve { longest_silence }
 import ../rules/track { Engine, Reading, either_engine }
 import ../rules/units { Angle, Bearing, Speed, Time }
 
 // A value that's older than this is only used if it came since the previous time.
 const freshest_seconds = 5
+
+const lines_that_show_the_format = 100
 
 // `at` is the latest time that the GPS had given when the value came.
 data Heard<T> { value: T, at: Time? }
@@ -27,8 +30,24 @@ fn sentence_in(line: Str) -> Str? {
   if sentence.size > 6 and sentence[5] == ',' { sentence } else { none }
 }
 
+// AIS, which is about other ships, has an exclamation mark in place of the dollar sign.
+fn is_beside_the_point(line: Str) -> Bool {
+  line.is_blank() or line.starts_with("#") or line.contains("!AI") or line.starts_with("!")
+}
+
 pub fn is_nmea(text: Str) -> Bool {
-  text.first_bytes(4000).lines().count(line => sentence_in(line) is not none) >= 2
+  var sentences = 0, others = 0
+  for line in text.split('\n') {
+    if sentence_in(line) is not none {
+      sentences += 1
+    } else if not is_beside_the_point(line) {
+      others += 1
+    }
+
+    if sentences == 2 or others == lines_that_show_the_format { break }
+  }
+
+  sentences == 2
 }
 
 // The fields of a sentence, or none if it has a checksum that doesn't match.
@@ -107,9 +126,16 @@ fn Listener.hear(edit self, line: Int, fields: [Str]) {
   }
 }
 
-// True and magnetic headings differ, so mixing them would look like turning.
+// True and magnetic headings differ, so mixing them would look like turning. Another kind only
+// takes over after the readings have had a gap, across which no headings are compared.
 fn Listener.hear_heading(edit self, kind: Str, value: Bearing) {
-  if @heading_kind is none { @heading_kind = kind }
+  has_lapsed = match (@heading, @clock) {
+    (some(Heard { at: some(at), .. }), some(now)) =>
+      (now - at).abs() > freshest_seconds + longest_silence
+    else => true
+  }
+
+  if has_lapsed { @heading_kind = kind }
   if @heading_kind == some(kind) { @heading = Heard { value, at: @clock } }
 }
 
@@ -182,6 +208,8 @@ fn Listener.read_line(edit self, line_number: Int, line: Str) {
       some(fields) => @hear(line_number, fields)
       none => @log.skip(line_number, "Its checksum is wrong")
     }
+  } else if not line.has('$') and not is_beside_the_point(line) {
+    @log.skip(line_number, "It isn't an NMEA sentence. Add CSV as a log of its own")
   }
 
   if says_engine_on(line) { @log.hear_engine(@clock) }
