@@ -188,3 +188,12 @@ test "a day is read as it would be alone, whatever comes before it" (outings: Ou
   expect log.readings.filter(it => it.time % 60 > 0) == alone and alone.size == 9 * outings.size
   expect log.skipped == outings.count(it => it.rows_of_csv)
 }
+
+// An old GPS whose week counter has rolled over is 1024 weeks behind.
+test "two clocks that disagree don't make each second count twice" {
+  seconds = List.filled_by(10, second => {
+    "{tick(second)}{instruments}$GPRMC,10000{second},A,,,,,,,271006,,\n{instruments}"
+  })
+
+  expect read_nmea(seconds.join("")).readings.size == 9
+}
