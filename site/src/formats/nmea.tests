@@ -1,4 +1,6 @@
 import ./log { Problem }
+import ../rules/track { Track }
+import ../show
 
 const instruments = "$IIVHW,,T,,M,6.50,N,,K\n$IIMWV,332.0,R,18.0,N,A\n$IIHDG,215.0,,,,\n"
 
@@ -196,4 +198,39 @@ test "two clocks that disagree don't make each second count twice" {
   })
 
   expect read_nmea(seconds.join("")).readings.size == 9
+}
+
+table Drift       | seconds: Int {
+  agrees          | 0
+  a_moment_behind | -2
+  gps_time        | 18
+  local_time      | 7200
+  rolled_over     | -1024 * 7 * 86_400
+}
+
+type Lifetime = Int where 1 <= it <= 60
+
+fn rmc(at: Time) -> Text {
+  stamp = show.timestamp(at)
+  clock = stamp[11..19].replace(":", "")
+  "$GPRMC,{clock},A,,,,,,,{stamp[8..10]}{stamp[5..7]}{stamp[2..4]},,\n"
+}
+
+// The boat's speed goes up by a hundredth each second, which shows how far the readings get.
+test "a minute counts once whatever a second clock says, and goes on if the first one stops" (
+  drift: Drift,
+  first_lasts: Lifetime,
+) {
+  seconds = List.filled_by(60, second => {
+    heard = instruments.replace("6.50", "6.{second.zero_pad(2)}")
+    first = if second < first_lasts { tick(second) } else { "" }
+    "{first}{heard}{rmc(1_781_258_400 + second + drift.seconds)}{heard}"
+  })
+
+  readings = Track(read_nmea(seconds.join("")).readings).readings
+
+  // The first second gives no reading, and a change of clock may cost six more.
+  expect 53 <= readings.size <= 59
+  if first_lasts == 60 or drift == :agrees { expect readings.size == 59 }
+  expect readings.any(it => it.boat_speed >= 658)
 }
