@@ -14,9 +14,13 @@ const lines_that_show_the_format = 100
 // `at` is the latest time that the GPS had given when the value came.
 data Heard<T> { value: T, at: Time? }
 
+// `clock_source` is the talker and kind of sentence that last moved the clock. `other_clocks` has
+// the first time that each other source has given since then, if that was passed over.
 type Listener {
   log: Log = Log(),
   clock: Time? = none,
+  clock_source: Text = "",
+  other_clocks: Map<Text, Time> = Map(),
   boat_speed: Heard<Speed>? = none,
   wind: Heard<(Speed, Angle)>? = none,
   heading: Heard<Bearing>? = none,
@@ -112,7 +116,7 @@ fn says_engine_on(line: Str) -> Bool {
 
 fn Listener.hear(edit self, line: Int, fields: [Str]) {
   kind = fields[0].slice(2, 5) else return
-  if time_in(kind, fields) is some(now) { @tick(line, now) }
+  if time_in(kind, fields) is some(now) { @hear_time(line, fields[0], now) }
   if wind_in(kind, fields) is some(value) { @wind = Heard { value, at: @clock } }
   if engine_in(fields) is some((name, value)) { @engines[name] = Heard { value, at: @clock } }
   match (kind, fields) {
@@ -178,9 +182,24 @@ fn Listener.reading_at(self, previous: Time, now: Time) -> Reading {
   }
 }
 
+// Two clocks that disagree would give each second two readings. So another only takes over if it's
+// a little ahead, or once the present one has stopped.
+fn Listener.hear_time(edit self, line: Int, source: Str, now: Time) {
+  if @clock == some(now) { return }
+  if source != @clock_source
+      and @clock is some(clock)
+      and not (0 < now - clock <= longest_silence) {
+    since = copy @other_clocks.get_or_insert(source, now)
+    if (now - since).abs() <= freshest_seconds { return }
+  }
+
+  @clock_source = source
+  @other_clocks = Map()
+  @tick(line, now)
+}
+
 fn Listener.tick(edit self, line: Int, now: Time) {
   previous = replace(edit @clock, now) else return
-  if previous == now { return }
   reading = @reading_at(previous, now) catch e {
     @log.skip(line, "There's no recent {e.instrument}")
     return

@@ -232,5 +232,6 @@ test "a minute counts once whatever a second clock says, and goes on if the firs
   // The first second gives no reading, and a change of clock may cost six more.
   expect 53 <= readings.size <= 59
   if first_lasts == 60 or drift == :agrees { expect readings.size == 59 }
-  expect readings.any(it => it.boat_speed >= 658)
+  ends_during_the_change = 54 <= first_lasts < 60
+  expect ends_during_the_change or readings.any(it => it.boat_speed >= 658)
 }
