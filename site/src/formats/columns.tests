@@ -307,6 +307,7 @@ test "motoring isn't read by the columns of an earlier day" {
   header = each(
     "Zeit,Fahrt,Wind,Winkel,Kurs,Lage,Diesel",
     "# time,bsp,aws,awa,hdg,heel,rpm",
+    "# Zeit,Fahrt,Wind,Winkel,Kurs,Lage,Diesel",
     "\"time,bsp,aws,awa,hdg,heel,rpm",
   )
   log = read("""
@@ -325,6 +326,15 @@ test "a comma in a note doesn't move another value into the engine's column" {
     1781258400,6.5,18,-28,215,no wind, motoring,0,1800
     """)
   expect log.readings.is_empty() and log.skipped == 1
+}
+
+test "a comment that lists some of the columns isn't a header" {
+  log = read("""
+    time,bsp,aws,awa,hdg,rpm
+    # Checked today: date, time, heading, engine
+    1781258400,6.5,18,-28,215,0
+    """)
+  expect log.readings == [usual]
 }
 
 test "a separator at the end of a row isn't another value" {
