@@ -225,6 +225,10 @@ fn Day.next_at(self, line: Str, below: Str) -> Day? {
 // Some loggers end every line with a separator.
 fn width_of(cells: [Text]) -> Int { (cells.find_last_where(it => not it.is_blank()) else -1) + 1 }
 
+fn Day.is_as_wide_as(self, line: Str) -> Bool {
+  not is_comment(line) and cells_of(line, @separator)?.size == some(@names.size)
+}
+
 type Unreadable { field: Field }
 
 fn cell_in(cells: [Text], column: Size) -> Str {
@@ -306,9 +310,10 @@ fn Sheet.read_line(edit self, line_number: Int, line: Str, below: Str) {
   }
 
   if is_comment(line) {
-    // A header that's written as a comment names the time, which a remark seldom does.
     later = @first_day.next_at(line.strip_prefix("#") else return, below) else return
-    if later.layout.columns.has(:time) { @day = later }
+
+    // A remark may list names too, but seldom all that are needed, or one for each cell below it.
+    if later.layout.missing().is_empty() or later.is_as_wide_as(below) { @day = later }
     return
   }
 
