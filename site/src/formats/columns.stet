@@ -341,14 +341,21 @@ fn Sheet.read_line(edit self, line_number: Int, line: Str, below: Str) {
   @log.add(reading)
 }
 
+// This spares a log whose times can't be read from having each of its rows tried as a header.
+fn is_mostly_numbers(cells: [Text]) -> Bool {
+  2 * cells.count(it => read_number(it) is not none) > cells.count(it => not it.is_blank())
+}
+
 // A line that gives no reading may be the next day's header or its units, or may still report the
 // engine.
 fn Sheet.pass_over(edit self, line_number: Int, line: Str, below: Str, cells: [Text], reason: Str) {
   time = @day.layout.time_in(cells)
-  if time is none and is_row_of_units(cells) { return }
-  if time is none and @first_day.next_at(line, below) is some(later) {
-    @day = later
-    return
+  if time is none and not is_mostly_numbers(cells) {
+    if is_row_of_units(cells) { return }
+    if @first_day.next_at(line, below) is some(later) {
+      @day = later
+      return
+    }
   }
 
   if @day.engine_in(cells) == :on { @log.hear_engine(time) }
