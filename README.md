@@ -7,6 +7,15 @@ A web page that turns a racing yacht's instrument log into a polar: a table of t
     stet prove
     stet release        # writes the site to site/dist
 
+## Questions for the owner
+
+Each of these can put motoring into the table, or leave something out of it.
+
+1. **Should vouching cover the blanks between two reports that the engine was on?** It does now. If a log records 1800 RPM every two minutes and is blank in between, and you vouch for it, about half of that motoring counts. The alternative is that "on" stands until the log says "off", which would lose the sailing in a log that never says so.
+2. **Should the page ask which columns are engines?** It guesses from their names. If "RPM" is 0 and a column called "Diesel" says 1800, the readings count until you add that column. Asking would cost a step for every log.
+3. **Should a log that can't be used hold up the table?** Now only the Log stage says that a log's lines couldn't be read, or that the browser has lost it. If that log was the only record of the engine, and you vouched for another, its motoring counts.
+4. **Should every angle of an old polar get a row?** One that fewer than half of its winds have gets none, and its targets are left out of the table and the files with no warning. That suits a polar that lists each wind's best angle, but also thins out a sparse one that this page exported. A row for each would split the upwind readings among many thin cells.
+
 ## Using it
 
 It opens on a simulated regatta, whose wind vane is twisted on purpose. Press **Use my own log**, and work along the stages at the top.
@@ -31,7 +40,7 @@ Where the brief was silent, these were decided:
 
 - A log that doesn't record the engine gives nothing until you vouch that it was off. The page then has only your word, so strike out any motoring. Anything in an engine column that isn't plainly off or missing counts as on.
 - A report that the engine was on counts against the readings of every log, even if its own line gives no reading, or has a stray quote or a wrong checksum. If its time can't be read, it counts only against the readings next to it in its own log.
-- One running engine is enough, and the engine is only off if all of them say so. In a CSV log, every column that has RPM or revs in its name is heard, and so is one like "Engine" or "Port motor". Under **Columns and units**, add any other, and take out a generator's. In NMEA only RPM sentences are read. There, an engine that has been silent for over 5 seconds is unknown, and so is a zero that's marked invalid.
+- One running engine is enough, and the engine is only off if all of them say so. In a CSV log, every column that has RPM or revs in its name is heard, and so is one like "Engine" or "Port motor". Under **Columns and units**, add any other, and take out a generator's. In NMEA only RPM sentences are read. There, an engine is unknown if it has been silent both for over 5 seconds and since the GPS's previous time, and so is a zero that's marked invalid.
 - In NMEA, one source of time and one kind of heading are followed until they stop. Of two clocks that disagree, that's the first to speak, so check the dates that are shown for the log.
 - Of several readings in one second, the first is used, with the logs in the order that they were added.
 - A later header in the same log has its columns found afresh, and one that you chose or took out by hand is found by its name. A line with no time is a header if three of its names are known, or if it has five names and no number. If a needed column can't be found in it, its rows are listed as unread, so add that day as a log of its own. A line that begins with `#` is only a header if it also names every needed column, or has as many cells as the row below it.
@@ -51,11 +60,12 @@ These are proved for all logs and settings. site/src/rules/promises.stet states 
 **Reading the engine from a log's text**
 
 - A value counts as off just when it's the number zero, "off", "no", "false" or "stopped". It's unknown just when it's empty or one of six ways of saying that it's missing, and anything else is on.
-- Reading a CSV row that has a time and a running engine always records that, whatever else is wrong with the row. A row's reading is only clear of the engine if each of its engine columns says off.
+- A CSV column is an engine's just when you've said so, or have said nothing and its name is taken for one.
+- Reading a CSV row that has a time and a running engine in their columns always records that, whatever else is wrong with the row. A row's reading is only clear of the engine if each of its engine columns says off.
 - Reading an NMEA line that's found to have a running engine always records that, at the GPS's latest time if there is one. A reading is only clear of the engine if the last word of every engine was off, and recent.
 - In both, no later line takes back a report of the engine.
 
-These proofs are about one line at a time. The loop over the lines, splitting a line into cells or sentences, reading its numbers and time, finding the engine's columns, recognizing an RPM sentence and deciding what's recent are only tested. Each reader is compared with a plain model, on generated logs with two engines and damaged lines. That's also what shows that good lines give readings.
+These proofs are about one line at a time. The loop over the lines, splitting a line into cells or sentences, reading its numbers and time, judging a column's name, recognizing a later header and carrying your choices to it, recognizing an RPM sentence, choosing between two clocks and deciding what's recent are only tested. Each reader is compared with plain models, on generated logs with several engines, several days and damaged lines. That's also what shows that good lines give readings.
 
 **From the readings to the table**
 
@@ -77,7 +87,7 @@ These proofs stop at the values. Writing them as text is only tested: generated 
 
 **Also only tested**
 
-- Reading the other instruments and old polars, making the table's rows and columns, the suggested offset, the comparison of the tacks and the rest of a cell's evidence.
+- Reading the other instruments, their units and old polars, making the table's rows and columns, the suggested offset, the comparison of the tacks and the rest of a cell's evidence.
 - That the limits tell sailing from maneuvers. The pipeline is tried on a simulated boat whose real speeds are known.
 - The page itself: how it joins the stages, which logs it treats as vouched for, and what it shows, draws and saves. Page tests compare those with short logs that were worked out by hand.
 

@@ -65,7 +65,9 @@ fn fetch_text(id: Str) {
 }
 
 // Whether some text is worth adding, though its columns may still have to be chosen.
-pub fn looks_like_a_log(text: Str) -> Bool { is_nmea(text) or column_names(text).size >= names_in_a_header }
+pub fn looks_like_a_log(text: Str) -> Bool {
+  is_nmea(text) or column_names(text).size >= names_in_a_header
+}
 
 // The file is stored before it's listed, so that another tab never looks for it too soon.
 pub action add(name: Text, text: Text) {
