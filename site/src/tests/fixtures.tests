@@ -1,5 +1,6 @@
 // Logs that are simple enough to work out by hand, and the steps that page tests share.
 import test_tabs { BrowserTab, css, open_tab, wait }
+import ../show
 
 pub const header = "time,bsp,aws,awa,hdg,rpm\n"
 
@@ -30,6 +31,23 @@ pub fn short_race() -> Text {
     + leg(300, 60, 8.0, -90.0, 5.8)
     + leg(600, 60, 8.0, -90.0, 7.5, rpm: "1800")
     + leg(900, 60, 8.0, 150.0, 5.0)
+}
+
+// A row a second of 6 knots at 90° in 8 knots of wind. `engines_at` gives a second's last cells.
+pub fn reach(rows: Int, engine_names: Str, engines_at: fn(Int) -> Text) -> Text {
+  "time,bsp,aws,awa,hdg,{engine_names}\n"
+    + List
+      .filled_by(rows, i => "{show.timestamp(ten_o_clock + i)},6,10,53.1,90,{engines_at(i)}\n")
+      .join("")
+}
+
+// The same reach's instruments, in NMEA.
+pub const reach_sentences = "$IIVHW,,T,,M,6.00,N,,K\n$IIMWV,53.1,R,10.0,N,A\n$IIHDG,90.0,,,,\n"
+
+pub fn rmc(at: Int) -> Text {
+  stamp = show.timestamp(at)
+  clock = stamp[11..19].replace(":", "")
+  "$GPRMC,{clock},A,,,,,,,{stamp[8..10]}{stamp[5..7]}{stamp[2..4]},,\n"
 }
 
 pub fn go_to(tab: BrowserTab, stage: Str) { tab.click(css(".stages b", text: stage)) }
