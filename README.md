@@ -11,10 +11,9 @@ A web page that turns a racing yacht's instrument log into a polar: a table of t
 
 Each of these can put motoring into the table, or leave something out of it.
 
-1. **Should vouching cover the blanks between two reports that the engine was on?** It does now. If a log records 1800 RPM every two minutes and is blank in between, and you vouch for it, about half of that motoring counts. The alternative is that "on" stands until the log says "off", which would lose the sailing in a log that never says so.
-2. **Should the page ask which columns are engines?** It guesses from their names. If "RPM" is 0 and a column called "Diesel" says 1800, the readings count until you add that column. Asking would cost a step for every log.
-3. **Should a log that can't be used hold up the table?** Now only the Log stage says that a log's lines couldn't be read, or that the browser has lost it. If that log was the only record of the engine, and you vouched for another, its motoring counts.
-4. **Should every angle of an old polar get a row?** One that fewer than half of its winds have gets none, and its targets are left out of the table and the files with no warning. That suits a polar that lists each wind's best angle, but also thins out a sparse one that this page exported. A row for each would split the upwind readings among many thin cells.
+1. **Should the page ask which columns are engines?** It guesses from their names. If "RPM" is 0 and a column called "Diesel" says 1800, the readings count until you add that column. Asking would cost a step for every log.
+2. **Should a log that can't be used hold up the table?** Now only the Log stage says that a log's lines couldn't be read, or that the browser has lost it. If that log was the only record of the engine, and you vouched for another, its motoring counts.
+3. **Should every angle of an old polar get a row?** One that fewer than half of its winds have gets none, and its targets are left out of the table and the files with no warning. That suits a polar that lists each wind's best angle, but also thins out a sparse one that this page exported. A row for each would split the upwind readings among many thin cells.
 
 ## Using it
 
@@ -32,6 +31,8 @@ It opens on a simulated regatta, whose wind vane is twisted on purpose. Press **
 
 **Readings under engine or during a maneuver never contribute.** A reading is judged by everything from the time to settle before it (45 seconds at first, and never under 15) until 15 seconds after it. It's discarded if in that time the engine is on or unknown, the wind changes sides, or the heading sweeps through more than the widest turn (20° at first, and never over 30°). It's also discarded near a silence of over 15 seconds, where a tack could hide. No setting turns these off.
 
+**An engine that's on stays on until its next word,** on or off, if the same log gives that at most 10 minutes later. That holds in CSV and NMEA, whatever you vouch for and whether or not those lines give readings, and it counts against every log. If the next word comes later, or never, the blanks are unknown, since many engines just go silent when they stop.
+
 **Each kept reading counts in exactly one cell,** that of the nearest wind speed and the nearest angle. A tie goes to the higher. The outermost rows and columns reach as far out as they do in, and a reading beyond them is discarded as off the table. Each second counts once, so a day that's pasted twice does no harm.
 
 **A cell with too few readings keeps its old target or stays blank, and is marked either way,** on the page and in both files that have targets.
@@ -39,7 +40,8 @@ It opens on a simulated regatta, whose wind vane is twisted on purpose. Press **
 Where the brief was silent, these were decided:
 
 - A log that doesn't record the engine gives nothing until you vouch that it was off. The page then has only your word, so strike out any motoring. Anything in an engine column that isn't plainly off or missing counts as on.
-- A report that the engine was on counts against the readings of every log, even if its own line gives no reading, or has a stray quote or a wrong checksum. If its time can't be read, it counts only against the readings next to it in its own log.
+- A report that the engine was on counts against the readings of every log, even if its own line gives no reading, or has a stray quote or a wrong checksum. If its time can't be read, it counts against the readings next to it in its own log, and lasts until the engine's next word as if it had come at the log's next time.
+- A log's words about an engine are taken in order of time. An engine is known by its column's name, or by its number in NMEA, so it isn't followed to a new name or into another log. A zero with a wrong checksum, or in a row that has too many values, counts as the next word but doesn't stop the engine.
 - One running engine is enough, and the engine is only off if all of them say so. In a CSV log, every column that has RPM or revs in its name is heard, and so is one like "Engine" or "Port motor". Under **Columns and units**, add any other, and take out a generator's. In NMEA only RPM sentences are read. There, an engine is unknown if it has been silent both for over 5 seconds and since the GPS's previous time, and so is a zero that's marked invalid.
 - In NMEA, one source of time and one kind of heading are followed until they stop. Of two clocks that disagree, that's the first to speak, so check the dates that are shown for the log.
 - Of several readings in one second, the first is used, with the logs in the order that they were added.

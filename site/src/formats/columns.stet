@@ -152,22 +152,32 @@ pub fn guess_layout(names: [Text]) -> Layout {
   layout
 }
 
+// What an engine is known by under any header: its column's name, which is numbered if it repeats.
+fn engine_name(names: [Text], column: Size) -> Text {
+  name = cell_in(names, column)
+  repeats = names[..column].count(it => it.equals_no_case_ascii(name))
+  if repeats == 0 { name.lower_ascii() } else { "{name.lower_ascii()} ({repeats + 1})" }
+}
+
 // How to read the rows under one header.
 type Day {
   names: List<Text>,
   separator: csv.Separator,
   layout: Layout,
   engines: List<Size>,
+  engine_names: List<Text>,
   is_wind_in_radians: Bool,
   is_heading_in_radians: Bool,
 }
 
 fn Day.new(header: Header, layout: Layout) -> Day {
+  engines = layout.engines_among(header.names)
   Day {
     names: header.names,
     separator: header.separator,
     layout,
-    engines: layout.engines_among(header.names),
+    engines,
+    engine_names: engines.map(column => engine_name(header.names, column)),
     is_wind_in_radians: is_in_radians(layout.cell(header.names, :wind_angle)),
     is_heading_in_radians: is_in_radians(layout.cell(header.names, :heading)),
   }
@@ -224,6 +234,9 @@ fn Day.next_at(self, line: Str, below: Str) -> Day? {
 
 // Some loggers end every line with a separator.
 fn width_of(cells: [Text]) -> Int { (cells.find_last_where(it => not it.is_blank()) else -1) + 1 }
+
+// A row with more values than its header has names may have them in the wrong columns.
+fn Day.is_too_narrow_for(self, cells: [Text]) -> Bool { width_of(cells) > width_of(@names) }
 
 fn Day.is_as_wide_as(self, line: Str) -> Bool {
   not is_comment(line) and cells_of(line, @separator)?.size == some(@names.size)
@@ -328,7 +341,7 @@ fn Sheet.read_line(edit self, line_number: Int, line: Str, below: Str) {
     return
   }
 
-  if width_of(cells) > width_of(@day.names) {
+  if @day.is_too_narrow_for(cells) {
     @pass_over(line_number, line, below, cells, "It has more values than its header has names")
     return
   }
@@ -338,7 +351,17 @@ fn Sheet.read_line(edit self, line_number: Int, line: Str, below: Str) {
     return
   }
 
+  @hear_words(cells, reading.time)
   @log.add(reading)
+}
+
+fn Sheet.hear_words(edit self, cells: [Text], time: Time?) {
+  is_damaged = @day.is_too_narrow_for(cells)
+  for at, column in @day.engines {
+    @log.hear_word(@day.engine_names[at], read_engine(cell_in(cells, column)), is_damaged)
+  }
+
+  if time is some(known) { @log.date_words(known) }
 }
 
 // This spares a log whose times can't be read from having each of its rows tried as a header.
@@ -358,6 +381,7 @@ fn Sheet.pass_over(edit self, line_number: Int, line: Str, below: Str, cells: [T
     }
   }
 
+  @hear_words(cells, time)
   if @day.engine_in(cells) == :on { @log.hear_engine(time) }
   @log.skip(line_number, reason)
 }

@@ -1,4 +1,5 @@
 import ./log { Problem }
+import ../rules/sources { merge }
 
 fn read(text: Str) -> Log { read_columns(text, guess_layout(column_names(text))) }
 
@@ -452,4 +453,34 @@ fn DayInUnits.text(self, first: DayInUnits) -> Text {
 test "each day's values are read in the units that it states" (days: List<DayInUnits>) {
   log = read(days.map(it => it.text(days[0])).join(""))
   expect log.readings == days.map(_ => usual) and log.skipped == 0
+}
+
+// The first and last second that an engine is on between its words. A time is its last three
+// digits.
+fn seconds_running(engine_names: Str, rows: List<Text>) -> (Int, Int)? {
+  lines = rows.map(it => "1781258{it}\n").join("")
+  runs = merge([read("time,bsp,aws,awa,hdg,{engine_names}\n{lines}").source(true)]).runs
+  seconds = List
+    .filled_by(1000, it => it)
+    .filter(it => { runs.meet(1_781_258_000 + it, 1_781_258_000 + it) })
+
+  (try seconds.first(), try seconds.last())
+}
+
+test "two engines with one name each have their own words" {
+  expect seconds_running("rpm,RPM", ["000,,,,,1800,", "010,,,,,,0", "120,,,,,0,"]) == (0, 119)
+}
+
+test "a log that has its newest row first is followed in order of time" {
+  expect seconds_running("rpm", ["300,,,,,0", "200,,,,,0", "100,,,,,1800"]) == (100, 199)
+}
+
+test "a zero that may have moved from another column doesn't stop the engine" {
+  rows: List<Text> = ["000,,,,,,,1800", "050,,,,,no wind, motoring,0,1800", "120,,,,,,,0"]
+  expect seconds_running("note,heel,rpm", rows) == (0, 119)
+}
+
+test "a word whose time can't be read gets the log's next time" {
+  rows: List<Text> = ["0?0,,,,,1800", "011,6,10,53,90,", "1?0,,,,,0", "131,6,10,53,90,"]
+  expect seconds_running("rpm", rows) == (11, 130)
 }

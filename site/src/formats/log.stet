@@ -1,15 +1,19 @@
 // What was read from one log, whatever its format.
+import ../rules/runs { Runs, Says, Word, runs_between }
 import ../rules/sources { Source }
-import ../rules/track { Reading }
+import ../rules/track { Engine, Reading }
 import ../rules/units { Time }
 
 const most_problems_listed = 5
 
 pub data Problem { line: Int, reason: Text }
 
+// `words` has all that's said of each engine, by its name. `undated` has those that await a time.
 pub type Log {
   pub readonly readings: List<Reading> = [],
   pub readonly motoring: List<Time> = [],
+  pub readonly words: Map<Text, List<Word>> = Map(),
+  undated: List<(Text, Says)> = [],
   pub readonly skipped: Int = 0,
   pub readonly first_problems: List<Problem> = [],
   pub readonly has_heard_engine: Bool = false,
@@ -19,9 +23,15 @@ pub fn Log.new() -> Log { Log {} }
 
 pub fn Log.source(self, is_vouched: Bool) -> Source {
   claim result.readings == @readings and result.motoring == @motoring
-  claim result.is_vouched == is_vouched
+  claim result.words == @words.values() and result.is_vouched == is_vouched
 
-  Source { readings: @readings, motoring: @motoring, is_vouched }
+  Source { readings: @readings, motoring: @motoring, words: @words.values(), is_vouched }
+}
+
+// How many readings the log says nothing of the engine for, even by its words on either side.
+pub fn Log.count_unknown(self) -> Int {
+  runs = Runs(@words.values().flat_map(words => runs_between(words)))
+  @readings.count(it => it.engine == :unknown and not runs.meet(it.time, it.time))
 }
 
 // The log has the engine on in this second, with or without a reading.
@@ -51,6 +61,21 @@ pub fn Log.hear_engine(edit self, time: Time?) {
   if time is some(known) { @motoring.push(known) }
   @has_heard_engine = true
   if not @readings.is_empty() { @readings[@readings.size - 1].engine = :on }
+}
+
+// Notes what a line says of one engine.
+pub fn Log.hear_word(edit self, engine: Str, state: Engine, is_damaged: Bool) {
+  match state {
+    :on => @undated.push((engine, :on))
+    :off => @undated.push((engine, if is_damaged { :maybe_off } else { :off }))
+    :unknown => {}
+  }
+}
+
+// This follows each line whose time is known, so a word on any other gets the log's next time.
+pub fn Log.date_words(edit self, time: Time) {
+  for (engine, says) in @undated { @words.get_or_insert(engine, []).push(Word { time, says }) }
+  @undated.clear()
 }
 
 pub fn Log.add(edit self, reading: Reading) {

@@ -107,12 +107,14 @@ fn engine_in(fields: [Str]) -> (Text, Engine)? {
   ("{source}{number}", if state == :off and fields.get(5) == some("V") { :unknown } else { state })
 }
 
-// A running engine is believed even if its checksum is wrong, or it's run on to another sentence.
-fn says_engine_on(line: Str) -> Bool {
-  line.contains("RPM") and line.split('$').list().any(sentence => {
-    engine_in(sentence.cut('*').0.trim().split(',').list()) is some((_, :on))
-  })
+// All that a line says of engines, even if its checksum is wrong, or it runs sentences together.
+fn engines_in(line: Str) -> List<(Text, Engine)> {
+  if not line.contains("RPM") { return [] }
+  line.split('$').list().filter_map(it => engine_in(it.cut('*').0.trim().split(',').list()))
 }
+
+// A running engine is believed whatever is wrong with its line.
+spec fn says_engine_on(line: Str) -> Bool { engines_in(line).any(it => it.1 == :on) }
 
 fn Listener.hear(edit self, line: Int, fields: [Str]) {
   kind = fields[0].slice(2, 5) else return
@@ -222,16 +224,23 @@ fn Listener.read_line(edit self, line_number: Int, line: Str) {
       and (reading.engine == :on or reading.engine == (old self).engine_at(previous, reading.time))
   }
 
+  var is_damaged = true
   if sentence_in(line) is some(sentence) {
     match fields_of(sentence) {
-      some(fields) => @hear(line_number, fields)
+      some(fields) => {
+        is_damaged = false
+        @hear(line_number, fields)
+      }
       none => @log.skip(line_number, "Its checksum is wrong")
     }
   } else if not line.has('$') and not is_beside_the_point(line) {
     @log.skip(line_number, "It isn't an NMEA sentence. Add CSV as a log of its own")
   }
 
-  if says_engine_on(line) { @log.hear_engine(@clock) }
+  engines = engines_in(line)
+  for (name, state) in engines { @log.hear_word(name, state, is_damaged) }
+  if @clock is some(now) { @log.date_words(now) }
+  if engines.any(it => it.1 == :on) { @log.hear_engine(@clock) }
 }
 
 pub fn read_nmea(text: Str) -> Log {

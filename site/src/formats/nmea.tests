@@ -1,4 +1,5 @@
 import ./log { Problem }
+import ../rules/sources { merge }
 import ../rules/track { Track }
 import ../show
 
@@ -234,4 +235,20 @@ test "a minute counts once whatever a second clock says, and goes on if the firs
   if first_lasts == 60 or drift == :agrees { expect readings.size == 59 }
   ends_during_the_change = 54 <= first_lasts < 60
   expect ends_during_the_change or readings.any(it => it.boat_speed >= 658)
+}
+
+// The first line comes before the GPS has spoken, the second at 0:20 and the third at 0:40.
+fn runs_after(first: Str, second: Str, third: Str) -> List<(Int, Int)> {
+  text = "{first}\n{tick(0)}{tick(20)}{second}\n{tick(40)}{third}"
+  runs = merge([read_nmea(text).source(true)]).runs
+  runs.in_order.map(it => (it.from % 60, it.until % 60))
+}
+
+test runs_after {
+  "$ERRPM,E,1,1800", "$ERRPM,E,1,0", "$ERRPM,E,1,0"    => [(0, 20)]
+  "$ERRPM,E,1,1800", "$ERRPM,E,2,0", "$ERRPM,E,1,0"    => [(0, 40)]
+  "$ERRPM,E,1,1800", "$ERRPM,E,1,0,,V", ""             => []
+  "$ERRPM,E,1,1800", "$ERRPM,E,1,0*00", ""             => [(0, 20)]
+  "$ERRPM,E,1,1800", "$ERRPM,E,1,0*00", "$ERRPM,E,1,0" => [(0, 20), (0, 40)]
+  "", "$ERRPM,E,1,1800*00", "$ERRPM,E,1,0"             => [(20, 40)]
 }

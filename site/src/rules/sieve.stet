@@ -1,5 +1,6 @@
 // Decides which readings show the boat sailing steadily, and why each of the others doesn't.
 import ./grid { Grid }
+import ./runs { Runs }
 import ./units { Time, degree, knot, signed_turn, turn_between }
 import ./wind { Passage, Sample }
 
@@ -66,6 +67,13 @@ pub spec fn is_clear(samples: [Sample], sample: Sample, limits: Limits) -> Bool 
   }
 }
 
+// No engine is between two of its words, and on, at any second around a sample.
+pub spec fn is_outside(runs: Runs, sample: Sample, limits: Limits) -> Bool {
+  every run in runs.in_order {
+    not run.meets(sample.time - limits.settle_seconds, sample.time + lead_seconds)
+  }
+}
+
 // The log has a reading shortly before this one and another shortly after, so a turn would show.
 pub spec fn is_witnessed(samples: [Sample], at: Int) -> Bool {
   0 < at < samples.size - 1
@@ -123,6 +131,7 @@ pub spec fn is_good(
 ) -> Bool {
   is_unbroken(passage.samples, passage.samples[at], limits)
     and is_clear(passage.samples, passage.samples[at], limits)
+    and is_outside(passage.runs, passage.samples[at], limits)
     and is_sailing_steadily(passage.samples, passage.samples[at], limits)
     and not struck.any(spell => spell.has(passage.samples[at].time))
     and grid.place_of(passage.samples[at]) is not none
@@ -136,6 +145,10 @@ fn judge(passage: Passage, at: Size, limits: Limits, struck: [Spell], grid: Grid
   (from, to) = window(passage, at, limits.settle_seconds)
   around = passage.samples[from..to]
   if around.any(other => other.engine == :on) { return :engine }
+  if passage.runs.meet(sample.time - limits.settle_seconds, sample.time + lead_seconds) {
+    return :engine
+  }
+
   if around.any(other => other.engine == :unknown) { return :engine_unknown }
   if struck.any(spell => spell.has(sample.time)) { return :struck }
   if sample.boat_speed < least_boat_speed { return :stopped }

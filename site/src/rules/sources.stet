@@ -1,9 +1,16 @@
 // Merges the logs, with all that any of them says about the engine.
+import ./runs { Run, Runs, Word, runs_between }
 import ./track { Reading, Track, assume_engine_off, is_first_logged, measures_the_same }
 import ./units { Time }
 
 // `motoring` has the times at which a log reports the engine on a line that gives no reading.
-pub data Source { readings: List<Reading>, motoring: List<Time> = [], is_vouched: Bool = false }
+// `words` has a list for each of its engines, of all that it says of that one.
+pub data Source {
+  readings: List<Reading>,
+  motoring: List<Time> = [],
+  words: List<List<Word>> = [],
+  is_vouched: Bool = false,
+}
 
 // A log says that the engine was off in this second, or doesn't say and is vouched for.
 pub spec fn is_cleared(sources: [Source], time: Time) -> Bool {
@@ -34,6 +41,10 @@ fn believed_in(sources: [Source]) -> List<Reading> {
   })
 }
 
+fn runs_in(sources: [Source]) -> Runs {
+  Runs(sources.flat_map(source => source.words.flat_map(words => runs_between(words))))
+}
+
 pub fn merge(sources: [Source]) -> Track {
   claim every given in logged_in(sources) {
     any kept in result.readings {
@@ -50,7 +61,7 @@ pub fn merge(sources: [Source]) -> Track {
     if kept.engine == :off { is_cleared(sources, kept.time) }
   }
 
-  var track = Track(believed_in(sources))
+  var track = Track(believed_in(sources), runs: runs_in(sources))
   spec merged = track.readings
   for time in sources.flat_map(source => source.motoring) {
     // Each report can only put readings under engine.

@@ -1,4 +1,5 @@
 // What the instruments said, put in order of time.
+import ./runs { Runs }
 import ./units { Angle, Bearing, Speed, Time }
 
 pub type Engine = unknown | off | on
@@ -13,8 +14,9 @@ pub data Reading {
   engine: Engine,
 }
 
-// No second appears twice, so a day that's pasted twice counts once.
-pub type Track { pub readonly readings: List<Reading> }
+// No second appears twice, so a day that's pasted twice counts once. `runs` has the times
+// between an engine's words when it was on, whatever the readings there say.
+pub type Track { pub readonly readings: List<Reading>, pub readonly runs: Runs }
   claim every later in 0..@readings.size {
     every earlier in 0..later { @readings[earlier].time < @readings[later].time }
   }
@@ -56,7 +58,8 @@ pub spec fn is_first_logged(kept: Reading, logged: [Reading]) -> Bool {
 }
 
 // Of the readings in one second, the first is used, with what any of them knew about the engine.
-pub fn Track.new(logged: [Reading]) -> Track {
+pub fn Track.new(logged: [Reading], runs: Runs = Runs([])) -> Track {
+  claim result.runs == runs
   claim every given in logged {
     any kept in result.readings { stands_for(kept, given) }
   }
@@ -88,7 +91,7 @@ pub fn Track.new(logged: [Reading]) -> Track {
     }
   }
 
-  Track { readings }
+  Track { readings, runs }
 }
 
 // No time to settle is longer, so a report of the engine says nothing of a reading further away.
@@ -109,7 +112,7 @@ pub spec fn Track.shows_engine_at(self, time: Time) -> Bool {
 // the nearest on each side.
 pub fn Track.hear_engine(edit self, time: Time) {
   claim @shows_engine_at(time)
-  claim @readings.size == old @readings.size
+  claim @readings.size == old @readings.size and @runs == old @runs
   claim every i, before in old @readings {
     @readings[i] == before or @readings[i] == Reading { ..before, engine: :on }
   }

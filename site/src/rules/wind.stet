@@ -1,4 +1,5 @@
 // Corrects the sensors, and takes the boat's own motion out of the wind that's felt aboard.
+import ./runs { Runs }
 import ./track { Engine, Reading, Track }
 import ./units { Angle, Bearing, Speed, Time, angle_of, bearing_of }
 
@@ -33,7 +34,7 @@ pub fn Sample.tack(self) -> Tack {
 // The compass direction that the true wind blows from.
 pub fn Sample.wind_direction(self) -> Bearing { bearing_of(i32(@heading + @true_angle)) }
 
-pub type Passage { pub readonly samples: List<Sample> }
+pub type Passage { pub readonly samples: List<Sample>, pub readonly runs: Runs }
   claim every later in 0..@samples.size {
     every earlier in 0..later { @samples[earlier].time < @samples[later].time }
   }
@@ -56,13 +57,16 @@ pub spec fn is_corrected(sample: Sample, reading: Reading, calibration: Calibrat
 
 pub fn Passage.new(track: Track, calibration: Calibration) -> Passage {
   // No calibration adds or drops a reading, or hides the engine or a turn.
-  claim result.samples.size == track.readings.size
+  claim result.samples.size == track.readings.size and result.runs == track.runs
   claim every i, sample in result.samples {
     reading = track.readings[i]
     sample.engine == reading.engine and is_corrected(sample, reading, calibration)
   }
 
-  Passage { samples: track.readings.map(reading => sample_of(reading, calibration)) }
+  Passage {
+    samples: track.readings.map(reading => sample_of(reading, calibration)),
+    runs: track.runs,
+  }
 }
 
 fn sample_of(reading: Reading, calibration: Calibration) -> Sample {

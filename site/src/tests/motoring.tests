@@ -72,3 +72,9 @@ test "a log of nothing but the engine counts against another that says it was of
   paste_log(tab, "{header}{ten_o_clock},,,,,1800\n{ten_o_clock + 600},,,,,0\n")
   expect tally(tab) == "Kept: 240 (27%), Under engine: 645 (72%)"
 }
+
+test "the navigator is only asked to vouch for the blanks that are unknown" {
+  tab = open_saved(reach_with_a_stop(600), false)
+  go_to(tab, "Log")
+  expect tab.has_text(css(".question"), "The engine isn't logged for 300 readings.")
+}

@@ -62,7 +62,7 @@ pub view LogCard(entry: Entry) {
 }
 
 view EngineQuestion(entry: Entry, log: Log) {
-  live unknown = log.readings.count(it => it.engine == :unknown)
+  live unknown = log.count_unknown()
 
   if @unknown > 0 {
     <div class="question" class.open={not entry.is_engine_off}>

@@ -1,0 +1,72 @@
+// Works out when an engine was running, from what a log says of it now and then.
+import ./units { Time }
+
+// Many engines just go silent when they stop, so "on" waits no longer than this for the next word.
+const longest_wait = 600
+
+// A zero on a damaged line is `maybe_off`. It counts as the next word, but doesn't stop the engine.
+pub type Says = on | off | maybe_off
+
+pub data Word { time: Time, says: Says }
+
+// An engine was on from one second up to another, which isn't included.
+pub data Run { from: Time, until: Time }
+
+// Whether it was on in any second from `start` to `end`.
+pub spec fn Run.meets(self, start: Int, end: Int) -> Bool { @from <= end and start < @until }
+
+// The words are one engine's, in any order. Those in the same second are taken as they come.
+pub fn runs_between(words: [Word]) -> List<Run> {
+  var runs = List<Run>(), since: Time? = none
+  for word in words.sorted_by(it => it.time) {
+    if since is some(from) and 0 < word.time - from <= longest_wait {
+      runs.push(Run { from, until: word.time })
+    }
+
+    match word.says {
+      :on => since = word.time
+      :off => since = none
+      :maybe_off => {}
+    }
+  }
+
+  runs
+}
+
+// The runs of any number of engines. None lies inside another, so they can be searched.
+pub type Runs { pub readonly in_order: List<Run> }
+  claim every later in 0..@in_order.size {
+    every earlier in 0..later {
+      @in_order[earlier].from <= @in_order[later].from
+        and @in_order[earlier].until < @in_order[later].until
+    }
+  }
+
+pub fn Runs.new(given: [Run]) -> Runs {
+  claim every run in result.in_order { given.has(run) }
+  claim every run in given {
+    any kept in result.in_order { kept.from <= run.from and run.until <= kept.until }
+  }
+
+  by_start = given.sorted_by(it => it.from)
+  var in_order = List<Run>()
+  for done, run in by_start {
+    invariant every kept in in_order { by_start[..done].has(kept) }
+    invariant every i in 0..done {
+      any kept in in_order {
+        kept.from <= by_start[i].from and by_start[i].until <= kept.until
+      }
+    }
+
+    if in_order.is_empty() or in_order[in_order.size - 1].until < run.until { in_order.push(run) }
+  }
+
+  Runs { in_order }
+}
+
+pub fn Runs.meet(self, start: Int, end: Int) -> Bool {
+  claim result == any run in @in_order { run.meets(start, end) }
+
+  next = @in_order.partition_point(it => it.until <= start)
+  next < @in_order.size and @in_order[next].from <= end
+}
