@@ -67,11 +67,12 @@ These are proved for all logs and settings. site/src/rules/promises.stet states 
 - Reading an NMEA line that's found to have a running engine always records that, at the GPS's latest time if there is one. A reading is only clear of the engine if the last word of every engine was off, and recent.
 - In both, no later line takes back a report of the engine.
 
-These proofs are about one line at a time. The loop over the lines, splitting a line into cells or sentences, reading its numbers and time, judging a column's name, recognizing a later header and carrying your choices to it, recognizing an RPM sentence, choosing between two clocks and deciding what's recent are only tested. Each reader is compared with plain models, on generated logs with several engines, several days and damaged lines. That's also what shows that good lines give readings.
+These proofs are about one line at a time. The loop over the lines, splitting a line into cells or sentences, reading its numbers and time, judging a column's name, recognizing a later header and carrying your choices to it, recognizing an RPM sentence, noting each word under its engine and time, choosing between two clocks and deciding what's recent are only tested. Each reader is compared with plain models, on generated logs with several engines, several days and damaged lines. That's also what shows that good lines give readings.
 
 **From the readings to the table**
 
 - A reading's window runs from the time to settle before it until 15 seconds after it. No cell has a reading whose window has a report, from any log, that the engine was on. For each second that has a reading in that window, some log says that the engine was off, or doesn't say and is vouched for.
+- Given each log's words about each engine, an engine is taken to be on between them just from an "on" until its next word, where that's at most 10 minutes later. No cell has a reading whose window has any of that time, from any log, whatever is vouched for.
 - No cell has a reading that you struck out, or one whose window has a change of tack, a silence of over 15 seconds, or two headings that are further apart than the widest turn. The headings are those that were logged first in each second.
 - Merging logs leaves one reading for each second that was logged, with the boat speed, wind and heading of the first. Vouching changes nothing but an unknown engine. That merging doesn't put other readings under engine is only tested.
 - Calibration keeps a reading's time, engine and heading. It scales each speed by its own percentage, to the nearest hundredth of a knot, adds the offset to the wind angle, and works out true wind from those three. The trigonometry of true wind, and so which tack a reading is on, is only tested.

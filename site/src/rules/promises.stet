@@ -1,8 +1,9 @@
 // The brief's rules, stated of the whole pipeline and proved for every log and every setting.
 import ./bins { Bins }
 import ./grid { Grid, Place }
-import ./sieve { Limits, Spell, is_clear, sift }
-import ./sources { Source, is_cleared, logged_in, merge }
+import ./runs { Word, is_running }
+import ./sieve { Limits, Spell, is_clear, is_outside, sift }
+import ./sources { Source, is_cleared, is_motoring, logged_in, merge }
 import ./track { Track, is_first_logged }
 import ./units { degree, turn_between }
 import ./wind { Calibration, Passage, is_corrected }
@@ -82,6 +83,44 @@ pub proof fn no_cell_has_motoring_that_any_log_reports(
       if -limits.settle_seconds <= reading.time - sample.time <= 15 { reading.engine == :off }
     }
   }
+}
+
+spec fn lies_before_the_next_report(words: [Word], time: Int) -> Bool {
+  claim if result { is_running(words, time) }
+
+  any at, first in words {
+    first.says == :on and any next in words {
+      first.time <= time < next.time <= first.time + 600
+        and every i, other in words { i == at or not (first.time <= other.time < next.time) }
+    }
+  }
+}
+
+// This holds whichever logs are vouched for, and whatever the readings say of the engine.
+pub proof fn no_cell_has_motoring_between_two_words(
+  sources: [Source],
+  calibration: Calibration,
+  limits: Limits,
+  struck: [Spell],
+  grid: Grid,
+  place: Place,
+) {
+  spec passage = Passage(merge(sources), calibration)
+  spec counted = Bins(sift(passage, limits, struck, grid), grid).at(place)
+  claim every sample in counted {
+    every second: Int {
+      if -limits.settle_seconds <= second - sample.time <= 15 { not is_motoring(sources, second) }
+    }
+  }
+
+  // The harm itself: a reading counts between "on" and the same engine's next report.
+  claim every sample in counted {
+    every source in sources {
+      every words in source.words { not lies_before_the_next_report(words, sample.time) }
+    }
+  }
+
+  prove every sample in counted { is_outside(passage.runs, sample, limits) }
 }
 
 // A cell's speeds and winds are those that were logged, with the navigator's corrections.

@@ -15,10 +15,57 @@ pub data Run { from: Time, until: Time }
 // Whether it was on in any second from `start` to `end`.
 pub spec fn Run.meets(self, start: Int, end: Int) -> Bool { @from <= end and start < @until }
 
+// One engine's words say that it's on, have another within ten minutes of that, and haven't said
+// that it's off by this second. The limit is written out, so that changing it breaks the proof.
+pub spec fn is_running(words: [Word], second: Int) -> Bool {
+  any at, first in words {
+    first.says == :on
+      and first.time <= second
+      and any next in words { second < next.time <= first.time + 600 }
+      and every other_at, other in words {
+        if other.says == :off and first.time <= other.time <= second {
+          other.time == first.time and other_at < at
+        }
+      }
+  }
+}
+
 // The words are one engine's, in any order. Those in the same second are taken as they come.
 pub fn runs_between(words: [Word]) -> List<Run> {
+  claim every run in result { run.from < run.until }
+  claim every second: Int {
+    is_running(words, second) == any run in result { run.meets(second, second) }
+  }
+
+  in_order = words.sorted_by(it => it.time)
+  prove every second: Int { is_running(words, second) == is_running(in_order, second) }
   var runs = List<Run>(), since: Time? = none
-  for word in words.sorted_by(it => it.time) {
+  for done, word in in_order {
+    // `since` is the time of the latest "on", unless an "off" has followed it.
+    invariant every i in 0..done {
+      if in_order[i].says == :on and every k in i..done { in_order[k].says != :off } {
+        since is some(from) and in_order[i].time <= from
+      }
+    }
+
+    invariant if since is some(from) {
+      any i in 0..done {
+        in_order[i] == Word { time: from, says: :on }
+          and every k in i..done { in_order[k].says != :off }
+      }
+    }
+
+    invariant every run in runs { run.from < run.until }
+    invariant every run in runs {
+      every second in run.from..run.until { is_running(in_order, second) }
+    }
+
+    invariant every second: Int {
+      if done > 0 and second < in_order[done - 1].time and is_running(in_order, second) {
+        any run in runs { run.meets(second, second) }
+      }
+    }
+
     if since is some(from) and 0 < word.time - from <= longest_wait {
       runs.push(Run { from, until: word.time })
     }

@@ -1,5 +1,5 @@
 // Merges the logs, with all that any of them says about the engine.
-import ./runs { Run, Runs, Word, runs_between }
+import ./runs { Run, Runs, Word, is_running, runs_between }
 import ./track { Reading, Track, assume_engine_off, is_first_logged, measures_the_same }
 import ./units { Time }
 
@@ -41,7 +41,18 @@ fn believed_in(sources: [Source]) -> List<Reading> {
   })
 }
 
+// Some log has one of its engines on, between two of its words.
+pub spec fn is_motoring(sources: [Source], second: Int) -> Bool {
+  any source in sources {
+    any words in source.words { is_running(words, second) }
+  }
+}
+
 fn runs_in(sources: [Source]) -> Runs {
+  claim every second: Int {
+    is_motoring(sources, second) == any run in result.in_order { run.meets(second, second) }
+  }
+
   Runs(sources.flat_map(source => source.words.flat_map(words => runs_between(words))))
 }
 
@@ -56,16 +67,21 @@ pub fn merge(sources: [Source]) -> Track {
     every time in source.motoring { result.shows_engine_at(time) }
   }
 
+  claim every second: Int {
+    is_motoring(sources, second) == any run in result.runs.in_order { run.meets(second, second) }
+  }
+
   claim every kept in result.readings { is_first_logged(kept, logged_in(sources)) }
   claim every kept in result.readings {
     if kept.engine == :off { is_cleared(sources, kept.time) }
   }
 
-  var track = Track(believed_in(sources), runs: runs_in(sources))
+  runs = runs_in(sources)
+  var track = Track(believed_in(sources), runs: runs)
   spec merged = track.readings
   for time in sources.flat_map(source => source.motoring) {
     // Each report can only put readings under engine.
-    invariant track.readings.size == merged.size
+    invariant track.readings.size == merged.size and track.runs == runs
     invariant every i, before in merged {
       track.readings[i] == before or track.readings[i] == Reading { ..before, engine: :on }
     }
