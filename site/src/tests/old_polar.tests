@@ -1,0 +1,78 @@
+// What becomes of an old polar's targets, rows and columns.
+import test_tabs { BrowserTab, css, open_tab, wait }
+import ./fixtures { go_to, paste_log, reach, use_old_polar }
+
+with test_tabs
+
+const sparse_polar = "TWA;6;8;10\n45;4.5;5.5;6.2\n90;;7.0;\n150;4.0;5.2;6.3"
+
+// The log is too short for any of its readings to be kept.
+fn open_with_polar(polar: Str, browser: Str) -> BrowserTab {
+  tab = open_tab("/", browser: browser)
+  paste_log(tab, reach(30, "rpm", _ => "0"))
+  go_to(tab, "Targets")
+  use_old_polar(tab, polar)
+  tab
+}
+
+fn set_headings(tab: BrowserTab, winds: Str, angles: Str) {
+  go_to(tab, "Targets")
+  tab.click("Rows and columns…")
+  tab.type("True wind speeds", winds)
+  tab.type("True wind angles", angles)
+  tab.click("Apply")
+}
+
+fn headings(tab: BrowserTab) -> Text {
+  go_to(tab, "Targets")
+  tab.click("Rows and columns…")
+  found = "{tab.value("True wind speeds")} by {tab.value("True wind angles")}"
+  tab.click("Cancel")
+  found
+}
+
+fn download_polar(tab: BrowserTab) -> Text {
+  go_to(tab, "Export")
+  tab.click("Download the polar")
+  wait(1s)
+  tab.downloads()[0].text()
+}
+
+test "an exported polar brings its table back in a fresh browser" {
+  first = open_with_polar(sparse_polar, "first")
+  set_headings(first, "6 8 10 12", "45 90 120 150")
+  file = download_polar(first)
+  tab = open_with_polar(file, "fresh")
+  expect headings(tab) == "6 8 10 12 by 45 90 120 150"
+  expect tab.count(css(".cell.old")) == 7 and tab.count(css(".cell.blank")) == 9
+  expect tab.is_visible("90° in 8 kn: old target of 7.00 kn, too few readings")
+  expect download_polar(tab) == file
+}
+
+// Files that are already out there have to go on working, so this one is written out.
+test "a polar that an earlier release exported after a light weekend keeps its stronger winds" {
+  tab = open_with_polar(
+    """
+      ! The 75th percentile of boat speed, where a cell has 60 readings or more
+      ! Corrections: vane 0 deg, wind speed 0%, boat speed 0%
+      ! Maneuvers: turns over 20 deg, with 45 s to settle
+      ! Swings: wind 3.00 kn and 20 deg, boat 0.80 kn
+      ! 6 kn, too few readings, old at 90
+      ! 6 kn, too few readings, blank at 150
+      6\t42.5\t4.50\t90\t5.80
+      ! 7.5 kn, too few readings, blank at 42.5 150
+      7.5\t90\t6.40
+      ! 20 kn, too few readings, blank at 42.5 90 150
+      """,
+    "fresh",
+  )
+  expect headings(tab) == "6 7.5 20 by 42.5 90 150"
+  expect tab.texts(css(".cell b")).join(" ") == "4.50 – – 5.80 6.40 – – – –"
+}
+
+test "an exported polar that's all blank brings back its rows and columns" {
+  first = open_with_polar(sparse_polar, "first")
+  set_headings(first, "7 9", "50 100")
+  tab = open_with_polar(download_polar(first), "fresh")
+  expect tab.count(css("dialog")) == 0 and headings(tab) == "7 9 by 50 100"
+}
