@@ -1,5 +1,6 @@
 // Each file is read back here by a reader of its own, and compared with a table that's worked out
 // from the readings alone.
+import ./polar_file { grid_of, read_polar }
 import ./values { read_time }
 import ../rules/grid { Axis }
 import ../rules/sieve { Verdict }
@@ -164,4 +165,70 @@ test "every heading and speed is written exactly" {
   }
 
   for value in 0..=1800 { expect tenths(show.angle_mark(value)) == value }
+}
+
+type WindMark = Int where 0 <= it <= 10_000
+type AngleMark = Int where 0 <= it <= 1800
+type Position = Int where 0 <= it < 60
+
+data Filled { row: Position, column: Position, speed: Pace, is_measured: Bool }
+
+fn expect_round_trip(table: Grid, filled: [Filled]) {
+  var all = List<Judged>(), old_polar = List<OldTarget>()
+  for cell in filled {
+    wind = table.winds.marks[cell.column % table.winds.marks.size]
+    angle = table.angles.marks[cell.row % table.angles.marks.size]
+    if cell.is_measured {
+      sample = Sample {
+        time: all.size,
+        engine: :off,
+        heading: 0,
+        boat_speed: cell.speed,
+        apparent_speed: 0,
+        apparent_angle: 0,
+        true_speed: wind,
+        true_angle: angle,
+      }
+
+      all.push(Judged { sample, verdict: :kept })
+    } else {
+      old_polar.push(OldTarget { wind, angle, speed: cell.speed })
+    }
+  }
+
+  method = Method { least_readings: 1 }
+  exported = Polar(Bins(all, table), table, old_polar, method)
+  file = recipe(method, Calibration {}, Limits {}) + router_file(exported, table)
+  targets = read_polar(file)
+  expect grid_of(targets) == some(table)
+  expect Polar(Bins([], table), table, targets, method).cells().map(it => it.target.speed())
+    == exported.cells().map(it => it.target.speed())
+  expect targets.size == exported.cells().count(it => it.target != :blank)
+}
+
+test "any table's polar is read back with its rows, its columns and each target in its cell" (
+  wind_marks: List<WindMark>,
+  angle_marks: List<AngleMark>,
+  filled: List<Filled>,
+) {
+  table = Grid {
+    winds: Axis.of(wind_marks.map(it => it)) else return,
+    angles: Axis.of(angle_marks.map(it => it)) else return,
+  }
+
+  expect_round_trip(table, filled)
+}
+
+// Its first row begins with a zero and rises, as the top of a grid may.
+test "a polar that has a column for no wind is read back, with or without blanks" {
+  table = Grid {
+    winds: Axis.of([0, 600]) else panic("two winds make an axis"),
+    angles: Axis.of([0, 20]) else panic("two angles make an axis"),
+  }
+
+  filled = List.filled_by(4, i => {
+    Filled { row: i % 2, column: i / 2, speed: 100 + 200 * i, is_measured: true }
+  })
+
+  expect_round_trip(table, filled[..each(1..=4)])
 }
