@@ -49,7 +49,7 @@ Where the brief was silent, these were decided:
 - A column's unit is taken from its name, or from a row of units under the names. Knots, m/s, km/h, mph and radians are known. Otherwise an angle is in degrees, and a speed is in the unit that's chosen for the log's first day, which starts as knots.
 - A row with more values than its header has names gives no reading, since its values may have moved.
 - A target is always a speed that the boat sailed, from both tacks together. Nothing is smoothed or adjusted to the middle of a cell, so the evidence shows where in the cell its readings lie.
-- An old target is kept only for its exact wind and angle, so the table takes on the old polar's rows and columns. An angle that fewer than half of its winds have gets no row.
+- An old target is kept only for its exact wind and angle, so the table takes on the old polar's rows and columns. A polar that this page exported brings back all of its table's, even blank ones, so long as it still has its `!` comments. In any other, an angle that fewer than half of the winds have gets no row.
 - In an old polar whose columns are only parted by spaces, a missing target has to be written as 0.
 - A time with no zone is taken as UTC. A date has to have its year first, unless it's a Unix time or a spreadsheet's day number.
 - True wind is relative to the water, and ignores leeway, heel and the height of the mast. There's no compass correction, since a constant one changes no target.

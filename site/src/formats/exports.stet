@@ -184,7 +184,8 @@ fn WindRow.speed_line(self) -> Text {
 }
 
 // A row for each wind speed, of angles and boat speeds. Unlike a grid, this layout has comments to
-// carry the marks, and can leave out a blank where a grid would need a zero.
+// carry the marks, and can leave out a blank where a grid would need a zero. `read_polar` finds the
+// table's rows and columns again by those comments.
 pub fn router_file(polar: Polar, grid: Grid) -> Text {
   var out = ""
   for row in wind_rows(polar, grid) {

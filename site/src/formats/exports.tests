@@ -1,6 +1,6 @@
 // Each file is read back here by a reader of its own, and compared with a table that's worked out
 // from the readings alone.
-import ./polar_file { grid_of, read_polar }
+import ./polar_file { read_polar }
 import ./values { read_time }
 import ../rules/grid { Axis }
 import ../rules/sieve { Verdict }
@@ -199,11 +199,11 @@ fn expect_round_trip(table: Grid, filled: [Filled]) {
   method = Method { least_readings: 1 }
   exported = Polar(Bins(all, table), table, old_polar, method)
   file = recipe(method, Calibration {}, Limits {}) + router_file(exported, table)
-  targets = read_polar(file)
-  expect grid_of(targets) == some(table)
-  expect Polar(Bins([], table), table, targets, method).cells().map(it => it.target.speed())
+  back = read_polar(file)
+  expect back.grid == some(table)
+  expect Polar(Bins([], table), table, back.targets, method).cells().map(it => it.target.speed())
     == exported.cells().map(it => it.target.speed())
-  expect targets.size == exported.cells().count(it => it.target != :blank)
+  expect back.targets.size == exported.cells().count(it => it.target != :blank)
 }
 
 test "any table's polar is read back with its rows, its columns and each target in its cell" (

@@ -3,6 +3,9 @@ import ./values { read_number, read_speed, tidy }
 import ../rules/grid { Axis, Grid, Mark }
 import ../rules/polar { OldTarget }
 
+// `grid` is none if the polar has too few or too many rows or columns to make a table.
+pub data OldPolar { targets: List<OldTarget>, grid: Grid? }
+
 pub data Unreadable { reason: Text }
 
 // An empty cell leaves no trace in a line that `is_spaced`.
@@ -17,7 +20,7 @@ fn cells_of(line: Str) -> List<Text> {
 
 fn lines_of(text: Str) -> List<Line> {
   var found = List<Line>()
-  for index, line in tidy(text).lines() {
+  for index, line in text.lines() {
     if line.is_blank() or line.trim().starts_with("!") or line.trim().starts_with("#") { continue }
     var cells = cells_of(line)
     while cells.size > 1 and cells[cells.size - 1].is_empty() { _ = cells.pop() }
@@ -109,23 +112,61 @@ fn read_pairs(rows: [Line]) -> List<OldTarget> {
   targets
 }
 
-pub fn read_polar(text: Str) -> List<OldTarget> {
-  lines = lines_of(text)
-  first = lines.first() else fail Unreadable { reason: "There's nothing to read." }
-  targets = match (read_number(first.cells[0]), read_number(first.cells.get(1) else "")) {
-    (some(corner), some(_)) if corner == 0.0 and first.is_rising() => read_grid(first, lines[1..])
+// The wind and angle of each cell that a comment of this page's marks as old or blank.
+fn cells_marked_by(line: Str) -> List<(Mark, Mark)> {
+  words = line.words().list()
+  ["!", wind, "kn,", "too", "few", "readings,", "old" | "blank", "at", ..] = words else return []
+  words[8..].filter_map(angle => (Mark(try read_speed(wind)), try read_angle_mark(angle)))
+}
+
+// This page begins a polar with such a line, even if it has no cell to mark.
+fn is_own_title(line: Str) -> Bool {
+  line.words().list() is ["!", "The", _, "percentile", "of", "boat", "speed,", "where", ..]
+}
+
+fn read_targets(lines: [Line], is_exported: Bool) -> List<OldTarget> {
+  first = lines.first() else return []
+  match (read_number(first.cells[0]), read_number(first.cells.get(1) else "")) {
+    (some(corner), some(_)) if corner == 0.0 and first.is_rising() and not is_exported =>
+      read_grid(first, lines[1..])
     (some(_), _) => read_pairs(lines)
     (none, some(_)) => read_grid(first, lines[1..])
     (none, none) => read_pairs(lines[1..])
   }
-
-  if targets.is_empty() { fail Unreadable { reason: "No target speeds were found." } }
-  targets
 }
 
-// A polar's own rows and columns. An angle that fewer than half of its winds have, such as one
+pub fn read_polar(given: Str) -> OldPolar {
+  text = tidy(given)
+  lines = lines_of(text)
+  marked = text.lines().flat_map(line => cells_marked_by(line))
+  if lines.is_empty() and marked.is_empty() {
+    fail Unreadable { reason: "There's nothing to read." }
+  }
+
+  is_exported = not marked.is_empty() or text.lines().any(line => is_own_title(line))
+  targets = read_targets(lines, is_exported)
+
+  // In a polar that this page exported, each of the table's cells has a target or a mark.
+  grid = if is_exported {
+    grid_with(marked + targets.map(it => (it.wind, it.angle)))
+  } else {
+    grid_of(targets)
+  }
+
+  if targets.is_empty() and grid is none {
+    fail Unreadable { reason: "No target speeds were found." }
+  }
+
+  OldPolar { targets, grid }
+}
+
+fn grid_with(cells: [(Mark, Mark)]) -> Grid? {
+  Grid { winds: try Axis.of(cells.map(it => it.0)), angles: try Axis.of(cells.map(it => it.1)) }
+}
+
+// Any other polar's rows and columns. An angle that fewer than half of its winds have, such as one
 // wind's best upwind angle, doesn't get a row.
-pub fn grid_of(targets: [OldTarget]) -> Grid? {
+fn grid_of(targets: [OldTarget]) -> Grid? {
   winds = try Axis.of(targets.map(it => it.wind))
   common =
     targets.filter(target => 2 * targets.count(it => it.angle == target.angle) >= winds.marks.size)

@@ -14,7 +14,7 @@ test "grids and rows of pairs give the same targets" {
     "! A comment\n6 52.5 5.1 90 5.8\n8  90 6.9",
     "TWS TWA BSP\n6 52.5 5.1 90 5.8\n8 90 6.9",
   ]
-  for text in layouts { expect read_polar(text) == three_targets }
+  for text in layouts { expect read_polar(text).targets == three_targets }
 }
 
 test "a mistake is named, and nothing is guessed" {
@@ -32,7 +32,8 @@ test "a mistake is named, and nothing is guessed" {
 }
 
 test "an angle that few winds have gets no row" {
-  grid = grid_of(read_polar("6 44 4.5 60 5.5 90 5.8\n8 42 5.5 60 6.4 90 6.9\n10 60 7 90 7.7"))
+  grid =
+    read_polar("! Best angles\n6 44 4.5 60 5.5 90 5.8\n8 42 5.5 60 6.4 90 6.9\n10 60 7 90 7.7").grid
   expect grid.map(it => (it.winds.marks, it.angles.marks)) == some(([600, 800, 1000], [600, 900]))
 }
 
@@ -86,6 +87,6 @@ test "a grid's targets are read in their own cells, or the grid is refused" (
   if is_unclear or targets.is_empty() {
     expect read_polar(text) fails Unreadable { .. }
   } else {
-    expect read_polar(text) == targets
+    expect read_polar(text).targets == targets
   }
 }

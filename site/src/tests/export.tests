@@ -43,7 +43,7 @@ test "the polar for routing marks its old and blank cells, and can be read back"
     "! 12 kn, too few readings, blank at 150",
     "12\t90\t8.30",
   ]
-  expect read_polar(lines.join("\n")).map(it => it.speed) == [640, 510, 830]
+  expect read_polar(lines.join("\n")).targets.map(it => it.speed) == [640, 510, 830]
 }
 
 test "the exported readings name a cell only for those that were kept" {
@@ -75,7 +75,7 @@ test "the sample's three files agree with each other, cell by cell" {
   }
 
   records = csv.decode<CellRecord>(table, ',')
-  targets = read_polar(polar)
+  targets = read_polar(polar).targets
   for record in records {
     (wind, angle) = (record.wind_kn.units / 100, record.angle_deg.units / 10)
     speeds = (speeds_in.get("{wind} {angle}") else []).filter_map(it => Knots.read(it)).sorted()

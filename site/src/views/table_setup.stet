@@ -1,7 +1,7 @@
 // The dialogs that set the old polar, and the table's rows and columns.
 import uploads
 import widgets/dialog
-import ../formats/polar_file { grid_of, read_angle_mark, read_polar }
+import ../formats/polar_file { read_angle_mark, read_polar }
 import ../formats/values { read_speed }
 import ../rules/grid { Axis, Mark, most_marks }
 import ../show
@@ -35,14 +35,14 @@ view OldPolarDialog(on.close) {
   var problem = ""
 
   fn use_draft() {
-    targets = read_polar(@draft) catch e {
+    polar = read_polar(@draft) catch e {
       @problem = e.reason
       return
     }
 
     workspace.adjust(it => {
-      it.old_polar = copy targets
-      if grid_of(targets) is some(grid) {
+      it.old_polar = copy polar.targets
+      if polar.grid is some(grid) {
         (it.winds, it.angles) = (grid.winds.marks, grid.angles.marks)
       }
     })
