@@ -73,6 +73,15 @@ pub fn open_with(text: Str) -> BrowserTab {
   tab
 }
 
+// The warnings that Targets shows, which Export has to show too.
+pub fn warnings(tab: BrowserTab) -> List<Text> {
+  go_to(tab, "Export")
+  at_export = tab.texts(css(".omission p"))
+  go_to(tab, "Targets")
+  expect tab.texts(css(".omission p")) == at_export
+  at_export
+}
+
 pub fn use_old_polar(tab: BrowserTab, text: Str) {
   tab.click("Old polar…")
   tab.paste("Old targets", text)

@@ -1,6 +1,6 @@
 // What becomes of an old polar's targets, rows and columns.
 import test_tabs { BrowserTab, css, open_tab, wait }
-import ./fixtures { go_to, paste_log, reach, use_old_polar }
+import ./fixtures { go_to, paste_log, reach, use_old_polar, warnings }
 
 with test_tabs
 
@@ -46,7 +46,7 @@ test "an exported polar brings its table back in a fresh browser" {
   expect headings(tab) == "6 8 10 12 by 45 90 120 150"
   expect tab.count(css(".cell.old")) == 7 and tab.count(css(".cell.blank")) == 9
   expect tab.is_visible("90° in 8 kn: old target of 7.00 kn, too few readings")
-  expect download_polar(tab) == file
+  expect warnings(tab).is_empty() and download_polar(tab) == file
 }
 
 // Files that are already out there have to go on working, so this one is written out.
@@ -75,4 +75,26 @@ test "an exported polar that's all blank brings back its rows and columns" {
   set_headings(first, "7 9", "50 100")
   tab = open_with_polar(download_polar(first), "fresh")
   expect tab.count(css("dialog")) == 0 and headings(tab) == "7 9 by 50 100"
+}
+
+test "an old target that has no cell is warned of until it has one" {
+  tab = open_with_polar(sparse_polar, "first")
+  expect headings(tab) == "6 8 10 by 45 150"
+  expect warnings(tab) == [
+    "1 old target has no cell, and is left out of the table and the files. Rows and columns, under Targets, can bring it in.",
+  ]
+  set_headings(tab, "6 8 10 12", "45 90 120 150")
+  expect warnings(tab).is_empty()
+  set_headings(tab, "6 10", "45 90 150")
+  expect warnings(tab) == [
+    "3 old targets have no cell, and are left out of the table and the files. Rows and columns, under Targets, can bring them in.",
+  ]
+}
+
+test "a second speed for one cell is warned of, unless it's the same" {
+  tab = open_with_polar("TWA;6;8\n45;4.5;5.5\n90;5.8;6.9\n90;5.8;7.2", "first")
+  expect tab.texts(css(".cell b")) == ["4.50", "5.50", "5.80", "6.90"]
+  expect warnings(tab) == [
+    "1 old target is left out of the table and the files, because the old polar gives another speed first for the same wind and angle.",
+  ]
 }
