@@ -98,3 +98,26 @@ test "a second speed for one cell is warned of, unless it's the same" {
     "1 old target is left out of the table and the files, because the old polar gives another speed first for the same wind and angle.",
   ]
 }
+
+type Pick = Int where 0 <= it < 3
+type Rows = List<(Pick, [Bool; 3])> where it.size <= 5
+
+// No two targets have the same speed, though a row's angle may come twice.
+test "each old target is in the table or is counted in a warning" (rows: Rows, is_narrowed: Bool) {
+  set_time_limit(120s)
+  var polar = "TWA;6;8;10\n170;9.1;9.2;9.3", given = 3
+  for row, (angle, is_filled) in rows {
+    polar.add("\n{45 * (angle + 1)}")
+    for column in 0..3 {
+      polar.add(if is_filled[column] { ";{row + 1}.{column}" } else { ";" })
+    }
+
+    given += is_filled.count(it => it)
+  }
+
+  tab = open_with_polar(polar, "first")
+  if is_narrowed { set_headings(tab, "8 10", "45 90") }
+  warned =
+    warnings(tab).sum(it => it.cut(' ').0.to_int() else panic("a warning begins with a count"))
+  expect tab.count(css(".cell.old")) + warned == given
+}
