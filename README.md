@@ -13,7 +13,6 @@ Each of these can put motoring into the table, or leave something out of it.
 
 1. **Should the page ask which columns are engines?** It guesses from their names. If "RPM" is 0 and a column called "Diesel" says 1800, the readings count until you add that column. Asking would cost a step for every log.
 2. **Should a log that can't be used hold up the table?** Now only the Log stage says that a log's lines couldn't be read, or that the browser has lost it. If that log was the only record of the engine, and you vouched for another, its motoring counts.
-3. **Should every angle of an old polar get a row?** One that fewer than half of its winds have gets none, and its targets are left out of the table and the files with no warning. That suits a polar that lists each wind's best angle, but also thins out a sparse one that this page exported. A row for each would split the upwind readings among many thin cells.
 
 ## Using it
 
@@ -36,6 +35,8 @@ It opens on a simulated regatta, whose wind vane is twisted on purpose. Press **
 **Each kept reading counts in exactly one cell,** that of the nearest wind speed and the nearest angle. A tie goes to the higher. The outermost rows and columns reach as far out as they do in, and a reading beyond them is discarded as off the table. Each second counts once, so a day that's pasted twice does no harm.
 
 **A cell with too few readings keeps its old target or stays blank, and is marked either way,** on the page and in both files that have targets.
+
+**No old target is left out without a warning.** Whenever old targets have no cell, Targets and Export say how many, and **Rows and columns** can bring them in. They also warn if the old polar has two speeds for one cell, of which the first is used.
 
 Where the brief was silent, these were decided:
 

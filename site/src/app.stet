@@ -12,6 +12,7 @@ import ./views/calibrate { CalibrateStage }
 import ./views/discard { DiscardStage }
 import ./views/export { ExportStage }
 import ./views/log { LogStage }
+import ./views/omissions { Omissions }
 import ./views/tacks { TacksStage, leader }
 import ./views/targets { TargetsStage }
 import ./views/true_wind { TrueWindStage }
@@ -69,6 +70,7 @@ view Source() {
 }
 
 view CurrentStage() {
+  if focus.stage is :targets | :export { <Omissions/> }
   if focus.stage != :log and pipeline.track.readings.is_empty() {
     <NoReadings/>
     return

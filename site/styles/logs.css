@@ -15,5 +15,8 @@
 .advice { display: flex; flex-wrap: wrap; align-items: center; justify-content: space-between; min-height: 3.5rem; }
 .holdup { gap: 8px; margin-bottom: 16px; }
 .holdup p { margin: 0; }
+.omission { display: flex; align-items: start; }
+.omission svg { flex: none; margin-top: 0.2em; color: var(--warning); }
+.omission p { min-width: 0; overflow-wrap: anywhere; }
 .mapping { display: grid; grid-template-columns: repeat(auto-fill, minmax(10rem, 1fr)); gap: 10px; margin-top: 8px; }
 .engines { display: grid; gap: 4px; margin-top: 10px; }

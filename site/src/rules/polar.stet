@@ -80,6 +80,18 @@ fn old_speed_at(old_polar: [OldTarget], wind: Mark, angle: Mark) -> Int? {
   none
 }
 
+// Of two speeds for one wind and angle, the first is used, and the second `is_outranked`.
+pub type OldFate = has_a_cell | has_no_cell | is_outranked
+
+pub fn fate_of(known: OldTarget, old_polar: [OldTarget], grid: Grid) -> OldFate {
+  if not grid.winds.marks.has(known.wind) or not grid.angles.marks.has(known.angle) {
+    return :has_no_cell
+  }
+
+  speed = old_speed_at(old_polar, known.wind, known.angle)
+  if speed == some(Int(known.speed)) { :has_a_cell } else { :is_outranked }
+}
+
 // What the brief asks of a cell, given the readings that fall in it.
 pub spec fn is_faithful(
   cell: Cell,

@@ -3,7 +3,7 @@ import ./workspace
 import ../rules/bins { Bins }
 import ../rules/grid { Axis, Grid }
 import ../rules/percentile { percentile }
-import ../rules/polar { Polar }
+import ../rules/polar { Polar, fate_of }
 import ../rules/sieve { Verdict, sift }
 import ../rules/sources { merge }
 import ../rules/vane { CloseHauled }
@@ -29,6 +29,7 @@ pub live bins = Bins(@judged, @grid)
 pub live polar = Polar(@bins, @grid, @old_polar, @method)
 
 pub live cells = @polar.cells()
+pub live old_fates = @old_polar.map(known => fate_of(known, @old_polar, @grid))
 live verdict_counts = Verdict.all.map(verdict => @judged.count(it => it.verdict == verdict))
 pub live kept_count = count_of(:kept)
 pub live measured_count = @cells.count(cell => cell.target is :measured(_))
