@@ -80,6 +80,7 @@ These proofs are about one line at a time. The loop over the lines, splitting a 
 - The sieve keeps a reading just when it's clear of all that, the boat makes half a knot, the swings are within your limits and it's on the table. Which reason a discarded reading is given is only tested.
 - Each kept reading is in one cell and no other, that cell's wind and angle are the nearest, and the cells' counts add up to the number kept.
 - A cell is measured just when it has enough readings, and its target is then their percentile, as is each tack's. Otherwise it has the old polar's speed for that wind and angle and is marked old, or there's none and it's blank.
+- An old target is found to be left out just when no cell has its wind and angle, or that cell has another old speed. Any other is its cell's target, unless that's measured. Counting those in the warnings is only tested.
 
 **What goes into the files**
 

@@ -120,6 +120,8 @@ fn cell_at(place: Place, bins: Bins, grid: Grid, old_polar: [OldTarget], method:
   claim result.wind == grid.winds.marks[place.column]
     and result.angle == grid.angles.marks[place.row]
   claim is_faithful(result, bins.at(place), old_polar, method)
+  claim result.old_speed == old_speed_at(old_polar, result.wind, result.angle)
+  claim if result.target is :old(speed) { result.old_speed == some(speed) }
 
   (wind, angle) = (grid.winds.marks[place.column], grid.angles.marks[place.row])
   samples = bins.at(place)
@@ -153,6 +155,8 @@ pub fn Polar.new(bins: Bins, grid: Grid, old_polar: [OldTarget], method: Method)
         and cell.wind == grid.winds.marks[column]
         and cell.angle == grid.angles.marks[row]
         and is_faithful(cell, bins.at(cell.place), old_polar, method)
+        and cell.old_speed == old_speed_at(old_polar, cell.wind, cell.angle)
+        and if cell.target is :old(speed) { cell.old_speed == some(speed) }
     }
   }
 

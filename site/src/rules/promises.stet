@@ -1,6 +1,7 @@
 // The brief's rules, stated of the whole pipeline and proved for every log and every setting.
 import ./bins { Bins }
 import ./grid { Grid, Place }
+import ./polar { Method, OldTarget, Polar, fate_of }
 import ./runs { Word, is_running }
 import ./sieve { Limits, Spell, is_clear, is_outside, sift }
 import ./sources { Source, is_cleared, is_motoring, logged_in, merge }
@@ -191,6 +192,34 @@ pub proof fn each_kept_reading_counts_in_one_cell(
         and home.row < grid.angles.marks.size
         and home.column < grid.winds.marks.size
         and every place: Place { bins.at(place).has(judged.sample) == (place == home) }
+    }
+  }
+}
+
+// The page warns of each old target that has any fate but `has_a_cell`.
+pub proof fn an_old_target_is_in_the_table_or_is_warned_of(
+  bins: Bins,
+  grid: Grid,
+  old_polar: [OldTarget],
+  method: Method,
+  known: OldTarget,
+) {
+  require old_polar.has(known)
+
+  spec polar = Polar(bins, grid, old_polar, method)
+  spec fate = fate_of(known, old_polar, grid)
+  claim (fate != :has_no_cell) == any cells in polar.rows {
+    any cell in cells { cell.wind == known.wind and cell.angle == known.angle }
+  }
+
+  claim every cells in polar.rows {
+    every cell in cells {
+      if cell.wind == known.wind and cell.angle == known.angle {
+        (fate == :has_a_cell) == (cell.old_speed == some(Int(known.speed)))
+          and if fate == :has_a_cell {
+            cell.target is :measured(_) or cell.target == :old(known.speed)
+          }
+      }
     }
   }
 }
