@@ -1,5 +1,7 @@
 import test_tabs { css, open_tab, wait }
-import ./fixtures { go_to, header, leg, open_with, paste_log, short_race, ten_o_clock }
+import ./fixtures {
+  go_to, header, leg, open_with, paste_log, reach_sentences, rmc, short_race, ten_o_clock,
+}
 
 with test_tabs
 
@@ -140,6 +142,22 @@ test "raw NMEA makes targets too" {
 test "one sentence that says the engine ran keeps a minute of NMEA out of the table" {
   tab = open_with(nmea_reach(motoring_at: 100))
   expect tab.is_visible("90° in 8 kn: 6.00 kn from 75 readings")
+}
+
+// The second GPS is 1024 weeks behind, on 27 October 2006.
+test "two GPSs that send the same sentence don't double the evidence" {
+  seconds = List.filled_by(100, it => {
+    now = ten_o_clock + it
+    "{rmc(now)}{reach_sentences}$ERRPM,E,1,0,,A\n{rmc(now - 1024 * 7 * 86_400)}"
+  })
+
+  tab = open_tab("/")
+  paste_log(tab, seconds.join(""))
+  expect tab.texts(css(".logs li")) == ["Paste 1 99 readings, 12 Jun 10:00 to 10:01"]
+  go_to(tab, "Discard")
+  expect tab.texts(css(".tally b"))[0] == "Kept: 37 (37%)"
+  go_to(tab, "Targets")
+  expect tab.is_visible("90° in 8 kn: blank, too few readings")
 }
 
 test "two problems on one line are both listed" {
