@@ -1,7 +1,7 @@
 import ./log { Problem }
 import ../rules/sources { merge }
 import ../rules/track { Track }
-import ../show
+import ../tests/fixtures { rmc, ten_o_clock }
 
 const instruments = "$IIVHW,,T,,M,6.50,N,,K\n$IIMWV,332.0,R,18.0,N,A\n$IIHDG,215.0,,,,\n"
 
@@ -211,12 +211,6 @@ table Drift       | seconds: Int {
 
 type Lifetime = Int where 1 <= it <= 60
 
-fn rmc(at: Time) -> Text {
-  stamp = show.timestamp(at)
-  clock = stamp[11..19].replace(":", "")
-  "$GPRMC,{clock},A,,,,,,,{stamp[8..10]}{stamp[5..7]}{stamp[2..4]},,\n"
-}
-
 // The boat's speed goes up by a hundredth each second, which shows how far the readings get.
 test "a minute counts once whatever a second clock says, and goes on if the first one stops" (
   drift: Drift,
@@ -251,4 +245,66 @@ test runs_after {
   "$ERRPM,E,1,1800", "$ERRPM,E,1,0*00", ""             => [(0, 20)]
   "$ERRPM,E,1,1800", "$ERRPM,E,1,0*00", "$ERRPM,E,1,0" => [(0, 20), (0, 40)]
   "", "$ERRPM,E,1,1800*00", "$ERRPM,E,1,0"             => [(20, 40)]
+}
+
+type Rate = Int where 1 <= it <= 10
+type Days = Int where 1 <= it <= 3
+
+// `rate` is how many times a second it speaks.
+data Gps { drift: Drift, rate: Rate }
+type Gpss = List<Gps> where 1 <= it.size <= 3
+
+// Forty seconds on each day, in which the boat's speed is different in every second.
+fn heard_with(gpss: [Gps], days: Days, first_lasts: Int, talker_of: fn(Int) -> Text) -> Log {
+  var text = ""
+  for day in 0..days {
+    for second in 0..40 {
+      for number, gps in gpss {
+        if number == 0 and second >= first_lasts { continue }
+        now = ten_o_clock + 86_400 * day + second + gps.drift.seconds
+        text.add(rmc(now).replace("$GP", "${talker_of(number)}").repeat(gps.rate))
+        text.add(instruments.replace("6.50", "{day + 5}.{second.zero_pad(2)}"))
+      }
+    }
+  }
+
+  read_nmea(text)
+}
+
+test "each second counts once, however many GPSs share a talker" (gpss: Gpss, days: Days) {
+  readings = heard_with(gpss, days, 40, _ => "GP").readings
+
+  // A clock that's a moment ahead takes over, which may add one reading to a day.
+  expect 40 * days - 1 <= readings.size <= 41 * days - 1
+  if days == 1 {
+    expect readings == heard_with(gpss, 1, 40, number => "G{number}").readings
+  }
+}
+
+// The first speaks twice or more, since until then the two could be one clock that has moved on.
+test "a second GPS with the same talker takes over as one with its own would" (
+  drift: Drift,
+  more_seconds: Lifetime,
+) {
+  first_lasts = 1 + more_seconds
+  gpss = [Gps { drift: :agrees, rate: 1 }, Gps { drift, rate: 1 }]
+  expect heard_with(gpss, 1, first_lasts, _ => "GP").readings
+    == heard_with(gpss, 1, first_lasts, number => "G{number}").readings
+}
+
+// A stretch of one clock's times, on a day that's numbered from the first.
+data Stretch { day: u8, step: u8, count: Lifetime }
+
+test "one clock is followed at once to any other day, however seldom it speaks" (
+  drawn: List<Stretch>,
+) {
+  var times = List<Time>(), days = Set<u8>()
+  for stretch in drawn {
+    if not days.add(stretch.day) { continue }
+    start = ten_o_clock + 86_400 * Int(stretch.day)
+    times.extend(List.filled_by(stretch.count, it => start + it * (Int(stretch.step) + 1)))
+  }
+
+  log = read_nmea(times.map(it => rmc(it) + instruments).join(""))
+  expect log.readings.map(it => it.time) == times[min(1, times.size)..]
 }
