@@ -45,6 +45,7 @@ Where the brief was silent, these were decided:
 - A log's words about an engine are taken in order of time. An engine is known by its column's name, or by its number in NMEA, so it isn't followed to a new name or into another log. A zero with a wrong checksum, or in a row that has too many values, counts as the next word but doesn't stop the engine.
 - One running engine is enough, and the engine is only off if all of them say so. In a CSV log, every column that has RPM or revs in its name is heard, and so is one like "Engine" or "Port motor". Under **Columns and units**, add any other, and take out a generator's. In NMEA only RPM sentences are read. There, an engine is unknown if it has been silent both for over 5 seconds and since the GPS's previous time, and so is a zero that's marked invalid.
 - In NMEA, one source of time and one kind of heading are followed until they stop. Of two clocks that disagree, that's the first to speak, so check the dates that are shown for the log.
+- Two GPSs that send the same sentence are told apart by their times. A time that goes back, or over 15 seconds ahead, is a second clock's if the first carries on within the next 20 changes of time in that kind of sentence. Otherwise the clock has moved on, as to another day. So two that take turns in bursts of over 20 seconds each would both count.
 - Of several readings in one second, the first is used, with the logs in the order that they were added.
 - A later header in the same log has its columns found afresh, and one that you chose or took out by hand is found by its name. A line with no time is a header if three of its names are known, or if it has five names and no number. If a needed column can't be found in it, its rows are listed as unread, so add that day as a log of its own. A line that begins with `#` is only a header if it also names every needed column, or has as many cells as the row below it.
 - A column's unit is taken from its name, or from a row of units under the names. Knots, m/s, km/h, mph and radians are known. Otherwise an angle is in degrees, and a speed is in the unit that's chosen for the log's first day, which starts as knots.
@@ -68,7 +69,7 @@ These are proved for all logs and settings. site/src/rules/promises.stet states 
 - Reading an NMEA line that's found to have a running engine always records that, at the GPS's latest time if there is one. A reading is only clear of the engine if the last word of every engine was off, and recent.
 - In both, no later line takes back a report of the engine.
 
-These proofs are about one line at a time. The loop over the lines, splitting a line into cells or sentences, reading its numbers and time, judging a column's name, recognizing a later header and carrying your choices to it, recognizing an RPM sentence, noting each word under its engine and time, choosing between two clocks and deciding what's recent are only tested. Each reader is compared with plain models, on generated logs with several engines, several days and damaged lines. That's also what shows that good lines give readings.
+These proofs are about one line at a time. The loop over the lines, splitting a line into cells or sentences, reading its numbers and time, judging a column's name, recognizing a later header and carrying your choices to it, recognizing an RPM sentence, noting each word under its engine and time, telling clocks apart, choosing between them and deciding what's recent are only tested. Each reader is compared with plain models, on generated logs with several engines, several days and damaged lines. That's also what shows that good lines give readings.
 
 **From the readings to the table**
 

@@ -1,5 +1,6 @@
 // Reads NMEA 0183, in which each instrument speaks in its own time. A reading is put together from
 // their latest words whenever the GPS gives a new second.
+import ./clocks { number_clocks }
 import ./log { Log }
 import ./values { Unit, read_angle, read_bearing, read_engine, read_speed, read_time }
 import ../rules/sieve { longest_silence }
@@ -14,8 +15,11 @@ const lines_that_show_the_format = 100
 // `at` is the latest time that the GPS had given when the value came.
 data Heard<T> { value: T, at: Time? }
 
-// `clock_source` is the talker and kind of sentence that last moved the clock. `other_clocks` has
-// the first time that each other source has given since then, if that was passed over.
+// A time's source is its talker and kind of sentence, and which of their clocks it's from.
+data Stamp { source: Text, time: Time }
+
+// `clock_source` is the source that last moved the clock. `other_clocks` has the first time that
+// each other source has given since then, if that was passed over.
 type Listener {
   log: Log = Log(),
   clock: Time? = none,
@@ -81,6 +85,29 @@ fn time_in(kind: Str, fields: [Str]) -> Time? {
   }
 }
 
+// The stamp of each line that gives the time, by its position. A GPS that speaks several times a
+// second only gets one for the first.
+fn stamps_in(lines: [Str]) -> Map<Int, Stamp> {
+  var by_address = Map<Text, List<(Int, Time)>>()
+  for at, line in lines {
+    if not line.contains("RMC") and not line.contains("ZDA") { continue }
+    fields = fields_of(sentence_in(line) else continue) else continue
+    time = time_in(fields[0].slice(2, 5) else continue, fields) else continue
+    edit given = by_address.get_or_insert(fields[0], [])
+    if given.last()?.1 != some(time) { given.push((at, time)) }
+  }
+
+  var stamps = Map<Int, Stamp>()
+  for address, given in by_address {
+    for i, clock in number_clocks(given.map(it => it.1)) {
+      (at, time) = given[i]
+      stamps[at] = Stamp { source: "{address} {clock}", time }
+    }
+  }
+
+  stamps
+}
+
 table unit_named(letter: Str) -> Unit? {
   "N"  => :knots
   "M"  => :meters_a_second
@@ -116,9 +143,8 @@ fn engines_in(line: Str) -> List<(Text, Engine)> {
 // A running engine is believed whatever is wrong with its line.
 spec fn says_engine_on(line: Str) -> Bool { engines_in(line).any(it => it.1 == :on) }
 
-fn Listener.hear(edit self, line: Int, fields: [Str]) {
+fn Listener.hear(edit self, fields: [Str]) {
   kind = fields[0].slice(2, 5) else return
-  if time_in(kind, fields) is some(now) { @hear_time(line, fields[0], now) }
   if wind_in(kind, fields) is some(value) { @wind = Heard { value, at: @clock } }
   if engine_in(fields) is some((name, value)) { @engines[name] = Heard { value, at: @clock } }
   match (kind, fields) {
@@ -210,7 +236,7 @@ fn Listener.tick(edit self, line: Int, now: Time) {
   @log.add(reading)
 }
 
-fn Listener.read_line(edit self, line_number: Int, line: Str) {
+fn Listener.read_line(edit self, line_number: Int, line: Str, stamp: Stamp?) {
   claim @log.follows(old @log)
   claim if says_engine_on(line) {
     @log.has_heard_engine and if @clock is some(now) { @log.reports_engine_at(now) }
@@ -224,12 +250,13 @@ fn Listener.read_line(edit self, line_number: Int, line: Str) {
       and (reading.engine == :on or reading.engine == (old self).engine_at(previous, reading.time))
   }
 
+  if stamp is some(given) { @hear_time(line_number, given.source, given.time) }
   var is_damaged = true
   if sentence_in(line) is some(sentence) {
     match fields_of(sentence) {
       some(fields) => {
         is_damaged = false
-        @hear(line_number, fields)
+        @hear(fields)
       }
       none => @log.skip(line_number, "Its checksum is wrong")
     }
@@ -244,14 +271,12 @@ fn Listener.read_line(edit self, line_number: Int, line: Str) {
 }
 
 pub fn read_nmea(text: Str) -> Log {
-  var listener = Listener {}, line_number = 0
-  for line in text.split('\n') {
-    line_number += 1
-    listener.read_line(line_number, line)
-  }
-
+  lines = text.split('\n').list()
+  stamps = stamps_in(lines)
+  var listener = Listener {}
+  for at, line in lines { listener.read_line(at + 1, line, stamps.get(at)) }
   if listener.clock is none {
-    listener.log.skip(line_number, "The log never gives the time (RMC or ZDA)")
+    listener.log.skip(lines.size, "The log never gives the time (RMC or ZDA)")
   }
 
   listener.log

@@ -247,7 +247,7 @@ test runs_after {
   "", "$ERRPM,E,1,1800*00", "$ERRPM,E,1,0"             => [(20, 40)]
 }
 
-type Rate = Int where 1 <= it <= 10
+type Rate = Int where 1 <= it <= 25
 type Days = Int where 1 <= it <= 3
 
 // `rate` is how many times a second it speaks.
