@@ -1,6 +1,6 @@
 // Logs that have several columns about engines.
 import test_tabs { BrowserTab, css, open_tab, wait }
-import ./fixtures { go_to, leg, open_with }
+import ./fixtures { go_to, leg, open_with, reach }
 
 with test_tabs
 
@@ -71,4 +71,10 @@ test "a log that an earlier release saved keeps its choices, and has its other e
   tab.reload()
   wait(1s)
   expect kept(tab) == expected
+}
+
+test "NMEA 2000's name for RPM is heard" {
+  tab = open_with(reach(300, "Engine Speed", _ => "1800"))
+  go_to(tab, "Discard")
+  expect tab.is_visible("Under engine: 300 (100%)")
 }
