@@ -484,3 +484,39 @@ test "a word whose time can't be read gets the log's next time" {
   rows: List<Text> = ["0?0,,,,,1800", "011,6,10,53,90,", "1?0,,,,,0", "131,6,10,53,90,"]
   expect seconds_running("rpm", rows) == (11, 130)
 }
+
+table Which | before: Str | after: Str {
+  only      | ""          | ""
+  port      | "Port "     | ""
+  numbered  | ""          | " 2"
+  instance  | "N2K "      | " Instance 0"
+  with_unit | "Stbd "     | " (1/min)"
+}
+
+table Quantity | words: Str           | is_engine: Bool {
+  rpm          | "Engine RPM"         | true
+  speed        | "Engine Speed"       | true
+  short        | "Eng Speed"          | true
+  hours        | "Engine Hours"       | false
+  heat         | "Engine Temperature" | false
+  boat         | "Boat Speed"         | false
+}
+
+type Spelling = spaced | lower | upper | snake | joined
+
+test "a column is taken for an engine by what it measures, however that's spelled" (
+  which: Which,
+  quantity: Quantity,
+  spelling: Spelling,
+) {
+  name = "{which.before}{quantity.words}{which.after}"
+  spelled = match spelling {
+    :spaced => name
+    :lower => name.lower_ascii()
+    :upper => name.upper_ascii().replace(" ", "")
+    :snake => name.lower_ascii().replace(" ", "_")
+    :joined => name.replace(" ", "")
+  }
+
+  expect engines_guessed("time,{spelled}").has(1) == quantity.is_engine
+}
