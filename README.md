@@ -43,7 +43,7 @@ Where the brief was silent, these were decided:
 - A log that doesn't record the engine gives nothing until you vouch that it was off. The page then has only your word, so strike out any motoring. Anything in an engine column that isn't plainly off or missing counts as on.
 - A report that the engine was on counts against the readings of every log, even if its own line gives no reading, or has a stray quote or a wrong checksum. If its time can't be read, it counts against the readings next to it in its own log, and lasts until the engine's next word as if it had come at the log's next time.
 - A log's words about an engine are taken in order of time. An engine is known by its column's name, or by its number in NMEA, so it isn't followed to a new name or into another log. A zero with a wrong checksum, or in a row that has too many values, counts as the next word but doesn't stop the engine.
-- One running engine is enough, and the engine is only off if all of them say so. In a CSV log, every column that has RPM or revs in its name is heard, and so is one like "Engine" or "Port motor". Under **Columns and units**, add any other, and take out a generator's. In NMEA only RPM sentences are read. There, an engine is unknown if it has been silent both for over 5 seconds and since the GPS's previous time, and so is a zero that's marked invalid.
+- One running engine is enough, and the engine is only off if all of them say so. In a CSV log, every column that has RPM, revs or "Engine Speed" in its name is heard, and so is one like "Engine" or "Port motor". Under **Columns and units**, add any other, and take out a generator's. In NMEA only RPM sentences are read. There, an engine is unknown if it has been silent both for over 5 seconds and since the GPS's previous time, and so is a zero that's marked invalid.
 - In NMEA, one source of time and one kind of heading are followed until they stop. Of two clocks that disagree, that's the first to speak, so check the dates that are shown for the log.
 - Two GPSs that send the same sentence are told apart by their times. A time that goes back, or over 15 seconds ahead, is a second clock's if the first carries on within the next 20 changes of time in that kind of sentence. Otherwise the clock has moved on, as to another day. So two that take turns in bursts of over 20 seconds each would both count.
 - Of several readings in one second, the first is used, with the logs in the order that they were added.

@@ -58,6 +58,9 @@ pub fn names_an_engine(name: Str) -> Bool {
   words = words_in(name)
   if words.any(it => it.contains("rpm") or it is "revs" | "revolutions") { return true }
   rest = words.filter(it => not engine_qualifiers.words().list().has(it))
+
+  // NMEA 2000 calls RPM "Engine Speed".
+  if ["enginespeed", "engspeed"].any(it => rest.join("").contains(it)) { return true }
   bare_name(name) is "engine" | "engineon" | "motor" or rest.join(" ") is "engine" | "eng" | "motor"
 }
 
@@ -95,6 +98,7 @@ test names_an_engine {
   "PortEngine_2"      => true
   "Motor (1/0)"       => true
   "engine_status"     => true
+  "Engine 1 Speed"    => true
   "Engine hours"      => false
   "engineTemp"        => false
   "Port"              => false
