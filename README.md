@@ -11,8 +11,7 @@ A web page that turns a racing yacht's instrument log into a polar: a table of t
 
 Each of these can put motoring into the table, or leave something out of it.
 
-1. **Should the page ask which columns are engines?** It guesses from their names. If "RPM" is 0 and a column called "Diesel" says 1800, the readings count until you add that column. Asking would cost a step for every log.
-2. **Should a log that can't be used hold up the table?** Now only the Log stage says that a log's lines couldn't be read, or that the browser has lost it. If that log was the only record of the engine, and you vouched for another, its motoring counts.
+1. **Should a log that can't be used hold up the table?** Now only the Log stage says that a log's lines couldn't be read, or that the browser has lost it. If that log was the only record of the engine, and you vouched for another, its motoring counts.
 
 ## Using it
 
@@ -31,6 +30,8 @@ It opens on a simulated regatta, whose wind vane is twisted on purpose. Press **
 **Readings under engine or during a maneuver never contribute.** A reading is judged by everything from the time to settle before it (45 seconds at first, and never under 15) until 15 seconds after it. It's discarded if in that time the engine is on or unknown, the wind changes sides, or the heading sweeps through more than the widest turn (20° at first, and never over 30°). It's also discarded near a silence of over 15 seconds, where a tack could hide. No setting turns these off.
 
 **An engine that's on stays on until its next word,** on or off, if the same log gives that at most 10 minutes later. That holds in CSV and NMEA, whatever you vouch for and whether or not those lines give readings, and it counts against every log. If the next word comes later, or never, the blanks are unknown, since many engines just go silent when they stop.
+
+**The page guesses which columns are engines, and doesn't ask.** Each CSV log's card names those that it hears, under any of the log's headers, or says that there's none and where to add one. Check that: if "RPM" is 0 and a column called "Diesel" says 1800, the readings count until you add that column.
 
 **Each kept reading counts in exactly one cell,** that of the nearest wind speed and the nearest angle. A tie goes to the higher. The outermost rows and columns reach as far out as they do in, and a reading beyond them is discarded as off the table. Each second counts once, so a day that's pasted twice does no harm.
 

@@ -9,6 +9,7 @@
 .logs header p { color: var(--muted-foreground); }
 .logs details { margin: 0; padding: 0; border: 0; }
 .logs summary { padding: 2px 0; font-size: 0.9rem; }
+.heard { font-size: 0.9rem; overflow-wrap: anywhere; }
 .problems summary { color: var(--warning); }
 .question { display: grid; gap: 6px; padding: 10px 12px; border-radius: 8px; background: var(--muted); }
 .question.open { background: var(--warning-soft); }

@@ -155,8 +155,9 @@ pub fn guess_layout(names: [Text]) -> Layout {
 // What an engine is known by under any header: its column's name, which is numbered if it repeats.
 fn engine_name(names: [Text], column: Size) -> Text {
   name = cell_in(names, column)
+  if name.is_empty() { return "column {column + 1}" }
   repeats = names[..column].count(it => it.equals_no_case_ascii(name))
-  if repeats == 0 { name.lower_ascii() } else { "{name.lower_ascii()} ({repeats + 1})" }
+  if repeats == 0 { name } else { "{name} ({repeats + 1})" }
 }
 
 // How to read the rows under one header.
@@ -301,6 +302,11 @@ fn Day.complaint(self, field: Field, cells: [Text]) -> Text {
 // A log that's partly read. `day` is the one that it has got to.
 type Sheet { first_day: Day, day: Day, log: Log = Log() }
 
+fn Sheet.begin(edit self, day: Day) {
+  @day = day
+  for name in day.engine_names { @log.list_engine_column(name) }
+}
+
 // A line that isn't a comment or a header, since it has a time, and that says the engine was on.
 spec fn Sheet.motoring_in(self, line: Str) -> Time? {
   if is_comment(line) { return none }
@@ -326,7 +332,7 @@ fn Sheet.read_line(edit self, line_number: Int, line: Str, below: Str) {
     later = @first_day.next_at(line.strip_prefix("#") else return, below) else return
 
     // A remark may list names too, but seldom all that are needed, or one for each cell below it.
-    if later.layout.missing().is_empty() or later.is_as_wide_as(below) { @day = later }
+    if later.layout.missing().is_empty() or later.is_as_wide_as(below) { @begin(later) }
     return
   }
 
@@ -358,7 +364,11 @@ fn Sheet.read_line(edit self, line_number: Int, line: Str, below: Str) {
 fn Sheet.hear_words(edit self, cells: [Text], time: Time?) {
   is_damaged = @day.is_too_narrow_for(cells)
   for at, column in @day.engines {
-    @log.hear_word(@day.engine_names[at], read_engine(cell_in(cells, column)), is_damaged)
+    @log.hear_word(
+      @day.engine_names[at].lower_ascii(),
+      read_engine(cell_in(cells, column)),
+      is_damaged,
+    )
   }
 
   if time is some(known) { @log.date_words(known) }
@@ -376,7 +386,7 @@ fn Sheet.pass_over(edit self, line_number: Int, line: Str, below: Str, cells: [T
   if time is none and not is_mostly_numbers(cells) {
     if is_row_of_units(cells) { return }
     if @first_day.next_at(line, below) is some(later) {
-      @day = later
+      @begin(later)
       return
     }
   }
@@ -391,6 +401,7 @@ fn Sheet.pass_over(edit self, line_number: Int, line: Str, below: Str, cells: [T
 pub fn read_columns(text: Str, chosen: Layout) -> Log {
   first_day = Day(first_header(text), chosen)
   var sheet = Sheet { first_day, day: first_day }
+  sheet.begin(first_day)
   lines = text.split('\n').list()
   for at, line in lines { sheet.read_line(at + 1, line, lines.get(at + 1) else "") }
   sheet.log

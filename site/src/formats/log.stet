@@ -9,11 +9,13 @@ const most_problems_listed = 5
 pub data Problem { line: Int, reason: Text }
 
 // `words` has all that's said of each engine, by its name. `undated` has those that await a time.
+// `engine_columns` has the names of a CSV log's columns that were heard, under any of its headers.
 pub type Log {
   pub readonly readings: List<Reading> = [],
   pub readonly motoring: List<Time> = [],
   pub readonly words: Map<Text, List<Word>> = Map(),
   undated: List<(Text, Says)> = [],
+  pub readonly engine_columns: List<Text> = [],
   pub readonly skipped: Int = 0,
   pub readonly first_problems: List<Problem> = [],
   pub readonly has_heard_engine: Bool = false,
@@ -61,6 +63,10 @@ pub fn Log.hear_engine(edit self, time: Time?) {
   if time is some(known) { @motoring.push(known) }
   @has_heard_engine = true
   if not @readings.is_empty() { @readings[@readings.size - 1].engine = :on }
+}
+
+pub fn Log.list_engine_column(edit self, name: Str) {
+  if not @engine_columns.any(it => it.equals_no_case_ascii(name)) { @engine_columns.push(name) }
 }
 
 // Notes what a line says of one engine.

@@ -78,3 +78,36 @@ test "NMEA 2000's name for RPM is heard" {
   go_to(tab, "Discard")
   expect tab.is_visible("Under engine: 300 (100%)")
 }
+
+fn engines_named(tab: BrowserTab) -> List<Text> {
+  go_to(tab, "Log")
+  tab.texts(css(".heard"))
+}
+
+test "a log's card names the columns that are heard, or says where to add one" {
+  (names, cells, expected) = each(
+    ("Engine Speed", "1800", "Taken for an engine: Engine Speed"),
+    ("Diesel", "1800", "No column was taken for an engine. Add one under Columns and units."),
+    ("rpm,Depth,RPM", "0,5,0", "Taken for engines: rpm, RPM (2)"),
+  )
+  expect engines_named(open_with(reach(300, names, _ => cells))) == [expected]
+}
+
+test "the card follows the engines that are added and taken out" {
+  tab = open_with(reach(300, "rpm,Diesel", _ => "0,1800"))
+  expect engines_named(tab) == ["Taken for an engine: rpm"] and kept(tab) == "Kept: 238 (79%)"
+  open_columns(tab)
+  tab.type("Engines", "die")
+  tab.click(css("[role=option]", text: "Diesel"))
+  expect engines_named(tab) == ["Taken for engines: rpm, Diesel"] and kept(tab) == "Kept: 0 (0%)"
+  open_columns(tab)
+  tab.click("Remove: rpm")
+  expect engines_named(tab) == ["Taken for an engine: Diesel"]
+}
+
+test "the card names the engines under a later header too, once each" {
+  tab = open_with(
+    day("Depth", "5") + day("Port RPM", "0", from: 3600) + day("Motor,PORT RPM", "0,0", from: 7200)
+  )
+  expect engines_named(tab) == ["Taken for engines: Port RPM, Motor"]
+}

@@ -52,6 +52,7 @@ pub view LogCard(entry: Entry) {
       </button>
     </header>
     if logbook.contents.get(entry.id) is some(contents) {
+      if contents.names is not none { <EnginesHeard names={contents.log.engine_columns}/> }
       <EngineQuestion entry={entry} log={contents.log}/>
       if contents.names is none or entry.layout.missing().is_empty() {
         <Problems log={contents.log}/>
@@ -59,6 +60,17 @@ pub view LogCard(entry: Entry) {
       if contents.names is some(names) { <Columns entry={entry} names={names}/> }
     }
   </li>
+}
+
+view EnginesHeard(names: [Text]) {
+  <p class="heard">
+    if names.is_empty() {
+      "No column was taken for an engine. Add one under Columns and units."
+    } else {
+      "Taken for {if names.size == 1 { "an engine" } else { "engines" }}: "
+      <b>{names.join(", ")}</b>
+    }
+  </p>
 }
 
 view EngineQuestion(entry: Entry, log: Log) {
