@@ -1,6 +1,8 @@
 // Logs that the table has to be made without.
 import test_tabs { css, open_tab, wait }
-import ./fixtures { go_to, header, open_with, paste_log, reach, warnings }
+import ./fixtures {
+  go_to, header, open_with, paste_log, reach, reach_sentences, ten_o_clock, warnings,
+}
 
 with test_tabs
 
@@ -24,4 +26,42 @@ test "a log that gives no readings is warned of until it's removed, and holds no
   tab.click("Remove")
   wait(1s)
   expect warnings(tab).is_empty()
+}
+
+type Kind = good | partly_read | lost | only_a_header | only_the_engine | no_clock
+
+fn Kind.text(self) -> Text? {
+  match self {
+    :good => reach(3, "rpm", _ => "0")
+    :partly_read => reach(1, "rpm", _ => "0") + "garbage\n"
+    :lost => none
+    :only_a_header => header
+    :only_the_engine => "{header}{ten_o_clock},,,,,1800\n"
+    :no_clock => reach_sentences
+  }
+}
+
+test "of any two logs, just those that are lost or give no readings are named" {
+  kinds = [each(Kind.all), each(Kind.all)]
+  columns = `[["time",0],["boat_speed",1],["wind_speed",2],["wind_angle",3],["heading",4]]`
+  tab = open_tab("/")
+  var entries = List<Text>(), expected = List<Text>()
+  for at, kind in kinds {
+    if kind.text() is some(text) { tab.store_file("log-{at}", text.bytes) }
+    entries.push("\{\"id\":\"{at}\",\"name\":\"Day {at}\",\"layout\":\{\"columns\":{columns}}}")
+    match kind {
+      :good | :partly_read => {}
+      :lost => expected.push("This browser can't find Day {at}. {consequence}")
+      else => expected.push("Day {at} gives no readings. {consequence}")
+    }
+  }
+
+  tab.store(:local, "logs", `{"entries":[` + entries.join(",") + "]}")
+  tab.reload()
+  wait(1s)
+  expect warnings(tab) == expected
+
+  // The sample's table isn't made from these logs.
+  tab.click("See the sample")
+  expect tab.count(css(".omission")) == 0
 }
