@@ -7,12 +7,6 @@ A web page that turns a racing yacht's instrument log into a polar: a table of t
     stet prove
     stet release        # writes the site to site/dist
 
-## Questions for the owner
-
-Each of these can put motoring into the table, or leave something out of it.
-
-1. **Should a log that can't be used hold up the table?** Now only the Log stage says that a log's lines couldn't be read, or that the browser has lost it. If that log was the only record of the engine, and you vouched for another, its motoring counts.
-
 ## Using it
 
 It opens on a simulated regatta, whose wind vane is twisted on purpose. Press **Use my own log**, and work along the stages at the top.
@@ -38,6 +32,8 @@ It opens on a simulated regatta, whose wind vane is twisted on purpose. Press **
 **A cell with too few readings keeps its old target or stays blank, and is marked either way,** on the page and in both files that have targets.
 
 **No old target is left out without a warning.** Whenever old targets have no cell, Targets and Export say how many, and **Rows and columns** can bring them in. They also warn if the old polar has two speeds for one cell, of which the first is used.
+
+**A log that can't be used doesn't hold up the table or the downloads.** While one is lost or gives no readings, Targets and Export name it in a warning, since the table is made without its readings and may be missing its record of the engine.
 
 Where the brief was silent, these were decided:
 

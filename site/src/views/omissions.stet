@@ -1,18 +1,44 @@
 // Warnings of what the table and the files are made without.
 import icons { Icon }
+import ../state/logbook { Entry }
 import ../state/pipeline
+import ../state/workspace
 
 pub view Omissions() {
-  homeless = pipeline.old_fates.count(it => it == :has_no_cell)
+  if not workspace.is_sample {
+    for entry in logbook.entries { <UnusedLog entry={entry}/> }
+  }
+  <OldTargets/>
+}
+
+// It's none if the log gives readings, or is still being read.
+fn trouble_with(entry: Entry) -> Text? {
+  match logbook.contents.get(entry.id) {
+    some(contents) if contents.log.readings.is_empty() => "{entry.name} gives no readings."
+    none if logbook.lost.has(entry.id) => "This browser can't find {entry.name}."
+    else => none
+  }
+}
+
+view UnusedLog(entry: Entry) {
+  trouble = trouble_with(entry) else return
+
+  <Omission>
+    "{trouble} The table is made without its readings, and may be missing its record of the engine."
+  </Omission>
+}
+
+view OldTargets() {
+  without_a_cell = pipeline.old_fates.count(it => it == :has_no_cell)
   outranked = pipeline.old_fates.count(it => it == :is_outranked)
 
-  if homeless == 1 {
+  if without_a_cell == 1 {
     <Omission>
       "1 old target has no cell, and is left out of the table and the files. Rows and columns, under Targets, can bring it in."
     </Omission>
-  } else if homeless > 1 {
+  } else if without_a_cell > 1 {
     <Omission>
-      "{homeless.with_commas()} old targets have no cell, and are left out of the table and the files. Rows and columns, under Targets, can bring them in."
+      "{without_a_cell.with_commas()} old targets have no cell, and are left out of the table and the files. Rows and columns, under Targets, can bring them in."
     </Omission>
   }
   if outranked > 0 {
