@@ -1,5 +1,5 @@
 // Logs that are simple enough to work out by hand, and the steps that page tests share.
-import test_tabs { BrowserTab, css, open_tab, wait }
+import test_tabs { BrowserTab, css, open_blank_tab, open_tab, wait }
 import ../show
 
 pub const header = "time,bsp,aws,awa,hdg,rpm\n"
@@ -70,6 +70,26 @@ pub fn open_with(text: Str) -> BrowserTab {
   paste_log(tab, text)
   go_to(tab, "Targets")
   set_least_readings(tab, 40)
+  tab
+}
+
+// Opens the page on logs that were added on an earlier visit, as Day 0 and so on, which spares it
+// working out the sample. One that's none has been lost.
+pub fn open_saved(logs: [Text?], is_vouched: Bool = false, browser: Str = "main") -> BrowserTab {
+  columns = `[["time",0],["boat_speed",1],["wind_speed",2],["wind_angle",3],["heading",4]]`
+  choices = "\"layout\":\{\"columns\":{columns}},\"is_engine_off\":{is_vouched}"
+  entries = List.filled_by(logs.size, at => "\{\"id\":\"{at}\",\"name\":\"Day {at}\",{choices}}")
+  tab = open_blank_tab(browser: browser)
+  tab.store(:local, "logs", `{"entries":[` + entries.join(",") + "]}")
+
+  // Files can only be stored once the page has been visited.
+  tab.visit("/")
+  for at, log in logs {
+    if log is some(text) { tab.store_file("log-{at}", text.bytes) }
+  }
+
+  tab.reload()
+  wait(1s)
   tab
 }
 

@@ -1,20 +1,8 @@
 // Logs that only report the engine now and then.
-import test_tabs { BrowserTab, css, open_tab, wait }
-import ./fixtures { go_to, header, paste_log, reach, reach_sentences, rmc, ten_o_clock }
+import test_tabs { BrowserTab, css, wait }
+import ./fixtures { go_to, header, open_saved, paste_log, reach, reach_sentences, rmc, ten_o_clock }
 
 with test_tabs
-
-// Opens the page on a log that was added, and perhaps vouched for, on an earlier visit.
-fn open_saved(text: Str, is_vouched: Bool) -> BrowserTab {
-  columns = `[["time",0],["boat_speed",1],["wind_speed",2],["wind_angle",3],["heading",4]]`
-  entry = `"id":"a","name":"Monday","layout":{"columns":` + columns + "}"
-  tab = open_tab("/")
-  tab.store_file("log-a", text.bytes)
-  tab.store(:local, "logs", `{"entries":[{` + entry + `,"is_engine_off":` + "{is_vouched}}]}")
-  tab.reload()
-  wait(1s)
-  tab
-}
 
 fn tally(tab: BrowserTab) -> Text {
   go_to(tab, "Discard")
@@ -26,7 +14,10 @@ fn every_two_minutes(second: Int, word: Str) -> Text {
 }
 
 test "the blanks between reports of motoring are motoring, whatever is vouched for" {
-  tab = open_saved(reach(601, "rpm", it => every_two_minutes(it, "1800")), each(false, true))
+  tab = open_saved(
+    [reach(601, "rpm", it => every_two_minutes(it, "1800"))],
+    is_vouched: each(false, true),
+  )
   expect tally(tab) == "Kept: 0 (0%), Under engine: 601 (100%)"
 }
 
@@ -36,7 +27,8 @@ test "one engine's word doesn't stop another" {
     "port rpm,stbd rpm",
     it => "{every_two_minutes(it, "1800")},{every_two_minutes(it - 1, "0")}",
   )
-  expect tally(open_saved(text, each(false, true))) == "Kept: 0 (0%), Under engine: 601 (100%)"
+  expect tally(open_saved([text], is_vouched: each(false, true)))
+    == "Kept: 0 (0%), Under engine: 601 (100%)"
 }
 
 // Fifteen minutes, in which the engine only speaks twice.
@@ -45,7 +37,7 @@ fn reach_with_a_stop(stop: Int) -> Text {
 }
 
 test "an engine runs until its next word, if that comes within ten minutes" {
-  tab = open_saved(reach_with_a_stop(600), true)
+  tab = open_saved([reach_with_a_stop(600)], is_vouched: true)
   expect tally(tab) == "Kept: 240 (27%), Under engine: 645 (72%)"
   go_to(tab, "Export")
   tab.click("Download the readings")
@@ -56,7 +48,8 @@ test "an engine runs until its next word, if that comes within ten minutes" {
 }
 
 test "the blanks are unknown if the next word comes later" {
-  expect tally(open_saved(reach_with_a_stop(601), true)) == "Kept: 839 (93%), Under engine: 46 (5%)"
+  expect tally(open_saved([reach_with_a_stop(601)], is_vouched: true))
+    == "Kept: 839 (93%), Under engine: 46 (5%)"
 }
 
 test "an engine runs between its sentences in NMEA too" {
@@ -64,17 +57,18 @@ test "an engine runs between its sentences in NMEA too" {
     rmc(ten_o_clock + it) + reach_sentences + every_two_minutes(it, "$ERRPM,E,1,1800,,A\n")
   })
 
-  expect tally(open_saved(seconds.join(""), true)) == "Kept: 0 (0%), Under engine: 600 (100%)"
+  expect tally(open_saved([seconds.join("")], is_vouched: true))
+    == "Kept: 0 (0%), Under engine: 600 (100%)"
 }
 
 test "a log of nothing but the engine counts against another that says it was off" {
-  tab = open_saved(reach(901, "rpm", _ => "0"), false)
+  tab = open_saved([reach(901, "rpm", _ => "0")])
   paste_log(tab, "{header}{ten_o_clock},,,,,1800\n{ten_o_clock + 600},,,,,0\n")
   expect tally(tab) == "Kept: 240 (27%), Under engine: 645 (72%)"
 }
 
 test "the navigator is only asked to vouch for the blanks that are unknown" {
-  tab = open_saved(reach_with_a_stop(600), false)
+  tab = open_saved([reach_with_a_stop(600)])
   go_to(tab, "Log")
   expect tab.has_text(css(".question"), "The engine isn't logged for 300 readings.")
 }

@@ -1,6 +1,6 @@
 // What becomes of an old polar's targets, rows and columns.
-import test_tabs { BrowserTab, css, open_tab, wait }
-import ./fixtures { go_to, paste_log, reach, use_old_polar, warnings }
+import test_tabs { BrowserTab, css, wait }
+import ./fixtures { go_to, open_saved, reach, use_old_polar, warnings }
 
 with test_tabs
 
@@ -8,9 +8,7 @@ const sparse_polar = "TWA;6;8;10\n45;4.5;5.5;6.2\n90;;7.0;\n150;4.0;5.2;6.3"
 
 // The log is too short for any of its readings to be kept.
 fn open_with_polar(polar: Str, browser: Str) -> BrowserTab {
-  tab = open_tab("/", browser: browser)
-  paste_log(tab, reach(30, "rpm", _ => "0"))
-  go_to(tab, "Targets")
+  tab = open_saved([reach(30, "rpm", _ => "0")], browser: browser)
   use_old_polar(tab, polar)
   tab
 }
@@ -104,7 +102,6 @@ type Rows = List<(Pick, [Bool; 3])> where it.size <= 5
 
 // No two targets have the same speed, though a row's angle may come twice.
 test "each old target is in the table or is counted in a warning" (rows: Rows, is_narrowed: Bool) {
-  set_time_limit(120s)
   var polar = "TWA;6;8;10\n170;9.1;9.2;9.3", given = 3
   for row, (angle, is_filled) in rows {
     polar.add("\n{45 * (angle + 1)}")

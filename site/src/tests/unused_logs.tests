@@ -1,7 +1,7 @@
 // Logs that the table has to be made without.
-import test_tabs { css, open_tab, wait }
+import test_tabs { css, wait }
 import ./fixtures {
-  go_to, header, open_with, paste_log, reach, reach_sentences, ten_o_clock, warnings,
+  go_to, header, open_saved, open_with, paste_log, reach, reach_sentences, ten_o_clock, warnings,
 }
 
 with test_tabs
@@ -43,12 +43,8 @@ fn Kind.text(self) -> Text? {
 
 test "of any two logs, just those that are lost or give no readings are named" {
   kinds = [each(Kind.all), each(Kind.all)]
-  columns = `[["time",0],["boat_speed",1],["wind_speed",2],["wind_angle",3],["heading",4]]`
-  tab = open_tab("/")
-  var entries = List<Text>(), expected = List<Text>()
+  var expected = List<Text>()
   for at, kind in kinds {
-    if kind.text() is some(text) { tab.store_file("log-{at}", text.bytes) }
-    entries.push("\{\"id\":\"{at}\",\"name\":\"Day {at}\",\"layout\":\{\"columns\":{columns}}}")
     match kind {
       :good | :partly_read => {}
       :lost => expected.push("This browser can't find Day {at}. {consequence}")
@@ -56,12 +52,12 @@ test "of any two logs, just those that are lost or give no readings are named" {
     }
   }
 
-  tab.store(:local, "logs", `{"entries":[` + entries.join(",") + "]}")
-  tab.reload()
-  wait(1s)
-  expect warnings(tab) == expected
+  expect warnings(open_saved(kinds.map(it => it.text()))) == expected
+}
 
-  // The sample's table isn't made from these logs.
+test "the sample's table has no warning about the navigator's logs" {
+  tab = open_saved([none])
+  expect warnings(tab).size == 1
   tab.click("See the sample")
-  expect tab.count(css(".omission")) == 0
+  expect warnings(tab).is_empty()
 }
