@@ -32,6 +32,7 @@ pub fn Log.source(self, is_vouched: Bool) -> Source {
 
 // How many readings the log says nothing of the engine for, even by its words on either side.
 pub fn Log.count_unknown(self) -> Int {
+  if @readings.all(it => it.engine != :unknown) { return 0 }
   runs = Runs(@words.values().flat_map(words => runs_between(words)))
   @readings.count(it => it.engine == :unknown and not runs.meet(it.time, it.time))
 }
@@ -80,6 +81,7 @@ pub fn Log.hear_word(edit self, engine: Str, state: Engine, is_damaged: Bool) {
 
 // This follows each line whose time is known, so a word on any other gets the log's next time.
 pub fn Log.date_words(edit self, time: Time) {
+  if @undated.is_empty() { return }
   for (engine, says) in @undated { @words.get_or_insert(engine, []).push(Word { time, says }) }
   @undated.clear()
 }

@@ -85,9 +85,9 @@ fn time_in(kind: Str, fields: [Str]) -> Time? {
   }
 }
 
-// The stamp of each line that gives the time, by its position. A GPS that speaks several times a
-// second only gets one for the first.
-fn stamps_in(lines: [Str]) -> Map<Int, Stamp> {
+// Each line's stamp, if it gives the time. A GPS that speaks several times a second only gets one
+// for the first.
+fn stamps_in(lines: [Str]) -> List<Stamp?> {
   var by_address = Map<Text, List<(Int, Time)>>()
   for at, line in lines {
     if not line.contains("RMC") and not line.contains("ZDA") { continue }
@@ -97,7 +97,7 @@ fn stamps_in(lines: [Str]) -> Map<Int, Stamp> {
     if given.last()?.1 != some(time) { given.push((at, time)) }
   }
 
-  var stamps = Map<Int, Stamp>()
+  var stamps = List<Stamp?>.filled(lines.size, none)
   for address, given in by_address {
     for i, clock in number_clocks(given.map(it => it.1)) {
       (at, time) = given[i]
@@ -250,15 +250,16 @@ fn Listener.read_line(edit self, line_number: Int, line: Str, stamp: Stamp?) {
       and (reading.engine == :on or reading.engine == (old self).engine_at(previous, reading.time))
   }
 
-  if stamp is some(given) { @hear_time(line_number, given.source, given.time) }
-  var is_damaged = true
-  if sentence_in(line) is some(sentence) {
+  var is_damaged = false
+  if stamp is some(given) {
+    @hear_time(line_number, given.source, given.time)
+  } else if sentence_in(line) is some(sentence) {
     match fields_of(sentence) {
-      some(fields) => {
-        is_damaged = false
-        @hear(fields)
+      some(fields) => @hear(fields)
+      none => {
+        is_damaged = true
+        @log.skip(line_number, "Its checksum is wrong")
       }
-      none => @log.skip(line_number, "Its checksum is wrong")
     }
   } else if not line.has('$') and not is_beside_the_point(line) {
     @log.skip(line_number, "It isn't an NMEA sentence. Add CSV as a log of its own")
@@ -274,7 +275,7 @@ pub fn read_nmea(text: Str) -> Log {
   lines = text.split('\n').list()
   stamps = stamps_in(lines)
   var listener = Listener {}
-  for at, line in lines { listener.read_line(at + 1, line, stamps.get(at)) }
+  for at, line in lines { listener.read_line(at + 1, line, stamps[at]) }
   if listener.clock is none {
     listener.log.skip(lines.size, "The log never gives the time (RMC or ZDA)")
   }

@@ -13,11 +13,11 @@ pub view Omissions() {
 
 // It's none if the log gives readings, or is still being read.
 fn trouble_with(entry: Entry) -> Text? {
-  match logbook.contents.get(entry.id) {
-    some(contents) if contents.log.readings.is_empty() => "{entry.name} gives no readings."
-    none if logbook.lost.has(entry.id) => "This browser can't find {entry.name}."
-    else => none
+  if logbook.contents.get(entry.id) is some(contents) {
+    return if contents.log.readings.is_empty() { "{entry.name} gives no readings." } else { none }
   }
+
+  if logbook.lost.has(entry.id) { "This browser can't find {entry.name}." } else { none }
 }
 
 view UnusedLog(entry: Entry) {
