@@ -39,7 +39,7 @@ Where the brief was silent, these were decided:
 
 - A log that doesn't record the engine gives nothing until you vouch that it was off. The page then has only your word, so strike out any motoring. Anything in an engine column that isn't plainly off or missing counts as on.
 - A report that the engine was on counts against the readings of every log, even if its own line gives no reading, or has a stray quote or a wrong checksum. If its time can't be read, it counts against the readings next to it in its own log, and lasts until the engine's next word as if it had come at the log's next time.
-- A log's words about an engine are taken in order of time. An engine is known by its column's name, or by its number in NMEA, so it isn't followed to a new name or into another log. A zero with a wrong checksum, or in a row that has too many values, counts as the next word but doesn't stop the engine.
+- A log's words about an engine are taken in order of time, which in NMEA is the GPS's latest. So one that comes while the GPS is silent for over 10 minutes doesn't last past that silence. An engine is known by its column's name, or by its number in NMEA, so it isn't followed to a new name or into another log. A zero with a wrong checksum, or in a row that has too many values, counts as the next word but doesn't stop the engine.
 - One running engine is enough, and the engine is only off if all of them say so. In a CSV log, every column that has RPM, revs or "Engine Speed" in its name is heard, and so is one like "Engine" or "Port motor". Under **Columns and units**, add any other, and take out a generator's. In NMEA only RPM sentences are read. There, an engine is unknown if it has been silent both for over 5 seconds and since the GPS's previous time, and so is a zero that's marked invalid.
 - In NMEA, one source of time and one kind of heading are followed until they stop. Of two clocks that disagree, that's the first to speak, so check the dates that are shown for the log.
 - Two GPSs that send the same sentence are told apart by their times. A time that goes back, or over 15 seconds ahead, is a second clock's if the first carries on within the next 20 changes of time in that kind of sentence. Otherwise the clock has moved on, as to another day. So two that take turns in bursts of over 20 seconds each would both count.
@@ -71,7 +71,7 @@ These proofs are about one line at a time. The loop over the lines, splitting a 
 **From the readings to the table**
 
 - A reading's window runs from the time to settle before it until 15 seconds after it. No cell has a reading whose window has a report, from any log, that the engine was on. For each second that has a reading in that window, some log says that the engine was off, or doesn't say and is vouched for.
-- Given each log's words about each engine, an engine is taken to be on between them just from an "on" until its next word, where that's at most 10 minutes later. No cell has a reading whose window has any of that time, from any log, whatever is vouched for.
+- Given each log's words about each engine, an engine is taken to be on between them just where it has said "on" and not "off" since, and speaks again within 10 minutes of that "on". No cell has a reading whose window has any of that time, from any log, whatever is vouched for.
 - No cell has a reading that you struck out, or one whose window has a change of tack, a silence of over 15 seconds, or two headings that are further apart than the widest turn. The headings are those that were logged first in each second.
 - Merging logs leaves one reading for each second that was logged, with the boat speed, wind and heading of the first. Vouching changes nothing but an unknown engine. That merging doesn't put other readings under engine is only tested.
 - Calibration keeps a reading's time, engine and heading. It scales each speed by its own percentage, to the nearest hundredth of a knot, adds the offset to the wind angle, and works out true wind from those three. The trigonometry of true wind, and so which tack a reading is on, is only tested.

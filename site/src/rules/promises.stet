@@ -168,6 +168,8 @@ pub proof fn no_cell_has_a_turn_that_was_logged(
 
   // The first reading of each second has a sample with its heading, which the sieve has judged.
   prove every sample in counted { is_clear(passage.samples, sample, limits) }
+
+  // This ties each sample's heading to the log's own.
   prove every given in logged {
     if is_first_logged(given, logged) {
       any sample in passage.samples {

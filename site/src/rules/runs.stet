@@ -55,7 +55,6 @@ pub fn runs_between(words: [Word]) -> List<Run> {
       }
     }
 
-    invariant every run in runs { run.from < run.until }
     invariant every run in runs {
       every second in run.from..run.until { is_running(in_order, second) }
     }
