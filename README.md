@@ -27,11 +27,19 @@ It opens on a simulated regatta, whose wind vane is twisted on purpose. Press **
 
 **The page guesses which columns are engines, and doesn't ask.** Each CSV log's card names those that it hears, under any of the log's headers, or says that there's none and where to add one. Check that: if "RPM" is 0 and a column called "Diesel" says 1800, the readings count until you add that column.
 
-**Each kept reading counts in exactly one cell,** that of the nearest wind speed and the nearest angle. A tie goes to the higher. The outermost rows and columns reach as far out as they do in, and a reading beyond them is discarded as off the table. Each second counts once, so a day that's pasted twice does no harm.
+**Each kept reading counts in exactly one cell,** that of the nearest wind speed and the nearest of that wind's angles. A tie goes to the higher. The outermost rows and columns reach as far out as they do in, and a column also reaches to 10° beyond its beat and its run, inclusive. A reading beyond that is discarded as off the table. Each second counts once, so a day that's pasted twice does no harm.
+
+**Each wind may have a beat angle, from 20° to 55°, and a run angle, from 130° to 180°,** in tenths. Their cells are like any other, and are shown in the rows Beat and Run, with their angle and speed made good. If one is at a row's angle, there's one cell, which both rows show and each file has once. Giving a wind such an angle loses no reading, and changes no other wind's cells. The angles are saved, and go when their wind does. There are three ways to set them:
+
+- Type or clear them under **Rows and columns**.
+- Give an old polar, which replaces them all. Of each wind's targets that get no row, the one in the beat's range that makes the most good gives its beat, and likewise its run. A tie goes to the higher angle.
+- Press **Use the angles I sailed**. It takes each wind's readings in the beat's range that are kept or only off the table, from both tacks. Their 50th percentile angle, to the nearest degree with halves up, becomes the beat if its cell would then be measured. Runs are done likewise, and the page says what moved.
+
+**An exported polar, given back, loses no target, row, column, or beat or run angle,** even a blank one, so long as it still has its `!` comments.
 
 **A cell with too few readings keeps its old target or stays blank, and is marked either way,** on the page and in both files that have targets.
 
-**No old target is left out without a warning.** Whenever old targets have no cell, Targets and Export say how many, and **Rows and columns** can bring them in. They also warn if the old polar has two speeds for one cell, of which the first is used.
+**No old target is left out without a warning.** Whenever old targets have no cell, Targets and Export say how many, and **Rows and columns** can bring them in. They also warn if the old polar has two speeds for one cell, of which the first is used. The one exception is the old polar's beat or run for a wind, while that wind's is measured at another angle. That cell's evidence then compares the two.
 
 **A log that can't be used doesn't hold up the table or the downloads.** While one is lost or gives no readings, Targets and Export name it in a warning, since the table is made without its readings and may be missing its record of the engine.
 
@@ -48,7 +56,11 @@ Where the brief was silent, these were decided:
 - A column's unit is taken from its name, or from a row of units under the names. Knots, m/s, km/h, mph and radians are known. Otherwise an angle is in degrees, and a speed is in the unit that's chosen for the log's first day, which starts as knots.
 - A row with more values than its header has names gives no reading, since its values may have moved.
 - A target is always a speed that the boat sailed, from both tacks together. Nothing is smoothed or adjusted to the middle of a cell, so the evidence shows where in the cell its readings lie.
-- An old target is kept only for its exact wind and angle, so the table takes on the old polar's rows and columns. A polar that this page exported brings back all of its table's, even blank ones, so long as it still has its `!` comments. In any other, an angle that fewer than half of the winds have gets no row.
+- An old target is kept only for its exact wind and angle, so the table takes on the old polar's rows and columns. Unless this page exported the polar, an angle that fewer than half of the winds have gets no row.
+- A polar with too few or too many rows or columns for a table leaves the present ones, and its beats and runs come from its targets that have none of those rows. So do those of a polar that was saved before there were beats and runs, though they aren't put in the table until you give it again. **Use none** leaves the table's angles as they are.
+- Speeds made good are compared as they're shown, in hundredths of a knot. The best upwind and downwind are chosen among all of a wind's targets in the table, and the page says when one is old.
+- A column's reach has no holes, and takes in 10° on both sides of a beat or run. That only shows in an odd table, such as one whose rows are all above its run.
+- **Use the angles I sailed** settles the beats and then the runs. So if no row lies between the two, a new run can take readings from a new beat.
 - In an old polar whose columns are only parted by spaces, a missing target has to be written as 0.
 - A time with no zone is taken as UTC. A date has to have its year first, unless it's a Unix time or a spreadsheet's day number.
 - True wind is relative to the water, and ignores leeway, heel and the height of the mast. There's no compass correction, since a constant one changes no target.
