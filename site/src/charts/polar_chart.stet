@@ -83,7 +83,7 @@ pub view PolarChart() {
 }
 
 view Curve(column: Size) {
-  live cells = pipeline.polar.column(column)
+  live cells: List<Cell> = pipeline.polar.columns[column]
 
   <g class="curve" class.chosen={column == focus.cell.place.column} style.--hue={hue_of(column)}>
     <path class="solid" d={@scale.curve(@cells, it => it.target.speed(), are_measured)}/>
@@ -91,7 +91,7 @@ view Curve(column: Size) {
       class="dashed"
       d={@scale.curve(@cells, it => it.target.speed(), (a, b) => not are_measured(a, b))}
     />
-    for cell in @cells key cell.place.row {
+    for cell in @cells key cell.angle {
       speed = cell.target.speed() else continue
       point = @scale.point(cell.angle, speed)
       <circle

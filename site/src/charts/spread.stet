@@ -38,7 +38,8 @@ fn dots(samples: [Sample], tack: Tack, winds: Edges, angles: Edges) -> Text {
 
 pub view Spread(cell: Cell, samples: [Sample]) {
   winds = edges_of(pipeline.grid.winds, cell.place.column, 100_000)
-  angles = edges_of(pipeline.grid.angles, cell.place.row, 1800)
+  row = pipeline.grid.angles.marks.find(cell.angle) else return
+  angles = edges_of(pipeline.grid.angles, row, 1800)
 
   <svg
     class="spread"

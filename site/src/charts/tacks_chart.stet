@@ -34,7 +34,7 @@ view Side(tack: Tack) {
       class="mirrored"
       d={scale.curve(focus.column, it => it.on(tack).speed, (_, _) => true, side: -side)}
     />
-    for cell in focus.column key cell.place.row {
+    for cell in focus.column key cell.angle {
       speed = cell.on(tack).speed else continue
       point = scale.point(side * cell.angle, speed)
       <circle class.current={cell.place == focus.cell.place} cx={point.x} cy={point.y} r="4"/>

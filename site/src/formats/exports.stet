@@ -137,11 +137,11 @@ fn WindRow.new(wind: Mark, cells: [Cell]) -> WindRow {
 fn wind_rows(polar: Polar, grid: Grid) -> List<WindRow> {
   claim result.size == grid.winds.marks.size
   claim every column, row in result {
-    row.wind == grid.winds.marks[column] and row.lists(polar.cells_in_column(column))
+    row.wind == grid.winds.marks[column] and row.lists(polar.columns[column])
   }
 
   var rows = List<WindRow>()
-  for column, wind in grid.winds.marks { rows.push(WindRow(wind, polar.column(column))) }
+  for column, wind in grid.winds.marks { rows.push(WindRow(wind, polar.columns[column])) }
   rows
 }
 
@@ -151,23 +151,22 @@ pub proof fn the_polar_for_routing_marks_each_thin_cell(
   grid: Grid,
   old_polar: [OldTarget],
   method: Method,
-  place: Place,
+  column: Size,
 ) {
-  require place.row < grid.angles.marks.size, place.column < grid.winds.marks.size
+  require column < grid.winds.marks.size
 
   spec polar = Polar(bins, grid, old_polar, method)
-  spec target = polar.rows[place.row][place.column].target
-  spec angle = grid.angles.marks[place.row]
   claim if wind_rows(polar, grid) returns rows {
-    written = rows[place.column]
-    written.wind == grid.winds.marks[place.column]
-      and written.old.has(angle) == (target is :old(_))
-      and written.blank.has(angle) == (target is :blank)
-      and (written.old.has(angle) or written.blank.has(angle))
-        == (bins.at(place).size < method.least_readings)
-      and every speed: Int {
-        written.pairs.has((angle, speed)) == (target.speed() == some(speed))
-      }
+    written = rows[column]
+    written.wind == grid.winds.marks[column] and every cell in polar.columns[column] {
+      written.old.has(cell.angle) == (cell.target is :old(_))
+        and written.blank.has(cell.angle) == (cell.target is :blank)
+        and (written.old.has(cell.angle) or written.blank.has(cell.angle))
+          == (bins.at(Place { column, angle: cell.angle }).size < method.least_readings)
+        and every speed: Int {
+          written.pairs.has((cell.angle, speed)) == (cell.target.speed() == some(speed))
+        }
+    }
   }
 }
 
@@ -201,12 +200,12 @@ pub fn router_file(polar: Polar, grid: Grid) -> Text {
 fn cell_named(judged: Judged, grid: Grid) -> (Mark, Mark)? {
   claim if judged.verdict != :kept { result is none }
   claim if result is some((wind, angle)) {
-    grid.winds.marks.has(wind) and grid.angles.marks.has(angle)
+    any column, mark in grid.winds.marks { mark == wind and grid.has(Place { column, angle }) }
   }
 
   if judged.verdict != :kept { return none }
   place = try grid.place_of(judged.sample)
-  (grid.winds.marks[place.column], grid.angles.marks[place.row])
+  (grid.winds.marks[place.column], place.angle)
 }
 
 // The readings that name a cell are the very ones that the table counted in it.
@@ -215,9 +214,9 @@ pub proof fn the_file_of_readings_names_the_cells_that_counted_them(
   grid: Grid,
   place: Place,
 ) {
-  require place.row < grid.angles.marks.size, place.column < grid.winds.marks.size
+  require grid.has(place)
 
-  spec headings = (grid.winds.marks[place.column], grid.angles.marks[place.row])
+  spec headings = (grid.winds.marks[place.column], place.angle)
   claim all.filter(it => cell_named(it, grid) == some(headings)).map(it => it.sample)
     == Bins(all, grid).at(place)
 }

@@ -66,7 +66,8 @@ pub fn Axis.find(self, value: Mark) -> Size? {
 
 pub data Grid { winds: Axis, angles: Axis }
 
-pub data Place { row: Size, column: Size }
+// A cell is known by its wind's column and its angle.
+pub data Place { column: Size, angle: Mark }
 
 pub const usual_winds: List<Mark> = [6, 8, 10, 12, 14, 16, 20].map(it => it * knot)
 
@@ -80,21 +81,23 @@ pub fn Grid.usual() -> Grid {
   }
 }
 
+pub fn Grid.has(self, place: Place) -> Bool {
+  place.column < @winds.marks.size and @angles.marks.has(place.angle)
+}
+
 // Both tacks share a row.
 pub fn Grid.place_of(self, sample: Sample) -> Place? {
-  claim every row in 0..@angles.marks.size {
+  claim every row, angle in @angles.marks {
     every column in 0..@winds.marks.size {
-      (result == some(Place { row, column }))
+      (result == some(Place { column, angle }))
         == (@angles.holds(row, sample.true_angle.abs()) and @winds.holds(column, sample.true_speed))
     }
   }
 
-  claim if result is some(place) {
-    place.row < @angles.marks.size and place.column < @winds.marks.size
-  }
+  claim if result is some(place) { @has(place) }
 
   Place {
-    row: try @angles.find(sample.true_angle.abs()),
     column: try @winds.find(sample.true_speed),
+    angle: @angles.marks[try @angles.find(sample.true_angle.abs())],
   }
 }

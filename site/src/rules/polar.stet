@@ -115,15 +115,14 @@ pub spec fn is_faithful(
 }
 
 fn cell_at(place: Place, bins: Bins, grid: Grid, old_polar: [OldTarget], method: Method) -> Cell {
-  require place.row < grid.angles.marks.size and place.column < grid.winds.marks.size
+  require place.column < grid.winds.marks.size
   claim result.place == place
-  claim result.wind == grid.winds.marks[place.column]
-    and result.angle == grid.angles.marks[place.row]
+  claim result.wind == grid.winds.marks[place.column] and result.angle == place.angle
   claim is_faithful(result, bins.at(place), old_polar, method)
   claim result.old_speed == old_speed_at(old_polar, result.wind, result.angle)
   claim if result.target is :old(speed) { result.old_speed == some(speed) }
 
-  (wind, angle) = (grid.winds.marks[place.column], grid.angles.marks[place.row])
+  (wind, angle) = (grid.winds.marks[place.column], place.angle)
   samples = bins.at(place)
   old_speed = old_speed_at(old_polar, wind, angle)
   target: Target = match (finding_in(samples, method).speed, old_speed) {
@@ -144,14 +143,14 @@ fn cell_at(place: Place, bins: Bins, grid: Grid, old_polar: [OldTarget], method:
   }
 }
 
-// There's a row for each angle, with a cell for each wind speed.
-pub data Polar { rows: List<List<Cell>> }
+// There's a column for each wind speed, with its cells in rising order of angle.
+pub data Polar { columns: List<List<Cell>> }
 
 pub fn Polar.new(bins: Bins, grid: Grid, old_polar: [OldTarget], method: Method) -> Polar {
-  claim result.rows.size == grid.angles.marks.size
-  claim every row, cells in result.rows {
-    cells.size == grid.winds.marks.size and every column, cell in cells {
-      cell.place == Place { row, column }
+  claim result.columns.size == grid.winds.marks.size
+  claim every column, cells in result.columns {
+    cells.size == grid.angles.marks.size and every row, cell in cells {
+      cell.place == Place { column, angle: cell.angle }
         and cell.wind == grid.winds.marks[column]
         and cell.angle == grid.angles.marks[row]
         and is_faithful(cell, bins.at(cell.place), old_polar, method)
@@ -160,27 +159,24 @@ pub fn Polar.new(bins: Bins, grid: Grid, old_polar: [OldTarget], method: Method)
     }
   }
 
-  var rows = List<List<Cell>>()
-  for row in 0..grid.angles.marks.size {
+  var columns = List<List<Cell>>()
+  for column in 0..grid.winds.marks.size {
     var cells = List<Cell>()
-    for column in 0..grid.winds.marks.size {
-      cells.push(cell_at(Place { row, column }, bins, grid, old_polar, method))
+    for angle in grid.angles.marks {
+      cells.push(cell_at(Place { column, angle }, bins, grid, old_polar, method))
     }
 
-    rows.push(cells)
+    columns.push(cells)
   }
 
-  Polar { rows }
+  Polar { columns }
 }
 
-pub fn Polar.cells(self) -> List<Cell> { @rows.flat_map(cells => cells) }
-
-pub spec fn Polar.cells_in_column(self, column: Size) -> [Cell] {
-  @rows.filter_map(cells => cells.get(column))
+// Each cell once, by angle and then by wind.
+pub fn Polar.cells(self) -> List<Cell> {
+  @columns.flat_map(cells => cells).sorted_by(cell => cell.angle)
 }
 
-pub fn Polar.column(self, column: Size) -> List<Cell> {
-  claim result == @cells_in_column(column)
-
-  @rows.map(cells => cells[column])
+pub fn Polar.at(self, place: Place) -> Cell? {
+  (try @columns.get(place.column)).first_where(cell => cell.angle == place.angle)
 }

@@ -53,14 +53,14 @@ test "a cell is measured, keeps its old target or stays blank" {
 }
 
 test "each tack needs enough readings of its own to be compared" {
-  cell = small_polar(Method { percentile: 75, least_readings: 2 }).rows[0][0]
+  cell = small_polar(Method { percentile: 75, least_readings: 2 }).columns[0][0]
   expect (cell.port.speed, cell.starboard.speed, cell.starboard_lead()) == (520, 540, 20)
-  stricter = small_polar(Method { percentile: 75, least_readings: 4 }).rows[0][0]
+  stricter = small_polar(Method { percentile: 75, least_readings: 4 }).columns[0][0]
   expect stricter.target == :measured(520) and stricter.starboard_lead() is none
 }
 
 test "the best angle is among the measured cells, and makes good its cosine" {
-  cells = small_polar(Method { percentile: 75, least_readings: 2 }).column(0)
+  cells = small_polar(Method { percentile: 75, least_readings: 2 }).columns[0]
   expect best_of(cells, :upwind).map(it => (it.cell.angle, it.made_good)) == some((450, 368))
   expect best_of(cells, :downwind) is none
   expect best_of([Cell { ..cells[0], target: :old(600) }], :upwind) is none

@@ -191,8 +191,7 @@ pub proof fn each_kept_reading_counts_in_one_cell(
   claim every judged in all {
     if judged.verdict == :kept {
       grid.place_of(judged.sample) is some(home)
-        and home.row < grid.angles.marks.size
-        and home.column < grid.winds.marks.size
+        and grid.has(home)
         and every place: Place { bins.at(place).has(judged.sample) == (place == home) }
     }
   }
@@ -210,11 +209,11 @@ pub proof fn an_old_target_is_in_the_table_or_is_warned_of(
 
   spec polar = Polar(bins, grid, old_polar, method)
   spec fate = fate_of(known, old_polar, grid)
-  claim (fate != :has_no_cell) == any cells in polar.rows {
+  claim (fate != :has_no_cell) == any cells in polar.columns {
     any cell in cells { cell.wind == known.wind and cell.angle == known.angle }
   }
 
-  claim every cells in polar.rows {
+  claim every cells in polar.columns {
     every cell in cells {
       if cell.wind == known.wind and cell.angle == known.angle {
         (fate == :has_a_cell) == (cell.old_speed == some(Int(known.speed)))

@@ -16,18 +16,26 @@ pub table Stage | title: Str {
 
 pub var stage = Stage.targets
 
-var chosen_place: Place? = none
+// The row and the column that she picked.
+var chosen: (Size, Size)? = none
 
 // Until she picks a cell, or if hers has left the table, it's the one with the most readings.
-pub live cell: Cell = pipeline.cells.first_where(it => some(it.place) == @chosen_place)
+pub live cell: Cell = chosen_cell()
   else pipeline.cells.max_by(it => it.count)
   else panic("a table has at least four cells")
 
-pub live column = pipeline.polar.column(@cell.place.column)
+pub live column: List<Cell> = pipeline.polar.columns[@cell.place.column]
 
-pub fn choose_cell(place: Place) { @chosen_place = place }
+fn chosen_cell() -> Cell? {
+  picked = try @chosen
+  pipeline.cell_in(picked.0, picked.1)
+}
 
-pub fn choose_column(column: Size) { @chosen_place = Place { row: @cell.place.row, column } }
+pub fn choose_cell(place: Place) {
+  @chosen = pipeline.grid.angles.marks.find(place.angle).map(row => (row, place.column))
+}
+
+pub fn choose_column(column: Size) { choose_cell(Place { column, angle: @cell.angle }) }
 
 pub fn go_to(stage: Stage) { @stage = stage }
 

@@ -1,9 +1,9 @@
 // Joins the stages together. Each is worked out again only when what it reads has changed.
 import ./workspace
 import ../rules/bins { Bins }
-import ../rules/grid { Axis, Grid }
+import ../rules/grid { Axis, Grid, Place }
 import ../rules/percentile { percentile }
-import ../rules/polar { Polar, fate_of }
+import ../rules/polar { Cell, Polar, fate_of }
 import ../rules/sieve { Verdict, sift }
 import ../rules/sources { merge }
 import ../rules/vane { CloseHauled }
@@ -44,3 +44,7 @@ pub live better_vane = match @close_hauled.even_offset(@calibration) {
 }
 
 pub fn count_of(verdict: Verdict) -> Int { @verdict_counts[Int(verdict)] }
+
+pub fn cell_in(row: Size, column: Size) -> Cell? {
+  @polar.at(Place { column, angle: try @grid.angles.marks.get(row) })
+}

@@ -28,7 +28,7 @@ pub view Matrix(label: Str, content: view(Cell)) {
   <data_table.Table table={@table} label={label} cards={false} class="matrix pin-first">
     view cell(record, field) {
       if field.to_int() is some(column) {
-        found = pipeline.polar.rows.get(record.row)?.get(column) else return
+        found = pipeline.cell_in(record.row, column) else return
         content(found)
       } else {
         {record.angle}
