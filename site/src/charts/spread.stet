@@ -1,6 +1,5 @@
 // Shows where a cell's readings lie between its edges. If they crowd to one side, the target really
 // describes a slightly different wind than its heading says.
-import ../rules/grid { Axis }
 import ../rules/polar { Cell }
 import ../rules/wind { Sample, Tack }
 import ../show
@@ -12,11 +11,8 @@ const most_dots = 1500
 
 data Edges { low: Int, high: Int }
 
-fn edges_of(axis: Axis, index: Size, most: Int) -> Edges {
-  Edges {
-    low: max(axis.twice_floor(index) / 2, 0),
-    high: min(axis.twice_ceiling(index).ceil_div(2), most),
-  }
+fn edges_of(twice: (Int, Int), most: Int) -> Edges {
+  Edges { low: max(twice.0 / 2, 0), high: min(twice.1.ceil_div(2), most) }
 }
 
 fn Edges.place(self, value: Int, length: F64) -> F64 {
@@ -37,9 +33,9 @@ fn dots(samples: [Sample], tack: Tack, winds: Edges, angles: Edges) -> Text {
 }
 
 pub view Spread(cell: Cell, samples: [Sample]) {
-  winds = edges_of(pipeline.grid.winds, cell.place.column, 100_000)
-  row = pipeline.grid.angles.marks.find(cell.angle) else return
-  angles = edges_of(pipeline.grid.angles, row, 1800)
+  (grid, column) = (pipeline.grid, cell.place.column)
+  winds = edges_of((grid.winds.twice_floor(column), grid.winds.twice_ceiling(column)), 100_000)
+  angles = edges_of(grid.twice_edges(cell.place), 1800)
 
   <svg
     class="spread"

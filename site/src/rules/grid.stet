@@ -1,8 +1,12 @@
 // The table's rows and columns, and which cell a reading falls in.
+import ./course { Course, OwnAngles }
 import ./units { degree, knot }
 import ./wind { Sample }
 
 pub const most_marks = 60
+
+// How far a column reaches beyond its beat and its run.
+const own_reach = 10 * degree
 
 pub type Mark = Int where 0 <= it <= 100_000
 
@@ -64,7 +68,26 @@ pub fn Axis.find(self, value: Mark) -> Size? {
   none
 }
 
-pub data Grid { winds: Axis, angles: Axis }
+// The same, however far away the value is.
+fn Axis.nearest(self, value: Mark) -> Mark {
+  claim @marks.has(result) and every mark in @marks { is_as_near(result, mark, value) }
+
+  within = value.clamp(@marks[0], @marks[@marks.size - 1])
+  @marks[@find(within) else panic("an axis reaches all that's between its marks")]
+}
+
+// Of two marks that are as far from a value, the higher counts as nearer.
+pub spec fn is_as_near(mark: Int, other: Int, value: Int) -> Bool {
+  (mark - value).abs() < (other - value).abs()
+    or ((mark - value).abs() == (other - value).abs() and mark >= other)
+}
+
+fn nearer(a: Mark, b: Mark, value: Mark) -> Mark {
+  if 2 * value < a + b { min(a, b) } else { max(a, b) }
+}
+
+// Every wind has a cell at each of `angles`, which are the rows, and at its `own`.
+pub data Grid { winds: Axis, angles: Axis, own: OwnAngles = OwnAngles {} }
 
 // A cell is known by its wind's column and its angle.
 pub data Place { column: Size, angle: Mark }
@@ -81,23 +104,110 @@ pub fn Grid.usual() -> Grid {
   }
 }
 
-pub fn Grid.has(self, place: Place) -> Bool {
-  place.column < @winds.marks.size and @angles.marks.has(place.angle)
+// Whether a place is its wind's beat or its run. It may be on a row too.
+pub fn Grid.course_at(self, place: Place) -> Course? {
+  require place.column < @winds.marks.size
+  claim every course: Course {
+    (result == some(course)) == (@own.get(@winds.marks[place.column], course) == some(place.angle))
+  }
+
+  Course.all.first_where(it => @own.get(@winds.marks[place.column], it) == some(place.angle))
 }
 
-// Both tacks share a row.
+pub spec fn Grid.has(self, place: Place) -> Bool {
+  place.column < @winds.marks.size
+    and (@angles.marks.has(place.angle)
+      or @own.get(@winds.marks[place.column], :beat) == some(place.angle)
+      or @own.get(@winds.marks[place.column], :run) == some(place.angle))
+}
+
+pub spec fn is_rising(marks: [Mark]) -> Bool {
+  every later in 0..marks.size {
+    every earlier in 0..later { marks[earlier] < marks[later] }
+  }
+}
+
+// A column's angles, once each.
+pub fn Grid.angles_in(self, column: Size) -> List<Mark> {
+  require column < @winds.marks.size
+  claim is_rising(result)
+  claim every angle: Mark { result.has(angle) == @has(Place { column, angle }) }
+
+  wind = @winds.marks[column]
+  with_mark(with_mark(@angles.marks, @own.get(wind, :beat)), @own.get(wind, :run))
+}
+
+fn with_mark(marks: [Mark], extra: Mark?) -> List<Mark> {
+  proved require is_rising(marks)
+  claim is_rising(result)
+  claim every mark: Mark { result.has(mark) == (marks.has(mark) or extra == some(mark)) }
+
+  var all: List<Mark> = marks
+  if extra is some(mark) and not marks.has(mark) {
+    all.insert(marks.find_where(it => it > mark) else marks.size, mark)
+  }
+
+  all
+}
+
+// A column reaches from the lowest angle that its rows, beat or run do, up to the highest.
+pub spec fn Grid.reaches(self, wind: Mark, angle: Int) -> Bool {
+  (2 * angle >= @angles.twice_floor(0)
+      or any course: Course { @own.get(wind, course) is some(own) and angle >= own - 100 })
+    and (2 * angle < @angles.twice_ceiling(@angles.marks.size - 1)
+      or any course: Course { @own.get(wind, course) is some(own) and angle <= own + 100 })
+}
+
+pub spec fn Grid.holds(self, place: Place, angle: Int) -> Bool {
+  @has(place) and @reaches(@winds.marks[place.column], angle) and every other: Mark {
+    if @has(Place { column: place.column, angle: other }) { is_as_near(place.angle, other, angle) }
+  }
+}
+
+// The angle of the column's cell that takes in an angle that was sailed.
+fn Grid.angle_for(self, column: Size, sailed: Mark) -> Mark? {
+  require column < @winds.marks.size
+  claim every angle: Mark {
+    (result == some(angle)) == @holds(Place { column, angle }, sailed)
+  }
+
+  claim (result is not none) == @reaches(@winds.marks[column], sailed)
+
+  var nearest = @angles.nearest(sailed)
+  var is_too_low = 2 * sailed < @angles.twice_floor(0)
+  var is_too_high = 2 * sailed >= @angles.twice_ceiling(@angles.marks.size - 1)
+  for course in Course.all {
+    own = @own.get(@winds.marks[column], course) else continue
+    nearest = nearer(nearest, own, sailed)
+    is_too_low = is_too_low and sailed < own - own_reach
+    is_too_high = is_too_high and sailed > own + own_reach
+  }
+
+  if is_too_low or is_too_high { none } else { nearest }
+}
+
+// Both tacks share a cell.
 pub fn Grid.place_of(self, sample: Sample) -> Place? {
-  claim every row, angle in @angles.marks {
-    every column in 0..@winds.marks.size {
-      (result == some(Place { column, angle }))
-        == (@angles.holds(row, sample.true_angle.abs()) and @winds.holds(column, sample.true_speed))
-    }
+  claim every place: Place {
+    (result == some(place))
+      == (@winds.holds(place.column, sample.true_speed) and @holds(place, sample.true_angle.abs()))
   }
 
-  claim if result is some(place) { @has(place) }
+  column = try @winds.find(sample.true_speed)
+  Place { column, angle: try @angle_for(column, sample.true_angle.abs()) }
+}
 
-  Place {
-    column: try @winds.find(sample.true_speed),
-    angle: @angles.marks[try @angles.find(sample.true_angle.abs())],
+// Twice the angles at a cell's lower and upper edges.
+pub fn Grid.twice_edges(self, place: Place) -> (Int, Int) {
+  angles = @angles_in(place.column)
+  var floor = @angles.twice_floor(0), ceiling = @angles.twice_ceiling(@angles.marks.size - 1)
+  for course in Course.all {
+    own = @own.get(@winds.marks[place.column], course) else continue
+    floor = min(floor, 2 * (own - own_reach))
+    ceiling = max(ceiling, 2 * (own + own_reach))
   }
+
+  if angles.last_where(it => it < place.angle) is some(below) { floor = below + place.angle }
+  if angles.first_where(it => it > place.angle) is some(above) { ceiling = place.angle + above }
+  (floor, ceiling)
 }

@@ -1,5 +1,6 @@
 // Turns each cell's readings into a target, or falls back on the old polar.
 import ./bins { Bins }
+import ./course { Course }
 import ./grid { Grid, Mark, Place }
 import ./percentile { Percentile, is_percentile, percentile }
 import ./units { Speed }
@@ -29,6 +30,7 @@ pub data Cell {
   place: Place,
   wind: Mark,
   angle: Mark,
+  course: Course?,
   count: Size,
   target: Target,
   old_speed: Int?,
@@ -116,7 +118,7 @@ pub spec fn is_faithful(
 
 fn cell_at(place: Place, bins: Bins, grid: Grid, old_polar: [OldTarget], method: Method) -> Cell {
   require place.column < grid.winds.marks.size
-  claim result.place == place
+  claim result.place == place and result.course == grid.course_at(place)
   claim result.wind == grid.winds.marks[place.column] and result.angle == place.angle
   claim is_faithful(result, bins.at(place), old_polar, method)
   claim result.old_speed == old_speed_at(old_polar, result.wind, result.angle)
@@ -135,6 +137,7 @@ fn cell_at(place: Place, bins: Bins, grid: Grid, old_polar: [OldTarget], method:
     place,
     wind,
     angle,
+    course: grid.course_at(place),
     count: samples.size,
     target,
     old_speed,
@@ -149,10 +152,11 @@ pub data Polar { columns: List<List<Cell>> }
 pub fn Polar.new(bins: Bins, grid: Grid, old_polar: [OldTarget], method: Method) -> Polar {
   claim result.columns.size == grid.winds.marks.size
   claim every column, cells in result.columns {
-    cells.size == grid.angles.marks.size and every row, cell in cells {
+    cells.size == grid.angles_in(column).size and every at, cell in cells {
       cell.place == Place { column, angle: cell.angle }
         and cell.wind == grid.winds.marks[column]
-        and cell.angle == grid.angles.marks[row]
+        and cell.angle == grid.angles_in(column)[at]
+        and cell.course == grid.course_at(cell.place)
         and is_faithful(cell, bins.at(cell.place), old_polar, method)
         and cell.old_speed == old_speed_at(old_polar, cell.wind, cell.angle)
         and if cell.target is :old(speed) { cell.old_speed == some(speed) }
@@ -162,7 +166,7 @@ pub fn Polar.new(bins: Bins, grid: Grid, old_polar: [OldTarget], method: Method)
   var columns = List<List<Cell>>()
   for column in 0..grid.winds.marks.size {
     var cells = List<Cell>()
-    for angle in grid.angles.marks {
+    for angle in grid.angles_in(column) {
       cells.push(cell_at(Place { column, angle }, bins, grid, old_polar, method))
     }
 

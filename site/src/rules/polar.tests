@@ -61,7 +61,7 @@ test "each tack needs enough readings of its own to be compared" {
 
 test "the best angle is among the measured cells, and makes good its cosine" {
   cells = small_polar(Method { percentile: 75, least_readings: 2 }).columns[0]
-  expect best_of(cells, :upwind).map(it => (it.cell.angle, it.made_good)) == some((450, 368))
-  expect best_of(cells, :downwind) is none
-  expect best_of([Cell { ..cells[0], target: :old(600) }], :upwind) is none
+  expect best_of(cells, :beat).map(it => (it.cell.angle, it.made_good)) == some((450, 368))
+  expect best_of(cells, :run) is none
+  expect best_of([Cell { ..cells[0], target: :old(600) }], :beat) is none
 }

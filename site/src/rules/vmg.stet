@@ -1,10 +1,6 @@
 // Velocity made good is the part of a boat's speed that's straight toward the wind or away from it.
+import ./course { Course }
 import ./polar { Cell }
-
-pub table Course | label: Str      | toward_wind: F64 {
-  upwind         | "Best upwind"   | 1.0
-  downwind       | "Best downwind" | -1.0
-}
 
 pub data Best { cell: Cell, made_good: Int }
 

@@ -4,9 +4,10 @@ import ./evidence { Evidence, Spells }
 import ./matrix { Matrix, name_of }
 import ./table_setup { SetupButtons }
 import ../charts/polar_chart { PolarChart, WindPicker }
+import ../rules/course { Course }
 import ../rules/polar { Cell }
 import ../rules/sieve { Verdict }
-import ../rules/vmg { Course, best_of }
+import ../rules/vmg { best_of }
 import ../show
 import ../state/focus
 import ../state/pipeline
@@ -109,7 +110,7 @@ view Aside() {
     <dl class="best">
       for course in Course.all {
         best = best_of(focus.column, course) else continue
-        <dt>{course.label}</dt>
+        <dt>"Best {course.direction}"</dt>
         <dd>
           <b>"{show.angle_mark(best.cell.angle)}°"</b>
           <small>"{show.knots(best.made_good)} kn made good"</small>
