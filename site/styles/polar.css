@@ -18,6 +18,8 @@
 
 .cell b { font-size: 1rem; font-weight: 620; }
 .cell small { font-size: 0.72rem; color: var(--muted-foreground); }
+.cell .angle { font-weight: 650; }
+.cell.measured :is(.angle, .made-good) { color: var(--foreground); }
 .cell:hover { box-shadow: inset 0 0 0 1.5px var(--ring); }
 .cell[aria-pressed="true"] { box-shadow: inset 0 0 0 2px var(--foreground); }
 .cell.measured, .swatch.measured { background: color-mix(in srgb, #1aa3cc var(--tint, 30%), transparent); }
@@ -26,6 +28,12 @@
 .cell.blank, .swatch.blank { background: none; color: var(--muted-foreground); }
 .swatch.old { border: 1px solid var(--old); }
 .swatch.blank { border: 1px dashed var(--input); }
+
+.own-angles { display: grid; grid-template-columns: repeat(auto-fill, minmax(3.3rem, 1fr)); gap: 6px; }
+.own-angles label { gap: 2px; font-size: 0.85rem; font-weight: 400; text-align: center; }
+.own-angles input { width: 100%; min-width: 0; padding-inline: 2px; text-align: center; }
+.own-angles > small { grid-column: 1 / -1; }
+.own-angles > small:not(.danger) { color: var(--muted-foreground); }
 
 /* The polar diagrams */
 

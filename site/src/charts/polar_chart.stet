@@ -61,6 +61,10 @@ fn are_measured(upper: Cell, lower: Cell) -> Bool {
 }
 
 pub view PolarChart() {
+  // A beat or a run that the old polar doesn't have makes no gap in its curve.
+  live old_cells =
+    focus.column.filter(it => it.old_speed is not none or pipeline.grid.angles.marks.has(it.angle))
+
   <svg
     class="rose"
     viewBox="-34 -272 356 566"
@@ -74,7 +78,7 @@ pub view PolarChart() {
       style.--hue={hue_of(focus.cell.place.column)}
       d={@scale.cloud(@chosen_samples)}
     />
-    <path class="old-curve" d={@scale.curve(focus.column, it => it.old_speed, (_, _) => true)}/>
+    <path class="old-curve" d={@scale.curve(@old_cells, it => it.old_speed, (_, _) => true)}/>
     for column in 0..pipeline.grid.winds.marks.size {
       if column != focus.cell.place.column { <Curve column={column}/> }
     }
@@ -101,7 +105,7 @@ view Curve(column: Size) {
         cy={point.y}
         r="4"
         role="presentation"
-        on.click={focus.choose_cell(cell.place)}
+        on.click={focus.choose_cell(cell)}
       />
     }
   </g>

@@ -1,5 +1,6 @@
 // Reads an old polar, in either of the layouts that routing programs use.
 import ./values { read_number, read_speed, tidy }
+import ../rules/course { Course }
 import ../rules/grid { Axis, Grid, Mark }
 import ../rules/polar { OldTarget }
 
@@ -36,6 +37,12 @@ fn Line.complaint(self, cell: Str, wanted: Str) -> Unreadable {
 
 pub fn read_angle_mark(text: Str) -> Mark? {
   Mark.of(try ((try read_number(text)) * 10.0).round().to_int(0, 1800))
+}
+
+// It's none unless it's in the course's range, and is a whole number of tenths.
+pub fn read_own_angle(text: Str, course: Course) -> Mark? {
+  angle = try read_angle_mark(text)
+  if course.allows(angle) and read_number(text) == some(F64(angle) / 10.0) { angle } else { none }
 }
 
 fn Line.wind(self, cell: Str) -> Mark {

@@ -90,3 +90,18 @@ test "a grid's targets are read in their own cells, or the grid is refused" (
     expect read_polar(text).targets == targets
   }
 }
+
+test read_own_angle {
+  "19.9", :beat   => none
+  "20", :beat     => 200
+  " 42,5 ", :beat => 425
+  "42.55", :beat  => none
+  "55.0", :beat   => 550
+  "55.04", :beat  => none
+  "150", :beat    => none
+  "129.96", :run  => none
+  "130", :run     => 1300
+  "180", :run     => 1800
+  "180.1", :run   => none
+  "deep", :run    => none
+}

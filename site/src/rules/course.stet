@@ -1,9 +1,9 @@
 // Beating and running, whose angles change with the wind.
 import ./grid { Mark }
 
-pub table Course | title: Str | direction: Str | toward_wind: F64 {
-  beat           | "Beat"     | "upwind"       | 1.0
-  run            | "Run"      | "downwind"     | -1.0
+pub table Course | title: Str | range: Str   | direction: Str | toward_wind: F64 {
+  beat           | "Beat"     | "20 to 55"   | "upwind"       | 1.0
+  run            | "Run"      | "130 to 180" | "downwind"     | -1.0
 }
 
 pub type BeatAngle = Int where 200 <= it <= 550
@@ -14,6 +14,12 @@ pub fn Course.allows(self, angle: Int) -> Bool {
     :beat => BeatAngle.of(angle) is not none
     :run => RunAngle.of(angle) is not none
   }
+}
+
+// The part of a speed that's straight toward the wind on a beat, or away from it on a run.
+pub fn Course.made_good(self, angle: Mark, speed: Int) -> Int {
+  share = @toward_wind * (F64(angle) / 10.0).to_radians().cos()
+  (F64(speed) * share).round().to_int_clamped(0, 100_000)
 }
 
 // The beat and run angles, by wind speed.
@@ -32,7 +38,8 @@ pub fn OwnAngles.set(edit self, wind: Mark, course: Course, angle: Mark) {
   require course.allows(angle)
   claim every other: Mark {
     every its: Course {
-      @get(other, its) == if other == wind and its == course { some(angle) } else { (old self).get(other, its) }
+      @get(other, its)
+        == if other == wind and its == course { some(angle) } else { (old self).get(other, its) }
     }
   }
 

@@ -211,3 +211,22 @@ pub fn Grid.twice_edges(self, place: Place) -> (Int, Int) {
   if angles.first_where(it => it > place.angle) is some(above) { ceiling = place.angle + above }
   (floor, ceiling)
 }
+
+// A row as it's shown, which has each wind's own angle or one of those that they share.
+pub type Row = own(Course) | shared(Size)
+
+pub fn Grid.rows(self) -> List<Row> {
+  var rows = List.filled_by(@angles.marks.size, index => Row.shared(index))
+  if @winds.marks.any(wind => @own.get(wind, :beat) is not none) { rows.insert(0, :own(:beat)) }
+  if @winds.marks.any(wind => @own.get(wind, :run) is not none) { rows.push(:own(:run)) }
+  rows
+}
+
+// The cell that a row shows in a column, if it has one there.
+pub fn Grid.place_in(self, row: Row, column: Size) -> Place? {
+  wind = try @winds.marks.get(column)
+  match row {
+    :own(course) => Place { column, angle: try @own.get(wind, course) }
+    :shared(index) => Place { column, angle: try @angles.marks.get(index) }
+  }
+}

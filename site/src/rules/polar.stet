@@ -51,6 +51,9 @@ pub fn Cell.gain(self) -> Int? {
   speed - (try @old_speed)
 }
 
+// What a beat's or a run's target makes good.
+pub fn Cell.made_good(self) -> Int? { (try @course).made_good(@angle, try @target.speed()) }
+
 pub fn speeds_of(samples: [Sample]) -> List<Int> { samples.map(it => Int(it.boat_speed)) }
 
 spec fn is_found_in(finding: Finding, samples: [Sample], method: Method) -> Bool {

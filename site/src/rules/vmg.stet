@@ -8,8 +8,7 @@ pub data Best { cell: Cell, made_good: Int }
 pub fn best_of(cells: [Cell], course: Course) -> Best? {
   candidates = cells.filter_map(cell => {
     :measured(speed) = cell.target else return none
-    share = course.toward_wind * (F64(cell.angle) / 10.0).to_radians().cos()
-    made_good = (F64(speed) * share).round().to_int_clamped(0, 100_000)
+    made_good = course.made_good(cell.angle, speed)
     if made_good > 0 { Best { cell, made_good } } else { none }
   })
 

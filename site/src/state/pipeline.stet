@@ -1,7 +1,7 @@
 // Joins the stages together. Each is worked out again only when what it reads has changed.
 import ./workspace
 import ../rules/bins { Bins }
-import ../rules/grid { Axis, Grid, Place }
+import ../rules/grid { Axis, Grid, Row }
 import ../rules/percentile { percentile }
 import ../rules/polar { Cell, Polar, fate_of }
 import ../rules/sieve { Verdict, sift }
@@ -16,10 +16,12 @@ pub live method = workspace.settings.method
 pub live old_polar = workspace.settings.old_polar
 live winds = workspace.settings.winds
 live angles = workspace.settings.angles
+live own_angles = workspace.settings.own_angles
 
 pub live grid = Grid {
   winds: Axis.of(@winds) else Grid.usual().winds,
   angles: Axis.of(@angles) else Grid.usual().angles,
+  own: @own_angles,
 }
 
 pub live track = merge(workspace.sources)
@@ -45,6 +47,4 @@ pub live better_vane = match @close_hauled.even_offset(@calibration) {
 
 pub fn count_of(verdict: Verdict) -> Int { @verdict_counts[Int(verdict)] }
 
-pub fn cell_in(row: Size, column: Size) -> Cell? {
-  @polar.at(Place { column, angle: try @grid.angles.marks.get(row) })
-}
+pub fn cell_in(row: Row, column: Size) -> Cell? { @polar.at(try @grid.place_in(row, column)) }

@@ -1,5 +1,6 @@
 // Everything that the navigator can adjust.
 import json { Json }
+import ../rules/course { OwnAngles }
 import ../rules/grid { Mark, usual_angles, usual_winds }
 import ../rules/polar { Method, OldTarget }
 import ../rules/sieve { Limits, Spell }
@@ -11,6 +12,7 @@ pub data Settings {
   struck: List<Spell> = [],
   winds: List<Mark> = usual_winds,
   angles: List<Mark> = usual_angles,
+  own_angles: OwnAngles = OwnAngles {},
   method: Method = Method {},
   old_polar: List<OldTarget> = [],
 }

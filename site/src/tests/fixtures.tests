@@ -114,3 +114,27 @@ pub fn ends_of(tab: BrowserTab, selector: Str) -> Text {
   points = (path.strip_prefix("M") else return "").split('L').list()
   "{points[0]} to {points[points.size - 1]}"
 }
+
+// Five minutes at a row a second, of which 238 readings are steady.
+pub fn steady(boat_speed: Str, wind_speed: Str, wind_angle: Str, from: Int = 0) -> Text {
+  header
+    + List
+      .filled_by(300, i => "{ten_o_clock + from + i},{boat_speed},{wind_speed},{wind_angle},90,0\n")
+      .join("")
+}
+
+// 6 knots at 42.0°, in about 8 knots of true wind.
+pub fn the_beat() -> Text { steady("6", "13.2", "24.3") }
+
+pub fn row_headings(tab: BrowserTab) -> Text { tab.texts(css(".matrix td:first-child")).join(" ") }
+
+// All that the cells of the `first` or the `last` row say.
+pub fn row_text(tab: BrowserTab, which: Str) -> Text {
+  tab.texts(css(".matrix tbody tr:{which}-child .cell > *")).join(" ")
+}
+
+pub fn type_heading(tab: BrowserTab, field: Str, text: Str) {
+  tab.click("Rows and columns…")
+  tab.type(field, text)
+  tab.click("Apply")
+}

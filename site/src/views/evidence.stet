@@ -50,7 +50,15 @@ pub view Evidence() {
   cell = focus.cell
 
   <section class="panel evidence" aria-label="Evidence">
-    <header><h2>{name_of(cell)}</h2></header>
+    <header>
+      <h2>{name_of(cell)}</h2>
+      if cell.course is some(course) {
+        <p>
+          {course.title}
+          if cell.made_good() is some(speed) { ", {show.knots(speed)} kn made good" }
+        </p>
+      }
+    </header>
     <p class="headline">
       match cell.target {
         :measured(speed) => <b>"{show.knots(speed)} kn"</b> <span class="badge primary">

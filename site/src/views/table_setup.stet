@@ -1,8 +1,9 @@
 // The dialogs that set the old polar, and the table's rows and columns.
 import uploads
 import widgets/dialog
-import ../formats/polar_file { read_angle_mark, read_polar }
+import ../formats/polar_file { read_angle_mark, read_own_angle, read_polar }
 import ../formats/values { read_speed }
+import ../rules/course { Course, OwnAngles }
 import ../rules/grid { Axis, Mark, most_marks }
 import ../show
 import ../state/pipeline
@@ -116,16 +117,42 @@ fn read_axis(text: Str, read_mark: fn(Str) -> Mark?) -> Axis? {
   Axis.of(marks)
 }
 
+// What's typed for each wind's beat and run.
+type Drafts = Map<(Mark, Course), Text>
+
+fn present_drafts() -> Drafts {
+  Map.of_pairs(
+    pipeline.cells.filter_map(it => ((it.wind, try it.course), show.angle_mark(it.angle)))
+  )
+}
+
+// It's none if any of these winds' angles is refused. Other winds' are dropped.
+fn read_drafts(drafts: Drafts, winds: [Mark]) -> OwnAngles? {
+  var own = OwnAngles {}
+  for wind in winds {
+    for course in Course.all {
+      text = drafts.get((wind, course)) else continue
+      if not text.is_blank() { own.set(wind, course, try read_own_angle(text, course)) }
+    }
+  }
+
+  own
+}
+
 view HeadingsDialog(on.close) {
   var winds = pipeline.grid.winds.marks.map(it => show.wind_mark(it)).join(" ")
   var angles = pipeline.grid.angles.marks.map(it => show.angle_mark(it)).join(" ")
+  var drafts = present_drafts()
   live wind_axis = read_axis(@winds, it => read_speed(it))
   live angle_axis = read_axis(@angles, read_angle_mark)
+  live listed_winds: List<Mark> = (@wind_axis else pipeline.grid.winds).marks
+  live own_angles = read_drafts(@drafts, @listed_winds)
 
   fn apply() {
     columns = @wind_axis else return
     rows = @angle_axis else return
-    workspace.adjust(it => (it.winds, it.angles) = (columns.marks, rows.marks))
+    own = @own_angles else return
+    workspace.adjust(it => (it.winds, it.angles, it.own_angles) = (columns.marks, rows.marks, own))
     on.close()
   }
 
@@ -147,9 +174,15 @@ view HeadingsDialog(on.close) {
         is_valid={@angle_axis is not none}
         text={edit @angles}
       />
+      for course in Course.all {
+        <OwnAngleFields course={course} winds={@listed_winds} drafts={edit @drafts}/>
+      }
       <footer>
         <button type="button" on.click={on.close()}>"Cancel"</button>
-        <button class="primary" disabled={@wind_axis is none or @angle_axis is none}>
+        <button
+          class="primary"
+          disabled={@wind_axis is none or @angle_axis is none or @own_angles is none}
+        >
           "Apply"
         </button>
       </footer>
@@ -163,4 +196,31 @@ view AxisField(label: Str, range: Str, is_valid: Bool, edit text: Text) {
     <input aria-label={label} aria-invalid={not is_valid} value={edit @text}/>
     <small class.danger={not is_valid}>"Give 2 to {most_marks} numbers, from {range}."</small>
   </label>
+}
+
+view OwnAngleFields(course: Course, winds: [Mark], edit drafts: Drafts) {
+  live refused = winds.filter(wind => {
+    @drafts.get((wind, course)) is some(text)
+      and not text.is_blank()
+      and read_own_angle(text, course) is none
+  })
+
+  <fieldset class="own-angles">
+    <legend>"{course.title} angles"</legend>
+    for wind in winds {
+      <label>
+        "{show.wind_mark(wind)} kn"
+        <input
+          inputmode="decimal"
+          aria-label="{course.title} angle in {show.wind_mark(wind)} kn"
+          aria-invalid={@refused.has(wind)}
+          value={@drafts.get((wind, course)) else ""}
+          on.input={@drafts[(wind, course)] = value}
+        />
+      </label>
+    }
+    <small class.danger={not @refused.is_empty()}>
+      "Give {course.range} degrees, in tenths, or nothing for a wind that has no {course.name}."
+    </small>
+  </fieldset>
 }

@@ -1,8 +1,9 @@
 // The stage that compares port tack with starboard.
 import ./controls { MethodControls }
-import ./matrix { Matrix, name_of }
+import ./matrix { Matrix, OwnAngle, name_in }
 import ../charts/polar_chart { WindPicker }
 import ../charts/tacks_chart { TacksChart }
+import ../rules/grid { Row }
 import ../rules/polar { Cell, Finding }
 import ../rules/comparison { PointOfSail, compare }
 import ../show
@@ -23,7 +24,7 @@ pub view TacksStage() {
       </header>
       <MethodControls/>
       <Matrix label="Tacks compared">
-        view content(cell) { <LeadCell cell={cell}/> }
+        view content(cell, row) { <LeadCell cell={cell} row={row}/> }
       </Matrix>
       <p class="note">
         "Port (P) is on the left of each pair, and starboard (S) on the right. Each needs the fewest readings by itself."
@@ -62,7 +63,7 @@ view Overview() {
 
 fn figure(finding: Finding) -> Text { finding.speed.map(show.knots) else "–" }
 
-view LeadCell(cell: Cell) {
+view LeadCell(cell: Cell, row: Row) {
   lead = cell.starboard_lead()
   amount = lead else 0
 
@@ -72,10 +73,11 @@ view LeadCell(cell: Cell) {
     class.starboard={amount > 0}
     class.blank={lead is none}
     style.--tint="{min(5 + amount.abs() / 2, 28)}%"
-    aria-label="{name_of(cell)}: {lead.map(leader) else "too few readings to compare"}"
+    aria-label="{name_in(row, cell)}: {lead.map(leader) else "too few readings to compare"}"
     aria-pressed={focus.cell.place == cell.place}
-    on.click={focus.choose_cell(cell.place)}
+    on.click={focus.choose(row, cell.place.column)}
   >
+    <OwnAngle cell={cell} row={row}/>
     <b>
       if lead is none {
         "–"

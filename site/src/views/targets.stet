@@ -1,10 +1,11 @@
 // The stage that shows the table of targets.
 import ./controls { MethodControls }
 import ./evidence { Evidence, Spells }
-import ./matrix { Matrix, name_of }
+import ./matrix { Matrix, OwnAngle, name_in }
 import ./table_setup { SetupButtons }
 import ../charts/polar_chart { PolarChart, WindPicker }
 import ../rules/course { Course }
+import ../rules/grid { Row }
 import ../rules/polar { Cell }
 import ../rules/sieve { Verdict }
 import ../rules/vmg { best_of }
@@ -19,7 +20,7 @@ pub view TargetsStage() {
       <header><h2>"Target boat speed"</h2><p>"In knots, by true wind angle and speed"</p></header>
       <MethodControls/>
       <Matrix label="Targets">
-        view content(cell) { <TargetCell cell={cell}/> }
+        view content(cell, row) { <TargetCell cell={cell} row={row}/> }
       </Matrix>
       <Legend/>
       <SetupButtons/>
@@ -67,22 +68,27 @@ fn tint_percent(cell: Cell) -> Int {
   )
 }
 
-view TargetCell(cell: Cell) {
+view TargetCell(cell: Cell, row: Row) {
+  made_good = if row is :own(_) { cell.made_good() } else { none }
+  ending = made_good.map(it => ", {show.knots(it)} kn made good") else ""
+
   <button
     class="plain cell"
     class.measured={cell.target is :measured(_)}
     class.old={cell.target is :old(_)}
     class.blank={cell.target is :blank}
     style.--tint="{tint_percent(cell)}%"
-    aria-label="{name_of(cell)}: {description(cell)}"
+    aria-label="{name_in(row, cell)}: {description(cell)}{ending}"
     aria-pressed={focus.cell.place == cell.place}
-    on.click={focus.choose_cell(cell.place)}
+    on.click={focus.choose(row, cell.place.column)}
   >
+    <OwnAngle cell={cell} row={row}/>
     match cell.target {
       :measured(speed) => <b>{show.knots(speed)}</b> <small>{cell.count.with_commas()}</small>
       :old(speed) => <b>{show.knots(speed)}</b> <small>"old"</small>
       :blank => <b>"–"</b> <small>"blank"</small>
     }
+    if made_good is some(speed) { <small class="made-good">"VMG {show.knots(speed)}"</small> }
   </button>
 }
 
@@ -97,6 +103,9 @@ view Legend() {
     </li>
     <li><i class="swatch old"></i>"{@old_count} old"</li>
     <li><i class="swatch blank"></i>"{@blank_count} blank"</li>
+    if pipeline.cells.any(cell => cell.made_good() is not none) {
+      <li>"VMG is speed made good"</li>
+    }
   </ul>
 }
 
