@@ -3,9 +3,16 @@ import ./values { read_number, read_speed, tidy }
 import ../rules/course { Course }
 import ../rules/grid { Axis, Grid, Mark }
 import ../rules/polar { OldTarget }
+import ../rules/vmg { best_angles }
 
 // `grid` is none if the polar has too few or too many rows or columns to make a table.
 pub data OldPolar { targets: List<OldTarget>, grid: Grid? }
+
+// What the table becomes when it's given this polar.
+pub fn OldPolar.grid_after(self, present: Grid) -> Grid {
+  grid = @grid else present
+  Grid { ..grid, own: best_angles(@targets, grid.angles.marks).only_for(grid.winds.marks) }
+}
 
 pub data Unreadable { reason: Text }
 

@@ -1,3 +1,5 @@
+import ../rules/course { OwnAngles }
+
 const three_targets: List<OldTarget> = [
   OldTarget { wind: 600, angle: 525, speed: 510 },
   OldTarget { wind: 600, angle: 900, speed: 580 },
@@ -104,4 +106,35 @@ test read_own_angle {
   "180", :run     => 1800
   "180.1", :run   => none
   "deep", :run    => none
+}
+
+// 8 knots' beat and run, if it has these rows' targets as well as ones that every wind has.
+fn own_angles_with(rows: Str) -> (Mark?, Mark?) {
+  text = "TWA;8;10;12;14;16\n52;9;9;9;9;9\n150;9;9;9;9;9\n" + rows.replace(" ", "\n")
+  polar = read_polar(text) catch e { panic("{e.reason}") }
+  own = polar.grid_after(Grid.usual()).own
+  (own.get(800, :beat), own.get(800, :run))
+}
+
+// 5.6 knots at 40° and 5.77 at 42° both make good 4.29, as they do at 140° and 138°.
+test own_angles_with {
+  ""                                       => (none, none)
+  "19.9;5 55.1;5 129.9;5"                  => (none, none)
+  "20;5 180;5"                             => (200, 1800)
+  "55;5 130;5"                             => (550, 1300)
+  "36;5 40;5.6 44;5.8 140;6 146;5.6 170;4" => (400, 1460)
+  "40;5.6 42;5.77 138;5.77 140;5.6"        => (420, 1400)
+  "140;5.6 138;5.77 42;5.77 40;5.6"        => (420, 1400)
+  "36;5 36;7 40;5.6"                       => (400, none)
+}
+
+test "a polar that can't make a table still replaces the angles, for the winds that there are" {
+  var present = Grid.usual()
+  present.own.set(600, :beat, 430)
+  expect read_polar("8 40 6 42 5.6 146 5.6").grid_after(present) == Grid {
+    ..present,
+    own: OwnAngles { beats: Map.of_pairs([(800, 420)]), runs: Map.of_pairs([(800, 1460)]) },
+  }
+
+  expect read_polar("9 42 5.6 146 5.6").grid_after(present) == Grid.usual()
 }

@@ -48,3 +48,10 @@ pub fn OwnAngles.set(edit self, wind: Mark, course: Course, angle: Mark) {
     :run => @runs[wind] = angle
   }
 }
+
+pub fn OwnAngles.only_for(self, winds: [Mark]) -> OwnAngles {
+  OwnAngles {
+    beats: @beats.filter((wind, _) => winds.has(wind)),
+    runs: @runs.filter((wind, _) => winds.has(wind)),
+  }
+}

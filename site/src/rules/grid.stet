@@ -114,7 +114,7 @@ pub fn Grid.course_at(self, place: Place) -> Course? {
   Course.all.first_where(it => @own.get(@winds.marks[place.column], it) == some(place.angle))
 }
 
-pub spec fn Grid.has(self, place: Place) -> Bool {
+pub fn Grid.has(self, place: Place) -> Bool {
   place.column < @winds.marks.size
     and (@angles.marks.has(place.angle)
       or @own.get(@winds.marks[place.column], :beat) == some(place.angle)

@@ -72,7 +72,7 @@ fn finding_in(samples: [Sample], method: Method) -> Finding {
 }
 
 // The old polar isn't interpolated. It has to give this very wind and angle.
-fn old_speed_at(old_polar: [OldTarget], wind: Mark, angle: Mark) -> Int? {
+pub fn old_speed_at(old_polar: [OldTarget], wind: Mark, angle: Mark) -> Int? {
   claim (result is none) == every it in old_polar { it.wind != wind or it.angle != angle }
   claim if result is some(speed) {
     any it in old_polar { it.wind == wind and it.angle == angle and it.speed == speed }
@@ -89,10 +89,8 @@ fn old_speed_at(old_polar: [OldTarget], wind: Mark, angle: Mark) -> Int? {
 pub type OldFate = has_a_cell | has_no_cell | is_outranked
 
 pub fn fate_of(known: OldTarget, old_polar: [OldTarget], grid: Grid) -> OldFate {
-  if not grid.winds.marks.has(known.wind) or not grid.angles.marks.has(known.angle) {
-    return :has_no_cell
-  }
-
+  column = grid.winds.marks.find(known.wind) else return :has_no_cell
+  if not grid.has(Place { column, angle: known.angle }) { return :has_no_cell }
   speed = old_speed_at(old_polar, known.wind, known.angle)
   if speed == some(Int(known.speed)) { :has_a_cell } else { :is_outranked }
 }

@@ -138,3 +138,20 @@ pub fn type_heading(tab: BrowserTab, field: Str, text: Str) {
   tab.type(field, text)
   tab.click("Apply")
 }
+
+pub const certificate = """
+  6 44 4.8 52 5.3 60 5.6 90 5.9 142 4.6 150 4.1
+  8 40 5.6 52 6.3 60 6.6 90 7.0 146 5.6 150 5.3
+  10 38 6.1 52 7.0 60 7.2 90 7.6 150 6.4
+  """
+
+pub fn open_certified(log: Text) -> BrowserTab {
+  tab = open_saved([log])
+  use_old_polar(tab, certificate)
+  tab
+}
+
+// How many cells are measured, old and blank.
+pub fn tally(tab: BrowserTab) -> List<Int> {
+  tab.texts(css(".cell-legend li")).filter_map(it => it.cut(' ').0.to_int())
+}

@@ -1,6 +1,6 @@
 // What becomes of an old polar's targets, rows and columns.
 import test_tabs { BrowserTab, css, wait }
-import ./fixtures { go_to, open_saved, reach, use_old_polar, warnings }
+import ./fixtures { go_to, open_saved, reach, tally, use_old_polar, warnings }
 
 with test_tabs
 
@@ -116,5 +116,9 @@ test "each old target is in the table or is counted in a warning" (rows: Rows, i
   if is_narrowed { set_headings(tab, "8 10", "45 90") }
   warned =
     warnings(tab).sum(it => it.cut(' ').0.to_int() else panic("a warning begins with a count"))
-  expect tab.count(css(".cell.old")) + warned == given
+
+  // A beat at 45° is shown twice once that's a row too.
+  twice = if is_narrowed { tab.texts(css(".cell.old .angle")).count(it => it == "45°") } else { 0 }
+  expect tab.count(css(".cell.old")) - twice + warned == given
+  expect tally(tab)[1] + warned == given
 }

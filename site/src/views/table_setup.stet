@@ -41,11 +41,10 @@ view OldPolarDialog(on.close) {
       return
     }
 
+    grid = polar.grid_after(pipeline.grid)
     workspace.adjust(it => {
       it.old_polar = copy polar.targets
-      if polar.grid is some(grid) {
-        (it.winds, it.angles) = (grid.winds.marks, grid.angles.marks)
-      }
+      (it.winds, it.angles, it.own_angles) = (grid.winds.marks, grid.angles.marks, grid.own)
     })
 
     on.close()
@@ -70,7 +69,7 @@ view OldPolarDialog(on.close) {
     <form on.submit={use_draft()}>
       <h2>"Old polar"</h2>
       <p>
-        "A cell with too few readings keeps its target from here. The table takes on this polar's rows and columns."
+        "A cell with too few readings keeps its target from here. The table takes on this polar's rows and columns, and its beat and run angles."
       </p>
       <OldPolarStatus/>
       <label>
