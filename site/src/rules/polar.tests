@@ -59,9 +59,11 @@ test "each tack needs enough readings of its own to be compared" {
   expect stricter.target == :measured(520) and stricter.starboard_lead() is none
 }
 
-test "the best angle is among the measured cells, and makes good its cosine" {
+test "the best angle is among the cells that have a target, and makes good its cosine" {
   cells = small_polar(Method { percentile: 75, least_readings: 2 }).columns[0]
   expect best_of(cells, :beat).map(it => (it.cell.angle, it.made_good)) == some((450, 368))
   expect best_of(cells, :run) is none
-  expect best_of([Cell { ..cells[0], target: :old(600) }], :beat) is none
+  faster = Cell { ..cells[0], angle: 400, target: :old(600) }
+  expect best_of([cells[0], faster], :beat).map(it => (it.cell.angle, it.made_good))
+    == some((400, 460))
 }

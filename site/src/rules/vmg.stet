@@ -5,10 +5,10 @@ import ./polar { Cell, OldTarget, old_speed_at }
 
 pub data Best { cell: Cell, made_good: Int }
 
-// Only measured cells compete, since an old target says nothing of these readings.
+// Old targets compete too, as they would in a routing program.
 pub fn best_of(cells: [Cell], course: Course) -> Best? {
   candidates = cells.filter_map(cell => {
-    :measured(speed) = cell.target else return none
+    speed = try cell.target.speed()
     made_good = course.made_good(cell.angle, speed)
     if made_good > 0 { Best { cell, made_good } } else { none }
   })

@@ -64,3 +64,14 @@ test "a new old polar replaces every beat and run, and having none leaves them" 
   use_old_polar(tab, "TWA;6;8;10\n41;;;6\n52;5;6;7\n90;6;7;8")
   expect row_headings(tab) == "Beat 52° 90°" and tab.texts(css(".cell .angle")) == ["41°"]
 }
+
+test "the best upwind and downwind may be old targets, and say so" {
+  tab = open_certified(the_beat())
+  expect tab.texts(css(".best dd > *"))
+    == ["40°", "4.60 kn made good", "146°", "4.64 kn made good", "Old target"]
+  tab.click(css(".wind-picker button", text: "10 kn"))
+  expect tab.texts(css(".best dt, .best dd > *")) == [
+    "Best upwind", "38°", "4.81 kn made good", "Old target",
+    "Best downwind", "150°", "5.54 kn made good", "Old target",
+  ]
+}

@@ -123,6 +123,7 @@ view Aside() {
         <dd>
           <b>"{show.angle_mark(best.cell.angle)}°"</b>
           <small>"{show.knots(best.made_good)} kn made good"</small>
+          if best.cell.target is :old(_) { <span class="badge warning">"Old target"</span> }
         </dd>
       }
     </dl>
