@@ -2,6 +2,7 @@
 import csv
 import fields
 import ../rules/bins { Bins }
+import ../rules/course { Course }
 import ../rules/evidence { runs_in, summarize }
 import ../rules/grid { Grid, Mark, Place }
 import ../rules/polar { Cell, Method, OldTarget, Polar, Target }
@@ -35,6 +36,8 @@ pub data CellRecord {
   old_target_kn: Knots?,
   percentile: Int,
   fewest_readings: Int,
+  course: Course?,
+  made_good_kn: Knots?,
 }
 
 pub CellRecord is csv.Csv
@@ -57,6 +60,7 @@ pub fn record_of(cell: Cell, bins: Bins, method: Method) -> CellRecord {
 
   claim result.wind_kn.units == cell.wind and result.angle_deg.units == cell.angle
   claim result.readings == cell.count
+  claim result.course == cell.course and result.made_good_kn?.units == cell.made_good()
   claim result.port_readings == cell.port.count and result.port_kn?.units == cell.port.speed
   claim result.starboard_readings == cell.starboard.count
     and result.starboard_kn?.units == cell.starboard.speed
@@ -84,6 +88,8 @@ pub fn record_of(cell: Cell, bins: Bins, method: Method) -> CellRecord {
     old_target_kn: knots(cell.old_speed),
     percentile: method.percentile,
     fewest_readings: method.least_readings,
+    course: cell.course,
+    made_good_kn: knots(cell.made_good()),
   }
 }
 
@@ -176,6 +182,13 @@ fn mark_line(wind: Mark, source: Source, angles: [Mark]) -> Text {
   "! {show.wind_mark(wind)} kn, too few readings, {source.name} at {listed}\n"
 }
 
+// The speeds alone can't show whether a run that every wind has is a row too.
+fn own_angle_line(wind: Mark, course: Course, grid: Grid) -> Text {
+  angle = grid.own.get(wind, course) else return ""
+  ending = if grid.angles.marks.has(angle) { ", also a row" } else { "" }
+  "! {show.wind_mark(wind)} kn, {course.name} at {show.angle_mark(angle)}{ending}\n"
+}
+
 fn WindRow.speed_line(self) -> Text {
   if @pairs.is_empty() { return "" }
   listed = @pairs.map(((angle, speed)) => "{show.angle_mark(angle)}\t{show.knots(speed)}")
@@ -184,10 +197,11 @@ fn WindRow.speed_line(self) -> Text {
 
 // A row for each wind speed, of angles and boat speeds. Unlike a grid, this layout has comments to
 // carry the marks, and can leave out a blank where a grid would need a zero. `read_polar` finds the
-// table's rows and columns again by those comments.
+// table's rows, columns, beats and runs again by those comments.
 pub fn router_file(polar: Polar, grid: Grid) -> Text {
   var out = ""
   for row in wind_rows(polar, grid) {
+    for course in Course.all { out.add(own_angle_line(row.wind, course, grid)) }
     out.add(mark_line(row.wind, :old, row.old))
     out.add(mark_line(row.wind, :blank, row.blank))
     out.add(row.speed_line())

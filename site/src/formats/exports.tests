@@ -2,6 +2,7 @@
 // from the readings alone.
 import ./polar_file { read_polar }
 import ./values { read_time }
+import ../rules/course { BeatAngle, RunAngle }
 import ../rules/grid { Axis }
 import ../rules/sieve { Verdict }
 import ../rules/wind { Sample }
@@ -169,15 +170,16 @@ test "every heading and speed is written exactly" {
 
 type WindMark = Int where 0 <= it <= 10_000
 type AngleMark = Int where 0 <= it <= 1800
-type Position = Int where 0 <= it < 60
+type Position = Int where 0 <= it < 62
 
 data Filled { row: Position, column: Position, speed: Pace, is_measured: Bool }
 
 fn expect_round_trip(table: Grid, filled: [Filled]) {
   var all = List<Judged>(), old_polar = List<OldTarget>()
   for cell in filled {
-    wind = table.winds.marks[cell.column % table.winds.marks.size]
-    angle = table.angles.marks[cell.row % table.angles.marks.size]
+    column = cell.column % table.winds.marks.size
+    in_column = table.angles_in(column)
+    (wind, angle) = (table.winds.marks[column], in_column[cell.row % in_column.size])
     if cell.is_measured {
       sample = Sample {
         time: all.size,
@@ -200,7 +202,7 @@ fn expect_round_trip(table: Grid, filled: [Filled]) {
   exported = Polar(Bins(all, table), table, old_polar, method)
   file = recipe(method, Calibration {}, Limits {}) + router_file(exported, table)
   back = read_polar(file)
-  expect back.grid == some(table)
+  expect back.grid is not none and back.grid_after(Grid.usual()) == table
   expect Polar(Bins([], table), table, back.targets, method).cells().map(it => it.target.speed())
     == exported.cells().map(it => it.target.speed())
   expect back.targets.size == exported.cells().count(it => it.target != :blank)
@@ -231,4 +233,53 @@ test "a polar that has a column for no wind is read back, with or without blanks
   })
 
   expect_round_trip(table, filled[..each(1..=4)])
+}
+
+type Choice = no_angle | on_a_row | alike | its_own
+data Own { beat: Choice, run: Choice, beat_angle: BeatAngle, run_angle: RunAngle }
+
+fn grid_with(owns: [Own]) -> Grid {
+  var table = grid()
+  for column, own in owns {
+    beats: List<Mark?> = [none, 425, 400, own.beat_angle]
+    runs: List<Mark?> = [none, 1750, 1500, own.run_angle]
+    if beats[Int(own.beat)] is some(angle) { table.own.set(winds[column], :beat, angle) }
+    if runs[Int(own.run)] is some(angle) { table.own.set(winds[column], :run, angle) }
+  }
+
+  table
+}
+
+test "a polar is read back with its beats and runs, and no more rows" (
+  owns: [Own; 4],
+  filled: List<Filled>,
+) {
+  expect_round_trip(grid_with(owns), filled)
+}
+
+test "an angle that's every wind's beat or run comes back as a row just if it was one" {
+  own = Own {
+    beat: each(Choice.on_a_row, :alike),
+    run: each(Choice.on_a_row, :alike),
+    beat_angle: 200,
+    run_angle: 1800,
+  }
+
+  expect_round_trip(grid_with([own; 4]), [])
+}
+
+test "the largest table is read back" {
+  marks = Axis.of(List.filled_by(60, i => Mark(1 + 30 * i))) else panic("60 marks make an axis")
+  var table = Grid { winds: marks, angles: marks }
+  for column, wind in marks.marks {
+    table.own.set(wind, :beat, 200 + 2 * column)
+    table.own.set(wind, :run, 1800 - 2 * column)
+  }
+
+  expect_round_trip(table, List.filled_by(60 * 62, i => Filled {
+    row: i / 60,
+    column: i % 60,
+    speed: 50 + i,
+    is_measured: i % 7 == 0,
+  }))
 }

@@ -1,17 +1,22 @@
 // Reads an old polar, in either of the layouts that routing programs use.
 import ./values { read_number, read_speed, tidy }
-import ../rules/course { Course }
+import ../rules/course { Course, OwnAngles }
 import ../rules/grid { Axis, Grid, Mark }
 import ../rules/polar { OldTarget }
 import ../rules/vmg { best_angles }
 
-// `grid` is none if the polar has too few or too many rows or columns to make a table.
-pub data OldPolar { targets: List<OldTarget>, grid: Grid? }
+// `grid` is none if the polar has too few or too many rows or columns to make a table. Only a polar
+// that this page exported has `stated` its beats and runs.
+pub data OldPolar { targets: List<OldTarget>, grid: Grid?, stated: OwnAngles? }
+
+pub fn OldPolar.own_angles(self, rows: Axis) -> OwnAngles {
+  @stated else best_angles(@targets, rows.marks)
+}
 
 // What the table becomes when it's given this polar.
 pub fn OldPolar.grid_after(self, present: Grid) -> Grid {
   grid = @grid else present
-  Grid { ..grid, own: best_angles(@targets, grid.angles.marks).only_for(grid.winds.marks) }
+  Grid { ..grid, own: @own_angles(grid.angles).only_for(grid.winds.marks) }
 }
 
 pub data Unreadable { reason: Text }
@@ -133,6 +138,21 @@ fn cells_marked_by(line: Str) -> List<(Mark, Mark)> {
   words[8..].filter_map(angle => (Mark(try read_speed(wind)), try read_angle_mark(angle)))
 }
 
+data Stated { wind: Mark, course: Course, angle: Mark, is_a_row: Bool }
+
+// The beat or the run that a comment of this page's gives.
+fn stated_by(line: Str) -> Stated? {
+  (start, ending) = line.cut_text(", also a row")
+  ["!", wind, "kn,", name, "at", angle] = start.words().list() else return none
+  course = try Course.from_name(name)
+  Stated {
+    wind: try read_speed(wind),
+    course,
+    angle: try read_own_angle(angle, course),
+    is_a_row: ending is not none,
+  }
+}
+
 // This page begins a polar with such a line, even if it has no cell to mark.
 fn is_own_title(line: Str) -> Bool {
   line.words().list() is ["!", "The", _, "percentile", "of", "boat", "speed,", "where", ..]
@@ -160,9 +180,13 @@ pub fn read_polar(given: Str) -> OldPolar {
   is_exported = not marked.is_empty() or text.lines().any(line => is_own_title(line))
   targets = read_targets(lines, is_exported)
 
+  stated = text.lines().filter_map(line => stated_by(line))
+  var own = OwnAngles {}
+  for one in stated { own.set(one.wind, one.course, one.angle) }
+
   // In a polar that this page exported, each of the table's cells has a target or a mark.
   grid = if is_exported {
-    grid_with(marked + targets.map(it => (it.wind, it.angle)))
+    grid_with(marked + targets.map(it => (it.wind, it.angle)), stated)
   } else {
     grid_of(targets)
   }
@@ -171,11 +195,13 @@ pub fn read_polar(given: Str) -> OldPolar {
     fail Unreadable { reason: "No target speeds were found." }
   }
 
-  OldPolar { targets, grid }
+  OldPolar { targets, grid, stated: if is_exported { own } else { none } }
 }
 
-fn grid_with(cells: [(Mark, Mark)]) -> Grid? {
-  Grid { winds: try Axis.of(cells.map(it => it.0)), angles: try Axis.of(cells.map(it => it.1)) }
+fn grid_with(cells: [(Mark, Mark)], stated: [Stated]) -> Grid? {
+  off_the_rows = Set.of(stated.filter(it => not it.is_a_row).map(it => (it.wind, it.angle)))
+  on_rows = cells.filter(it => not off_the_rows.has(it))
+  Grid { winds: try Axis.of(cells.map(it => it.0)), angles: try Axis.of(on_rows.map(it => it.1)) }
 }
 
 // Any other polar's rows and columns. An angle that fewer than half of its winds have, such as one

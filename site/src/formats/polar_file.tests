@@ -1,5 +1,3 @@
-import ../rules/course { OwnAngles }
-
 const three_targets: List<OldTarget> = [
   OldTarget { wind: 600, angle: 525, speed: 510 },
   OldTarget { wind: 600, angle: 900, speed: 580 },

@@ -1,6 +1,9 @@
 import csv
 import test_tabs { css, open_tab, wait }
-import ./fixtures { go_to, open_with, set_least_readings, short_race, use_old_polar }
+import ./fixtures {
+  fetch, go_to, open_certified, open_saved, open_with, row_headings, row_text, set_least_readings,
+  short_race, the_beat, the_run, type_heading, use_old_polar, warnings,
+}
 import ../formats/exports { CellRecord, Knots, Source }
 import ../formats/polar_file { read_polar }
 
@@ -23,10 +26,10 @@ test "the exported table has each cell's mark and evidence" {
     "wind_kn,angle_deg,target_kn,source,readings,spells,port_readings,port_kn,"
   )
   expect lines[1..] == [
-    "8.00,90.0,6.40,measured,95,2,48,5.80,47,,5.80,5.80,6.40,8.00,90.0,2026-06-12T10:00:50Z,2026-06-12T10:09:40Z,6.90,75,48",
-    "12.00,90.0,8.30,old,0,0,0,,0,,,,,,,,,8.30,75,48",
-    "8.00,150.0,5.10,old,47,1,0,,47,,5.00,5.00,5.00,8.00,150.0,2026-06-12T10:15:45Z,2026-06-12T10:19:35Z,5.10,75,48",
-    "12.00,150.0,,blank,0,0,0,,0,,,,,,,,,,75,48",
+    "8.00,90.0,6.40,measured,95,2,48,5.80,47,,5.80,5.80,6.40,8.00,90.0,2026-06-12T10:00:50Z,2026-06-12T10:09:40Z,6.90,75,48,,",
+    "12.00,90.0,8.30,old,0,0,0,,0,,,,,,,,,8.30,75,48,,",
+    "8.00,150.0,5.10,old,47,1,0,,47,,5.00,5.00,5.00,8.00,150.0,2026-06-12T10:15:45Z,2026-06-12T10:19:35Z,5.10,75,48,,",
+    "12.00,150.0,,blank,0,0,0,,0,,,,,,,,,,75,48,,",
   ]
 }
 
@@ -114,4 +117,48 @@ test "the sample's files say that they're a sample" {
   tab.click("Download the polar")
   wait(1s)
   expect tab.downloads().map(it => it.name) == ["sample-polar.txt"]
+}
+
+test "a run that's on a row is in each file once, and comes back as both" {
+  tab = open_certified(the_run())
+  type_heading(tab, "Run angle in 10 kn", "150")
+  expect tab.is_visible("150° in 10 kn: 6.50 kn from 238 readings")
+  expect row_text(tab, "last").ends_with(" 150° 6.50 238 VMG 5.63")
+  shown = tab.texts(css(".matrix td"))
+
+  table = fetch(tab, "table")
+  expect table.lines()[0].ends_with(",fewest_readings,course,made_good_kn")
+  records = csv.decode<CellRecord>(table, ',')
+  expect records.size == 17 and records.sum(it => it.readings) == 238
+  with_a_course = table.lines()[1..].filter(it => not it.ends_with(",,")).map(line => {
+    cells = line.split(',').list()
+    "{cells[..4].join(" ")} {cells[20..].join(" ")}"
+  })
+
+  expect with_a_course == [
+    "10.00 38.0 6.10 old beat 4.81",
+    "8.00 40.0 5.60 old beat 4.29",
+    "6.00 44.0 4.80 old beat 3.45",
+    "6.00 142.0 4.60 old run 3.62",
+    "8.00 146.0 5.60 old run 4.64",
+    "10.00 150.0 6.50 measured run 5.63",
+  ]
+  expect fetch(tab, "readings").lines().count(it => it.contains(",kept,10,150,")) == 238
+
+  polar = fetch(tab, "polar")
+  expect polar.lines()[12..] == [
+    "! 10 kn, beat at 38",
+    "! 10 kn, run at 150, also a row",
+    "! 10 kn, too few readings, old at 38 52 60 90",
+    "10\t38\t6.10\t52\t7.00\t60\t7.20\t90\t7.60\t150\t6.50",
+  ]
+  fresh = open_saved([the_run()], browser: "fresh")
+  use_old_polar(fresh, polar)
+  expect row_headings(fresh) == "Beat 52° 60° 90° 150° Run"
+  expect fresh.texts(css(".matrix td")) == shown and warnings(fresh).is_empty()
+}
+
+test "the readings name a beat by its angle" {
+  readings = fetch(open_certified(the_beat()), "readings")
+  expect readings.lines().count(it => it.contains(",kept,8,40,")) == 238
 }

@@ -155,3 +155,14 @@ pub fn open_certified(log: Text) -> BrowserTab {
 pub fn tally(tab: BrowserTab) -> List<Int> {
   tab.texts(css(".cell-legend li")).filter_map(it => it.cut(' ').0.to_int())
 }
+
+// 6.5 knots at 150.0°, in about 10 knots of true wind.
+pub fn the_run() -> Text { steady("6.5", "5.4", "113") }
+
+// Downloads the "table", the "polar" or the "readings".
+pub fn fetch(tab: BrowserTab, file: Str) -> Text {
+  go_to(tab, "Export")
+  tab.click("Download the {file}")
+  wait(1s)
+  (tab.downloads().last() else panic("a file was downloaded")).text()
+}

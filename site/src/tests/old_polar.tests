@@ -1,6 +1,6 @@
 // What becomes of an old polar's targets, rows and columns.
-import test_tabs { BrowserTab, css, wait }
-import ./fixtures { go_to, open_saved, reach, tally, use_old_polar, warnings }
+import test_tabs { BrowserTab, css }
+import ./fixtures { fetch, go_to, open_saved, reach, tally, use_old_polar, warnings }
 
 with test_tabs
 
@@ -29,22 +29,15 @@ fn headings(tab: BrowserTab) -> Text {
   found
 }
 
-fn download_polar(tab: BrowserTab) -> Text {
-  go_to(tab, "Export")
-  tab.click("Download the polar")
-  wait(1s)
-  tab.downloads()[0].text()
-}
-
 test "an exported polar brings its table back in a fresh browser" {
   first = open_with_polar(sparse_polar, "first")
   set_headings(first, "6 8 10 12", "45 90 120 150")
-  file = download_polar(first)
+  file = fetch(first, "polar")
   tab = open_with_polar(file, "fresh")
   expect headings(tab) == "6 8 10 12 by 45 90 120 150"
   expect tab.count(css(".cell.old")) == 7 and tab.count(css(".cell.blank")) == 9
   expect tab.is_visible("90° in 8 kn: old target of 7.00 kn, too few readings")
-  expect warnings(tab).is_empty() and download_polar(tab) == file
+  expect warnings(tab).is_empty() and fetch(tab, "polar") == file
 }
 
 // Files that are already out there have to go on working, so this one is written out.
@@ -66,12 +59,13 @@ test "a polar that an earlier release exported after a light weekend keeps its s
   )
   expect headings(tab) == "6 7.5 20 by 42.5 90 150"
   expect tab.texts(css(".cell b")).join(" ") == "4.50 – – 5.80 6.40 – – – –"
+  expect tab.count(css(".cell .angle")) == 0
 }
 
 test "an exported polar that's all blank brings back its rows and columns" {
   first = open_with_polar(sparse_polar, "first")
   set_headings(first, "7 9", "50 100")
-  tab = open_with_polar(download_polar(first), "fresh")
+  tab = open_with_polar(fetch(first, "polar"), "fresh")
   expect tab.count(css("dialog")) == 0 and headings(tab) == "7 9 by 50 100"
 }
 

@@ -32,7 +32,7 @@ pub view ExportStage() {
         "A spreadsheet with a row for each cell: its target, whether that's measured, old or blank, and the readings behind it."
       </Offer>
       <Offer title="A polar for routing" button="Download the polar" on.download={download_polar()}>
-        "A row of angles and speeds for each wind. Comments give your settings, and mark the old and blank cells."
+        "A row of angles and speeds for each wind. Comments give your settings and the beat and run angles, and mark the old and blank cells."
       </Offer>
       <Offer
         title="Every reading's fate"
