@@ -29,6 +29,9 @@
 .swatch.old { border: 1px solid var(--old); }
 .swatch.blank { border: 1px dashed var(--input); }
 
+.moves { flex-basis: 100%; }
+.moves:empty { position: absolute; }
+
 .own-angles { display: grid; grid-template-columns: repeat(auto-fill, minmax(3.3rem, 1fr)); gap: 6px; }
 .own-angles label { gap: 2px; font-size: 0.85rem; font-weight: 400; text-align: center; }
 .own-angles input { width: 100%; min-width: 0; padding-inline: 2px; text-align: center; }

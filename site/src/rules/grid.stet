@@ -104,6 +104,14 @@ pub fn Grid.usual() -> Grid {
   }
 }
 
+pub fn Grid.with_own(self, wind: Mark, course: Course, angle: Mark) -> Grid {
+  require course.allows(angle)
+
+  var grid = self
+  grid.own.set(wind, course, angle)
+  grid
+}
+
 // Whether a place is its wind's beat or its run. It may be on a row too.
 pub fn Grid.course_at(self, place: Place) -> Course? {
   require place.column < @winds.marks.size

@@ -2,7 +2,7 @@ import csv
 import test_tabs { css, open_tab, wait }
 import ./fixtures {
   fetch, go_to, open_certified, open_saved, open_with, row_headings, row_text, set_least_readings,
-  short_race, the_beat, the_run, type_heading, use_old_polar, warnings,
+  short_race, the_beat, the_run, use_old_polar, warnings,
 }
 import ../formats/exports { CellRecord, Knots, Source }
 import ../formats/polar_file { read_polar }
@@ -121,7 +121,7 @@ test "the sample's files say that they're a sample" {
 
 test "a run that's on a row is in each file once, and comes back as both" {
   tab = open_certified(the_run())
-  type_heading(tab, "Run angle in 10 kn", "150")
+  tab.click("Use the angles I sailed")
   expect tab.is_visible("150° in 10 kn: 6.50 kn from 238 readings")
   expect row_text(tab, "last").ends_with(" 150° 6.50 238 VMG 5.63")
   shown = tab.texts(css(".matrix td"))

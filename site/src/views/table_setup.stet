@@ -1,6 +1,7 @@
 // The dialogs that set the old polar, and the table's rows and columns.
 import uploads
 import widgets/dialog
+import ./sailed_angles { SailedAngles }
 import ../formats/polar_file { read_angle_mark, read_own_angle, read_polar }
 import ../formats/values { read_speed }
 import ../rules/course { Course, OwnAngles }
@@ -23,6 +24,7 @@ pub view SetupButtons() {
   <div class="row">
     <button class="small" on.click={@open = :old_polar}>"Old polar…"</button>
     <button class="small" on.click={@open = :headings}>"Rows and columns…"</button>
+    <SailedAngles/>
   </div>
   match @open {
     some(:old_polar) => <OldPolarDialog on.close={@open = none}/>
