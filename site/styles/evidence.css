@@ -8,6 +8,7 @@
 .facts dt { font-weight: 400; }
 .facts dt:not([class]) { color: var(--muted-foreground); }
 .facts dd { padding-left: 8px; white-space: nowrap; font-weight: 550; text-align: end; }
+.rival small { display: block; font-weight: 400; color: var(--muted-foreground); }
 
 .butterfly { display: block; width: 100%; max-height: 380px; }
 .butterfly text { font-size: 13px; }

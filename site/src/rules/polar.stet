@@ -1,6 +1,6 @@
 // Turns each cell's readings into a target, or falls back on the old polar.
 import ./bins { Bins }
-import ./course { Course }
+import ./course { Course, OwnAngles }
 import ./grid { Grid, Mark, Place }
 import ./percentile { Percentile, is_percentile, percentile }
 import ./units { Speed }
@@ -85,12 +85,27 @@ pub fn old_speed_at(old_polar: [OldTarget], wind: Mark, angle: Mark) -> Int? {
   none
 }
 
-// Of two speeds for one wind and angle, the first is used, and the second `is_outranked`.
-pub type OldFate = has_a_cell | has_no_cell | is_outranked
+// The old polar's beat or run, if this cell is the same wind's and is measured at another angle.
+pub fn Cell.replaces(self, old_polar: [OldTarget], old_angles: OwnAngles) -> OldTarget? {
+  angle = try old_angles.get(@wind, try @course)
+  if @target is not :measured(_) or angle == @angle { return none }
+  old_polar.first_where(it => it.wind == @wind and it.angle == angle)
+}
 
-pub fn fate_of(known: OldTarget, old_polar: [OldTarget], grid: Grid) -> OldFate {
+// Of two speeds for one wind and angle, the first is used, and the second `is_outranked`.
+pub type OldFate = has_a_cell | has_no_cell | is_outranked | is_replaced
+
+pub fn fate_of(
+  known: OldTarget,
+  old_polar: [OldTarget],
+  grid: Grid,
+  replaced: [OldTarget],
+) -> OldFate {
   column = grid.winds.marks.find(known.wind) else return :has_no_cell
-  if not grid.has(Place { column, angle: known.angle }) { return :has_no_cell }
+  if not grid.has(Place { column, angle: known.angle }) {
+    return if replaced.has(known) { :is_replaced } else { :has_no_cell }
+  }
+
   speed = old_speed_at(old_polar, known.wind, known.angle)
   if speed == some(Int(known.speed)) { :has_a_cell } else { :is_outranked }
 }
@@ -184,4 +199,8 @@ pub fn Polar.cells(self) -> List<Cell> {
 
 pub fn Polar.at(self, place: Place) -> Cell? {
   (try @columns.get(place.column)).first_where(cell => cell.angle == place.angle)
+}
+
+pub fn Polar.replaced(self, old_polar: [OldTarget], old_angles: OwnAngles) -> List<OldTarget> {
+  @columns.flat_map(cells => cells.filter_map(cell => cell.replaces(old_polar, old_angles)))
 }

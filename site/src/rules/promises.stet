@@ -1,5 +1,6 @@
 // The brief's rules, stated of the whole pipeline and proved for every log and every setting.
 import ./bins { Bins }
+import ./course { OwnAngles }
 import ./grid { Grid, Place }
 import ./polar { Method, OldTarget, Polar, fate_of }
 import ./runs { Word, is_running }
@@ -197,20 +198,33 @@ pub proof fn each_kept_reading_counts_in_one_cell(
   }
 }
 
-// The page warns of each old target that has any fate but `has_a_cell`.
+// The page warns of each old target whose fate is `has_no_cell` or `is_outranked`.
 pub proof fn an_old_target_is_in_the_table_or_is_warned_of(
   bins: Bins,
   grid: Grid,
   old_polar: [OldTarget],
+  old_angles: OwnAngles,
   method: Method,
   known: OldTarget,
 ) {
   require old_polar.has(known)
 
   spec polar = Polar(bins, grid, old_polar, method)
-  spec fate = fate_of(known, old_polar, grid)
-  claim (fate != :has_no_cell) == any cells in polar.columns {
+  spec fate = fate_of(known, old_polar, grid, polar.replaced(old_polar, old_angles))
+  claim (fate is :has_a_cell | :is_outranked) == any cells in polar.columns {
     any cell in cells { cell.wind == known.wind and cell.angle == known.angle }
+  }
+
+  // The only one that's left out with no warning is an old beat or run that has been measured anew.
+  claim if fate == :is_replaced {
+    any cells in polar.columns {
+      any cell in cells {
+        cell.wind == known.wind
+          and cell.target is :measured(_)
+          and cell.course is some(course)
+          and old_angles.get(known.wind, course) == some(known.angle)
+      }
+    }
   }
 
   claim every cells in polar.columns {

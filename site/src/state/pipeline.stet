@@ -7,6 +7,7 @@ import ../rules/polar { Cell, Polar, fate_of }
 import ../rules/sieve { Verdict, sift }
 import ../rules/sources { merge }
 import ../rules/vane { CloseHauled }
+import ../rules/vmg { best_angles }
 import ../rules/wind { Passage }
 
 pub live calibration = workspace.settings.calibration
@@ -24,6 +25,8 @@ pub live grid = Grid {
   own: @own_angles,
 }
 
+pub live old_angles = workspace.settings.old_angles else best_angles(@old_polar, @grid.angles.marks)
+
 pub live track = merge(workspace.sources)
 pub live passage = Passage(@track, @calibration)
 pub live judged = sift(@passage, @limits, @struck, @grid)
@@ -31,7 +34,8 @@ pub live bins = Bins(@judged, @grid)
 pub live polar = Polar(@bins, @grid, @old_polar, @method)
 
 pub live cells = @polar.cells()
-pub live old_fates = @old_polar.map(known => fate_of(known, @old_polar, @grid))
+live replaced = @polar.replaced(@old_polar, @old_angles)
+pub live old_fates = @old_polar.map(known => fate_of(known, @old_polar, @grid, @replaced))
 live verdict_counts = Verdict.all.map(verdict => @judged.count(it => it.verdict == verdict))
 pub live kept_count = count_of(:kept)
 pub live measured_count = @cells.count(cell => cell.target is :measured(_))

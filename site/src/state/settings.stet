@@ -15,6 +15,9 @@ pub data Settings {
   own_angles: OwnAngles = OwnAngles {},
   method: Method = Method {},
   old_polar: List<OldTarget> = [],
+
+  // The old polar's beats and runs. If that was saved without them, they're found from its targets.
+  old_angles: OwnAngles? = none,
 }
 
 pub Settings is Json

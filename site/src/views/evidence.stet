@@ -4,7 +4,9 @@ import extra/data_table
 import ./matrix { name_of }
 import ../charts/butterfly { Butterfly, Marker }
 import ../charts/spread { Spread }
+import ../rules/course { Course }
 import ../rules/evidence { Run, runs_in, summarize }
+import ../rules/grid { Mark }
 import ../rules/polar { Cell, Finding, speeds_of }
 import ../rules/sieve { Spell }
 import ../rules/wind { Sample, Tack }
@@ -87,6 +89,7 @@ pub view Evidence() {
       if cell.gain() is some(gain) {
         <dt>"Against the old polar"</dt> <dd>"{show.signed_knots(gain)} kn"</dd>
       }
+      <Replacement cell={cell}/>
       <dt>"Slowest, median, fastest"</dt>
       <dd>
         "{show.knots(found.slowest)}, {show.knots(found.median)}, {show.knots(found.fastest)}"
@@ -96,6 +99,24 @@ pub view Evidence() {
     </dl>
     <Spread cell={cell} samples={@samples}/>
   </section>
+}
+
+// Compares a measured beat or run with the old polar's, if that's at another angle.
+view Replacement(cell: Cell) {
+  known = cell.replaces(pipeline.old_polar, pipeline.old_angles) else return
+  course = cell.course else return
+  speed = cell.target.speed() else return
+
+  <Rival age="Measured" course={course} angle={cell.angle} speed={speed}/>
+  <Rival age="Old" course={course} angle={known.angle} speed={known.speed}/>
+}
+
+view Rival(age: Str, course: Course, angle: Mark, speed: Int) {
+  <dt>"{age} {course.name}"</dt>
+  <dd class="rival">
+    "{show.knots(speed)} kn at {show.angle_mark(angle)}° "
+    <small>"{show.knots(course.made_good(angle, speed))} kn made good"</small>
+  </dd>
 }
 
 data RunRow { when: Text, spell: Spell, tack: Tack, count: Int, wind: Int, angle: Int, median: Int }

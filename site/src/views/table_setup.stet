@@ -46,6 +46,7 @@ view OldPolarDialog(on.close) {
     grid = polar.grid_after(pipeline.grid)
     workspace.adjust(it => {
       it.old_polar = copy polar.targets
+      it.old_angles = polar.own_angles(grid.angles)
       (it.winds, it.angles, it.own_angles) = (grid.winds.marks, grid.angles.marks, grid.own)
     })
 
