@@ -1,15 +1,17 @@
 import test_tabs { css, open_tab, wait }
-import ./tests/fixtures { go_to, header, leg, open_with, short_race }
+import ./tests/fixtures { go_to, header, leg, open_with, row_headings, short_race }
 
 with test_tabs
 
 test "the page opens on a sample's table, in which every cell has a mark" {
   tab = open_tab("/")
   marked = [".cell.measured", ".cell.old", ".cell.blank"].map(it => tab.count(css(it)))
-  expect marked.all(count => count > 0) and marked.sum() == 77
+  expect marked.all(count => count > 0) and marked.sum() == 91
+  expect row_headings(tab) == "Beat 40° 45° 52° 60° 75° 90° 110° 120° 135° 150° 165° Run"
+  expect tab.count(css(".omission")) == 0
   tab.type("Fewest readings", "100000")
   tab.press("enter")
-  expect tab.count(css(".cell.old")) == 70 and tab.count(css(".cell.blank")) == 7
+  expect tab.count(css(".cell.old")) == 84 and tab.count(css(".cell.blank")) == 7
 }
 
 test "with a long log, a slider waits for a pause, and its change outlasts its stage" {

@@ -104,7 +104,7 @@ pub fn Grid.usual() -> Grid {
   }
 }
 
-pub fn Grid.with_own(self, wind: Mark, course: Course, angle: Mark) -> Grid {
+pub fn Grid.with_own(take self, wind: Mark, course: Course, angle: Mark) -> Grid {
   require course.allows(angle)
 
   var grid = self

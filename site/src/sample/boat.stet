@@ -1,5 +1,6 @@
 // An invented 38-foot racing yacht.
-import ../rules/grid { usual_angles, usual_winds }
+import ../rules/course { Course, OwnAngles }
+import ../rules/grid { Mark, usual_angles, usual_winds }
 import ../rules/polar { OldTarget }
 
 const winds = [0.0, 6.0, 8.0, 10.0, 12.0, 14.0, 16.0, 20.0, 40.0]
@@ -39,17 +40,30 @@ pub fn real_speed(wind_knots: F64, degrees: F64) -> F64 {
   )
 }
 
-// Her designer was too hopeful upwind and too modest on a reach, and stopped at 150°.
-pub fn designer_polar() -> List<OldTarget> {
-  var targets = List<OldTarget>()
-  for angle in usual_angles.filter(it => it <= 1500) {
-    for wind in usual_winds {
-      (knots, degrees) = (F64(wind) / 100.0, F64(angle) / 10.0)
-      hope = 1.0 + 0.07 * (degrees * 1.5).to_radians().cos() + 0.03 - 0.001 * knots
-      speed = (real_speed(knots, degrees) * hope * 100.0).to_int_clamped(0, 2000)
-      targets.push(OldTarget { wind, angle, speed })
-    }
+// Her designer has her point higher, and run deeper, as the wind builds.
+pub fn designer_angles() -> OwnAngles {
+  var own = OwnAngles {}
+  for column, wind in usual_winds {
+    own.set(wind, :beat, [435, 420, 410, 390, 380, 375, 370][column])
+    own.set(wind, :run, [1410, 1430, 1450, 1470, 1530, 1560, 1580][column])
   }
 
-  targets
+  own
+}
+
+// Her designer was too hopeful upwind, and too modest on a reach.
+fn designer_target(wind: Mark, angle: Mark) -> OldTarget {
+  (knots, degrees) = (F64(wind) / 100.0, F64(angle) / 10.0)
+  hope = 1.0 + 0.07 * (degrees * 1.5).to_radians().cos() + 0.03 - 0.001 * knots
+  speed = (real_speed(knots, degrees) * hope * 100.0).to_int_clamped(0, 2000)
+  OldTarget { wind, angle, speed }
+}
+
+// Its rows stop at 150°.
+pub fn designer_polar() -> List<OldTarget> {
+  own = designer_angles()
+  usual_winds.flat_map(wind => {
+    given = usual_angles.filter(it => it <= 1500) + Course.all.filter_map(it => own.get(wind, it))
+    given.map(angle => designer_target(wind, angle))
+  })
 }

@@ -6,12 +6,16 @@ import ./logbook
 import ./settings { Settings }
 import ../rules/sieve { Spell }
 import ../rules/sources { Source }
-import ../sample/boat { designer_polar }
+import ../sample/boat { designer_angles, designer_polar }
 import ../sample/regatta { Day, simulate_day }
 
 live saved = storage.slot("settings", Settings {})
 
-var sample_settings = Settings { old_polar: designer_polar() }
+var sample_settings = Settings {
+  own_angles: designer_angles(),
+  old_polar: designer_polar(),
+  old_angles: designer_angles(),
+}
 
 pub var is_sample = logbook.entries.is_empty() and @saved.found is none
 

@@ -80,7 +80,7 @@ test "the sample's three files agree with each other, cell by cell" {
   records = csv.decode<CellRecord>(table, ',')
   targets = read_polar(polar).targets
   for record in records {
-    (wind, angle) = (record.wind_kn.units / 100, record.angle_deg.units / 10)
+    (wind, angle) = (record.wind_kn.units / 100, F64(record.angle_deg.units) / 10.0)
     speeds = (speeds_in.get("{wind} {angle}") else []).filter_map(it => Knots.read(it)).sorted()
     expect record.readings == speeds.size
     expect (record.source == :measured) == (speeds.size >= 60)
@@ -88,7 +88,7 @@ test "the sample's three files agree with each other, cell by cell" {
       expect record.target_kn == some(speeds[(3 * speeds.size + 3) / 4 - 1])
     }
 
-    routed = targets.first_where(it => it.wind == 100 * wind and it.angle == 10 * angle)
+    routed = targets.first_where(it => it.wind == 100 * wind and it.angle == record.angle_deg.units)
     expect routed.map(it => Int(it.speed)) == record.target_kn?.units
     marks = polar.lines().filter_map(line => {
       (mark, listed) = (try line.strip_prefix("! {wind} kn, too few readings, ")).cut_text(" at ")
