@@ -2,6 +2,7 @@
 
 .matrix :is(td, th) { height: auto; padding: 1.5px; border: 0; text-align: center; }
 .matrix th { padding-block: 4px; }
+.matrix td:has(.angle) { vertical-align: top; }
 .matrix td:first-child { width: 3.4rem; font-weight: 600; color: var(--muted-foreground); }
 
 .cell {
@@ -32,7 +33,7 @@
 .moves { flex-basis: 100%; }
 .moves:empty { position: absolute; }
 
-.own-angles { display: grid; grid-template-columns: repeat(auto-fill, minmax(3.3rem, 1fr)); gap: 6px; }
+.own-angles { display: grid; grid-template-columns: repeat(auto-fill, minmax(3rem, 1fr)); gap: 6px; }
 .own-angles label { gap: 2px; font-size: 0.85rem; font-weight: 400; text-align: center; }
 .own-angles input { width: 100%; min-width: 0; padding-inline: 2px; text-align: center; }
 .own-angles > small { grid-column: 1 / -1; }
