@@ -132,16 +132,21 @@ pub spec fn is_faithful(
     }
 }
 
-fn cell_at(place: Place, bins: Bins, grid: Grid, old_polar: [OldTarget], method: Method) -> Cell {
-  require place.column < grid.winds.marks.size
-  claim result.place == place and result.course == grid.course_at(place)
-  claim result.wind == grid.winds.marks[place.column] and result.angle == place.angle
-  claim is_faithful(result, bins.at(place), old_polar, method)
+fn cell_at(
+  place: Place,
+  wind: Mark,
+  course: Course?,
+  samples: [Sample],
+  old_polar: [OldTarget],
+  method: Method,
+) -> Cell {
+  claim result.place == place and result.course == course
+  claim result.wind == wind and result.angle == place.angle
+  claim is_faithful(result, samples, old_polar, method)
   claim result.old_speed == old_speed_at(old_polar, result.wind, result.angle)
   claim if result.target is :old(speed) { result.old_speed == some(speed) }
 
-  (wind, angle) = (grid.winds.marks[place.column], place.angle)
-  samples = bins.at(place)
+  angle = place.angle
   old_speed = old_speed_at(old_polar, wind, angle)
   target: Target = match (finding_in(samples, method).speed, old_speed) {
     (some(speed), _) => :measured(speed)
@@ -153,7 +158,7 @@ fn cell_at(place: Place, bins: Bins, grid: Grid, old_polar: [OldTarget], method:
     place,
     wind,
     angle,
-    course: grid.course_at(place),
+    course,
     count: samples.size,
     target,
     old_speed,
@@ -179,11 +184,19 @@ pub fn Polar.new(bins: Bins, grid: Grid, old_polar: [OldTarget], method: Method)
     }
   }
 
+  // A cell depends on no readings but its own.
+  claim every cells in result.columns {
+    every cell in cells {
+      cell == cell_at(cell.place, cell.wind, cell.course, bins.at(cell.place), old_polar, method)
+    }
+  }
+
   var columns = List<List<Cell>>()
-  for column in 0..grid.winds.marks.size {
+  for column, wind in grid.winds.marks {
     var cells = List<Cell>()
     for angle in grid.angles_in(column) {
-      cells.push(cell_at(Place { column, angle }, bins, grid, old_polar, method))
+      place = Place { column, angle }
+      cells.push(cell_at(place, wind, grid.course_at(place), bins.at(place), old_polar, method))
     }
 
     columns.push(cells)

@@ -10,6 +10,10 @@ import ./wind { Sample }
 // One wind's readings that a table could keep, whether or not the present one reaches them.
 pub fn steady_in(all: [Judged], winds: Axis, column: Size) -> List<Sample> {
   require column < winds.marks.size
+  claim result
+    == all
+      .filter(it => it.verdict is :kept | :off_table and winds.holds(column, it.sample.true_speed))
+      .map(it => it.sample)
 
   (floor, ceiling) = (winds.twice_floor(column), winds.twice_ceiling(column))
   all
@@ -17,8 +21,9 @@ pub fn steady_in(all: [Judged], winds: Axis, column: Size) -> List<Sample> {
     .map(it => it.sample)
 }
 
-fn usual_angle(steady: [Sample], course: Course) -> Mark? {
-  spec in_range = steady.map(it => Int(it.true_angle.abs())).filter(it => course.allows(it))
+pub fn usual_angle(steady: [Sample], course: Course) -> Mark? {
+  spec in_range =
+    steady.filter(it => course.allows(it.true_angle.abs())).map(it => Int(it.true_angle.abs()))
   claim (result is none) == in_range.is_empty()
   claim if result is some(angle) {
     course.allows(angle) and angle % 10 == 0 and any median in in_range {
@@ -26,7 +31,8 @@ fn usual_angle(steady: [Sample], course: Course) -> Mark? {
     }
   }
 
-  angles = steady.map(it => Int(it.true_angle.abs())).filter(it => course.allows(it))
+  angles =
+    steady.filter(it => course.allows(it.true_angle.abs())).map(it => Int(it.true_angle.abs()))
   ((try percentile(angles, 50)) + degree / 2) / degree * degree
 }
 

@@ -114,6 +114,10 @@ pub fn sift(passage: Passage, limits: Limits, struck: [Spell], grid: Grid) -> Li
     (judged.verdict == :kept) == is_good(passage, at, limits, struck, grid)
   }
 
+  claim every at, judged in result {
+    (judged.verdict is :kept | :off_table) == is_faultless(passage, at, limits, struck)
+  }
+
   var all = List<Judged>()
   for at, sample in passage.samples {
     all.push(Judged { sample, verdict: judge(passage, at, limits, struck, grid) })
@@ -129,17 +133,22 @@ pub spec fn is_good(
   struck: [Spell],
   grid: Grid,
 ) -> Bool {
+  is_faultless(passage, at, limits, struck) and grid.place_of(passage.samples[at]) is not none
+}
+
+// Any table that reached this reading would keep it.
+pub spec fn is_faultless(passage: Passage, at: Size, limits: Limits, struck: [Spell]) -> Bool {
   is_unbroken(passage.samples, passage.samples[at], limits)
     and is_clear(passage.samples, passage.samples[at], limits)
     and is_outside(passage.runs, passage.samples[at], limits)
     and is_sailing_steadily(passage.samples, passage.samples[at], limits)
     and not struck.any(spell => spell.has(passage.samples[at].time))
-    and grid.place_of(passage.samples[at]) is not none
 }
 
 fn judge(passage: Passage, at: Size, limits: Limits, struck: [Spell], grid: Grid) -> Verdict {
   require at < passage.samples.size
   claim (result == :kept) == is_good(passage, at, limits, struck, grid)
+  claim (result is :kept | :off_table) == is_faultless(passage, at, limits, struck)
 
   sample = passage.samples[at]
   (from, to) = window(passage, at, limits.settle_seconds)
