@@ -299,8 +299,6 @@ proof fn same_readings(
 
   sift_again(passage, limits, struck, grid, changed, place)
   prove every it in first { would_count(it, changed, place) == belongs(it, grid, place) }
-  prove first.filter(it => would_count(it, changed, place))
-    == first.filter(it => belongs(it, grid, place))
 }
 
 // This holds whether the angle is new or has moved.
@@ -367,7 +365,6 @@ pub proof fn a_sailed_angle_is_taken_just_if_its_cell_is_then_measured(
   spec place = Place { column, angle }
   spec all = sift(passage, limits, struck, grid)
   sift_again(passage, limits, struck, grid, moved, place)
-  prove counted.size == all.count(it => would_count(it, moved, place))
   count_in_one_wind(all, moved, place)
 }
 
