@@ -207,7 +207,18 @@ pub fn Polar.new(bins: Bins, grid: Grid, old_polar: [OldTarget], method: Method)
 
 // Each cell once, by angle and then by wind.
 pub fn Polar.cells(self) -> List<Cell> {
-  @columns.flat_map(cells => cells).sorted_by(cell => cell.angle)
+  var by_angle = Map<Mark, List<Cell>>()
+  for cells in @columns {
+    for cell in cells { by_angle.get_or_insert(cell.angle, []).push(cell) }
+  }
+
+  // In Chromium, any sort here made the percentiles' sorts slower, and so every slider.
+  var all = List<Cell>()
+  for angle in 0..=(by_angle.keys().max() else 0) {
+    if by_angle.get(angle) is some(cells) { all.extend(cells) }
+  }
+
+  all
 }
 
 pub fn Polar.at(self, place: Place) -> Cell? {
