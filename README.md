@@ -15,7 +15,7 @@ It opens on a simulated regatta, whose wind vane is twisted on purpose. Press **
 2. **Calibrate.** Correct the vane and the two speed sensors. The page suggests the offset that evens out the tacks.
 3. **True wind.** See it over time, and the wind triangle for any reading.
 4. **Discard.** See why each reading was left out, set the limits, and strike out stretches by hand.
-5. **Targets.** Pick a percentile, give your old polar, and press a cell for its evidence.
+5. **Targets.** Pick a percentile, give your old polar, set each wind's beat and run, and press a cell for its evidence.
 6. **Tacks.** Compare port with starboard.
 7. **Export.** Download the table with its evidence, a polar for routing, or every reading's fate.
 
@@ -64,7 +64,7 @@ Where the brief was silent, these were decided:
 - In an old polar whose columns are only parted by spaces, a missing target has to be written as 0.
 - A time with no zone is taken as UTC. A date has to have its year first, unless it's a Unix time or a spreadsheet's day number.
 - True wind is relative to the water, and ignores leeway, heel and the height of the mast. There's no compass correction, since a constant one changes no target.
-- The polar for routing has a row of angles and speeds for each wind, with `!` before its comments, because a plain grid can't carry the marks.
+- The polar for routing has a row of angles and speeds for each wind, with `!` before its comments, because a plain grid can't carry the marks. Comments such as `! 10 kn, run at 150, also a row` give the beats and runs. The table's file lists its cells by angle and then by wind, with beats and runs among the rest.
 
 ## What's proved, and what's only tested
 
@@ -87,14 +87,17 @@ These proofs are about one line at a time. The loop over the lines, splitting a 
 - No cell has a reading that you struck out, or one whose window has a change of tack, a silence of over 15 seconds, or two headings that are further apart than the widest turn. The headings are those that were logged first in each second.
 - Merging logs leaves one reading for each second that was logged, with the boat speed, wind and heading of the first. Vouching changes nothing but an unknown engine. That merging doesn't put other readings under engine is only tested.
 - Calibration keeps a reading's time, engine and heading. It scales each speed by its own percentage, to the nearest hundredth of a knot, adds the offset to the wind angle, and works out true wind from those three. The trigonometry of true wind, and so which tack a reading is on, is only tested.
-- The sieve keeps a reading just when it's clear of all that, the boat makes half a knot, the swings are within your limits and it's on the table. Which reason a discarded reading is given is only tested.
-- Each kept reading is in one cell and no other, that cell's wind and angle are the nearest, and the cells' counts add up to the number kept.
+- The sieve keeps a reading just when it's clear of all that, the boat makes half a knot, the swings are within your limits and it's on the table. It's called off the table just when that's its only fault. Which reason any other is given is only tested.
+- Each kept reading is in one cell and no other, and the cells' counts add up to the number kept. That cell has the nearest wind, and the nearest of that wind's rows, beat and run, with a tie going to the higher. A column reaches just as far as the rules above say.
+- A column has one cell for each of its angles, in rising order, even if a beat or run is on a row. Listing the columns' cells together, for the page's counts and the table's file, is only tested.
+- Giving a wind a beat or run that it didn't have loses no kept reading. Giving or moving one changes nothing in any other wind's cells.
+- For one wind's beat or run, the angle that was sailed is the rounded 50th percentile of that wind's readings in its range that are kept or only off the table. It's taken just when its cell would then have enough readings. Going through the winds, and saying what moved, is only tested.
 - A cell is measured just when it has enough readings, and its target is then their percentile, as is each tack's. Otherwise it has the old polar's speed for that wind and angle and is marked old, or there's none and it's blank.
-- An old target is found to be left out just when no cell has its wind and angle, or that cell has another old speed. Any other is its cell's target, unless that's measured. Counting those in the warnings is only tested.
+- An old target is found to be left out just when no cell has its wind and angle, or that cell has another old speed. Any other is its cell's target, unless that's measured. One that has no cell is excused from the warning only if it's at the old polar's beat or run, and that wind's is measured. That it always is excused then, and counting the rest in the warnings, are only tested.
 
 **What goes into the files**
 
-- A row of the exported table has its cell's wind, angle, speed, mark and counts, and each tack's speed.
+- A row of the exported table has its cell's wind, angle, speed, mark, counts, course and speed made good, and each tack's speed.
 - The polar for routing marks a cell just when it has too few readings, as old or blank to match the table, and lists the table's own speed for it or none.
 - In the file of readings, those that name a cell are the very ones that it counted, and a discarded reading names none.
 
@@ -102,16 +105,17 @@ These proofs stop at the values. Writing them as text is only tested: generated 
 
 **Also only tested**
 
-- Reading the other instruments, their units and old polars, making the table's rows and columns, the suggested offset, the comparison of the tacks and the rest of a cell's evidence.
+- Reading the other instruments, their units and old polars, making the table's rows and columns, finding an old polar's beats and runs, speeds made good and the best of them, the suggested offset, the comparison of the tacks and the rest of a cell's evidence.
+- That an exported polar comes back whole. It's tried on generated tables, and on the largest.
 - That the limits tell sailing from maneuvers. The pipeline is tried on a simulated boat whose real speeds are known.
 - The page itself: how it joins the stages, which logs it treats as vouched for, and what it shows, draws and saves. Page tests compare those with short logs that were worked out by hand.
 
 The proofs take each setting to be in its range, which is checked at run time when saved settings are read back. It isn't proved that the code never panics, and the proofs are about the calls that return.
 
-It hasn't been tried on a real boat's log, in a routing program, or in any browser but Chromium. With 260,000 readings, which is three whole days at one a second, it took about 3 seconds to load them and 0.7 to follow a change of calibration, and the page doesn't respond meanwhile.
+It hasn't been tried on a real boat's log, in a routing program, or in any browser but Chromium. With 260,000 readings, which is three whole days at one a second, it took about 3 seconds to load them and 0.7 to follow a change of calibration, and the page doesn't respond meanwhile. **Use the angles I sailed** took 0.3 seconds, or 0.5 with 60 rows and 60 columns.
 
 ## The code
 
 In site/src, rules/ is the pipeline, formats/ reads and writes files, and sample/ is the simulated regatta. None of those has any state. state/ joins the stages, views/ and charts/ draw them, and tests/ has the page tests for each stage.
 
-It uses Stet's look, data_table, tabs, dialog, toasts, combobox, range_slider, uploads and icons. Three parts were left. extra/zoomable magnifies a picture, where the timeline has to be drawn again from the readings at each zoom. data_table's grid is for editing cells, and a target that could be typed over would have no evidence. uploads' queue is for sending to a server, so only its drop zone and button are used.
+It uses Stet's look, data_table, tabs, dialog, toasts, combobox, range_slider, uploads and icons. Three parts were left. extra/zoomable magnifies a picture, where the timeline has to be drawn again from the readings at each zoom. data_table's grid is for editing cells, and a target that could be typed over would have no evidence. uploads' queue is for sending to a server, so only its drop zone and button are used. The angles that moved are listed under their button and not in a toast, since there can be many to check against the table.
