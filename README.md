@@ -14,7 +14,7 @@ It opens on a simulated regatta, whose wind vane is twisted on purpose. Press **
 1. **Log.** Paste or drop any number of days, as CSV or raw NMEA 0183. A log needs the date and time, speed through the water, apparent wind speed and angle, and heading, at least every 15 seconds. Columns and units are guessed, and you can change them.
 2. **Calibrate.** Correct the vane and the two speed sensors. The page suggests the offset that evens out the tacks.
 3. **True wind.** See it over time, and the wind triangle for any reading.
-4. **Discard.** See why each reading was left out, set the limits, and strike out stretches by hand.
+4. **Discard.** See why each reading was left out, set the limits and the damping, and strike out stretches by hand.
 5. **Targets.** Pick a percentile, give your old polar, set each wind's beat and run, and press a cell for its evidence.
 6. **Tacks.** Compare port with starboard.
 7. **Export.** Download the table with its evidence, a polar for routing, or every reading's fate.
@@ -22,6 +22,10 @@ It opens on a simulated regatta, whose wind vane is twisted on purpose. Press **
 ## The rules that it keeps
 
 **Readings under engine or during a maneuver never contribute.** A reading is judged by everything from the time to settle before it (45 seconds at first, and never under 15) until 15 seconds after it. It's discarded if in that time the engine is on or unknown, the wind changes sides, or the heading sweeps through more than the widest turn (20° at first, and never over 30°). It's also discarded near a silence of over 15 seconds, where a tack could hide. No setting turns these off.
+
+**Damping replaces a reading's boat speed, true wind speed and true wind angle with their means,** over the readings from that many seconds before it to that many after, inclusive. It runs from 0, where it starts and changes nothing, to 30. The means are taken after calibration, with each second once and angles off the bow, and are rounded to a hundredth of a knot or a tenth of a degree, with halves up. Each lies between the lowest and the highest of the values that it's the mean of. They stand for the reading from Discard onward, while Calibrate and True wind show undamped values. Unless the damping is 0, a measured cell's evidence gives it, and so does a comment in the polar for routing, which doesn't set it when it's given back.
+
+**Damping doesn't let the engine or a maneuver back in.** A reading that's discarded for the engine, on or unknown, or for a maneuver, or that you struck out, is left out of the means of all readings that aren't. So next to those a mean is of fewer, as it is at the start of a log. Their own means are of every reading, and count in no cell. Readings that are only stopped, unsteady, near a gap or off the table are in the means.
 
 **An engine that's on stays on until its next word,** on or off, if the same log gives that at most 10 minutes later. That holds in CSV and NMEA, whatever you vouch for and whether or not those lines give readings, and it counts against every log. If the next word comes later, or never, the blanks are unknown, since many engines just go silent when they stop.
 
@@ -55,7 +59,9 @@ Where the brief was silent, these were decided:
 - A later header in the same log has its columns found afresh, and one that you chose or took out by hand is found by its name. A line with no time is a header if three of its names are known, or if it has five names and no number. If a needed column can't be found in it, its rows are listed as unread, so add that day as a log of its own. A line that begins with `#` is only a header if it also names every needed column, or has as many cells as the row below it.
 - A column's unit is taken from its name, or from a row of units under the names. Knots, m/s, km/h, mph and radians are known. Otherwise an angle is in degrees, and a speed is in the unit that's chosen for the log's first day, which starts as knots.
 - A row with more values than its header has names gives no reading, since its values may have moved.
-- A target is always a speed that the boat sailed, from both tacks together. Nothing is smoothed or adjusted to the middle of a cell, so the evidence shows where in the cell its readings lie.
+- A target is always the speed of one of its cell's readings, from both tacks together. Nothing is smoothed but by the damping, or adjusted to the middle of a cell, so the evidence shows where in the cell its readings lie.
+- Damping never changes a reading's tack, so it can't hide a gybe. Dead ahead and dead astern count as starboard, so a port reading whose mean is 0° or 180° gets 0.1° or 179.9°. That can't happen to one that's kept.
+- The check of the vane uses undamped angles. Which readings it takes for steady follows Discard, and so the damping.
 - An old target is kept only for its exact wind and angle, so the table takes on the old polar's rows and columns. Unless this page exported the polar, an angle that fewer than half of the winds have gets no row.
 - A polar with too few or too many rows or columns for a table leaves the present ones, and its beats and runs come from its targets that have none of those rows. So do those of a polar that was saved before there were beats and runs, though they aren't put in the table until you give it again. **Use none** leaves the table's angles as they are.
 - Speeds made good are compared as they're shown, in hundredths of a knot. The best upwind and downwind are chosen among all of a wind's targets in the table, and the page says when one is old.
