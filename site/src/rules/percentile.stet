@@ -7,7 +7,7 @@ pub spec fn is_percentile(value: Int, values: [Int], percent: Percentile) -> Boo
     and 100 * values.count(it => it < value) < percent * values.size
 }
 
-// Nothing is interpolated, so a target is always a speed that the boat has sailed.
+// Nothing is interpolated, so a target is always the speed of one of its readings.
 pub fn percentile(values: [Int], percent: Percentile) -> Int? {
   claim (result is none) == values.is_empty()
   claim if result is some(value) { is_percentile(value, values, percent) }

@@ -18,6 +18,7 @@ pub const least_boat_speed = knot / 2
 pub type SettleSeconds = Int where 15 <= it <= 180
 pub type TurnDegrees = Int where 5 <= it <= 30
 pub type Swing = Int where 1 <= it <= 1000
+pub type DampingSeconds = Int where 0 <= it <= 30
 
 // A swing is the highest value less the lowest, within `lead_seconds` either side of a reading.
 pub data Limits {
@@ -26,6 +27,7 @@ pub data Limits {
   wind_swing: Swing = 300,
   speed_swing: Swing = 80,
   angle_swing: Swing = 200,
+  damping_seconds: DampingSeconds = 0,
 }
 
 // A stretch of time, with both of its ends.
@@ -167,6 +169,26 @@ fn judge(passage: Passage, at: Size, limits: Limits, struck: [Spell], grid: Grid
   if not is_steady(passage.samples[near_from..near_to], limits) { return :unsteady }
   if grid.place_of(sample) is none { return :off_table }
   :kept
+}
+
+// Neither the engine, a maneuver nor the navigator rules a sample out. No speed has a say in that.
+pub spec fn is_fair(passage: Passage, sample: Sample, limits: Limits, struck: [Spell]) -> Bool {
+  is_clear(passage.samples, sample, limits)
+    and is_outside(passage.runs, sample, limits)
+    and not struck.any(spell => spell.has(sample.time))
+}
+
+pub fn is_fair_at(passage: Passage, at: Size, limits: Limits, struck: [Spell]) -> Bool {
+  require at < passage.samples.size
+  claim result == is_fair(passage, passage.samples[at], limits, struck)
+
+  sample = passage.samples[at]
+  (from, to) = window(passage, at, limits.settle_seconds)
+  around = passage.samples[from..to]
+  around.all(other => other.engine == :off)
+    and not passage.runs.meet(sample.time - limits.settle_seconds, sample.time + lead_seconds)
+    and not struck.any(spell => spell.has(sample.time))
+    and not has_turned(around, sample, limits)
 }
 
 // The range of samples from `seconds` before the one at `at` until `lead_seconds` after it.

@@ -69,6 +69,13 @@ pub fn Passage.new(track: Track, calibration: Calibration) -> Passage {
   }
 }
 
+pub fn Passage.with_samples(self, take samples: List<Sample>) -> Passage {
+  proved require samples.size == @samples.size
+  proved require every at, sample in samples { sample.time == @samples[at].time }
+
+  Passage { samples, runs: @runs }
+}
+
 fn sample_of(reading: Reading, calibration: Calibration) -> Sample {
   boat_speed = scaled(reading.boat_speed, calibration.boat_percent)
   apparent_speed = scaled(reading.wind_speed, calibration.wind_percent)

@@ -1,0 +1,131 @@
+import ./grid { Grid }
+import ./runs { Run, Runs }
+import ./sieve { Judged, Verdict, sift }
+import ./track { Reading, Track }
+import ./units { Angle, Speed }
+import ./wind { Calibration }
+
+// Five minutes of beam reach in 8 knots, with one reading a second.
+fn reach() -> List<Reading> {
+  List.filled_by(300, second => Reading {
+    time: second,
+    boat_speed: 600,
+    wind_speed: 1000,
+    wind_angle: 531,
+    heading: 900,
+    engine: :off,
+  })
+}
+
+fn judge_all(track: Track, limits: Limits, struck: [Spell]) -> List<Judged> {
+  sift(damp(Passage(track, Calibration {}), limits, struck), limits, struck, Grid.usual())
+}
+
+// A boat that's lying still feels the true wind.
+fn damped_angles(angles: [Angle], seconds: DampingSeconds) -> List<Int> {
+  readings = List.filled_by(angles.size, at => {
+    Reading { ..reach()[at], boat_speed: 0, wind_angle: angles[at] }
+  })
+
+  judge_all(Track(readings), Limits { damping_seconds: seconds }, [])
+    .map(it => Int(it.sample.true_angle))
+}
+
+test damped_angles {
+  [], 30                 => []
+  [400, 401], 0          => [400, 401]
+  [400, 401], 1          => [401, 401]
+  [-400, -401], 1        => [-401, -401]
+  [400, 500, 900], 1     => [450, 600, 700]
+  [1700, -1760, 1790], 1 => [1730, -1750, 1775]
+  [1800, -1799, 1800], 1 => [1800, -1799, 1800]
+  [0, -1, 0], 1          => [1, -1, 1]
+}
+
+// The boat makes 9 knots from second 140 to 160, for a reason that `change` gives those readings.
+fn with_a_burst(change: fn(Reading) -> Reading) -> List<Reading> {
+  reach()
+    .map(it => if 140 <= it.time <= 160 { change(Reading { ..it, boat_speed: 900 }) } else { it })
+}
+
+test "no kept reading is the faster for motoring, a turn or a tow" {
+  seconds: DampingSeconds = each(1, 15, 16, 30)
+  limits = Limits {
+    settle_seconds: 15,
+    speed_swing: 400,
+    angle_swing: 600,
+    damping_seconds: seconds,
+  }
+
+  burst = with_a_burst(it => it)
+  for all in [
+    judge_all(Track(with_a_burst(it => Reading { ..it, engine: :on })), limits, []),
+    judge_all(Track(with_a_burst(it => Reading { ..it, engine: :unknown })), limits, []),
+    judge_all(Track(burst, runs: Runs([Run { from: 140, until: 161 }])), limits, []),
+    judge_all(Track(with_a_burst(it => Reading { ..it, heading: 1300 })), limits, []),
+    judge_all(Track(with_a_burst(it => Reading { ..it, wind_angle: -531 })), limits, []),
+    judge_all(Track(burst), limits, [Spell { from: 125, to: 175 }]),
+  ] {
+    kept = all.filter(it => it.verdict == :kept)
+    expect kept.size == 217 and kept.all(it => it.sample.boat_speed == 600)
+  }
+
+  // With no such reason, the burst is in the means.
+  expect judge_all(Track(burst), limits, [])[140 - seconds].sample.boat_speed > 600
+}
+
+// The model looks at the whole log for each reading, and goes by the undamped verdicts.
+fn damped_by_model(undamped: [Judged], own: Judged, seconds: Int) -> Sample {
+  barred: List<Verdict> = [:engine, :engine_unknown, :struck, :maneuver]
+  around = undamped
+    .filter(it => (it.sample.time - own.sample.time).abs() <= seconds)
+    .filter(it => barred.has(own.verdict) or not barred.has(it.verdict))
+    .map(it => it.sample)
+  side = if own.sample.true_angle < 0 { -1 } else { 1 }
+  Sample {
+    ..own.sample,
+    boat_speed: rounded_mean(around.map(it => F64(it.boat_speed))),
+    true_speed: rounded_mean(around.map(it => F64(it.true_speed))),
+    true_angle: side * rounded_mean(around.map(it => F64(it.true_angle).abs())),
+  }
+}
+
+fn rounded_mean(values: [F64]) -> Int {
+  var total = 0.0
+  for value in values { total += value }
+  (total / F64(values.size) + 0.5).floor().to_int() else panic("there's a value")
+}
+
+type Event = hold | motor | doubt | strike | tack | turn(i8) | waves(i8) | silence(u8)
+type Events = List<Event> where it.size <= 8
+
+test "the means are those of a plain model" (events: Events, limits: Limits) {
+  var readings = List<Reading>(), struck = List<Spell>(), now = reach()[0], wave = 37
+  for event in [Event.hold] + events + [Event.hold] {
+    now.engine = match event {
+      :motor => :on
+      :doubt => :unknown
+      else => :off
+    }
+
+    match event {
+      :hold | :motor | :doubt => {}
+      :strike => struck.push(Spell { from: now.time + 10, to: now.time + 20 })
+      :tack => now.wind_angle = -now.wind_angle
+      :turn(by) => now.heading = (now.heading + 3 * Int(by)).floor_mod(3600)
+      :waves(size) => wave = Int(size)
+      :silence(seconds) => now.time += Int(seconds) / 8
+    }
+
+    for step in 0..24 {
+      now.time += 1 + step % 5
+      shake = wave * (step % 3 - 1)
+      readings.push(Reading { ..now, boat_speed: 600 + shake, wind_angle: now.wind_angle + shake })
+    }
+  }
+
+  passage = Passage(Track(readings + readings[..30]), Calibration { vane: 20, boat_percent: 7 })
+  undamped = sift(passage, limits, struck, Grid.usual())
+  expect damp(passage, limits, struck).samples
+    == undamped.map(it => damped_by_model(undamped, it, limits.damping_seconds))
+}
