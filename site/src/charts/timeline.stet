@@ -20,7 +20,7 @@ fn position_at(share: F64) -> Int {
 
 fn share_of(event: PointerEvent) -> F64 { (event.x / max(event.width, 1.0)).clamp(0.0, 1.0) }
 
-pub view Timeline(quantities: [Quantity], shows_verdicts: Bool) {
+pub view Timeline(quantities: [Quantity], shows_verdicts: Bool, is_damped: Bool) {
   var drag: Drag? = none
 
   fn follow(event: PointerEvent) {
@@ -49,7 +49,7 @@ pub view Timeline(quantities: [Quantity], shows_verdicts: Bool) {
     on.pointercancel={@drag = none}
   >
     if shows_verdicts { <Verdicts/> }
-    for quantity in quantities { <Lane quantity={quantity} is_shaded={shows_verdicts}/> }
+    for quantity in quantities { <Lane quantity={quantity} is_shaded={shows_verdicts} is_damped={is_damped}/> }
     <div
       class="cursor"
       style.left="{100.0 * (F64(stretch.cursor) + 0.5) / F64(max(stretch.shown.size, 1))}%"
@@ -137,8 +137,8 @@ view Verdicts() {
   </svg>
 }
 
-view Lane(quantity: Quantity, is_shaded: Bool) {
-  live trace = Trace(stretch.shown, quantity)
+view Lane(quantity: Quantity, is_shaded: Bool, is_damped: Bool) {
+  live trace = Trace(if is_damped { stretch.damped[..] } else { stretch.undamped[..] }, quantity)
 
   <figure class="lane {quantity.name}">
     <figcaption>{quantity.label}</figcaption>

@@ -54,8 +54,8 @@ pub fn Quantity.axis_label(self, value: Int) -> Text {
 pub data Trace { lowest: Int, highest: Int, path: Text }
 
 // The line visits each slice's lowest and highest value, so no spike is lost at any zoom.
-pub fn Trace.new(all: [Judged], quantity: Quantity) -> Trace {
-  values = all.map(it => quantity.value_in(it.sample, all[0].sample))
+pub fn Trace.new(all: [Sample], quantity: Quantity) -> Trace {
+  values = all.map(it => quantity.value_in(it, all[0]))
   lowest = (values.min() else 0).floor_div(quantity.step) * quantity.step
   highest = ((values.max() else 0).floor_div(quantity.step) + 1) * quantity.step
   var path = ""

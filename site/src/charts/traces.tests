@@ -18,7 +18,7 @@ fn four() -> List<Judged> {
 }
 
 test "a trace runs between round numbers, with the highest at the top" {
-  expect Trace(four(), :boat_speed) == Trace {
+  expect Trace(four().map(it => it.sample), :boat_speed) == Trace {
     lowest: 500,
     highest: 700,
     path: "M125 100L125 100L375 50L375 50L625 25L625 25L875 75L875 75",
@@ -26,8 +26,8 @@ test "a trace runs between round numbers, with the highest at the top" {
 }
 
 test "a wind that veers through north stays in one piece" {
-  trace =
-    Trace([judged(0, 0, :kept, heading: 3560), judged(1, 0, :kept, heading: 30)], :wind_direction)
+  veering = [judged(0, 0, :kept, heading: 3560), judged(1, 0, :kept, heading: 30)]
+  trace = Trace(veering.map(it => it.sample), :wind_direction)
   expect [trace.lowest, trace.highest].map(it => Quantity.wind_direction.axis_label(it))
     == ["355°", "005°"]
 }

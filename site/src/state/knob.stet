@@ -11,6 +11,7 @@ pub table Knob | label: Str            | least: Int | most: Int | step: Int {
   wind_swing   | "Swing in wind speed" | 50         | 1000      | 25
   angle_swing  | "Swing in wind angle" | 50         | 600       | 10
   speed_swing  | "Swing in boat speed" | 10         | 400       | 5
+  damping      | "Damping"             | 0          | 30        | 1
   percentile   | "Percentile"          | 50         | 99        | 1
 }
 
@@ -24,6 +25,7 @@ pub fn Knob.get(self, settings: Settings) -> Int {
     :wind_swing => settings.limits.wind_swing
     :angle_swing => settings.limits.angle_swing
     :speed_swing => settings.limits.speed_swing
+    :damping => settings.limits.damping_seconds
     :percentile => settings.method.percentile
   }
 }
@@ -44,6 +46,7 @@ pub fn Knob.set(self, edit settings: Settings, wanted: Int) {
     :wind_swing => settings.limits.wind_swing = amount
     :angle_swing => settings.limits.angle_swing = amount
     :speed_swing => settings.limits.speed_swing = amount
+    :damping => settings.limits.damping_seconds = amount
     :percentile => settings.method.percentile = amount
   }
 }
@@ -53,7 +56,7 @@ pub fn Knob.describe(self, amount: Int) -> Text {
     :vane => show.signed_degrees(amount)
     :wind_percent | :boat_percent => "{show.sign(amount)}{amount.abs()}%"
     :turn => "{amount}°"
-    :settle => "{amount} s"
+    :settle | :damping => "{amount} s"
     :wind_swing | :speed_swing => "{show.knots(amount)} kn"
     :angle_swing => "{show.angle_mark(amount)}°"
     :percentile => show.ordinal(amount)

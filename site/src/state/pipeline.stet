@@ -1,6 +1,7 @@
 // Joins the stages together. Each is worked out again only when what it reads has changed.
 import ./workspace
 import ../rules/bins { Bins }
+import ../rules/damping { damp }
 import ../rules/grid { Axis, Grid, Row }
 import ../rules/percentile { percentile }
 import ../rules/polar { Cell, Polar, fate_of }
@@ -29,7 +30,8 @@ pub live old_angles = workspace.settings.old_angles else best_angles(@old_polar,
 
 pub live track = merge(workspace.sources)
 pub live passage = Passage(@track, @calibration)
-pub live judged = sift(@passage, @limits, @struck, @grid)
+pub live damped = damp(@passage, @limits, @struck)
+pub live judged = sift(@damped, @limits, @struck, @grid)
 pub live bins = Bins(@judged, @grid)
 pub live polar = Polar(@bins, @grid, @old_polar, @method)
 

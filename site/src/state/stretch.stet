@@ -2,6 +2,7 @@
 import widgets/range_slider { Range }
 import ./pipeline
 import ../rules/sieve { Judged, Spell }
+import ../rules/wind { Sample }
 
 const fewest_shown = 10
 
@@ -13,7 +14,10 @@ live last = max(pipeline.track.readings.size - 1, 0)
 live start_time = pipeline.track.readings.first()?.time
 
 pub live first = min(@range.low, @last)
-pub live shown: List<Judged> = pipeline.judged[@first..min(@range.high + 1, pipeline.judged.size)]
+live end = min(@range.high + 1, pipeline.judged.size)
+pub live shown: List<Judged> = pipeline.judged[@first..@end]
+pub live damped: List<Sample> = pipeline.damped.samples[@first..@end]
+pub live undamped: List<Sample> = pipeline.passage.samples[@first..@end]
 pub live is_whole = @shown.size == pipeline.judged.size
 
 // The position in `shown` of the reading that's picked out.

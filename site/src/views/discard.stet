@@ -29,7 +29,7 @@ pub view DiscardStage() {
     <div class="stack">
       <Tally/>
       <section class="panel">
-        <Timeline quantities={[:boat_speed, :true_angle, :true_speed]} shows_verdicts={true}/>
+        <Timeline quantities={[:boat_speed, :true_angle, :true_speed]} shows_verdicts={true} is_damped={true}/>
         if stretch.shown.get(stretch.cursor) is some(judged) { <Readout judged={judged}/> }
       </section>
     </div>
@@ -47,6 +47,9 @@ view LimitControls() {
     <Dial knob={:angle_swing}/>
     <Dial knob={:speed_swing}>
       "A swing is from lowest to highest, in the half minute around a reading."
+    </Dial>
+    <Dial knob={:damping}>
+      "For waves. Speeds and wind angle become their means over this long either side."
     </Dial>
     <button
       disabled={pipeline.limits == Limits {}}

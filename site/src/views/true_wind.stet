@@ -8,10 +8,10 @@ import ../state/stretch
 pub view TrueWindStage() {
   <div class="with-controls">
     <section class="panel">
-      judged = stretch.shown.get(stretch.cursor) else return
-      <header><h2>"One reading"</h2><p>{show.instant(judged.sample.time)}</p></header>
-      <Triangle sample={judged.sample}/>
-      <Sum sample={judged.sample}/>
+      sample = stretch.undamped.get(stretch.cursor) else return
+      <header><h2>"One reading"</h2><p>{show.instant(sample.time)}</p></header>
+      <Triangle sample={sample}/>
+      <Sum sample={sample}/>
       <p class="note">
         "A moving boat makes its own headwind. Take that out of the wind felt aboard, and what's left is the true wind."
       </p>
@@ -20,6 +20,7 @@ pub view TrueWindStage() {
       <Timeline
         quantities={[:apparent_speed, :true_speed, :wind_direction]}
         shows_verdicts={false}
+        is_damped={false}
       />
       <p class="note">
         "The true wind shouldn't care which way the boat points. If its direction steps at every tack, or its speed at every mark, a sensor needs correcting."

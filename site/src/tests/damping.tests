@@ -1,0 +1,138 @@
+// Logs from days with waves. Each is five minutes at a row a second, unless a test says otherwise.
+import test_tabs { BrowserTab, css, wait }
+import ./fixtures { fetch, go_to, header, open_saved, ten_o_clock }
+
+with test_tabs
+
+// The boat speed, apparent wind speed and apparent wind angle take two values by turns.
+fn by_turns(first: Str, second: Str, seconds_apart: Int = 1) -> List<Text> {
+  List.filled_by(300, i => {
+    "{ten_o_clock + seconds_apart * i},{if i % 2 == 0 { first } else { second }},90,0\n"
+  })
+}
+
+fn lumpy(seconds_apart: Int = 1) -> List<Text> {
+  by_turns("5.5,10,53.1", "6.5,10,53.1", seconds_apart: seconds_apart)
+}
+
+fn open_rows(rows: [Text]) -> BrowserTab { open_saved([header + rows.join("")]) }
+
+// Sets the damping, and returns the tally of verdicts.
+fn damp_by(tab: BrowserTab, seconds: Int) -> List<Text> {
+  go_to(tab, "Discard")
+  tab.type("Damping", "{seconds}")
+  tab.texts(css(".tally b")).map(it => it.cut_text(" (").0)
+}
+
+fn shows_target(tab: BrowserTab, label: Str) -> Bool {
+  go_to(tab, "Targets")
+  tab.is_visible(label)
+}
+
+// How many kept readings have each cell, tack, boat speed and true wind, in their file.
+fn kept_lines(tab: BrowserTab) -> List<Text> {
+  var counts = Map<Text, Int>()
+  for line in fetch(tab, "readings").lines() {
+    if line.cut_text(",kept,").1 is some(rest) { counts.get_or_insert(rest, 0) += 1 }
+  }
+
+  counts.map((rest, count) => "{count} of {rest}")
+}
+
+const none_kept: List<Text> = ["Kept: 0", "Near a gap: 62", "Unsteady: 238"]
+const all_kept: List<Text> = ["Kept: 238", "Near a gap: 62"]
+
+test "a shaken paddlewheel is unsteady until it's damped" {
+  tab = open_rows(lumpy())
+  expect damp_by(tab, 0) == none_kept
+  expect damp_by(tab, 1) == all_kept
+  expect kept_lines(tab)
+    == ["119 of 8,90,starboard,6.17,8.01,91.1", "119 of 8,90,starboard,5.83,8.01,88.8"]
+  expect shows_target(tab, "90° in 8 kn: 6.17 kn from 238 readings")
+  expect damp_by(tab, 5) == all_kept and shows_target(tab, "90° in 8 kn: 6.05 kn from 238 readings")
+  expect damp_by(tab, 30) == all_kept
+    and shows_target(tab, "90° in 8 kn: 6.01 kn from 238 readings")
+}
+
+test "Discard shows damped values, and True wind undamped ones" {
+  tab = open_rows(lumpy())
+  go_to(tab, "True wind")
+  tab.type("Reading", "0")
+  before = tab.texts(css("main"))
+  expect damp_by(tab, 0) == none_kept
+  undamped = tab.attribute(css(".lane.boat_speed .trace"), "d") else ""
+  expect undamped.starts_with("M1.67 75L1.67 75L5 25L5 25")
+
+  expect damp_by(tab, 1) == all_kept and tab.is_visible("6.00 kn of boat speed")
+  damped = tab.attribute(css(".lane.boat_speed .trace"), "d") else ""
+  expect damped.starts_with("M1.67 50L1.67 50L5 58.5L5 58.5")
+
+  go_to(tab, "True wind")
+  expect tab.texts(css(".facts dd"))[1] == "5.50 kn" and tab.texts(css("main")) == before
+}
+
+test "a mean at the start of a log is of fewer, and its half goes up" {
+  tab = open_rows(by_turns("6.00,10,53.1", "6.01,10,53.1"))
+  expect damp_by(tab, 1) == all_kept
+  expect fetch(tab, "readings").lines()[1].starts_with("2026-06-12T10:00:00Z,gap,,,starboard,6.01,")
+}
+
+test "a swinging angle is damped on its own tack" {
+  tab = open_rows(by_turns("6,11.4,-42.7", "6,8.3,-67.5"))
+  expect damp_by(tab, 0) == none_kept and damp_by(tab, 1) == all_kept
+  expect kept_lines(tab) == ["119 of 8,90,port,6.00,8.14,97.8", "119 of 8,90,port,6.00,8.12,85.3"]
+}
+
+test "the damped wind chooses the cell, and is only drawn in Discard" {
+  tab = open_rows(by_turns("6,8.49,45", "6,11.66,59"))
+  expect damp_by(tab, 0) == none_kept and damp_by(tab, 1) == all_kept
+  expect kept_lines(tab)
+    == ["119 of 8,90,starboard,6.00,8.66,90", "119 of 8,90,starboard,6.00,7.33,90"]
+  go_to(tab, "Discard")
+  expect tab.texts(css(".lane.true_speed small")) == ["9 kn", "7 kn"]
+  go_to(tab, "True wind")
+  expect tab.texts(css(".lane.true_speed small")) == ["10 kn", "6 kn"]
+}
+
+test "the damping is in seconds, and not in rows" {
+  tab = open_rows(lumpy(seconds_apart: 5))
+  expect damp_by(tab, 4) == ["Kept: 0", "Near a gap: 14", "Unsteady: 286"]
+  for seconds in [5, 9] {
+    expect damp_by(tab, seconds) == ["Kept: 286", "Near a gap: 14"]
+    expect shows_target(tab, "90° in 8 kn: 6.17 kn from 286 readings")
+  }
+}
+
+test "the angles that were sailed are the damped ones" {
+  tab = open_rows(by_turns("6,13.5,17.8", "6,12.56,30.6"))
+  tab.click("Use the angles I sailed")
+  expect tab.texts(css(".moves p")) == ["No angle moved."]
+  _ = damp_by(tab, 30)
+  go_to(tab, "Targets")
+  tab.click("Use the angles I sailed")
+  expect tab.texts(css(".moves p")) == ["Beat moved: 8 kn from none to 42°."]
+  expect tab.is_visible("Beat at 42° in 8 kn: 6.00 kn from 238 readings, 4.46 kn made good")
+}
+
+test "settings from before damping open with none, and keep their limits" {
+  tab = open_rows(lumpy())
+  tab.store(:local, "settings", `{"limits":{"settle_seconds":60,"speed_swing":100}}`)
+  tab.reload()
+  wait(1s)
+  go_to(tab, "Discard")
+  expect tab.value("Damping") == "0" and tab.is_visible("Kept: 223 (74%)")
+}
+
+// The engine starts 16 seconds after the last reading that's kept, and the tow at once.
+test "neither motoring nor what's struck out reaches a target through the means" {
+  rows = List.filled_by(300, i => {
+    "{ten_o_clock + i},{if i < 20 or i >= 250 { "6.7" } else { "6" }},10,53.1,90,{if i < 250 { 0 } else { 900 }}\n"
+  })
+
+  tab = open_rows(rows)
+  go_to(tab, "Discard")
+  tab.type("Last reading shown", "19")
+  tab.click("Strike out the stretch shown")
+  expect damp_by(tab, 30) == ["Kept: 189", "Under engine: 65", "Struck out: 20", "Near a gap: 26"]
+  expect kept_lines(tab) == ["189 of 8,90,starboard,6.00,8.00,90"]
+}
