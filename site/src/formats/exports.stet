@@ -105,12 +105,14 @@ pub fn evidence_file(records: [CellRecord]) -> Text {
 
 // Comments for the top of a polar, so that it can be made again.
 pub fn recipe(method: Method, calibration: Calibration, limits: Limits) -> Text {
+  seconds = limits.damping_seconds
+  damping = if seconds == 0 { "" } else { "! Damping: {seconds} s either side\n" }
   """
     ! The {show.ordinal(method.percentile)} percentile of boat speed, where a cell has {method.least_readings} readings or more
     ! Corrections: vane {show.angle_mark(calibration.vane)} deg, wind speed {calibration.wind_percent}%, boat speed {calibration.boat_percent}%
     ! Maneuvers: turns over {limits.turn_degrees} deg, with {limits.settle_seconds} s to settle
     ! Swings: wind {show.knots(limits.wind_swing)} kn and {show.angle_mark(limits.angle_swing)} deg, boat {show.knots(limits.speed_swing)} kn
-
+    {damping}
     """
 }
 

@@ -1,6 +1,8 @@
 // Logs from days with waves. Each is five minutes at a row a second, unless a test says otherwise.
 import test_tabs { BrowserTab, css, wait }
-import ./fixtures { fetch, go_to, header, open_saved, ten_o_clock }
+import ./fixtures {
+  fetch, go_to, header, open_saved, paste_log, set_least_readings, ten_o_clock, use_old_polar,
+}
 
 with test_tabs
 
@@ -101,6 +103,41 @@ test "the damping is in seconds, and not in rows" {
     expect damp_by(tab, seconds) == ["Kept: 286", "Near a gap: 14"]
     expect shows_target(tab, "90° in 8 kn: 6.17 kn from 286 readings")
   }
+}
+
+test "only a measured cell's evidence gives the damping, and only if there's some" {
+  tab = open_rows(by_turns("6,10,53.1", "6,10,53.1"))
+  undamped = tab.texts(css(".facts > *"))
+  expect tab.is_visible("Measured") and not tab.has_text(css(".evidence"), "Damping")
+  _ = damp_by(tab, 5)
+  go_to(tab, "Targets")
+  expect tab.texts(css(".facts > *")) == undamped + ["Damping", "5 s either side"]
+  set_least_readings(tab, 239)
+  expect tab.is_visible("Blank") and not tab.has_text(css(".evidence"), "Damping")
+}
+
+test "the damping is saved and is named in the polar, which doesn't bring it back" {
+  tab = open_saved([header + lumpy()[140..].join("")])
+  paste_log(tab, header + lumpy()[..160].join(""))
+  expect damp_by(tab, 5) == all_kept and shows_target(tab, "90° in 8 kn: 6.05 kn from 238 readings")
+  tab.reload()
+  wait(1s)
+  expect shows_target(tab, "90° in 8 kn: 6.05 kn from 238 readings")
+  polar = fetch(tab, "polar")
+  expect polar.lines()[3..6] == [
+    "! Swings: wind 3.00 kn and 20 deg, boat 0.80 kn",
+    "! Damping: 5 s either side",
+    "! 6 kn, too few readings, blank at 40 45 52 60 75 90 110 120 135 150 165",
+  ]
+
+  go_to(tab, "Discard")
+  tab.click("Use the usual limits")
+  expect tab.value("Damping") == "0" and tab.is_visible("Kept: 0 (0%)")
+  go_to(tab, "Targets")
+  use_old_polar(tab, polar)
+  expect tab.is_visible("90° in 8 kn: old target of 6.05 kn, too few readings")
+  go_to(tab, "Discard")
+  expect tab.value("Damping") == "0"
 }
 
 test "the angles that were sailed are the damped ones" {

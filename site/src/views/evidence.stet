@@ -96,6 +96,9 @@ pub view Evidence() {
       </dd>
       <dt>"Mean true wind"</dt>
       <dd>"{show.knots(found.wind)} kn at {show.degrees(found.angle)}"</dd>
+      if cell.target is :measured(_) and pipeline.limits.damping_seconds > 0 {
+        <dt>"Damping"</dt> <dd>"{pipeline.limits.damping_seconds} s either side"</dd>
+      }
     </dl>
     <Spread cell={cell} samples={@samples}/>
   </section>
