@@ -63,3 +63,15 @@ test "every stage fits a phone" {
     expect not tab.overflows_horizontally(css("html"))
   }
 }
+
+// The chart's panel is at its narrowest at 1,240 pixels.
+test "the seven winds above the chart stay on one line" {
+  set_time_limit(120s)
+  tab = open_tab("/")
+  for width in [1240, 1280] {
+    tab.resize(width, 800)
+    expect tab.bounding_box(css(".wind-picker button", text: "20 kn")).y
+      == tab.bounding_box(css(".wind-picker button:first-child")).y
+    expect not tab.overflows_horizontally(css(".wind-picker"))
+  }
+}

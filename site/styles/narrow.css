@@ -28,5 +28,5 @@
   .stretched .rose text { font-size: 19px; }
   .matrix :is(td, th) { padding-inline: 1px; font-size: 0.75rem; }
   .matrix td:first-child { width: auto; }
-  .wind-picker button { padding-inline: 2px; font-size: 0.85rem; }
+  .wind-picker button { font-size: 0.85rem; }
 }

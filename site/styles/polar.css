@@ -68,7 +68,7 @@ svg text { fill: var(--muted-foreground); font-size: 12px; text-anchor: middle; 
 .wind-picker button {
   flex: 1;
   width: auto;
-  padding: 5px 6px;
+  padding: 5px 2px;
   border-radius: 6px;
   color: var(--color);
   font-weight: 600;
