@@ -49,7 +49,9 @@ pub view Timeline(quantities: [Quantity], shows_verdicts: Bool, is_damped: Bool)
     on.pointercancel={@drag = none}
   >
     if shows_verdicts { <Verdicts/> }
-    for quantity in quantities { <Lane quantity={quantity} is_shaded={shows_verdicts} is_damped={is_damped}/> }
+    for quantity in quantities {
+      <Lane quantity={quantity} is_shaded={shows_verdicts} is_damped={is_damped}/>
+    }
     <div
       class="cursor"
       style.left="{100.0 * (F64(stretch.cursor) + 0.5) / F64(max(stretch.shown.size, 1))}%"

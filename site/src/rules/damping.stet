@@ -1,29 +1,122 @@
 // Evens out the waves, by giving each reading the means of those around it.
-import ./sieve { DampingSeconds, Limits, Spell, is_fair_at }
+import ./sieve { DampingSeconds, Limits, Spell, is_fair, is_fair_at }
 import ./units { Time, degree }
 import ./wind { Passage, Sample }
 
-// Motoring, maneuvers and what's struck out stay out of the means of all other readings, or they'd
-// reach the table that way.
+// The samples that one's means are of. Motoring, maneuvers and what's struck out stay out of the
+// means of all other readings, or they'd reach the table that way.
+pub spec fn averaged(passage: Passage, own: Sample, limits: Limits, struck: [Spell]) -> [Sample] {
+  if is_fair(passage, own, limits, struck) {
+    within(
+      passage.samples.filter(it => is_fair(passage, it, limits, struck)),
+      own.time,
+      limits.damping_seconds,
+    )
+  } else {
+    within(passage.samples, own.time, limits.damping_seconds)
+  }
+}
+
+spec fn within(samples: [Sample], time: Time, seconds: DampingSeconds) -> [Sample] {
+  samples.filter(it => (it.time - time).abs() <= seconds)
+}
+
+// To the nearest whole number, with halves up.
+spec fn is_mean(value: Int, total: Int, count: Int) -> Bool {
+  (2 * value - 1) * count <= 2 * total < (2 * value + 1) * count
+}
+
+pub spec fn has_means_of(damped: Sample, around: [Sample]) -> Bool {
+  angles = around.sum(it => it.true_angle.abs())
+  is_mean(damped.boat_speed, around.sum(it => it.boat_speed), around.size)
+    and is_mean(damped.true_speed, around.sum(it => it.true_speed), around.size)
+    and (is_mean(damped.true_angle.abs(), angles, around.size)
+      or (damped.true_angle == -1 and is_mean(0, angles, around.size))
+      or (damped.true_angle == -1799 and is_mean(1800, angles, around.size)))
+}
+
+spec fn is_between(damped: Sample, around: [Sample], value_of: fn(Sample) -> Int) -> Bool {
+  around.any(it => value_of(it) <= value_of(damped))
+    and around.any(it => value_of(it) >= value_of(damped))
+}
+
+// Each of the three lies between the lowest and the highest of its kind.
+pub spec fn lies_among(damped: Sample, around: [Sample]) -> Bool {
+  is_between(damped, around, it => it.boat_speed)
+    and is_between(damped, around, it => it.true_speed)
+    and is_between(damped, around, it => it.true_angle.abs())
+}
+
+// All that shows the engine or a maneuver is as it was, and so is the wind felt aboard.
+pub spec fn keeps_the_rest(damped: Sample, own: Sample) -> Bool {
+  damped.tack() == own.tack()
+    and damped == Sample {
+      ..own,
+      boat_speed: damped.boat_speed,
+      true_speed: damped.true_speed,
+      true_angle: damped.true_angle,
+    }
+}
+
 pub fn damp(passage: Passage, limits: Limits, struck: [Spell]) -> Passage {
-  if limits.damping_seconds == 0 { return passage }
-  samples = passage.samples
-  var are_fair = List<Bool>(), fair = List<Sample>()
-  for at, sample in samples {
-    are_fair.push(is_fair_at(passage, at, limits, struck))
-    if are_fair[at] { fair.push(sample) }
+  claim if limits.damping_seconds == 0 { result == passage }
+  claim result.samples.size == passage.samples.size and result.runs == passage.runs
+  claim every at, own in passage.samples { keeps_the_rest(result.samples[at], own) }
+  claim if limits.damping_seconds > 0 {
+    every at, own in passage.samples {
+      has_means_of(result.samples[at], averaged(passage, own, limits, struck))
+        and lies_among(result.samples[at], averaged(passage, own, limits, struck))
+    }
   }
 
+  if limits.damping_seconds == 0 { return passage }
+  samples = passage.samples
+  (fair, are_fair) = fair_in(passage, limits, struck)
   var damped = List<Sample>()
   for at, sample in samples {
+    invariant damped.size == at and every i in 0..at {
+      keeps_the_rest(damped[i], samples[i])
+        and has_means_of(damped[i], averaged(passage, samples[i], limits, struck))
+        and lies_among(damped[i], averaged(passage, samples[i], limits, struck))
+    }
+
     pool = if are_fair[at] { fair[..] } else { samples[..] }
-    damped.push(with_means(sample, near(pool, sample.time, limits.damping_seconds)))
+    around = near(pool, sample.time, limits.damping_seconds)
+    prove around == averaged(passage, sample, limits, struck)
+    damped.push(with_means(sample, around))
   }
 
   passage.with_samples(damped)
 }
 
+// The fair samples, and whether each of the passage's is one of them.
+fn fair_in(passage: Passage, limits: Limits, struck: [Spell]) -> (List<Sample>, List<Bool>) {
+  claim result.0 == passage.samples.filter(it => is_fair(passage, it, limits, struck))
+  claim is_in_order(result.0)
+  claim result.1.size == passage.samples.size
+  claim every at, sample in passage.samples {
+    result.1[at] == is_fair(passage, sample, limits, struck)
+  }
+
+  var fair = List<Sample>(), are_fair = List<Bool>()
+  for at, sample in passage.samples {
+    are_fair.push(is_fair_at(passage, at, limits, struck))
+    if are_fair[at] { fair.push(sample) }
+  }
+
+  (fair, are_fair)
+}
+
+spec fn is_in_order(samples: [Sample]) -> Bool {
+  every later in 0..samples.size {
+    every earlier in 0..later { samples[earlier].time < samples[later].time }
+  }
+}
+
 fn near(samples: [Sample], time: Time, seconds: DampingSeconds) -> [Sample] {
+  proved require is_in_order(samples)
+  claim result == within(samples, time, seconds)
+
   from = samples.partition_point(it => it.time < time - seconds)
   to = samples.partition_point(it => it.time <= time + seconds)
   samples[from..to]
@@ -32,6 +125,11 @@ fn near(samples: [Sample], time: Time, seconds: DampingSeconds) -> [Sample] {
 // A sample keeps its tack, so that no gybe is hidden. Dead ahead and dead astern would both put it
 // on starboard, so on port it stays a tenth of a degree short of them.
 fn with_means(sample: Sample, around: [Sample]) -> Sample {
+  proved require around.has(sample)
+  claim keeps_the_rest(result, sample)
+  claim has_means_of(result, around)
+  claim lies_among(result, around)
+
   angle = mean(around, it => it.true_angle.abs())
   Sample {
     ..sample,
@@ -42,5 +140,10 @@ fn with_means(sample: Sample, around: [Sample]) -> Sample {
 }
 
 fn mean(samples: [Sample], value_of: fn(Sample) -> Int) -> Int {
+  require samples.size > 0
+  proved require samples.all(it => value_of(it) >= 0)
+  claim is_mean(result, samples.sum(value_of), samples.size)
+  claim samples.any(it => value_of(it) <= result) and samples.any(it => value_of(it) >= result)
+
   (2 * samples.sum(value_of) + samples.size) / (2 * samples.size)
 }

@@ -29,7 +29,11 @@ pub view DiscardStage() {
     <div class="stack">
       <Tally/>
       <section class="panel">
-        <Timeline quantities={[:boat_speed, :true_angle, :true_speed]} shows_verdicts={true} is_damped={true}/>
+        <Timeline
+          quantities={[:boat_speed, :true_angle, :true_speed]}
+          shows_verdicts={true}
+          is_damped={true}
+        />
         if stretch.shown.get(stretch.cursor) is some(judged) { <Readout judged={judged}/> }
       </section>
     </div>
