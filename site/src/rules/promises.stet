@@ -1,15 +1,38 @@
 // The brief's rules, stated of the whole pipeline and proved for every log and every setting.
 import ./bins { Bins, belongs }
 import ./course { Course, OwnAngles }
+import ./damping { averaged, damp, has_means_of, keeps_the_rest }
 import ./grid { Grid, Mark, Place }
 import ./polar { Method, OldTarget, Polar, fate_of }
 import ./runs { Word, is_running }
 import ./sailed { sailed_angle, steady_in, usual_angle }
-import ./sieve { Judged, Limits, Spell, is_clear, is_outside, sift }
+import ./sieve { Judged, Limits, Spell, is_fair, sift }
 import ./sources { Source, is_cleared, is_motoring, logged_in, merge }
 import ./track { Track, is_first_logged }
 import ./units { degree, turn_between }
 import ./wind { Calibration, Passage, Sample, is_corrected }
+
+// What the sieve finds of the engine and maneuvers after damping is true of the undamped samples.
+proof fn counted_is_fair(
+  passage: Passage,
+  limits: Limits,
+  struck: [Spell],
+  grid: Grid,
+  place: Place,
+) {
+  spec damped = damp(passage, limits, struck)
+  spec counted = Bins(sift(damped, limits, struck, grid), grid).at(place)
+  claim every sample in counted { is_fair(passage, sample, limits, struck) }
+  claim every sample in counted {
+    any at, own in passage.samples {
+      sample == damped.samples[at]
+        and keeps_the_rest(sample, own)
+        and is_fair(passage, own, limits, struck)
+    }
+  }
+
+  prove every sample in counted { is_fair(damped, sample, limits, struck) }
+}
 
 // The numbers here are written out, so that loosening a limit in the sieve breaks this proof.
 pub proof fn no_cell_has_motoring_or_a_maneuver(
@@ -21,7 +44,7 @@ pub proof fn no_cell_has_motoring_or_a_maneuver(
   place: Place,
 ) {
   spec passage = Passage(track, calibration)
-  spec counted = Bins(sift(passage, limits, struck, grid), grid).at(place)
+  spec counted = Bins(sift(damp(passage, limits, struck), limits, struck, grid), grid).at(place)
   claim every sample in counted {
     every reading in track.readings {
       if (reading.time - sample.time).abs() <= 15 { reading.engine == :off }
@@ -48,7 +71,7 @@ pub proof fn no_cell_has_motoring_or_a_maneuver(
     every spell in struck { sample.time < spell.from or spell.to < sample.time }
   }
 
-  prove every sample in counted { is_clear(passage.samples, sample, limits) }
+  counted_is_fair(passage, limits, struck, grid, place)
 }
 
 // This starts from the logs as they were read, so it covers vouching and merging too.
@@ -61,7 +84,8 @@ pub proof fn no_cell_has_motoring_that_any_log_reports(
   place: Place,
 ) {
   spec track = merge(sources)
-  spec counted = Bins(sift(Passage(track, calibration), limits, struck, grid), grid).at(place)
+  spec passage = Passage(track, calibration)
+  spec counted = Bins(sift(damp(passage, limits, struck), limits, struck, grid), grid).at(place)
   claim every sample in counted {
     every given in logged_in(sources) {
       if -limits.settle_seconds <= given.time - sample.time <= 15 {
@@ -75,6 +99,8 @@ pub proof fn no_cell_has_motoring_that_any_log_reports(
       every time in source.motoring { not (-limits.settle_seconds <= time - sample.time <= 15) }
     }
   }
+
+  counted_is_fair(passage, limits, struck, grid, place)
 
   // Such a report has marked a reading that lies between it and the sample.
   prove every sample in counted {
@@ -109,7 +135,7 @@ pub proof fn no_cell_has_motoring_between_two_words(
   place: Place,
 ) {
   spec passage = Passage(merge(sources), calibration)
-  spec counted = Bins(sift(passage, limits, struck, grid), grid).at(place)
+  spec counted = Bins(sift(damp(passage, limits, struck), limits, struck, grid), grid).at(place)
   claim every sample in counted {
     every second: Int {
       if -limits.settle_seconds <= second - sample.time <= 15 { not is_motoring(sources, second) }
@@ -123,10 +149,11 @@ pub proof fn no_cell_has_motoring_between_two_words(
     }
   }
 
-  prove every sample in counted { is_outside(passage.runs, sample, limits) }
+  counted_is_fair(passage, limits, struck, grid, place)
 }
 
-// A cell's speeds and winds are those that were logged, with the navigator's corrections.
+// A cell's speeds and winds are those that were logged, with the navigator's corrections and
+// her damping.
 pub proof fn each_counted_reading_was_logged(
   sources: [Source],
   calibration: Calibration,
@@ -136,11 +163,105 @@ pub proof fn each_counted_reading_was_logged(
   place: Place,
 ) {
   spec track = merge(sources)
-  spec counted = Bins(sift(Passage(track, calibration), limits, struck, grid), grid).at(place)
-  claim every sample in counted {
+  spec passage = Passage(track, calibration)
+  spec counted = Bins(sift(damp(passage, limits, struck), limits, struck, grid), grid).at(place)
+  claim every sample in passage.samples {
     any reading in track.readings {
       is_first_logged(reading, logged_in(sources)) and is_corrected(sample, reading, calibration)
     }
+  }
+
+  claim every sample in counted {
+    any own in passage.samples {
+      if limits.damping_seconds == 0 {
+        sample == own
+      } else {
+        keeps_the_rest(sample, own) and has_means_of(sample, averaged(passage, own, limits, struck))
+      }
+    }
+  }
+
+  counted_is_fair(passage, limits, struck, grid, place)
+}
+
+// The harm that damping could do is to carry motoring or a maneuver into a cell, in the means of a
+// reading nearby. Each reading in those means is held to the same rules as one that's counted.
+pub proof fn no_cell_has_motoring_or_a_maneuver_in_its_means(
+  sources: [Source],
+  calibration: Calibration,
+  limits: Limits,
+  struck: [Spell],
+  grid: Grid,
+  place: Place,
+) {
+  spec passage = Passage(merge(sources), calibration)
+  spec counted = Bins(sift(damp(passage, limits, struck), limits, struck, grid), grid).at(place)
+  claim every sample in counted {
+    every own in passage.samples {
+      if own.time == sample.time {
+        every other in averaged(passage, own, limits, struck) {
+          is_plain_sailing(sources, passage, other, limits, struck)
+        }
+      }
+    }
+  }
+
+  counted_is_fair(passage, limits, struck, grid, place)
+  prove every other in passage.samples {
+    if is_fair(passage, other, limits, struck) {
+      is_plain_sailing(sources, passage, other, limits, struck)
+    }
+  } by {
+    if is_fair(passage, other, limits, struck) {
+      fair_is_plain_sailing(sources, calibration, other, limits, struck)
+    }
+  }
+}
+
+spec fn is_plain_sailing(
+  sources: [Source],
+  passage: Passage,
+  sample: Sample,
+  limits: Limits,
+  struck: [Spell],
+) -> Bool {
+  (start, end) = (sample.time - limits.settle_seconds, sample.time + 15)
+  every given in logged_in(sources) {
+    if start <= given.time <= end { given.engine != :on and is_cleared(sources, given.time) }
+  }
+    and every source in sources {
+      every time in source.motoring { time < start or end < time }
+    }
+    and every second: Int {
+      if start <= second <= end { not is_motoring(sources, second) }
+    }
+    and every a in passage.samples {
+      every b in passage.samples {
+        if start <= a.time <= b.time <= end {
+          a.tack() == b.tack()
+            and turn_between(a.heading, b.heading) <= limits.turn_degrees * degree
+        }
+      }
+    }
+    and every spell in struck { sample.time < spell.from or spell.to < sample.time }
+}
+
+proof fn fair_is_plain_sailing(
+  sources: [Source],
+  calibration: Calibration,
+  sample: Sample,
+  limits: Limits,
+  struck: [Spell],
+) {
+  require Passage(merge(sources), calibration).samples.has(sample)
+  require is_fair(Passage(merge(sources), calibration), sample, limits, struck)
+
+  spec track = merge(sources)
+  claim is_plain_sailing(sources, Passage(track, calibration), sample, limits, struck)
+
+  prove any reading in track.readings { reading.time == sample.time }
+  prove every reading in track.readings {
+    if -limits.settle_seconds <= reading.time - sample.time <= 15 { reading.engine == :off }
   }
 }
 
@@ -154,7 +275,7 @@ pub proof fn no_cell_has_a_turn_that_was_logged(
   place: Place,
 ) {
   spec passage = Passage(merge(sources), calibration)
-  spec counted = Bins(sift(passage, limits, struck, grid), grid).at(place)
+  spec counted = Bins(sift(damp(passage, limits, struck), limits, struck, grid), grid).at(place)
   spec logged = logged_in(sources)
   claim every sample in counted {
     every a in logged {
@@ -169,7 +290,7 @@ pub proof fn no_cell_has_a_turn_that_was_logged(
   }
 
   // The first reading of each second has a sample with its heading, which the sieve has judged.
-  prove every sample in counted { is_clear(passage.samples, sample, limits) }
+  counted_is_fair(passage, limits, struck, grid, place)
 
   // This ties each sample's heading to the log's own.
   prove every given in logged {
