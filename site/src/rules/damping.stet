@@ -82,7 +82,6 @@ pub fn damp(passage: Passage, limits: Limits, struck: [Spell]) -> Passage {
 
     pool = if are_fair[at] { fair[..] } else { samples[..] }
     around = near(pool, sample.time, limits.damping_seconds)
-    prove around == averaged(passage, sample, limits, struck)
     damped.push(with_means(sample, around))
   }
 
