@@ -60,7 +60,7 @@ Where the brief was silent, these were decided:
 - A column's unit is taken from its name, or from a row of units under the names. Knots, m/s, km/h, mph and radians are known. Otherwise an angle is in degrees, and a speed is in the unit that's chosen for the log's first day, which starts as knots.
 - A row with more values than its header has names gives no reading, since its values may have moved.
 - A target is always the speed of one of its cell's readings, from both tacks together. Nothing is smoothed but by the damping, or adjusted to the middle of a cell, so the evidence shows where in the cell its readings lie.
-- Damping never changes a reading's tack, so it can't hide a gybe. Dead ahead and dead astern count as starboard, so a port reading whose mean is 0° or 180° gets 0.1° or 179.9°. That can't happen to one that's kept.
+- Damping never changes a reading's tack, so it can't hide a gybe. Dead ahead and dead astern count as starboard, so a port reading whose mean is 0° or 180° gets 0.1° or 179.9°.
 - The check of the vane uses undamped angles. Which readings it takes for steady follows Discard, and so the damping.
 - An old target is kept only for its exact wind and angle, so the table takes on the old polar's rows and columns. Unless this page exported the polar, an angle that fewer than half of the winds have gets no row.
 - A polar with too few or too many rows or columns for a table leaves the present ones, and its beats and runs come from its targets that have none of those rows. So do those of a polar that was saved before there were beats and runs, though they aren't put in the table until you give it again. **Use none** leaves the table's angles as they are.
@@ -93,7 +93,9 @@ These proofs are about one line at a time. The loop over the lines, splitting a 
 - No cell has a reading that you struck out, or one whose window has a change of tack, a silence of over 15 seconds, or two headings that are further apart than the widest turn. The headings are those that were logged first in each second.
 - Merging logs leaves one reading for each second that was logged, with the boat speed, wind and heading of the first. Vouching changes nothing but an unknown engine. That merging doesn't put other readings under engine is only tested.
 - Calibration keeps a reading's time, engine and heading. It scales each speed by its own percentage, to the nearest hundredth of a knot, adds the offset to the wind angle, and works out true wind from those three. The trigonometry of true wind, and so which tack a reading is on, is only tested.
-- The sieve keeps a reading just when it's clear of all that, the boat makes half a knot, the swings are within your limits and it's on the table. It's called off the table just when that's its only fault. Which reason any other is given is only tested.
+- With a damping of 0, the sieve gets the calibrated readings unchanged. With any other, a reading's boat speed, true wind speed and angle are the rounded means that the rules above give, and each lies between the lowest and the highest of its values. Its time, engine, heading, apparent wind and tack stay as they were.
+- Each reading that's in the means of one in a cell isn't struck out, and has no engine, change of tack or turn in its own window, by the same rules as above. It may be near a gap.
+- The sieve keeps a reading just when it's clear of the engine, maneuvers, gaps and what you struck out, and by the damped values the boat makes half a knot, the swings are within your limits and it's on the table. It's called off the table just when that's its only fault. Which reason any other is given is only tested.
 - Each kept reading is in one cell and no other, and the cells' counts add up to the number kept. That cell has the nearest wind, and the nearest of that wind's rows, beat and run, with a tie going to the higher. A column reaches just as far as the rules above say.
 - A column has one cell for each of its angles, in rising order, even if a beat or run is on a row. Listing the columns' cells together, for the page's counts and the table's file, is only tested.
 - Giving a wind a beat or run that it didn't have loses no kept reading. Giving or moving one changes nothing in any other wind's cells.
@@ -114,11 +116,11 @@ These proofs stop at the values. Writing them as text is only tested: generated 
 - Reading the other instruments, their units and old polars, making the table's rows and columns, finding an old polar's beats and runs, speeds made good and the best of them, the suggested offset, the comparison of the tacks and the rest of a cell's evidence.
 - That an exported polar comes back whole. It's tried on generated tables, and on the largest.
 - That the limits tell sailing from maneuvers. The pipeline is tried on a simulated boat whose real speeds are known.
-- The page itself: how it joins the stages, which logs it treats as vouched for, and what it shows, draws and saves. Page tests compare those with short logs that were worked out by hand.
+- The page itself: how it joins the stages, which of them show damped values, which logs it treats as vouched for, and what it shows, draws and saves. Page tests compare those with short logs that were worked out by hand.
 
 The proofs take each setting to be in its range, which is checked at run time when saved settings are read back. It isn't proved that the code never panics, and the proofs are about the calls that return.
 
-It hasn't been tried on a real boat's log, in a routing program, or in any browser but Chromium. With 260,000 readings, which is three whole days at one a second, it took about 3 seconds to load them and 0.7 to follow a change of calibration, and the page doesn't respond meanwhile. **Use the angles I sailed** took 0.3 seconds, or 0.5 with 60 rows and 60 columns.
+It hasn't been tried on a real boat's log, in a routing program, or in any browser but Chromium. With 260,000 readings, which is three whole days at one a second, it took about 3 seconds to load them and 0.7 to follow a change of calibration, and the page doesn't respond meanwhile. Damping adds about 0.15 seconds to that, or to a change of limits. **Use the angles I sailed** took 0.3 seconds, or 0.5 with 60 rows and 60 columns.
 
 ## The code
 
