@@ -21,11 +21,11 @@ It opens on a simulated regatta, whose wind vane is twisted on purpose. Press **
 
 ## The rules that it keeps
 
-**Readings under engine or during a maneuver never contribute.** A reading is judged by everything from the time to settle before it (45 seconds at first, and never under 15) until 15 seconds after it. It's discarded if in that time the engine is on or unknown, the wind changes sides, or the heading sweeps through more than the widest turn (20° at first, and never over 30°). It's also discarded near a silence of over 15 seconds, where a tack could hide. No setting turns these off.
+**Readings under engine or during a maneuver never contribute.** A reading is judged by everything from the time to settle before it (45 seconds at first, and never under 15) until 15 seconds after it. It's discarded if in that time the engine is on or unknown, the wind changes sides, or the heading sweeps through more than the widest turn (20° at first, and never over 30°). It's also discarded near a silence of over 15 seconds, where a tack could hide. No setting turns these off. What's proved of maneuvers only covers those that show in the readings: see below.
 
 **Damping replaces a reading's boat speed, true wind speed and true wind angle with their means,** over the readings from that many seconds before it to that many after, inclusive. It runs from 0, where it starts and changes nothing, to 30. The means are taken after calibration, with each second once and angles off the bow, and are rounded to a hundredth of a knot or a tenth of a degree, with halves up. Each lies between the lowest and the highest of the values that it's the mean of. They stand for the reading from Discard onward, while Calibrate and True wind show undamped values. Unless the damping is 0, a measured cell's evidence gives it, and so does a comment in the polar for routing, which doesn't set it when it's given back.
 
-**Damping doesn't let the engine or a maneuver back in.** A reading that's discarded for the engine, on or unknown, or for a maneuver, or that you struck out, is left out of the means of all readings that aren't. So next to those a mean is of fewer, as it is at the start of a log. Their own means are of every reading, and count in no cell. Readings that are only stopped, unsteady, near a gap or off the table are in the means.
+**Damping doesn't let the engine or a maneuver back in.** A reading that's discarded for the engine, on or unknown, or for a maneuver, or that you struck out, is left out of the means of all readings that aren't. So next to those a mean is of fewer, as it is at the start of a log. Their own means are of every reading. Those count in no cell, but can make the readings next to them unsteady. Readings that are only stopped, unsteady, near a gap or off the table are in the means, so a sensor's spike can reach a target, and so can the recovery from a tack that a gap hides.
 
 **An engine that's on stays on until its next word,** on or off, if the same log gives that at most 10 minutes later. That holds in CSV and NMEA, whatever you vouch for and whether or not those lines give readings, and it counts against every log. If the next word comes later, or never, the blanks are unknown, since many engines just go silent when they stop.
 
@@ -33,7 +33,7 @@ It opens on a simulated regatta, whose wind vane is twisted on purpose. Press **
 
 **Each kept reading counts in exactly one cell,** that of the nearest wind speed and the nearest of that wind's angles. A tie goes to the higher. The outermost rows and columns reach as far out as they do in, and a column also reaches to 10° beyond its beat and its run, inclusive. A reading beyond that is discarded as off the table. Each second counts once, so a day that's pasted twice does no harm.
 
-**Each wind may have a beat angle, from 20° to 55°, and a run angle, from 130° to 180°,** in tenths. Their cells are like any other, and are shown in the rows Beat and Run, with their angle and speed made good. If one is at a row's angle, there's one cell, which both rows show and each file has once. Giving a wind such an angle loses no reading, and changes no other wind's cells. The angles are saved, and go when their wind does. There are three ways to set them:
+**Each wind may have a beat angle, from 20° to 55°, and a run angle, from 130° to 180°,** in tenths. Their cells are like any other, and are shown in the rows Beat and Run, with their angle and speed made good. If one is at a row's angle, there's one cell, which both rows show and each file has once. Giving a wind such an angle loses no reading, though moving or clearing one can. None of that changes another wind's cells. The angles are saved, and go when their wind does. There are three ways to set them:
 
 - Type or clear them under **Rows and columns**.
 - Give an old polar, which replaces them all. Of each wind's targets that get no row, the one in the beat's range that makes the most good gives its beat, and likewise its run. A tie goes to the higher angle.
@@ -74,38 +74,45 @@ Where the brief was silent, these were decided:
 
 ## What's proved, and what's only tested
 
-These are proved for all logs and settings. site/src/rules/promises.stet states the ones that span several stages.
+The proofs hold for all logs and settings, but they take the readings as the page has read them. Finding the right columns, units and times is only tested, and REVIEWS.md lists logs that are misread. site/src/rules/promises.stet states the rules that span several stages.
 
 **Reading the engine from a log's text**
 
-- A value counts as off just when it's the number zero, "off", "no", "false" or "stopped". It's unknown just when it's empty or one of six ways of saying that it's missing, and anything else is on.
-- A CSV column is an engine's just when you've said so, or have said nothing and its name is taken for one.
+- A value counts as off just when it's the number zero, "off", "no", "false" or "stopped". It's unknown just when it's empty or one of six ways of saying that it's missing, and anything else is on. The column's name has no say in this, so "false" under `engine_off` counts as off, though it means that the engine was running.
+- Under a CSV log's first header, a column is an engine's just when you've said so, or have said nothing and its name is taken for one.
 - Reading a CSV row that has a time and a running engine in their columns always records that, whatever else is wrong with the row. A row's reading is only clear of the engine if each of its engine columns says off.
 - Reading an NMEA line that's found to have a running engine always records that, at the GPS's latest time if there is one. A reading is only clear of the engine if the last word of every engine was off, and recent.
 - In both, no later line takes back a report of the engine.
 
-These proofs are about one line at a time. The loop over the lines, splitting a line into cells or sentences, reading its numbers and time, judging a column's name, recognizing a later header and carrying your choices to it, recognizing an RPM sentence, noting each word under its engine and time, telling clocks apart, choosing between them and deciding what's recent are only tested. Each reader is compared with plain models, on generated logs with several engines, several days and damaged lines. That's also what shows that good lines give readings.
+These proofs are about one line at a time. The rest of reading a log is only tested, by comparing each reader with plain models on generated logs that have several engines, several days and damaged lines:
+
+- In both: going through the lines, splitting them, reading their numbers and times, noting which engine spoke and when, and that a good line gives a reading.
+- In CSV: judging a column's name, recognizing a header, and carrying your choices to a later one. A header that begins with `#` counts as a later one, even at the top of a log.
+- In NMEA: recognizing an RPM sentence, telling clocks apart, choosing between them, and deciding what's recent.
 
 **From the readings to the table**
 
-- A reading's window runs from the time to settle before it until 15 seconds after it. No cell has a reading whose window has a report, from any log, that the engine was on. For each second that has a reading in that window, some log says that the engine was off, or doesn't say and is vouched for.
-- Given each log's words about each engine, an engine is taken to be on between them just where it has said "on" and not "off" since, and speaks again within 10 minutes of that "on". No cell has a reading whose window has any of that time, from any log, whatever is vouched for.
-- No cell has a reading that you struck out, or one whose window has a change of tack, a silence of over 15 seconds, or two headings that are further apart than the widest turn. The headings are those that were logged first in each second.
+A reading's window runs from the time to settle before it until 15 seconds after it.
+
+- No cell has a reading whose window has a report, from any log, that the engine was on. For each reading in that window, some log says that the engine was off in that second, or doesn't say and is vouched for.
+- If an engine says "on", and speaks again in the same log within 10 minutes, it's taken to be on in between, unless it has said "off". No cell has a reading whose window has any of that time, whatever is vouched for.
+- No cell has a reading that you struck out, or one whose window has a silence of over 15 seconds.
+- No cell has a reading whose window has readings on both tacks, or two whose headings are further apart than the widest turn. Only the first reading in each second is looked at. So a turn is missed if it only shows on lines that give no reading, such as rows with no boat speed, or NMEA sentences between two of the GPS's times.
 - Merging logs leaves one reading for each second that was logged, with the boat speed, wind and heading of the first. Vouching changes nothing but an unknown engine. That merging doesn't put other readings under engine is only tested.
 - Calibration keeps a reading's time, engine and heading. It scales each speed by its own percentage, to the nearest hundredth of a knot, adds the offset to the wind angle, and works out true wind from those three. The trigonometry of true wind, and so which tack a reading is on, is only tested.
-- With a damping of 0, the sieve gets the calibrated readings unchanged. With any other, a reading's boat speed, true wind speed and angle are the rounded means that the rules above give, and each lies between the lowest and the highest of its values. Its time, engine, heading, apparent wind and tack stay as they were.
-- Each reading that's in the means of one in a cell isn't struck out, and has no engine, change of tack or turn in its own window, by the same rules as above. It may be near a gap.
-- The sieve keeps a reading just when it's clear of the engine, maneuvers, gaps and what you struck out, and by the damped values the boat makes half a knot, the swings are within your limits and it's on the table. It's called off the table just when that's its only fault. Which reason any other is given is only tested.
-- Each kept reading is in one cell and no other, and the cells' counts add up to the number kept. That cell has the nearest wind, and the nearest of that wind's rows, beat and run, with a tie going to the higher. A column reaches just as far as the rules above say.
+- With a damping of 0, Discard gets the calibrated readings unchanged. With any other, a reading's boat speed, true wind speed and angle are the rounded means that the rules above give, and each lies between the lowest and the highest of its values. Its time, engine, heading, apparent wind and tack stay as they were.
+- The means in a cell take in no reading that's struck out, or that has the engine or a maneuver in its own window, by the rules above. They may take in one that's stopped, unsteady or near a gap.
+- A reading is kept just when it's clear of the engine, maneuvers, gaps and what you struck out, and its damped values pass three checks: the boat makes half a knot, the swings are within your limits, and it's on the table. It's called off the table just when that's its only fault. The reason that's given for any other discarded reading is only tested.
+- Each kept reading is in one cell and no other, and the cells' counts add up to the number kept. That cell has the nearest wind, and the nearest of that wind's rows, beat and run. A tie between angles goes to the higher, and a column reaches 10° beyond its beat and its run. A tie between winds, and how far the outermost rows and winds reach, are only tested.
 - A column has one cell for each of its angles, in rising order, even if a beat or run is on a row. Listing the columns' cells together, for the page's counts and the table's file, is only tested.
 - Giving a wind a beat or run that it didn't have loses no kept reading. Giving or moving one changes nothing in any other wind's cells.
 - For one wind's beat or run, the angle that was sailed is the rounded 50th percentile of that wind's readings in its range that are kept or only off the table. It's taken just when its cell would then have enough readings. Going through the winds, and saying what moved, is only tested.
 - A cell is measured just when it has enough readings, and its target is then their percentile, as is each tack's. Otherwise it has the old polar's speed for that wind and angle and is marked old, or there's none and it's blank.
-- An old target is found to be left out just when no cell has its wind and angle, or that cell has another old speed. Any other is its cell's target, unless that's measured. One that has no cell is excused from the warning only if it's at the old polar's beat or run, and that wind's is measured. That it always is excused then, and counting the rest in the warnings, are only tested.
+- An old target is noted as left out just when no cell has its wind and angle, or that cell has another old speed. Any other is its cell's target, unless the cell is measured. The only ones that can be left out with no warning are an old beat or run, while that wind's is measured. Which warnings the page then shows, and their counts, are only tested.
 
 **What goes into the files**
 
-- A row of the exported table has its cell's wind, angle, speed, mark, counts, course and speed made good, and each tack's speed.
+- A row of the exported table has its cell's wind, angle, speed, mark, counts of readings, course and speed made good, and each tack's speed.
 - The polar for routing marks a cell just when it has too few readings, as old or blank to match the table, and lists the table's own speed for it or none.
 - In the file of readings, those that name a cell are the very ones that it counted, and a discarded reading names none.
 
