@@ -70,3 +70,64 @@ Each of these follows README.md or the ticket, but could hurt.
   - In NMEA, the engine says "on" late in a GPS silence of over 10 minutes, and "off" 5 minutes later. Then 248 count.
 - **Two GPSs that are an hour apart, and take turns in bursts of 25 seconds, both count.** Five minutes gave 475 kept readings.
 - **Moving a beat can lose readings.** The 238 that a beat of 31° measures are off the table once it's 44°.
+
+## 2027-01-09, at a2f9580
+
+This review looked where the one above didn't, again in Chromium. The code is the same, so bugs 1 to 7 are still open, and the numbers go on from there. Logs are written as above.
+
+I tried a season's worth of logs, downloads just after a reload, the vane check, more layouts of old polar, logs that are joined or have remarks, and striking out and restoring. These showed no bug:
+
+- The sample's evidence and the three leads under Tacks, which I worked out again from its file of readings.
+- Logs and settings that were saved by the builds at 7be774f and bbd9ea8. They give the same readings and polar today.
+- Storage that's full, which the page warns of, and an engine's reports in a log of their own, newest first.
+- Files of 180 MB, which took 7 seconds in NMEA and 16 in CSV.
+- 5,600 random presses and entries, on tiny and extreme logs. Nothing panicked.
+
+### Bugs, worst first
+
+**8. After a reload, the table and the downloads leave out the logs that are still being read, with no warning.**
+
+- Input: add a log with no engine column, whose rows are `7.5,10.97,46.8,90` on 11 June, and vouch for it. Add 30 logs, one a day from 12 June, each with 14,400 rows of `7,13.9,59.7,90,0`. Last, add the first log's rows again, with an rpm of 1800. Reload, go to Export, and download the table.
+- Right: the same file as before the reload, with one measured cell, from 430,140 readings. Or else a wait, or a warning as for a lost log. SPEC.md says that readings under engine never contribute.
+- Seen: the file has 7.50 kn at 90° in 8 kn, measured from 238 motoring readings, and the other cell has only 57,352 readings. Export shows no warning, and neither does the file. Only the cards under Log say "Reading…". The logs took 14 seconds to come in, and with bug 10 they can take minutes.
+
+**9. An old polar's first wind can be dropped without a warning.**
+
+- Input: the lines `6 45 4.7 90 5.8 150 4.1`, `8 45 5.7 90 6.9 150 5.3` and `10 45 6.4 90 7.7 150 6.4`, with a tab at the end of the first. Or end that line with ` ! light air, a guess`, or write its 5.8 as `5,8`.
+- Right: nine old targets, or a refusal, which is what the tab gets on the second line. README.md says that no old target is left out without a warning.
+- Seen: it's accepted, and the table has only 8 and 10 kn. The three targets for 6 kn are gone, along with their column, and there's no warning.
+
+**10. A season of daily logs takes minutes to open, on every visit.**
+
+- Input: 120 logs, one a day, each with four hours of varied sailing at a row a second. Open them all at once, and then reload. The page says "Add as many days as you like".
+- Right: about 9 seconds, which is what the same 1,728,000 readings take in one file.
+- Seen: 135 seconds to add them, and 156 after a reload. With 60 logs, a reload takes 44 seconds, against 4 for one file.
+
+**11. If one day doesn't end in a line break, the next day's header is missed and its columns are misread.**
+
+- Input: paste the usual log without its last line break. Straight after it, paste a day with the header `time,aws,bsp,awa,hdg,rpm` and rows of `10,6,53.1,90,0`, from 13 June. Then add the readings. Joining two such files does the same.
+- Right: both days give 6.00 kn at 90° in 8 kn, or the second day's rows are listed as unread. README.md says that a later header has its columns found afresh.
+- Seen: 10.00 kn at 150° in 8 kn, measured from 238 readings, which is the wind's speed taken for the boat's. The card only says that 1 line couldn't be read. A later header's `aws (m/s)` is missed in the same way.
+
+**12. A row of units is ignored if a blank line comes before it.** This is like bug 3, but the row itself is one that the page knows.
+
+- Input: the usual header, a blank line, `UTC,kn,m/s,deg,deg,rpm`, and rows of `7,7.15,59.7,90,0`. Or there's no blank line, and every line ends in CR CR LF, as Python's csv module often writes on Windows.
+- Right: 7.00 kn at 90° in 12 kn, as with CR LF and no blank line.
+- Seen: 7.00 kn at 120° in 8 kn, measured from 238 readings. The row of units isn't even listed as unread.
+
+**13. The vane check misses a badly twisted vane, and gives a false reason.**
+
+- Input: 300 rows of `6,14,42,45,0`, and then 300 of `6,14,-22,315,0`. That's a boat beating at 32° apparent, with its vane 10° out.
+- Right: "Set the vane to −10.0°". README.md says that the page suggests the offset that evens out the tacks, and the slider goes to 30°. With 40 and −24, it does suggest −8.0°.
+- Seen: "This check needs 100 steady upwind readings on each tack", though each has 239. Nothing says "Check the vane". Starboard's readings make a target at 60°, and port's are off the table. With −10° set by hand, all 478 count at 52°.
+
+### For the owner to decide
+
+- **The vane check takes a close reach for a beat.** With a straight vane, 300 rows at 26° apparent on each tack and then 600 at 37° on starboard, it says "Set the vane to −5.5°".
+- **A remark in a log can end the day.** README.md's rule takes `Wind dropped, waited, had lunch, changed jib, motored home` for a header. Every row below it is then unread, with the reason "It has more values than its header has names", and Targets doesn't warn. Those rows' reports of the engine are lost too. With 1800 rpm in them, and a vouched log of the same minutes, 238 motoring readings counted.
+- **A wind angle whose side is in another column is always starboard.** With `awa` from 0 to 180 and `side` as L or R, 478 readings from both tacks were all called starboard, with no warning.
+- **A zone in the time column's name is ignored.** Under `Time (UTC+2)`, times are taken as UTC. With a UTC log of the same five minutes, 476 readings were kept in place of 238.
+- **An old polar's corner isn't read.** Under `TWA\TWS (m/s)`, the winds are taken as knots. Under `TWS\TWA`, with angles across the top that stop at 90°, the table gets winds of 40 to 90 kn, much as in bug 6.
+- **Speed made good uses the cell's angle, and not the one that was sailed.** 6.00 kn at 158° is shown as "Best downwind 165°, 5.80 kn made good", where the boat made 5.56.
+- **A struck stretch covers days that are added later.** Strike out from the end of 12 June to the start of 14 June, which are side by side in the timeline, and then add 13 June. All of it is struck out.
+- **A decimal comma splits a row or a column in two.** Under Rows and columns, the angle `42,5` makes rows at 5° and 42°, though a beat's field takes it as 42.5°.
