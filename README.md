@@ -3,7 +3,7 @@
 A web page that turns a racing yacht's instrument log into a polar: a table of target speeds for each true wind speed and angle, with the evidence behind every cell. It has no server, and your logs stay in your browser. It's written in Stet, whose pages are experimental.
 
     stet run --watch    # serves it at http://127.0.0.1:8080
-    stet test           # some page tests need Chromium
+    stet test --scripts # the scripts need Python, and they and some page tests need Chromium
     stet prove
     stet release        # writes the site to site/dist
 
@@ -44,6 +44,8 @@ It opens on a simulated regatta, whose wind vane is twisted on purpose. Press **
 **A cell with too few readings keeps its old target or stays blank, and is marked either way,** on the page and in both files that have targets.
 
 **No old target is left out without a warning.** Whenever old targets have no cell, Targets and Export say how many, and **Rows and columns** can bring them in. They also warn if the old polar has two speeds for one cell, of which the first is used. The one exception is the old polar's beat or run for a wind, while that wind's is measured at another angle. That cell's evidence then compares the two.
+
+**No table is shown or downloaded while a log is still being read.** From when logs are given, or the page opens, until the last is in, every stage but Log says so in place of its results, even for the sample. Files that are opened together are added together, so leaving the page before they're listed adds none of them.
 
 **A log that can't be used doesn't hold up the table or the downloads.** While one is lost or gives no readings, Targets and Export name it in a warning, since the table is made without its readings and may be missing its record of the engine.
 
@@ -124,10 +126,11 @@ These proofs stop at the values. Writing them as text is only tested: generated 
 - That an exported polar comes back whole. It's tried on generated tables, and on the largest.
 - That the limits tell sailing from maneuvers. The pipeline is tried on a simulated boat whose real speeds are known.
 - The page itself: how it joins the stages, which of them show damped values, which logs it treats as vouched for, and what it shows, draws and saves. Page tests compare those with short logs that were worked out by hand.
+- That no table is shown while a log is being read. The scripts in test/ watch the built page in Chromium, as logs are dropped, pasted, reloaded and added in another tab.
 
 The proofs take each setting to be in its range, which is checked at run time when saved settings are read back. It isn't proved that the code never panics, and the proofs are about the calls that return.
 
-It hasn't been tried on a real boat's log, in a routing program, or in any browser but Chromium. With 260,000 readings, which is three whole days at one a second, it took about 3 seconds to load them and 0.7 to follow a change of calibration, and the page doesn't respond meanwhile. Damping adds about 0.15 seconds to that, or to a change of limits. **Use the angles I sailed** took 0.3 seconds, or 0.5 with 60 rows and 60 columns.
+It hasn't been tried on a real boat's log, in a routing program, or in any browser but Chromium. With 260,000 readings, which is three whole days at one a second, it took about 3 seconds to load them and 0.7 to follow a change of calibration, and the page doesn't respond meanwhile. Damping adds about 0.15 seconds to that, or to a change of limits. **Use the angles I sailed** took 0.3 seconds, or 0.5 with 60 rows and 60 columns. A season of 1,728,000 readings took 7 or 8 seconds to open or reload, in one log or in 120, which slow/many_logs.py checks.
 
 ## The code
 

@@ -5,7 +5,6 @@ import widgets/toasts
 import ./rules/comparison { compare }
 import ./show
 import ./state/focus { Stage }
-import ./state/logbook
 import ./state/pipeline
 import ./state/workspace
 import ./views/calibrate { CalibrateStage }
@@ -44,6 +43,7 @@ view Page() {
 
 // What a stage has made of the log so far.
 fn outcome(stage: Stage) -> Text {
+  if log.is_reading { return "Reading…" }
   match stage {
     :log => show.readings(pipeline.track.readings.size)
     :calibrate if pipeline.better_vane is not none => "Check the vane"
@@ -70,6 +70,11 @@ view Source() {
 }
 
 view CurrentStage() {
+  if focus.stage != :log and log.is_reading {
+    <div class="panel empty"><p role="status">"Reading your logs…"</p></div>
+    return
+  }
+
   if focus.stage is :targets | :export { <Omissions/> }
   if focus.stage != :log and pipeline.track.readings.is_empty() {
     <NoReadings/>
@@ -89,11 +94,7 @@ view CurrentStage() {
 
 view NoReadings() {
   <div class="panel empty">
-    if logbook.is_loading {
-      <p role="status">"Reading your logs…"</p>
-    } else {
-      <p>"There are no readings to work with yet."</p>
-      <button class="primary" on.click={focus.go_to(:log)}>"Add a log"</button>
-    }
+    <p>"There are no readings to work with yet."</p>
+    <button class="primary" on.click={focus.go_to(:log)}>"Add a log"</button>
   </div>
 }

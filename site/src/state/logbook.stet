@@ -35,10 +35,18 @@ pub var lost = Set<Text>()
 
 pub live entries = @shelf.value.entries
 
-pub live is_loading = @entries.any(entry => not @contents.has(entry.id) and not @lost.has(entry.id))
+fn is_read(entry: Entry) -> Bool { @contents.get(entry.id)?.layout == some(entry.layout) }
 
-pub live sources: List<Source> =
+live has_unread = @entries.any(entry => not is_read(entry) and not @lost.has(entry.id))
+pub live is_loading = add.running or @has_unread
+
+// There are none until every log is in, since the last may show that the first was motoring. That
+// also spares the pipeline from being run again for each.
+pub live sources: List<Source> = if @has_unread {
+  []
+} else {
   @entries.filter_map(entry => (try @contents.get(entry.id)).log.source(entry.is_engine_off))
+}
 
 fn file_key(id: Str) -> Text { "log-{id}" }
 
@@ -47,9 +55,11 @@ task read_logs {
 
   @texts.retain((id, _) => @entries.any(it => it.id == id))
   @contents.retain((id, _) => @entries.any(it => it.id == id))
-  for entry in @entries {
-    if @contents.get(entry.id)?.layout == some(entry.layout) { continue }
-    if not @texts.has(entry.id) { await fetch_text(entry.id) }
+  unread = @entries.filter(entry => not is_read(entry))
+  _ = await all_of(unread.filter(it => not @texts.has(it.id)), it => await fetch_text(it.id))
+
+  // Nothing waits in this loop, or the page would be drawn again after each log.
+  for entry in unread {
     text = @texts.get(entry.id) else continue
     @contents[entry.id] = Contents(text, entry.layout)
   }
@@ -59,6 +69,7 @@ fn fetch_text(id: Str) {
   if await Storage.get_file(file_key(id)) is :found(file)
       and await Files.read_text(file) is some(text) {
     @texts[id] = text
+    _ = @lost.swap_remove(id)
   } else {
     _ = @lost.add(id)
   }
@@ -69,21 +80,29 @@ pub fn looks_like_a_log(text: Str) -> Bool {
   is_nmea(text) or column_names(text).size >= names_in_a_header
 }
 
-// The file is stored before it's listed, so that another tab never looks for it too soon.
-pub action add(name: Text, text: Text) {
+pub data NewLog { name: Text, text: Text }
+
+// Logs that come together are listed together, once they're all stored. So another tab never looks
+// for one too soon, or makes a table of only some.
+pub action add(logs: List<NewLog>) {
   queue if running
 
-  entry = Entry { id: "{page.uuid()}", name, layout: guess_layout(column_names(text)) }
-  if not await Storage.set_file(file_key(entry.id), Files.from_bytes(name, "text/plain", text)) {
+  added = await all_of(logs, log => await store(log))
+  for at, entry in added { @texts[entry.id] = logs[at].text }
+  @shelf.change(it => it.entries.extend(added))
+}
+
+fn store(log: NewLog) -> Entry {
+  id = "{page.uuid()}"
+  if not await Storage.set_file(file_key(id), Files.from_bytes(log.name, "text/plain", log.text)) {
     toasts.show(
-      "This browser couldn't save {name}, so it lasts only until you leave.",
+      "This browser couldn't save {log.name}, so it lasts only until you leave.",
       kind: :warning,
       duration: 0s,
     )
   }
 
-  @texts[entry.id] = text
-  @shelf.change(it => it.entries.push(copy entry))
+  Entry { id, name: log.name, layout: guess_layout(column_names(log.text)) }
 }
 
 pub action remove(id: Text) {

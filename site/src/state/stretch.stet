@@ -1,7 +1,9 @@
 // The stretch of the log that the timeline shows, and the reading that's picked out in it.
 import widgets/range_slider { Range }
+import ./logbook
 import ./pipeline
 import ../rules/sieve { Judged, Spell }
+import ../rules/units { Time }
 import ../rules/wind { Sample }
 
 const fewest_shown = 10
@@ -26,10 +28,15 @@ pub live cursor = match @pointer {
   else => @shown.size / 2
 }
 
+// What `last` and `start_time` were when the timeline last started over.
+var extent: (Int, Time?)? = none
+
 task start_over_with_other_logs {
+  run while not logbook.is_loading
   restart on @last, @start_time
 
-  show_all()
+  if @extent != some((@last, @start_time)) { show_all() }
+  @extent = (@last, @start_time)
 }
 
 pub fn show_all() { @range = Range { low: 0, high: @last } }

@@ -120,3 +120,14 @@ test "the limits on the wind and on turning each catch their own kind of change"
   tab.type("Widest turn", "10")
   expect tab.is_visible("Maneuver: 12 (7%)") and tab.is_visible("Unsteady: 6 (3%)")
 }
+
+test "the stretch that's shown outlasts a change of unit" {
+  tab = open_with(short_race())
+  go_to(tab, "Discard")
+  tab.type("Last reading shown", "19")
+  go_to(tab, "Log")
+  tab.click("Columns and units")
+  tab.type("Wind speed is in", "mph")
+  go_to(tab, "Discard")
+  expect tab.value("Last reading shown") == "19"
+}

@@ -11,7 +11,7 @@ pub view Omissions() {
   <OldTargets/>
 }
 
-// It's none if the log gives readings, or is still being read.
+// It's none if the log gives readings.
 fn trouble_with(entry: Entry) -> Text? {
   if logbook.contents.get(entry.id) is some(contents) {
     return if contents.log.readings.is_empty() { "{entry.name} gives no readings." } else { none }
