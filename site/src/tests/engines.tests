@@ -1,6 +1,6 @@
 // Logs that have several columns about engines.
 import test_tabs { BrowserTab, css, open_tab, wait }
-import ./fixtures { go_to, leg, open_with, reach }
+import ./fixtures { go_to, leg, open_saved, open_with, reach, rows_of, verdicts }
 
 with test_tabs
 
@@ -110,4 +110,23 @@ test "the card names the engines under a later header too, once each" {
     day("Depth", "5") + day("Port RPM", "0", from: 3600) + day("Motor,PORT RPM", "0,0", from: 7200)
   )
   expect engines_named(tab) == ["Taken for engines: Port RPM, Motor"]
+}
+
+test "five minutes of sailing count and five of motoring don't, whichever way the engine is named" {
+  (name, sailing, motoring) = each(
+    ("engine_off", "true", "false"),
+    ("EngineOff", "1", "0"),
+    ("Port motor off", "1", "0"),
+    ("Engine on/off", "0", "1"),
+    ("Engine (0=off)", "0", "1"),
+  )
+  rows = rows_of(600, it => if it < 300 {
+    "6,10,53.1,90,{sailing}"
+  } else {
+    "7.5,10.97,46.8,90,{motoring}"
+  })
+
+  tab = open_saved(["time,bsp,aws,awa,hdg,{name}\n{rows}"])
+  expect tab.texts(css(".cell.measured b")) == ["6.00"]
+  expect verdicts(tab) == ["Kept: 239", "Under engine: 315", "Near a gap: 46"]
 }

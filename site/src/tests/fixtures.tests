@@ -41,6 +41,17 @@ pub fn reach(rows: Int, engine_names: Str, engines_at: fn(Int) -> Text) -> Text 
       .join("")
 }
 
+// A row a second. `values_at` gives what follows a second's time.
+pub fn rows_of(count: Int, values_at: fn(Int) -> Text) -> Text {
+  List.filled_by(count, i => "{show.timestamp(ten_o_clock + i)},{values_at(i)}\n").join("")
+}
+
+// How many readings got each verdict, as Discard lists them.
+pub fn verdicts(tab: BrowserTab) -> List<Text> {
+  go_to(tab, "Discard")
+  tab.texts(css(".tally b")).map(it => it.cut_text(" (").0)
+}
+
 // The same reach's instruments, in NMEA.
 pub const reach_sentences = "$IIVHW,,T,,M,6.00,N,,K\n$IIMWV,53.1,R,10.0,N,A\n$IIHDG,90.0,,,,\n"
 
