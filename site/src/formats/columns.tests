@@ -504,19 +504,86 @@ table Quantity | words: Str           | is_engine: Bool {
 
 type Spelling = spaced | lower | upper | snake | joined
 
-test "a column is taken for an engine by what it measures, however that's spelled" (
-  which: Which,
-  quantity: Quantity,
-  spelling: Spelling,
-) {
-  name = "{which.before}{quantity.words}{which.after}"
-  spelled = match spelling {
+fn Spelling.of_name(self, name: Str) -> Text {
+  match self {
     :spaced => name
     :lower => name.lower_ascii()
     :upper => name.upper_ascii().replace(" ", "")
     :snake => name.lower_ascii().replace(" ", "_")
     :joined => name.replace(" ", "")
   }
+}
 
+test "a column is taken for an engine by what it measures, however that's spelled" (
+  which: Which,
+  quantity: Quantity,
+  spelling: Spelling,
+) {
+  spelled = spelling.of_name("{which.before}{quantity.words}{which.after}")
   expect engines_guessed("time,{spelled}").has(1) == quantity.is_engine
+}
+
+table Machine | title: Str {
+  engine      | "Engine"
+  motor       | "Motor"
+  port        | "Port Engine"
+  second      | "Eng 2"
+  bracketed   | "Engine (Port)"
+  diesel      | "Diesel"
+}
+
+// How a column's name ends. `asks_if_off` means that yes is its answer for an engine that's off.
+table Question | ending: Str         | asks_if_off: Bool {
+  unsaid       | ""                  | false
+  on           | " On"               | false
+  on_or_off    | " On/Off"           | false
+  on_off       | " On Off"           | false
+  off_or_on    | " Off-On"           | false
+  run_or_off   | " Run/Off"          | false
+  legend       | " (0=Off)"          | false
+  square       | " [0 Off]"          | false
+  bare_legend  | " 0=Off"            | false
+  off          | " Off"              | true
+  is_off       | " Is Off"           | true
+  off_state    | " Off State"        | true
+  with_legend  | " Off (1=Yes/0=No)" | true
+}
+
+table Answer | yes: Str | no: Str {
+  digits     | "1"      | "0"
+  decimals   | " 1.0"   | "0.0"
+  words      | "Yes"    | "no"
+  logic      | "true"   | "FALSE"
+}
+
+data Switch { machine: Machine, question: Question, answer: Answer, state: Engine }
+type Switches = List<Switch> where 1 <= it.size <= 2
+
+// What a logger would write for the engine's real state.
+fn Switch.cell(self) -> Str {
+  if @state == :unknown { return "n/a" }
+  if (@state == :off) == @question.asks_if_off { @answer.yes } else { @answer.no }
+}
+
+test "an engine is read as it really was, whichever way its column asks" (
+  switches: Switches,
+  is_snake_case: Bool,
+  is_under_a_later_header: Bool,
+) {
+  spelling = if is_snake_case { Spelling.snake } else { :spaced }
+  names = switches.map(it => spelling.of_name(it.machine.title + it.question.ending))
+  cells = switches.map(it => copy it.cell()).join(",")
+  first = "time,bsp,aws,awa,hdg,{names.join(",")}\n"
+  later = if is_under_a_later_header { "time,aws,bsp,awa,hdg,{names.join(",")}\n" } else { "" }
+  text = "{first}{later}{usual.time},6.5,18,-28,215,{cells}\n"
+  var chosen = guess_layout(column_names(text))
+  chosen.choose_engines(column_names(text), List.filled_by(names.size, it => it + 5))
+  states = switches.map(it => it.state)
+  real: Engine = if states.has(:on) { :on } else if states.has(:unknown) { :unknown } else { :off }
+  expect read_columns(text, chosen).readings.map(it => it.engine) == [real]
+
+  // A row that gives no reading reports the same, and starts the same run.
+  log = read_columns("{first}{later}{usual.time},,,,,{cells}\n", chosen)
+  expect log.motoring.is_empty() == (real != :on)
+  expect log.words.any((_, words) => words.any(it => it.says == :on)) == (real == :on)
 }
