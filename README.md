@@ -31,6 +31,8 @@ It opens on a simulated regatta, whose wind vane is twisted on purpose. Press **
 
 **The page guesses which columns are engines, and doesn't ask.** Each CSV log's card names those that it hears, under any of the log's headers, or says that there's none and where to add one. Check that: if "RPM" is 0 and a column called "Diesel" says 1800, the readings count until you add that column.
 
+**In a column that's named for an engine and then "off", true, yes and 1 mean that the engine is off.** A missing value there is unknown, and anything else counts as running, even "off". That covers `engine_off`, `EngineOff`, `Port motor off` and a `Diesel off` that you add, and the card says which columns are read this way. It doesn't if "off" is in brackets or next to `=` or `/`, or if the name also has "on", "run" or "running" outside them, as in "Engine on/off" and "Engine (0=off)". No other name turns a value round. So `engine_stopped`, `Sailing` or "Engine (1=off)", if it's taken for an engine, is read backwards: rename it in the log.
+
 **Each kept reading counts in exactly one cell,** that of the nearest wind speed and the nearest of that wind's angles. A tie goes to the higher. The outermost rows and columns reach as far out as they do in, and a column also reaches to 10° beyond its beat and its run, inclusive. A reading beyond that is discarded as off the table. Each second counts once, so a day that's pasted twice does no harm.
 
 **Each wind may have a beat angle, from 20° to 55°, and a run angle, from 130° to 180°,** in tenths. Their cells are like any other, and are shown in the rows Beat and Run, with their angle and speed made good. If one is at a row's angle, there's one cell, which both rows show and each file has once. Giving a wind such an angle loses no reading, though moving or clearing one can. None of that changes another wind's cells. The angles are saved, and go when their wind does. There are three ways to set them:
@@ -51,7 +53,7 @@ It opens on a simulated regatta, whose wind vane is twisted on purpose. Press **
 
 Where the brief was silent, these were decided:
 
-- A log that doesn't record the engine gives nothing until you vouch that it was off. The page then has only your word, so strike out any motoring. Anything in an engine column that isn't plainly off or missing counts as on.
+- A log that doesn't record the engine gives nothing until you vouch that it was off. The page then has only your word, so strike out any motoring. Anything in an engine column that doesn't plainly mean off or missing counts as on.
 - A report that the engine was on counts against the readings of every log, even if its own line gives no reading, or has a stray quote or a wrong checksum. If its time can't be read, it counts against the readings next to it in its own log, and lasts until the engine's next word as if it had come at the log's next time.
 - A log's words about an engine are taken in order of time, which in NMEA is the GPS's latest. So one that comes while the GPS is silent for over 10 minutes doesn't last past that silence. An engine is known by its column's name, or by its number in NMEA, so it isn't followed to a new name or into another log. A zero with a wrong checksum, or in a row that has too many values, counts as the next word but doesn't stop the engine.
 - One running engine is enough, and the engine is only off if all of them say so. In a CSV log, every column that has RPM, revs or "Engine Speed" in its name is heard, and so is one like "Engine" or "Port motor". Under **Columns and units**, add any other, and take out a generator's. In NMEA only RPM sentences are read. There, an engine is unknown if it has been silent both for over 5 seconds and since the GPS's previous time, and so is a zero that's marked invalid.
@@ -80,7 +82,7 @@ The proofs hold for all logs and settings, but they take the readings as the pag
 
 **Reading the engine from a log's text**
 
-- A value counts as off just when it's the number zero, "off", "no", "false" or "stopped". It's unknown just when it's empty or one of six ways of saying that it's missing, and anything else is on. The column's name has no say in this, so "false" under `engine_off` counts as off, though it means that the engine was running.
+- A value counts as off just when it's the number zero, "off", "no", "false" or "stopped". It's unknown just when it's empty or one of six ways of saying that it's missing, and anything else is on. But in a column whose name is taken to ask if the engine is off, it counts as off just when it's the number 1, "yes" or "true".
 - Under a CSV log's first header, a column is an engine's just when you've said so, or have said nothing and its name is taken for one.
 - Reading a CSV row that has a time and a running engine in their columns always records that, whatever else is wrong with the row. A row's reading is only clear of the engine if each of its engine columns says off.
 - Reading an NMEA line that's found to have a running engine always records that, at the GPS's latest time if there is one. A reading is only clear of the engine if the last word of every engine was off, and recent.
@@ -89,7 +91,7 @@ The proofs hold for all logs and settings, but they take the readings as the pag
 These proofs are about one line at a time. The rest of reading a log is only tested, by comparing each reader with plain models on generated logs that have several engines, several days and damaged lines:
 
 - In both: going through the lines, splitting them, reading their numbers and times, noting which engine spoke and when, and that a good line gives a reading.
-- In CSV: judging a column's name, recognizing a header, and carrying your choices to a later one. A header that begins with `#` counts as a later one, even at the top of a log.
+- In CSV: judging from a column's name whether it's an engine's and which way it asks, recognizing a header, and carrying your choices to a later one. A header that begins with `#` counts as a later one, even at the top of a log.
 - In NMEA: recognizing an RPM sentence, telling clocks apart, choosing between them, and deciding what's recent.
 
 **From the readings to the table**

@@ -3,9 +3,12 @@ import csv
 import json { Json }
 import ./log { Log }
 import ./names {
-  bare_name, count_names, is_in_radians, is_row_of_units, names_an_engine, unit_in, with_units,
+  asks_if_off, bare_name, count_names, is_in_radians, is_row_of_units, names_an_engine, unit_in,
+  with_units,
 }
-import ./values { Unit, read_angle, read_bearing, read_engine, read_number, read_speed, read_time }
+import ./values {
+  Unit, read_angle, read_bearing, read_engine, read_engine_off, read_number, read_speed, read_time,
+}
 import ../rules/track { Engine, Reading, either_engine }
 import ../rules/units { Time }
 
@@ -167,9 +170,12 @@ type Day {
   layout: Layout,
   engines: List<Size>,
   engine_names: List<Text>,
+  asks_if_off: List<Bool>,
   is_wind_in_radians: Bool,
   is_heading_in_radians: Bool,
 }
+  claim @asks_if_off == @names.map(name => asks_if_off(name))
+  claim every column in @engines { column < @names.size }
 
 fn Day.new(header: Header, layout: Layout) -> Day {
   engines = layout.engines_among(header.names)
@@ -179,6 +185,7 @@ fn Day.new(header: Header, layout: Layout) -> Day {
     layout,
     engines,
     engine_names: engines.map(column => engine_name(header.names, column)),
+    asks_if_off: header.names.map(name => asks_if_off(name)),
     is_wind_in_radians: is_in_radians(layout.cell(header.names, :wind_angle)),
     is_heading_in_radians: is_in_radians(layout.cell(header.names, :heading)),
   }
@@ -258,17 +265,28 @@ fn Layout.time_in(self, cells: [Text]) -> Time? {
   read_time(clock) else read_time("{@cell(cells, :date).trim()} {clock.trim()}")
 }
 
+// What one engine's column says of it.
+fn Day.word_in(self, cells: [Text], column: Size) -> Engine {
+  require column < @names.size
+  claim result
+    == if asks_if_off(@names[column]) {
+      read_engine_off(cell_in(cells, column))
+    } else {
+      read_engine(cell_in(cells, column))
+    }
+
+  cell = cell_in(cells, column)
+  if @asks_if_off[column] { read_engine_off(cell) } else { read_engine(cell) }
+}
+
 // One engine that's running is enough, and it's only off if every engine says so.
 fn Day.engine_in(self, cells: [Text]) -> Engine {
-  claim (result == :on) == any column in @engines { read_engine(cell_in(cells, column)) == :on }
+  claim (result == :on) == any column in @engines { @word_in(cells, column) == :on }
   claim (result == :off)
-    == (@engines.size > 0
-      and every column in @engines { read_engine(cell_in(cells, column)) == :off })
+    == (@engines.size > 0 and every column in @engines { @word_in(cells, column) == :off })
 
   var state = if @engines.is_empty() { Engine.unknown } else { :off }
-  for column in @engines {
-    state = either_engine(state, read_engine(cell_in(cells, column)))
-  }
+  for column in @engines { state = either_engine(state, @word_in(cells, column)) }
 
   state
 }
@@ -364,11 +382,7 @@ fn Sheet.read_line(edit self, line_number: Int, line: Str, below: Str) {
 fn Sheet.hear_words(edit self, cells: [Text], time: Time?) {
   is_damaged = @day.is_too_narrow_for(cells)
   for at, column in @day.engines {
-    @log.hear_word(
-      @day.engine_names[at].lower_ascii(),
-      read_engine(cell_in(cells, column)),
-      is_damaged,
-    )
+    @log.hear_word(@day.engine_names[at].lower_ascii(), @day.word_in(cells, column), is_damaged)
   }
 
   if time is some(known) { @log.date_words(known) }

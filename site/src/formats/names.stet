@@ -57,11 +57,37 @@ fn words_in(name: Str) -> List<Text> {
 pub fn names_an_engine(name: Str) -> Bool {
   words = words_in(name)
   if words.any(it => it.contains("rpm") or it is "revs" | "revolutions") { return true }
-  rest = words.filter(it => not engine_qualifiers.words().list().has(it))
+  rest = words.filter(it => not is_a_qualifier(it))
 
   // NMEA 2000 calls RPM "Engine Speed".
   if ["enginespeed", "engspeed"].any(it => rest.join("").contains(it)) { return true }
-  bare_name(name) is "engine" | "engineon" | "motor" or rest.join(" ") is "engine" | "eng" | "motor"
+  bare_name(name) is "engine" | "engineon" | "engineoff" | "motor" | "motoroff"
+    or rest.join(" ") is "engine" | "eng" | "motor"
+}
+
+fn is_a_qualifier(word: Str) -> Bool { engine_qualifiers.words().list().has(word) }
+
+// Whether an engine's column is named for the engine and then "off", so that yes means it's off.
+// In "Engine on/off" and "Engine (0=off)", that word is only one of the column's values.
+pub fn asks_if_off(name: Str) -> Bool {
+  title = outside_brackets(name)
+  squeezed = title.lower_ascii().replace(" ", "").replace("_", "")
+  if ["=off", "off=", "/off", "off/"].any(it => squeezed.contains(it)) { return false }
+  words = words_in(title)
+  if words.any(it => it is "on" | "run" | "running") { return false }
+  if words.any(it => it.ends_with("engineoff") or it.ends_with("motoroff")) { return true }
+  words[..(words.find("off") else return false)].any(it => not is_a_qualifier(it))
+}
+
+fn outside_brackets(name: Str) -> Text {
+  var outside = "", is_inside = false
+  for letter in name.chars {
+    if letter is '(' | '[' { is_inside = true }
+    outside.push_char(if is_inside { ' ' } else { letter })
+    if letter is ')' | ']' { is_inside = false }
+  }
+
+  outside
 }
 
 // How many different cells could be names. A number or a date couldn't.
@@ -95,6 +121,7 @@ test names_an_engine {
   "Eng1 RPM"          => true
   "Stbd engine (RPM)" => true
   "ENGINEON"          => true
+  "ENGINEOFF"         => true
   "PortEngine_2"      => true
   "Motor (1/0)"       => true
   "engine_status"     => true
@@ -103,4 +130,15 @@ test names_an_engine {
   "engineTemp"        => false
   "Port"              => false
   ""                  => false
+}
+
+test asks_if_off {
+  "Engine off?"       => true
+  "ENGINEOFF"         => true
+  "isEngineOff"       => true
+  "engine_off (2)"    => true
+  "Engine idle / off" => false
+  "Engine cutoff"     => false
+  "RPM offset"        => false
+  "off"               => false
 }

@@ -69,6 +69,24 @@ pub fn read_engine(text: Str) -> Engine {
   }
 }
 
+// For a column like "engine_off". Anything that isn't plainly yes or plainly missing counts as on.
+pub fn read_engine_off(text: Str) -> Engine {
+  claim (result == :off) == match read_number(text) {
+    some(number) => number == 1.0
+    none => text.trim().lower_ascii() is "yes" | "true"
+  }
+
+  claim (result == :unknown) == (read_engine(text) == :unknown)
+
+  if read_engine(text) == :unknown { return :unknown }
+  is_off = match read_number(text) {
+    some(number) => number == 1.0
+    none => text.trim().lower_ascii() is "yes" | "true"
+  }
+
+  if is_off { :off } else { :on }
+}
+
 // A time with no zone is taken as UTC.
 pub fn read_time(text: Str) -> Time? {
   if read_number(text) is some(number) { return time_of_number(number) }
@@ -130,4 +148,14 @@ test read_engine {
   "idle"    => :on
   "1,850.5" => :on
   " "       => :unknown
+}
+
+test read_engine_off {
+  "TRUE" => :off
+  "1"    => :off
+  "0"    => :on
+  "2"    => :on
+  "off"  => :on
+  "on"   => :on
+  "N/A"  => :unknown
 }

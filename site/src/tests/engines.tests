@@ -130,3 +130,11 @@ test "five minutes of sailing count and five of motoring don't, whichever way th
   expect tab.texts(css(".cell.measured b")) == ["6.00"]
   expect verdicts(tab) == ["Kept: 239", "Under engine: 315", "Near a gap: 46"]
 }
+
+test "the card says in which columns yes means off, under any header" {
+  text = day("engine_off,Engine on/off", "1,0") + day("rpm,Port motor off", "0,yes", from: 3600)
+  expect engines_named(open_saved([text])) == [
+    "Taken for engines: engine_off, Engine on/off, rpm, Port motor off",
+    "True, yes and 1 mean that the engine is off in: engine_off, Port motor off",
+  ]
+}

@@ -4,6 +4,7 @@ import widgets/combobox
 import widgets/dialog
 import ../formats/columns { Field, Layout }
 import ../formats/log { Log }
+import ../formats/names { asks_if_off }
 import ../formats/values { Unit }
 import ../rules/track { Reading }
 import ../sample/regatta { Day }
@@ -63,6 +64,8 @@ pub view LogCard(entry: Entry) {
 }
 
 view EnginesHeard(names: [Text]) {
+  reversed = names.filter(name => asks_if_off(name))
+
   <p class="heard">
     if names.is_empty() {
       "No column was taken for an engine. Add one under Columns and units."
@@ -71,6 +74,9 @@ view EnginesHeard(names: [Text]) {
       <b>{names.join(", ")}</b>
     }
   </p>
+  if not reversed.is_empty() {
+    <p class="heard">"True, yes and 1 mean that the engine is off in: " <b>{reversed.join(", ")}</b></p>
+  }
 }
 
 view EngineQuestion(entry: Entry, log: Log) {
