@@ -21,7 +21,9 @@ It opens on a simulated regatta, whose wind vane is twisted on purpose. Press **
 
 ## The rules that it keeps
 
-**Readings under engine or during a maneuver never contribute.** A reading is judged by everything from the time to settle before it (45 seconds at first, and never under 15) until 15 seconds after it. It's discarded if in that time the engine is on or unknown, the wind changes sides, or the heading sweeps through more than the widest turn (20° at first, and never over 30°). It's also discarded near a silence of over 15 seconds, where a tack could hide. No setting turns these off. What's proved of maneuvers only covers those that show in the readings: see below.
+**Readings under engine or during a maneuver never contribute.** A reading is judged by everything from the time to settle before it (45 seconds at first, and never under 15) until 15 seconds after it. It's discarded if in that time the engine is on or unknown, the wind changes sides, or the heading sweeps through more than the widest turn (20° at first, and never over 30°). It's also discarded near a silence of over 15 seconds, where a tack could hide. No setting turns these off.
+
+**A heading or an apparent wind angle counts toward a maneuver even if its line gives no reading,** so long as its time is known. That holds whatever else is wrong with the line, even a stray quote, too many values or a wrong checksum, and it counts against every log. In NMEA, one that comes between two of the GPS's times counts in any window that reaches in between them, unless they're over 15 seconds apart. Only the kind of heading that's being followed counts there, and a wind angle of 0° that's marked invalid doesn't. Such lines give no reading, and fill no silence. So a garbled value can cost the minute around it, and two logs of one time whose compasses disagree can cost all of it.
 
 **Damping replaces a reading's boat speed, true wind speed and true wind angle with their means,** over the readings from that many seconds before it to that many after, inclusive. It runs from 0, where it starts and changes nothing, to 30. The means are taken after calibration, with each second once and angles off the bow, and are rounded to a hundredth of a knot or a tenth of a degree, with halves up. Each lies between the lowest and the highest of the values that it's the mean of. They stand for the reading from Discard onward, while Calibrate and True wind show undamped values. Unless the damping is 0, a measured cell's evidence gives it, and so does a comment in the polar for routing, which doesn't set it when it's given back.
 
@@ -59,7 +61,7 @@ Where the brief was silent, these were decided:
 - One running engine is enough, and the engine is only off if all of them say so. In a CSV log, every column that has RPM, revs or "Engine Speed" in its name is heard, and so is one like "Engine" or "Port motor". Under **Columns and units**, add any other, and take out a generator's. In NMEA only RPM sentences are read. There, an engine is unknown if it has been silent both for over 5 seconds and since the GPS's previous time, and so is a zero that's marked invalid.
 - In NMEA, one source of time and one kind of heading are followed until they stop. Of two clocks that disagree, that's the first to speak, so check the dates that are shown for the log.
 - Two GPSs that send the same sentence are told apart by their times. A time that goes back, or over 15 seconds ahead, is a second clock's if the first carries on within the next 20 changes of time in that kind of sentence. Otherwise the clock has moved on, as to another day. So two that take turns in bursts of over 20 seconds each would both count.
-- Of several readings in one second, the first is used, with the logs in the order that they were added.
+- Of several readings in one second, the first is used, with the logs in the order that they were added. In CSV, the others' headings and wind angles aren't looked at.
 - A later header in the same log has its columns found afresh, and one that you chose or took out by hand is found by its name. A line with no time is a header if three of its names are known, or if it has five names and no number. If a needed column can't be found in it, its rows are listed as unread, so add that day as a log of its own. A line that begins with `#` is only a header if it also names every needed column, or has as many cells as the row below it.
 - A column's unit is taken from its name, or from a row of units under the names. Knots, m/s, km/h, mph and radians are known. Otherwise an angle is in degrees, and a speed is in the unit that's chosen for the log's first day, which starts as knots.
 - A row with more values than its header has names gives no reading, since its values may have moved.

@@ -10,7 +10,7 @@ import ./values {
   Unit, read_angle, read_bearing, read_engine, read_engine_off, read_number, read_speed, read_time,
 }
 import ../rules/track { Engine, Reading, either_engine }
-import ../rules/units { Time }
+import ../rules/units { Angle, Bearing, Time }
 
 // A later line with no time is a header if it has this many names that are known, or this many of
 // any kind and no number.
@@ -291,6 +291,14 @@ fn Day.engine_in(self, cells: [Text]) -> Engine {
   state
 }
 
+fn Day.wind_angle_in(self, cells: [Text]) -> Angle? {
+  read_angle(@layout.cell(cells, :wind_angle), is_in_radians: @is_wind_in_radians)
+}
+
+fn Day.heading_in(self, cells: [Text]) -> Bearing? {
+  read_bearing(@layout.cell(cells, :heading), is_in_radians: @is_heading_in_radians)
+}
+
 fn Day.reading_in(self, cells: [Text]) -> Reading {
   Reading {
     time: @layout.time_in(cells) else fail Unreadable { field: :time },
@@ -298,10 +306,8 @@ fn Day.reading_in(self, cells: [Text]) -> Reading {
       else fail Unreadable { field: :boat_speed },
     wind_speed: read_speed(@layout.cell(cells, :wind_speed), unit: @layout.wind_unit)
       else fail Unreadable { field: :wind_speed },
-    wind_angle: read_angle(@layout.cell(cells, :wind_angle), is_in_radians: @is_wind_in_radians)
-      else fail Unreadable { field: :wind_angle },
-    heading: read_bearing(@layout.cell(cells, :heading), is_in_radians: @is_heading_in_radians)
-      else fail Unreadable { field: :heading },
+    wind_angle: @wind_angle_in(cells) else fail Unreadable { field: :wind_angle },
+    heading: @heading_in(cells) else fail Unreadable { field: :heading },
     engine: @engine_in(cells),
   }
 }
@@ -317,8 +323,9 @@ fn Day.complaint(self, field: Field, cells: [Text]) -> Text {
   "{field.label} can't be “{cell.trim().first_bytes(30)}”{hint}"
 }
 
-// A log that's partly read. `day` is the one that it has got to.
-type Sheet { first_day: Day, day: Day, log: Log = Log() }
+// A log that's partly read. `day` is the one that it has got to, and `glimpsed_at` is the time of
+// its latest row that gave no reading.
+type Sheet { first_day: Day, day: Day, glimpsed_at: Time? = none, log: Log = Log() }
 
 fn Sheet.begin(edit self, day: Day) {
   @day = day
@@ -388,13 +395,23 @@ fn Sheet.hear_words(edit self, cells: [Text], time: Time?) {
   if time is some(known) { @log.date_words(known) }
 }
 
+fn Sheet.glimpse(edit self, cells: [Text], time: Time) {
+  if @glimpsed_at != some(time) { @date_glimpses() }
+  @glimpsed_at = time
+  @log.glimpse(heading: @day.heading_in(cells), wind_angle: @day.wind_angle_in(cells))
+}
+
+fn Sheet.date_glimpses(edit self) {
+  if @glimpsed_at is some(time) { @log.date_glimpses(time - 1, time + 1) }
+}
+
 // This spares a log whose times can't be read from having each of its rows tried as a header.
 fn is_mostly_numbers(cells: [Text]) -> Bool {
   2 * cells.count(it => read_number(it) is not none) > cells.count(it => not it.is_blank())
 }
 
 // A line that gives no reading may be the next day's header or its units, or may still report the
-// engine.
+// engine or show a maneuver.
 fn Sheet.pass_over(edit self, line_number: Int, line: Str, below: Str, cells: [Text], reason: Str) {
   time = @day.layout.time_in(cells)
   if time is none and not is_mostly_numbers(cells) {
@@ -405,6 +422,7 @@ fn Sheet.pass_over(edit self, line_number: Int, line: Str, below: Str, cells: [T
     }
   }
 
+  if time is some(known) { @glimpse(cells, known) }
   @hear_words(cells, time)
   if @day.engine_in(cells) == :on { @log.hear_engine(time) }
   @log.skip(line_number, reason)
@@ -418,5 +436,6 @@ pub fn read_columns(text: Str, chosen: Layout) -> Log {
   sheet.begin(first_day)
   lines = text.split('\n').list()
   for at, line in lines { sheet.read_line(at + 1, line, lines.get(at + 1) else "") }
+  sheet.date_glimpses()
   sheet.log
 }

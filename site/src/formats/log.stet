@@ -1,20 +1,25 @@
 // What was read from one log, whatever its format.
+import ../rules/glimpses { Glimpse, glimpses_of }
 import ../rules/runs { Runs, Says, Word, runs_between }
 import ../rules/sources { Source }
 import ../rules/track { Engine, Reading }
-import ../rules/units { Time }
+import ../rules/units { Angle, Bearing, Time, bearing_of }
 
 const most_problems_listed = 5
 
 pub data Problem { line: Int, reason: Text }
 
 // `words` has all that's said of each engine, by its name. `undated` has those that await a time.
+// `headings` and `wind_angles` await one too, and then become glimpses.
 // `engine_columns` has the names of a CSV log's columns that were heard, under any of its headers.
 pub type Log {
   pub readonly readings: List<Reading> = [],
   pub readonly motoring: List<Time> = [],
   pub readonly words: Map<Text, List<Word>> = Map(),
   undated: List<(Text, Says)> = [],
+  pub readonly glimpses: List<Glimpse> = [],
+  headings: List<Bearing> = [],
+  wind_angles: List<Bearing> = [],
   pub readonly engine_columns: List<Text> = [],
   pub readonly skipped: Int = 0,
   pub readonly first_problems: List<Problem> = [],
@@ -26,8 +31,15 @@ pub fn Log.new() -> Log { Log {} }
 pub fn Log.source(self, is_vouched: Bool) -> Source {
   claim result.readings == @readings and result.motoring == @motoring
   claim result.words == @words.values() and result.is_vouched == is_vouched
+  claim result.glimpses == @glimpses
 
-  Source { readings: @readings, motoring: @motoring, words: @words.values(), is_vouched }
+  Source {
+    readings: @readings,
+    motoring: @motoring,
+    words: @words.values(),
+    glimpses: @glimpses,
+    is_vouched,
+  }
 }
 
 // How many readings the log says nothing of the engine for, even by its words on either side.
@@ -84,6 +96,23 @@ pub fn Log.date_words(edit self, time: Time) {
   if @undated.is_empty() { return }
   for (engine, says) in @undated { @words.get_or_insert(engine, []).push(Word { time, says }) }
   @undated.clear()
+}
+
+// Notes what a line shows of a maneuver, whether or not it gives a reading.
+pub fn Log.glimpse(edit self, heading: Bearing? = none, wind_angle: Angle? = none) {
+  if heading is some(seen) { @headings.push(seen) }
+  if wind_angle is some(seen) { @wind_angles.push(bearing_of(i32(seen))) }
+}
+
+// What has been glimpsed since the last call came between these two seconds.
+pub fn Log.date_glimpses(edit self, after: Int, before: Int) {
+  @glimpses.append(glimpses_of(@headings, @wind_angles, after, before))
+  @drop_undated_glimpses()
+}
+
+pub fn Log.drop_undated_glimpses(edit self) {
+  @headings.clear()
+  @wind_angles.clear()
 }
 
 pub fn Log.add(edit self, reading: Reading) {

@@ -115,14 +115,26 @@ table unit_named(letter: Str) -> Unit? {
   else => none
 }
 
-fn wind_in(kind: Str, fields: [Str]) -> (Speed, Angle)? {
+fn wind_speed_in(kind: Str, fields: [Str]) -> Speed? {
   match (kind, fields) {
-    ("MWV", [_, angle, "R", speed, unit, "A", ..]) =>
-      (try read_speed(speed, unit: try unit_named(unit)), try read_angle(angle))
-    ("VWR", [_, angle, "R", speed, ..]) => (try read_speed(speed), try read_angle(angle))
-    ("VWR", [_, angle, "L", speed, ..]) => (try read_speed(speed), try read_angle("-{angle}"))
+    ("MWV", [_, _, "R", speed, unit, "A", ..]) => read_speed(speed, unit: try unit_named(unit))
+    ("VWR", [_, _, _, speed, ..]) => read_speed(speed)
     else => none
   }
+}
+
+// An angle that's marked invalid may still show a tack, but a zero then only fills the field.
+fn wind_angle_in(kind: Str, fields: [Str]) -> Angle? {
+  match (kind, fields) {
+    ("MWV", [_, angle, "R", _, _, "V", ..]) if read_angle(angle) == some(0) => none
+    ("MWV" | "VWR", [_, angle, "R", ..]) => read_angle(angle)
+    ("VWR", [_, angle, "L", ..]) => read_angle("-{angle}")
+    else => none
+  }
+}
+
+fn heading_in(kind: Str, fields: [Str]) -> Bearing? {
+  if kind is "HDG" | "HDM" | "HDT" { read_bearing(try fields.get(1)) } else { none }
 }
 
 // Which engine or shaft a sentence is about, and its state. V marks a value as invalid, and an
@@ -134,10 +146,15 @@ fn engine_in(fields: [Str]) -> (Text, Engine)? {
   ("{source}{number}", if state == :off and fields.get(5) == some("V") { :unknown } else { state })
 }
 
-// All that a line says of engines, even if its checksum is wrong, or it runs sentences together.
+// The fields of each sentence in a line, even if its checksum is wrong, or it runs several
+// together.
+fn rough_sentences_in(line: Str) -> List<List<Str>> {
+  line.split('$').list().map(it => it.cut('*').0.trim().split(',').list())
+}
+
 fn engines_in(line: Str) -> List<(Text, Engine)> {
   if not line.contains("RPM") { return [] }
-  line.split('$').list().filter_map(it => engine_in(it.cut('*').0.trim().split(',').list()))
+  rough_sentences_in(line).filter_map(fields => engine_in(fields))
 }
 
 // A running engine is believed whatever is wrong with its line.
@@ -145,16 +162,32 @@ spec fn says_engine_on(line: Str) -> Bool { engines_in(line).any(it => it.1 == :
 
 fn Listener.hear(edit self, fields: [Str]) {
   kind = fields[0].slice(2, 5) else return
-  if wind_in(kind, fields) is some(value) { @wind = Heard { value, at: @clock } }
+  (heading, wind_angle) = (heading_in(kind, fields), wind_angle_in(kind, fields))
+  if heading is some(value) { @hear_heading(kind, value) }
+  if wind_angle is some(angle) and wind_speed_in(kind, fields) is some(speed) {
+    @wind = Heard { value: (speed, angle), at: @clock }
+  }
+
   if engine_in(fields) is some((name, value)) { @engines[name] = Heard { value, at: @clock } }
-  match (kind, fields) {
-    ("VHW", [_, _, _, _, _, speed, ..]) => @boat_speed = Heard {
-      value: read_speed(speed) else return,
-      at: @clock,
-    }
-    ("HDG" | "HDM" | "HDT", [_, heading, ..]) =>
-      @hear_heading(kind, read_bearing(heading) else return)
-    else => {}
+  if kind == "VHW" and fields.get(5) is some(written) and read_speed(written) is some(value) {
+    @boat_speed = Heard { value, at: @clock }
+  }
+
+  @glimpse(kind, heading, wind_angle)
+}
+
+fn Listener.glimpse(edit self, kind: Str, heading: Bearing?, wind_angle: Angle?) {
+  @log.glimpse(
+    heading: if @heading_kind == some(kind) { heading } else { none },
+    wind_angle: wind_angle,
+  )
+}
+
+// A damaged line gives no reading, but may show a maneuver.
+fn Listener.glimpse_roughly(edit self, line: Str) {
+  for fields in rough_sentences_in(line) {
+    kind = fields[0].slice(2, 5) else continue
+    @glimpse(kind, heading_in(kind, fields), wind_angle_in(kind, fields))
   }
 }
 
@@ -227,6 +260,12 @@ fn Listener.hear_time(edit self, line: Int, source: Str, now: Time) {
 }
 
 fn Listener.tick(edit self, line: Int, now: Time) {
+  if @clock is some(last) and (now - last).abs() <= longest_silence {
+    @log.date_glimpses(min(last, now), max(last, now))
+  } else {
+    @log.drop_undated_glimpses()
+  }
+
   previous = replace(edit @clock, now) else return
   reading = @reading_at(previous, now) catch e {
     @log.skip(line, "There's no recent {e.instrument}")
@@ -265,6 +304,7 @@ fn Listener.read_line(edit self, line_number: Int, line: Str, stamp: Stamp?) {
     @log.skip(line_number, "It isn't an NMEA sentence. Add CSV as a log of its own")
   }
 
+  if is_damaged or line.find('$') != line.find_last('$') { @glimpse_roughly(line) }
   engines = engines_in(line)
   for (name, state) in engines { @log.hear_word(name, state, is_damaged) }
   if @clock is some(now) { @log.date_words(now) }

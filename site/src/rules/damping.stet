@@ -61,6 +61,7 @@ pub spec fn keeps_the_rest(damped: Sample, own: Sample) -> Bool {
 pub fn damp(passage: Passage, limits: Limits, struck: [Spell]) -> Passage {
   claim if limits.damping_seconds == 0 { result == passage }
   claim result.samples.size == passage.samples.size and result.runs == passage.runs
+  claim result.glimpses == passage.glimpses and result.vane == passage.vane
   claim every at, own in passage.samples { keeps_the_rest(result.samples[at], own) }
   claim if limits.damping_seconds > 0 {
     every at, own in passage.samples {

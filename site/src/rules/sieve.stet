@@ -1,7 +1,8 @@
 // Decides which readings show the boat sailing steadily, and why each of the others doesn't.
+import ./glimpses { Glimpse }
 import ./grid { Grid }
 import ./runs { Runs }
-import ./units { Time, degree, knot, signed_turn, turn_between }
+import ./units { Bearing, Time, degree, knot, signed_turn, turn_between }
 import ./wind { Passage, Sample }
 
 // A reading is judged by what happens from `settle_seconds` before it until this long after it, so
@@ -67,6 +68,34 @@ pub spec fn is_clear(samples: [Sample], sample: Sample, limits: Limits) -> Bool 
         }
     }
   }
+}
+
+fn is_glimpsed_around(sample: Sample, glimpse: Glimpse, limits: Limits) -> Bool {
+  glimpse.meets(sample.time - limits.settle_seconds, sample.time + lead_seconds)
+}
+
+// Nor does any glimpse around a sample have the wind on the other side, or widen its turn too far.
+spec fn glimpses_agree(passage: Passage, sample: Sample, limits: Limits) -> Bool {
+  every glimpse in passage.glimpses.in_order {
+    if is_glimpsed_around(sample, glimpse, limits) {
+      (if glimpse.wind_angle is some(angle) {
+        passage.is_to_port(angle) == (sample.apparent_angle < 0)
+      }) and if glimpse.heading is some(heading) { is_on_course(heading, passage, sample, limits) }
+    }
+  }
+}
+
+spec fn is_on_course(heading: Bearing, passage: Passage, sample: Sample, limits: Limits) -> Bool {
+  every other in passage.samples {
+    if is_around(sample, other, limits) {
+      turn_between(heading, other.heading) <= limits.turn_degrees * degree
+    }
+  }
+    and every glimpse in passage.glimpses.in_order {
+      if is_glimpsed_around(sample, glimpse, limits) and glimpse.heading is some(other) {
+        turn_between(heading, other) <= limits.turn_degrees * degree
+      }
+    }
 }
 
 // No engine is between two of its words, and on, at any second around a sample.
@@ -142,6 +171,7 @@ pub spec fn is_good(
 pub spec fn is_faultless(passage: Passage, at: Size, limits: Limits, struck: [Spell]) -> Bool {
   is_unbroken(passage.samples, passage.samples[at], limits)
     and is_clear(passage.samples, passage.samples[at], limits)
+    and glimpses_agree(passage, passage.samples[at], limits)
     and is_outside(passage.runs, passage.samples[at], limits)
     and is_sailing_steadily(passage.samples, passage.samples[at], limits)
     and not struck.any(spell => spell.has(passage.samples[at].time))
@@ -163,7 +193,7 @@ fn judge(passage: Passage, at: Size, limits: Limits, struck: [Spell], grid: Grid
   if around.any(other => other.engine == :unknown) { return :engine_unknown }
   if struck.any(spell => spell.has(sample.time)) { return :struck }
   if sample.boat_speed < least_boat_speed { return :stopped }
-  if has_turned(around, sample, limits) { return :maneuver }
+  if has_turned(passage, around, sample, limits) { return :maneuver }
   if has_gap(passage.samples, from, to) { return :gap }
   (near_from, near_to) = window(passage, at, lead_seconds)
   if not is_steady(passage.samples[near_from..near_to], limits) { return :unsteady }
@@ -174,6 +204,7 @@ fn judge(passage: Passage, at: Size, limits: Limits, struck: [Spell], grid: Grid
 // Neither the engine, a maneuver nor the navigator rules a sample out. No speed has a say in that.
 pub spec fn is_fair(passage: Passage, sample: Sample, limits: Limits, struck: [Spell]) -> Bool {
   is_clear(passage.samples, sample, limits)
+    and glimpses_agree(passage, sample, limits)
     and is_outside(passage.runs, sample, limits)
     and not struck.any(spell => spell.has(sample.time))
 }
@@ -188,7 +219,7 @@ pub fn is_fair_at(passage: Passage, at: Size, limits: Limits, struck: [Spell]) -
   around.all(other => other.engine == :off)
     and not passage.runs.meet(sample.time - limits.settle_seconds, sample.time + lead_seconds)
     and not struck.any(spell => spell.has(sample.time))
-    and not has_turned(around, sample, limits)
+    and not has_turned(passage, around, sample, limits)
 }
 
 // The range of samples from `seconds` before the one at `at` until `lead_seconds` after it.
@@ -210,17 +241,42 @@ fn window(passage: Passage, at: Size, seconds: SettleSeconds) -> (Size, Size) {
 
 // The whole sweep of the heading is measured, since the middle of a turn is close to both its ends.
 // A gybe from a dead run hardly changes the heading, so a change of tack counts by itself.
-fn has_turned(around: [Sample], sample: Sample, limits: Limits) -> Bool {
+fn has_turned(passage: Passage, around: [Sample], sample: Sample, limits: Limits) -> Bool {
   proved require around.has(sample)
-  claim result == not every a in around {
-    a.tack() == sample.tack() and every b in around {
-      turn_between(a.heading, b.heading) <= limits.turn_degrees * degree
-    }
+  proved require every other in around {
+    passage.samples.has(other) and is_around(sample, other, limits)
   }
 
-  around.any(other => other.tack() != sample.tack())
-    or swing(around, other => signed_turn(sample.heading, other.heading))
-      > limits.turn_degrees * degree
+  proved require every other in passage.samples {
+    if is_around(sample, other, limits) { around.has(other) }
+  }
+
+  claim result
+    == not (glimpses_agree(passage, sample, limits) and every a in around {
+      a.tack() == sample.tack() and every b in around {
+        turn_between(a.heading, b.heading) <= limits.turn_degrees * degree
+      }
+    })
+
+  if around.any(other => other.tack() != sample.tack()) { return true }
+  near = passage.glimpses.near(sample.time - limits.settle_seconds, sample.time + lead_seconds)
+  if near.any(it => is_on_other_side(passage, sample, it, limits)) { return true }
+  (left, right) = extremes(around, other => signed_turn(sample.heading, other.heading))
+  (glimpsed_left, glimpsed_right) = extremes(near, it => turn_glimpsed(sample, it, limits))
+  max(right, glimpsed_right) - min(left, glimpsed_left) > limits.turn_degrees * degree
+}
+
+// With no speeds there's no true wind, so it's the apparent winds that are compared.
+fn is_on_other_side(passage: Passage, sample: Sample, glimpse: Glimpse, limits: Limits) -> Bool {
+  is_glimpsed_around(sample, glimpse, limits)
+    and glimpse.wind_angle is some(angle)
+    and passage.is_to_port(angle) != (sample.apparent_angle < 0)
+}
+
+// It's 0 if the glimpse has no heading, or is outside the sample's window.
+fn turn_glimpsed(sample: Sample, glimpse: Glimpse, limits: Limits) -> Int {
+  heading = glimpse.heading else return 0
+  if is_glimpsed_around(sample, glimpse, limits) { signed_turn(sample.heading, heading) } else { 0 }
 }
 
 // Whether the log starts, ends or falls silent in a range of samples, or at either edge of it.
@@ -247,29 +303,29 @@ fn is_steady(samples: [Sample], limits: Limits) -> Bool {
 }
 
 fn swing(samples: [Sample], value_of: fn(Sample) -> Int) -> Int {
-  claim every a in samples {
-    every b in samples { value_of(a) - value_of(b) <= result }
-  }
+  (lowest, highest) = extremes(samples, value_of)
+  highest - lowest
+}
 
-  claim if samples.is_empty() {
-    result == 0
+// The lowest value and the highest.
+fn extremes<T>(items: [T], value_of: fn(T) -> Int) -> (Int, Int) {
+  claim every item in items { result.0 <= value_of(item) <= result.1 }
+  claim if items.is_empty() {
+    result == (0, 0)
   } else {
-    any a in samples {
-      any b in samples { value_of(a) - value_of(b) == result }
-    }
+    items.any(it => value_of(it) == result.0) and items.any(it => value_of(it) == result.1)
   }
 
-  var lowest = value_of(samples.first() else return 0)
+  var lowest = value_of(items.first() else return (0, 0))
   var highest = lowest
-  for done, sample in samples {
-    invariant every i in 0..done { lowest <= value_of(samples[i]) <= highest }
-    invariant samples.any(it => value_of(it) == lowest)
-      and samples.any(it => value_of(it) == highest)
+  for done, item in items {
+    invariant every i in 0..done { lowest <= value_of(items[i]) <= highest }
+    invariant items.any(it => value_of(it) == lowest) and items.any(it => value_of(it) == highest)
 
-    value = value_of(sample)
+    value = value_of(item)
     lowest = min(lowest, value)
     highest = max(highest, value)
   }
 
-  highest - lowest
+  (lowest, highest)
 }

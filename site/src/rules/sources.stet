@@ -1,4 +1,5 @@
-// Merges the logs, with all that any of them says about the engine.
+// Merges the logs, with all that any of them says about the engine or shows of a maneuver.
+import ./glimpses { Glimpse, Glimpses }
 import ./runs { Run, Runs, Word, is_running, runs_between }
 import ./track { Reading, Track, assume_engine_off, is_first_logged, measures_the_same }
 import ./units { Time }
@@ -9,6 +10,7 @@ pub data Source {
   readings: List<Reading>,
   motoring: List<Time> = [],
   words: List<List<Word>> = [],
+  glimpses: List<Glimpse> = [],
   is_vouched: Bool = false,
 }
 
@@ -77,10 +79,13 @@ pub fn merge(sources: [Source]) -> Track {
   }
 
   runs = runs_in(sources)
-  var track = Track(believed_in(sources), runs: runs)
+  glimpses = Glimpses(sources.flat_map(source => source.glimpses))
+  var track = Track(believed_in(sources), runs: runs, glimpses: glimpses)
   spec merged = track.readings
   for time in sources.flat_map(source => source.motoring) {
-    invariant track.readings.size == merged.size and track.runs == runs
+    invariant track.readings.size == merged.size
+      and track.runs == runs
+      and track.glimpses == glimpses
 
     // Each report can only put readings under engine.
     invariant every i, before in merged {

@@ -1,4 +1,5 @@
 // Corrects the sensors, and takes the boat's own motion out of the wind that's felt aboard.
+import ./glimpses { Glimpses }
 import ./runs { Runs }
 import ./track { Engine, Reading, Track }
 import ./units { Angle, Bearing, Speed, Time, angle_of, bearing_of }
@@ -34,7 +35,13 @@ pub fn Sample.tack(self) -> Tack {
 // The compass direction that the true wind blows from.
 pub fn Sample.wind_direction(self) -> Bearing { bearing_of(i32(@heading + @true_angle)) }
 
-pub type Passage { pub readonly samples: List<Sample>, pub readonly runs: Runs }
+// The glimpses are as they were logged, so `vane` has yet to be added to their wind angles.
+pub type Passage {
+  pub readonly samples: List<Sample>,
+  pub readonly runs: Runs,
+  pub readonly glimpses: Glimpses,
+  pub readonly vane: VaneOffset,
+}
   claim every later in 0..@samples.size {
     every earlier in 0..later { @samples[earlier].time < @samples[later].time }
   }
@@ -58,6 +65,7 @@ pub spec fn is_corrected(sample: Sample, reading: Reading, calibration: Calibrat
 pub fn Passage.new(track: Track, calibration: Calibration) -> Passage {
   // No calibration adds or drops a reading, or hides the engine or a turn.
   claim result.samples.size == track.readings.size and result.runs == track.runs
+  claim result.glimpses == track.glimpses and result.vane == calibration.vane
   claim every i, sample in result.samples {
     reading = track.readings[i]
     sample.engine == reading.engine and is_corrected(sample, reading, calibration)
@@ -66,6 +74,8 @@ pub fn Passage.new(track: Track, calibration: Calibration) -> Passage {
   Passage {
     samples: track.readings.map(reading => sample_of(reading, calibration)),
     runs: track.runs,
+    glimpses: track.glimpses,
+    vane: calibration.vane,
   }
 }
 
@@ -73,7 +83,15 @@ pub fn Passage.with_samples(self, take samples: List<Sample>) -> Passage {
   proved require samples.size == @samples.size
   proved require every at, sample in samples { sample.time == @samples[at].time }
 
-  Passage { samples, runs: @runs }
+  Passage { samples, runs: @runs, glimpses: @glimpses, vane: @vane }
+}
+
+// Whether a wind angle that was logged is over the left side, once it's corrected.
+pub fn Passage.is_to_port(self, logged: Angle) -> Bool {
+  claim result == (angle_of(i32(logged + @vane)) < 0)
+
+  corrected = logged + @vane
+  -1800 < corrected < 0 or corrected > 1800
 }
 
 fn sample_of(reading: Reading, calibration: Calibration) -> Sample {

@@ -75,7 +75,9 @@ view EnginesHeard(names: [Text]) {
     }
   </p>
   if not reversed.is_empty() {
-    <p class="heard">"True, yes and 1 mean that the engine is off in: " <b>{reversed.join(", ")}</b></p>
+    <p class="heard">
+      "True, yes and 1 mean that the engine is off in: " <b>{reversed.join(", ")}</b>
+    </p>
   }
 }
 
