@@ -1,0 +1,30 @@
+// Logs that state their units. These are pasted, since a saved log has its units chosen already.
+import test_tabs { BrowserTab, css, open_tab }
+import ./fixtures { go_to, paste_log, rows_of, verdicts }
+
+with test_tabs
+
+fn open_pasted(text: Str) -> BrowserTab {
+  tab = open_tab("/")
+  paste_log(tab, text)
+  tab
+}
+
+test "wind in m/s makes its target at 90° in 12 knots" {
+  top = each(
+    "time,bsp,aws_m_s,awa,hdg,rpm",
+    "time,bsp,AWS (m s-1),awa,hdg,rpm",
+    "time,bsp,AWS (meters per second),awa,hdg,rpm",
+    "time,bsp,aws,awa,hdg,rpm\n,kn,m/s,,,",
+    "time,bsp,aws,awa,hdg,rpm\n\nUTC,kn,m/s,deg,deg,rpm",
+  )
+  tab = open_pasted("{top}\n{rows_of(300, _ => "7,7.15,59.7,90,0")}")
+  go_to(tab, "Targets")
+  expect tab.is_visible("90° in 12 kn: 7.00 kn from 238 readings")
+}
+
+test "a turn of one radian is a maneuver" {
+  rows = rows_of(300, it => "6,10,53.1,{if it < 150 { "1.5" } else { "2.5" }},0")
+  tab = open_pasted("time,bsp,aws,awa,hdg (rads),rpm\n{rows}")
+  expect verdicts(tab) == ["Kept: 178", "Maneuver: 60", "Near a gap: 62"]
+}
