@@ -406,24 +406,39 @@ test "a unit that the log states is used" {
 }
 
 // `per_knot` is how many of the unit make a knot.
-table SpeedIn | sign: Str | per_knot: F64 {
-  unstated    | ""        | 1.0
-  kn          | "kn"      | 1.0
-  knots       | "Knots"   | 1.0
-  meters      | "m/s"     | 0.514444
-  mps         | "mps"     | 0.514444
-  kilometers  | "km/h"    | 1.852
-  kph         | "KPH"     | 1.852
-  miles       | "mph"     | 1.150779
+table SpeedIn | sign: Str                 | per_knot: F64 {
+  unstated    | ""                        | 1.0
+  kn          | "kn"                      | 1.0
+  knots       | "Knots"                   | 1.0
+  nautical    | "nautical miles per hour" | 1.0
+  meters      | "m/s"                     | 0.514444
+  mps         | "mps"                     | 0.514444
+  snake       | "m_s"                     | 0.514444
+  inverse     | "m s-1"                   | 0.514444
+  m_sec       | "m/sec"                   | 0.514444
+  in_full     | "meters per second"       | 0.514444
+  british     | "Metres/Second"           | 0.514444
+  kilometers  | "km/h"                    | 1.852
+  kph         | "KPH"                     | 1.852
+  kmph        | "kmph"                    | 1.852
+  km_in_full  | "kilometres per hour"     | 1.852
+  miles       | "mph"                     | 1.150779
+  mi_h        | "mi/h"                    | 1.150779
+  mi_in_full  | "miles per hour"          | 1.150779
 }
 
-table AngleIn | sign: Str | per_degree: F64 {
-  degrees     | "deg"     | 1.0
-  ring        | "°"       | 1.0
-  radians     | "rad"     | 0.01745329
+// `mangled` is a degree sign from a file that isn't in UTF-8.
+table AngleIn | sign: Str  | per_degree: F64 {
+  unstated    | ""         | 1.0
+  degrees     | "deg"      | 1.0
+  ring        | "°"        | 1.0
+  mangled     | "\u{fffd}" | 1.0
+  radians     | "rad"      | 0.01745329
+  rads        | "rads"     | 0.01745329
+  in_full     | "Radians"  | 0.01745329
 }
 
-type Stated = in_brackets | as_a_suffix | in_a_row_below
+type Stated = in_brackets | as_a_suffix | in_a_row_below | in_a_bare_row | after_blank_lines
 
 data DayInUnits { boat: SpeedIn, wind: SpeedIn, vane: AngleIn, compass: AngleIn, stated: Stated }
 
@@ -439,11 +454,13 @@ fn DayInUnits.text(self, first: DayInUnits) -> Text {
     ("awa", @vane.sign),
     ("hdg", @compass.sign),
   ]
+  signs = columns.map(it => it.1).join(",")
   header = match @stated {
     :in_brackets => "time,{columns.map(it => "{it.0} ({it.1})").join(",")},rpm"
     :as_a_suffix => "time,{columns.map(it => "{it.0}_{it.1}").join(",")},rpm"
-    :in_a_row_below =>
-      "time,bsp,aws,awa,hdg,rpm,heel\nUTC,{columns.map(it => it.1).join(",")},rpm,deg"
+    :in_a_row_below => "time,bsp,aws,awa,hdg,rpm,heel\nUTC,{signs},rpm,deg"
+    :in_a_bare_row => "time,bsp,aws,awa,hdg,rpm\n{if signs == ",,," { "" } else { ",{signs}," }}"
+    :after_blank_lines => "time,bsp,aws,awa,hdg,rpm,heel\n\n \r\nUTC,{signs},rpm,deg\n"
   }
 
   speeds = "{6.5 * @boat.under(first.boat).per_knot},{18.0 * @wind.under(first.wind).per_knot}"
