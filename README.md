@@ -35,6 +35,19 @@ It opens on a simulated regatta, whose wind vane is twisted on purpose. Press **
 
 **In a column that's named for an engine and then "off", true, yes and 1 mean that the engine is off.** A missing value there is unknown, and anything else counts as running, even "off". That covers `engine_off`, `EngineOff`, `Port motor off` and a `Diesel off` that you add, and the card says which columns are read this way. It doesn't if "off" is in brackets or next to `=` or `/`, or if the name also has "on", "run" or "running" outside them, as in "Engine on/off" and "Engine (0=off)". No other name turns a value round. So `engine_stopped`, `Sailing` or "Engine (1=off)", if it's taken for an engine, is read backwards: rename it in the log.
 
+**A column's unit is taken from its name, or else from a row of units.** That row is the first under the names that isn't blank. It needs three units, or else one, with a cell for each name and no number. These spellings are known, in any case and with any punctuation, so that `m/s`, `m_s` and `m s-1` are the same:
+
+| Unit | Spellings |
+|-|-|
+| Knots | kn, kt, kts, knot, knots, nautical miles per hour |
+| m/s | m/s, mps, m/sec, meters per second, meters/second, or with "metres" |
+| km/h | km/h, km/hr, kph, kmph, kilometers per hour, or with "kilometres" |
+| mph | mph, mi/h, miles per hour |
+| Radians | rad, rads, radian, radians |
+| Degrees | °, °T, °M, deg, degree, degrees |
+
+With any other, such as ft/s, or with none, an angle is taken to be in degrees. A speed is then in the unit that's chosen for the log's first day, which starts as knots.
+
 **Each kept reading counts in exactly one cell,** that of the nearest wind speed and the nearest of that wind's angles. A tie goes to the higher. The outermost rows and columns reach as far out as they do in, and a column also reaches to 10° beyond its beat and its run, inclusive. A reading beyond that is discarded as off the table. Each second counts once, so a day that's pasted twice does no harm.
 
 **Each wind may have a beat angle, from 20° to 55°, and a run angle, from 130° to 180°,** in tenths. Their cells are like any other, and are shown in the rows Beat and Run, with their angle and speed made good. If one is at a row's angle, there's one cell, which both rows show and each file has once. Giving a wind such an angle loses no reading, though moving or clearing one can. None of that changes another wind's cells. The angles are saved, and go when their wind does. There are three ways to set them:
@@ -63,7 +76,6 @@ Where the brief was silent, these were decided:
 - Two GPSs that send the same sentence are told apart by their times. A time that goes back, or over 15 seconds ahead, is a second clock's if the first carries on within the next 20 changes of time in that kind of sentence. Otherwise the clock has moved on, as to another day. So two that take turns in bursts of over 20 seconds each would both count.
 - Of several readings in one second, the first is used, with the logs in the order that they were added. In CSV, the others' headings and wind angles aren't looked at.
 - A later header in the same log has its columns found afresh, and one that you chose or took out by hand is found by its name. A line with no time is a header if three of its names are known, or if it has five names and no number. If a needed column can't be found in it, its rows are listed as unread, so add that day as a log of its own. A line that begins with `#` is only a header if it also names every needed column, or has as many cells as the row below it.
-- A column's unit is taken from its name, or from a row of units under the names. Knots, m/s, km/h, mph and radians are known. Otherwise an angle is in degrees, and a speed is in the unit that's chosen for the log's first day, which starts as knots.
 - A row with more values than its header has names gives no reading, since its values may have moved.
 - A target is always the speed of one of its cell's readings, from both tacks together. Nothing is smoothed but by the damping, or adjusted to the middle of a cell, so the evidence shows where in the cell its readings lie.
 - Damping never changes a reading's tack, so it can't hide a gybe. Dead ahead and dead astern count as starboard, so a port reading whose mean is 0° or 180° gets 0.1° or 179.9°.

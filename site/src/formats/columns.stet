@@ -3,8 +3,8 @@ import csv
 import json { Json }
 import ./log { Log }
 import ./names {
-  asks_if_off, bare_name, count_names, is_in_radians, is_row_of_units, names_an_engine, unit_in,
-  with_units,
+  asks_if_off, bare_name, count_names, is_a_unit, is_in_radians, is_row_of_units, names_an_engine,
+  unit_in, with_units,
 }
 import ./values {
   Unit, read_angle, read_bearing, read_engine, read_engine_off, read_number, read_speed, read_time,
@@ -113,26 +113,38 @@ fn rough_cells_of(line: Str, separator: csv.Separator) -> List<Text> {
   line.replace("\"", "").split(separator).list().map(it => copy it)
 }
 
-data Header { names: List<Text>, separator: csv.Separator }
+// `units` has the cells of its row of units, if there is one.
+data Header { names: List<Text>, units: List<Text>, separator: csv.Separator }
 
-// If the line below has the columns' units, they become part of the names.
-fn Header.new(line: Str, below: Str) -> Header {
+// If the next line that isn't blank has the columns' units, they become part of the names.
+fn Header.new(line: Str, below: [Str]) -> Header {
   has_stray_quote = cells_of(line, csv.guess_separator(line)) is none
   mended = if has_stray_quote { line.replace("\"", "") } else { copy line }
   separator = csv.guess_separator(mended)
   names: List<Text> = (cells_of(mended, separator) else []).map(it => it.trim())
-  units = cells_of(below, separator) else []
-  Header { names: if is_row_of_units(units) { with_units(names, units) } else { names }, separator }
+  next = cells_of(below.first_where(it => not it.is_blank()) else "", separator) else []
+  units: List<Text> = if are_units_of(next, names) { next } else { [] }
+  Header { names: with_units(names, units), units, separator }
+}
+
+// Right under the names, one unit is enough, unless its line is a remark, a row or another header.
+fn are_units_of(cells: [Text], names: [Text]) -> Bool {
+  is_row_of_units(cells)
+    or (cells.size >= width_of(names)
+      and cells.any(it => is_a_unit(it))
+      and cells.all(it => read_number(it) is none)
+      and guess_layout(cells).columns.size < known_names_in_a_header)
 }
 
 fn first_header(text: Str) -> Header {
   var found: Str? = none
   for line in text.split('\n') {
-    if found is some(names) { return Header(names, line) }
+    if line.is_blank() { continue }
+    if found is some(names) { return Header(names, [line]) }
     if not is_comment(line) { found = line }
   }
 
-  Header(found else "", "")
+  Header(found else "", [])
 }
 
 pub fn column_names(text: Str) -> List<Text> { first_header(text).names }
@@ -166,6 +178,7 @@ fn engine_name(names: [Text], column: Size) -> Text {
 // How to read the rows under one header.
 type Day {
   names: List<Text>,
+  units: List<Text>,
   separator: csv.Separator,
   layout: Layout,
   engines: List<Size>,
@@ -181,6 +194,7 @@ fn Day.new(header: Header, layout: Layout) -> Day {
   engines = layout.engines_among(header.names)
   Day {
     names: header.names,
+    units: header.units,
     separator: header.separator,
     layout,
     engines,
@@ -228,10 +242,13 @@ fn Day.is_named(self, column: Size, name: Str) -> Bool {
 }
 
 // The day that a line begins, if it's a header.
-fn Day.next_at(self, line: Str, below: Str) -> Day? {
+fn Day.next_at(self, line: Str, below: [Str]) -> Day? {
   header = Header(line, below)
   names = header.names
-  if names == @names and header.separator == @separator { return self }
+  if names == @names and header.separator == @separator {
+    return Day { ..self, units: header.units }
+  }
+
   count = count_names(names)
   if count < known_names_in_a_header or is_row_of_units(names) { return none }
   later = @carried_to(header)
@@ -346,7 +363,7 @@ spec fn Sheet.bears_out(self, line: Str, reading: Reading) -> Bool {
     and (reading.engine == :on or reading.engine == @day.engine_in(cells))
 }
 
-fn Sheet.read_line(edit self, line_number: Int, line: Str, below: Str) {
+fn Sheet.read_line(edit self, line_number: Int, line: Str, below: [Str]) {
   claim @log.follows(old @log)
   claim if (old self).motoring_in(line) is some(time) { @log.reports_engine_at(time) }
   claim every added in (old @log.readings.size)..@log.readings.size {
@@ -357,7 +374,10 @@ fn Sheet.read_line(edit self, line_number: Int, line: Str, below: Str) {
     later = @first_day.next_at(line.strip_prefix("#") else return, below) else return
 
     // A remark may list names too, but seldom all that are needed, or one for each cell below it.
-    if later.layout.missing().is_empty() or later.is_as_wide_as(below) { @begin(later) }
+    if later.layout.missing().is_empty() or later.is_as_wide_as(below.first() else "") {
+      @begin(later)
+    }
+
     return
   }
 
@@ -412,10 +432,22 @@ fn is_mostly_numbers(cells: [Text]) -> Bool {
 
 // A line that gives no reading may be the next day's header or its units, or may still report the
 // engine or show a maneuver.
-fn Sheet.pass_over(edit self, line_number: Int, line: Str, below: Str, cells: [Text], reason: Str) {
+fn Sheet.pass_over(
+  edit self,
+  line_number: Int,
+  line: Str,
+  below: [Str],
+  cells: [Text],
+  reason: Str,
+) {
   time = @day.layout.time_in(cells)
   if time is none and not is_mostly_numbers(cells) {
-    if is_row_of_units(cells) { return }
+    if cells == @day.units { return }
+    if is_row_of_units(cells) {
+      @log.skip(line_number, "Its units aren't used, since it isn't right under a header")
+      return
+    }
+
     if @first_day.next_at(line, below) is some(later) {
       @begin(later)
       return
@@ -435,7 +467,7 @@ pub fn read_columns(text: Str, chosen: Layout) -> Log {
   var sheet = Sheet { first_day, day: first_day }
   sheet.begin(first_day)
   lines = text.split('\n').list()
-  for at, line in lines { sheet.read_line(at + 1, line, lines.get(at + 1) else "") }
+  for at, line in lines { sheet.read_line(at + 1, line, lines[at + 1..]) }
   sheet.date_glimpses()
   sheet.log
 }

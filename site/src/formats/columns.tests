@@ -604,3 +604,18 @@ test "an engine is read as it really was, whichever way its column asks" (
   expect log.motoring.is_empty() == (real != :on)
   expect log.words.any((_, words) => words.any(it => it.says == :on)) == (real == :on)
 }
+
+test "a remark, a row or a header under the names isn't taken for their units" {
+  second = each("# wind, m/s", "1781258400,6.5,18,-28,215,0,m/s", "time,ms,bsp,aws,awa,hdg,rpm")
+  expect column_names("time,bsp,aws,awa,hdg,rpm,note\n{second}").join(",")
+    == "time,bsp,aws,awa,hdg,rpm,note"
+}
+
+test "a row of units that isn't used is listed" {
+  log = read(
+    "time,bsp,aws,awa,hdg,rpm\n# Friday\nUTC,kn,m/s,deg,deg,rpm\n1781258400,6.5,18,-28,215,0"
+  )
+  expect log.readings == [usual]
+  expect log.first_problems
+    == [Problem { line: 3, reason: "Its units aren't used, since it isn't right under a header" }]
+}

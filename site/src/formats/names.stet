@@ -5,9 +5,27 @@ import ./values { Unit }
 const engine_qualifiers =
   "port stbd starboard left right main aux wing p s on off run running state status is"
 
-// The letters of each unit that a speed or an angle may be in. "°M" is "degm".
-const unit_signs =
-  "kn kt kts knot knots ms mps kmh kph mph deg degt degm degree degrees rad radians"
+// A unit's spellings have only their letters, so "m/s", "m_s" and "m s-1" are all "ms".
+table spellings_of(unit: Unit) -> Str {
+  :knots => "kn kt kts knot knots nauticalmilesperhour"
+  :meters_a_second => "ms mps msec meterspersecond metrespersecond meterssecond metressecond"
+  :kilometers_an_hour => "kmh kmhr kph kmph kilometersperhour kilometresperhour"
+  :miles_an_hour => "mph mih milesperhour"
+}
+
+const speed_spellings = Unit.all.map(unit => spellings_of(unit)).join(" ")
+const radian_spellings = "rad rads radian radians"
+
+// "°M" is "degm".
+const degree_spellings = "deg degt degm degree degrees"
+
+const most_words_in_a_unit = 4
+
+// What may follow an instrument's name, with the longest first.
+const unit_endings: List<Text> =
+  "{speed_spellings} ms1 {radian_spellings} deg".words().list().map(it => copy it).sorted_by(it => -it.size)
+
+fn is_among(word: Str, words: Str) -> Bool { words.words().list().has(word) }
 
 // "AWS (m/s)" and "aws_kn" both become "aws".
 pub fn bare_name(name: Str) -> Text {
@@ -16,7 +34,7 @@ pub fn bare_name(name: Str) -> Text {
     if byte is 'a'..='z' | '0'..='9' { bare.push(byte) }
   }
 
-  for unit in "knots kts kt kn kmh kph mph mps ms deg rad".words() {
+  for unit in unit_endings {
     if bare.strip_suffix(unit) is some(rest) { return rest }
   }
 
@@ -24,22 +42,26 @@ pub fn bare_name(name: Str) -> Text {
 }
 
 pub fn unit_in(name: Str) -> Unit? {
+  words = words_in(name)
+  for from in 0..words.size {
+    for to in from + 1..=min(from + most_words_in_a_unit, words.size) {
+      letters = words[from..to].join("")
+      if Unit.all.first_where(it => is_among(letters, spellings_of(it))) is some(unit) { return unit }
+    }
+  }
+
+  // A short sign may be run together with the rest of the name.
   lower = name.lower_ascii()
-  if lower.contains("mph") { return :miles_an_hour }
   if lower.contains("km") or lower.contains("kph") { return :kilometers_an_hour }
-  if lower.contains("m/s")
-      or lower.contains("mps")
-      or lower.ends_with("ms")
-      or words_in(name).has("ms") {
+  if lower.contains("mph") { return :miles_an_hour }
+  if lower.contains("m/s") or lower.contains("mps") or lower.ends_with("ms") {
     return :meters_a_second
   }
 
   if lower.contains("kn") or lower.contains("kt") { :knots } else { none }
 }
 
-pub fn is_in_radians(name: Str) -> Bool {
-  words_in(name).any(it => it is "rad" | "radian" | "radians")
-}
+pub fn is_in_radians(name: Str) -> Bool { words_in(name).any(it => is_among(it, radian_spellings)) }
 
 // "PortEngine_2" becomes "port" and "engine".
 fn words_in(name: Str) -> List<Text> {
@@ -57,15 +79,13 @@ fn words_in(name: Str) -> List<Text> {
 pub fn names_an_engine(name: Str) -> Bool {
   words = words_in(name)
   if words.any(it => it.contains("rpm") or it is "revs" | "revolutions") { return true }
-  rest = words.filter(it => not is_a_qualifier(it))
+  rest = words.filter(it => not is_among(it, engine_qualifiers))
 
   // NMEA 2000 calls RPM "Engine Speed".
   if ["enginespeed", "engspeed"].any(it => rest.join("").contains(it)) { return true }
   bare_name(name) is "engine" | "engineon" | "engineoff" | "motor" | "motoroff"
     or rest.join(" ") is "engine" | "eng" | "motor"
 }
-
-fn is_a_qualifier(word: Str) -> Bool { engine_qualifiers.words().list().has(word) }
 
 // Whether an engine's column is named for the engine and then "off", so that yes means it's off.
 // In "Engine on/off" and "Engine (0=off)", that word is only one of the column's values.
@@ -76,7 +96,7 @@ pub fn asks_if_off(name: Str) -> Bool {
   words = words_in(title)
   if words.any(it => it is "on" | "run" | "running") { return false }
   if words.any(it => it.ends_with("engineoff") or it.ends_with("motoroff")) { return true }
-  words[..(words.find("off") else return false)].any(it => not is_a_qualifier(it))
+  words[..(words.find("off") else return false)].any(it => not is_among(it, engine_qualifiers))
 }
 
 fn outside_brackets(name: Str) -> Text {
@@ -95,9 +115,10 @@ pub fn count_names(cells: [Text]) -> Size {
   Set.of(cells.filter(it => not it.is_empty() and it[0] is not ('0'..='9' | '-' | '+' | '.'))).size
 }
 
-fn is_a_unit(cell: Str) -> Bool {
-  letters = words_in(cell.replace("°", "deg")).join("")
-  unit_signs.words().list().has(letters)
+// A degree sign is replaced by U+FFFD if its file isn't in UTF-8.
+pub fn is_a_unit(cell: Str) -> Bool {
+  letters = words_in(cell.replace("°", "deg").replace("\u{fffd}", "deg")).join("")
+  [speed_spellings[..], radian_spellings, degree_spellings].any(it => is_among(letters, it))
 }
 
 // Such a row has the units of two speeds and two angles, though one of them may be strange.
