@@ -9,6 +9,9 @@
 .logs header p { color: var(--muted-foreground); }
 .logs details { margin: 0; padding: 0; border: 0; }
 .logs summary { padding: 2px 0; font-size: 0.9rem; }
+.instruments { display: grid; grid-template-columns: 1fr 1fr; gap: 6px 10px; margin: 0; font-size: 0.9rem; }
+.instruments dt { color: var(--muted-foreground); font-size: 0.8rem; font-weight: normal; }
+.instruments dd { margin: 0; overflow-wrap: anywhere; }
 .heard { font-size: 0.9rem; overflow-wrap: anywhere; }
 .problems summary { color: var(--warning); }
 .question { display: grid; gap: 6px; padding: 10px 12px; border-radius: 8px; background: var(--muted); }

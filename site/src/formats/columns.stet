@@ -1,7 +1,7 @@
 // Reads a log that has a row of names and then a row for each reading.
 import csv
 import json { Json }
-import ./log { Log }
+import ./log { Log, Taken }
 import ./names {
   asks_if_off, bare_name, count_names, is_a_unit, is_in_radians, is_row_of_units, names_an_engine,
   unit_in, with_units,
@@ -26,6 +26,8 @@ pub table Field | label: Str               | is_needed: Bool | aliases: Str {
   wind_angle    | "Apparent wind angle"    | true            | "awa apparentwindangle windangleapparent"
   heading       | "Heading"                | true            | "hdg heading hdt hdm headingtrue headingmagnetic cog"
 }
+
+pub const instruments: List<Field> = [:boat_speed, :wind_speed, :wind_angle, :heading]
 
 // Which column has each field. A boat may have any number of engines, so every column that's named
 // like one is heard. `is_engine` has the columns of which the navigator has said otherwise.
@@ -237,6 +239,16 @@ fn Day.carried_to(self, header: Header) -> Day {
   Day(header, later)
 }
 
+fn Day.unit_of(self, field: Field) -> Str {
+  match field {
+    :boat_speed => @layout.boat_unit.label
+    :wind_speed => @layout.wind_unit.label
+    :wind_angle if @is_wind_in_radians => "radians"
+    :heading if @is_heading_in_radians => "radians"
+    else => "degrees"
+  }
+}
+
 fn Day.is_named(self, column: Size, name: Str) -> Bool {
   not name.is_empty() and cell_in(@names, column).equals_no_case_ascii(name)
 }
@@ -347,6 +359,11 @@ type Sheet { first_day: Day, day: Day, glimpsed_at: Time? = none, log: Log = Log
 fn Sheet.begin(edit self, day: Day) {
   @day = day
   for name in day.engine_names { @log.list_engine_column(name) }
+  for field in instruments {
+    if not day.layout.columns.has(field) { continue }
+    column = day.layout.cell(day.names, field)
+    @log.list_instrument_column(Taken { instrument: field.label, column, unit: day.unit_of(field) })
+  }
 }
 
 // A line that isn't a comment or a header, since it has a time, and that says the engine was on.

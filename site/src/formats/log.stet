@@ -9,6 +9,9 @@ const most_problems_listed = 5
 
 pub data Problem { line: Int, reason: Text }
 
+// A column of a CSV log that an instrument was read from.
+pub data Taken { instrument: Text, column: Text, unit: Text }
+
 // `words` has all that's said of each engine, by its name. `undated` has those that await a time.
 // `headings` and `wind_angles` await one too, and then become glimpses.
 // `engine_columns` has the names of a CSV log's columns that were heard, under any of its headers.
@@ -21,6 +24,7 @@ pub type Log {
   headings: List<Bearing> = [],
   wind_angles: List<Bearing> = [],
   pub readonly engine_columns: List<Text> = [],
+  pub readonly instrument_columns: List<Taken> = [],
   pub readonly skipped: Int = 0,
   pub readonly first_problems: List<Problem> = [],
   pub readonly has_heard_engine: Bool = false,
@@ -80,6 +84,10 @@ pub fn Log.hear_engine(edit self, time: Time?) {
 
 pub fn Log.list_engine_column(edit self, name: Str) {
   if not @engine_columns.any(it => it.equals_no_case_ascii(name)) { @engine_columns.push(name) }
+}
+
+pub fn Log.list_instrument_column(edit self, taken: Taken) {
+  if not @instrument_columns.has(taken) { @instrument_columns.push(taken) }
 }
 
 // Notes what a line says of one engine.

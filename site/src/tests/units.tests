@@ -10,6 +10,12 @@ fn open_pasted(text: Str) -> BrowserTab {
   tab
 }
 
+// What the cards say of each instrument.
+fn instruments(tab: BrowserTab) -> List<Text> {
+  go_to(tab, "Log")
+  tab.texts(css(".instruments > div"))
+}
+
 test "wind in m/s makes its target at 90° in 12 knots" {
   top = each(
     "time,bsp,aws_m_s,awa,hdg,rpm",
@@ -19,6 +25,7 @@ test "wind in m/s makes its target at 90° in 12 knots" {
     "time,bsp,aws,awa,hdg,rpm\n\nUTC,kn,m/s,deg,deg,rpm",
   )
   tab = open_pasted("{top}\n{rows_of(300, _ => "7,7.15,59.7,90,0")}")
+  expect instruments(tab)[1].ends_with(", in m/s")
   go_to(tab, "Targets")
   expect tab.is_visible("90° in 12 kn: 7.00 kn from 238 readings")
 }
@@ -27,4 +34,27 @@ test "a turn of one radian is a maneuver" {
   rows = rows_of(300, it => "6,10,53.1,{if it < 150 { "1.5" } else { "2.5" }},0")
   tab = open_pasted("time,bsp,aws,awa,hdg (rads),rpm\n{rows}")
   expect verdicts(tab) == ["Kept: 178", "Maneuver: 60", "Near a gap: 62"]
+}
+
+test "a card shows each instrument's column and unit under every header, and follows a choice" {
+  row = rows_of(1, _ => "6,10,1,1,0")
+  first = "time,bsp,AWS (ft/s),awa,hdg (rads),rpm\n{row}"
+  tab = open_pasted("{first}time,stw_kph,aws,awa_rad,hdg,rpm\n{row}{first}")
+  expect instruments(tab) == [
+    "Boat speed bsp, in knots stw_kph, in km/h",
+    "Apparent wind speed AWS (ft/s), in knots aws, in knots",
+    "Apparent wind angle awa, in degrees awa_rad, in radians",
+    "Heading hdg (rads), in radians hdg, in degrees",
+  ]
+
+  tab.click("Columns and units")
+  tab.type("Wind speed is in", "mph")
+  expect instruments(tab)[1] == "Apparent wind speed AWS (ft/s), in mph aws, in mph"
+}
+
+test "a card says when an instrument has no column" {
+  tab = open_pasted("time,paddle,aws,awa,hdg,rpm\n{rows_of(1, _ => "6,10,53.1,90,0")}")
+  expect instruments(tab)[0] == "Boat speed No column"
+  tab.type("Boat speed", "paddle")
+  expect instruments(tab)[0] == "Boat speed paddle, in knots"
 }

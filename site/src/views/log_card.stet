@@ -2,8 +2,8 @@
 import icons { Icon }
 import widgets/combobox
 import widgets/dialog
-import ../formats/columns { Field, Layout }
-import ../formats/log { Log }
+import ../formats/columns { Field, Layout, instruments }
+import ../formats/log { Log, Taken }
 import ../formats/names { asks_if_off }
 import ../formats/values { Unit }
 import ../rules/track { Reading }
@@ -53,7 +53,10 @@ pub view LogCard(entry: Entry) {
       </button>
     </header>
     if logbook.contents.get(entry.id) is some(contents) {
-      if contents.names is not none { <EnginesHeard names={contents.log.engine_columns}/> }
+      if contents.names is not none {
+        <Instruments columns={contents.log.instrument_columns}/>
+        <EnginesHeard names={contents.log.engine_columns}/>
+      }
       <EngineQuestion entry={entry} log={contents.log}/>
       if contents.names is none or entry.layout.missing().is_empty() {
         <Problems log={contents.log}/>
@@ -61,6 +64,20 @@ pub view LogCard(entry: Entry) {
       if contents.names is some(names) { <Columns entry={entry} names={names}/> }
     }
   </li>
+}
+
+// An instrument has several columns if the log's headers differ.
+view Instruments(columns: [Taken]) {
+  <dl class="instruments">
+    for field in instruments {
+      taken = columns.filter(it => it.instrument == field.label)
+      <div>
+        <dt>{field.label}</dt>
+        for at, it in taken key at { <dd><b>{it.column}</b> ", in {it.unit}"</dd> }
+        if taken.is_empty() { <dd>"No column"</dd> }
+      </div>
+    }
+  </dl>
 }
 
 view EnginesHeard(names: [Text]) {
