@@ -46,7 +46,7 @@ It opens on a simulated regatta, whose wind vane is twisted on purpose. Press **
 | Radians | rad, rads, radian, radians |
 | Degrees | °, °T, °M, deg, degree, degrees |
 
-With any other, such as ft/s, or with none, an angle is taken to be in degrees. A speed is then in the unit that's chosen for the log's first day, which starts as knots. No list is complete, so each CSV log's card shows the column and the unit that were taken for each instrument, under any of its headers. Check those.
+With any other, such as ft/s, or with none, an angle is taken to be in degrees. A speed is then in the unit that's chosen for the log's first day, which starts as knots. No list is complete, so each CSV log's card shows the column and the unit that were taken for each instrument, under any of its headers. Check those. The units of a log's two speeds are saved with it, and stay until you change them. Targets and Export warn while one isn't the unit that the first header states.
 
 **Each kept reading counts in exactly one cell,** that of the nearest wind speed and the nearest of that wind's angles. A tie goes to the higher. The outermost rows and columns reach as far out as they do in, and a column also reaches to 10° beyond its beat and its run, inclusive. A reading beyond that is discarded as off the table. Each second counts once, so a day that's pasted twice does no harm.
 

@@ -80,6 +80,16 @@ pub fn Layout.choose_among(edit self, names: [Text], field: Field, column: Size?
   if field == :boat_speed { @boat_unit = unit }
 }
 
+// A speed that's read in another unit than its column states.
+pub data Mismatch { field: Field, stated: Unit, chosen: Unit }
+
+pub fn Layout.mismatches(self, names: [Text]) -> List<Mismatch> {
+  [(Field.boat_speed, @boat_unit), (Field.wind_speed, @wind_unit)].filter_map(((field, chosen)) => {
+    stated = try unit_in(@cell(names, field))
+    if stated == chosen { none } else { Mismatch { field, stated, chosen } }
+  })
+}
+
 pub fn Layout.engines_among(self, names: [Text]) -> List<Size> {
   claim every column, name in names {
     result.has(column) == (@is_engine.get(column) else names_an_engine(name))

@@ -1,6 +1,6 @@
 // Logs that state their units. These are pasted, since a saved log has its units chosen already.
 import test_tabs { BrowserTab, css, open_tab }
-import ./fixtures { go_to, paste_log, rows_of, verdicts }
+import ./fixtures { go_to, open_saved, paste_log, rows_of, verdicts, warnings }
 
 with test_tabs
 
@@ -57,4 +57,15 @@ test "a card says when an instrument has no column" {
   expect instruments(tab)[0] == "Boat speed No column"
   tab.type("Boat speed", "paddle")
   expect instruments(tab)[0] == "Boat speed paddle, in knots"
+}
+
+test "a log that was saved in knots, though it states m/s, is warned of until that's changed" {
+  tab = open_saved(["time,bsp,aws_m_s,awa,hdg,rpm\n{rows_of(300, _ => "7,7.15,59.7,90,0")}"])
+  expect warnings(tab) == [
+    "Day 0 gives its apparent wind speed in m/s, but it's read in knots. Columns and units, under Log, can change that.",
+  ]
+  go_to(tab, "Log")
+  tab.click("Columns and units")
+  tab.type("Wind speed is in", "m/s")
+  expect warnings(tab).is_empty() and tab.is_visible("90° in 12 kn: 7.00 kn from 238 readings")
 }

@@ -6,7 +6,10 @@ import ../state/workspace
 
 pub view Omissions() {
   if not workspace.is_sample {
-    for entry in logbook.entries { <UnusedLog entry={entry}/> }
+    for entry in logbook.entries {
+      <UnusedLog entry={entry}/>
+      <UnusedUnits entry={entry}/>
+    }
   }
   <OldTargets/>
 }
@@ -26,6 +29,18 @@ view UnusedLog(entry: Entry) {
   <Omission>
     "{trouble} The table is made without its readings, and may be missing its record of the engine."
   </Omission>
+}
+
+// A log keeps the units that it was saved with, and an earlier release may have missed its own.
+view UnusedUnits(entry: Entry) {
+  contents = logbook.contents.get(entry.id) else return
+  names = contents.names else return
+
+  for it in entry.layout.mismatches(names) key it.field {
+    <Omission>
+      "{entry.name} gives its {it.field.label.lower_ascii()} in {it.stated.label}, but it's read in {it.chosen.label}. Columns and units, under Log, can change that."
+    </Omission>
+  }
 }
 
 view OldTargets() {
