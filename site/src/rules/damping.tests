@@ -3,7 +3,7 @@ import ./runs { Run, Runs }
 import ./sieve { Judged, Verdict, sift }
 import ./track { Reading, Track }
 import ./units { Angle, Speed }
-import ./wind { Calibration }
+import ./wind { Calibration, Percent }
 
 // Five minutes of beam reach in 8 knots, with one reading a second.
 fn reach() -> List<Reading> {
@@ -128,4 +128,34 @@ test "the means are those of a plain model" (events: Events, limits: Limits) {
   undamped = sift(passage, limits, struck, Grid.usual())
   expect damp(passage, limits, struck).samples
     == undamped.map(it => damped_by_model(undamped, it, limits.damping_seconds))
+}
+
+type Second = Int where 0 <= it < 300
+type Creep = Int where 0 <= it <= 37
+type Spike = Int where 1210 <= it <= 10_000
+type Failure = dead_masthead | stuck_paddle(Creep) | spike(Spike)
+type Failures = List<(Second, Failure)> where it.size <= 10
+
+test "a sensor's failures change no reading that a table could keep, and cost only those near them" (
+  failures: Failures,
+  limits: Limits,
+  boat_percent: Percent,
+) {
+  var readings = reach()
+  for (second, failure) in failures {
+    match failure {
+      :dead_masthead => readings[second].wind_speed = 0
+      :stuck_paddle(speed) => readings[second].boat_speed = speed
+      :spike(speed) => readings[second].boat_speed = speed
+    }
+  }
+
+  calibration = Calibration { boat_percent }
+  sound = sift(Passage(Track(reach()), calibration), limits, [], Grid.usual())
+  damped = damp(Passage(Track(readings), calibration), limits, [])
+  for second, judged in sift(damped, limits, [], Grid.usual()) {
+    if judged.verdict is :kept | :off_table or failures.all(it => (it.0 - second).abs() > 15) {
+      expect judged == sound[second]
+    }
+  }
 }
