@@ -27,7 +27,11 @@ It opens on a simulated regatta, whose wind vane is twisted on purpose. Press **
 
 **Damping replaces a reading's boat speed, true wind speed and true wind angle with their means,** over the readings from that many seconds before it to that many after, inclusive. It runs from 0, where it starts and changes nothing, to 30. The means are taken after calibration, with each second once and angles off the bow, and are rounded to a hundredth of a knot or a tenth of a degree, with halves up. Each lies between the lowest and the highest of the values that it's the mean of. They stand for the reading from Discard onward, while Calibrate and True wind show undamped values. Unless the damping is 0, a measured cell's evidence gives it, and so does a comment in the polar for routing, which doesn't set it when it's given back.
 
-**Damping doesn't let the engine or a maneuver back in.** A reading that's discarded for the engine, on or unknown, or for a maneuver, or that you struck out, is left out of the means of all readings that aren't. So next to those a mean is of fewer, as it is at the start of a log. Their own means are of every reading. Those count in no cell, but can make the readings next to them unsteady. Readings that are only stopped, unsteady, near a gap or off the table are in the means, so a sensor's spike can reach a target, and so can the recovery from a tack that a gap hides.
+**Damping doesn't let the engine or a maneuver back in.** A reading that's discarded for the engine, on or unknown, or for a maneuver, or that you struck out, is left out of the means of all readings that aren't. So next to those a mean is of fewer, as it is at the start of a log. Their own means may take in each other. Those count in no cell, but can make the readings next to them unsteady. Readings that are only unsteady, near a gap or off the table are in the means, so the recovery from a tack that a gap hides can reach a target.
+
+**A reading that's stopped or has a sensor fault never reaches a target, even through a mean.** After calibration and before damping, a reading has a sensor fault if its apparent wind speed is 0, or its boat speed is over twice the 50th percentile of the readings within 15 seconds of it, inclusive, itself among them. It's discarded as "Sensor fault", or `sensor` in the file of readings, and that reason comes after "Near a gap" and before "Unsteady". A reading is stopped if its own boat speed is under half a knot. Damping leaves both kinds as they are, and out of every mean, but they still count in their neighbors' swings.
+
+That rule doesn't catch a sensor that's frozen at a likely value, a masthead that reads a little above 0, a fouled paddlewheel that reads low but over half a knot, or a spike in the wind. Nor does it catch a spike in boat speed of twice or less, or one that lasts for over half of the readings around it. Short ones are usually unsteady, but damping can carry them into a target. Strike those out.
 
 **An engine that's on stays on until its next word,** on or off, if the same log gives that at most 10 minutes later. That holds in CSV and NMEA, whatever you vouch for and whether or not those lines give readings, and it counts against every log. If the next word comes later, or never, the blanks are unknown, since many engines just go silent when they stop.
 

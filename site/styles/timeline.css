@@ -40,6 +40,7 @@
 .verdict-stopped { --color: light-dark(#aeb7bf, #56626c); }
 .verdict-maneuver { --color: #f2a93b; }
 .verdict-gap { --color: #7b9a4b; }
+.verdict-sensor { --color: light-dark(#1f3fae, #6f8cff); }
 .verdict-unsteady { --color: #9667d9; }
 .verdict-off_table { --color: light-dark(#e6d3ae, #7a6c4f); }
 

@@ -1,19 +1,24 @@
 // Evens out the waves, by giving each reading the means of those around it.
-import ./sieve { DampingSeconds, Limits, Spell, is_fair, is_fair_at }
+import ./sieve { DampingSeconds, Limits, Spell, is_fair, is_fair_at, least_boat_speed }
 import ./units { Time, degree }
 import ./wind { Passage, Sample }
+
+// One that's stopped or has a sensor fault is left as it is, and is in no mean.
+pub fn is_sound(sample: Sample) -> Bool {
+  sample.boat_speed >= least_boat_speed and not sample.has_fault
+}
 
 // The samples that one's means are of. Motoring, maneuvers and what's struck out stay out of the
 // means of all other readings, or they'd reach the table that way.
 pub spec fn averaged(passage: Passage, own: Sample, limits: Limits, struck: [Spell]) -> [Sample] {
   if is_fair(passage, own, limits, struck) {
     within(
-      passage.samples.filter(it => is_fair(passage, it, limits, struck)),
+      passage.samples.filter(it => is_sound(it) and is_fair(passage, it, limits, struck)),
       own.time,
       limits.damping_seconds,
     )
   } else {
-    within(passage.samples, own.time, limits.damping_seconds)
+    within(passage.samples.filter(it => is_sound(it)), own.time, limits.damping_seconds)
   }
 }
 
@@ -58,6 +63,14 @@ pub spec fn keeps_the_rest(damped: Sample, own: Sample) -> Bool {
     }
 }
 
+spec fn is_damped(damped: Sample, own: Sample, around: [Sample]) -> Bool {
+  if is_sound(own) {
+    has_means_of(damped, around) and lies_among(damped, around)
+  } else {
+    damped == own
+  }
+}
+
 pub fn damp(passage: Passage, limits: Limits, struck: [Spell]) -> Passage {
   claim if limits.damping_seconds == 0 { result == passage }
   claim result.samples.size == passage.samples.size and result.runs == passage.runs
@@ -65,33 +78,37 @@ pub fn damp(passage: Passage, limits: Limits, struck: [Spell]) -> Passage {
   claim every at, own in passage.samples { keeps_the_rest(result.samples[at], own) }
   claim if limits.damping_seconds > 0 {
     every at, own in passage.samples {
-      has_means_of(result.samples[at], averaged(passage, own, limits, struck))
-        and lies_among(result.samples[at], averaged(passage, own, limits, struck))
+      is_damped(result.samples[at], own, averaged(passage, own, limits, struck))
     }
   }
 
   if limits.damping_seconds == 0 { return passage }
   samples = passage.samples
   (fair, are_fair) = fair_in(passage, limits, struck)
+  sound = samples.filter(it => is_sound(it))
   var damped = List<Sample>()
   for at, sample in samples {
     invariant damped.size == at and every i in 0..at {
       keeps_the_rest(damped[i], samples[i])
-        and has_means_of(damped[i], averaged(passage, samples[i], limits, struck))
-        and lies_among(damped[i], averaged(passage, samples[i], limits, struck))
+        and is_damped(damped[i], samples[i], averaged(passage, samples[i], limits, struck))
     }
 
-    pool = if are_fair[at] { fair[..] } else { samples[..] }
-    around = near(pool, sample.time, limits.damping_seconds)
-    damped.push(with_means(sample, around))
+    if is_sound(sample) {
+      pool = if are_fair[at] { fair[..] } else { sound[..] }
+      around = near(pool, sample.time, limits.damping_seconds)
+      damped.push(with_means(sample, around))
+    } else {
+      damped.push(sample)
+    }
   }
 
   passage.with_samples(damped)
 }
 
-// The fair samples, and whether each of the passage's is one of them.
+// The samples that are sound and fair, and whether each of the passage's is fair.
 fn fair_in(passage: Passage, limits: Limits, struck: [Spell]) -> (List<Sample>, List<Bool>) {
-  claim result.0 == passage.samples.filter(it => is_fair(passage, it, limits, struck))
+  claim result.0
+    == passage.samples.filter(it => is_sound(it) and is_fair(passage, it, limits, struck))
   claim is_in_order(result.0)
   claim result.1.size == passage.samples.size
   claim every at, sample in passage.samples {
@@ -101,7 +118,7 @@ fn fair_in(passage: Passage, limits: Limits, struck: [Spell]) -> (List<Sample>, 
   var fair = List<Sample>(), are_fair = List<Bool>()
   for at, sample in passage.samples {
     are_fair.push(is_fair_at(passage, at, limits, struck))
-    if are_fair[at] { fair.push(sample) }
+    if is_sound(sample) and are_fair[at] { fair.push(sample) }
   }
 
   (fair, are_fair)

@@ -21,10 +21,10 @@ fn judge_all(track: Track, limits: Limits, struck: [Spell]) -> List<Judged> {
   sift(damp(Passage(track, Calibration {}), limits, struck), limits, struck, Grid.usual())
 }
 
-// A boat that's lying still feels the true wind.
+// A boat that's barely moving in so much wind feels the true wind's angle.
 fn damped_angles(angles: [Angle], seconds: DampingSeconds) -> List<Int> {
   readings = List.filled_by(angles.size, at => {
-    Reading { ..reach()[at], boat_speed: 0, wind_angle: angles[at] }
+    Reading { ..reach()[at], boat_speed: 50, wind_speed: 99_000, wind_angle: angles[at] }
   })
 
   judge_all(Track(readings), Limits { damping_seconds: seconds }, [])
@@ -74,10 +74,22 @@ test "no kept reading is the faster for motoring, a turn or a tow" {
   expect judge_all(Track(burst), limits, [])[140 - seconds].sample.boat_speed > 600
 }
 
+fn is_left_alone_by_model(undamped: [Judged], own: Sample) -> Bool {
+  speeds = undamped
+    .map(it => it.sample)
+    .filter(it => (it.time - own.time).abs() <= 15)
+    .map(it => it.boat_speed)
+    .sorted()
+  own.boat_speed < 50
+    or own.apparent_speed == 0
+    or own.boat_speed > 2 * speeds[(speeds.size - 1) / 2]
+}
+
 // The model looks at the whole log for each reading, and goes by the undamped verdicts.
-fn damped_by_model(undamped: [Judged], own: Judged, seconds: Int) -> Sample {
+fn damped_by_model(sound: [Judged], own: Judged, seconds: Int) -> Sample {
+  if not sound.has(own) { return own.sample }
   barred: List<Verdict> = [:engine, :engine_unknown, :struck, :maneuver]
-  around = undamped
+  around = sound
     .filter(it => (it.sample.time - own.sample.time).abs() <= seconds)
     .filter(it => barred.has(own.verdict) or not barred.has(it.verdict))
     .map(it => it.sample)
@@ -96,7 +108,19 @@ fn rounded_mean(values: [F64]) -> Int {
   (total / F64(values.size) + 0.5).floor().to_int() else panic("there's a value")
 }
 
-type Event = hold | motor | doubt | strike | tack | turn(i8) | waves(i8) | silence(u8)
+type Event =
+  | hold
+  | motor
+  | doubt
+  | strike
+  | tack
+  | turn(i8)
+  | waves(i8)
+  | silence(u8)
+  | stall
+  | spike
+  | calm
+
 type Events = List<Event> where it.size <= 8
 
 test "the means are those of a plain model" (events: Events, limits: Limits) {
@@ -109,7 +133,7 @@ test "the means are those of a plain model" (events: Events, limits: Limits) {
     }
 
     match event {
-      :hold | :motor | :doubt => {}
+      :hold | :motor | :doubt | :stall | :spike | :calm => {}
       :strike => struck.push(Spell { from: now.time + 10, to: now.time + 20 })
       :tack => now.wind_angle = -now.wind_angle
       :turn(by) => now.heading = (now.heading + 3 * Int(by)).floor_mod(3600)
@@ -121,13 +145,22 @@ test "the means are those of a plain model" (events: Events, limits: Limits) {
       now.time += 1 + step % 5
       shake = wave * (step % 3 - 1)
       readings.push(Reading { ..now, boat_speed: 600 + shake, wind_angle: now.wind_angle + shake })
+      if step % 7 >= 3 { continue }
+      edit failing = readings[readings.size - 1]
+      match event {
+        :stall => failing.boat_speed = 45 + step % 7
+        :spike => failing.boat_speed = 1200 + shake
+        :calm => failing.wind_speed = step % 7
+        else => {}
+      }
     }
   }
 
   passage = Passage(Track(readings + readings[..30]), Calibration { vane: 20, boat_percent: 7 })
   undamped = sift(passage, limits, struck, Grid.usual())
+  sound = undamped.filter(it => not is_left_alone_by_model(undamped, it.sample))
   expect damp(passage, limits, struck).samples
-    == undamped.map(it => damped_by_model(undamped, it, limits.damping_seconds))
+    == undamped.map(it => damped_by_model(sound, it, limits.damping_seconds))
 }
 
 type Second = Int where 0 <= it < 300

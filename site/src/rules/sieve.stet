@@ -45,6 +45,7 @@ pub table Verdict | label: Str {
   stopped         | "Stopped"
   maneuver        | "Maneuver"
   gap             | "Near a gap"
+  sensor          | "Sensor fault"
   unsteady        | "Unsteady"
   off_table       | "Off the table"
 }
@@ -125,9 +126,10 @@ spec fn are_alike(a: Sample, b: Sample, limits: Limits) -> Bool {
     and a.true_angle - b.true_angle <= limits.angle_swing
 }
 
-// The boat is under way, and neither its speed nor the wind swings too far near a sample.
+// The boat is under way and its sensors work, and neither its speed nor the wind swings too far
+// near a sample.
 spec fn is_sailing_steadily(samples: [Sample], sample: Sample, limits: Limits) -> Bool {
-  sample.boat_speed >= 50 and every a in samples {
+  sample.boat_speed >= 50 and not sample.has_fault and every a in samples {
     every b in samples {
       if (a.time - sample.time).abs() <= 15 and (b.time - sample.time).abs() <= 15 {
         are_alike(a, b, limits)
@@ -195,6 +197,7 @@ fn judge(passage: Passage, at: Size, limits: Limits, struck: [Spell], grid: Grid
   if sample.boat_speed < least_boat_speed { return :stopped }
   if has_turned(passage, around, sample, limits) { return :maneuver }
   if has_gap(passage.samples, from, to) { return :gap }
+  if sample.has_fault { return :sensor }
   (near_from, near_to) = window(passage, at, lead_seconds)
   if not is_steady(passage.samples[near_from..near_to], limits) { return :unsteady }
   if grid.place_of(sample) is none { return :off_table }

@@ -1,4 +1,5 @@
 import ./track { Reading, Track }
+import ./units { Speed }
 import ./wind { Calibration }
 
 // Five minutes of beam reach in 8 knots, with one reading a second.
@@ -65,6 +66,31 @@ test "a gust or a surge is unsteady" {
   expect extent(surging, :unsteady) == (185, 215, 31)
 }
 
+// The seconds that have a sensor fault, given each reading's second and boat speed.
+fn spikes_in(speeds: List<(Time, Speed)>) -> List<Int> {
+  readings = speeds.map(((time, boat_speed)) => Reading { ..reach()[0], time, boat_speed })
+  Passage(Track(readings), Calibration {}).samples
+    .filter(it => it.has_fault)
+    .map(it => Int(it.time))
+}
+
+test spikes_in {
+  [(0, 1300)]                                => []
+  [(0, 600), (15, 1201)]                     => [15]
+  [(0, 1201), (15, 600)]                     => [0]
+  [(0, 600), (15, 1200)]                     => []
+  [(0, 600), (16, 1201)]                     => []
+  [(0, 600), (1, 1201), (2, 1201)]           => []
+  [(0, 600), (1, 1201), (2, 1201), (3, 600)] => [1, 2]
+}
+
+test "a sensor fault comes after a gap, and before unsteady" {
+  var readings = reach()
+  for second in [10, 150] { readings[second].wind_speed = 0 }
+  expect extent(readings, :sensor) == (150, 150, 1)
+    and extent(readings, :unsteady) == (135, 165, 30)
+}
+
 test "a log that's too sparse to show a tack gives nothing" {
   expect extent(reach().filter(it => it.time % 16 == 0), :kept) is none
   expect extent(reach().filter(it => it.time % 15 == 0), :kept) == (60, 255, 14)
@@ -82,6 +108,8 @@ fn is_kept_by_model(samples: [Sample], sample: Sample, limits: Limits) -> Bool {
   around = samples.filter(it => start <= it.time <= end)
   near = samples.filter(it => (it.time - sample.time).abs() <= 15)
   sample.boat_speed >= 50
+    and sample.apparent_speed > 0
+    and sample.boat_speed <= 2 * near.map(it => it.boat_speed).sorted()[(near.size - 1) / 2]
     and samples.any(it => it.time < start)
     and samples.any(it => it.time > end)
     and around.all(a => samples.any(b => 0 < a.time - b.time <= 15))

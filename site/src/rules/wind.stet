@@ -1,5 +1,6 @@
 // Corrects the sensors, and takes the boat's own motion out of the wind that's felt aboard.
 import ./glimpses { Glimpses }
+import ./percentile { is_percentile }
 import ./runs { Runs }
 import ./track { Engine, Reading, Track }
 import ./units { Angle, Bearing, Speed, Time, angle_of, bearing_of }
@@ -15,7 +16,10 @@ pub table Tack | label: Str {
   starboard    | "Starboard"
 }
 
-// A corrected reading, with its true wind.
+// A boat's speed is checked against those from this long before it to this long after.
+const fault_seconds = 15
+
+// A corrected reading, with its true wind. A sensor's fault is found before damping can hide it.
 pub data Sample {
   time: Time,
   engine: Engine,
@@ -25,6 +29,7 @@ pub data Sample {
   apparent_angle: Angle,
   true_speed: Speed,
   true_angle: Angle,
+  has_fault: Bool = false,
 }
 
 // A boat is on port tack when the wind comes over its left side.
@@ -62,6 +67,18 @@ pub spec fn is_corrected(sample: Sample, reading: Reading, calibration: Calibrat
       == true_wind(sample.apparent_speed, sample.apparent_angle, sample.boat_speed)
 }
 
+// The masthead feels no wind, or the boat makes over twice the median of the speeds around it.
+pub spec fn is_checked(sample: Sample, track: Track, calibration: Calibration) -> Bool {
+  speeds = track.readings
+    .filter(it => (it.time - sample.time).abs() <= 15)
+    .map(it => Int(scaled(it.boat_speed, calibration.boat_percent)))
+  every median: Int {
+    if is_percentile(median, speeds, 50) {
+      sample.has_fault == (sample.apparent_speed == 0 or sample.boat_speed > 2 * median)
+    }
+  }
+}
+
 pub fn Passage.new(track: Track, calibration: Calibration) -> Passage {
   // No calibration adds or drops a reading, or hides the engine or a turn.
   claim result.samples.size == track.readings.size and result.runs == track.runs
@@ -71,8 +88,10 @@ pub fn Passage.new(track: Track, calibration: Calibration) -> Passage {
     sample.engine == reading.engine and is_corrected(sample, reading, calibration)
   }
 
+  claim every sample in result.samples { is_checked(sample, track, calibration) }
+
   Passage {
-    samples: track.readings.map(reading => sample_of(reading, calibration)),
+    samples: List.filled_by(track.readings.size, at => sample_at(track, at, calibration)),
     runs: track.runs,
     glimpses: track.glimpses,
     vane: calibration.vane,
@@ -94,7 +113,10 @@ pub fn Passage.is_to_port(self, logged: Angle) -> Bool {
   -1800 < corrected < 0 or corrected > 1800
 }
 
-fn sample_of(reading: Reading, calibration: Calibration) -> Sample {
+fn sample_at(track: Track, at: Size, calibration: Calibration) -> Sample {
+  require at < track.readings.size
+
+  reading = track.readings[at]
   boat_speed = scaled(reading.boat_speed, calibration.boat_percent)
   apparent_speed = scaled(reading.wind_speed, calibration.wind_percent)
   apparent_angle = angle_of(i32(reading.wind_angle + calibration.vane))
@@ -108,7 +130,25 @@ fn sample_of(reading: Reading, calibration: Calibration) -> Sample {
     apparent_angle,
     true_speed,
     true_angle,
+    has_fault: apparent_speed == 0 or is_a_spike(boat_speed, readings_near(track, at), calibration),
   }
+}
+
+fn readings_near(track: Track, at: Size) -> [Reading] {
+  require at < track.readings.size
+  claim result == track.readings.filter(it => (it.time - track.readings[at].time).abs() <= 15)
+
+  readings = track.readings
+  now = readings[at].time
+  var from = at, to = at + 1
+  while from > 0 and readings[from - 1].time >= now - fault_seconds { from -= 1 }
+  while to < readings.size and readings[to].time <= now + fault_seconds { to += 1 }
+  readings[from..to]
+}
+
+// A speed is over twice the median just if it's over twice half of the speeds, which needs no sort.
+fn is_a_spike(speed: Speed, near: [Reading], calibration: Calibration) -> Bool {
+  2 * near.count(it => speed > 2 * scaled(it.boat_speed, calibration.boat_percent)) >= near.size
 }
 
 fn scaled(speed: Speed, percent: Percent) -> Speed {

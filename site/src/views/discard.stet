@@ -16,6 +16,7 @@ table reason(verdict: Verdict) -> Str {
   :stopped        => "Under half a knot"
   :maneuver       => "A tack, gybe or turn, and its recovery"
   :gap            => "The log is silent for over 15 seconds"
+  :sensor         => "No wind at all, or a spike in boat speed"
   :unsteady       => "The wind or the speed swung"
   :off_table      => "No row or column is near enough"
 }
