@@ -7,10 +7,10 @@ const engine_qualifiers =
 
 // A unit's spellings have only their letters, so "m/s", "m_s" and "m s-1" are all "ms".
 table spellings_of(unit: Unit) -> Str {
-  :knots => "kn kt kts knot knots nauticalmilesperhour"
-  :meters_a_second => "ms mps msec meterspersecond metrespersecond meterssecond metressecond"
+  :knots              => "kn kt kts knot knots nauticalmilesperhour"
+  :meters_a_second    => "ms mps msec meterspersecond metrespersecond meterssecond metressecond"
   :kilometers_an_hour => "kmh kmhr kph kmph kilometersperhour kilometresperhour"
-  :miles_an_hour => "mph mih milesperhour"
+  :miles_an_hour      => "mph mih milesperhour"
 }
 
 const speed_spellings = Unit.all.map(unit => spellings_of(unit)).join(" ")
@@ -22,8 +22,10 @@ const degree_spellings = "deg degt degm degree degrees"
 const most_words_in_a_unit = 4
 
 // What may follow an instrument's name, with the longest first.
-const unit_endings: List<Text> =
-  "{speed_spellings} ms1 {radian_spellings} deg".words().list().map(it => copy it).sorted_by(it => -it.size)
+const unit_endings: List<Text> = "{speed_spellings} ms1 {radian_spellings} deg".words()
+  .list()
+  .map(it => copy it)
+  .sorted_by(it => -it.size)
 
 fn is_among(word: Str, words: Str) -> Bool { words.words().list().has(word) }
 
@@ -46,7 +48,9 @@ pub fn unit_in(name: Str) -> Unit? {
   for from in 0..words.size {
     for to in from + 1..=min(from + most_words_in_a_unit, words.size) {
       letters = words[from..to].join("")
-      if Unit.all.first_where(it => is_among(letters, spellings_of(it))) is some(unit) { return unit }
+      if Unit.all.first_where(it => is_among(letters, spellings_of(it))) is some(unit) {
+        return unit
+      }
     }
   }
 

@@ -1,6 +1,6 @@
 // Headings and wind angles that are in no reading, but may still show a maneuver.
 import ./sieve { longest_silence }
-import ./units { Angle, Bearing, angle_of, signed_turn }
+import ./units { Angle, Bearing, angle_of, signed_turn, turn_between }
 
 // It came after one second and before another. The wind angle is the apparent one, as it was
 // logged.
@@ -53,20 +53,63 @@ pub fn glimpses_of(
   })
 }
 
+spec fn are_within(headings: [Bearing], widest: Int) -> Bool {
+  every a in headings {
+    every b in headings { turn_between(a, b) <= widest }
+  }
+}
+
+spec fn is_to_port(tenths: Int) -> Bool { (tenths + 3600) % 3600 > 1800 }
+
 // A compass may speak ten times a second. The first of its directions, and the furthest from that
-// on each side, show any maneuver that the rest do.
+// on each side, show any maneuver that the rest do. One that's just opposite is on neither side.
 fn outermost(directions: [Bearing]) -> List<Bearing> {
+  claim every direction in result { directions.has(direction) }
+  claim every widest in 0..=300 {
+    if are_within(result, widest) { are_within(directions, widest) }
+  }
+
+  claim every vane in -300..=300 {
+    every direction in directions {
+      any kept in result { is_to_port(kept + vane) == is_to_port(direction + vane) }
+    }
+  }
+
   first = directions.first() else return []
+  opposite = (first + 1800) % 3600
   var left = first, right = first
-  for direction in directions {
+  for done, direction in directions {
+    invariant directions.has(left) and directions.has(right)
+    invariant signed_turn(first, left) <= 0 <= signed_turn(first, right) < 1800
+    invariant every i in 0..done {
+      directions[i] == opposite
+        or signed_turn(first, left)
+          <= signed_turn(first, directions[i])
+          <= signed_turn(first, right)
+    }
+
     turn = signed_turn(first, direction)
     if turn < signed_turn(first, left) { left = direction }
-    if turn > signed_turn(first, right) { right = direction }
+    if signed_turn(first, right) < turn < 1800 { right = direction }
   }
 
   var outer: List<Bearing> = [first]
   if left != first { outer.push(left) }
   if right != first { outer.push(right) }
+  if directions.has(opposite) { outer.push(opposite) }
+  prove outer.has(first) and outer.has(left) and outer.has(right)
+
+  // Each side is half a circle, so whatever lies between two directions on it is on it too.
+  prove every vane in -300..=300 {
+    every direction in directions {
+      side = is_to_port(direction + vane)
+      direction == opposite
+        or is_to_port(first + vane) == side
+        or is_to_port(left + vane) == side
+        or is_to_port(right + vane) == side
+    }
+  }
+
   outer
 }
 
@@ -74,4 +117,5 @@ test outermost {
   []                       => []
   [900, 900]               => [900]
   [10, 3590, 30, 3580, 20] => [10, 3580, 30]
+  [1800, 0, 2700]          => [1800, 2700, 0]
 }

@@ -1,16 +1,18 @@
 // The brief's rules, stated of the whole pipeline and proved for every log and every setting.
 import ./bins { Bins, belongs }
 import ./course { Course, OwnAngles }
-import ./damping { averaged, damp, has_means_of, keeps_the_rest }
+import ./damping { averaged, damp, has_means_of, is_sound, keeps_the_rest }
+import ./glimpses { Glimpse }
 import ./grid { Grid, Mark, Place }
+import ./percentile { is_percentile }
 import ./polar { Method, OldTarget, Polar, fate_of }
 import ./runs { Word, is_running }
 import ./sailed { sailed_angle, steady_in, usual_angle }
 import ./sieve { Judged, Limits, Spell, is_fair, sift }
-import ./sources { Source, is_cleared, is_motoring, logged_in, merge }
-import ./track { Track, is_first_logged }
-import ./units { degree, turn_between }
-import ./wind { Calibration, Passage, Sample, is_corrected }
+import ./sources { Source, glimpsed_in, is_cleared, is_motoring, logged_in, merge }
+import ./track { Reading, Track, is_first_logged }
+import ./units { angle_of, degree, turn_between }
+import ./wind { Calibration, Passage, Percent, Sample, VaneOffset, is_corrected, scaled }
 
 // What the sieve finds of the engine and maneuvers after damping is true of the undamped samples.
 proof fn counted_is_fair(
@@ -28,10 +30,18 @@ proof fn counted_is_fair(
       sample == damped.samples[at]
         and keeps_the_rest(sample, own)
         and is_fair(passage, own, limits, struck)
+        and is_sound(own)
     }
   }
 
-  prove every sample in counted { is_fair(damped, sample, limits, struck) }
+  prove every sample in counted { is_fair(damped, sample, limits, struck) and is_sound(sample) }
+  prove every at, own in passage.samples {
+    if is_sound(damped.samples[at]) { is_sound(own) }
+  }
+
+  prove every at, own in passage.samples {
+    if is_fair(damped, damped.samples[at], limits, struck) { is_fair(passage, own, limits, struck) }
+  }
 }
 
 // The numbers here are written out, so that loosening a limit in the sieve breaks this proof.
@@ -299,6 +309,121 @@ pub proof fn no_cell_has_a_turn_that_was_logged(
         sample.time == given.time and sample.heading == given.heading
       }
     }
+  }
+}
+
+// A glimpse's window is written out here, and so is the side that its corrected wind is on.
+spec fn is_borne_out(
+  sample: Sample,
+  passage: Passage,
+  glimpses: [Glimpse],
+  vane: VaneOffset,
+  limits: Limits,
+) -> Bool {
+  (start, end) = (sample.time - limits.settle_seconds, sample.time + 15)
+  widest = limits.turn_degrees * degree
+  every glimpse in glimpses {
+    if start < glimpse.before and glimpse.after < end {
+      (if glimpse.wind_angle is some(angle) {
+        (angle_of(i32(angle + vane)) < 0) == (sample.apparent_angle < 0)
+      })
+        and if glimpse.heading is some(heading) {
+          every other in passage.samples {
+            if start <= other.time <= end { turn_between(heading, other.heading) <= widest }
+          }
+            and every other in glimpses {
+              if start < other.before and other.after < end and other.heading is some(its) {
+                turn_between(heading, its) <= widest
+              }
+            }
+        }
+    }
+  }
+}
+
+// Whichever log they're in, lines that give no reading show no maneuver around a reading that's
+// counted, or around any in its means.
+pub proof fn no_cell_has_a_maneuver_that_was_glimpsed(
+  sources: [Source],
+  calibration: Calibration,
+  limits: Limits,
+  struck: [Spell],
+  grid: Grid,
+  place: Place,
+) {
+  spec passage = Passage(merge(sources), calibration)
+  spec counted = Bins(sift(damp(passage, limits, struck), limits, struck, grid), grid).at(place)
+  spec glimpses = glimpsed_in(sources)
+  claim every sample in counted {
+    is_borne_out(sample, passage, glimpses, calibration.vane, limits)
+  }
+
+  claim every sample in counted {
+    every own in passage.samples {
+      if own.time == sample.time {
+        every other in averaged(passage, own, limits, struck) {
+          is_borne_out(other, passage, glimpses, calibration.vane, limits)
+        }
+      }
+    }
+  }
+
+  counted_is_fair(passage, limits, struck, grid, place)
+}
+
+// Before damping, the boat makes half a knot and no more than twice the median of its speeds within
+// 15 seconds, and the masthead feels some wind.
+spec fn is_believable(sample: Sample, passage: Passage) -> Bool {
+  speeds =
+    passage.samples.filter(it => (it.time - sample.time).abs() <= 15).map(it => Int(it.boat_speed))
+  sample.boat_speed >= 50 and every median: Int {
+    if is_percentile(median, speeds, 50) {
+      sample.apparent_speed > 0 and sample.boat_speed <= 2 * median
+    }
+  }
+}
+
+// Calibration keeps each reading's time, so the speeds around a sample are those that were checked.
+proof fn same_speeds(readings: [Reading], samples: [Sample], time: Int, percent: Percent) {
+  require readings.size == samples.size
+  require every at, sample in samples {
+    sample.time == readings[at].time
+      and sample.boat_speed == scaled(readings[at].boat_speed, percent)
+  }
+
+  claim samples.filter(it => (it.time - time).abs() <= 15).map(it => Int(it.boat_speed))
+    == readings
+      .filter(it => (it.time - time).abs() <= 15)
+      .map(it => Int(scaled(it.boat_speed, percent)))
+
+  if samples.size > 0 { same_speeds(readings[1..], samples[1..], time, percent) }
+}
+
+pub proof fn no_cell_has_a_stop_or_a_sensor_fault_even_in_its_means(
+  track: Track,
+  calibration: Calibration,
+  limits: Limits,
+  struck: [Spell],
+  grid: Grid,
+  place: Place,
+) {
+  spec passage = Passage(track, calibration)
+  spec counted = Bins(sift(damp(passage, limits, struck), limits, struck, grid), grid).at(place)
+  claim every sample in counted {
+    every own in passage.samples {
+      if own.time == sample.time {
+        is_believable(own, passage) and every other in averaged(passage, own, limits, struck) {
+          is_believable(other, passage)
+        }
+      }
+    }
+  }
+
+  counted_is_fair(passage, limits, struck, grid, place)
+  prove every sample in passage.samples {
+    if is_sound(sample) { is_believable(sample, passage) }
+  } by {
+    same_speeds(track.readings, passage.samples, sample.time, calibration.boat_percent)
   }
 }
 

@@ -28,6 +28,10 @@ pub spec fn logged_in(sources: [Source]) -> [Reading] {
   sources.flat_map(source => source.readings)
 }
 
+pub spec fn glimpsed_in(sources: [Source]) -> [Glimpse] {
+  sources.flat_map(source => source.glimpses)
+}
+
 fn believed_in(sources: [Source]) -> List<Reading> {
   claim result.size == logged_in(sources).size
   claim every i, given in logged_in(sources) {
@@ -77,6 +81,8 @@ pub fn merge(sources: [Source]) -> Track {
   claim every kept in result.readings {
     if kept.engine == :off { is_cleared(sources, kept.time) }
   }
+
+  claim is_permutation(result.glimpses.in_order, glimpsed_in(sources))
 
   runs = runs_in(sources)
   glimpses = Glimpses(sources.flat_map(source => source.glimpses))

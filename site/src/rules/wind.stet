@@ -88,6 +88,10 @@ pub fn Passage.new(track: Track, calibration: Calibration) -> Passage {
     sample.engine == reading.engine and is_corrected(sample, reading, calibration)
   }
 
+  claim every i, sample in result.samples {
+    sample.boat_speed == scaled(track.readings[i].boat_speed, calibration.boat_percent)
+  }
+
   claim every sample in result.samples { is_checked(sample, track, calibration) }
 
   Passage {
@@ -115,6 +119,10 @@ pub fn Passage.is_to_port(self, logged: Angle) -> Bool {
 
 fn sample_at(track: Track, at: Size, calibration: Calibration) -> Sample {
   require at < track.readings.size
+  claim result.engine == track.readings[at].engine
+  claim result.boat_speed == scaled(track.readings[at].boat_speed, calibration.boat_percent)
+  claim is_corrected(result, track.readings[at], calibration)
+    and is_checked(result, track, calibration)
 
   reading = track.readings[at]
   boat_speed = scaled(reading.boat_speed, calibration.boat_percent)
@@ -143,15 +151,21 @@ fn readings_near(track: Track, at: Size) -> [Reading] {
   var from = at, to = at + 1
   while from > 0 and readings[from - 1].time >= now - fault_seconds { from -= 1 }
   while to < readings.size and readings[to].time <= now + fault_seconds { to += 1 }
+  prove every i, other in readings { (from <= i < to) == ((other.time - now).abs() <= 15) }
   readings[from..to]
 }
 
 // A speed is over twice the median just if it's over twice half of the speeds, which needs no sort.
 fn is_a_spike(speed: Speed, near: [Reading], calibration: Calibration) -> Bool {
+  spec speeds = near.map(it => Int(scaled(it.boat_speed, calibration.boat_percent)))
+  claim every median: Int {
+    if is_percentile(median, speeds, 50) { result == (speed > 2 * median) }
+  }
+
   2 * near.count(it => speed > 2 * scaled(it.boat_speed, calibration.boat_percent)) >= near.size
 }
 
-fn scaled(speed: Speed, percent: Percent) -> Speed {
+pub fn scaled(speed: Speed, percent: Percent) -> Speed {
   min((speed * (100 + percent) + 50) / 100, 100_000)
 }
 
