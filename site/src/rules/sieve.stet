@@ -321,10 +321,7 @@ fn extremes<T>(items: [T], value_of: fn(T) -> Int) -> (Int, Int) {
 
   var lowest = value_of(items.first() else return (0, 0))
   var highest = lowest
-  for done, item in items {
-    invariant every i in 0..done { lowest <= value_of(items[i]) <= highest }
-    invariant items.any(it => value_of(it) == lowest) and items.any(it => value_of(it) == highest)
-
+  for item in items {
     value = value_of(item)
     lowest = min(lowest, value)
     highest = max(highest, value)

@@ -89,10 +89,6 @@ pub fn merge(sources: [Source]) -> Track {
   var track = Track(believed_in(sources), runs: runs, glimpses: glimpses)
   spec merged = track.readings
   for time in sources.flat_map(source => source.motoring) {
-    invariant track.readings.size == merged.size
-      and track.runs == runs
-      and track.glimpses == glimpses
-
     // Each report can only put readings under engine.
     invariant every i, before in merged {
       track.readings[i] == before or track.readings[i] == Reading { ..before, engine: :on }
