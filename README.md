@@ -64,7 +64,7 @@ With any other, such as ft/s, or with none, an angle is taken to be in degrees. 
 
 **A cell with too few readings keeps its old target or stays blank, and is marked either way,** on the page and in both files that have targets.
 
-**No old target is left out without a warning.** Whenever old targets have no cell, Targets and Export say how many, and **Rows and columns** can bring them in. They also warn if the old polar has two speeds for one cell, of which the first is used. The one exception is the old polar's beat or run for a wind, while that wind's is measured at another angle. That cell's evidence then compares the two.
+**No old target that has been read is left out without a warning.** Whenever old targets have no cell, Targets and Export say how many, and **Rows and columns** can bring them in. They also warn if the old polar has two speeds for one cell, of which the first is used. The one exception is the old polar's beat or run for a wind, while that wind's is measured at another angle. That cell's evidence then compares the two. But an old polar's first line can be passed over in silence if it's malformed, so check that its first wind is there.
 
 **No table is shown or downloaded while a log is still being read.** From when logs are given, or the page opens, until the last is in, every stage but Log says so in place of its results, even for the sample. Files that are opened together are added together, so leaving the page before they're listed adds none of them.
 
@@ -96,7 +96,7 @@ Where the brief was silent, these were decided:
 
 ## What's proved, and what's only tested
 
-The proofs hold for all logs and settings, but they take the readings as the page has read them. Finding the right columns, units and times is only tested, and REVIEWS.md lists logs that are misread. site/src/rules/promises.stet states the rules that span several stages.
+The proofs hold for all logs and settings, but they take the readings as the page has read them. Finding the right columns, units and times is only tested, and REVIEWS.md lists logs and polars that are misread. Its bugs 4 to 7, 9, 11 and 13 are still open. site/src/rules/promises.stet states the rules that span several stages.
 
 **Reading the engine from a log's text**
 
@@ -119,12 +119,14 @@ A reading's window runs from the time to settle before it until 15 seconds after
 - No cell has a reading whose window has a report, from any log, that the engine was on. For each reading in that window, some log says that the engine was off in that second, or doesn't say and is vouched for.
 - If an engine says "on", and speaks again in the same log within 10 minutes, it's taken to be on in between, unless it has said "off". No cell has a reading whose window has any of that time, whatever is vouched for.
 - No cell has a reading that you struck out, or one whose window has a silence of over 15 seconds.
-- No cell has a reading whose window has readings on both tacks, or two whose headings are further apart than the widest turn. Only the first reading in each second is looked at. So a turn is missed if it only shows on lines that give no reading, such as rows with no boat speed, or NMEA sentences between two of the GPS's times.
+- No cell has a reading whose window has readings on both tacks, or two whose headings are further apart than the widest turn. Only the first reading in each second is looked at.
+- The same holds of the headings and wind angles that any log's reader has noted apart from its readings. None in the window of a cell's reading has the corrected apparent wind on the other side, or a heading further than the widest turn from any other there. Only the outermost few are noted for each second, or between two of the GPS's times, and those show any maneuver that the rest do. Finding them on their lines and dating them is only tested, on generated logs with damaged rows and sentences.
 - Merging logs leaves one reading for each second that was logged, with the boat speed, wind and heading of the first. Vouching changes nothing but an unknown engine. That merging doesn't put other readings under engine is only tested.
 - Calibration keeps a reading's time, engine and heading. It scales each speed by its own percentage, to the nearest hundredth of a knot, adds the offset to the wind angle, and works out true wind from those three. The trigonometry of true wind, and so which tack a reading is on, is only tested.
-- With a damping of 0, Discard gets the calibrated readings unchanged. With any other, a reading's boat speed, true wind speed and angle are the rounded means that the rules above give, and each lies between the lowest and the highest of its values. Its time, engine, heading, apparent wind and tack stay as they were.
-- The means in a cell take in no reading that's struck out, or that has the engine or a maneuver in its own window, by the rules above. They may take in one that's stopped, unsteady or near a gap.
-- A reading is kept just when it's clear of the engine, maneuvers, gaps and what you struck out, and its damped values pass three checks: the boat makes half a knot, the swings are within your limits, and it's on the table. It's called off the table just when that's its only fault. The reason that's given for any other discarded reading is only tested.
+- With a damping of 0, Discard gets the calibrated readings unchanged. With any other, one that's stopped or has a sensor fault is unchanged too. Any other's boat speed, true wind speed and angle are the rounded means that the rules above give, and each lies between the lowest and the highest of its values. Its time, engine, heading, apparent wind and tack stay as they were.
+- The means in a cell take in no reading that's struck out, or that has the engine or a maneuver in its own window, by the rules above. They may take in one that's unsteady or near a gap.
+- A reading is found to have a sensor fault just when the rule above says so. No cell has such a reading, or one whose own boat speed is under half a knot, and the means in a cell take in neither.
+- A reading is kept just when it's clear of the engine, maneuvers, gaps, a sensor fault and what you struck out, and its damped values pass three checks: the boat makes half a knot, the swings are within your limits, and it's on the table. It's called off the table just when that's its only fault. The reason that's given for any other discarded reading is only tested.
 - Each kept reading is in one cell and no other, and the cells' counts add up to the number kept. That cell has the nearest wind, and the nearest of that wind's rows, beat and run. A tie between angles goes to the higher, and a column reaches 10° beyond its beat and its run. A tie between winds, and how far the outermost rows and winds reach, are only tested.
 - A column has one cell for each of its angles, in rising order, even if a beat or run is on a row. Listing the columns' cells together, for the page's counts and the table's file, is only tested.
 - Giving a wind a beat or run that it didn't have loses no kept reading. Giving or moving one changes nothing in any other wind's cells.
@@ -150,10 +152,10 @@ These proofs stop at the values. Writing them as text is only tested: generated 
 
 The proofs take each setting to be in its range, which is checked at run time when saved settings are read back. It isn't proved that the code never panics, and the proofs are about the calls that return.
 
-It hasn't been tried on a real boat's log, in a routing program, or in any browser but Chromium. With 260,000 readings, which is three whole days at one a second, it took about 3 seconds to load them and 0.7 to follow a change of calibration, and the page doesn't respond meanwhile. Damping adds about 0.15 seconds to that, or to a change of limits. **Use the angles I sailed** took 0.3 seconds, or 0.5 with 60 rows and 60 columns. A season of 1,728,000 readings took 7 or 8 seconds to open or reload, in one log or in 120, which slow/many_logs.py checks.
+It hasn't been tried on a real boat's log, in a routing program, or in any browser but Chromium. With 260,000 readings, which is three whole days at one a second, it took about 3 seconds to load them and 0.7 to follow a change of calibration, and the page doesn't respond meanwhile. Damping adds about 0.15 seconds to that, or to a change of limits. If the log has many headings and wind angles in each second, a change takes two or three times as long. **Use the angles I sailed** took 0.3 seconds, or 0.5 with 60 rows and 60 columns. A season of 1,728,000 readings took 7 or 8 seconds to open or reload, in one log or in 120, which slow/many_logs.py checks.
 
 ## The code
 
-In site/src, rules/ is the pipeline, formats/ reads and writes files, and sample/ is the simulated regatta. None of those has any state. state/ joins the stages, views/ and charts/ draw them, and tests/ has the page tests for each stage.
+In site/src, rules/ is the pipeline, formats/ reads and writes files, and sample/ is the simulated regatta. None of those has any state. state/ joins the stages, views/ and charts/ draw them, and tests/ has the page tests for each stage. At the top, test/ and slow/ have the scripts that drive the built page.
 
 It uses Stet's look, data_table, tabs, dialog, toasts, combobox, range_slider, uploads and icons. Three parts were left. extra/zoomable magnifies a picture, where the timeline has to be drawn again from the readings at each zoom. data_table's grid is for editing cells, and a target that could be typed over would have no evidence. uploads' queue is for sending to a server, so only its drop zone and button are used. The angles that moved are listed under their button and not in a toast, since there can be many to check against the table.
