@@ -306,6 +306,18 @@ fn is_steady(samples: [Sample], limits: Limits) -> Bool {
 }
 
 fn swing(samples: [Sample], value_of: fn(Sample) -> Int) -> Int {
+  claim every a in samples {
+    every b in samples { value_of(a) - value_of(b) <= result }
+  }
+
+  claim if samples.is_empty() {
+    result == 0
+  } else {
+    any a in samples {
+      any b in samples { value_of(a) - value_of(b) == result }
+    }
+  }
+
   (lowest, highest) = extremes(samples, value_of)
   highest - lowest
 }
