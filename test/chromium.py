@@ -2,6 +2,7 @@
 
 A page test's steps wait until every file has been read, and its clock doesn't show how long that took.
 """
+import contextlib
 import functools
 import http.server
 import json
@@ -31,6 +32,11 @@ window.watch = look => {
 class Site(http.server.SimpleHTTPRequestHandler):
     def log_message(self, *_):
         pass
+
+    def handle(self):
+        # A reload may hang up in the middle of a reply.
+        with contextlib.suppress(ConnectionError):
+            super().handle()
 
 
 class Browser:
