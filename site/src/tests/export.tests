@@ -1,8 +1,10 @@
+import codec
 import csv
+import sha256 { sha256 }
 import test_tabs { css, open_tab, wait }
 import ./fixtures {
   fetch, go_to, open_certified, open_saved, open_with, row_headings, row_text, set_least_readings,
-  short_race, the_beat, the_run, use_old_polar, warnings,
+  short_race, the_beat, the_run, use_old_polar, verdicts, warnings,
 }
 import ../formats/exports { CellRecord, Knots, Source }
 import ../formats/polar_file { read_polar }
@@ -100,6 +102,19 @@ test "the sample's three files agree with each other, cell by cell" {
 
   expect records.sum(it => it.readings) == speeds_in.values().sum(it => it.size)
   expect Source.all.all(source => records.any(it => it.source == source))
+}
+
+// If a change is meant to alter the sample's answers, check those and put their new hashes here.
+test "the sample's counts and its three files are as they were" {
+  set_time_limit(120s)
+  tab = open_tab("/")
+  expect tab.is_visible("34,140 readings") and tab.is_visible("81 of 91 measured")
+  expect verdicts(tab)[0] == "Kept: 22,223"
+  expect ["table", "polar", "readings"].map(file => codec.hex(sha256(fetch(tab, file)))) == [
+    "2097d93c6debb05baa86a880e59440462ffdfbe5b9ccfd77a98f51c2267e6b7a",
+    "f9adc0dc32fc4c455e74c6a0708980fbb64c41c7396d9bfc4d9c61b1c0458297",
+    "c3114077289021d3bf59f728d735b141313bd1abf8028eaa0dcaeb92517fbc15",
+  ]
 }
 
 test "the preview lists the cells by wind and then by angle" {

@@ -177,3 +177,19 @@ pub fn fetch(tab: BrowserTab, file: Str) -> Text {
   wait(1s)
   (tab.downloads().last() else panic("a file was downloaded")).text()
 }
+
+// Strikes out the readings from one position to another, inclusive.
+pub fn strike_out(tab: BrowserTab, first: Int, last: Int) {
+  go_to(tab, "Discard")
+  tab.type("First reading shown", "{first}")
+  tab.type("Last reading shown", "{last}")
+  tab.click("Strike out the stretch shown")
+}
+
+// The boat speed of each kept reading, from the file of readings.
+pub fn kept_speeds(tab: BrowserTab) -> List<Text> {
+  fetch(tab, "readings")
+    .lines()
+    .filter(it => it.contains(",kept,"))
+    .map(it => copy it.split(',').list()[5])
+}

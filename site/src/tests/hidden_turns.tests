@@ -1,7 +1,8 @@
 // Maneuvers that only show on lines that give no reading.
 import test_tabs { BrowserTab }
 import ./fixtures {
-  fetch, header, open_saved, reach_sentences, rmc, rows_of, ten_o_clock, verdicts,
+  fetch, go_to, header, kept_speeds, open_saved, reach_sentences, rmc, rows_of, ten_o_clock,
+  verdicts,
 }
 import ../formats/columns { column_names, guess_layout, read_columns }
 import ../formats/log { Log }
@@ -33,6 +34,31 @@ test "a tack counts though the paddlewheel is blank during it" with test_tabs {
   turning = fates(tab, "maneuver")
   expect (turning[0].0, turning[59].0) == ("10:02:15", "10:03:24")
   expect fates(tab, "kept").all(it => it.1 == "6.00")
+}
+
+test "damping doesn't let in the recovery from such a tack" with test_tabs {
+  rows = rows_of(300, row => match row {
+    150..=159 => ",10,-53.1,200,0"
+    160..=199 => "4,8.94,63.4,90,0"
+    else => "6,10,53.1,90,0"
+  })
+
+  tab = open_saved([header + rows])
+  go_to(tab, "Discard")
+  tab.type("Damping", "30")
+  expect verdicts(tab) == ["Kept: 153", "Maneuver: 60", "Near a gap: 62", "Unsteady: 15"]
+  expect kept_speeds(tab).all(it => it == "6.00")
+}
+
+test "the vane's offset decides which side such a wind angle is on" with test_tabs {
+  rows = rows_of(300, row => if row == 150 { ",10,-2,90,0" } else { "6,10,53.1,90,0" })
+  tab = open_saved([header + rows])
+  go_to(tab, "Calibrate")
+  tab.type("Wind vane", "19")
+  expect verdicts(tab) == ["Kept: 177", "Maneuver: 60", "Near a gap: 62"]
+  go_to(tab, "Calibrate")
+  tab.type("Wind vane", "20")
+  expect verdicts(tab) == ["Kept: 237", "Near a gap: 62"]
 }
 
 test "a turn counts though it comes between two of the GPS's times" with test_tabs {

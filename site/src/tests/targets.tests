@@ -1,6 +1,7 @@
 import test_tabs { css, open_tab, wait }
 import ./fixtures {
-  ends_of, go_to, header, leg, open_with, set_least_readings, short_race, use_old_polar,
+  ends_of, go_to, header, leg, open_saved, open_with, reach, set_least_readings, short_race,
+  strike_out, use_old_polar,
 }
 
 with test_tabs
@@ -146,4 +147,12 @@ test "a break on one tack starts a new spell, and the best angle makes the most 
   tab = open_with(header + morning + leg(3600, 60, 8.0, 150.0, 5.0))
   expect tab.count(css(".spells tbody tr")) == 2
   expect tab.texts(css(".best b, .best small")) == ["135°", "4.60 kn made good"]
+}
+
+test "a spell goes on after a break of a minute, and no longer" {
+  (last, evidence) = each((158, "179 readings, from 1 spell"), (159, "178 readings, from 2 spells"))
+  tab = open_saved([reach(300, "rpm", _ => "0")])
+  strike_out(tab, 100, last)
+  go_to(tab, "Targets")
+  expect tab.texts(css(".explanation")) == ["The 75th percentile of {evidence}."]
 }

@@ -1,6 +1,8 @@
 // Logs that state their units. These are pasted, since a saved log has its units chosen already.
 import test_tabs { BrowserTab, css, open_tab }
-import ./fixtures { go_to, open_saved, paste_log, rows_of, verdicts, warnings }
+import ./fixtures {
+  go_to, open_saved, paste_log, reach_sentences, rmc, rows_of, ten_o_clock, verdicts, warnings,
+}
 
 with test_tabs
 
@@ -28,6 +30,18 @@ test "wind in m/s makes its target at 90° in 12 knots" {
   expect instruments(tab)[1].ends_with(", in m/s")
   go_to(tab, "Targets")
   expect tab.is_visible("90° in 12 kn: 7.00 kn from 238 readings")
+}
+
+test "a unit is found though it's run together with the name" {
+  tab = open_pasted("time,bsp,awskmh,awa,hdg,rpm\n{rows_of(300, _ => "6,18.52,53.1,90,0")}")
+  go_to(tab, "Targets")
+  expect tab.is_visible("90° in 8 kn: 6.00 kn from 238 readings")
+}
+
+test "NMEA's wind may be in km/h" {
+  sentences = reach_sentences.replace("10.0,N", "18.52,K") + "$ERRPM,E,1,0,,A\n"
+  tab = open_saved([List.filled_by(300, it => rmc(ten_o_clock + it) + sentences).join("")])
+  expect tab.is_visible("90° in 8 kn: 6.00 kn from 237 readings")
 }
 
 test "a turn of one radian is a maneuver" {
