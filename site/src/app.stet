@@ -21,7 +21,7 @@ view Page() {
     <div class="title">
       <Icon name={icons.sailboat}/>
       <h1>"Sailing Log to Targets"</h1>
-      <Source/>
+      <SampleSwitch/>
     </div>
     <tabs.Tabs
       id="stages"
@@ -59,7 +59,7 @@ fn outcome(stage: Stage) -> Text {
   }
 }
 
-view Source() {
+view SampleSwitch() {
   if workspace.is_sample {
     <p>"This is a sample: three simulated days of racing a 38-footer."</p>
     <button class="own" on.click={focus.switch_to_own_log()}>"Use my own log"</button>

@@ -476,10 +476,10 @@ test "each day's values are read in the units that it states" (days: List<DayInU
 // digits.
 fn seconds_running(engine_names: Str, rows: List<Text>) -> (Int, Int)? {
   lines = rows.map(it => "1781258{it}\n").join("")
-  runs = merge([read("time,bsp,aws,awa,hdg,{engine_names}\n{lines}").source(true)]).runs
+  stints = merge([read("time,bsp,aws,awa,hdg,{engine_names}\n{lines}").source(true)]).stints
   seconds = List
     .filled_by(1000, it => it)
-    .filter(it => { runs.meet(1_781_258_000 + it, 1_781_258_000 + it) })
+    .filter(it => { stints.meet(1_781_258_000 + it, 1_781_258_000 + it) })
 
   (try seconds.first(), try seconds.last())
 }
@@ -599,7 +599,7 @@ test "an engine is read as it really was, whichever way its column asks" (
   real: Engine = if states.has(:on) { :on } else if states.has(:unknown) { :unknown } else { :off }
   expect read_columns(text, chosen).readings.map(it => it.engine) == [real]
 
-  // A row that gives no reading reports the same, and starts the same run.
+  // A row that gives no reading reports the same, and starts the same stint.
   log = read_columns("{first}{later}{usual.time},,,,,{cells}\n", chosen)
   expect log.motoring.is_empty() == (real != :on)
   expect log.words.any((_, words) => words.any(it => it.says == :on)) == (real == :on)

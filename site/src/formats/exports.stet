@@ -3,7 +3,7 @@ import csv
 import fields
 import ../rules/bins { Bins }
 import ../rules/course { Course }
-import ../rules/evidence { runs_in, summarize }
+import ../rules/evidence { spells_in, summarize }
 import ../rules/grid { Grid, Mark, Place }
 import ../rules/polar { Cell, Method, OldTarget, Polar, Target }
 import ../rules/sieve { Judged, Limits }
@@ -12,14 +12,14 @@ import ../show
 
 pub type Knots = Decimal(2)
 pub type Degrees = Decimal(1)
-pub type Source = measured | old | blank
+pub type TargetKind = measured | old | blank
 
 // A cell with its evidence. The fields' names are the file's columns.
 pub data CellRecord {
   wind_kn: Knots,
   angle_deg: Degrees,
   target_kn: Knots?,
-  source: Source,
+  source: TargetKind,
   readings: Int,
   spells: Int,
   port_readings: Int,
@@ -43,7 +43,7 @@ pub data CellRecord {
 pub CellRecord is csv.Csv
 pub CellRecord is fields.Fields
 
-table source_of(target: Target) -> Source {
+table kind_of(target: Target) -> TargetKind {
   :measured(_) => :measured
   :old(_)      => :old
   :blank       => :blank
@@ -71,9 +71,9 @@ pub fn record_of(cell: Cell, bins: Bins, method: Method) -> CellRecord {
     wind_kn: Knots.units(cell.wind),
     angle_deg: Degrees.units(cell.angle),
     target_kn: knots(cell.target.speed()),
-    source: source_of(cell.target),
+    source: kind_of(cell.target),
     readings: cell.count,
-    spells: runs_in(samples).size,
+    spells: spells_in(samples).size,
     port_readings: cell.port.count,
     port_kn: knots(cell.port.speed),
     starboard_readings: cell.starboard.count,
@@ -178,10 +178,10 @@ pub proof fn the_polar_for_routing_marks_each_thin_cell(
   }
 }
 
-fn mark_line(wind: Mark, source: Source, angles: [Mark]) -> Text {
+fn mark_line(wind: Mark, kind: TargetKind, angles: [Mark]) -> Text {
   if angles.is_empty() { return "" }
   listed = angles.map(it => show.angle_mark(it)).join(" ")
-  "! {show.wind_mark(wind)} kn, too few readings, {source.name} at {listed}\n"
+  "! {show.wind_mark(wind)} kn, too few readings, {kind.name} at {listed}\n"
 }
 
 // The speeds alone can't show whether a run that every wind has is a row too.

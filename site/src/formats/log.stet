@@ -1,6 +1,6 @@
 // What was read from one log, whatever its format.
 import ../rules/glimpses { Glimpse, glimpses_of }
-import ../rules/runs { Runs, Says, Word, runs_between }
+import ../rules/stints { Stints, Says, Word, stints_between }
 import ../rules/sources { Source }
 import ../rules/track { Engine, Reading }
 import ../rules/units { Angle, Bearing, Time, bearing_of }
@@ -49,8 +49,8 @@ pub fn Log.source(self, is_vouched: Bool) -> Source {
 // How many readings the log says nothing of the engine for, even by its words on either side.
 pub fn Log.count_unknown(self) -> Int {
   if @readings.all(it => it.engine != :unknown) { return 0 }
-  runs = Runs(@words.values().flat_map(words => runs_between(words)))
-  @readings.count(it => it.engine == :unknown and not runs.meet(it.time, it.time))
+  stints = Stints(@words.values().flat_map(words => stints_between(words)))
+  @readings.count(it => it.engine == :unknown and not stints.meet(it.time, it.time))
 }
 
 // The log has the engine on in this second, with or without a reading.

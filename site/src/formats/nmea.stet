@@ -15,15 +15,15 @@ const lines_that_show_the_format = 100
 // `at` is the latest time that the GPS had given when the value came.
 data Heard<T> { value: T, at: Time? }
 
-// A time's source is its talker and kind of sentence, and which of their clocks it's from.
-data Stamp { source: Text, time: Time }
+// A time's sender is its talker and kind of sentence, and which of their clocks it's from.
+data Stamp { sender: Text, time: Time }
 
-// `clock_source` is the source that last moved the clock. `other_clocks` has the first time that
-// each other source has given since then, if that was passed over.
+// `clock_sender` is the sender that last moved the clock. `other_clocks` has the first time that
+// each other sender has given since then, if that was passed over.
 type Listener {
   log: Log = Log(),
   clock: Time? = none,
-  clock_source: Text = "",
+  clock_sender: Text = "",
   other_clocks: Map<Text, Time> = Map(),
   boat_speed: Heard<Speed>? = none,
   wind: Heard<(Speed, Angle)>? = none,
@@ -101,7 +101,7 @@ fn stamps_in(lines: [Str]) -> List<Stamp?> {
   for address, given in by_address {
     for i, clock in number_clocks(given.map(it => it.1)) {
       (at, time) = given[i]
-      stamps[at] = Stamp { source: "{address} {clock}", time }
+      stamps[at] = Stamp { sender: "{address} {clock}", time }
     }
   }
 
@@ -245,16 +245,16 @@ fn Listener.reading_at(self, previous: Time, now: Time) -> Reading {
 
 // Two clocks that disagree would give each second two readings. So another only takes over if it's
 // a little ahead, or once the present one has stopped.
-fn Listener.hear_time(edit self, line: Int, source: Str, now: Time) {
+fn Listener.hear_time(edit self, line: Int, sender: Str, now: Time) {
   if @clock == some(now) { return }
-  if source != @clock_source
+  if sender != @clock_sender
       and @clock is some(clock)
       and not (0 < now - clock <= longest_silence) {
-    since = copy @other_clocks.get_or_insert(source, now)
+    since = copy @other_clocks.get_or_insert(sender, now)
     if (now - since).abs() <= freshest_seconds { return }
   }
 
-  @clock_source = source
+  @clock_sender = sender
   @other_clocks = Map()
   @tick(line, now)
 }
@@ -291,7 +291,7 @@ fn Listener.read_line(edit self, line_number: Int, line: Str, stamp: Stamp?) {
 
   var is_damaged = false
   if stamp is some(given) {
-    @hear_time(line_number, given.source, given.time)
+    @hear_time(line_number, given.sender, given.time)
   } else if sentence_in(line) is some(sentence) {
     match fields_of(sentence) {
       some(fields) => @hear(fields)

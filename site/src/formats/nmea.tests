@@ -232,13 +232,13 @@ test "a minute counts once whatever a second clock says, and goes on if the firs
 }
 
 // The first line comes before the GPS has spoken, the second at 0:20 and the third at 0:40.
-fn runs_after(first: Str, second: Str, third: Str) -> List<(Int, Int)> {
+fn stints_after(first: Str, second: Str, third: Str) -> List<(Int, Int)> {
   text = "{first}\n{tick(0)}{tick(20)}{second}\n{tick(40)}{third}"
-  runs = merge([read_nmea(text).source(true)]).runs
-  runs.in_order.map(it => (it.from % 60, it.until % 60))
+  stints = merge([read_nmea(text).source(true)]).stints
+  stints.in_order.map(it => (it.from % 60, it.until % 60))
 }
 
-test runs_after {
+test stints_after {
   "$ERRPM,E,1,1800", "$ERRPM,E,1,0", "$ERRPM,E,1,0"    => [(0, 20)]
   "$ERRPM,E,1,1800", "$ERRPM,E,2,0", "$ERRPM,E,1,0"    => [(0, 40)]
   "$ERRPM,E,1,1800", "$ERRPM,E,1,0,,V", ""             => []

@@ -73,7 +73,7 @@ spec fn is_damped(damped: Sample, own: Sample, around: [Sample]) -> Bool {
 
 pub fn damp(passage: Passage, limits: Limits, struck: [Spell]) -> Passage {
   claim if limits.damping_seconds == 0 { result == passage }
-  claim result.samples.size == passage.samples.size and result.runs == passage.runs
+  claim result.samples.size == passage.samples.size and result.stints == passage.stints
   claim result.glimpses == passage.glimpses and result.vane == passage.vane
   claim every at, own in passage.samples { keeps_the_rest(result.samples[at], own) }
   claim if limits.damping_seconds > 0 {

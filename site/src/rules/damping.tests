@@ -1,5 +1,5 @@
 import ./grid { Grid }
-import ./runs { Run, Runs }
+import ./stints { Stint, Stints }
 import ./sieve { Judged, Verdict, sift }
 import ./track { Reading, Track }
 import ./units { Angle, Speed }
@@ -61,7 +61,7 @@ test "no kept reading is the faster for motoring, a turn or a tow" {
   for all in [
     judge_all(Track(with_a_burst(it => Reading { ..it, engine: :on })), limits, []),
     judge_all(Track(with_a_burst(it => Reading { ..it, engine: :unknown })), limits, []),
-    judge_all(Track(burst, runs: Runs([Run { from: 140, until: 161 }])), limits, []),
+    judge_all(Track(burst, stints: Stints([Stint { from: 140, until: 161 }])), limits, []),
     judge_all(Track(with_a_burst(it => Reading { ..it, heading: 1300 })), limits, []),
     judge_all(Track(with_a_burst(it => Reading { ..it, wind_angle: -531 })), limits, []),
     judge_all(Track(burst), limits, [Spell { from: 125, to: 175 }]),

@@ -34,24 +34,24 @@ pub fn summarize(samples: [Sample]) -> Summary? {
   }
 }
 
-pub data Run { tack: Tack, summary: Summary }
+pub data SpellSummary { tack: Tack, summary: Summary }
 
 // Five hundred readings from one spell say less than the same number from ten.
-pub fn runs_in(samples: [Sample]) -> List<Run> {
-  var runs = List<Run>(), start = 0
+pub fn spells_in(samples: [Sample]) -> List<SpellSummary> {
+  var spells = List<SpellSummary>(), start = 0
   for end in 1..=samples.size {
     last = samples[end - 1]
     goes_on = samples.get(end) is some(next)
       and next.time - last.time <= longest_break
       and next.tack() == last.tack()
     if not goes_on {
-      summary = summarize(samples[start..end]) else panic("a run has a reading")
-      runs.push(Run { tack: last.tack(), summary })
+      summary = summarize(samples[start..end]) else panic("a spell has a reading")
+      spells.push(SpellSummary { tack: last.tack(), summary })
       start = end
     }
   }
 
-  runs
+  spells
 }
 
 // Counts values in bars of equal width, the first of which starts at `start`.

@@ -6,7 +6,7 @@ import ./glimpses { Glimpse }
 import ./grid { Grid, Mark, Place }
 import ./percentile { is_percentile }
 import ./polar { Method, OldTarget, Polar, fate_of }
-import ./runs { Word, is_running }
+import ./stints { Word, is_running }
 import ./sailed { sailed_angle, steady_in, usual_angle }
 import ./sieve { Judged, Limits, Spell, is_fair, sift }
 import ./sources { Source, glimpsed_in, is_cleared, is_motoring, logged_in, merge }

@@ -1,7 +1,7 @@
 // Decides which readings show the boat sailing steadily, and why each of the others doesn't.
 import ./glimpses { Glimpse }
 import ./grid { Grid }
-import ./runs { Runs }
+import ./stints { Stints }
 import ./units { Bearing, Time, degree, knot, signed_turn, turn_between }
 import ./wind { Passage, Sample }
 
@@ -100,9 +100,9 @@ spec fn is_on_course(heading: Bearing, passage: Passage, sample: Sample, limits:
 }
 
 // No engine is between two of its words, and on, at any second around a sample.
-pub spec fn is_outside(runs: Runs, sample: Sample, limits: Limits) -> Bool {
-  every run in runs.in_order {
-    not run.meets(sample.time - limits.settle_seconds, sample.time + lead_seconds)
+pub spec fn is_outside(stints: Stints, sample: Sample, limits: Limits) -> Bool {
+  every stint in stints.in_order {
+    not stint.meets(sample.time - limits.settle_seconds, sample.time + lead_seconds)
   }
 }
 
@@ -174,7 +174,7 @@ pub spec fn is_faultless(passage: Passage, at: Size, limits: Limits, struck: [Sp
   is_unbroken(passage.samples, passage.samples[at], limits)
     and is_clear(passage.samples, passage.samples[at], limits)
     and glimpses_agree(passage, passage.samples[at], limits)
-    and is_outside(passage.runs, passage.samples[at], limits)
+    and is_outside(passage.stints, passage.samples[at], limits)
     and is_sailing_steadily(passage.samples, passage.samples[at], limits)
     and not struck.any(spell => spell.has(passage.samples[at].time))
 }
@@ -188,7 +188,7 @@ fn judge(passage: Passage, at: Size, limits: Limits, struck: [Spell], grid: Grid
   (from, to) = window(passage, at, limits.settle_seconds)
   around = passage.samples[from..to]
   if around.any(other => other.engine == :on) { return :engine }
-  if passage.runs.meet(sample.time - limits.settle_seconds, sample.time + lead_seconds) {
+  if passage.stints.meet(sample.time - limits.settle_seconds, sample.time + lead_seconds) {
     return :engine
   }
 
@@ -208,7 +208,7 @@ fn judge(passage: Passage, at: Size, limits: Limits, struck: [Spell], grid: Grid
 pub spec fn is_fair(passage: Passage, sample: Sample, limits: Limits, struck: [Spell]) -> Bool {
   is_clear(passage.samples, sample, limits)
     and glimpses_agree(passage, sample, limits)
-    and is_outside(passage.runs, sample, limits)
+    and is_outside(passage.stints, sample, limits)
     and not struck.any(spell => spell.has(sample.time))
 }
 
@@ -220,7 +220,7 @@ pub fn is_fair_at(passage: Passage, at: Size, limits: Limits, struck: [Spell]) -
   (from, to) = window(passage, at, limits.settle_seconds)
   around = passage.samples[from..to]
   around.all(other => other.engine == :off)
-    and not passage.runs.meet(sample.time - limits.settle_seconds, sample.time + lead_seconds)
+    and not passage.stints.meet(sample.time - limits.settle_seconds, sample.time + lead_seconds)
     and not struck.any(spell => spell.has(sample.time))
     and not has_turned(passage, around, sample, limits)
 }

@@ -1,6 +1,6 @@
 // Merges the logs, with all that any of them says about the engine or shows of a maneuver.
 import ./glimpses { Glimpse, Glimpses }
-import ./runs { Run, Runs, Word, is_running, runs_between }
+import ./stints { Stint, Stints, Word, is_running, stints_between }
 import ./track { Reading, Track, assume_engine_off, is_first_logged, measures_the_same }
 import ./units { Time }
 
@@ -54,12 +54,12 @@ pub spec fn is_motoring(sources: [Source], second: Int) -> Bool {
   }
 }
 
-fn runs_in(sources: [Source]) -> Runs {
+fn stints_in(sources: [Source]) -> Stints {
   claim every second: Int {
-    is_motoring(sources, second) == any run in result.in_order { run.meets(second, second) }
+    is_motoring(sources, second) == any stint in result.in_order { stint.meets(second, second) }
   }
 
-  Runs(sources.flat_map(source => source.words.flat_map(words => runs_between(words))))
+  Stints(sources.flat_map(source => source.words.flat_map(words => stints_between(words))))
 }
 
 pub fn merge(sources: [Source]) -> Track {
@@ -74,7 +74,8 @@ pub fn merge(sources: [Source]) -> Track {
   }
 
   claim every second: Int {
-    is_motoring(sources, second) == any run in result.runs.in_order { run.meets(second, second) }
+    is_motoring(sources, second)
+      == any stint in result.stints.in_order { stint.meets(second, second) }
   }
 
   claim every kept in result.readings { is_first_logged(kept, logged_in(sources)) }
@@ -84,9 +85,9 @@ pub fn merge(sources: [Source]) -> Track {
 
   claim is_permutation(result.glimpses.in_order, glimpsed_in(sources))
 
-  runs = runs_in(sources)
+  stints = stints_in(sources)
   glimpses = Glimpses(sources.flat_map(source => source.glimpses))
-  var track = Track(believed_in(sources), runs: runs, glimpses: glimpses)
+  var track = Track(believed_in(sources), stints: stints, glimpses: glimpses)
   spec merged = track.readings
   for time in sources.flat_map(source => source.motoring) {
     // Each report can only put readings under engine.

@@ -1,6 +1,6 @@
 // What the instruments said, put in order of time.
 import ./glimpses { Glimpses }
-import ./runs { Runs }
+import ./stints { Stints }
 import ./units { Angle, Bearing, Speed, Time }
 
 pub type Engine = unknown | off | on
@@ -15,11 +15,11 @@ pub data Reading {
   engine: Engine,
 }
 
-// No second appears twice, so a day that's pasted twice counts once. `runs` has the times
+// No second appears twice, so a day that's pasted twice counts once. `stints` has the times
 // between an engine's words when it was on, whatever the readings there say.
 pub type Track {
   pub readonly readings: List<Reading>,
-  pub readonly runs: Runs,
+  pub readonly stints: Stints,
   pub readonly glimpses: Glimpses,
 }
   claim every later in 0..@readings.size {
@@ -65,10 +65,10 @@ pub spec fn is_first_logged(kept: Reading, logged: [Reading]) -> Bool {
 // Of the readings in one second, the first is used, with what any of them knew about the engine.
 pub fn Track.new(
   logged: [Reading],
-  runs: Runs = Runs([]),
+  stints: Stints = Stints([]),
   glimpses: Glimpses = Glimpses([]),
 ) -> Track {
-  claim result.runs == runs and result.glimpses == glimpses
+  claim result.stints == stints and result.glimpses == glimpses
   claim every given in logged {
     any kept in result.readings { stands_for(kept, given) }
   }
@@ -100,7 +100,7 @@ pub fn Track.new(
     }
   }
 
-  Track { readings, runs, glimpses }
+  Track { readings, stints, glimpses }
 }
 
 // No time to settle is longer, so a report of the engine says nothing of a reading further away.
@@ -121,7 +121,9 @@ pub spec fn Track.shows_engine_at(self, time: Time) -> Bool {
 // the nearest on each side.
 pub fn Track.hear_engine(edit self, time: Time) {
   claim @shows_engine_at(time)
-  claim @readings.size == old @readings.size and @runs == old @runs and @glimpses == old @glimpses
+  claim @readings.size == old @readings.size
+    and @stints == old @stints
+    and @glimpses == old @glimpses
   claim every i, before in old @readings {
     @readings[i] == before or @readings[i] == Reading { ..before, engine: :on }
   }

@@ -1,7 +1,7 @@
 // Corrects the sensors, and takes the boat's own motion out of the wind that's felt aboard.
 import ./glimpses { Glimpses }
 import ./percentile { is_percentile }
-import ./runs { Runs }
+import ./stints { Stints }
 import ./track { Engine, Reading, Track }
 import ./units { Angle, Bearing, Speed, Time, angle_of, bearing_of }
 
@@ -43,7 +43,7 @@ pub fn Sample.wind_direction(self) -> Bearing { bearing_of(i32(@heading + @true_
 // The glimpses are as they were logged, so `vane` has yet to be added to their wind angles.
 pub type Passage {
   pub readonly samples: List<Sample>,
-  pub readonly runs: Runs,
+  pub readonly stints: Stints,
   pub readonly glimpses: Glimpses,
   pub readonly vane: VaneOffset,
 }
@@ -81,7 +81,7 @@ pub spec fn is_checked(sample: Sample, track: Track, calibration: Calibration) -
 
 pub fn Passage.new(track: Track, calibration: Calibration) -> Passage {
   // No calibration adds or drops a reading, or hides the engine or a turn.
-  claim result.samples.size == track.readings.size and result.runs == track.runs
+  claim result.samples.size == track.readings.size and result.stints == track.stints
   claim result.glimpses == track.glimpses and result.vane == calibration.vane
   claim every i, sample in result.samples {
     reading = track.readings[i]
@@ -96,7 +96,7 @@ pub fn Passage.new(track: Track, calibration: Calibration) -> Passage {
 
   Passage {
     samples: List.filled_by(track.readings.size, at => sample_at(track, at, calibration)),
-    runs: track.runs,
+    stints: track.stints,
     glimpses: track.glimpses,
     vane: calibration.vane,
   }
@@ -106,7 +106,7 @@ pub fn Passage.with_samples(self, take samples: List<Sample>) -> Passage {
   proved require samples.size == @samples.size
   proved require every at, sample in samples { sample.time == @samples[at].time }
 
-  Passage { samples, runs: @runs, glimpses: @glimpses, vane: @vane }
+  Passage { samples, stints: @stints, glimpses: @glimpses, vane: @vane }
 }
 
 // Whether a wind angle that was logged is over the left side, once it's corrected.

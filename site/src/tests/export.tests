@@ -6,7 +6,7 @@ import ./fixtures {
   fetch, go_to, open_certified, open_saved, open_with, row_headings, row_text, set_least_readings,
   short_race, the_beat, the_run, use_old_polar, verdicts, warnings,
 }
-import ../formats/exports { CellRecord, Knots, Source }
+import ../formats/exports { CellRecord, Knots, TargetKind }
 import ../formats/polar_file { read_polar }
 
 with test_tabs
@@ -101,7 +101,7 @@ test "the sample's three files agree with each other, cell by cell" {
   }
 
   expect records.sum(it => it.readings) == speeds_in.values().sum(it => it.size)
-  expect Source.all.all(source => records.any(it => it.source == source))
+  expect TargetKind.all.all(kind => records.any(it => it.source == kind))
 }
 
 // If a change is meant to alter the sample's answers, check those and put their new hashes here.

@@ -5,7 +5,7 @@ import ./matrix { name_of }
 import ../charts/butterfly { Butterfly, Marker }
 import ../charts/spread { Spread }
 import ../rules/course { Course }
-import ../rules/evidence { Run, runs_in, summarize }
+import ../rules/evidence { SpellSummary, spells_in, summarize }
 import ../rules/grid { Mark }
 import ../rules/polar { Cell, Finding, speeds_of }
 import ../rules/sieve { Spell }
@@ -16,13 +16,13 @@ import ../state/pipeline
 import ../state/stretch
 
 live samples: List<Sample> = pipeline.bins.at(focus.cell.place)
-live runs = runs_in(@samples)
+live spells = spells_in(@samples)
 
 fn explanation(cell: Cell) -> Text {
   shortfall =
     "It has {show.readings(cell.count)}, and needs {pipeline.method.least_readings.with_commas()}"
   match cell.target {
-    :measured(_) => "The {show.ordinal(pipeline.method.percentile)} percentile of {show.readings(cell.count)}, from {@runs.size.with_noun("spell", "spells")}."
+    :measured(_) => "The {show.ordinal(pipeline.method.percentile)} percentile of {show.readings(cell.count)}, from {@spells.size.with_noun("spell", "spells")}."
     :old(_) => "{shortfall}, so it keeps the old target."
     :blank => "{shortfall}. There's no old target, so it stays blank."
   }
@@ -122,15 +122,24 @@ view Rival(age: Str, course: Course, angle: Mark, speed: Int) {
   </dd>
 }
 
-data RunRow { when: Text, spell: Spell, tack: Tack, count: Int, wind: Int, angle: Int, median: Int }
-RunRow is fields.Fields
+data SpellRow {
+  when: Text,
+  spell: Spell,
+  tack: Tack,
+  count: Int,
+  wind: Int,
+  angle: Int,
+  median: Int,
+}
 
-fn row_of(run: Run) -> RunRow {
-  found = run.summary
-  RunRow {
+SpellRow is fields.Fields
+
+fn row_of(spell: SpellSummary) -> SpellRow {
+  found = spell.summary
+  SpellRow {
     when: show.timestamp(found.spell.from),
     spell: found.spell,
-    tack: run.tack,
+    tack: spell.tack,
     count: found.count,
     wind: found.wind,
     angle: found.angle,
@@ -152,7 +161,8 @@ pub view Spells() {
     data_table.column("angle", "Mean angle"),
     data_table.column("median", "Median speed"),
   ]
-  live table = data_table.table(@runs.map(row_of), row => row.when, @columns, default_sort: "when")
+  live table =
+    data_table.table(@spells.map(row_of), row => row.when, @columns, default_sort: "when")
 
   <section class="panel spells">
     <header>

@@ -9,11 +9,11 @@ pub type Says = on | off | maybe_off
 
 pub data Word { time: Time, says: Says }
 
-// An engine was on from one second up to another, which isn't included.
-pub data Run { from: Time, until: Time }
+// A stint is a time that an engine was on, from one second up to another, which isn't included.
+pub data Stint { from: Time, until: Time }
 
 // Whether it was on in any second from `start` to `end`.
-pub spec fn Run.meets(self, start: Int, end: Int) -> Bool { @from <= end and start < @until }
+pub spec fn Stint.meets(self, start: Int, end: Int) -> Bool { @from <= end and start < @until }
 
 // One engine's words say that it's on, have another within ten minutes of that, and haven't said
 // that it's off by this second. The limit is written out, so that changing it breaks the proof.
@@ -31,15 +31,15 @@ pub spec fn is_running(words: [Word], second: Int) -> Bool {
 }
 
 // The words are one engine's, in any order. Those in the same second are taken as they come.
-pub fn runs_between(words: [Word]) -> List<Run> {
-  claim every run in result { run.from < run.until }
+pub fn stints_between(words: [Word]) -> List<Stint> {
+  claim every stint in result { stint.from < stint.until }
   claim every second: Int {
-    is_running(words, second) == any run in result { run.meets(second, second) }
+    is_running(words, second) == any stint in result { stint.meets(second, second) }
   }
 
   in_order = words.sorted_by(it => it.time)
   prove every second: Int { is_running(words, second) == is_running(in_order, second) }
-  var runs = List<Run>(), since: Time? = none
+  var stints = List<Stint>(), since: Time? = none
   for done, word in in_order {
     // `since` is the time of the latest "on", unless an "off" has followed it.
     invariant every i in 0..done {
@@ -55,18 +55,18 @@ pub fn runs_between(words: [Word]) -> List<Run> {
       }
     }
 
-    invariant every run in runs {
-      every second in run.from..run.until { is_running(in_order, second) }
+    invariant every stint in stints {
+      every second in stint.from..stint.until { is_running(in_order, second) }
     }
 
     invariant every second: Int {
       if done > 0 and second < in_order[done - 1].time and is_running(in_order, second) {
-        any run in runs { run.meets(second, second) }
+        any stint in stints { stint.meets(second, second) }
       }
     }
 
     if since is some(from) and 0 < word.time - from <= longest_wait {
-      runs.push(Run { from, until: word.time })
+      stints.push(Stint { from, until: word.time })
     }
 
     match word.says {
@@ -76,11 +76,11 @@ pub fn runs_between(words: [Word]) -> List<Run> {
     }
   }
 
-  runs
+  stints
 }
 
-// The runs of any number of engines. None lies inside another, so they can be searched.
-pub type Runs { pub readonly in_order: List<Run> }
+// The stints of any number of engines. None lies inside another, so they can be searched.
+pub type Stints { pub readonly in_order: List<Stint> }
   claim every later in 0..@in_order.size {
     every earlier in 0..later {
       @in_order[earlier].from <= @in_order[later].from
@@ -88,15 +88,15 @@ pub type Runs { pub readonly in_order: List<Run> }
     }
   }
 
-pub fn Runs.new(given: [Run]) -> Runs {
-  claim every run in result.in_order { given.has(run) }
-  claim every run in given {
-    any kept in result.in_order { kept.from <= run.from and run.until <= kept.until }
+pub fn Stints.new(given: [Stint]) -> Stints {
+  claim every stint in result.in_order { given.has(stint) }
+  claim every stint in given {
+    any kept in result.in_order { kept.from <= stint.from and stint.until <= kept.until }
   }
 
   by_start = given.sorted_by(it => it.from)
-  var in_order = List<Run>()
-  for done, run in by_start {
+  var in_order = List<Stint>()
+  for done, stint in by_start {
     invariant every kept in in_order { by_start[..done].has(kept) }
     invariant every i in 0..done {
       any kept in in_order {
@@ -104,14 +104,16 @@ pub fn Runs.new(given: [Run]) -> Runs {
       }
     }
 
-    if in_order.is_empty() or in_order[in_order.size - 1].until < run.until { in_order.push(run) }
+    if in_order.is_empty() or in_order[in_order.size - 1].until < stint.until {
+      in_order.push(stint)
+    }
   }
 
-  Runs { in_order }
+  Stints { in_order }
 }
 
-pub fn Runs.meet(self, start: Int, end: Int) -> Bool {
-  claim result == any run in @in_order { run.meets(start, end) }
+pub fn Stints.meet(self, start: Int, end: Int) -> Bool {
+  claim result == any stint in @in_order { stint.meets(start, end) }
 
   next = @in_order.partition_point(it => it.until <= start)
   next < @in_order.size and @in_order[next].from <= end

@@ -1,8 +1,8 @@
-fn runs_of(words: List<(Time, Says)>) -> List<(Time, Time)> {
-  runs_between(words.map(((time, says)) => Word { time, says })).map(it => (it.from, it.until))
+fn stints_of(words: List<(Time, Says)>) -> List<(Time, Time)> {
+  stints_between(words.map(((time, says)) => Word { time, says })).map(it => (it.from, it.until))
 }
 
-test runs_of {
+test stints_of {
   []                                        => []
   [(0, :on)]                                => []
   [(0, :on), (600, :off), (700, :on)]       => [(0, 600)]
