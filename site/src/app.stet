@@ -5,6 +5,7 @@ import widgets/toasts
 import ./rules/comparison { compare }
 import ./show
 import ./state/focus { Stage }
+import ./state/intake
 import ./state/pipeline
 import ./state/workspace
 import ./views/calibrate { CalibrateStage }
@@ -43,7 +44,7 @@ view Page() {
 
 // What a stage has made of the log so far.
 fn outcome(stage: Stage) -> Text {
-  if log.is_reading { return "Reading…" }
+  if intake.is_loading { return "Reading…" }
   match stage {
     :log => show.readings(pipeline.track.readings.size)
     :calibrate if pipeline.better_vane is not none => "Check the vane"
@@ -70,7 +71,7 @@ view SampleSwitch() {
 }
 
 view CurrentStage() {
-  if focus.stage != :log and log.is_reading {
+  if focus.stage != :log and intake.is_loading {
     <div class="panel empty"><p role="status">"Reading your logs…"</p></div>
     return
   }

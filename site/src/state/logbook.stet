@@ -37,15 +37,15 @@ pub live entries = @shelf.value.entries
 
 fn is_read(entry: Entry) -> Bool { @contents.get(entry.id)?.layout == some(entry.layout) }
 
-live has_unread = @entries.any(entry => not is_read(entry) and not @lost.has(entry.id))
-pub live is_loading = add.running or @has_unread
+// The logs that are listed, but have yet to be read with their present layout.
+pub live awaited = @entries.filter(entry => not is_read(entry) and not @lost.has(entry.id))
 
 // There are none until every log is in, since the last may show that the first was motoring. That
 // also spares the pipeline from being run again for each.
-pub live sources: List<Source> = if @has_unread {
-  []
-} else {
+pub live sources: List<Source> = if @awaited.is_empty() {
   @entries.filter_map(entry => (try @contents.get(entry.id)).log.source(entry.is_engine_off))
+} else {
+  []
 }
 
 fn file_key(id: Str) -> Text { "log-{id}" }

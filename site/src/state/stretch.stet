@@ -1,6 +1,6 @@
 // The stretch of the log that the timeline shows, and the reading that's picked out in it.
 import widgets/range_slider { Range }
-import ./logbook
+import ./intake
 import ./pipeline
 import ../rules/sieve { Judged, Spell }
 import ../rules/units { Time }
@@ -32,7 +32,7 @@ pub live cursor = match @pointer {
 var extent: (Int, Time?)? = none
 
 task start_over_with_other_logs {
-  run while not logbook.is_loading
+  run while not intake.is_loading
   restart on @last, @start_time
 
   if @extent != some((@last, @start_time)) { show_all() }

@@ -1,18 +1,16 @@
 // The stage where logs come in.
 import icons { Icon }
 import uploads
-import widgets/toasts
 import ./log_card { LogCard, SampleCard }
-import ../formats/values { tidy }
 import ../sample/regatta { Day }
 import ../show
-import ../state/logbook { NewLog }
+import ../state/intake { add_pasted }
+import ../state/logbook
 import ../state/pipeline
 import ../state/workspace
 
 // A field would take seconds to lay out a longer paste, so that's added at once.
 const longest_draft = 50_000
-const largest_file = 200_000_000
 
 const example = """
   time,bsp,aws,awa,hdg,rpm
@@ -22,9 +20,6 @@ const example = """
 
 var draft = ""
 
-// This lasts from when a log is given, or the page opens, until every log is in the pipeline.
-pub live is_reading = open_files.running or logbook.is_loading
-
 pub view LogStage() {
   <div class="halves">
     <Intake/>
@@ -32,49 +27,8 @@ pub view LogStage() {
   </div>
 }
 
-// It's none if the text isn't a log.
-fn accept(name: Str, given: Str) -> NewLog? {
-  text = tidy(given)
-  if not logbook.looks_like_a_log(text) {
-    toasts.show(
-      "{name} isn't a log. It needs NMEA sentences, or a first row that names five columns or more.",
-      kind: :error,
-    )
-    return none
-  }
-
-  workspace.show_sample(false)
-  NewLog { name, text }
-}
-
-// Returns false if the text isn't a log.
-fn add_pasted(text: Str) -> Bool {
-  var number = 1
-  while logbook.entries.any(it => it.name == "Paste {number}") { number += 1 }
-  logbook.add([accept("Paste {number}", text) else return false])
-  true
-}
-
-action open_files(files: List<File>) {
-  queue if running
-
-  var logs = List<NewLog>()
-  for file in files {
-    name = Files.name(file)
-    if Files.size(file) > largest_file {
-      toasts.show("{name} is over 200 MB. Split it, or log less often.", kind: :error)
-    } else if await Files.read_bytes(file) is some(bytes) {
-      logs.push(accept(name, bytes.utf8_lossy()) else continue)
-    } else {
-      toasts.show("{name} couldn't be read.", kind: :error)
-    }
-  }
-
-  if not logs.is_empty() { logbook.add(logs) }
-}
-
 view Intake() {
-  <uploads.DropZone class="panel" on.files={open_files(value)}>
+  <uploads.DropZone class="panel" on.files={intake.open_files(value)}>
     <header><h2>"Add your readings"</h2><p>"Paste them, or drop files here"</p></header>
     <textarea
       class="paste"
@@ -98,7 +52,7 @@ view Intake() {
       >
         "Add these readings"
       </button>
-      <uploads.FileButton on.files={open_files(value)}>
+      <uploads.FileButton on.files={intake.open_files(value)}>
         <Icon name={icons.folder_open}/>"Open logs"
       </uploads.FileButton>
     </div>
@@ -127,7 +81,7 @@ view Shelf() {
         for entry in logbook.entries { <LogCard entry={entry}/> }
       }
     </ul>
-    if @is_reading {
+    if intake.is_loading {
       <p class="empty" role="status">"Reading your logs…"</p>
     } else if not workspace.is_sample and logbook.entries.is_empty() {
       <p class="empty">"There are none yet. Add as many days as you like, in any order."</p>
