@@ -1,7 +1,9 @@
 // Evens out the waves, by giving each reading the means of those around it.
+import ./mean { is_mean, mean }
 import ./sieve { DampingSeconds, Limits, Spell, is_fair, is_fair_at, least_boat_speed }
 import ./units { Time, degree }
 import ./wind { Passage, Sample }
+import ./window { Window, is_in_order }
 
 // One that's stopped or has a sensor fault is left as it is, and is in no mean.
 pub fn is_sound(sample: Sample) -> Bool {
@@ -24,11 +26,6 @@ pub spec fn averaged(passage: Passage, own: Sample, limits: Limits, struck: [Spe
 
 spec fn within(samples: [Sample], time: Time, seconds: DampingSeconds) -> [Sample] {
   samples.filter(it => (it.time - time).abs() <= seconds)
-}
-
-// To the nearest whole number, with halves up.
-spec fn is_mean(value: Int, total: Int, count: Int) -> Bool {
-  (2 * value - 1) * count <= 2 * total < (2 * value + 1) * count
 }
 
 pub spec fn has_means_of(damped: Sample, around: [Sample]) -> Bool {
@@ -86,7 +83,9 @@ pub fn damp(passage: Passage, limits: Limits, struck: [Spell]) -> Passage {
   samples = passage.samples
   (fair, are_fair) = fair_in(passage, limits, struck)
   sound = samples.filter(it => is_sound(it))
-  var damped = List<Sample>()
+
+  // The counts are of those so far, and so give the next one's position in its list.
+  var damped = List<Sample>(), sound_count = 0, fair_count = 0
   for at, sample in samples {
     invariant damped.size == at and every i in 0..at {
       keeps_the_rest(damped[i], samples[i])
@@ -94,9 +93,16 @@ pub fn damp(passage: Passage, limits: Limits, struck: [Spell]) -> Passage {
     }
 
     if is_sound(sample) {
-      pool = if are_fair[at] { fair[..] } else { sound[..] }
-      around = near(pool, sample.time, limits.damping_seconds)
-      damped.push(with_means(sample, around))
+      (pool, position) = if are_fair[at] {
+        (fair[..], fair_count)
+      } else {
+        (sound[..], sound_count)
+      }
+
+      window = Window.either_side(sample.time, limits.damping_seconds)
+      damped.push(with_means(sample, window.part_of(pool, position, it => it.time)))
+      sound_count += 1
+      if are_fair[at] { fair_count += 1 }
     } else {
       damped.push(sample)
     }
@@ -109,7 +115,7 @@ pub fn damp(passage: Passage, limits: Limits, struck: [Spell]) -> Passage {
 fn fair_in(passage: Passage, limits: Limits, struck: [Spell]) -> (List<Sample>, List<Bool>) {
   claim result.0
     == passage.samples.filter(it => is_sound(it) and is_fair(passage, it, limits, struck))
-  claim is_in_order(result.0)
+  claim is_in_order(result.0, it => it.time)
   claim result.1.size == passage.samples.size
   claim every at, sample in passage.samples {
     result.1[at] == is_fair(passage, sample, limits, struck)
@@ -122,21 +128,6 @@ fn fair_in(passage: Passage, limits: Limits, struck: [Spell]) -> (List<Sample>, 
   }
 
   (fair, are_fair)
-}
-
-spec fn is_in_order(samples: [Sample]) -> Bool {
-  every later in 0..samples.size {
-    every earlier in 0..later { samples[earlier].time < samples[later].time }
-  }
-}
-
-fn near(samples: [Sample], time: Time, seconds: DampingSeconds) -> [Sample] {
-  proved require is_in_order(samples)
-  claim result == within(samples, time, seconds)
-
-  from = samples.partition_point(it => it.time < time - seconds)
-  to = samples.partition_point(it => it.time <= time + seconds)
-  samples[from..to]
 }
 
 // A sample keeps its tack, so that no gybe is hidden. Dead ahead and dead astern would both put it
@@ -154,13 +145,4 @@ fn with_means(sample: Sample, around: [Sample]) -> Sample {
     true_speed: mean(around, it => it.true_speed),
     true_angle: if sample.tack() == :port { -angle.clamp(1, 180 * degree - 1) } else { angle },
   }
-}
-
-fn mean(samples: [Sample], value_of: fn(Sample) -> Int) -> Int {
-  require samples.size > 0
-  proved require samples.all(it => value_of(it) >= 0)
-  claim is_mean(result, samples.sum(value_of), samples.size)
-  claim samples.any(it => value_of(it) <= result) and samples.any(it => value_of(it) >= result)
-
-  (2 * samples.sum(value_of) + samples.size) / (2 * samples.size)
 }

@@ -1,4 +1,5 @@
 // Describes the readings behind a cell.
+import ./mean { mean }
 import ./percentile { percentile }
 import ./polar { speeds_of }
 import ./sieve { Spell }
@@ -18,16 +19,14 @@ pub data Summary {
   fastest: Int,
 }
 
-fn mean(total: Int, count: Int) -> Int { (2 * total + count) / (2 * count) }
-
 // The samples have to be in order of time.
 pub fn summarize(samples: [Sample]) -> Summary? {
   speeds = speeds_of(samples)
   Summary {
     count: samples.size,
     spell: Spell { from: (try samples.first()).time, to: (try samples.last()).time },
-    wind: mean(samples.sum(it => it.true_speed), samples.size),
-    angle: mean(samples.sum(it => it.true_angle.abs()), samples.size),
+    wind: mean(samples, it => it.true_speed),
+    angle: mean(samples, it => it.true_angle.abs()),
     slowest: try speeds.min(),
     median: try percentile(speeds, 50),
     fastest: try speeds.max(),

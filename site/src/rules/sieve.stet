@@ -4,6 +4,7 @@ import ./grid { Grid }
 import ./stints { Stints }
 import ./units { Bearing, Time, degree, knot, signed_turn, turn_between }
 import ./wind { Passage, Sample }
+import ./window { Window }
 
 // A reading is judged by what happens from `settle_seconds` before it until this long after it, so
 // the run-up to a turn goes with the turn.
@@ -29,6 +30,11 @@ pub data Limits {
   speed_swing: Swing = 80,
   angle_swing: Swing = 200,
   damping_seconds: DampingSeconds = 0,
+}
+
+// The time by which a reading is judged for the engine, maneuvers and gaps.
+fn Limits.window(self, time: Time) -> Window {
+  Window { start: time - @settle_seconds, end: time + lead_seconds }
 }
 
 // A stretch of time, with both of its ends.
@@ -71,7 +77,7 @@ pub spec fn is_clear(samples: [Sample], sample: Sample, limits: Limits) -> Bool 
   }
 }
 
-fn is_glimpsed_around(sample: Sample, glimpse: Glimpse, limits: Limits) -> Bool {
+spec fn is_glimpsed_around(sample: Sample, glimpse: Glimpse, limits: Limits) -> Bool {
   glimpse.meets(sample.time - limits.settle_seconds, sample.time + lead_seconds)
 }
 
@@ -185,12 +191,11 @@ fn judge(passage: Passage, at: Size, limits: Limits, struck: [Spell], grid: Grid
   claim (result is :kept | :off_table) == is_faultless(passage, at, limits, struck)
 
   sample = passage.samples[at]
-  (from, to) = window(passage, at, limits.settle_seconds)
+  window = limits.window(sample.time)
+  (from, to) = window.range_in(passage.samples, at, it => it.time)
   around = passage.samples[from..to]
   if around.any(other => other.engine == :on) { return :engine }
-  if passage.stints.meet(sample.time - limits.settle_seconds, sample.time + lead_seconds) {
-    return :engine
-  }
+  if passage.stints.meet(window.start, window.end) { return :engine }
 
   if around.any(other => other.engine == :unknown) { return :engine_unknown }
   if struck.any(spell => spell.has(sample.time)) { return :struck }
@@ -198,8 +203,8 @@ fn judge(passage: Passage, at: Size, limits: Limits, struck: [Spell], grid: Grid
   if has_turned(passage, around, sample, limits) { return :maneuver }
   if has_gap(passage.samples, from, to) { return :gap }
   if sample.has_fault { return :sensor }
-  (near_from, near_to) = window(passage, at, lead_seconds)
-  if not is_steady(passage.samples[near_from..near_to], limits) { return :unsteady }
+  near = Window.either_side(sample.time, lead_seconds).part_of(passage.samples, at, it => it.time)
+  if not is_steady(near, limits) { return :unsteady }
   if grid.place_of(sample) is none { return :off_table }
   :kept
 }
@@ -217,29 +222,13 @@ pub fn is_fair_at(passage: Passage, at: Size, limits: Limits, struck: [Spell]) -
   claim result == is_fair(passage, passage.samples[at], limits, struck)
 
   sample = passage.samples[at]
-  (from, to) = window(passage, at, limits.settle_seconds)
+  window = limits.window(sample.time)
+  (from, to) = window.range_in(passage.samples, at, it => it.time)
   around = passage.samples[from..to]
   around.all(other => other.engine == :off)
-    and not passage.stints.meet(sample.time - limits.settle_seconds, sample.time + lead_seconds)
+    and not passage.stints.meet(window.start, window.end)
     and not struck.any(spell => spell.has(sample.time))
     and not has_turned(passage, around, sample, limits)
-}
-
-// The range of samples from `seconds` before the one at `at` until `lead_seconds` after it.
-fn window(passage: Passage, at: Size, seconds: SettleSeconds) -> (Size, Size) {
-  require at < passage.samples.size
-  claim result.0 <= at < result.1 <= passage.samples.size
-  claim every i, other in passage.samples {
-    (result.0 <= i < result.1)
-      == (-seconds <= other.time - passage.samples[at].time <= lead_seconds)
-  }
-
-  samples = passage.samples
-  now = samples[at].time
-  var from = at, to = at + 1
-  while from > 0 and samples[from - 1].time >= now - seconds { from -= 1 }
-  while to < samples.size and samples[to].time <= now + lead_seconds { to += 1 }
-  (from, to)
 }
 
 // The whole sweep of the heading is measured, since the middle of a turn is close to both its ends.
@@ -262,24 +251,25 @@ fn has_turned(passage: Passage, around: [Sample], sample: Sample, limits: Limits
     })
 
   if around.any(other => other.tack() != sample.tack()) { return true }
-  near = passage.glimpses.near(sample.time - limits.settle_seconds, sample.time + lead_seconds)
-  if near.any(it => is_on_other_side(passage, sample, it, limits)) { return true }
+  window = limits.window(sample.time)
+  near = passage.glimpses.near(window.start, window.end)
+  if near.any(it => is_on_other_side(passage, sample, it, window)) { return true }
   (left, right) = extremes(around, other => signed_turn(sample.heading, other.heading))
-  (glimpsed_left, glimpsed_right) = extremes(near, it => turn_glimpsed(sample, it, limits))
+  (glimpsed_left, glimpsed_right) = extremes(near, it => turn_glimpsed(sample, it, window))
   max(right, glimpsed_right) - min(left, glimpsed_left) > limits.turn_degrees * degree
 }
 
 // With no speeds there's no true wind, so it's the apparent winds that are compared.
-fn is_on_other_side(passage: Passage, sample: Sample, glimpse: Glimpse, limits: Limits) -> Bool {
-  is_glimpsed_around(sample, glimpse, limits)
+fn is_on_other_side(passage: Passage, sample: Sample, glimpse: Glimpse, window: Window) -> Bool {
+  glimpse.meets(window.start, window.end)
     and glimpse.wind_angle is some(angle)
     and passage.is_to_port(angle) != (sample.apparent_angle < 0)
 }
 
 // It's 0 if the glimpse has no heading, or is outside the sample's window.
-fn turn_glimpsed(sample: Sample, glimpse: Glimpse, limits: Limits) -> Int {
+fn turn_glimpsed(sample: Sample, glimpse: Glimpse, window: Window) -> Int {
   heading = glimpse.heading else return 0
-  if is_glimpsed_around(sample, glimpse, limits) { signed_turn(sample.heading, heading) } else { 0 }
+  if glimpse.meets(window.start, window.end) { signed_turn(sample.heading, heading) } else { 0 }
 }
 
 // Whether the log starts, ends or falls silent in a range of samples, or at either edge of it.

@@ -4,6 +4,7 @@ import ./percentile { is_percentile }
 import ./stints { Stints }
 import ./track { Engine, Reading, Track }
 import ./units { Angle, Bearing, Speed, Time, angle_of, bearing_of }
+import ./window { Window }
 
 pub type VaneOffset = Int where -300 <= it <= 300
 pub type Percent = Int where -30 <= it <= 30
@@ -129,6 +130,7 @@ fn sample_at(track: Track, at: Size, calibration: Calibration) -> Sample {
   apparent_speed = scaled(reading.wind_speed, calibration.wind_percent)
   apparent_angle = angle_of(i32(reading.wind_angle + calibration.vane))
   (true_speed, true_angle) = true_wind(apparent_speed, apparent_angle, boat_speed)
+  near = Window.either_side(reading.time, fault_seconds).part_of(track.readings, at, it => it.time)
   Sample {
     time: reading.time,
     engine: reading.engine,
@@ -138,21 +140,8 @@ fn sample_at(track: Track, at: Size, calibration: Calibration) -> Sample {
     apparent_angle,
     true_speed,
     true_angle,
-    has_fault: apparent_speed == 0 or is_a_spike(boat_speed, readings_near(track, at), calibration),
+    has_fault: apparent_speed == 0 or is_a_spike(boat_speed, near, calibration),
   }
-}
-
-fn readings_near(track: Track, at: Size) -> [Reading] {
-  require at < track.readings.size
-  claim result == track.readings.filter(it => (it.time - track.readings[at].time).abs() <= 15)
-
-  readings = track.readings
-  now = readings[at].time
-  var from = at, to = at + 1
-  while from > 0 and readings[from - 1].time >= now - fault_seconds { from -= 1 }
-  while to < readings.size and readings[to].time <= now + fault_seconds { to += 1 }
-  prove every i, other in readings { (from <= i < to) == ((other.time - now).abs() <= 15) }
-  readings[from..to]
 }
 
 // A speed is over twice the median just if it's over twice half of the speeds, which needs no sort.
