@@ -1,26 +1,42 @@
 // Evens out the waves, by giving each reading the means of those around it.
 import ./mean { is_mean, mean }
-import ./sieve { DampingSeconds, Limits, Spell, is_fair, is_fair_at, least_boat_speed }
+import ./sieve {
+  DampingSeconds, Limits, Spell, is_plain_sailing, is_uninterrupted, least_boat_speed,
+}
 import ./units { Time, degree }
 import ./wind { Passage, Sample }
 import ./window { Window, is_in_order }
 
-// One that's stopped or has a sensor fault is left as it is, and is in no mean.
-pub fn is_sound(sample: Sample) -> Bool {
-  sample.boat_speed >= least_boat_speed and not sample.has_fault
+// Such a sample is left as it is, and is in no mean.
+pub fn is_stopped_or_faulty(sample: Sample) -> Bool {
+  sample.boat_speed < least_boat_speed or sample.has_sensor_fault
+}
+
+// Only such a sample may be in the means of one that counts.
+spec fn may_reach_a_cell(
+  passage: Passage,
+  sample: Sample,
+  limits: Limits,
+  struck: [Spell],
+) -> Bool {
+  not is_stopped_or_faulty(sample) and is_plain_sailing(passage, sample, limits, struck)
 }
 
 // The samples that one's means are of. Motoring, maneuvers and what's struck out stay out of the
 // means of all other readings, or they'd reach the table that way.
 pub spec fn averaged(passage: Passage, own: Sample, limits: Limits, struck: [Spell]) -> [Sample] {
-  if is_fair(passage, own, limits, struck) {
+  if is_plain_sailing(passage, own, limits, struck) {
     within(
-      passage.samples.filter(it => is_sound(it) and is_fair(passage, it, limits, struck)),
+      passage.samples.filter(it => may_reach_a_cell(passage, it, limits, struck)),
       own.time,
       limits.damping_seconds,
     )
   } else {
-    within(passage.samples.filter(it => is_sound(it)), own.time, limits.damping_seconds)
+    within(
+      passage.samples.filter(it => not is_stopped_or_faulty(it)),
+      own.time,
+      limits.damping_seconds,
+    )
   }
 }
 
@@ -61,10 +77,10 @@ pub spec fn keeps_the_rest(damped: Sample, own: Sample) -> Bool {
 }
 
 spec fn is_damped(damped: Sample, own: Sample, around: [Sample]) -> Bool {
-  if is_sound(own) {
-    has_means_of(damped, around) and lies_among(damped, around)
-  } else {
+  if is_stopped_or_faulty(own) {
     damped == own
+  } else {
+    has_means_of(damped, around) and lies_among(damped, around)
   }
 }
 
@@ -81,63 +97,81 @@ pub fn damp(passage: Passage, limits: Limits, struck: [Spell]) -> Passage {
 
   if limits.damping_seconds == 0 { return passage }
   samples = passage.samples
-  (fair, are_fair) = fair_in(passage, limits, struck)
-  sound = samples.filter(it => is_sound(it))
+  usable = samples.filter(it => not is_stopped_or_faulty(it))
+  (sailing, is_in_sailing) = plain_sailing_in(passage, limits, struck)
 
-  // The counts are of those so far, and so give the next one's position in its list.
-  var damped = List<Sample>(), sound_count = 0, fair_count = 0
+  // Each count is of those so far, and so is the position of the next in its list.
+  var damped = List<Sample>(), usable_count = 0, sailing_count = 0
   for at, sample in samples {
     invariant damped.size == at and every i in 0..at {
       keeps_the_rest(damped[i], samples[i])
         and is_damped(damped[i], samples[i], averaged(passage, samples[i], limits, struck))
     }
 
-    if is_sound(sample) {
-      (pool, position) = if are_fair[at] {
-        (fair[..], fair_count)
-      } else {
-        (sound[..], sound_count)
-      }
+    invariant usable_count == samples[..at].count(it => not is_stopped_or_faulty(it))
+    invariant sailing_count
+      == samples[..at].count(it => may_reach_a_cell(passage, it, limits, struck))
 
-      window = Window.either_side(sample.time, limits.damping_seconds)
-      damped.push(with_means(sample, window.part_of(pool, position, it => it.time)))
-      sound_count += 1
-      if are_fair[at] { fair_count += 1 }
-    } else {
+    if is_stopped_or_faulty(sample) {
       damped.push(sample)
+    } else if is_in_sailing[at] {
+      proof position_in_filter(samples, at, it => may_reach_a_cell(passage, it, limits, struck))
+      damped.push(with_means(sailing, sailing_count, limits.damping_seconds))
+      sailing_count += 1
+      usable_count += 1
+    } else {
+      proof position_in_filter(samples, at, it => not is_stopped_or_faulty(it))
+      damped.push(with_means(usable, usable_count, limits.damping_seconds))
+      usable_count += 1
     }
   }
 
   passage.with_samples(damped)
 }
 
-// The samples that are sound and fair, and whether each of the passage's is fair.
-fn fair_in(passage: Passage, limits: Limits, struck: [Spell]) -> (List<Sample>, List<Bool>) {
-  claim result.0
-    == passage.samples.filter(it => is_sound(it) and is_fair(passage, it, limits, struck))
+proof fn position_in_filter(samples: [Sample], at: Size, passes: fn(Sample) -> Bool) {
+  require at < samples.size and passes(samples[at])
+  claim samples[..at].count(passes) < samples.filter(passes).size
+  claim samples.filter(passes)[samples[..at].count(passes)] == samples[at]
+
+  filter_join(samples[..at], samples[at..], passes)
+}
+
+// The samples that may reach a cell, and whether each of the passage's is one of them.
+fn plain_sailing_in(
+  passage: Passage,
+  limits: Limits,
+  struck: [Spell],
+) -> (List<Sample>, List<Bool>) {
+  claim result.0 == passage.samples.filter(it => may_reach_a_cell(passage, it, limits, struck))
   claim is_in_order(result.0, it => it.time)
   claim result.1.size == passage.samples.size
   claim every at, sample in passage.samples {
-    result.1[at] == is_fair(passage, sample, limits, struck)
+    result.1[at] == may_reach_a_cell(passage, sample, limits, struck)
   }
 
-  var fair = List<Sample>(), are_fair = List<Bool>()
+  var sailing = List<Sample>(), is_in_sailing = List<Bool>()
   for at, sample in passage.samples {
-    are_fair.push(is_fair_at(passage, at, limits, struck))
-    if is_sound(sample) and are_fair[at] { fair.push(sample) }
+    is_in_sailing.push(
+      not is_stopped_or_faulty(sample) and is_uninterrupted(passage, at, limits, struck)
+    )
+    if is_in_sailing[at] { sailing.push(sample) }
   }
 
-  (fair, are_fair)
+  (sailing, is_in_sailing)
 }
 
 // A sample keeps its tack, so that no gybe is hidden. Dead ahead and dead astern would both put it
 // on starboard, so on port it stays a tenth of a degree short of them.
-fn with_means(sample: Sample, around: [Sample]) -> Sample {
-  proved require around.has(sample)
-  claim keeps_the_rest(result, sample)
-  claim has_means_of(result, around)
-  claim lies_among(result, around)
+fn with_means(samples: [Sample], at: Size, seconds: DampingSeconds) -> Sample {
+  proved require at < samples.size and is_in_order(samples, it => it.time)
+  claim keeps_the_rest(result, samples[at])
+  claim has_means_of(result, within(samples, samples[at].time, seconds))
+  claim lies_among(result, within(samples, samples[at].time, seconds))
 
+  sample = samples[at]
+  around = Window.either_side(sample.time, seconds).part_of(samples, at, it => it.time)
+  prove around == within(samples, sample.time, seconds)
   angle = mean(around, it => it.true_angle.abs())
   Sample {
     ..sample,

@@ -86,10 +86,10 @@ fn is_left_alone_by_model(undamped: [Judged], own: Sample) -> Bool {
 }
 
 // The model looks at the whole log for each reading, and goes by the undamped verdicts.
-fn damped_by_model(sound: [Judged], own: Judged, seconds: Int) -> Sample {
-  if not sound.has(own) { return own.sample }
+fn damped_by_model(usable: [Judged], own: Judged, seconds: Int) -> Sample {
+  if not usable.has(own) { return own.sample }
   barred: List<Verdict> = [:engine, :engine_unknown, :struck, :maneuver]
-  around = sound
+  around = usable
     .filter(it => (it.sample.time - own.sample.time).abs() <= seconds)
     .filter(it => barred.has(own.verdict) or not barred.has(it.verdict))
     .map(it => it.sample)
@@ -158,9 +158,9 @@ test "the means are those of a plain model" (events: Events, limits: Limits) {
 
   passage = Passage(Track(readings + readings[..30]), Calibration { vane: 20, boat_percent: 7 })
   undamped = sift(passage, limits, struck, Grid.usual())
-  sound = undamped.filter(it => not is_left_alone_by_model(undamped, it.sample))
+  usable = undamped.filter(it => not is_left_alone_by_model(undamped, it.sample))
   expect damp(passage, limits, struck).samples
-    == undamped.map(it => damped_by_model(sound, it, limits.damping_seconds))
+    == undamped.map(it => damped_by_model(usable, it, limits.damping_seconds))
 }
 
 type Second = Int where 0 <= it < 300
@@ -184,11 +184,11 @@ test "a sensor's failures change no reading that a table could keep, and cost on
   }
 
   calibration = Calibration { boat_percent }
-  sound = sift(Passage(Track(reach()), calibration), limits, [], Grid.usual())
+  usable = sift(Passage(Track(reach()), calibration), limits, [], Grid.usual())
   damped = damp(Passage(Track(readings), calibration), limits, [])
   for second, judged in sift(damped, limits, [], Grid.usual()) {
     if judged.verdict is :kept | :off_table or failures.all(it => (it.0 - second).abs() > 15) {
-      expect judged == sound[second]
+      expect judged == usable[second]
     }
   }
 }

@@ -1,21 +1,21 @@
 // The brief's rules, stated of the whole pipeline and proved for every log and every setting.
 import ./bins { Bins, belongs }
 import ./course { Course, OwnAngles }
-import ./damping { averaged, damp, has_means_of, is_sound, keeps_the_rest }
+import ./damping { averaged, damp, has_means_of, is_stopped_or_faulty, keeps_the_rest }
 import ./glimpses { Glimpse }
 import ./grid { Grid, Mark, Place }
 import ./percentile { is_percentile }
 import ./polar { Method, OldTarget, Polar, fate_of }
 import ./stints { Word, is_running }
 import ./sailed { sailed_angle, steady_in, usual_angle }
-import ./sieve { Judged, Limits, Spell, is_fair, sift }
+import ./sieve { Judged, Limits, Spell, is_plain_sailing, sift }
 import ./sources { Source, glimpsed_in, is_cleared, is_motoring, logged_in, merge }
 import ./track { Reading, Track, is_first_logged }
 import ./units { angle_of, degree, turn_between }
 import ./wind { Calibration, Passage, Percent, Sample, VaneOffset, is_corrected, scaled }
 
 // What the sieve finds of the engine and maneuvers after damping is true of the undamped samples.
-proof fn counted_is_fair(
+proof fn counted_is_plain_sailing(
   passage: Passage,
   limits: Limits,
   struck: [Spell],
@@ -24,23 +24,28 @@ proof fn counted_is_fair(
 ) {
   spec damped = damp(passage, limits, struck)
   spec counted = Bins(sift(damped, limits, struck, grid), grid).at(place)
-  claim every sample in counted { is_fair(passage, sample, limits, struck) }
+  claim every sample in counted { is_plain_sailing(passage, sample, limits, struck) }
   claim every sample in counted {
     any at, own in passage.samples {
       sample == damped.samples[at]
         and keeps_the_rest(sample, own)
-        and is_fair(passage, own, limits, struck)
-        and is_sound(own)
+        and is_plain_sailing(passage, own, limits, struck)
+        and not is_stopped_or_faulty(own)
     }
   }
 
-  prove every sample in counted { is_fair(damped, sample, limits, struck) and is_sound(sample) }
-  prove every at, own in passage.samples {
-    if is_sound(damped.samples[at]) { is_sound(own) }
+  prove every sample in counted {
+    is_plain_sailing(damped, sample, limits, struck) and not is_stopped_or_faulty(sample)
   }
 
   prove every at, own in passage.samples {
-    if is_fair(damped, damped.samples[at], limits, struck) { is_fair(passage, own, limits, struck) }
+    if not is_stopped_or_faulty(damped.samples[at]) { not is_stopped_or_faulty(own) }
+  }
+
+  prove every at, own in passage.samples {
+    if is_plain_sailing(damped, damped.samples[at], limits, struck) {
+      is_plain_sailing(passage, own, limits, struck)
+    }
   }
 }
 
@@ -81,7 +86,7 @@ pub proof fn no_cell_has_motoring_or_a_maneuver(
     every spell in struck { sample.time < spell.from or spell.to < sample.time }
   }
 
-  counted_is_fair(passage, limits, struck, grid, place)
+  counted_is_plain_sailing(passage, limits, struck, grid, place)
 }
 
 // This starts from the logs as they were read, so it covers vouching and merging too.
@@ -110,7 +115,7 @@ pub proof fn no_cell_has_motoring_that_any_log_reports(
     }
   }
 
-  counted_is_fair(passage, limits, struck, grid, place)
+  counted_is_plain_sailing(passage, limits, struck, grid, place)
 
   // Such a report has marked a reading that lies between it and the sample.
   prove every sample in counted {
@@ -159,7 +164,7 @@ pub proof fn no_cell_has_motoring_between_two_words(
     }
   }
 
-  counted_is_fair(passage, limits, struck, grid, place)
+  counted_is_plain_sailing(passage, limits, struck, grid, place)
 }
 
 // A cell's speeds and winds are those that were logged, with the navigator's corrections and
@@ -191,7 +196,7 @@ pub proof fn each_counted_reading_was_logged(
     }
   }
 
-  counted_is_fair(passage, limits, struck, grid, place)
+  counted_is_plain_sailing(passage, limits, struck, grid, place)
 }
 
 // The harm that damping could do is to carry motoring or a maneuver into a cell, in the means of a
@@ -210,25 +215,25 @@ pub proof fn no_cell_has_motoring_or_a_maneuver_in_its_means(
     every own in passage.samples {
       if own.time == sample.time {
         every other in averaged(passage, own, limits, struck) {
-          is_plain_sailing(sources, passage, other, limits, struck)
+          is_clear(sources, passage, other, limits, struck)
         }
       }
     }
   }
 
-  counted_is_fair(passage, limits, struck, grid, place)
+  counted_is_plain_sailing(passage, limits, struck, grid, place)
   prove every other in passage.samples {
-    if is_fair(passage, other, limits, struck) {
-      is_plain_sailing(sources, passage, other, limits, struck)
+    if is_plain_sailing(passage, other, limits, struck) {
+      is_clear(sources, passage, other, limits, struck)
     }
   } by {
-    if is_fair(passage, other, limits, struck) {
-      fair_is_plain_sailing(sources, calibration, other, limits, struck)
+    if is_plain_sailing(passage, other, limits, struck) {
+      plain_sailing_is_clear(sources, calibration, other, limits, struck)
     }
   }
 }
 
-spec fn is_plain_sailing(
+spec fn is_clear(
   sources: [Source],
   passage: Passage,
   sample: Sample,
@@ -256,7 +261,7 @@ spec fn is_plain_sailing(
     and every spell in struck { sample.time < spell.from or spell.to < sample.time }
 }
 
-proof fn fair_is_plain_sailing(
+proof fn plain_sailing_is_clear(
   sources: [Source],
   calibration: Calibration,
   sample: Sample,
@@ -264,10 +269,10 @@ proof fn fair_is_plain_sailing(
   struck: [Spell],
 ) {
   require Passage(merge(sources), calibration).samples.has(sample)
-  require is_fair(Passage(merge(sources), calibration), sample, limits, struck)
+  require is_plain_sailing(Passage(merge(sources), calibration), sample, limits, struck)
 
   spec track = merge(sources)
-  claim is_plain_sailing(sources, Passage(track, calibration), sample, limits, struck)
+  claim is_clear(sources, Passage(track, calibration), sample, limits, struck)
 
   prove any reading in track.readings { reading.time == sample.time }
   prove every reading in track.readings {
@@ -300,7 +305,7 @@ pub proof fn no_cell_has_a_turn_that_was_logged(
   }
 
   // The first reading of each second has a sample with its heading, which the sieve has judged.
-  counted_is_fair(passage, limits, struck, grid, place)
+  counted_is_plain_sailing(passage, limits, struck, grid, place)
 
   // This ties each sample's heading to the log's own.
   prove every given in logged {
@@ -368,7 +373,7 @@ pub proof fn no_cell_has_a_maneuver_that_was_glimpsed(
     }
   }
 
-  counted_is_fair(passage, limits, struck, grid, place)
+  counted_is_plain_sailing(passage, limits, struck, grid, place)
 }
 
 // Before damping, the boat makes half a knot and no more than twice the median of its speeds within
@@ -419,9 +424,9 @@ pub proof fn no_cell_has_a_stop_or_a_sensor_fault_even_in_its_means(
     }
   }
 
-  counted_is_fair(passage, limits, struck, grid, place)
+  counted_is_plain_sailing(passage, limits, struck, grid, place)
   prove every sample in passage.samples {
-    if is_sound(sample) { is_believable(sample, passage) }
+    if not is_stopped_or_faulty(sample) { is_believable(sample, passage) }
   } by {
     same_speeds(track.readings, passage.samples, sample.time, calibration.boat_percent)
   }

@@ -1,7 +1,6 @@
 // Decides which readings show the boat sailing steadily, and why each of the others doesn't.
 import ./glimpses { Glimpse }
 import ./grid { Grid }
-import ./stints { Stints }
 import ./units { Bearing, Time, degree, knot, signed_turn, turn_between }
 import ./wind { Passage, Sample }
 import ./window { Window }
@@ -42,7 +41,7 @@ pub data Spell { from: Time, to: Time }
 
 pub fn Spell.has(self, time: Time) -> Bool { @from <= time <= @to }
 
-// When a reading has several faults, it gets the first of them in this order.
+// When a reading has several reasons to be discarded, it gets the first of them in this order.
 pub table Verdict | label: Str {
   kept            | "Kept"
   engine          | "Under engine"
@@ -62,17 +61,25 @@ spec fn is_around(sample: Sample, other: Sample, limits: Limits) -> Bool {
   sample.time - limits.settle_seconds <= other.time <= sample.time + lead_seconds
 }
 
-// The engine is known to be off, and the boat holds its tack and its course, all around a sample.
-pub spec fn is_clear(samples: [Sample], sample: Sample, limits: Limits) -> Bool {
+// All around a sample, each reading has the engine off, and no engine is in a stint.
+spec fn is_under_sail(passage: Passage, sample: Sample, limits: Limits) -> Bool {
+  every other in passage.samples {
+    if is_around(sample, other, limits) { other.engine == :off }
+  }
+    and every stint in passage.stints.in_order {
+      not stint.meets(sample.time - limits.settle_seconds, sample.time + lead_seconds)
+    }
+}
+
+// The readings around a sample are all on its tack, and within the widest turn of each other.
+spec fn readings_show_no_maneuver(samples: [Sample], sample: Sample, limits: Limits) -> Bool {
   every other in samples {
     if is_around(sample, other, limits) {
-      other.engine == :off
-        and (other.true_angle < 0) == (sample.true_angle < 0)
-        and every third in samples {
-          if is_around(sample, third, limits) {
-            turn_between(other.heading, third.heading) <= limits.turn_degrees * degree
-          }
+      (other.true_angle < 0) == (sample.true_angle < 0) and every third in samples {
+        if is_around(sample, third, limits) {
+          turn_between(other.heading, third.heading) <= limits.turn_degrees * degree
         }
+      }
     }
   }
 }
@@ -82,7 +89,7 @@ spec fn is_glimpsed_around(sample: Sample, glimpse: Glimpse, limits: Limits) -> 
 }
 
 // Nor does any glimpse around a sample have the wind on the other side, or widen its turn too far.
-spec fn glimpses_agree(passage: Passage, sample: Sample, limits: Limits) -> Bool {
+spec fn glimpses_show_no_maneuver(passage: Passage, sample: Sample, limits: Limits) -> Bool {
   every glimpse in passage.glimpses.in_order {
     if is_glimpsed_around(sample, glimpse, limits) {
       (if glimpse.wind_angle is some(angle) {
@@ -105,15 +112,21 @@ spec fn is_on_course(heading: Bearing, passage: Passage, sample: Sample, limits:
     }
 }
 
-// No engine is between two of its words, and on, at any second around a sample.
-pub spec fn is_outside(stints: Stints, sample: Sample, limits: Limits) -> Bool {
-  every stint in stints.in_order {
-    not stint.meets(sample.time - limits.settle_seconds, sample.time + lead_seconds)
-  }
+// Neither the engine, a maneuver nor the navigator rules a sample out. No speed has a say in that.
+pub spec fn is_plain_sailing(
+  passage: Passage,
+  sample: Sample,
+  limits: Limits,
+  struck: [Spell],
+) -> Bool {
+  is_under_sail(passage, sample, limits)
+    and readings_show_no_maneuver(passage.samples, sample, limits)
+    and glimpses_show_no_maneuver(passage, sample, limits)
+    and not struck.any(spell => spell.has(sample.time))
 }
 
 // The log has a reading shortly before this one and another shortly after, so a turn would show.
-pub spec fn is_witnessed(samples: [Sample], at: Int) -> Bool {
+spec fn is_witnessed(samples: [Sample], at: Int) -> Bool {
   0 < at < samples.size - 1
     and samples[at].time - samples[at - 1].time <= longest_silence
     and samples[at + 1].time - samples[at].time <= longest_silence
@@ -132,10 +145,9 @@ spec fn are_alike(a: Sample, b: Sample, limits: Limits) -> Bool {
     and a.true_angle - b.true_angle <= limits.angle_swing
 }
 
-// The boat is under way and its sensors work, and neither its speed nor the wind swings too far
-// near a sample.
-spec fn is_sailing_steadily(samples: [Sample], sample: Sample, limits: Limits) -> Bool {
-  sample.boat_speed >= 50 and not sample.has_fault and every a in samples {
+// Neither the boat's speed nor the wind swings too far near a sample.
+spec fn has_small_swings(samples: [Sample], sample: Sample, limits: Limits) -> Bool {
+  every a in samples {
     every b in samples {
       if (a.time - sample.time).abs() <= 15 and (b.time - sample.time).abs() <= 15 {
         are_alike(a, b, limits)
@@ -144,17 +156,29 @@ spec fn is_sailing_steadily(samples: [Sample], sample: Sample, limits: Limits) -
   }
 }
 
+// Any table that reached this sample would keep it.
+spec fn is_keepable(passage: Passage, sample: Sample, limits: Limits, struck: [Spell]) -> Bool {
+  is_plain_sailing(passage, sample, limits, struck)
+    and sample.boat_speed >= 50
+    and not sample.has_sensor_fault
+    and is_unbroken(passage.samples, sample, limits)
+    and has_small_swings(passage.samples, sample, limits)
+}
+
 pub fn sift(passage: Passage, limits: Limits, struck: [Spell], grid: Grid) -> List<Judged> {
   claim result.size == passage.samples.size
   claim every at, judged in result { judged.sample == passage.samples[at] }
 
-  // This goes both ways, so a sieve that threw everything away wouldn't pass.
+  // These go both ways, so a sieve that threw everything away wouldn't pass.
   claim every at, judged in result {
-    (judged.verdict == :kept) == is_good(passage, at, limits, struck, grid)
+    sample = passage.samples[at]
+    (judged.verdict == :kept)
+      == (is_keepable(passage, sample, limits, struck) and grid.place_of(sample) is not none)
   }
 
   claim every at, judged in result {
-    (judged.verdict is :kept | :off_table) == is_faultless(passage, at, limits, struck)
+    (judged.verdict is :kept | :off_table)
+      == is_keepable(passage, passage.samples[at], limits, struck)
   }
 
   var all = List<Judged>()
@@ -165,86 +189,79 @@ pub fn sift(passage: Passage, limits: Limits, struck: [Spell], grid: Grid) -> Li
   all
 }
 
-pub spec fn is_good(
-  passage: Passage,
-  at: Size,
-  limits: Limits,
-  struck: [Spell],
-  grid: Grid,
-) -> Bool {
-  is_faultless(passage, at, limits, struck) and grid.place_of(passage.samples[at]) is not none
-}
-
-// Any table that reached this reading would keep it.
-pub spec fn is_faultless(passage: Passage, at: Size, limits: Limits, struck: [Spell]) -> Bool {
-  is_unbroken(passage.samples, passage.samples[at], limits)
-    and is_clear(passage.samples, passage.samples[at], limits)
-    and glimpses_agree(passage, passage.samples[at], limits)
-    and is_outside(passage.stints, passage.samples[at], limits)
-    and is_sailing_steadily(passage.samples, passage.samples[at], limits)
-    and not struck.any(spell => spell.has(passage.samples[at].time))
-}
-
 fn judge(passage: Passage, at: Size, limits: Limits, struck: [Spell], grid: Grid) -> Verdict {
   require at < passage.samples.size
-  claim (result == :kept) == is_good(passage, at, limits, struck, grid)
-  claim (result is :kept | :off_table) == is_faultless(passage, at, limits, struck)
+
+  spec can_be_kept = is_keepable(passage, passage.samples[at], limits, struck)
+  claim (result == :kept) == (can_be_kept and grid.place_of(passage.samples[at]) is not none)
+  claim (result is :kept | :off_table) == can_be_kept
 
   sample = passage.samples[at]
-  window = limits.window(sample.time)
-  (from, to) = window.range_in(passage.samples, at, it => it.time)
-  around = passage.samples[from..to]
-  if around.any(other => other.engine == :on) { return :engine }
-  if passage.stints.meet(window.start, window.end) { return :engine }
+  (from, to) = limits.window(sample.time).range_in(passage.samples, at, it => it.time)
+  if interruption(passage, passage.samples[from..to], sample, limits, struck) is some(reason) {
+    return reason
+  }
 
-  if around.any(other => other.engine == :unknown) { return :engine_unknown }
-  if struck.any(spell => spell.has(sample.time)) { return :struck }
-  if sample.boat_speed < least_boat_speed { return :stopped }
-  if has_turned(passage, around, sample, limits) { return :maneuver }
   if has_gap(passage.samples, from, to) { return :gap }
-  if sample.has_fault { return :sensor }
-  near = Window.either_side(sample.time, lead_seconds).part_of(passage.samples, at, it => it.time)
-  if not is_steady(near, limits) { return :unsteady }
+  if sample.has_sensor_fault { return :sensor }
+  if not is_steady(passage, at, limits) { return :unsteady }
   if grid.place_of(sample) is none { return :off_table }
   :kept
 }
 
-// Neither the engine, a maneuver nor the navigator rules a sample out. No speed has a say in that.
-pub spec fn is_fair(passage: Passage, sample: Sample, limits: Limits, struck: [Spell]) -> Bool {
-  is_clear(passage.samples, sample, limits)
-    and glimpses_agree(passage, sample, limits)
-    and is_outside(passage.stints, sample, limits)
-    and not struck.any(spell => spell.has(sample.time))
-}
-
-pub fn is_fair_at(passage: Passage, at: Size, limits: Limits, struck: [Spell]) -> Bool {
+// Whether a sample is under way and is plain sailing, which is what damping asks of the sieve.
+pub fn is_uninterrupted(passage: Passage, at: Size, limits: Limits, struck: [Spell]) -> Bool {
   require at < passage.samples.size
-  claim result == is_fair(passage, passage.samples[at], limits, struck)
+  claim result
+    == (is_plain_sailing(passage, passage.samples[at], limits, struck)
+      and passage.samples[at].boat_speed >= 50)
 
   sample = passage.samples[at]
+  (from, to) = limits.window(sample.time).range_in(passage.samples, at, it => it.time)
+  interruption(passage, passage.samples[from..to], sample, limits, struck) is none
+}
+
+// These samples are just those in one's window.
+spec fn are_all_around(around: [Sample], passage: Passage, sample: Sample, limits: Limits) -> Bool {
+  around.has(sample)
+    and every other in around {
+      passage.samples.has(other) and is_around(sample, other, limits)
+    }
+    and every other in passage.samples {
+      if is_around(sample, other, limits) { around.has(other) }
+    }
+}
+
+// The first reason that the boat wasn't simply sailing. A reason that's added here keeps a reading
+// out of the table, and out of the means that damping gives to it.
+fn interruption(
+  passage: Passage,
+  around: [Sample],
+  sample: Sample,
+  limits: Limits,
+  struck: [Spell],
+) -> Verdict? {
+  proved require are_all_around(around, passage, sample, limits)
+  claim (result is none)
+    == (is_plain_sailing(passage, sample, limits, struck) and sample.boat_speed >= 50)
+  claim result is not some(:kept | :off_table)
+
   window = limits.window(sample.time)
-  (from, to) = window.range_in(passage.samples, at, it => it.time)
-  around = passage.samples[from..to]
-  around.all(other => other.engine == :off)
-    and not passage.stints.meet(window.start, window.end)
-    and not struck.any(spell => spell.has(sample.time))
-    and not has_turned(passage, around, sample, limits)
+  if around.any(other => other.engine == :on) { return :engine }
+  if passage.stints.meet(window.start, window.end) { return :engine }
+  if around.any(other => other.engine == :unknown) { return :engine_unknown }
+  if struck.any(spell => spell.has(sample.time)) { return :struck }
+  if sample.boat_speed < least_boat_speed { return :stopped }
+  if has_turned(passage, around, sample, limits) { return :maneuver }
+  none
 }
 
 // The whole sweep of the heading is measured, since the middle of a turn is close to both its ends.
 // A gybe from a dead run hardly changes the heading, so a change of tack counts by itself.
 fn has_turned(passage: Passage, around: [Sample], sample: Sample, limits: Limits) -> Bool {
-  proved require around.has(sample)
-  proved require every other in around {
-    passage.samples.has(other) and is_around(sample, other, limits)
-  }
-
-  proved require every other in passage.samples {
-    if is_around(sample, other, limits) { around.has(other) }
-  }
-
+  proved require are_all_around(around, passage, sample, limits)
   claim result
-    == not (glimpses_agree(passage, sample, limits) and every a in around {
+    == not (glimpses_show_no_maneuver(passage, sample, limits) and every a in around {
       a.tack() == sample.tack() and every b in around {
         turn_between(a.heading, b.heading) <= limits.turn_degrees * degree
       }
@@ -285,14 +302,15 @@ fn has_gap(samples: [Sample], from: Size, to: Size) -> Bool {
   false
 }
 
-fn is_steady(samples: [Sample], limits: Limits) -> Bool {
-  claim result == every a in samples {
-    every b in samples { are_alike(a, b, limits) }
-  }
+fn is_steady(passage: Passage, at: Size, limits: Limits) -> Bool {
+  require at < passage.samples.size
+  claim result == has_small_swings(passage.samples, passage.samples[at], limits)
 
-  swing(samples, it => it.true_speed) <= limits.wind_swing
-    and swing(samples, it => it.boat_speed) <= limits.speed_swing
-    and swing(samples, it => it.true_angle) <= limits.angle_swing
+  window = Window.either_side(passage.samples[at].time, lead_seconds)
+  near = window.part_of(passage.samples, at, it => it.time)
+  swing(near, it => it.true_speed) <= limits.wind_swing
+    and swing(near, it => it.boat_speed) <= limits.speed_swing
+    and swing(near, it => it.true_angle) <= limits.angle_swing
 }
 
 fn swing(samples: [Sample], value_of: fn(Sample) -> Int) -> Int {

@@ -70,7 +70,7 @@ test "a gust or a surge is unsteady" {
 fn spikes_in(speeds: List<(Time, Speed)>) -> List<Int> {
   readings = speeds.map(((time, boat_speed)) => Reading { ..reach()[0], time, boat_speed })
   Passage(Track(readings), Calibration {}).samples
-    .filter(it => it.has_fault)
+    .filter(it => it.has_sensor_fault)
     .map(it => Int(it.time))
 }
 

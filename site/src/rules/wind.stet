@@ -30,7 +30,7 @@ pub data Sample {
   apparent_angle: Angle,
   true_speed: Speed,
   true_angle: Angle,
-  has_fault: Bool = false,
+  has_sensor_fault: Bool = false,
 }
 
 // A boat is on port tack when the wind comes over its left side.
@@ -75,7 +75,7 @@ pub spec fn is_checked(sample: Sample, track: Track, calibration: Calibration) -
     .map(it => Int(scaled(it.boat_speed, calibration.boat_percent)))
   every median: Int {
     if is_percentile(median, speeds, 50) {
-      sample.has_fault == (sample.apparent_speed == 0 or sample.boat_speed > 2 * median)
+      sample.has_sensor_fault == (sample.apparent_speed == 0 or sample.boat_speed > 2 * median)
     }
   }
 }
@@ -140,7 +140,7 @@ fn sample_at(track: Track, at: Size, calibration: Calibration) -> Sample {
     apparent_angle,
     true_speed,
     true_angle,
-    has_fault: apparent_speed == 0 or is_a_spike(boat_speed, near, calibration),
+    has_sensor_fault: apparent_speed == 0 or is_a_spike(boat_speed, near, calibration),
   }
 }
 
