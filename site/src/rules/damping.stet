@@ -13,7 +13,7 @@ pub fn is_stopped_or_faulty(sample: Sample) -> Bool {
 }
 
 // Only such a sample may be in the means of one that counts.
-spec fn may_reach_a_cell(
+pub spec fn may_reach_a_cell(
   passage: Passage,
   sample: Sample,
   limits: Limits,
