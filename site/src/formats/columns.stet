@@ -6,6 +6,7 @@ import ./names {
   asks_if_off, bare_name, count_names, is_a_unit, is_in_radians, is_row_of_units, names_an_engine,
   unit_in, with_units,
 }
+import ./recorder { Recorder, EngineReport, follows, reports_engine_at }
 import ./values {
   Unit, read_angle, read_bearing, read_engine, read_engine_off, read_number, read_speed, read_time,
 }
@@ -330,6 +331,13 @@ fn Day.engine_in(self, cells: [Text]) -> Engine {
   state
 }
 
+fn Day.reports_in(self, cells: [Text]) -> List<EngineReport> {
+  List.filled_by(@engines.size, at => EngineReport {
+    engine: @engine_names[at].lower_ascii(),
+    state: @word_in(cells, @engines[at]),
+  })
+}
+
 fn Day.wind_angle_in(self, cells: [Text]) -> Angle? {
   read_angle(@layout.cell(cells, :wind_angle), is_in_radians: @is_wind_in_radians)
 }
@@ -362,17 +370,20 @@ fn Day.complaint(self, field: Field, cells: [Text]) -> Text {
   "{field.label} can't be “{cell.trim().first_bytes(30)}”{hint}"
 }
 
-// A log that's partly read. `day` is the one that it has got to, and `glimpsed_at` is the time of
-// its latest row that gave no reading.
-type Sheet { first_day: Day, day: Day, glimpsed_at: Time? = none, log: Log = Log() }
+// A log that's partly read. `day` is the one that it has got to.
+type Sheet { first_day: Day, day: Day, recorder: Recorder = Recorder() }
 
 fn Sheet.begin(edit self, day: Day) {
   @day = day
-  for name in day.engine_names { @log.list_engine_column(name) }
+  for name in day.engine_names { @recorder.list_engine_column(name) }
   for field in instruments {
     if not day.layout.columns.has(field) { continue }
     column = day.layout.cell(day.names, field)
-    @log.list_instrument_column(Taken { instrument: field.label, column, unit: day.unit_of(field) })
+    @recorder.list_instrument_column(Taken {
+      instrument: field.label,
+      column,
+      unit: day.unit_of(field),
+    })
   }
 }
 
@@ -391,10 +402,10 @@ spec fn Sheet.bears_out(self, line: Str, reading: Reading) -> Bool {
 }
 
 fn Sheet.read_line(edit self, line_number: Int, line: Str, below: [Str]) {
-  claim @log.follows(old @log)
-  claim if (old self).motoring_in(line) is some(time) { @log.reports_engine_at(time) }
-  claim every added in (old @log.readings.size)..@log.readings.size {
-    (old self).bears_out(line, @log.readings[added])
+  claim follows(@recorder.log, old @recorder.log)
+  claim if (old self).motoring_in(line) is some(time) { reports_engine_at(@recorder.log, time) }
+  claim every added in (old @recorder.log.readings.size)..@recorder.log.readings.size {
+    (old self).bears_out(line, @recorder.log.readings[added])
   }
 
   if is_comment(line) {
@@ -429,27 +440,7 @@ fn Sheet.read_line(edit self, line_number: Int, line: Str, below: [Str]) {
     return
   }
 
-  @hear_words(cells, reading.time)
-  @log.add(reading)
-}
-
-fn Sheet.hear_words(edit self, cells: [Text], time: Time?) {
-  is_damaged = @day.is_too_narrow_for(cells)
-  for at, column in @day.engines {
-    @log.hear_word(@day.engine_names[at].lower_ascii(), @day.word_in(cells, column), is_damaged)
-  }
-
-  if time is some(known) { @log.date_words(known) }
-}
-
-fn Sheet.glimpse(edit self, cells: [Text], time: Time) {
-  if @glimpsed_at != some(time) { @date_glimpses() }
-  @glimpsed_at = time
-  @log.glimpse(heading: @day.heading_in(cells), wind_angle: @day.wind_angle_in(cells))
-}
-
-fn Sheet.date_glimpses(edit self) {
-  if @glimpsed_at is some(time) { @log.date_glimpses(time - 1, time + 1) }
+  @recorder.add(reading, @day.reports_in(cells))
 }
 
 // This spares a log whose times can't be read from having each of its rows tried as a header.
@@ -471,7 +462,7 @@ fn Sheet.pass_over(
   if time is none and not is_mostly_numbers(cells) {
     if cells == @day.units { return }
     if is_row_of_units(cells) {
-      @log.skip(line_number, "Its units aren't used, since it isn't right under a header")
+      @recorder.skip(line_number, "Its units aren't used, since it isn't right under a header")
       return
     }
 
@@ -481,10 +472,12 @@ fn Sheet.pass_over(
     }
   }
 
-  if time is some(known) { @glimpse(cells, known) }
-  @hear_words(cells, time)
-  if @day.engine_in(cells) == :on { @log.hear_engine(time) }
-  @log.skip(line_number, reason)
+  if time is some(known) {
+    @recorder.glimpse_in(known, @day.heading_in(cells), @day.wind_angle_in(cells))
+  }
+
+  @recorder.hear(@day.reports_in(cells), time, @day.is_too_narrow_for(cells))
+  @recorder.skip(line_number, reason)
 }
 
 // Several days may be pasted one after another, each under its own header. If that has other names,
@@ -495,6 +488,5 @@ pub fn read_columns(text: Str, chosen: Layout) -> Log {
   sheet.begin(first_day)
   lines = text.split('\n').list()
   for at, line in lines { sheet.read_line(at + 1, line, lines[at + 1..]) }
-  sheet.date_glimpses()
-  sheet.log
+  sheet.recorder.finish()
 }

@@ -2,6 +2,7 @@
 // their latest words whenever the GPS gives a new second.
 import ./clocks { number_clocks }
 import ./log { Log }
+import ./recorder { Recorder, EngineReport, follows, reports_engine_at }
 import ./values { Unit, read_angle, read_bearing, read_engine, read_speed, read_time }
 import ../rules/sieve { longest_silence }
 import ../rules/track { Engine, Reading, either_engine }
@@ -21,7 +22,7 @@ data Stamp { sender: Text, time: Time }
 // `clock_sender` is the sender that last moved the clock. `other_clocks` has the first time that
 // each other sender has given since then, if that was passed over.
 type Listener {
-  log: Log = Log(),
+  recorder: Recorder = Recorder(),
   clock: Time? = none,
   clock_sender: Text = "",
   other_clocks: Map<Text, Time> = Map(),
@@ -139,11 +140,12 @@ fn heading_in(kind: Str, fields: [Str]) -> Bearing? {
 
 // Which engine or shaft a sentence is about, and its state. V marks a value as invalid, and an
 // invalid zero doesn't show that the engine is off.
-fn engine_in(fields: [Str]) -> (Text, Engine)? {
+fn engine_in(fields: [Str]) -> EngineReport? {
   [address, source, number, revs, ..] = fields else return none
   if address.slice(2, 5) != some("RPM") { return none }
   state = read_engine(revs)
-  ("{source}{number}", if state == :off and fields.get(5) == some("V") { :unknown } else { state })
+  is_in_doubt = state == :off and fields.get(5) == some("V")
+  EngineReport { engine: "{source}{number}", state: if is_in_doubt { :unknown } else { state } }
 }
 
 // The fields of each sentence in a line, even if its checksum is wrong, or it runs several
@@ -152,13 +154,13 @@ fn rough_sentences_in(line: Str) -> List<List<Str>> {
   line.split('$').list().map(it => it.cut('*').0.trim().split(',').list())
 }
 
-fn engines_in(line: Str) -> List<(Text, Engine)> {
+fn engines_in(line: Str) -> List<EngineReport> {
   if not line.contains("RPM") { return [] }
   rough_sentences_in(line).filter_map(fields => engine_in(fields))
 }
 
 // A running engine is believed whatever is wrong with its line.
-spec fn says_engine_on(line: Str) -> Bool { engines_in(line).any(it => it.1 == :on) }
+spec fn says_engine_on(line: Str) -> Bool { engines_in(line).any(it => it.state == :on) }
 
 fn Listener.hear(edit self, fields: [Str]) {
   kind = fields[0].slice(2, 5) else return
@@ -168,7 +170,10 @@ fn Listener.hear(edit self, fields: [Str]) {
     @wind = Heard { value: (speed, angle), at: @clock }
   }
 
-  if engine_in(fields) is some((name, value)) { @engines[name] = Heard { value, at: @clock } }
+  if engine_in(fields) is some(report) {
+    @engines[report.engine] = Heard { value: report.state, at: @clock }
+  }
+
   if kind == "VHW" and fields.get(5) is some(written) and read_speed(written) is some(value) {
     @boat_speed = Heard { value, at: @clock }
   }
@@ -177,10 +182,7 @@ fn Listener.hear(edit self, fields: [Str]) {
 }
 
 fn Listener.glimpse(edit self, kind: Str, heading: Bearing?, wind_angle: Angle?) {
-  @log.glimpse(
-    heading: if @heading_kind == some(kind) { heading } else { none },
-    wind_angle: wind_angle,
-  )
+  @recorder.glimpse(if @heading_kind == some(kind) { heading } else { none }, wind_angle)
 }
 
 // A damaged line gives no reading, but may show a maneuver.
@@ -260,30 +262,26 @@ fn Listener.hear_time(edit self, line: Int, sender: Str, now: Time) {
 }
 
 fn Listener.tick(edit self, line: Int, now: Time) {
-  if @clock is some(last) and (now - last).abs() <= longest_silence {
-    @log.date_glimpses(min(last, now), max(last, now))
-  } else {
-    @log.drop_undated_glimpses()
-  }
-
+  @recorder.tick(@clock, now)
   previous = replace(edit @clock, now) else return
   reading = @reading_at(previous, now) catch e {
-    @log.skip(line, "There's no recent {e.instrument}")
+    @recorder.skip(line, "There's no recent {e.instrument}")
     return
   }
 
-  @log.add(reading)
+  @recorder.add(reading, [])
 }
 
 fn Listener.read_line(edit self, line_number: Int, line: Str, stamp: Stamp?) {
-  claim @log.follows(old @log)
+  claim follows(@recorder.log, old @recorder.log)
   claim if says_engine_on(line) {
-    @log.has_heard_engine and if @clock is some(now) { @log.reports_engine_at(now) }
+    @recorder.is_next_under_engine
+      and if @clock is some(now) { reports_engine_at(@recorder.log, now) }
   }
 
   // A new reading has the GPS's time, and the engine is as it was last heard, or else on.
-  claim every added in (old @log.readings.size)..@log.readings.size {
-    reading = @log.readings[added]
+  claim every added in (old @recorder.log.readings.size)..@recorder.log.readings.size {
+    reading = @recorder.log.readings[added]
     @clock == some(reading.time)
       and old @clock is some(previous)
       and (reading.engine == :on or reading.engine == (old self).engine_at(previous, reading.time))
@@ -297,18 +295,15 @@ fn Listener.read_line(edit self, line_number: Int, line: Str, stamp: Stamp?) {
       some(fields) => @hear(fields)
       none => {
         is_damaged = true
-        @log.skip(line_number, "Its checksum is wrong")
+        @recorder.skip(line_number, "Its checksum is wrong")
       }
     }
   } else if not line.has('$') and not is_beside_the_point(line) {
-    @log.skip(line_number, "It isn't an NMEA sentence. Add CSV as a log of its own")
+    @recorder.skip(line_number, "It isn't an NMEA sentence. Add CSV as a log of its own")
   }
 
   if is_damaged or line.find('$') != line.find_last('$') { @glimpse_roughly(line) }
-  engines = engines_in(line)
-  for (name, state) in engines { @log.hear_word(name, state, is_damaged) }
-  if @clock is some(now) { @log.date_words(now) }
-  if engines.any(it => it.1 == :on) { @log.hear_engine(@clock) }
+  @recorder.hear(engines_in(line), @clock, is_damaged)
 }
 
 pub fn read_nmea(text: Str) -> Log {
@@ -317,8 +312,8 @@ pub fn read_nmea(text: Str) -> Log {
   var listener = Listener {}
   for at, line in lines { listener.read_line(at + 1, line, stamps[at]) }
   if listener.clock is none {
-    listener.log.skip(lines.size, "The log never gives the time (RMC or ZDA)")
+    listener.recorder.skip(lines.size, "The log never gives the time (RMC or ZDA)")
   }
 
-  listener.log
+  listener.recorder.finish()
 }

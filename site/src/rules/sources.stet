@@ -4,8 +4,14 @@ import ./stints { Stint, Stints, Word, is_running, stints_between }
 import ./track { Reading, Track, assume_engine_off, is_first_logged, measures_the_same }
 import ./units { Time }
 
-// `motoring` has the times at which a log reports the engine on a line that gives no reading.
-// `words` has a list for each of its engines, of all that it says of that one.
+// One log, as the pipeline takes it. It records a running engine in three ways, since each catches
+// what the others miss.
+// - A reading's `engine` is for its own second. Only that can say that the engine was off, and only
+//   that can hold a report whose time couldn't be read, which marks the readings next to it.
+// - `motoring` has the times of the reports on lines that give no reading. They count against the
+//   readings that other logs have for those times, even if the engine never speaks again.
+// - `words` has a list for each engine, of all that's said of it. An engine that's on stays on
+//   until its next word, so these cover the seconds in between, which no line speaks for.
 pub data Source {
   readings: List<Reading>,
   motoring: List<Time> = [],
