@@ -1,7 +1,14 @@
+import ./field { Field }
+import ./layout { guess_layout }
 import ./log { Problem }
 import ../rules/sources { merge }
+import ../rules/track { Engine }
 
-fn read(text: Str) -> Log { read_columns(text, guess_layout(column_names(text))) }
+fn guessed(text: Str) -> Layout { guess_layout(first_header(text)) }
+
+fn titles_in(text: Str) -> List<Text> { first_header(text).titles() }
+
+fn read(text: Str) -> Log { read_columns(text, guessed(text)) }
 
 const usual = Reading {
   time: 1_781_258_400,
@@ -25,10 +32,10 @@ test "the same reading is found in each logger's dialect" {
 }
 
 test "speed over the ground and true wind aren't mistaken for what's needed" {
-  names: List<Text> = ["time", "sog", "tws", "twa", "hdg", "engine hours"]
-  layout = guess_layout(names)
+  header = "time,sog,tws,twa,hdg,engine hours"
+  layout = guessed(header)
   expect layout.missing() == [Field.boat_speed, :wind_speed, :wind_angle]
-  expect layout.engines_among(names).is_empty()
+  expect layout.engines_among(titles_in(header)).is_empty()
 }
 
 test "a bad line is skipped and named, and costs no other" {
@@ -70,10 +77,7 @@ test "either of two engines counts, and both have to be off" {
   expect log.readings.map(it => it.engine.name) == ["off", "on", "on", "unknown"]
 }
 
-fn engines_guessed(header: Str) -> List<Size> {
-  names = column_names(header)
-  guess_layout(names).engines_among(names)
-}
+fn engines_guessed(header: Str) -> List<Size> { guessed(header).engines_among(titles_in(header)) }
 
 test engines_guessed {
   "time,rpm"                => [1]
@@ -108,7 +112,7 @@ test "a second header that's only half understood stops the reading, and keeps t
     time,bsp,awa,aws,hdg,rpm
     1781258400,6.5,-28,9.26,215,0
     """
-  chosen = Layout { ..guess_layout(column_names(text)), wind_unit: :meters_a_second }
+  chosen = Layout { ..guessed(text), wind_unit: :meters_a_second }
   log = read_columns(text, chosen)
   expect log.first_problems == [
     Problem {
@@ -126,8 +130,8 @@ test "an engine column that was chosen by hand is found again under a second hea
     time, diesel,bsp,aws,awa,hdg
     1781258400,1800,6.5,18,-28,215
     """
-  var chosen = guess_layout(column_names(text))
-  chosen.choose_engines(column_names(text), [5])
+  var chosen = guessed(text)
+  chosen.choose_engines(titles_in(text), [5])
   expect read_columns(text, chosen).readings == [usual, Reading { ..usual, engine: :on }]
 }
 
@@ -142,7 +146,7 @@ test "a second header is known by the names that were chosen, though none can be
     chosen.choose(field, column)
   }
 
-  chosen.choose_engines(column_names(text), [5])
+  chosen.choose_engines(titles_in(text), [5])
   expect read_columns(text, chosen).readings == [usual]
 }
 
@@ -292,10 +296,10 @@ test "every engine's column is heard on every day, and no other" (drawn: List<Ex
   columns = Extra.all.filter_map(extra => drawn.first_where(it => it.extra == extra))
   text = day_with(columns, it => it.first_day)
     + day_with(columns.sorted_by(it => it.rank), it => it.second_day)
-  var chosen = guess_layout(column_names(text))
+  var chosen = guessed(text)
   if columns.any(it => it.is_overruled) {
     engines = List.filled_by(columns.size, at => at).filter(at => columns[at].counts())
-    chosen.choose_engines(column_names(text), engines.map(at => at + 5))
+    chosen.choose_engines(titles_in(text), engines.map(at => at + 5))
   }
 
   heard = columns.filter(it => it.counts())
@@ -593,8 +597,8 @@ test "an engine is read as it really was, whichever way its column asks" (
   first = "time,bsp,aws,awa,hdg,{names.join(",")}\n"
   later = if is_under_a_later_header { "time,aws,bsp,awa,hdg,{names.join(",")}\n" } else { "" }
   text = "{first}{later}{usual.time},6.5,18,-28,215,{cells}\n"
-  var chosen = guess_layout(column_names(text))
-  chosen.choose_engines(column_names(text), List.filled_by(names.size, it => it + 5))
+  var chosen = guessed(text)
+  chosen.choose_engines(titles_in(text), List.filled_by(names.size, it => it + 5))
   states = switches.map(it => it.state)
   real: Engine = if states.has(:on) { :on } else if states.has(:unknown) { :unknown } else { :off }
   expect read_columns(text, chosen).readings.map(it => it.engine) == [real]
@@ -605,9 +609,25 @@ test "an engine is read as it really was, whichever way its column asks" (
   expect log.words.any((_, words) => words.any(it => it.says == :on)) == (real == :on)
 }
 
+// The title and the unit of the wind's column, given its name and the cell below that.
+fn wind_column(name: Str, below: Str) -> (Text, Text) {
+  taken = read("time,bsp,{name},awa,hdg\nUTC,kn,{below},deg,deg").instrument_columns[1]
+  (taken.title, taken.unit.label())
+}
+
+test wind_column {
+  "aws", " m/s "     => ("aws (m/s)", "m/s")
+  "aws", "ft/s"      => ("aws", "knots")
+  "AWS (mph)", "m/s" => ("AWS (mph) (m/s)", "mph")
+  "awskmh", ""       => ("awskmh", "km/h")
+  "awskmh", "m/s"    => ("awskmh (m/s)", "m/s")
+  "awsms", "ft/s"    => ("awsms", "m/s")
+  "awsms", "windkn"  => ("awsms (windkn)", "knots")
+}
+
 test "a remark, a row or a header under the names isn't taken for their units" {
   second = each("# wind, m/s", "1781258400,6.5,18,-28,215,0,m/s", "time,ms,bsp,aws,awa,hdg,rpm")
-  expect column_names("time,bsp,aws,awa,hdg,rpm,note\n{second}").join(",")
+  expect titles_in("time,bsp,aws,awa,hdg,rpm,note\n{second}").join(",")
     == "time,bsp,aws,awa,hdg,rpm,note"
 }
 

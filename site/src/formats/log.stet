@@ -1,4 +1,6 @@
 // What was read from one log, whatever its format.
+import ./field { Field }
+import ./values { AngleUnit, Unit }
 import ../rules/glimpses { Glimpse }
 import ../rules/sources { Source }
 import ../rules/stints { Stints, Word, stints_between }
@@ -7,8 +9,17 @@ import ../rules/units { Time }
 
 pub data Problem { line: Int, reason: Text }
 
+pub type ColumnUnit = speed(Unit) | angle(AngleUnit)
+
+pub fn ColumnUnit.label(self) -> Str {
+  match self {
+    :speed(unit) => unit.label
+    :angle(unit) => unit.name
+  }
+}
+
 // A column of a CSV log that an instrument was read from.
-pub data Taken { instrument: Text, column: Text, unit: Text }
+pub data Taken { field: Field, title: Text, unit: ColumnUnit }
 
 // The first four are for the pipeline, and `Source` explains them. Here, `words` goes by each
 // engine's name. The rest are for the log's card, where the columns are a CSV log's, under any of

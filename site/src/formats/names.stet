@@ -1,5 +1,5 @@
 // What a column's name says about it.
-import ./values { Unit }
+import ./values { AngleUnit, Unit }
 
 // These say which engine a column is about, or that it's the engine's state.
 const engine_qualifiers =
@@ -43,8 +43,9 @@ pub fn bare_name(name: Str) -> Text {
   bare
 }
 
-pub fn unit_in(name: Str) -> Unit? {
-  words = words_in(name)
+// The speed's unit that a column's name states, or the cell `below` it in a row of units.
+pub fn unit_in(name: Str, below: Str = "") -> Unit? {
+  words = words_in(name) + words_in(below)
   for from in 0..words.size {
     for to in from + 1..=min(from + most_words_in_a_unit, words.size) {
       letters = words[from..to].join("")
@@ -54,18 +55,20 @@ pub fn unit_in(name: Str) -> Unit? {
     }
   }
 
-  // A short sign may be run together with the rest of the name.
-  lower = name.lower_ascii()
+  // A short sign may be run together with the rest. Many words have "ms", so that only counts at
+  // the end of a name that has no unit below it.
+  lower = "{name} {below}".lower_ascii()
+  ends_with_ms = below.is_empty() and name.lower_ascii().ends_with("ms")
   if lower.contains("km") or lower.contains("kph") { return :kilometers_an_hour }
   if lower.contains("mph") { return :miles_an_hour }
-  if lower.contains("m/s") or lower.contains("mps") or lower.ends_with("ms") {
-    return :meters_a_second
-  }
-
+  if lower.contains("m/s") or lower.contains("mps") or ends_with_ms { return :meters_a_second }
   if lower.contains("kn") or lower.contains("kt") { :knots } else { none }
 }
 
-pub fn is_in_radians(name: Str) -> Bool { words_in(name).any(it => is_among(it, radian_spellings)) }
+pub fn angle_unit_in(name: Str, below: Str = "") -> AngleUnit {
+  words = words_in(name) + words_in(below)
+  if words.any(it => is_among(it, radian_spellings)) { :radians } else { :degrees }
+}
 
 // "PortEngine_2" becomes "port" and "engine".
 fn words_in(name: Str) -> List<Text> {
@@ -128,18 +131,9 @@ pub fn is_a_unit(cell: Str) -> Bool {
 // Such a row has the units of two speeds and two angles, though one of them may be strange.
 pub fn is_row_of_units(cells: [Text]) -> Bool { cells.count(it => is_a_unit(it)) >= 3 }
 
-// Only the units that matter are added, so an engine's name is the same with or without them.
-pub fn with_units(names: [Text], units: [Text]) -> List<Text> {
-  List.filled_by(names.size, column => match units.get(column) {
-    some(unit) if unit_in(unit) is not none or is_in_radians(unit) =>
-      "{names[column]} ({unit.trim()})"
-    else => names[column]
-  })
-}
-
 expect is_row_of_units(["UTC", "m/s", "°", "[°T]"])
 expect not is_row_of_units(["time", "AWA (°)", "TWA (°)", "HDG (°)", "BSP (kn)"])
-expect is_in_radians("awa_rad") and not is_in_radians("Kurs (Grad)")
+expect angle_unit_in("awa_rad") == :radians and angle_unit_in("Kurs (Grad)") == :degrees
 
 test names_an_engine {
   "rpm"               => true

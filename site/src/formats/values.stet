@@ -3,12 +3,15 @@ import time
 import ../rules/track { Engine }
 import ../rules/units { Angle, Bearing, Speed, Time, angle_of, bearing_of }
 
+// A speed's unit.
 pub table Unit       | label: Str | in_knots: F64 {
   knots              | "knots"    | 1.0
   meters_a_second    | "m/s"      | 3600.0 / 1852.0
   kilometers_an_hour | "km/h"     | 1000.0 / 1852.0
   miles_an_hour      | "mph"      | 1609.344 / 1852.0
 }
+
+pub type AngleUnit = degrees | radians
 
 // Drops a byte-order mark, and ends every line in the same way.
 pub fn tidy(text: Str) -> Text {
@@ -32,17 +35,17 @@ pub fn read_speed(text: Str, unit: Unit = :knots) -> Speed? {
 }
 
 // Some loggers go from -180 to 180, and others from 0 to 360.
-pub fn read_angle(text: Str, is_in_radians: Bool = false) -> Angle? {
-  angle_of(try read_tenths(text, -1800, is_in_radians))
+pub fn read_angle(text: Str, unit: AngleUnit = :degrees) -> Angle? {
+  angle_of(try read_tenths(text, -1800, unit))
 }
 
-pub fn read_bearing(text: Str, is_in_radians: Bool = false) -> Bearing? {
-  bearing_of(try read_tenths(text, 0, is_in_radians))
+pub fn read_bearing(text: Str, unit: AngleUnit = :degrees) -> Bearing? {
+  bearing_of(try read_tenths(text, 0, unit))
 }
 
-fn read_tenths(text: Str, least: i16, is_in_radians: Bool) -> i32? {
+fn read_tenths(text: Str, least: i16, unit: AngleUnit) -> i32? {
   number = try read_number(text)
-  degrees = if is_in_radians { number.to_degrees() } else { number }
+  degrees = if unit == :radians { number.to_degrees() } else { number }
   tenths = try (degrees * 10.0).round().to_int()
   if least <= tenths <= 3600 { i32(tenths) } else { none }
 }

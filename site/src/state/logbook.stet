@@ -4,7 +4,9 @@ import json { Json }
 import page
 import storage
 import widgets/toasts
-import ../formats/columns { Layout, column_names, guess_layout, names_in_a_header, read_columns }
+import ../formats/columns { read_columns }
+import ../formats/headers { Header, first_header, names_in_a_header }
+import ../formats/layout { Layout, guess_layout }
 import ../formats/log { Log }
 import ../formats/nmea { is_nmea, read_nmea }
 import ../rules/sources { Source }
@@ -14,15 +16,15 @@ pub data Entry { key id: Text, name: Text, layout: Layout, is_engine_off: Bool =
 data Shelf { entries: List<Entry> = [] }
 Shelf is Json { is_saved = true }
 
-// `layout` is the one that the log was read with. NMEA has no names for columns.
-pub data Contents { layout: Layout, names: List<Text>?, log: Log }
+// `layout` is the one that the log was read with. `header` is its first, and NMEA has none.
+pub data Contents { layout: Layout, header: Header?, log: Log }
 
 fn Contents.new(text: Str, layout: Layout) -> Contents {
   if is_nmea(text) {
-    return Contents { layout, names: none, log: read_nmea(text) }
+    return Contents { layout, header: none, log: read_nmea(text) }
   }
 
-  Contents { layout, names: column_names(text), log: read_columns(text, layout) }
+  Contents { layout, header: first_header(text), log: read_columns(text, layout) }
 }
 
 live shelf = storage.slot("logs", Shelf {})
@@ -77,7 +79,7 @@ fn fetch_text(id: Str) {
 
 // Whether some text is worth adding, though its columns may still have to be chosen.
 pub fn looks_like_a_log(text: Str) -> Bool {
-  is_nmea(text) or column_names(text).size >= names_in_a_header
+  is_nmea(text) or first_header(text).names.size >= names_in_a_header
 }
 
 pub data NewLog { name: Text, text: Text }
@@ -102,7 +104,7 @@ fn store(log: NewLog) -> Entry {
     )
   }
 
-  Entry { id, name: log.name, layout: guess_layout(column_names(log.text)) }
+  Entry { id, name: log.name, layout: guess_layout(first_header(log.text)) }
 }
 
 pub action remove(id: Text) {

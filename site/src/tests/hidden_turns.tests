@@ -4,7 +4,9 @@ import ./fixtures {
   fetch, go_to, header, kept_speeds, open_saved, reach_sentences, rmc, rows_of, ten_o_clock,
   verdicts,
 }
-import ../formats/columns { column_names, guess_layout, read_columns }
+import ../formats/columns { read_columns }
+import ../formats/headers { first_header }
+import ../formats/layout { guess_layout }
 import ../formats/log { Log }
 import ../formats/nmea { read_nmea }
 import ../rules/damping { damp }
@@ -121,7 +123,7 @@ fn expect_maneuvers(logs: [Log], seconds: [Int], shown: [Shown], limits: Limits,
 }
 
 fn read_csv(rows: Str) -> Log {
-  read_columns(header + rows, guess_layout(column_names(header)))
+  read_columns(header + rows, guess_layout(first_header(header)))
 }
 
 type RowFlaw =

@@ -1,6 +1,8 @@
 // Follows generated reports of two engines from a log's text to the verdicts.
 import ./fixtures { reach_sentences, rmc, ten_o_clock }
-import ../formats/columns { column_names, guess_layout, read_columns }
+import ../formats/columns { read_columns }
+import ../formats/headers { first_header }
+import ../formats/layout { guess_layout }
 import ../formats/log { Log }
 import ../formats/nmea { read_nmea }
 import ../rules/grid { Grid }
@@ -62,7 +64,7 @@ fn log_of(format: Format, instruments: [Int], reports: [(Int, Report)]) -> Log {
 
   text = lines.sorted_by(it => it.0).map(it => it.1).join("")
   match format {
-    :csv => read_columns(header + text, guess_layout(column_names(header)))
+    :csv => read_columns(header + text, guess_layout(first_header(header)))
     :nmea => read_nmea(text)
   }
 }

@@ -2,7 +2,9 @@
 import icons { Icon }
 import widgets/combobox
 import widgets/dialog
-import ../formats/columns { Field, Layout, instruments }
+import ../formats/field { Field, instruments }
+import ../formats/headers { Header }
+import ../formats/layout { Layout }
 import ../formats/log { Log, Taken }
 import ../formats/names { asks_if_off }
 import ../formats/values { Unit }
@@ -53,15 +55,15 @@ pub view LogCard(entry: Entry) {
       </button>
     </header>
     if logbook.contents.get(entry.id) is some(contents) {
-      if contents.names is not none {
+      if contents.header is not none {
         <Instruments columns={contents.log.instrument_columns}/>
         <EnginesHeard names={contents.log.engine_columns}/>
       }
       <EngineQuestion entry={entry} log={contents.log}/>
-      if contents.names is none or entry.layout.missing().is_empty() {
+      if contents.header is none or entry.layout.missing().is_empty() {
         <Problems log={contents.log}/>
       }
-      if contents.names is some(names) { <Columns entry={entry} names={names}/> }
+      if contents.header is some(header) { <Columns entry={entry} header={header}/> }
     }
   </li>
 }
@@ -70,10 +72,10 @@ pub view LogCard(entry: Entry) {
 view Instruments(columns: [Taken]) {
   <dl class="instruments">
     for field in instruments {
-      taken = columns.filter(it => it.instrument == field.label)
+      taken = columns.filter(it => it.field == field)
       <div>
         <dt>{field.label}</dt>
-        for at, it in taken key at { <dd><b>{it.column}</b> ", in {it.unit}"</dd> }
+        for at, it in taken key at { <dd><b>{it.title}</b> ", in {it.unit.label()}"</dd> }
         if taken.is_empty() { <dd>"No column"</dd> }
       </div>
     }
@@ -136,8 +138,9 @@ view Problems(log: Log) {
   }
 }
 
-view Columns(entry: Entry, names: [Text]) {
+view Columns(entry: Entry, header: Header) {
   var starts_open = not entry.layout.missing().is_empty()
+  live titles = header.titles()
 
   fn change(change_layout: pure fn(edit Layout)) {
     logbook.revise(entry.id, it => change_layout(edit it.layout))
@@ -156,10 +159,10 @@ view Columns(entry: Entry, names: [Text]) {
           {field.label}
           <select
             value={entry.layout.columns.get(field)}
-            on.change={change(it => it.choose_among(names, field, value))}
+            on.change={change(it => it.choose_among(header, field, value))}
           >
             <option value="">"None"</option>
-            for column, name in names key column { <option value={column}>{name}</option> }
+            for column, title in @titles key column { <option value={column}>{title}</option> }
           </select>
         </label>
       }
@@ -175,17 +178,17 @@ view Columns(entry: Entry, names: [Text]) {
       />
     </div>
     <EngineChoice
-      names={names}
-      engines={entry.layout.engines_among(names)}
-      on.choose={change(it => it.choose_engines(names, value))}
+      titles={@titles}
+      engines={entry.layout.engines_among(@titles)}
+      on.choose={change(it => it.choose_engines(header.titles(), value))}
     />
   </details>
 }
 
-view EngineChoice(names: [Text], engines: [Size], on.choose: List<Size>) {
+view EngineChoice(titles: [Text], engines: [Size], on.choose: List<Size>) {
   var search = ""
   live options =
-    List.filled_by(names.size, it => combobox.Option { value: "{it}", label: names[it] })
+    List.filled_by(titles.size, it => combobox.Option { value: "{it}", label: titles[it] })
 
   <div class="engines">
     <span>"Engines"</span>

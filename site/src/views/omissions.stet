@@ -34,9 +34,9 @@ view UnusedLog(entry: Entry) {
 // A log keeps the units that it was saved with, and an earlier release may have missed its own.
 view UnusedUnits(entry: Entry) {
   contents = logbook.contents.get(entry.id) else return
-  names = contents.names else return
+  header = contents.header else return
 
-  for it in entry.layout.mismatches(names) key it.field {
+  for it in entry.layout.mismatches(header) key it.field {
     <Omission>
       "{entry.name} gives its {it.field.label.lower_ascii()} in {it.stated.label}, but it's read in {it.chosen.label}. Columns and units, under Log, can change that."
     </Omission>
