@@ -1,16 +1,10 @@
-fn judged(time: u32, boat_speed: u16, verdict: Verdict, heading: u16 = 0) -> Judged {
-  sample = Sample {
-    time,
-    engine: :off,
-    heading: bearing_of(heading),
-    boat_speed,
-    apparent_speed: 0,
-    apparent_angle: 0,
-    true_speed: 0,
-    true_angle: 0,
-  }
+import ../rules/helpers { sample_in }
 
-  Judged { sample, verdict }
+fn judged(time: u32, boat_speed: u16, verdict: Verdict, heading: u16 = 0) -> Judged {
+  Judged {
+    sample: Sample { ..sample_in(0, 0), time, boat_speed, heading: bearing_of(heading) },
+    verdict,
+  }
 }
 
 fn four() -> List<Judged> {

@@ -3,12 +3,11 @@ import ./layout { guess_layout }
 import ./log { Problem }
 import ../rules/sources { merge }
 import ../rules/track { Engine }
+import ../tests/fixtures { read_csv }
 
 fn guessed(text: Str) -> Layout { guess_layout(first_header(text)) }
 
 fn titles_in(text: Str) -> List<Text> { first_header(text).titles() }
-
-fn read(text: Str) -> Log { read_columns(text, guessed(text)) }
 
 const usual = Reading {
   time: 1_781_258_400,
@@ -27,7 +26,7 @@ test "the same reading is found in each logger's dialect" {
     "\"timestamp\"\tboat_speed_kmh\taws_kts\tawa_deg\thdt\tmotor\n1781258400\t12.04\t18\t-28\t215\tno",
   ]
   for text in dialects {
-    expect read(text).readings == [usual] and read(text).skipped == 0
+    expect read_csv(text).readings == [usual] and read_csv(text).skipped == 0
   }
 }
 
@@ -39,7 +38,7 @@ test "speed over the ground and true wind aren't mistaken for what's needed" {
 }
 
 test "a bad line is skipped and named, and costs no other" {
-  log = read("""
+  log = read_csv("""
     time,bsp,aws,awa,hdg
     1781258400,6.5,655.35,-28,215
     1781258401,"6.5,18,-28,215
@@ -56,7 +55,7 @@ test "a bad line is skipped and named, and costs no other" {
 }
 
 test "the engine is heard even on a line that has nothing else" {
-  log = read("""
+  log = read_csv("""
     time,bsp,aws,awa,hdg,rpm
     1781258400,6.5,18,-28,215,
     1781258401,,,,,1800
@@ -67,7 +66,7 @@ test "the engine is heard even on a line that has nothing else" {
 }
 
 test "either of two engines counts, and both have to be off" {
-  log = read("""
+  log = read_csv("""
     time,bsp,aws,awa,hdg,Port RPM,Stbd RPM
     1781258400,6.5,18,-28,215,0,0
     1781258401,6.5,18,-28,215,0,1800
@@ -89,7 +88,7 @@ test engines_guessed {
 }
 
 test "a second day may have its columns in another order" {
-  log = read("""
+  log = read_csv("""
     time,bsp,aws,awa,hdg,rpm
     1781258400,6.5,18,-28,215,0
     time,rpm,aws,bsp,awa,hdg
@@ -152,7 +151,7 @@ test "a second header is known by the names that were chosen, though none can be
 
 test "a row of units isn't taken for a second header" {
   units = each("UTC,kn,kn,deg,deg,rpm,rpm", "hh:mm:ss,[Kts],knots,°,°M,1/min,revs")
-  log = read("""
+  log = read_csv("""
     time,bsp,aws,awa,hdg,Port RPM,Stbd RPM
     {units}
     1781258400,6.5,18,-28,215,0,0
@@ -161,7 +160,7 @@ test "a row of units isn't taken for a second header" {
 }
 
 test "a stray quote doesn't hide the engine" {
-  log = read("""
+  log = read_csv("""
     time,bsp,aws,awa,hdg,rpm
     1781258400,6.5,18,-28,215,0
     1781258401,"6.5,18,-28,215,1800
@@ -253,7 +252,7 @@ test "the engine is read as a plain model reads it, whatever is wrong with a row
     }
   }
 
-  log = read(text_of(rows, dialect))
+  log = read_csv(text_of(rows, dialect))
   expect log.readings == readings
   expect log.motoring == motoring
   expect log.skipped == rows.size - readings.size
@@ -315,7 +314,7 @@ test "motoring isn't read by the columns of an earlier day" {
     "# Zeit,Fahrt,Wind,Winkel,Kurs,Lage,Diesel",
     "\"time,bsp,aws,awa,hdg,heel,rpm",
   )
-  log = read("""
+  log = read_csv("""
     time,bsp,aws,awa,hdg,rpm,heel
     1781258400,6.5,18,-28,215,0,20
     {header}
@@ -326,7 +325,7 @@ test "motoring isn't read by the columns of an earlier day" {
 }
 
 test "a comma in a note doesn't move another value into the engine's column" {
-  log = read("""
+  log = read_csv("""
     time,bsp,aws,awa,hdg,note,heel,rpm
     1781258400,6.5,18,-28,215,no wind, motoring,0,1800
     """)
@@ -334,7 +333,7 @@ test "a comma in a note doesn't move another value into the engine's column" {
 }
 
 test "a comment that lists some of the columns isn't a header" {
-  log = read("""
+  log = read_csv("""
     time,bsp,aws,awa,hdg,rpm
     # Checked today: date, time, heading, engine
     1781258400,6.5,18,-28,215,0
@@ -343,11 +342,11 @@ test "a comment that lists some of the columns isn't a header" {
 }
 
 test "a separator at the end of a row isn't another value" {
-  expect read("time,bsp,aws,awa,hdg,rpm\n1781258400,6.5,18,-28,215,0,\n").readings == [usual]
+  expect read_csv("time,bsp,aws,awa,hdg,rpm\n1781258400,6.5,18,-28,215,0,\n").readings == [usual]
 }
 
 test "a second day may have another separator" {
-  log = read("""
+  log = read_csv("""
     time,bsp,aws,awa,hdg,rpm
     1781258400,6.5,18,-28,215,0
     time;bsp;aws;awa;hdg;rpm
@@ -390,7 +389,7 @@ fn LaterDay.text(self) -> Text {
 
 // A wrong column would give another value, since no two of a row's are alike.
 test "a row is read by its own header, or else counted as unread" (days: List<LaterDay>) {
-  log = read("time,note,bsp,aws,awa,hdg,rpm\n" + days.map(it => it.text()).join(""))
+  log = read_csv("time,note,bsp,aws,awa,hdg,rpm\n" + days.map(it => it.text()).join(""))
   readable =
     days.filter(it => it.heading != :foreign).sum(day => day.entries.count(it => it == :sound))
   expect log.readings.all(it => it == Reading { ..usual, engine: it.engine })
@@ -406,7 +405,7 @@ test "a unit that the log states is used" {
     "time,bsp,aws,awa,hdg,rpm\nUTC,kn,m/s,deg,deg,rpm\n1781258400,6.5,9.26,-28,215,0",
     "time,bsp,aws,awa,hdg (rad),rpm\n1781258400,6.5,18,-28,3.7525,0",
   )
-  expect read(text).readings == [usual]
+  expect read_csv(text).readings == [usual]
 }
 
 // `per_knot` is how many of the unit make a knot.
@@ -472,7 +471,7 @@ fn DayInUnits.text(self, first: DayInUnits) -> Text {
 }
 
 test "each day's values are read in the units that it states" (days: List<DayInUnits>) {
-  log = read(days.map(it => it.text(days[0])).join(""))
+  log = read_csv(days.map(it => it.text(days[0])).join(""))
   expect log.readings == days.map(_ => usual) and log.skipped == 0
 }
 
@@ -480,7 +479,7 @@ test "each day's values are read in the units that it states" (days: List<DayInU
 // digits.
 fn seconds_running(engine_names: Str, rows: List<Text>) -> (Int, Int)? {
   lines = rows.map(it => "1781258{it}\n").join("")
-  stints = merge([read("time,bsp,aws,awa,hdg,{engine_names}\n{lines}").source(true)]).stints
+  stints = merge([read_csv("time,bsp,aws,awa,hdg,{engine_names}\n{lines}").source(true)]).stints
   seconds = List
     .filled_by(1000, it => it)
     .filter(it => { stints.meet(1_781_258_000 + it, 1_781_258_000 + it) })
@@ -611,7 +610,7 @@ test "an engine is read as it really was, whichever way its column asks" (
 
 // The title and the unit of the wind's column, given its name and the cell below that.
 fn wind_column(name: Str, below: Str) -> (Text, Text) {
-  taken = read("time,bsp,{name},awa,hdg\nUTC,kn,{below},deg,deg").instrument_columns[1]
+  taken = read_csv("time,bsp,{name},awa,hdg\nUTC,kn,{below},deg,deg").instrument_columns[1]
   (taken.title, taken.unit.label())
 }
 
@@ -632,7 +631,7 @@ test "a remark, a row or a header under the names isn't taken for their units" {
 }
 
 test "a row of units that isn't used is listed" {
-  log = read(
+  log = read_csv(
     "time,bsp,aws,awa,hdg,rpm\n# Friday\nUTC,kn,m/s,deg,deg,rpm\n1781258400,6.5,18,-28,215,0"
   )
   expect log.readings == [usual]

@@ -3,6 +3,7 @@
 import ./polar_file { read_polar }
 import ./values { read_time }
 import ../rules/course { BeatAngle, RunAngle }
+import ../rules/helpers { judged_in, sample_in }
 import ../rules/grid { Axis }
 import ../rules/sieve { Verdict }
 import ../rules/wind { Sample }
@@ -33,18 +34,9 @@ fn Shot.verdict(self) -> Verdict { @fault else :kept }
 fn Case.judged(self) -> List<Judged> {
   List.filled_by(@shots.size, at => {
     shot = @shots[at]
-    sample = Sample {
-      time: at,
-      engine: :off,
-      heading: 0,
-      boat_speed: shot.speed,
-      apparent_speed: 0,
-      apparent_angle: 0,
-      true_speed: winds[shot.column] - 7,
-      true_angle: (angles[shot.row] + 13) * if shot.is_port { -1 } else { 1 },
-    }
-
-    Judged { sample, verdict: shot.verdict() }
+    angle = (angles[shot.row] + 13) * if shot.is_port { -1 } else { 1 }
+    sample = sample_in(winds[shot.column] - 7, angle, boat_speed: shot.speed)
+    Judged { sample: Sample { ..sample, time: at }, verdict: shot.verdict() }
   })
 }
 
@@ -181,18 +173,7 @@ fn expect_round_trip(table: Grid, filled: [Filled]) {
     in_column = table.angles_in(column)
     (wind, angle) = (table.winds.marks[column], in_column[cell.row % in_column.size])
     if cell.is_measured {
-      sample = Sample {
-        time: all.size,
-        engine: :off,
-        heading: 0,
-        boat_speed: cell.speed,
-        apparent_speed: 0,
-        apparent_angle: 0,
-        true_speed: wind,
-        true_angle: angle,
-      }
-
-      all.push(Judged { sample, verdict: :kept })
+      all.push(judged_in(wind, angle, boat_speed: cell.speed))
     } else {
       old_polar.push(OldTarget { wind, angle, speed: cell.speed })
     }

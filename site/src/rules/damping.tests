@@ -1,3 +1,4 @@
+import ./helpers { judge_all, reach }
 import ./grid { Grid }
 import ./stints { Stint, Stints }
 import ./sieve { Judged, Verdict, sift }
@@ -5,29 +6,13 @@ import ./track { Reading, Track }
 import ./units { Angle, Speed }
 import ./wind { Calibration, Percent }
 
-// Five minutes of beam reach in 8 knots, with one reading a second.
-fn reach() -> List<Reading> {
-  List.filled_by(300, second => Reading {
-    time: second,
-    boat_speed: 600,
-    wind_speed: 1000,
-    wind_angle: 531,
-    heading: 900,
-    engine: :off,
-  })
-}
-
-fn judge_all(track: Track, limits: Limits, struck: [Spell]) -> List<Judged> {
-  sift(damp(Passage(track, Calibration {}), limits, struck), limits, struck, Grid.usual())
-}
-
 // A boat that's barely moving in so much wind feels the true wind's angle.
 fn damped_angles(angles: [Angle], seconds: DampingSeconds) -> List<Int> {
   readings = List.filled_by(angles.size, at => {
     Reading { ..reach()[at], boat_speed: 50, wind_speed: 99_000, wind_angle: angles[at] }
   })
 
-  judge_all(Track(readings), Limits { damping_seconds: seconds }, [])
+  judge_all(Track(readings), limits: Limits { damping_seconds: seconds })
     .map(it => Int(it.sample.true_angle))
 }
 
@@ -59,19 +44,19 @@ test "no kept reading is the faster for motoring, a turn or a tow" {
 
   burst = with_a_burst(it => it)
   for all in [
-    judge_all(Track(with_a_burst(it => Reading { ..it, engine: :on })), limits, []),
-    judge_all(Track(with_a_burst(it => Reading { ..it, engine: :unknown })), limits, []),
-    judge_all(Track(burst, stints: Stints([Stint { from: 140, until: 161 }])), limits, []),
-    judge_all(Track(with_a_burst(it => Reading { ..it, heading: 1300 })), limits, []),
-    judge_all(Track(with_a_burst(it => Reading { ..it, wind_angle: -531 })), limits, []),
-    judge_all(Track(burst), limits, [Spell { from: 125, to: 175 }]),
+    judge_all(Track(with_a_burst(it => Reading { ..it, engine: :on })), limits: limits),
+    judge_all(Track(with_a_burst(it => Reading { ..it, engine: :unknown })), limits: limits),
+    judge_all(Track(burst, stints: Stints([Stint { from: 140, until: 161 }])), limits: limits),
+    judge_all(Track(with_a_burst(it => Reading { ..it, heading: 390 })), limits: limits),
+    judge_all(Track(with_a_burst(it => Reading { ..it, wind_angle: -531 })), limits: limits),
+    judge_all(Track(burst), limits: limits, struck: [Spell { from: 125, to: 175 }]),
   ] {
     kept = all.filter(it => it.verdict == :kept)
     expect kept.size == 217 and kept.all(it => it.sample.boat_speed == 600)
   }
 
   // With no such reason, the burst is in the means.
-  expect judge_all(Track(burst), limits, [])[140 - seconds].sample.boat_speed > 600
+  expect judge_all(Track(burst), limits: limits)[140 - seconds].sample.boat_speed > 600
 }
 
 fn is_left_alone_by_model(undamped: [Judged], own: Sample) -> Bool {
@@ -184,11 +169,10 @@ test "a sensor's failures change no reading that a table could keep, and cost on
   }
 
   calibration = Calibration { boat_percent }
-  usable = sift(Passage(Track(reach()), calibration), limits, [], Grid.usual())
-  damped = damp(Passage(Track(readings), calibration), limits, [])
-  for second, judged in sift(damped, limits, [], Grid.usual()) {
+  unfailed = sift(Passage(Track(reach()), calibration), limits, [], Grid.usual())
+  for second, judged in judge_all(Track(readings), limits: limits, calibration: calibration) {
     if judged.verdict is :kept | :off_table or failures.all(it => (it.0 - second).abs() > 15) {
-      expect judged == usable[second]
+      expect judged == unfailed[second]
     }
   }
 }

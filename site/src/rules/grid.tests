@@ -1,4 +1,5 @@
 import ./course { BeatAngle, RunAngle }
+import ./helpers { sample_in }
 import ./units { Angle, Speed }
 
 fn column_for(value: Mark) -> Size? {
@@ -24,19 +25,6 @@ test "an axis sorts its marks, drops repeats, and needs two" {
   expect Axis.of(List.filled_by(60, i => Mark(i))) is not none
 }
 
-pub fn sample_at(true_speed: Speed, true_angle: Angle) -> Sample {
-  Sample {
-    time: 0,
-    engine: :off,
-    heading: 0,
-    boat_speed: 600,
-    apparent_speed: 0,
-    apparent_angle: 0,
-    true_speed,
-    true_angle,
-  }
-}
-
 // A table for 8 and 10 knots, in which only 8 may have angles of its own.
 pub fn grid_with(rows: [Mark], beat: BeatAngle?, run: RunAngle?) -> Grid {
   var own = OwnAngles {}
@@ -50,7 +38,7 @@ pub fn grid_with(rows: [Mark], beat: BeatAngle?, run: RunAngle?) -> Grid {
 }
 
 fn cell_for(wind: Speed, angle: Angle) -> Mark? {
-  grid_with([520, 600, 1350, 1500], 400, 1600).place_of(sample_at(wind, angle))?.angle
+  grid_with([520, 600, 1350, 1500], 400, 1600).place_of(sample_in(wind, angle))?.angle
 }
 
 test cell_for {
@@ -87,7 +75,7 @@ test "every angle goes where a plain model puts it, which is within that cell's 
       and (sailed < last + (last - rows[rows.size - 2]) / 2.0
         or own.any(it => sailed <= it + 100.0))
     nearest = (rows + own).min_by(it => (it - sailed - 0.01).abs())
-    found = grid.place_of(sample_at(800, angle))
+    found = grid.place_of(sample_in(800, angle))
     expect found.map(it => F64(it.angle)) == if is_reached { nearest } else { none }
     if found is some(place) {
       (floor, ceiling) = grid.twice_edges(place)

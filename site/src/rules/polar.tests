@@ -1,27 +1,6 @@
+import ./helpers { judged_in }
 import ./grid { Axis }
-import ./sieve { Judged, Verdict }
-import ./units { Angle }
 import ./vmg { best_of }
-
-fn judged(
-  true_speed: Speed,
-  true_angle: Angle,
-  boat_speed: Speed,
-  verdict: Verdict = :kept,
-) -> Judged {
-  sample = Sample {
-    time: 0,
-    engine: :off,
-    heading: 0,
-    boat_speed,
-    apparent_speed: 0,
-    apparent_angle: 0,
-    true_speed,
-    true_angle,
-  }
-
-  Judged { sample, verdict }
-}
 
 fn small_polar(method: Method) -> Polar {
   grid = Grid {
@@ -30,12 +9,12 @@ fn small_polar(method: Method) -> Polar {
   }
 
   all = [
-    judged(790, 440, 500),
-    judged(810, 460, 540),
-    judged(999, -674, 480),
-    judged(800, -450, 520),
-    judged(800, 450, 990, verdict: :engine),
-    judged(1000, 675, 800),
+    judged_in(790, 440, boat_speed: 500),
+    judged_in(810, 460, boat_speed: 540),
+    judged_in(999, -674, boat_speed: 480),
+    judged_in(800, -450, boat_speed: 520),
+    judged_in(800, 450, boat_speed: 990, verdict: :engine),
+    judged_in(1000, 675, boat_speed: 800),
   ]
   old_polar = [
     OldTarget { wind: 800, angle: 450, speed: 510 },

@@ -1,21 +1,7 @@
 import ./course { BeatAngle, RunAngle }
+import ./helpers { judged_in }
 import ./sieve { Verdict }
-import ./units { Angle, Speed }
-
-fn judged(true_angle: Angle, true_speed: Speed = 800, verdict: Verdict = :kept) -> Judged {
-  sample = Sample {
-    time: 0,
-    engine: :off,
-    heading: 0,
-    boat_speed: 600,
-    apparent_speed: 0,
-    apparent_angle: 0,
-    true_speed,
-    true_angle,
-  }
-
-  Judged { sample, verdict }
-}
+import ./units { Angle }
 
 fn small_grid() -> Grid {
   Grid {
@@ -25,7 +11,7 @@ fn small_grid() -> Grid {
 }
 
 fn beat_from(angles: [Angle], least_readings: u8) -> Mark? {
-  sailed_angles(angles.map(it => judged(it)), small_grid(), Method { least_readings })
+  sailed_angles(angles.map(it => judged_in(800, it)), small_grid(), Method { least_readings })
     .get(800, :beat)
 }
 
@@ -86,9 +72,9 @@ test "the angles move as a plain model's do" (
   }
 
   all = shots.map(
-    it => judged(
+    it => judged_in(
+      [700, 899, 900, 1100][it.wind],
       it.angle() * if it.is_port { -1 } else { 1 },
-      true_speed: [700, 899, 900, 1100][it.wind],
       verdict: it.verdict(),
     )
   )

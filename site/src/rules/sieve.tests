@@ -1,23 +1,11 @@
+import ./helpers { judge_all, reach }
 import ./track { Reading, Track }
 import ./units { Speed }
 import ./wind { Calibration }
 
-// Five minutes of beam reach in 8 knots, with one reading a second.
-fn reach() -> List<Reading> {
-  List.filled_by(300, second => Reading {
-    time: second,
-    boat_speed: 600,
-    wind_speed: 1000,
-    wind_angle: 531,
-    heading: 3590,
-    engine: :off,
-  })
-}
-
 // The first and last second that got a verdict, and how many did.
 fn extent(readings: [Reading], verdict: Verdict, struck: List<Spell> = []) -> (Int, Int, Int)? {
-  judged = sift(Passage(Track(readings), Calibration {}), Limits {}, struck, Grid.usual())
-  found = judged.filter(it => it.verdict == verdict)
+  found = judge_all(Track(readings), struck: struck).filter(it => it.verdict == verdict)
   ((try found.first()).sample.time, (try found.last()).sample.time, found.size)
 }
 

@@ -1,5 +1,9 @@
 // Logs that are simple enough to work out by hand, and the steps that page tests share.
 import test_tabs { BrowserTab, css, open_blank_tab, open_tab, wait }
+import ../formats/columns { read_columns }
+import ../formats/headers { first_header }
+import ../formats/layout { guess_layout }
+import ../formats/log { Log }
 import ../show
 
 pub const header = "time,bsp,aws,awa,hdg,rpm\n"
@@ -60,6 +64,9 @@ pub fn rmc(at: Int) -> Text {
   clock = stamp[11..19].replace(":", "")
   "$GPRMC,{clock},A,,,,,,,{stamp[8..10]}{stamp[5..7]}{stamp[2..4]},,\n"
 }
+
+// Reads a log by the columns that the page would guess.
+pub fn read_csv(text: Str) -> Log { read_columns(text, guess_layout(first_header(text))) }
 
 pub fn go_to(tab: BrowserTab, stage: Str) { tab.click(css(".stages b", text: stage)) }
 

@@ -1,19 +1,15 @@
 // Maneuvers that only show on lines that give no reading.
 import test_tabs { BrowserTab }
 import ./fixtures {
-  fetch, go_to, header, kept_speeds, open_saved, reach_sentences, rmc, rows_of, ten_o_clock,
-  verdicts,
+  fetch, go_to, header, kept_speeds, open_saved, reach_sentences, read_csv, rmc, rows_of,
+  ten_o_clock, verdicts,
 }
-import ../formats/columns { read_columns }
-import ../formats/headers { first_header }
-import ../formats/layout { guess_layout }
 import ../formats/log { Log }
 import ../formats/nmea { read_nmea }
-import ../rules/damping { damp }
-import ../rules/grid { Grid }
-import ../rules/sieve { Judged, Limits, sift }
+import ../rules/helpers { judge_all }
+import ../rules/sieve { Limits }
 import ../rules/sources { merge }
-import ../rules/wind { Calibration, Passage, VaneOffset }
+import ../rules/wind { Calibration, VaneOffset }
 
 // The time and boat speed of each reading that got a verdict, from the file of readings.
 fn fates(tab: BrowserTab, verdict: Str) -> List<(Text, Text)> {
@@ -110,20 +106,12 @@ fn is_maneuver_by_model(all: [Shown], second: Int, limits: Limits, vane: Int) ->
   }))
 }
 
-fn judge_all(logs: [Log], limits: Limits, vane: VaneOffset) -> List<Judged> {
-  passage = Passage(merge(logs.map(it => it.source(true))), Calibration { vane })
-  sift(damp(passage, limits, []), limits, [], Grid.usual())
-}
-
 fn expect_maneuvers(logs: [Log], seconds: [Int], shown: [Shown], limits: Limits, vane: VaneOffset) {
-  all = judge_all(logs, limits, vane)
+  track = merge(logs.map(it => it.source(true)))
+  all = judge_all(track, limits: limits, calibration: Calibration { vane })
   expect all.map(it => it.sample.time - ten_o_clock) == seconds
   expect all.filter(it => it.verdict == :maneuver).map(it => it.sample.time - ten_o_clock)
     == seconds.filter(it => is_maneuver_by_model(shown, it, limits, vane))
-}
-
-fn read_csv(rows: Str) -> Log {
-  read_columns(header + rows, guess_layout(first_header(header)))
 }
 
 type RowFlaw =
@@ -177,7 +165,7 @@ test "a row's heading and wind angle count whatever else is wrong with it, if it
     [(good + rows).sorted_by(it => it.0)]
   }
 
-  logs = parts.map(part => read_csv(part.map(it => it.1).join("")))
+  logs = parts.map(part => read_csv(header + part.map(it => it.1).join("")))
   expect_maneuvers(logs, seconds, shown, limits, vane)
 }
 
@@ -238,6 +226,6 @@ test "a sentence counts in each window that reaches between the GPS's times, unl
 
 test "lines that give no reading fill no silence" {
   rows = rows_of(300, it => if 140 <= it < 155 { ",10,53.1,90,0" } else { "6,10,53.1,90,0" })
-  all = judge_all([read_csv(rows)], Limits {}, 0)
+  all = judge_all(merge([read_csv(header + rows).source(true)]))
   expect all.size == 285 and all.count(it => it.verdict == :gap) == 62 + 62
 }

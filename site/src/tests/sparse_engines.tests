@@ -1,14 +1,9 @@
 // Follows generated reports of two engines from a log's text to the verdicts.
-import ./fixtures { reach_sentences, rmc, ten_o_clock }
-import ../formats/columns { read_columns }
-import ../formats/headers { first_header }
-import ../formats/layout { guess_layout }
+import ./fixtures { reach_sentences, read_csv, rmc, ten_o_clock }
 import ../formats/log { Log }
 import ../formats/nmea { read_nmea }
-import ../rules/grid { Grid }
-import ../rules/sieve { Limits, sift }
+import ../rules/helpers { judge_all }
 import ../rules/sources { merge }
-import ../rules/wind { Calibration, Passage }
 
 table Pause     | seconds: Int {
   no_time       | 0
@@ -64,7 +59,7 @@ fn log_of(format: Format, instruments: [Int], reports: [(Int, Report)]) -> Log {
 
   text = lines.sorted_by(it => it.0).map(it => it.1).join("")
   match format {
-    :csv => read_columns(header + text, guess_layout(first_header(header)))
+    :csv => read_csv(header + text)
     :nmea => read_nmea(text)
   }
 }
@@ -103,10 +98,10 @@ test "an engine is on until its next word within ten minutes, and no longer" (
     [log_of(:csv, times, []), log_of(format, [], reports)]
   }
 
-  passage = Passage(merge(logs.map(it => it.source(is_vouched))), Calibration {})
+  all = judge_all(merge(logs.map(it => it.source(is_vouched))))
   stretches = stretches_in(reports)
-  expect passage.samples.size >= times.size - 1
-  for judged in sift(passage, Limits {}, [], Grid.usual()) {
+  expect all.size >= times.size - 1
+  for judged in all {
     (start, end) = (judged.sample.time - 45, judged.sample.time + 15)
     if stretches.any(((first, last)) => first <= end and start <= last) {
       expect judged.verdict == :engine
