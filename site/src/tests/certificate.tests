@@ -1,7 +1,7 @@
 // Beat and run angles that come from an old polar.
 import test_tabs { css }
 import ./fixtures {
-  go_to, open_certified, row_headings, row_text, steady, tally, the_beat, type_heading,
+  cell_counts, go_to, log_of, open_certified, row_headings, row_text, the_beat, type_heading,
   use_old_polar, warnings,
 }
 
@@ -27,7 +27,7 @@ test "a certificate gives each wind its own beat and run" {
     == "44° 4.80 old VMG 3.45 40° 6.00 238 VMG 4.60 38° 6.10 old VMG 4.81"
   expect row_text(tab, "last") == "142° 4.60 old VMG 3.62 146° 5.60 old VMG 4.64"
   expect tab.count(css(".matrix tr:last-child td:last-child .cell")) == 0
-  expect tally(tab) == [1, 16, 0] and warnings(tab).is_empty()
+  expect cell_counts(tab) == [1, 16, 0] and warnings(tab).is_empty()
 }
 
 test "as a grid it gives the same table, and a beat that makes less good is warned of" {
@@ -46,11 +46,11 @@ test "a beat reaches halfway to the next row, and 10° the other way" {
     ("13.1", "26.7", "Beat at 40° in 8 kn: 6.00 kn from 238 readings, 4.60 kn made good"),
     ("13.53", "17.2", "Beat at 40° in 8 kn: 6.00 kn from 238 readings, 4.60 kn made good"),
   )
-  expect open_certified(steady("6", wind_speed, wind_angle)).is_visible(cell)
+  expect open_certified(log_of(_ => "6,{wind_speed},{wind_angle},90,0")).is_visible(cell)
 }
 
 test "a reading that's 10.1° beyond the beat is off the table" {
-  tab = open_certified(steady("6", "13.5", "17.1"))
+  tab = open_certified(log_of(_ => "6,13.5,17.1,90,0"))
   go_to(tab, "Discard")
   expect tab.is_visible("Off the table: 238 (79%)")
 }

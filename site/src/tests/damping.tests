@@ -1,30 +1,18 @@
 // Logs from days with waves. Each is five minutes at a row a second, unless a test says otherwise.
 import test_tabs { BrowserTab, css, wait }
 import ./fixtures {
-  fetch, go_to, header, open_saved, paste_log, set_least_readings, ten_o_clock, use_old_polar,
+  fetch, go_to, log_of, open_saved, paste_log, set_damping, set_least_readings, strike_out,
+  use_old_polar, usual_row, verdicts,
 }
 
 with test_tabs
 
 // The boat speed, apparent wind speed and apparent wind angle take two values by turns.
-fn by_turns(first: Str, second: Str, seconds_apart: Int = 1) -> List<Text> {
-  List.filled_by(300, i => {
-    "{ten_o_clock + seconds_apart * i},{if i % 2 == 0 { first } else { second }},90,0\n"
-  })
+fn open_by_turns(first: Str, second: Str) -> BrowserTab {
+  open_saved([log_of(row => "{if row % 2 == 0 { first } else { second }},90,0")])
 }
 
-fn lumpy(seconds_apart: Int = 1) -> List<Text> {
-  by_turns("5.5,10,53.1", "6.5,10,53.1", seconds_apart: seconds_apart)
-}
-
-fn open_rows(rows: [Text]) -> BrowserTab { open_saved([header + rows.join("")]) }
-
-// Sets the damping, and returns the tally of verdicts.
-fn damp_by(tab: BrowserTab, seconds: Int) -> List<Text> {
-  go_to(tab, "Discard")
-  tab.type("Damping", "{seconds}")
-  tab.texts(css(".tally b")).map(it => it.cut_text(" (").0)
-}
+fn lumpy(row: Int) -> Text { "{if row % 2 == 0 { "5.5" } else { "6.5" }},10,53.1,90,0" }
 
 fn shows_target(tab: BrowserTab, label: Str) -> Bool {
   go_to(tab, "Targets")
@@ -41,31 +29,34 @@ fn kept_lines(tab: BrowserTab) -> List<Text> {
   counts.map((rest, count) => "{count} of {rest}")
 }
 
-const none_kept: List<Text> = ["Kept: 0", "Near a gap: 62", "Unsteady: 238"]
-const all_kept: List<Text> = ["Kept: 238", "Near a gap: 62"]
+const none_kept: List<Text> = ["Kept: 0 (0%)", "Near a gap: 62 (21%)", "Unsteady: 238 (79%)"]
+const all_kept: List<Text> = ["Kept: 238 (79%)", "Near a gap: 62 (21%)"]
 
 test "a shaken paddlewheel is unsteady until it's damped" {
-  tab = open_rows(lumpy())
-  expect damp_by(tab, 0) == none_kept
-  expect damp_by(tab, 1) == all_kept
+  tab = open_saved([log_of(lumpy)])
+  expect verdicts(tab) == none_kept
+  set_damping(tab, 1)
+  expect verdicts(tab) == all_kept
   expect kept_lines(tab)
     == ["119 of 8,90,starboard,6.17,8.01,91.1", "119 of 8,90,starboard,5.83,8.01,88.8"]
   expect shows_target(tab, "90° in 8 kn: 6.17 kn from 238 readings")
-  expect damp_by(tab, 5) == all_kept and shows_target(tab, "90° in 8 kn: 6.05 kn from 238 readings")
-  expect damp_by(tab, 30) == all_kept
-    and shows_target(tab, "90° in 8 kn: 6.01 kn from 238 readings")
+  set_damping(tab, 5)
+  expect verdicts(tab) == all_kept and shows_target(tab, "90° in 8 kn: 6.05 kn from 238 readings")
+  set_damping(tab, 30)
+  expect verdicts(tab) == all_kept and shows_target(tab, "90° in 8 kn: 6.01 kn from 238 readings")
 }
 
 test "Discard shows damped values, and True wind undamped ones" {
-  tab = open_rows(lumpy())
+  tab = open_saved([log_of(lumpy)])
   go_to(tab, "True wind")
   tab.type("Reading", "0")
   before = tab.texts(css("main"))
-  expect damp_by(tab, 0) == none_kept
+  expect verdicts(tab) == none_kept
   undamped = tab.attribute(css(".lane.boat_speed .trace"), "d") else ""
   expect undamped.starts_with("M1.67 75L1.67 75L5 25L5 25")
 
-  expect damp_by(tab, 1) == all_kept and tab.is_visible("6.00 kn of boat speed")
+  set_damping(tab, 1)
+  expect verdicts(tab) == all_kept and tab.is_visible("6.00 kn of boat speed")
   damped = tab.attribute(css(".lane.boat_speed .trace"), "d") else ""
   expect damped.starts_with("M1.67 50L1.67 50L5 58.5L5 58.5")
 
@@ -74,20 +65,25 @@ test "Discard shows damped values, and True wind undamped ones" {
 }
 
 test "a mean at the start of a log is of fewer, and its half goes up" {
-  tab = open_rows(by_turns("6.00,10,53.1", "6.01,10,53.1"))
-  expect damp_by(tab, 1) == all_kept
+  tab = open_by_turns("6.00,10,53.1", "6.01,10,53.1")
+  set_damping(tab, 1)
+  expect verdicts(tab) == all_kept
   expect fetch(tab, "readings").lines()[1].starts_with("2026-06-12T10:00:00Z,gap,,,starboard,6.01,")
 }
 
 test "a swinging angle is damped on its own tack" {
-  tab = open_rows(by_turns("6,11.4,-42.7", "6,8.3,-67.5"))
-  expect damp_by(tab, 0) == none_kept and damp_by(tab, 1) == all_kept
+  tab = open_by_turns("6,11.4,-42.7", "6,8.3,-67.5")
+  expect verdicts(tab) == none_kept
+  set_damping(tab, 1)
+  expect verdicts(tab) == all_kept
   expect kept_lines(tab) == ["119 of 8,90,port,6.00,8.14,97.8", "119 of 8,90,port,6.00,8.12,85.3"]
 }
 
 test "the damped wind chooses the cell, and is only drawn in Discard" {
-  tab = open_rows(by_turns("6,8.49,45", "6,11.66,59"))
-  expect damp_by(tab, 0) == none_kept and damp_by(tab, 1) == all_kept
+  tab = open_by_turns("6,8.49,45", "6,11.66,59")
+  expect verdicts(tab) == none_kept
+  set_damping(tab, 1)
+  expect verdicts(tab) == all_kept
   expect kept_lines(tab)
     == ["119 of 8,90,starboard,6.00,8.66,90", "119 of 8,90,starboard,6.00,7.33,90"]
   go_to(tab, "Discard")
@@ -97,19 +93,21 @@ test "the damped wind chooses the cell, and is only drawn in Discard" {
 }
 
 test "the damping is in seconds, and not in rows" {
-  tab = open_rows(lumpy(seconds_apart: 5))
-  expect damp_by(tab, 4) == ["Kept: 0", "Near a gap: 14", "Unsteady: 286"]
+  tab = open_saved([log_of(lumpy, seconds_apart: 5)])
+  set_damping(tab, 4)
+  expect verdicts(tab) == ["Kept: 0 (0%)", "Near a gap: 14 (5%)", "Unsteady: 286 (95%)"]
   for seconds in [5, 9] {
-    expect damp_by(tab, seconds) == ["Kept: 286", "Near a gap: 14"]
+    set_damping(tab, seconds)
+    expect verdicts(tab) == ["Kept: 286 (95%)", "Near a gap: 14 (5%)"]
     expect shows_target(tab, "90° in 8 kn: 6.17 kn from 286 readings")
   }
 }
 
 test "only a measured cell's evidence gives the damping, and only if there's some" {
-  tab = open_rows(by_turns("6,10,53.1", "6,10,53.1"))
+  tab = open_by_turns("6,10,53.1", "6,10,53.1")
   undamped = tab.texts(css(".facts > *"))
   expect tab.is_visible("Measured") and not tab.has_text(css(".evidence"), "Damping")
-  _ = damp_by(tab, 5)
+  set_damping(tab, 5)
   go_to(tab, "Targets")
   expect tab.texts(css(".facts > *")) == undamped + ["Damping", "5 s either side"]
   set_least_readings(tab, 239)
@@ -117,9 +115,10 @@ test "only a measured cell's evidence gives the damping, and only if there's som
 }
 
 test "the damping is saved and is named in the polar, which doesn't bring it back" {
-  tab = open_saved([header + lumpy()[140..].join("")])
-  paste_log(tab, header + lumpy()[..160].join(""))
-  expect damp_by(tab, 5) == all_kept and shows_target(tab, "90° in 8 kn: 6.05 kn from 238 readings")
+  tab = open_saved([log_of(lumpy, rows: 160, from: 140)])
+  paste_log(tab, log_of(lumpy, rows: 160))
+  set_damping(tab, 5)
+  expect verdicts(tab) == all_kept and shows_target(tab, "90° in 8 kn: 6.05 kn from 238 readings")
   tab.reload()
   wait(1s)
   expect shows_target(tab, "90° in 8 kn: 6.05 kn from 238 readings")
@@ -141,10 +140,10 @@ test "the damping is saved and is named in the polar, which doesn't bring it bac
 }
 
 test "the angles that were sailed are the damped ones" {
-  tab = open_rows(by_turns("6,13.5,17.8", "6,12.56,30.6"))
+  tab = open_by_turns("6,13.5,17.8", "6,12.56,30.6")
   tab.click("Use the angles I sailed")
   expect tab.texts(css(".moves p")) == ["No angle moved."]
-  _ = damp_by(tab, 30)
+  set_damping(tab, 30)
   go_to(tab, "Targets")
   tab.click("Use the angles I sailed")
   expect tab.texts(css(".moves p")) == ["Beat moved: 8 kn from none to 42°."]
@@ -152,7 +151,7 @@ test "the angles that were sailed are the damped ones" {
 }
 
 test "settings from before damping open with none, and keep their limits" {
-  tab = open_rows(lumpy())
+  tab = open_saved([log_of(lumpy)])
   tab.store(:local, "settings", `{"limits":{"settle_seconds":60,"speed_swing":100}}`)
   tab.reload()
   wait(1s)
@@ -162,14 +161,16 @@ test "settings from before damping open with none, and keep their limits" {
 
 // The engine starts 16 seconds after the last reading that's kept, and the tow at once.
 test "neither motoring nor what's struck out reaches a target through the means" {
-  rows = List.filled_by(300, i => {
-    "{ten_o_clock + i},{if i < 20 or i >= 250 { "6.7" } else { "6" }},10,53.1,90,{if i < 250 { 0 } else { 900 }}\n"
+  log = log_of(row => match row {
+    0..=19 => "6.7,10,53.1,90,0"
+    20..=249 => usual_row
+    else => "6.7,10,53.1,90,900"
   })
 
-  tab = open_rows(rows)
-  go_to(tab, "Discard")
-  tab.type("Last reading shown", "19")
-  tab.click("Strike out the stretch shown")
-  expect damp_by(tab, 30) == ["Kept: 189", "Under engine: 65", "Struck out: 20", "Near a gap: 26"]
+  tab = open_saved([log])
+  strike_out(tab, 0, 19)
+  set_damping(tab, 30)
+  expect verdicts(tab)
+    == ["Kept: 189 (63%)", "Under engine: 65 (22%)", "Struck out: 20 (7%)", "Near a gap: 26 (9%)"]
   expect kept_lines(tab) == ["189 of 8,90,starboard,6.00,8.00,90"]
 }

@@ -1,17 +1,12 @@
 // Logs that have several columns about engines.
 import test_tabs { BrowserTab, css, open_tab, wait }
-import ./fixtures { go_to, leg, open_saved, open_with, reach, rows_of, verdicts }
+import ./fixtures { go_to, leg, log_of, open_saved, open_with, verdicts }
 
 with test_tabs
 
 // Five minutes on a beam reach. If the engines are off, 46 of its 60 readings are kept.
 fn day(engine_names: Str, engine_cells: Str, from: Int = 0) -> Text {
   "time,bsp,aws,awa,hdg,{engine_names}\n" + leg(from, 60, 8.0, 90.0, 6.0, rpm: engine_cells)
-}
-
-fn kept(tab: BrowserTab) -> Text {
-  go_to(tab, "Discard")
-  tab.texts(css(".tally b"))[0]
 }
 
 fn open_columns(tab: BrowserTab) {
@@ -25,7 +20,7 @@ test "motoring is found in whichever engine column reports it" {
     ("Shaft RPM,Engine", "0,on"),
     ("Engine (RPM),Stbd engine (RPM)", "0,1800"),
   )
-  expect kept(open_with(day(names, cells))) == "Kept: 0 (0%)"
+  expect verdicts(open_with(day(names, cells)))[0] == "Kept: 0 (0%)"
 }
 
 test "choosing the engines by hand doesn't hide another under a later header" {
@@ -35,25 +30,25 @@ test "choosing the engines by hand doesn't hide another under a later header" {
   )
   open_columns(tab)
   tab.click("Remove: Gen RPM")
-  expect kept(tab) == "Kept: 46 (38%)"
+  expect verdicts(tab)[0] == "Kept: 46 (38%)"
 }
 
 test "a generator that's set aside stays so under a later header" {
   tab = open_with(day("RPM,Gen RPM", "0,3000") + day("RPM,Gen RPM,Depth", "0,3000,5", from: 3600))
   open_columns(tab)
   tab.click("Remove: Gen RPM")
-  expect kept(tab) == "Kept: 92 (77%)"
+  expect verdicts(tab)[0] == "Kept: 92 (77%)"
 }
 
 test "a column with any name can be added to the engines, and stays after a reload" {
   tab = open_with(day("RPM,Diesel", "0,1800"))
-  expect kept(tab) == "Kept: 46 (77%)"
+  expect verdicts(tab)[0] == "Kept: 46 (77%)"
   open_columns(tab)
   tab.type("Engines", "die")
   tab.click(css("[role=option]", text: "Diesel"))
   tab.reload()
   wait(1s)
-  expect kept(tab) == "Kept: 0 (0%)"
+  expect verdicts(tab)[0] == "Kept: 0 (0%)"
 }
 
 test "a log that an earlier release saved keeps its choices, and has its other engines heard" {
@@ -70,11 +65,11 @@ test "a log that an earlier release saved keeps its choices, and has its other e
   )
   tab.reload()
   wait(1s)
-  expect kept(tab) == expected
+  expect verdicts(tab)[0] == expected
 }
 
 test "NMEA 2000's name for RPM is heard" {
-  tab = open_with(reach(300, "Engine Speed", _ => "1800"))
+  tab = open_with(log_of(_ => "6,10,53.1,90,1800", names: "time,bsp,aws,awa,hdg,Engine Speed"))
   go_to(tab, "Discard")
   expect tab.is_visible("Under engine: 300 (100%)")
 }
@@ -90,16 +85,19 @@ test "a log's card names the columns that are heard, or says where to add one" {
     ("Diesel", "1800", "No column was taken for an engine. Add one under Columns and units."),
     ("rpm,Depth,RPM", "0,5,0", "Taken for engines: rpm, RPM (2)"),
   )
-  expect engines_named(open_with(reach(300, names, _ => cells))) == [expected]
+  log = log_of(_ => "6,10,53.1,90,{cells}", names: "time,bsp,aws,awa,hdg,{names}")
+  expect engines_named(open_with(log)) == [expected]
 }
 
 test "the card follows the engines that are added and taken out" {
-  tab = open_with(reach(300, "rpm,Diesel", _ => "0,1800"))
-  expect engines_named(tab) == ["Taken for an engine: rpm"] and kept(tab) == "Kept: 238 (79%)"
+  tab = open_with(log_of(_ => "6,10,53.1,90,0,1800", names: "time,bsp,aws,awa,hdg,rpm,Diesel"))
+  expect engines_named(tab) == ["Taken for an engine: rpm"]
+    and verdicts(tab)[0] == "Kept: 238 (79%)"
   open_columns(tab)
   tab.type("Engines", "die")
   tab.click(css("[role=option]", text: "Diesel"))
-  expect engines_named(tab) == ["Taken for engines: rpm, Diesel"] and kept(tab) == "Kept: 0 (0%)"
+  expect engines_named(tab) == ["Taken for engines: rpm, Diesel"]
+    and verdicts(tab)[0] == "Kept: 0 (0%)"
   open_columns(tab)
   tab.click("Remove: rpm")
   expect engines_named(tab) == ["Taken for an engine: Diesel"]
@@ -120,15 +118,14 @@ test "five minutes of sailing count and five of motoring don't, whichever way th
     ("Engine on/off", "0", "1"),
     ("Engine (0=off)", "0", "1"),
   )
-  rows = rows_of(600, it => if it < 300 {
-    "6,10,53.1,90,{sailing}"
-  } else {
-    "7.5,10.97,46.8,90,{motoring}"
-  })
-
-  tab = open_saved(["time,bsp,aws,awa,hdg,{name}\n{rows}"])
+  log = log_of(
+    row => if row < 300 { "6,10,53.1,90,{sailing}" } else { "7.5,10.97,46.8,90,{motoring}" },
+    names: "time,bsp,aws,awa,hdg,{name}",
+    rows: 600,
+  )
+  tab = open_saved([log])
   expect tab.texts(css(".cell.measured b")) == ["6.00"]
-  expect verdicts(tab) == ["Kept: 239", "Under engine: 315", "Near a gap: 46"]
+  expect verdicts(tab) == ["Kept: 239 (40%)", "Under engine: 315 (53%)", "Near a gap: 46 (8%)"]
 }
 
 test "the card says in which columns yes means off, under any header" {

@@ -1,7 +1,7 @@
 import codec
 import csv
 import sha256 { sha256 }
-import test_tabs { css, open_tab, wait }
+import test_tabs { css, open_tab }
 import ./fixtures {
   fetch, go_to, open_certified, open_saved, open_with, row_headings, row_text, set_least_readings,
   short_race, the_beat, the_run, use_old_polar, verdicts, warnings,
@@ -12,18 +12,15 @@ import ../formats/polar_file { read_polar }
 with test_tabs
 
 // Downloads a file from a table that has one measured cell, two old ones and a blank.
-fn download(button: Str) -> List<Text> {
+fn lines_of(file: Str) -> List<Text> {
   tab = open_with(short_race())
   use_old_polar(tab, "TWA;8;12\n90;6.9;8.3\n150;5.1;\n")
   set_least_readings(tab, 48)
-  go_to(tab, "Export")
-  tab.click(button)
-  wait(1s)
-  tab.downloads()[0].text().lines().map(it => copy it)
+  fetch(tab, file).lines().map(it => copy it)
 }
 
 test "the exported table has each cell's mark and evidence" {
-  lines = download("Download the table")
+  lines = lines_of("table")
   expect lines[0].contains(
     "wind_kn,angle_deg,target_kn,source,readings,spells,port_readings,port_kn,"
   )
@@ -36,7 +33,7 @@ test "the exported table has each cell's mark and evidence" {
 }
 
 test "the polar for routing marks its old and blank cells, and can be read back" {
-  lines = download("Download the polar")
+  lines = lines_of("polar")
   expect lines == [
     "! The 75th percentile of boat speed, where a cell has 48 readings or more",
     "! Corrections: vane 0 deg, wind speed 0%, boat speed 0%",
@@ -52,7 +49,7 @@ test "the polar for routing marks its old and blank cells, and can be read back"
 }
 
 test "the exported readings name a cell only for those that were kept" {
-  lines = download("Download the readings")
+  lines = lines_of("readings")
   expect lines.size == 241 and lines.count(it => it.contains(",kept,8,90,")) == 95
   expect lines[81] == "2026-06-12T10:06:40Z,kept,8,90,port,5.80,8.00,90"
   expect lines[141].starts_with("2026-06-12T10:11:40Z,engine,,,port,7.50,")
@@ -62,14 +59,7 @@ test "the exported readings name a cell only for those that were kept" {
 test "the sample's three files agree with each other, cell by cell" {
   set_time_limit(120s)
   tab = open_tab("/")
-  go_to(tab, "Export")
-  for file in ["table", "polar", "readings"] {
-    tab.click("Download the {file}")
-    wait(1s)
-  }
-
-  [table, polar, readings] =
-    tab.downloads().map(it => it.text()) else panic("there are three files")
+  (table, polar, readings) = (fetch(tab, "table"), fetch(tab, "polar"), fetch(tab, "readings"))
   var speeds_in = Map<Text, List<Text>>()
   for line in readings.lines()[1..] {
     cells = line.split(',').list()
@@ -109,7 +99,7 @@ test "the sample's counts and its three files are as they were" {
   set_time_limit(120s)
   tab = open_tab("/")
   expect tab.is_visible("34,140 readings") and tab.is_visible("81 of 91 measured")
-  expect verdicts(tab)[0] == "Kept: 22,223"
+  expect verdicts(tab)[0] == "Kept: 22,223 (65%)"
   expect ["table", "polar", "readings"].map(file => codec.hex(sha256(fetch(tab, file)))) == [
     "2097d93c6debb05baa86a880e59440462ffdfbe5b9ccfd77a98f51c2267e6b7a",
     "f9adc0dc32fc4c455e74c6a0708980fbb64c41c7396d9bfc4d9c61b1c0458297",
@@ -128,9 +118,7 @@ test "the preview lists the cells by wind and then by angle" {
 
 test "the sample's files say that they're a sample" {
   tab = open_tab("/")
-  go_to(tab, "Export")
-  tab.click("Download the polar")
-  wait(1s)
+  _ = fetch(tab, "polar")
   expect tab.downloads().map(it => it.name) == ["sample-polar.txt"]
 }
 

@@ -37,26 +37,33 @@ pub fn short_race() -> Text {
     + leg(900, 60, 8.0, 150.0, 5.0)
 }
 
-// A row a second of 6 knots at 90° in 8 knots of wind. `engines_at` gives a second's last cells.
-pub fn reach(rows: Int, engine_names: Str, engines_at: fn(Int) -> Text) -> Text {
-  "time,bsp,aws,awa,hdg,{engine_names}\n"
+// 6 knots at 90° in 8 knots of wind, with the engine off.
+pub const usual_row = "6,10,53.1,90,0"
+
+// Five minutes at a row a second, unless it's told otherwise. If the boat sails steadily, 238 of
+// those readings are kept. `values_at` gives what follows the time in each row.
+pub fn log_of(
+  values_at: fn(Int) -> Text,
+  names: Str = header,
+  rows: Int = 300,
+  from: Int = 0,
+  seconds_apart: Int = 1,
+) -> Text {
+  "{names.trim()}\n"
     + List
-      .filled_by(rows, i => "{show.timestamp(ten_o_clock + i)},6,10,53.1,90,{engines_at(i)}\n")
+      .filled_by(rows, row => {
+        "{show.timestamp(ten_o_clock + from + seconds_apart * row)},{values_at(row)}\n"
+      })
       .join("")
 }
 
-// A row a second. `values_at` gives what follows a second's time.
-pub fn rows_of(count: Int, values_at: fn(Int) -> Text) -> Text {
-  List.filled_by(count, i => "{show.timestamp(ten_o_clock + i)},{values_at(i)}\n").join("")
-}
+// 6 knots at 42.0°, in about 8 knots of true wind.
+pub fn the_beat() -> Text { log_of(_ => "6,13.2,24.3,90,0") }
 
-// How many readings got each verdict, as Discard lists them.
-pub fn verdicts(tab: BrowserTab) -> List<Text> {
-  go_to(tab, "Discard")
-  tab.texts(css(".tally b")).map(it => it.cut_text(" (").0)
-}
+// 6.5 knots at 150.0°, in about 10 knots of true wind.
+pub fn the_run() -> Text { log_of(_ => "6.5,5.4,113,90,0") }
 
-// The same reach's instruments, in NMEA.
+// The usual row's instruments, in NMEA.
 pub const reach_sentences = "$IIVHW,,T,,M,6.00,N,,K\n$IIMWV,53.1,R,10.0,N,A\n$IIHDG,90.0,,,,\n"
 
 pub fn rmc(at: Int) -> Text {
@@ -133,17 +140,6 @@ pub fn ends_of(tab: BrowserTab, selector: Str) -> Text {
   "{points[0]} to {points[points.size - 1]}"
 }
 
-// Five minutes at a row a second, of which 238 readings are steady.
-pub fn steady(boat_speed: Str, wind_speed: Str, wind_angle: Str, from: Int = 0) -> Text {
-  header
-    + List
-      .filled_by(300, i => "{ten_o_clock + from + i},{boat_speed},{wind_speed},{wind_angle},90,0\n")
-      .join("")
-}
-
-// 6 knots at 42.0°, in about 8 knots of true wind.
-pub fn the_beat() -> Text { steady("6", "13.2", "24.3") }
-
 pub fn row_headings(tab: BrowserTab) -> Text { tab.texts(css(".matrix td:first-child")).join(" ") }
 
 // All that the cells of the `first` or the `last` row say.
@@ -170,12 +166,9 @@ pub fn open_certified(log: Text) -> BrowserTab {
 }
 
 // How many cells are measured, old and blank.
-pub fn tally(tab: BrowserTab) -> List<Int> {
+pub fn cell_counts(tab: BrowserTab) -> List<Int> {
   tab.texts(css(".cell-legend li")).filter_map(it => it.cut(' ').0.to_int())
 }
-
-// 6.5 knots at 150.0°, in about 10 knots of true wind.
-pub fn the_run() -> Text { steady("6.5", "5.4", "113") }
 
 // Downloads the "table", the "polar" or the "readings".
 pub fn fetch(tab: BrowserTab, file: Str) -> Text {
@@ -183,6 +176,17 @@ pub fn fetch(tab: BrowserTab, file: Str) -> Text {
   tab.click("Download the {file}")
   wait(1s)
   (tab.downloads().last() else panic("a file was downloaded")).text()
+}
+
+// How many readings got each verdict, as Discard lists them.
+pub fn verdicts(tab: BrowserTab) -> List<Text> {
+  go_to(tab, "Discard")
+  tab.texts(css(".tally b"))
+}
+
+pub fn set_damping(tab: BrowserTab, seconds: Int) {
+  go_to(tab, "Discard")
+  tab.type("Damping", "{seconds}")
 }
 
 // Strikes out the readings from one position to another, inclusive.
@@ -193,10 +197,17 @@ pub fn strike_out(tab: BrowserTab, first: Int, last: Int) {
   tab.click("Strike out the stretch shown")
 }
 
-// The boat speed of each kept reading, from the file of readings.
-pub fn kept_speeds(tab: BrowserTab) -> List<Text> {
+// The cells of each line in the file of readings that has a verdict.
+fn lines_with(tab: BrowserTab, verdict: Str) -> List<List<Text>> {
   fetch(tab, "readings")
     .lines()
-    .filter(it => it.contains(",kept,"))
-    .map(it => copy it.split(',').list()[5])
+    .filter(it => it.contains(",{verdict},"))
+    .map(line => line.split(',').list().map(it => copy it))
 }
+
+// The time of day of each reading that got a verdict.
+pub fn times_of(tab: BrowserTab, verdict: Str) -> List<Text> {
+  lines_with(tab, verdict).map(cells => copy cells[0][11..19])
+}
+
+pub fn kept_speeds(tab: BrowserTab) -> List<Text> { lines_with(tab, "kept").map(cells => cells[5]) }

@@ -1,8 +1,8 @@
 // Maneuvers that only show on lines that give no reading.
-import test_tabs { BrowserTab }
+import test_tabs
 import ./fixtures {
-  fetch, go_to, header, kept_speeds, open_saved, reach_sentences, read_csv, rmc, rows_of,
-  ten_o_clock, verdicts,
+  go_to, header, kept_speeds, log_of, open_saved, reach_sentences, read_csv, rmc, set_damping,
+  ten_o_clock, times_of, usual_row, verdicts,
 }
 import ../formats/log { Log }
 import ../formats/nmea { read_nmea }
@@ -11,52 +11,42 @@ import ../rules/sieve { Limits }
 import ../rules/sources { merge }
 import ../rules/wind { Calibration, VaneOffset }
 
-// The time and boat speed of each reading that got a verdict, from the file of readings.
-fn fates(tab: BrowserTab, verdict: Str) -> List<(Text, Text)> {
-  fetch(tab, "readings")
-    .lines()
-    .filter(it => it.contains(",{verdict},"))
-    .map(it => (copy it[11..19], copy it.split(',').list()[5]))
+// The boat takes 40 seconds to recover from the ten rows that have `turning`.
+fn with_a_tack(turning: Str) -> Text {
+  log_of(row => match row {
+    150..=159 => turning
+    160..=199 => "4,8.94,63.4,90,0"
+    else => usual_row
+  })
 }
 
 test "a tack counts though the paddlewheel is blank during it" with test_tabs {
   blank = each(",10,-53.1,200,0", ",10,-53.1,90,0", ",10,53.1,200,0")
-  rows = rows_of(300, row => match row {
-    150..=159 => blank
-    160..=199 => "4,8.94,63.4,90,0"
-    else => "6,10,53.1,90,0"
-  })
-
-  tab = open_saved([header + rows])
-  expect verdicts(tab) == ["Kept: 158", "Maneuver: 60", "Near a gap: 62", "Unsteady: 10"]
-  turning = fates(tab, "maneuver")
-  expect (turning[0].0, turning[59].0) == ("10:02:15", "10:03:24")
-  expect fates(tab, "kept").all(it => it.1 == "6.00")
+  tab = open_saved([with_a_tack(blank)])
+  expect verdicts(tab)
+    == ["Kept: 158 (54%)", "Maneuver: 60 (21%)", "Near a gap: 62 (21%)", "Unsteady: 10 (3%)"]
+  turning = times_of(tab, "maneuver")
+  expect (turning[0], turning[59]) == ("10:02:15", "10:03:24")
+  expect kept_speeds(tab).all(it => it == "6.00")
 }
 
 test "damping doesn't let in the recovery from such a tack" with test_tabs {
-  rows = rows_of(300, row => match row {
-    150..=159 => ",10,-53.1,200,0"
-    160..=199 => "4,8.94,63.4,90,0"
-    else => "6,10,53.1,90,0"
-  })
-
-  tab = open_saved([header + rows])
-  go_to(tab, "Discard")
-  tab.type("Damping", "30")
-  expect verdicts(tab) == ["Kept: 153", "Maneuver: 60", "Near a gap: 62", "Unsteady: 15"]
+  tab = open_saved([with_a_tack(",10,-53.1,200,0")])
+  set_damping(tab, 30)
+  expect verdicts(tab)
+    == ["Kept: 153 (53%)", "Maneuver: 60 (21%)", "Near a gap: 62 (21%)", "Unsteady: 15 (5%)"]
   expect kept_speeds(tab).all(it => it == "6.00")
 }
 
 test "the vane's offset decides which side such a wind angle is on" with test_tabs {
-  rows = rows_of(300, row => if row == 150 { ",10,-2,90,0" } else { "6,10,53.1,90,0" })
-  tab = open_saved([header + rows])
+  log = log_of(row => if row == 150 { ",10,-2,90,0" } else { usual_row })
+  tab = open_saved([log])
   go_to(tab, "Calibrate")
   tab.type("Wind vane", "19")
-  expect verdicts(tab) == ["Kept: 177", "Maneuver: 60", "Near a gap: 62"]
+  expect verdicts(tab) == ["Kept: 177 (59%)", "Maneuver: 60 (20%)", "Near a gap: 62 (21%)"]
   go_to(tab, "Calibrate")
   tab.type("Wind vane", "20")
-  expect verdicts(tab) == ["Kept: 237", "Near a gap: 62"]
+  expect verdicts(tab) == ["Kept: 237 (79%)", "Near a gap: 62 (21%)"]
 }
 
 test "a turn counts though it comes between two of the GPS's times" with test_tabs {
@@ -67,9 +57,9 @@ test "a turn counts though it comes between two of the GPS's times" with test_ta
   })
 
   tab = open_saved([seconds.join("")])
-  expect verdicts(tab) == ["Kept: 15", "Maneuver: 7", "Near a gap: 7"]
-  turning = fates(tab, "maneuver")
-  expect (turning[0].0, turning[6].0) == ("10:02:20", "10:03:20")
+  expect verdicts(tab) == ["Kept: 15 (52%)", "Maneuver: 7 (24%)", "Near a gap: 7 (24%)"]
+  turning = times_of(tab, "maneuver")
+  expect (turning[0], turning[6]) == ("10:02:20", "10:03:20")
 }
 
 // The boat sails on 355° with the wind at 53°, except for what these lines show. There are only a
@@ -225,7 +215,7 @@ test "a sentence counts in each window that reaches between the GPS's times, unl
 }
 
 test "lines that give no reading fill no silence" {
-  rows = rows_of(300, it => if 140 <= it < 155 { ",10,53.1,90,0" } else { "6,10,53.1,90,0" })
-  all = judge_all(merge([read_csv(header + rows).source(true)]))
+  log = log_of(it => if 140 <= it < 155 { ",10,53.1,90,0" } else { usual_row })
+  all = judge_all(merge([read_csv(log).source(true)]))
   expect all.size == 285 and all.count(it => it.verdict == :gap) == 62 + 62
 }

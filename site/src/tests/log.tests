@@ -1,6 +1,6 @@
 import test_tabs { css, open_tab, wait }
 import ./fixtures {
-  go_to, header, leg, open_with, paste_log, reach_sentences, rmc, short_race, ten_o_clock,
+  go_to, header, leg, open_with, paste_log, reach_sentences, rmc, short_race, ten_o_clock, verdicts,
 }
 
 with test_tabs
@@ -47,8 +47,7 @@ test "vouching doesn't hide an engine that another log reports without any readi
   tab = open_with(header + leg(0, 60, 8.0, 90.0, 6.0, rpm: ""))
   paste_log(tab, "{header}{ten_o_clock + 150},,,,,1800\n")
   tab.click("The engine was off wherever Paste 1 doesn't say")
-  go_to(tab, "Discard")
-  expect tab.texts(css(".tally b"))[..2] == ["Kept: 33 (55%)", "Under engine: 13 (22%)"]
+  expect verdicts(tab)[..2] == ["Kept: 33 (55%)", "Under engine: 13 (22%)"]
 }
 
 test "a second engine's column is found, and can be set aside" {
@@ -154,8 +153,7 @@ test "two GPSs that send the same sentence don't double the evidence" {
   tab = open_tab("/")
   paste_log(tab, seconds.join(""))
   expect tab.texts(css(".logs li")) == ["Paste 1 99 readings, 12 Jun 10:00 to 10:01"]
-  go_to(tab, "Discard")
-  expect tab.texts(css(".tally b"))[0] == "Kept: 37 (37%)"
+  expect verdicts(tab)[0] == "Kept: 37 (37%)"
   go_to(tab, "Targets")
   expect tab.is_visible("90° in 8 kn: blank, too few readings")
 }

@@ -1,6 +1,8 @@
 // What becomes of an old polar's targets, rows and columns.
 import test_tabs { BrowserTab, css }
-import ./fixtures { fetch, go_to, open_saved, reach, tally, use_old_polar, warnings }
+import ./fixtures {
+  cell_counts, fetch, go_to, log_of, open_saved, use_old_polar, usual_row, warnings,
+}
 
 with test_tabs
 
@@ -8,7 +10,7 @@ const sparse_polar = "TWA;6;8;10\n45;4.5;5.5;6.2\n90;;7.0;\n150;4.0;5.2;6.3"
 
 // The log is too short for any of its readings to be kept.
 fn open_with_polar(polar: Str, browser: Str) -> BrowserTab {
-  tab = open_saved([reach(30, "rpm", _ => "0")], browser: browser)
+  tab = open_saved([log_of(_ => usual_row, rows: 30)], browser: browser)
   use_old_polar(tab, polar)
   tab
 }
@@ -114,5 +116,5 @@ test "each old target is in the table or is counted in a warning" (rows: Rows, i
   // A beat at 45° is shown twice once that's a row too.
   twice = if is_narrowed { tab.texts(css(".cell.old .angle")).count(it => it == "45°") } else { 0 }
   expect tab.count(css(".cell.old")) - twice + warned == given
-  expect tally(tab)[1] + warned == given
+  expect cell_counts(tab)[1] + warned == given
 }

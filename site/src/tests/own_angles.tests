@@ -1,7 +1,7 @@
 // The rows Beat and Run, and typing their angles.
 import test_tabs { css, wait }
 import ./fixtures {
-  go_to, open_saved, row_headings, row_text, steady, the_beat, type_heading, use_old_polar,
+  go_to, header, log_of, open_saved, row_headings, row_text, the_beat, type_heading, use_old_polar,
 }
 
 with test_tabs
@@ -53,7 +53,7 @@ test "angles stay with their wind, and go when it does" {
 
 // The outer ring is 6 knots and 280 units out.
 test "a beat has its evidence, its point in the chart and its place under Tacks" {
-  tab = open_saved([the_beat(), steady("5.8", "13", "-24.3", from: 3600)])
+  tab = open_saved([the_beat(), log_of(_ => "5.8,13,-24.3,90,0", from: 3600)])
   type_heading(tab, "Beat angle in 8 kn", "42")
   expect tab.texts(css(".evidence header > *")) == ["42° in 8 kn", "Beat, 4.46 kn made good"]
   expect tab.texts(css(".spread text"))[1..] == ["41°", "43.5°", "7 kn", "9 kn"]
@@ -64,7 +64,7 @@ test "a beat has its evidence, its point in the chart and its place under Tacks"
 }
 
 test "a beat at a row's angle is one cell, which both rows show" {
-  tab = open_saved([the_beat(), steady("5.8", "13", "-24.3", from: 3600)])
+  tab = open_saved([the_beat(), log_of(_ => "5.8,13,-24.3,90,0", from: 3600)])
   type_heading(tab, "Beat angle in 8 kn", "40")
   expect tab.texts(css(".cell.measured > *")).join(" ") == "40° 6.00 476 VMG 4.60 6.00 476"
   expect tab.is_visible("1 of 77 measured") and tab.count(css(".curve circle")) == 1

@@ -1,11 +1,11 @@
 // Which reason a reading gets, when it has several.
 import test_tabs { BrowserTab }
-import ./fixtures { fetch, go_to, header, kept_speeds, open_saved, rows_of, strike_out }
+import ./fixtures { fetch, go_to, kept_speeds, log_of, open_saved, strike_out, usual_row }
 
 with test_tabs
 
 fn open_with_row_150(values: Str) -> BrowserTab {
-  open_saved([header + rows_of(300, row => if row == 150 { values } else { "6,10,53.1,90,0" })])
+  open_saved([log_of(row => if row == 150 { values } else { usual_row })])
 }
 
 fn expect_row_150(tab: BrowserTab, verdict: Str, kept: Size) {

@@ -1,8 +1,8 @@
 // Beat and run angles that come from the log.
 import test_tabs { BrowserTab, css, wait }
 import ./fixtures {
-  certificate, fetch, open_certified, open_saved, row_headings, set_least_readings, steady, tally,
-  the_beat, the_run, type_heading, use_old_polar, warnings,
+  cell_counts, certificate, fetch, log_of, open_certified, open_saved, row_headings,
+  set_least_readings, the_beat, the_run, type_heading, use_old_polar, warnings,
 }
 import ../formats/polar_file { read_polar }
 
@@ -36,15 +36,13 @@ test "no angle moves unless its cell would be measured" {
 }
 
 test "readings that are off the table give an angle, and motoring doesn't" {
-  motoring = (
-    steady("6", "13.53", "17.2", from: 3600) + steady("6", "13.53", "17.2", from: 7200)
-  ).replace(",0\n", ",900\n")
-  tab = open_saved([the_beat(), motoring, steady("6.5", "5.4", "113", from: 9000)])
+  motoring = [3600, 7200].map(from => log_of(_ => "6,13.53,17.2,90,900", from: from)).join("")
+  tab = open_saved([the_beat(), motoring, log_of(_ => "6.5,5.4,113,90,0", from: 9000)])
   use_old_polar(tab, "TWA;8;10\n75;6;7\n90;6;7")
-  expect tally(tab) == [0, 4, 0]
+  expect cell_counts(tab) == [0, 4, 0]
   expect use_sailed(tab)
     == ["Beat moved: 8 kn from none to 42°.", "Run moved: 10 kn from none to 150°."]
-  expect tally(tab) == [2, 4, 0]
+  expect cell_counts(tab) == [2, 4, 0]
 }
 
 test "a blank beat comes back from an exported polar, which is then exported the same" {
@@ -57,7 +55,7 @@ test "a blank beat comes back from an exported polar, which is then exported the
   use_old_polar(tab, file)
   expect row_headings(tab) == "Beat 52° 60° 90° 150° Run"
     and own_angles(tab) == "44° 42° 38° 142° 146°"
-  expect tally(tab) == [0, 16, 1] and warnings(tab).is_empty()
+  expect cell_counts(tab) == [0, 16, 1] and warnings(tab).is_empty()
   expect fetch(tab, "polar") == file
 }
 
@@ -110,7 +108,7 @@ test "settings from before beats and runs open as they did, and their polar stil
   )
   tab.reload()
   wait(1s)
-  expect row_headings(tab) == "52° 60° 90° 150°" and tally(tab) == [0, 12, 0]
+  expect row_headings(tab) == "52° 60° 90° 150°" and cell_counts(tab) == [0, 12, 0]
   expect left_out(tab) == ["5 old targets have no cell"]
   expect use_sailed(tab) == ["Beat moved: 8 kn from none to 42°."]
   expect left_out(tab) == ["4 old targets have no cell"] and tab.count(css(".rival")) == 2

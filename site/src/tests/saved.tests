@@ -1,13 +1,15 @@
 // The navigator's choices, as they come back on a later visit.
 import test_tabs { BrowserTab, css, open_tab, wait }
-import ./fixtures { go_to, paste_log, rows_of, strike_out }
+import ./fixtures { go_to, log_of, paste_log, set_damping, strike_out }
 
 with test_tabs
 
 // Nothing in it says that the wind is in km/h, or that the last column is an engine's.
 fn diesel_log() -> Text {
-  "time,bsp,aws,awa,hdg,Diesel off\n"
-    + rows_of(300, row => "6,18.52,53.1,90,{if row == 150 { "" } else { "yes" }}")
+  log_of(
+    row => "6,18.52,53.1,90,{if row == 150 { "" } else { "yes" }}",
+    names: "time,bsp,aws,awa,hdg,Diesel off",
+  )
 }
 
 fn expect_choices_after_a_reload(tab: BrowserTab) {
@@ -29,7 +31,7 @@ test "an engine, a unit, vouching, what's struck out and the damping all outlast
   tab.type("Wind speed is in", "km/h")
   tab.click("The engine was off wherever Paste 1 doesn't say")
   strike_out(tab, 200, 259)
-  tab.type("Damping", "5")
+  set_damping(tab, 5)
   expect_choices_after_a_reload(tab)
 }
 

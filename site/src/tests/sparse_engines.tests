@@ -47,7 +47,7 @@ fn Report.as_nmea(self, time: Int, has_instruments: Bool) -> Text {
 const header = "time,bsp,aws,awa,hdg,Port RPM,Stbd RPM\n"
 
 // The lines are put in order of time, with the instruments first in each second.
-fn log_of(format: Format, instruments: [Int], reports: [(Int, Report)]) -> Log {
+fn read_reports(format: Format, instruments: [Int], reports: [(Int, Report)]) -> Log {
   lines = instruments.map(time => match format {
     :csv => (time, "{time},6,10,53.1,90,,\n")
     :nmea => (time, rmc(time) + reach_sentences)
@@ -93,9 +93,9 @@ test "an engine is on until its next word within ten minutes, and no longer" (
 
   times = List.filled_by((now + 200 - ten_o_clock) / step, it => ten_o_clock + it * step)
   logs: List<Log> = if has_own_instruments {
-    [log_of(format, times, reports)]
+    [read_reports(format, times, reports)]
   } else {
-    [log_of(:csv, times, []), log_of(format, [], reports)]
+    [read_reports(:csv, times, []), read_reports(format, [], reports)]
   }
 
   all = judge_all(merge(logs.map(it => it.source(is_vouched))))

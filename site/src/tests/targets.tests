@@ -1,7 +1,7 @@
 import test_tabs { css, open_tab, wait }
 import ./fixtures {
-  ends_of, go_to, header, leg, open_saved, open_with, reach, set_least_readings, short_race,
-  strike_out, use_old_polar,
+  ends_of, go_to, header, leg, log_of, open_saved, open_with, set_least_readings, short_race,
+  strike_out, use_old_polar, usual_row,
 }
 
 with test_tabs
@@ -151,7 +151,7 @@ test "a break on one tack starts a new spell, and the best angle makes the most 
 
 test "a spell goes on after a break of a minute, and no longer" {
   (last, evidence) = each((158, "179 readings, from 1 spell"), (159, "178 readings, from 2 spells"))
-  tab = open_saved([reach(300, "rpm", _ => "0")])
+  tab = open_saved([log_of(_ => usual_row)])
   strike_out(tab, 100, last)
   go_to(tab, "Targets")
   expect tab.texts(css(".explanation")) == ["The 75th percentile of {evidence}."]

@@ -1,5 +1,5 @@
 import test_tabs { css }
-import ./fixtures { ends_of, go_to, header, leg, open_with, paste_log, short_race }
+import ./fixtures { ends_of, go_to, header, leg, open_with, paste_log, short_race, verdicts }
 
 with test_tabs
 
@@ -48,8 +48,7 @@ test "dragging backward across the timeline zooms in, and a click doesn't" {
 // of speed at 10:02:30 is only 0.4 knots.
 test "every reading is accounted for, and the limits move them" {
   tab = open_with(short_race())
-  go_to(tab, "Discard")
-  expect tab.texts(css(".tally b"))
+  expect verdicts(tab)
     == ["Kept: 142 (59%)", "Under engine: 72 (30%)", "Maneuver: 12 (5%)", "Near a gap: 14 (6%)"]
   tab.type("Swing in boat speed", "35")
   expect tab.is_visible("Unsteady: 6 (3%)") and tab.is_visible("57% kept")
@@ -111,8 +110,7 @@ test "Escape calls off a drag" {
 test "the limits on the wind and on turning each catch their own kind of change" {
   gust = leg(0, 60, 8.0, 90.0, 6.0) + leg(300, 60, 10.0, 90.0, 6.0)
   tab = open_with(header + gust + leg(600, 60, 10.0, 102.0, 6.0))
-  go_to(tab, "Discard")
-  expect tab.texts(css(".tally b")) == ["Kept: 166 (92%)", "Near a gap: 14 (8%)"]
+  expect verdicts(tab) == ["Kept: 166 (92%)", "Near a gap: 14 (8%)"]
   tab.type("Swing in wind speed", "150")
   expect tab.is_visible("Unsteady: 6 (3%)")
   tab.type("Swing in wind angle", "100")

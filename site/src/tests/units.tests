@@ -1,7 +1,7 @@
 // Logs that state their units. These are pasted, since a saved log has its units chosen already.
 import test_tabs { BrowserTab, css, open_tab }
 import ./fixtures {
-  go_to, open_saved, paste_log, reach_sentences, rmc, rows_of, ten_o_clock, verdicts, warnings,
+  go_to, log_of, open_saved, paste_log, reach_sentences, rmc, ten_o_clock, verdicts, warnings,
 }
 
 with test_tabs
@@ -26,14 +26,14 @@ test "wind in m/s makes its target at 90° in 12 knots" {
     "time,bsp,aws,awa,hdg,rpm\n,kn,m/s,,,",
     "time,bsp,aws,awa,hdg,rpm\n\nUTC,kn,m/s,deg,deg,rpm",
   )
-  tab = open_pasted("{top}\n{rows_of(300, _ => "7,7.15,59.7,90,0")}")
+  tab = open_pasted(log_of(_ => "7,7.15,59.7,90,0", names: top))
   expect instruments(tab)[1].ends_with(", in m/s")
   go_to(tab, "Targets")
   expect tab.is_visible("90° in 12 kn: 7.00 kn from 238 readings")
 }
 
 test "a unit is found though it's run together with the name" {
-  tab = open_pasted("time,bsp,awskmh,awa,hdg,rpm\n{rows_of(300, _ => "6,18.52,53.1,90,0")}")
+  tab = open_pasted(log_of(_ => "6,18.52,53.1,90,0", names: "time,bsp,awskmh,awa,hdg,rpm"))
   go_to(tab, "Targets")
   expect tab.is_visible("90° in 8 kn: 6.00 kn from 238 readings")
 }
@@ -45,15 +45,18 @@ test "NMEA's wind may be in km/h" {
 }
 
 test "a turn of one radian is a maneuver" {
-  rows = rows_of(300, it => "6,10,53.1,{if it < 150 { "1.5" } else { "2.5" }},0")
-  tab = open_pasted("time,bsp,aws,awa,hdg (rads),rpm\n{rows}")
-  expect verdicts(tab) == ["Kept: 178", "Maneuver: 60", "Near a gap: 62"]
+  log = log_of(
+    row => "6,10,53.1,{if row < 150 { "1.5" } else { "2.5" }},0",
+    names: "time,bsp,aws,awa,hdg (rads),rpm",
+  )
+  tab = open_pasted(log)
+  expect verdicts(tab) == ["Kept: 178 (59%)", "Maneuver: 60 (20%)", "Near a gap: 62 (21%)"]
 }
 
 test "a card shows each instrument's column and unit under every header, and follows a choice" {
-  row = rows_of(1, _ => "6,10,1,1,0")
-  first = "time,bsp,AWS (ft/s),awa,hdg (rads),rpm\n{row}"
-  tab = open_pasted("{first}time,stw_kph,aws,awa_rad,hdg,rpm\n{row}{first}")
+  (first, second) = ("time,bsp,AWS (ft/s),awa,hdg (rads),rpm", "time,stw_kph,aws,awa_rad,hdg,rpm")
+  days = [first, second, first].map(names => log_of(_ => "6,10,1,1,0", names: names, rows: 1))
+  tab = open_pasted(days.join(""))
   expect instruments(tab) == [
     "Boat speed bsp, in knots stw_kph, in km/h",
     "Apparent wind speed AWS (ft/s), in knots aws, in knots",
@@ -67,14 +70,14 @@ test "a card shows each instrument's column and unit under every header, and fol
 }
 
 test "a card says when an instrument has no column" {
-  tab = open_pasted("time,paddle,aws,awa,hdg,rpm\n{rows_of(1, _ => "6,10,53.1,90,0")}")
+  tab = open_pasted(log_of(_ => "6,10,53.1,90,0", names: "time,paddle,aws,awa,hdg,rpm", rows: 1))
   expect instruments(tab)[0] == "Boat speed No column"
   tab.type("Boat speed", "paddle")
   expect instruments(tab)[0] == "Boat speed paddle, in knots"
 }
 
 test "a log that was saved in knots, though it states m/s, is warned of until that's changed" {
-  tab = open_saved(["time,bsp,aws_m_s,awa,hdg,rpm\n{rows_of(300, _ => "7,7.15,59.7,90,0")}"])
+  tab = open_saved([log_of(_ => "7,7.15,59.7,90,0", names: "time,bsp,aws_m_s,awa,hdg,rpm")])
   expect warnings(tab) == [
     "Day 0 gives its apparent wind speed in m/s, but it's read in knots. Columns and units, under Log, can change that.",
   ]

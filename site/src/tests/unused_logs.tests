@@ -1,7 +1,8 @@
 // Logs that the table has to be made without.
-import test_tabs { css, wait }
+import test_tabs { wait }
 import ./fixtures {
-  go_to, header, open_saved, open_with, paste_log, reach, reach_sentences, ten_o_clock, warnings,
+  fetch, go_to, header, log_of, open_saved, open_with, paste_log, reach_sentences, ten_o_clock,
+  usual_row, warnings,
 }
 
 with test_tabs
@@ -10,16 +11,11 @@ const consequence =
   "The table is made without its readings, and may be missing its record of the engine."
 
 test "a log that gives no readings is warned of until it's removed, and holds nothing up" {
-  tab = open_with(reach(300, "rpm", _ => "0"))
+  tab = open_with(log_of(_ => usual_row))
   paste_log(tab, header + "noon,6,10,53.1,90,1800")
   expect warnings(tab) == ["Paste 2 gives no readings. {consequence}"]
   expect tab.is_visible("90° in 8 kn: 6.00 kn from 238 readings")
-  go_to(tab, "Export")
-  for file in ["table", "polar", "readings"] {
-    tab.click("Download the {file}")
-    wait(1s)
-  }
-
+  for file in ["table", "polar", "readings"] { _ = fetch(tab, file) }
   expect tab.downloads().map(it => it.name) == ["targets.csv", "polar.txt", "readings.csv"]
   go_to(tab, "Log")
   tab.click("Remove Paste 2")
@@ -32,8 +28,8 @@ type Kind = good | partly_read | lost | only_a_header | only_the_engine | no_clo
 
 fn Kind.text(self) -> Text? {
   match self {
-    :good => reach(3, "rpm", _ => "0")
-    :partly_read => reach(1, "rpm", _ => "0") + "garbage\n"
+    :good => log_of(_ => usual_row, rows: 3)
+    :partly_read => log_of(_ => usual_row, rows: 1) + "garbage\n"
     :lost => none
     :only_a_header => header
     :only_the_engine => "{header}{ten_o_clock},,,,,1800\n"
