@@ -72,6 +72,21 @@ pub fn rmc(at: Int) -> Text {
   "$GPRMC,{clock},A,,,,,,,{stamp[8..10]}{stamp[5..7]}{stamp[2..4]},,\n"
 }
 
+// A beam reach of 200 seconds. The engine runs for one of them, if that's given.
+pub fn nmea_reach(motoring_at: Int? = none) -> Text {
+  seconds = List.filled_by(200, i => {
+    """
+      $GPZDA,10{(i / 60).zero_pad(2)}{(i % 60).zero_pad(2)},12,06,2026,,
+      $IIVHW,,T,,M,6.00,N,,K
+      $IIMWV,306.9,R,10.0,N,A
+      $IIHDG,90.0,,,,
+      $ERRPM,E,1,{if motoring_at == some(i) { 1800 } else { 0 }},,A
+      """
+  })
+
+  seconds.join("\n")
+}
+
 // Reads a log by the columns that the page would guess.
 pub fn read_csv(text: Str) -> Log { read_columns(text, guess_layout(first_header(text))) }
 

@@ -1,6 +1,7 @@
 import test_tabs { css, open_tab, wait }
 import ./fixtures {
-  go_to, header, leg, open_with, paste_log, reach_sentences, rmc, short_race, ten_o_clock, verdicts,
+  go_to, header, leg, nmea_reach, open_with, paste_log, reach_sentences, rmc, short_race,
+  ten_o_clock, verdicts,
 }
 
 with test_tabs
@@ -22,42 +23,6 @@ test "a day that's pasted twice counts once" {
   expect tab.is_visible("Each second counts once, which leaves out 240 readings.")
   go_to(tab, "Targets")
   expect tab.is_visible("90° in 8 kn: 6.40 kn from 95 readings")
-}
-
-test "a log that says nothing of the engine counts only once it's vouched for" {
-  tab = open_with(header + leg(0, 60, 8.0, 90.0, 6.0, rpm: ""))
-  expect tab.count(css(".cell.measured")) == 0
-  expect tab.is_visible("The engine's state isn't known around 60 readings, so they don't count.")
-  tab.click("Say whether it was off")
-  tab.click("The engine was off wherever Paste 1 doesn't say")
-  go_to(tab, "Targets")
-  expect tab.is_visible("90° in 8 kn: 6.00 kn from 46 readings")
-}
-
-test "vouching for one log leaves another's readings out" {
-  tab = open_with(header + leg(0, 60, 8.0, 90.0, 6.0, rpm: ""))
-  paste_log(tab, header + leg(3600, 50, 8.0, 90.0, 7.5, rpm: ""))
-  tab.click("The engine was off wherever Paste 1 doesn't say")
-  go_to(tab, "Targets")
-  expect tab.is_visible("90° in 8 kn: 6.00 kn from 46 readings")
-}
-
-// Of the 46 readings that would be kept, the engine takes 3 before its own and 9 after.
-test "vouching doesn't hide an engine that another log reports without any readings" {
-  tab = open_with(header + leg(0, 60, 8.0, 90.0, 6.0, rpm: ""))
-  paste_log(tab, "{header}{ten_o_clock + 150},,,,,1800\n")
-  tab.click("The engine was off wherever Paste 1 doesn't say")
-  expect verdicts(tab)[..2] == ["Kept: 33 (55%)", "Under engine: 13 (22%)"]
-}
-
-test "a second engine's column is found, and can be set aside" {
-  tab = open_with("time,bsp,aws,awa,hdg,rpm,Gen RPM\n" + leg(0, 60, 8.0, 90.0, 6.0, rpm: "0,3000"))
-  expect tab.is_visible("No reading was kept. The commonest reason is “Under engine”.")
-  go_to(tab, "Log")
-  tab.click("Columns and units")
-  tab.click("Remove: Gen RPM")
-  go_to(tab, "Targets")
-  expect tab.is_visible("90° in 8 kn: 6.00 kn from 46 readings")
 }
 
 test "columns with strange names can be chosen, and bad lines are listed" {
@@ -115,32 +80,11 @@ test "a log still works when the browser can't save it" {
   expect tab.is_visible("240 readings, 12 Jun 10:00 to 10:19")
 }
 
-// A beam reach of 200 seconds. The engine runs for one of them, if that's given.
-fn nmea_reach(motoring_at: Int? = none) -> Text {
-  seconds = List.filled_by(200, i => {
-    """
-      $GPZDA,10{(i / 60).zero_pad(2)}{(i % 60).zero_pad(2)},12,06,2026,,
-      $IIVHW,,T,,M,6.00,N,,K
-      $IIMWV,306.9,R,10.0,N,A
-      $IIHDG,90.0,,,,
-      $ERRPM,E,1,{if motoring_at == some(i) { 1800 } else { 0 }},,A
-      """
-  })
-
-  seconds.join("\n")
-}
-
 test "raw NMEA makes targets too" {
   tab = open_with(nmea_reach())
   expect tab.is_visible("90° in 8 kn: 6.00 kn from 137 readings")
   go_to(tab, "Log")
   expect tab.texts(css(".logs li")) == ["Paste 1 199 readings, 12 Jun 10:00 to 10:03"]
-}
-
-// The report comes between two readings, and takes those, the 15 before and the 45 after.
-test "one sentence that says the engine ran keeps a minute of NMEA out of the table" {
-  tab = open_with(nmea_reach(motoring_at: 100))
-  expect tab.is_visible("90° in 8 kn: 6.00 kn from 75 readings")
 }
 
 // The second GPS is 1024 weeks behind, on 27 October 2006.

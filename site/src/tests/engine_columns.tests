@@ -1,4 +1,5 @@
-// Logs that have several columns about engines.
+// Which of a log's columns are heard as engines, and which way round. What a report of the engine
+// then rules out is in engine_times.tests.
 import test_tabs { BrowserTab, css, open_tab, wait }
 import ./fixtures { go_to, leg, log_of, open_saved, open_with, verdicts }
 
@@ -21,6 +22,16 @@ test "motoring is found in whichever engine column reports it" {
     ("Engine (RPM),Stbd engine (RPM)", "0,1800"),
   )
   expect verdicts(open_with(day(names, cells)))[0] == "Kept: 0 (0%)"
+}
+
+test "a second engine's column is found, and can be set aside" {
+  tab = open_with("time,bsp,aws,awa,hdg,rpm,Gen RPM\n" + leg(0, 60, 8.0, 90.0, 6.0, rpm: "0,3000"))
+  expect tab.is_visible("No reading was kept. The commonest reason is “Under engine”.")
+  go_to(tab, "Log")
+  tab.click("Columns and units")
+  tab.click("Remove: Gen RPM")
+  go_to(tab, "Targets")
+  expect tab.is_visible("90° in 8 kn: 6.00 kn from 46 readings")
 }
 
 test "choosing the engines by hand doesn't hide another under a later header" {
