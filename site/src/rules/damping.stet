@@ -170,7 +170,7 @@ fn with_means(samples: [Sample], at: Size, seconds: DampingSeconds) -> Sample {
   claim lies_among(result, within(samples, samples[at].time, seconds))
 
   sample = samples[at]
-  around = Window.either_side(sample.time, seconds).part_of(samples, at, it => it.time)
+  around = Window.either_side(seconds).part_of(samples, at, it => it.time)
   prove around == within(samples, sample.time, seconds)
   angle = mean(around, it => it.true_angle.abs())
   Sample {

@@ -32,9 +32,7 @@ pub data Limits {
 }
 
 // The time by which a reading is judged for the engine, maneuvers and gaps.
-fn Limits.window(self, time: Time) -> Window {
-  Window { start: time - @settle_seconds, end: time + lead_seconds }
-}
+fn Limits.window(self) -> Window { Window { before: @settle_seconds, after: lead_seconds } }
 
 // A stretch of time, with both of its ends.
 pub data Spell { from: Time, to: Time }
@@ -197,7 +195,7 @@ fn judge(passage: Passage, at: Size, limits: Limits, struck: [Spell], grid: Grid
   claim (result is :kept | :off_table) == can_be_kept
 
   sample = passage.samples[at]
-  (from, to) = limits.window(sample.time).range_in(passage.samples, at, it => it.time)
+  (from, to) = limits.window().range_in(passage.samples, at, it => it.time)
   if interruption(passage, passage.samples[from..to], sample, limits, struck) is some(reason) {
     return reason
   }
@@ -217,7 +215,7 @@ pub fn is_uninterrupted(passage: Passage, at: Size, limits: Limits, struck: [Spe
       and passage.samples[at].boat_speed >= 50)
 
   sample = passage.samples[at]
-  (from, to) = limits.window(sample.time).range_in(passage.samples, at, it => it.time)
+  (from, to) = limits.window().range_in(passage.samples, at, it => it.time)
   interruption(passage, passage.samples[from..to], sample, limits, struck) is none
 }
 
@@ -246,10 +244,12 @@ fn interruption(
     == (is_plain_sailing(passage, sample, limits, struck) and sample.boat_speed >= 50)
   claim result is not some(:kept | :off_table)
 
-  window = limits.window(sample.time)
-  if around.any(other => other.engine == :on) { return :engine }
-  if passage.stints.meet(window.start, window.end) { return :engine }
-  if around.any(other => other.engine == :unknown) { return :engine_unknown }
+  window = limits.window()
+  if passage.stints.meet(window.start(sample.time), window.end(sample.time)) { return :engine }
+  if around.any(other => other.engine != :off) {
+    return if around.any(other => other.engine == :on) { :engine } else { :engine_unknown }
+  }
+
   if struck.any(spell => spell.has(sample.time)) { return :struck }
   if sample.boat_speed < least_boat_speed { return :stopped }
   if has_turned(passage, around, sample, limits) { return :maneuver }
@@ -268,25 +268,24 @@ fn has_turned(passage: Passage, around: [Sample], sample: Sample, limits: Limits
     })
 
   if around.any(other => other.tack() != sample.tack()) { return true }
-  window = limits.window(sample.time)
-  near = passage.glimpses.near(window.start, window.end)
-  if near.any(it => is_on_other_side(passage, sample, it, window)) { return true }
+  window = limits.window()
+  (start, end) = (window.start(sample.time), window.end(sample.time))
+  near = passage.glimpses.near(start, end)
+  if near.any(it => it.meets(start, end) and is_on_other_side(passage, sample, it)) { return true }
   (left, right) = extremes(around, other => signed_turn(sample.heading, other.heading))
-  (glimpsed_left, glimpsed_right) = extremes(near, it => turn_glimpsed(sample, it, window))
+  (glimpsed_left, glimpsed_right) = extremes(near, it => turn_glimpsed(sample, it, start, end))
   max(right, glimpsed_right) - min(left, glimpsed_left) > limits.turn_degrees * degree
 }
 
 // With no speeds there's no true wind, so it's the apparent winds that are compared.
-fn is_on_other_side(passage: Passage, sample: Sample, glimpse: Glimpse, window: Window) -> Bool {
-  glimpse.meets(window.start, window.end)
-    and glimpse.wind_angle is some(angle)
-    and passage.is_to_port(angle) != (sample.apparent_angle < 0)
+fn is_on_other_side(passage: Passage, sample: Sample, glimpse: Glimpse) -> Bool {
+  glimpse.wind_angle is some(angle) and passage.is_to_port(angle) != (sample.apparent_angle < 0)
 }
 
 // It's 0 if the glimpse has no heading, or is outside the sample's window.
-fn turn_glimpsed(sample: Sample, glimpse: Glimpse, window: Window) -> Int {
+fn turn_glimpsed(sample: Sample, glimpse: Glimpse, start: Int, end: Int) -> Int {
   heading = glimpse.heading else return 0
-  if glimpse.meets(window.start, window.end) { signed_turn(sample.heading, heading) } else { 0 }
+  if glimpse.meets(start, end) { signed_turn(sample.heading, heading) } else { 0 }
 }
 
 // Whether the log starts, ends or falls silent in a range of samples, or at either edge of it.
@@ -306,8 +305,7 @@ fn is_steady(passage: Passage, at: Size, limits: Limits) -> Bool {
   require at < passage.samples.size
   claim result == has_small_swings(passage.samples, passage.samples[at], limits)
 
-  window = Window.either_side(passage.samples[at].time, lead_seconds)
-  near = window.part_of(passage.samples, at, it => it.time)
+  near = Window.either_side(lead_seconds).part_of(passage.samples, at, it => it.time)
   swing(near, it => it.true_speed) <= limits.wind_swing
     and swing(near, it => it.boat_speed) <= limits.speed_swing
     and swing(near, it => it.true_angle) <= limits.angle_swing

@@ -17,8 +17,8 @@ pub table Tack | label: Str {
   starboard    | "Starboard"
 }
 
-// A boat's speed is checked against those from this long before it to this long after.
-const fault_seconds = 15
+// A boat's speed is checked against those in this window.
+const fault_window = Window.either_side(15)
 
 // A corrected reading, with its true wind. A sensor's fault is found before damping can hide it.
 pub data Sample {
@@ -130,7 +130,7 @@ fn sample_at(track: Track, at: Size, calibration: Calibration) -> Sample {
   apparent_speed = scaled(reading.wind_speed, calibration.wind_percent)
   apparent_angle = angle_of(i32(reading.wind_angle + calibration.vane))
   (true_speed, true_angle) = true_wind(apparent_speed, apparent_angle, boat_speed)
-  near = Window.either_side(reading.time, fault_seconds).part_of(track.readings, at, it => it.time)
+  near = fault_window.part_of(track.readings, at, it => it.time)
   Sample {
     time: reading.time,
     engine: reading.engine,
