@@ -133,8 +133,6 @@ proof fn position_in_filter(samples: [Sample], at: Size, passes: fn(Sample) -> B
   require at < samples.size and passes(samples[at])
   claim samples[..at].count(passes) < samples.filter(passes).size
   claim samples.filter(passes)[samples[..at].count(passes)] == samples[at]
-
-  filter_join(samples[..at], samples[at..], passes)
 }
 
 // The samples that may reach a cell, and whether each of the passage's is one of them.

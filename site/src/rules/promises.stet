@@ -97,10 +97,6 @@ pub proof fn a_cell_has_only_clear_readings_that_were_logged(
     if may_reach_a_cell(passage, own, limits, struck) {
       every other in averaged(passage, own, limits, struck) { given.is_clear(other) }
     }
-  } by {
-    if may_reach_a_cell(passage, own, limits, struck) {
-      means_may_reach_a_cell(passage, own, limits, struck)
-    }
   }
 }
 
@@ -247,13 +243,6 @@ proof fn counted_may_reach_a_cell(
     if is_plain_sailing(damped, damped.samples[at], limits, struck) {
       is_plain_sailing(passage, own, limits, struck)
     }
-  }
-}
-
-proof fn means_may_reach_a_cell(passage: Passage, own: Sample, limits: Limits, struck: [Spell]) {
-  require may_reach_a_cell(passage, own, limits, struck)
-  claim every other in averaged(passage, own, limits, struck) {
-    passage.samples.has(other) and may_reach_a_cell(passage, other, limits, struck)
   }
 }
 
